@@ -1,0 +1,3 @@
+# layers
+
+A layer stack for painting programs, as a Stet package.

@@ -1,0 +1,3 @@
+// A stack of layers for a painting program.
+
+pub module
