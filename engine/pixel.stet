@@ -1,0 +1,124 @@
+// The arithmetic of one channel of one pixel.
+//
+// Channels have 8 bits and premultiplied alpha, so a color channel is never more than its alpha.
+// That keeps every result here within 16 bits, so these functions can be inlined into loops over
+// 16-bit vector lanes. They use wrapping operators because a lane has no cheap overflow test, and
+// because a vector computes both sides of an `if`.
+
+// How a layer's colors combine with those beneath it.
+pub type Mode =
+  | normal
+  | multiply
+  | screen
+  | overlay
+  | darken
+  | lighten
+  | color_dodge
+  | color_burn
+  | hard_light
+  | soft_light
+  | difference
+  | add
+
+// The top half of a product, which is one vector instruction.
+pub inline fn high_product(a: u16, b: u16) -> u16 { u16((u32(a) * u32(b)) >> 16) }
+
+// Divides by 255, and rounds to the nearest.
+pub inline fn div255(n: u16) -> u16 {
+  claim if n <= 255 * 255 { result == (n + 127) / 255 }
+
+  high_product(n +% 128, 257)
+}
+
+// Multiplies a channel by `strength` / 255.
+pub inline fn scale(value: u16, strength: u16) -> u16 {
+  claim if strength == 0 { result == 0 }
+  claim if strength == 255 and value <= 255 { result == value }
+
+  div255(value *% strength)
+}
+
+// Divides and rounds to the nearest, up to a quotient of 255. Vectors can't divide integers, so
+// this is long division.
+inline fn quotient(dividend: u16, divisor: u16) -> u16 {
+  claim if 0 < divisor <= 255 and dividend <= 255 * 255 {
+    result <= 255
+      and result * divisor <= dividend + divisor / 2
+      and (result == 255 or dividend + divisor / 2 < (result + 1) * divisor)
+  } by bits
+
+  var rest = dividend +% (divisor >> 1), bits: u16 = 0
+  for step in 0..8 {
+    part = divisor <<% (7 - step)
+    fits = rest >= part
+    rest = if fits { rest -% part } else { rest }
+    bits = if fits { bits | (u16(128) >> step) } else { bits }
+  }
+
+  bits
+}
+
+// In the rest of this file, s is a channel of the source, which is on top, and sa is its alpha.
+// d and da are those of the destination, which is beneath.
+
+inline fn hard_light(s: u16, sa: u16, d: u16, da: u16, is_dark: Bool) -> u16 {
+  if is_dark { 2 *% s *% d } else { sa *% da -% 2 *% (sa -% s) *% (da -% d) }
+}
+
+inline fn dodge(s: u16, sa: u16, d: u16, da: u16) -> u16 {
+  claim if sa <= 255 and da <= 255 { result <= sa * da }
+
+  brightened = min(da, quotient(d *% sa, sa -% s))
+  if d == 0 { 0 } else { sa *% brightened }
+}
+
+// Pegtop's formula, which unlike the W3C's needs no square root.
+inline fn soft_light(s: u16, sa: u16, d: u16, da: u16) -> u16 {
+  claim if s <= sa <= 255 and d <= da <= 255 { result <= sa * da }
+
+  squared = min(d, quotient(d *% d, da))
+  prove if d <= da <= 255 { d * d >= (2 * d - da) * da }
+  prove if d <= da <= 255 { 2 * d - squared <= da }
+  prove if s <= sa <= 255 and d <= da <= 255 { sa * squared + 2 * s * (d - squared) <= sa * da }
+  sa *% squared +% 2 *% s *% (d -% squared)
+}
+
+// The color where both pixels are present, from 0 for black to sa * da for white.
+inline fn overlap(mode: Mode, s: u16, sa: u16, d: u16, da: u16) -> u16 {
+  claim if s <= sa <= 255 and d <= da <= 255 { result <= sa * da } by { cases mode }
+
+  match mode {
+    :normal => s *% da
+    :multiply => s *% d
+    :screen => s *% da +% d *% (sa -% s)
+    :overlay => hard_light(s, sa, d, da, d +% d <= da)
+    :darken => min(s *% da, d *% sa)
+    :lighten => max(s *% da, d *% sa)
+    :color_dodge => dodge(s, sa, d, da)
+    :color_burn => sa *% da -% dodge(sa -% s, sa, da -% d, da)
+    :hard_light => hard_light(s, sa, d, da, s +% s <= sa)
+    :soft_light => soft_light(s, sa, d, da)
+    :difference => max(s *% da, d *% sa) -% min(s *% da, d *% sa)
+    :add => s *% da +% min(d *% sa, (sa -% s) *% da)
+  }
+}
+
+// Lays a source over a destination. It gives a color in the normal mode, and the alpha in all.
+pub inline fn over(s: u16, sa: u16, d: u16) -> u16 { s +% scale(d, 255 -% sa) }
+
+// Blends one color channel.
+pub inline fn blend(mode: Mode, s: u16, sa: u16, d: u16, da: u16) -> u16 {
+  // A color never overflows its alpha.
+  claim if s <= sa <= 255 and d <= da <= 255 { result <= over(sa, sa, da) <= 255 }
+
+  // A transparent pixel changes nothing.
+  claim if s == 0 and sa == 0 and d <= da <= 255 { result == d }
+
+  // The compositor skips work by these two: a pixel over nothing is itself, and an opaque pixel in
+  // the normal mode hides what's beneath it.
+  claim if d == 0 and da == 0 and s <= sa <= 255 { result == s }
+  claim if mode is :normal and sa == 255 { result == s }
+
+  if mode is :normal { return over(s, sa, d) }
+  div255(s *% (255 -% da) +% d *% (255 -% sa) +% overlap(mode, s, sa, d, da))
+}
