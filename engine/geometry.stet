@@ -1,0 +1,62 @@
+// Rectangles, and the grid of tiles that divides the canvas.
+
+// A tile has this many rows and columns, so a u64 has one bit for each row.
+pub const tile_side = 64
+
+// The longest side of a canvas. Sizes in bytes and positions in fractions of a pixel then fit in an
+// Int with room to spare.
+pub const max_side = 1 << 20
+
+pub type Side = Int where 1 <= it <= max_side
+
+// Shapes may hang over the canvas's edges, so these reach further than it does.
+pub type Coordinate = Int where -2 * max_side <= it <= 2 * max_side
+pub type Length = Int where 0 <= it <= 4 * max_side
+
+// A rectangle of pixels. The origin is the top left corner of the canvas.
+pub data Rect { x: Coordinate, y: Coordinate, width: Length, height: Length }
+
+// A place in the grid, named by its top left pixel.
+pub data Cell { x: Coordinate, y: Coordinate }
+
+pub fn Rect.is_empty(self) -> Bool { @width == 0 or @height == 0 }
+
+pub fn Rect.contains(self, other: Rect) -> Bool {
+  @x <= other.x
+    and other.x + other.width <= @x + @width
+    and @y <= other.y
+    and other.y + other.height <= @y + @height
+}
+
+// The pixels that are in both rectangles.
+pub fn Rect.overlap(self, other: Rect) -> Rect {
+  claim every x: Int, y: Int {
+    has_pixel(result, x, y) == (has_pixel(self, x, y) and has_pixel(other, x, y))
+  }
+
+  (x, y) = (max(@x, other.x), max(@y, other.y))
+  width = max(0, min(@x + @width, other.x + other.width) - x)
+  height = max(0, min(@y + @height, other.y + other.height) - y)
+  Rect { x, y, width, height }
+}
+
+spec fn has_pixel(area: Rect, x: Int, y: Int) -> Bool {
+  area.x <= x < area.x + area.width and area.y <= y < area.y + area.height
+}
+
+// The cells that have a pixel in `area`, in reading order.
+pub fn cells_in(area: Rect) -> List<Cell> {
+  require area.x >= 0, area.y >= 0
+
+  var cells = List<Cell>()
+  if area.is_empty() { return cells }
+  for y in area.y.round_down(tile_side)..area.y + area.height by tile_side {
+    for x in area.x.round_down(tile_side)..area.x + area.width by tile_side {
+      cells.push(Cell { x, y })
+    }
+  }
+
+  cells
+}
+
+pub fn Cell.area(self) -> Rect { Rect { x: @x, y: @y, width: tile_side, height: tile_side } }

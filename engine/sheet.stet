@@ -1,0 +1,78 @@
+// An image that only stores the tiles that differ from its background.
+
+import parallel
+import ./geometry { Cell, Rect, cells_in }
+import ./tile { Rows, Tile, all_rows }
+
+// A layer's pixels or a mask. Tiles are frozen so that the history can share them.
+pub data Sheet<n> {
+  // The level of every channel where there's no tile.
+  background: u8 = 0,
+  tiles: Map<Cell, Frozen<Tile<n>>> = Map(),
+}
+
+// What to put in a cell, and the rows that this would change.
+pub data Replacement<n> { cell: Cell, tile: Frozen<Tile<n>>?, rows: Rows }
+
+pub type Patch<n> = List<Replacement<n>>
+
+// Calls `draw` on a copy of each cell's tile, in parallel, and returns the ones that it changed.
+pub fn Sheet.draft<n>(self, cells: [Cell], draw: pure fn(Cell, edit Tile<n>)) -> Patch<n> {
+  blank = Frozen.of(Tile<n>.filled(@background))
+  var patch = parallel.map(cells, cell => {
+    before = @tiles.get(cell) else blank
+    var after = copy before
+    rows = after.edit_value(tile => {
+      draw(cell, edit tile)
+      tile.finish_edit(before.value)
+    })
+
+    Replacement { cell, tile: if @is_background(after.value) { none } else { some(after) }, rows }
+  })
+
+  patch.retain(replacement => replacement.rows != 0)
+  patch
+}
+
+fn Sheet.is_background<n>(self, tile: Tile<n>) -> Bool {
+  (@background == 0 and tile.painted == 0)
+    or (n == 1 and @background == 255 and tile.opaque == all_rows)
+}
+
+// Puts the patch's tiles in the sheet, and leaves the tiles that they replace in the patch. Doing
+// it again therefore undoes it.
+pub fn Sheet.exchange<n>(edit self, edit patch: Patch<n>) {
+  for edit replacement in patch {
+    displaced = @tiles.swap_remove(replacement.cell)
+    if replace(edit replacement.tile, displaced) is some(tile) { @tiles[replacement.cell] = tile }
+  }
+}
+
+// The patch that copies in `pixels`, which fill `area` row by row, apart from any outside `canvas`.
+pub fn Sheet.draft_pixels<n>(self, canvas: Rect, area: Rect, pixels: [u8]) -> Patch<n> {
+  require pixels.size == area.width * area.height * n
+
+  inside = area.overlap(canvas)
+  @draft(cells_in(inside), (cell, edit tile) => {
+    part = inside.overlap(cell.area())
+    for y in part.y..part.y + part.height {
+      at = ((y - area.y) * area.width + part.x - area.x) * n
+      tile.write_row(part.x - cell.x, y - cell.y, pixels[at..at + part.width * n])
+    }
+  })
+}
+
+// The pixels of `area`, row by row.
+pub fn Sheet.pixels<n>(self, area: Rect) -> List<u8> {
+  var pixels = List.filled(area.width * area.height * n, @background)
+  for cell in cells_in(area) {
+    tile = @tiles.get(cell) else continue
+    part = area.overlap(cell.area())
+    for y in part.y..part.y + part.height {
+      at = ((y - area.y) * area.width + part.x - area.x) * n
+      tile.value.read_row(part.x - cell.x, y - cell.y, edit pixels[at..at + part.width * n])
+    }
+  }
+
+  pixels
+}
