@@ -1,8 +1,152 @@
 // A stack of layers for a painting program.
+//
+// Pixels come in and go out as bytes, row by row: red, green, blue and alpha, with the colors
+// premultiplied by the alpha.
 
 pub module
 
+import ./engine/geometry
+import ./engine/layer { Layer }
+import ./engine/picture { Picture }
 import ./engine/pixel
+import ./engine/sheet { Sheet }
+
+// A rectangle of pixels: `Rect { x, y, width, height }`, from the canvas's top left corner.
+pub type Rect = geometry.Rect
+pub type Coordinate = geometry.Coordinate
+pub type Length = geometry.Length
+
+// A canvas's width or height, from 1 to 2^20.
+pub type Side = geometry.Side
+
+// Names a layer in the stack that it came from. It's never given to another layer.
+pub type Id = layer.Id
 
 // How a layer's colors combine with those beneath it.
 pub type Mode = pixel.Mode
+
+// A layer's `name`, `mode`, `opacity` (0 to 255) and `is_visible`. Each has a default.
+pub type Settings = layer.Settings
+
+// Why a call was refused. A call that's refused changes nothing.
+pub type Refusal =
+  | no_such_layer(Id)
+  | outside_canvas(Rect)
+  | wrong_size(Rect)
+  | not_premultiplied(Size)
+
+Refusal is Shown {
+  fn text(self) -> Text {
+    match self {
+      :no_such_layer(id) => "the stack has no layer {Int(id)}"
+      :outside_canvas(area) => "{area} isn't within the canvas"
+      :wrong_size(area) => "the pixels don't exactly fill {area}"
+      :not_premultiplied(index) => "pixel {index} has a color above its alpha"
+    }
+  }
+}
+
+// One line of a layer panel.
+pub data Entry { id: Id, settings: Settings }
+
+pub type Stack { pub readonly canvas: Rect, layers: List<Layer>, composited: Picture, next_id: Int }
+
+// An empty stack, whose picture is transparent.
+pub fn Stack.new(width: Side, height: Side) -> Stack {
+  Stack {
+    canvas: Rect { x: 0, y: 0, width, height },
+    layers: [],
+    composited: Picture(),
+    next_id: 1,
+  }
+}
+
+// Lists the layers from the top down.
+pub fn Stack.entries(self) -> List<Entry> {
+  @layers.map(layer => Entry { id: layer.id, settings: layer.settings })
+}
+
+pub fn Stack.settings(self, id: Id) -> Settings fails Refusal { @layers[@position(id)].settings }
+
+// A layer's own pixels, before its settings apply.
+pub fn Stack.pixels(self, id: Id, area: Rect) -> List<u8> fails Refusal {
+  at = @position(id)
+  @check_within_canvas(area)
+  @layers[at].pixels.pixels(area)
+}
+
+// The composited picture. It's always up to date.
+pub fn Stack.picture(edit self, area: Rect) -> List<u8> fails Refusal {
+  @check_within_canvas(area)
+  @composited.pixels(@layers, area)
+}
+
+// Recomposites what the edits since the last refresh have affected, and returns those areas for
+// you to redraw. Each lies in one tile.
+pub fn Stack.refresh(edit self) -> List<Rect> {
+  @composited.refresh(@layers).map(area => area.overlap(@canvas))
+}
+
+// Adds a transparent layer on top.
+pub fn Stack.add_layer(edit self, take settings: Settings = Settings {}) -> Id {
+  id = Id(@next_id)
+  @next_id += 1
+  @layers.insert(0, Layer { id, settings, pixels: Sheet {} })
+  id
+}
+
+// Changes any of a layer's settings in one edit.
+pub fn Stack.set_settings(edit self, id: Id, take settings: Settings) fails Refusal {
+  at = @position(id)
+  @mark_layer(at)
+  @layers[at].settings = settings
+  @mark_layer(at)
+}
+
+pub fn Stack.set_visible(edit self, id: Id, is_visible: Bool) fails Refusal {
+  @set_settings(id, Settings { ..@settings(id), is_visible })
+}
+
+pub fn Stack.set_opacity(edit self, id: Id, opacity: u8) fails Refusal {
+  @set_settings(id, Settings { ..@settings(id), opacity })
+}
+
+pub fn Stack.set_mode(edit self, id: Id, mode: Mode) fails Refusal {
+  @set_settings(id, Settings { ..@settings(id), mode })
+}
+
+// Replaces an area of a layer's pixels. Any that fall outside the canvas are left out.
+pub fn Stack.write(edit self, id: Id, area: Rect, rgba: [u8]) fails Refusal {
+  at = @position(id)
+  if rgba.size != area.width * area.height * 4 { fail Refusal.wrong_size(area) }
+  if find_overflow(rgba) is some(index) { fail Refusal.not_premultiplied(index) }
+
+  var patch = @layers[at].pixels.draft_pixels(@canvas, area, rgba)
+  @layers[at].pixels.exchange(edit patch)
+  if not @layers[at].shows() { return }
+  for replacement in patch { @composited.mark_stale(replacement.cell, replacement.rows) }
+}
+
+// The first pixel that has a color above its alpha. Blending one would overflow.
+simd fn find_overflow(rgba: [u8]) -> Size? {
+  for index in 0..rgba.size / 4 {
+    pixel = rgba.load_le32(4 * index)
+    brightest = max(max(pixel & 255, (pixel >> 8) & 255), (pixel >> 16) & 255)
+    if brightest > pixel >> 24 { return index }
+  }
+
+  none
+}
+
+fn Stack.mark_layer(edit self, at: Size) {
+  if not @layers[at].shows() { return }
+  for cell, tile in @layers[at].pixels.tiles { @composited.mark_stale(cell, tile.painted) }
+}
+
+fn Stack.position(self, id: Id) -> Size {
+  @layers.find_where(layer => layer.id == id) else fail Refusal.no_such_layer(id)
+}
+
+fn Stack.check_within_canvas(self, area: Rect) {
+  if not @canvas.contains(area) { fail Refusal.outside_canvas(area) }
+}

@@ -38,6 +38,12 @@ pub inline fn each_row(rows: Rows, visit: fn(masks.Lane64)) {
   }
 }
 
+pub simd fn Tile.clear<n>(edit self, rows: Rows) {
+  each_row(rows & @painted, y => { @rows[y] = [[u8(0); tile_side]; n] })
+  @painted &= ~rows
+  @opaque &= ~rows
+}
+
 // Brings `painted` and `opaque` up to date after an edit, and returns the rows that differ from
 // those of `before`.
 pub simd fn Tile.finish_edit<n>(edit self, before: Tile<n>) -> Rows {

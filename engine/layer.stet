@@ -1,0 +1,18 @@
+// One layer of a stack.
+
+import ./pixel { Mode }
+import ./sheet { Sheet }
+
+pub type Id = distinct Int
+
+// An opacity runs from 0, which is transparent, to 255.
+pub data Settings {
+  name: Text = "",
+  mode: Mode = :normal,
+  opacity: u8 = 255,
+  is_visible: Bool = true,
+}
+
+pub data Layer { id: Id, settings: Settings, pixels: Sheet<4> }
+
+pub fn Layer.shows(self) -> Bool { @settings.is_visible and @settings.opacity > 0 }

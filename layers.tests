@@ -1,0 +1,62 @@
+const corner = Rect { x: 0, y: 0, width: 1, height: 1 }
+const red: [u8] = [255, 0, 0, 255]
+const gray: [u8] = [128, 128, 128, 255]
+
+fn Stack.cover(edit self, id: Id, area: Rect, pixel: [u8]) {
+  @write(id, area, pixel.repeat(area.width * area.height))
+}
+
+test "layers blend by their mode and opacity, and a hidden one is left out" {
+  var stack = Stack(100, 100)
+  expect stack.picture(corner) == [0, 0, 0, 0]
+  (below, top) = (stack.add_layer(), stack.add_layer())
+  stack.write(below, corner, gray)
+  stack.write(top, corner, red)
+  expect stack.picture(corner) == red
+  stack.set_opacity(top, 51)
+  expect stack.picture(corner) == [153, 102, 102, 255]
+  stack.set_mode(top, :multiply)
+  expect stack.picture(corner) == [128, 102, 102, 255]
+  stack.set_visible(top, false)
+  expect stack.picture(corner) == gray and stack.pixels(top, corner) == red
+}
+
+test "only the affected rows of the affected tiles are recomposited" {
+  var stack = Stack(200, 200)
+  (paper, ink) = (stack.add_layer(), stack.add_layer())
+  stack.cover(paper, stack.canvas, gray)
+  expect stack.refresh().size == 16
+  expect stack.refresh() == []
+
+  touched = [
+    Rect { x: 128, y: 70, width: 64, height: 3 },
+    Rect { x: 192, y: 70, width: 8, height: 3 },
+  ]
+  stack.cover(ink, Rect { x: 190, y: 70, width: 5, height: 3 }, red)
+  expect stack.refresh() == touched
+  stack.set_visible(ink, false)
+  expect stack.refresh() == touched
+  stack.write(ink, corner, red)
+  stack.write(paper, corner, gray)
+  expect stack.refresh() == []
+}
+
+test "reading the picture doesn't hide a change from the next refresh" {
+  var stack = Stack(10, 10)
+  stack.write(stack.add_layer(), corner, red)
+  expect stack.picture(corner) == red
+  expect stack.refresh() == [Rect { x: 0, y: 0, width: 10, height: 1 }]
+}
+
+test "bad pixels and areas are refused" {
+  var stack = Stack(10, 10)
+  id = stack.add_layer()
+  expect stack.write(id, corner, [0, 0, 0]) fails :wrong_size(_)
+  expect stack.write(id, Rect { ..corner, width: 2 }, [
+    9, 9, 9, 9, 0, 0, 10, 9,
+  ]) fails :not_premultiplied(1)
+  expect stack.picture(Rect { ..corner, x: 10 }) fails :outside_canvas(_)
+  expect stack.pixels(id, Rect { ..corner, y: -1 }) fails :outside_canvas(_)
+  expect stack.set_opacity(Id(2), 0) fails :no_such_layer(_)
+  expect stack.pixels(id, corner) == [0, 0, 0, 0]
+}
