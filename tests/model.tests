@@ -1,0 +1,109 @@
+// Makes random edits to a stack and to the plain version, and compares them as it goes.
+
+import layers { Id, Mode, Rect, Settings, Stack }
+import random
+import ./plain { Painting }
+
+// Four tiles, of which three are cut by the canvas's edges.
+const canvas = Rect { x: 0, y: 0, width: 70, height: 67 }
+
+type Session {
+  rng: random.Rng,
+  stack: Stack,
+  model: Painting,
+  // What a program would be showing if it only redrew the areas that `refresh` returned.
+  screen: List<u8>,
+  ids: List<Id>,
+}
+
+fn Session.new(seed: u32) -> Session {
+  model = Painting { area: canvas }
+  stack = Stack(canvas.width, canvas.height)
+  Session { rng: random.new(seed), stack, screen: model.picture(), model, ids: [] }
+}
+
+// 0 and 255 let the engine skip work, so they come up often.
+fn Session.any_level(edit self) -> u8 {
+  match @rng.below(8) {
+    0 => 0
+    1..=4 => 255
+    else => u8(@rng.below(256))
+  }
+}
+
+fn Session.any_settings(edit self) -> Settings {
+  mode = if @rng.chance(0.4) { Mode.normal } else { Mode.all[@rng.below(12)] }
+  Settings { name: "{@rng.below(9)}", mode, opacity: @any_level(), is_visible: @rng.chance(0.85) }
+}
+
+// Some areas span whole rows of a tile, and some hang over the edges or are empty.
+fn Session.any_area(edit self) -> Rect {
+  (y, height) = (@rng.between(-10, 66), @rng.below(70))
+  if @rng.chance(0.5) { return Rect { x: -2, y, width: 75, height } }
+  Rect { x: @rng.between(-10, 72), y, width: @rng.below(60), height }
+}
+
+fn Session.any_pixels(edit self, area: Rect, channels: Int) -> List<u8> {
+  var bytes = List<u8>(), alpha = @any_level()
+  is_even = @rng.chance(0.6)
+  for _ in 0..area.width * area.height {
+    if not is_even { alpha = @any_level() }
+    for _ in 1..channels { bytes.push(u8(@rng.between(0, alpha))) }
+    bytes.push(alpha)
+  }
+
+  bytes
+}
+
+fn Session.add_layer(edit self) {
+  settings = @any_settings()
+  id = @stack.add_layer(settings)
+  expect not @ids.has(id)
+  @ids.push(id)
+  @model.add_layer(id, settings)
+}
+
+fn Session.set_settings(edit self, id: Id) {
+  settings = @any_settings()
+  @stack.set_settings(id, settings)
+  @model.change(id, node => node.settings = settings)
+}
+
+fn Session.write(edit self, id: Id) {
+  area = @any_area()
+  rgba = @any_pixels(area, 4)
+  @stack.write(id, area, rgba)
+  @model.change(id, node => plain.paste(edit node.pixels, canvas, rgba, area, 4))
+}
+
+fn Session.any_edit(edit self) {
+  id = @rng.choice(@ids) else return @add_layer()
+  match @rng.below(10) {
+    0..=1 => @add_layer()
+    2..=3 => @set_settings(id)
+    else => @write(id)
+  }
+}
+
+fn Session.check(edit self) {
+  expect plain.copy_of(@stack, canvas) == @model
+
+  // Skipping some lets several edits pile up before they're composited.
+  if @rng.chance(0.4) { return }
+  expected = @model.picture()
+  expect @stack.picture(canvas) == expected
+  if @rng.chance(0.3) { return }
+  for area in @stack.refresh() {
+    plain.paste(edit @screen, canvas, @stack.picture(area), area, 4)
+  }
+
+  expect @screen == expected
+}
+
+test "after any edits, the layers and the picture are those of the plain version" (seed: u32) {
+  var session = Session(seed)
+  for _ in 0..40 {
+    session.any_edit()
+    session.check()
+  }
+}
