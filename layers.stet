@@ -5,7 +5,9 @@
 
 pub module
 
+import ./engine/change { Change, apply }
 import ./engine/geometry
+import ./engine/history { History }
 import ./engine/layer { Layer }
 import ./engine/picture { Picture }
 import ./engine/pixel
@@ -28,6 +30,9 @@ pub type Mode = pixel.Mode
 // A layer's `name`, `mode`, `opacity` (0 to 255) and `is_visible`. Each has a default.
 pub type Settings = layer.Settings
 
+// How much history to keep: at most `steps` edits (1,000), holding at most `bytes` (1 GiB).
+pub type HistoryLimit = history.Limit
+
 // Why a call was refused. A call that's refused changes nothing.
 pub type Refusal =
   | no_such_layer(Id)
@@ -49,16 +54,19 @@ Refusal is Shown {
 // One line of a layer panel.
 pub data Entry { id: Id, settings: Settings }
 
-pub type Stack { pub readonly canvas: Rect, layers: List<Layer>, composited: Picture, next_id: Int }
+// Each call that edits a stack is one step of its history, even if it changed nothing.
+pub type Stack {
+  pub readonly canvas: Rect,
+  layers: List<Layer>,
+  composited: Picture,
+  history: History,
+  next_id: Int,
+}
 
 // An empty stack, whose picture is transparent.
-pub fn Stack.new(width: Side, height: Side) -> Stack {
-  Stack {
-    canvas: Rect { x: 0, y: 0, width, height },
-    layers: [],
-    composited: Picture(),
-    next_id: 1,
-  }
+pub fn Stack.new(width: Side, height: Side, limit: HistoryLimit = HistoryLimit {}) -> Stack {
+  canvas = Rect { x: 0, y: 0, width, height }
+  Stack { canvas, layers: [], composited: Picture(), history: History(limit), next_id: 1 }
 }
 
 // Lists the layers from the top down.
@@ -91,16 +99,15 @@ pub fn Stack.refresh(edit self) -> List<Rect> {
 pub fn Stack.add_layer(edit self, take settings: Settings = Settings {}) -> Id {
   id = Id(@next_id)
   @next_id += 1
-  @layers.insert(0, Layer { id, settings, pixels: Sheet {} })
+  @commit(:insert(0, Layer { id, settings, pixels: Sheet {} }))
   id
 }
 
+pub fn Stack.remove(edit self, id: Id) fails Refusal { @commit(:remove(@position(id))) }
+
 // Changes any of a layer's settings in one edit.
 pub fn Stack.set_settings(edit self, id: Id, take settings: Settings) fails Refusal {
-  at = @position(id)
-  @mark_layer(at)
-  @layers[at].settings = settings
-  @mark_layer(at)
+  @commit(:settings(@position(id), settings))
 }
 
 pub fn Stack.set_visible(edit self, id: Id, is_visible: Bool) fails Refusal {
@@ -121,10 +128,24 @@ pub fn Stack.write(edit self, id: Id, area: Rect, rgba: [u8]) fails Refusal {
   if rgba.size != area.width * area.height * 4 { fail Refusal.wrong_size(area) }
   if find_overflow(rgba) is some(index) { fail Refusal.not_premultiplied(index) }
 
-  var patch = @layers[at].pixels.draft_pixels(@canvas, area, rgba)
-  @layers[at].pixels.exchange(edit patch)
-  if not @layers[at].shows() { return }
-  for replacement in patch { @composited.mark_stale(replacement.cell, replacement.rows) }
+  @commit(:pixels(at, @layers[at].pixels.draft_pixels(@canvas, area, rgba)))
+}
+
+// Takes back the latest edit. Returns false if there's none left.
+pub fn Stack.undo(edit self) -> Bool {
+  @history.undo((take change) => apply(change, edit @layers, edit @composited))
+}
+
+// Makes the edit that was last undone. Returns false if there's none, as after a new edit.
+pub fn Stack.redo(edit self) -> Bool {
+  @history.redo((take change) => apply(change, edit @layers, edit @composited))
+}
+
+pub fn Stack.undo_count(self) -> Size { @history.undo_count() }
+pub fn Stack.redo_count(self) -> Size { @history.redo_count() }
+
+fn Stack.commit(edit self, take change: Change) {
+  @history.record(apply(change, edit @layers, edit @composited))
 }
 
 // The first pixel that has a color above its alpha. Blending one would overflow.
@@ -136,11 +157,6 @@ simd fn find_overflow(rgba: [u8]) -> Size? {
   }
 
   none
-}
-
-fn Stack.mark_layer(edit self, at: Size) {
-  if not @layers[at].shows() { return }
-  for cell, tile in @layers[at].pixels.tiles { @composited.mark_stale(cell, tile.painted) }
 }
 
 fn Stack.position(self, id: Id) -> Size {

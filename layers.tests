@@ -60,3 +60,50 @@ test "bad pixels and areas are refused" {
   expect stack.set_opacity(Id(2), 0) fails :no_such_layer(_)
   expect stack.pixels(id, corner) == [0, 0, 0, 0]
 }
+
+test "undo and redo walk the history, and a new edit ends the redos" {
+  var stack = Stack(10, 10)
+  expect not stack.undo() and not stack.redo()
+  id = stack.add_layer()
+  stack.write(id, corner, red)
+  stack.remove(id)
+  expect stack.picture(corner) == [0, 0, 0, 0]
+  expect stack.undo() and stack.picture(corner) == red
+  expect stack.undo() and stack.picture(corner) == [0, 0, 0, 0]
+  expect stack.redo() and stack.picture(corner) == red
+  expect stack.write(id, corner, []) fails :wrong_size(_)
+  expect stack.redo_count() == 1
+  stack.write(id, corner, gray)
+  expect not stack.redo() and stack.undo_count() == 3
+}
+
+test "the oldest edits are forgotten when their tiles pass the limit" {
+  tile_bytes = 64 * 64 * 4
+  var stack = Stack(256, 64, HistoryLimit { bytes: 3 * tile_bytes })
+  id = stack.add_layer()
+  stack.cover(id, stack.canvas, gray)
+  for level in 1..=3 { stack.write(id, corner, [0, 0, 0, u8(level)]) }
+  expect stack.undo_count() == 5
+  expect stack.undo() and stack.redo()
+  stack.write(id, corner, red)
+  expect stack.undo_count() == 3
+
+  // This is too large by itself, and can still be undone.
+  stack.remove(id)
+  expect stack.undo_count() == 1 and stack.undo() and stack.picture(corner) == red
+}
+
+test "a stack can keep no history" {
+  var stack = Stack(10, 10, HistoryLimit { steps: 0 })
+  stack.write(stack.add_layer(), corner, red)
+  expect not stack.undo() and stack.picture(corner) == red
+}
+
+test "renaming a layer recomposites nothing" {
+  var stack = Stack(10, 10)
+  id = stack.add_layer()
+  stack.write(id, corner, red)
+  _ = stack.refresh()
+  stack.set_settings(id, Settings { name: "ink" })
+  expect stack.refresh() == [] and stack.settings(id).name == "ink"
+}

@@ -16,3 +16,8 @@ pub data Settings {
 pub data Layer { id: Id, settings: Settings, pixels: Sheet<4> }
 
 pub fn Layer.shows(self) -> Bool { @settings.is_visible and @settings.opacity > 0 }
+
+// Whether the two differ at most in their names.
+pub fn Settings.looks_like(self, other: Settings) -> Bool {
+  @mode == other.mode and @opacity == other.opacity and @is_visible == other.is_visible
+}

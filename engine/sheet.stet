@@ -1,7 +1,7 @@
 // An image that only stores the tiles that differ from its background.
 
 import parallel
-import ./geometry { Cell, Rect, cells_in }
+import ./geometry { Cell, Rect, cells_in, tile_side }
 import ./tile { Rows, Tile, all_rows }
 
 // A layer's pixels or a mask. Tiles are frozen so that the history can share them.
@@ -39,13 +39,20 @@ fn Sheet.is_background<n>(self, tile: Tile<n>) -> Bool {
     or (n == 1 and @background == 255 and tile.opaque == all_rows)
 }
 
-// Puts the patch's tiles in the sheet, and leaves the tiles that they replace in the patch. Doing
-// it again therefore undoes it.
-pub fn Sheet.exchange<n>(edit self, edit patch: Patch<n>) {
+// Puts a patch's tiles in the sheet, and returns the patch that would put the old ones back.
+pub fn Sheet.exchange<n>(edit self, take patch: Patch<n>) -> Patch<n> {
   for edit replacement in patch {
     displaced = @tiles.swap_remove(replacement.cell)
     if replace(edit replacement.tile, displaced) is some(tile) { @tiles[replacement.cell] = tile }
   }
+
+  patch
+}
+
+pub fn Sheet.bytes<n>(self) -> Size { @tiles.size * n * tile_side * tile_side }
+
+pub fn patch_bytes<n>(patch: [Replacement<n>]) -> Size {
+  patch.count(replacement => replacement.tile is not none) * n * tile_side * tile_side
 }
 
 // The patch that copies in `pixels`, which fill `area` row by row, apart from any outside `canvas`.

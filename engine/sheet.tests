@@ -1,33 +1,31 @@
 const canvas = Rect { x: 0, y: 0, width: 150, height: 100 }
 
 fn Sheet.set<n>(edit self, area: Rect, pixel: [u8]) -> Patch<n> {
-  var patch = @draft_pixels(canvas, area, pixel.repeat(area.width * area.height))
-  @exchange(edit patch)
-  patch
+  @exchange(@draft_pixels(canvas, area, pixel.repeat(area.width * area.height)))
 }
 
 test "pixels that cross tiles read back, and the rest is background" {
   var sheet = Sheet<1> { background: 7 }
-  var patch = sheet.draft_pixels(canvas, Rect { x: 63, y: 63, width: 2, height: 2 }, [1, 2, 3, 4])
-  sheet.exchange(edit patch)
+  patch = sheet.draft_pixels(canvas, Rect { x: 63, y: 63, width: 2, height: 2 }, [1, 2, 3, 4])
+  _ = sheet.exchange(patch)
   expect sheet.tiles.size == 4
   expect sheet.pixels(Rect { x: 62, y: 63, width: 4, height: 2 }) == [7, 1, 2, 7, 7, 3, 4, 7]
 }
 
 test "pixels that hang over the canvas's edge are left out" {
   var sheet = Sheet<1> {}
-  var patch = sheet.draft_pixels(canvas, Rect { x: -1, y: 99, width: 2, height: 2 }, [1, 2, 3, 4])
-  sheet.exchange(edit patch)
+  patch = sheet.draft_pixels(canvas, Rect { x: -1, y: 99, width: 2, height: 2 }, [1, 2, 3, 4])
+  _ = sheet.exchange(patch)
   expect sheet.pixels(Rect { x: 0, y: 99, width: 2, height: 2 }) == [2, 0, 0, 0]
 }
 
-test "exchanging a patch again undoes it" {
+test "the patch that an exchange returns undoes it" {
   var sheet = Sheet<4> {}
   _ = sheet.set(Rect { x: 10, y: 10, width: 20, height: 20 }, [1, 2, 3, 4])
   before = sheet.pixels(canvas)
-  var patch = sheet.set(Rect { x: 20, y: 20, width: 100, height: 60 }, [5, 6, 7, 8])
+  patch = sheet.set(Rect { x: 20, y: 20, width: 100, height: 60 }, [5, 6, 7, 8])
   expect sheet.pixels(Rect { x: 119, y: 79, width: 2, height: 1 }) == [5, 6, 7, 8, 0, 0, 0, 0]
-  sheet.exchange(edit patch)
+  _ = sheet.exchange(patch)
   expect sheet.pixels(canvas) == before and sheet.tiles.size == 1
 }
 

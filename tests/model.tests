@@ -1,16 +1,21 @@
 // Makes random edits to a stack and to the plain version, and compares them as it goes.
 
-import layers { Id, Mode, Rect, Settings, Stack }
+import layers { HistoryLimit, Id, Mode, Rect, Settings, Stack }
 import random
 import ./plain { Painting }
 
 // Four tiles, of which three are cut by the canvas's edges.
 const canvas = Rect { x: 0, y: 0, width: 70, height: 67 }
 
+const history_steps = 12
+
 type Session {
   rng: random.Rng,
   stack: Stack,
   model: Painting,
+  // The model's history is a whole copy of the painting for each step.
+  earlier: List<Painting> = [],
+  later: List<Painting> = [],
   // What a program would be showing if it only redrew the areas that `refresh` returned.
   screen: List<u8>,
   ids: List<Id>,
@@ -18,7 +23,7 @@ type Session {
 
 fn Session.new(seed: u32) -> Session {
   model = Painting { area: canvas }
-  stack = Stack(canvas.width, canvas.height)
+  stack = Stack(canvas.width, canvas.height, HistoryLimit { steps: history_steps })
   Session { rng: random.new(seed), stack, screen: model.picture(), model, ids: [] }
 }
 
@@ -76,17 +81,47 @@ fn Session.write(edit self, id: Id) {
   @model.change(id, node => plain.paste(edit node.pixels, canvas, rgba, area, 4))
 }
 
+fn Session.remove(edit self, id: Id) {
+  @stack.remove(id)
+  @model.remove(id)
+}
+
+// The ids include those of layers that are gone, so some edits are refused.
 fn Session.any_edit(edit self) {
   id = @rng.choice(@ids) else return @add_layer()
-  match @rng.below(10) {
-    0..=1 => @add_layer()
-    2..=3 => @set_settings(id)
+  match @rng.below(20) {
+    0..=3 => @add_layer()
+    4..=7 => @set_settings(id)
+    8 => @remove(id)
     else => @write(id)
   }
 }
 
+fn Session.edit_or_refusal(edit self) {
+  before = copy @model
+  @any_edit() catch refusal {
+    expect refusal is :no_such_layer(id) and not @model.has(id)
+    return
+  }
+
+  @earlier.push(before)
+  if @earlier.size > history_steps { _ = @earlier.remove(0) }
+  @later.clear()
+}
+
+fn Session.undo(edit self) {
+  expect @stack.undo() == not @earlier.is_empty()
+  if @earlier.pop() is some(painting) { @later.push(replace(edit @model, painting)) }
+}
+
+fn Session.redo(edit self) {
+  expect @stack.redo() == not @later.is_empty()
+  if @later.pop() is some(painting) { @earlier.push(replace(edit @model, painting)) }
+}
+
 fn Session.check(edit self) {
   expect plain.copy_of(@stack, canvas) == @model
+  expect @stack.undo_count() == @earlier.size and @stack.redo_count() == @later.size
 
   // Skipping some lets several edits pile up before they're composited.
   if @rng.chance(0.4) { return }
@@ -102,8 +137,23 @@ fn Session.check(edit self) {
 
 test "after any edits, the layers and the picture are those of the plain version" (seed: u32) {
   var session = Session(seed)
-  for _ in 0..40 {
-    session.any_edit()
+  for _ in 0..50 {
+    match session.rng.below(12) {
+      0 => for _ in 0..=session.rng.below(4) { session.undo() }
+      1 => for _ in 0..=session.rng.below(4) { session.redo() }
+      else => session.edit_or_refusal()
+    }
+
+    session.check()
+  }
+
+  for _ in 0..=history_steps {
+    session.undo()
+    session.check()
+  }
+
+  for _ in 0..=history_steps {
+    session.redo()
     session.check()
   }
 }

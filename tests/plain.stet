@@ -46,6 +46,10 @@ pub fn Painting.add_layer(edit self, id: Id, settings: Settings) {
   })
 }
 
+pub fn Painting.remove(edit self, id: Id) { @nodes.retain(node => node.id != id) }
+
+pub fn Painting.has(self, id: Id) -> Bool { @nodes.any(node => node.id == id) }
+
 pub fn Painting.change(edit self, id: Id, change: fn(edit Node)) {
   for edit node in @nodes {
     if node.id == id { change(edit node) }
