@@ -9,6 +9,7 @@ import ./engine/change { Change, apply }
 import ./engine/geometry
 import ./engine/history { History }
 import ./engine/layer { Layer }
+import ./engine/outline { Slot, end_of }
 import ./engine/picture { Picture }
 import ./engine/pixel
 import ./engine/sheet { Sheet }
@@ -21,7 +22,7 @@ pub type Length = geometry.Length
 // A canvas's width or height, from 1 to 2^20.
 pub type Side = geometry.Side
 
-// Names a layer in the stack that it came from. It's never given to another layer.
+// Names a layer or a group in the stack that it came from. It's never given to another.
 pub type Id = layer.Id
 
 // How a layer's colors combine with those beneath it.
@@ -33,9 +34,16 @@ pub type Settings = layer.Settings
 // How much history to keep: at most `steps` edits (1,000), holding at most `bytes` (1 GiB).
 pub type HistoryLimit = history.Limit
 
+// Where to put a layer. `top` and `bottom` are outside every group, `above` and `below` are in the
+// same group as that neighbor, and `inside` is at the top of that group.
+pub type Place = top | bottom | above(Id) | below(Id) | inside(Id)
+
 // Why a call was refused. A call that's refused changes nothing.
 pub type Refusal =
   | no_such_layer(Id)
+  | is_a_group(Id)
+  | not_a_group(Id)
+  | inside_itself(Id)
   | outside_canvas(Rect)
   | wrong_size(Rect)
   | not_premultiplied(Size)
@@ -44,6 +52,9 @@ Refusal is Shown {
   fn text(self) -> Text {
     match self {
       :no_such_layer(id) => "the stack has no layer {Int(id)}"
+      :is_a_group(id) => "layer {Int(id)} is a group, which has no pixels of its own"
+      :not_a_group(id) => "layer {Int(id)} isn't a group"
+      :inside_itself(id) => "group {Int(id)} can't go inside itself"
       :outside_canvas(area) => "{area} isn't within the canvas"
       :wrong_size(area) => "the pixels don't exactly fill {area}"
       :not_premultiplied(index) => "pixel {index} has a color above its alpha"
@@ -51,8 +62,8 @@ Refusal is Shown {
   }
 }
 
-// One line of a layer panel.
-pub data Entry { id: Id, settings: Settings }
+// One line of a layer panel. `depth` is how many groups it's inside.
+pub data Entry { id: Id, depth: Size, is_group: Bool, settings: Settings }
 
 // Each call that edits a stack is one step of its history, even if it changed nothing.
 pub type Stack {
@@ -69,18 +80,22 @@ pub fn Stack.new(width: Side, height: Side, limit: HistoryLimit = HistoryLimit {
   Stack { canvas, layers: [], composited: Picture(), history: History(limit), next_id: 1 }
 }
 
-// Lists the layers from the top down.
+// Lists the layers from the top down, with each group followed by its members.
 pub fn Stack.entries(self) -> List<Entry> {
-  @layers.map(layer => Entry { id: layer.id, settings: layer.settings })
+  @layers.map(layer => Entry {
+    id: layer.id,
+    depth: layer.depth,
+    is_group: layer.is_group(),
+    settings: layer.settings,
+  })
 }
 
 pub fn Stack.settings(self, id: Id) -> Settings fails Refusal { @layers[@position(id)].settings }
 
 // A layer's own pixels, before its settings apply.
 pub fn Stack.pixels(self, id: Id, area: Rect) -> List<u8> fails Refusal {
-  at = @position(id)
   @check_within_canvas(area)
-  @layers[at].pixels.pixels(area)
+  @pixels_at(@position(id)).pixels(area)
 }
 
 // The composited picture. It's always up to date.
@@ -95,14 +110,36 @@ pub fn Stack.refresh(edit self) -> List<Rect> {
   @composited.refresh(@layers).map(area => area.overlap(@canvas))
 }
 
-// Adds a transparent layer on top.
-pub fn Stack.add_layer(edit self, take settings: Settings = Settings {}) -> Id {
-  id = Id(@next_id)
-  @next_id += 1
-  @commit(:insert(0, Layer { id, settings, pixels: Sheet {} }))
-  id
+// Adds a transparent layer.
+pub fn Stack.add_layer(edit self, take settings: Settings = Settings {}, place: Place = :top) -> Id
+    fails Refusal {
+  @add(settings, some(Sheet {}), place)
 }
 
+// Adds an empty group. Its members blend only with each other, and the result blends with what's
+// beneath by the group's own settings.
+pub fn Stack.add_group(edit self, take settings: Settings = Settings {}, place: Place = :top) -> Id
+    fails Refusal {
+  @add(settings, none, place)
+}
+
+// Moves a layer, or a group with everything in it.
+pub fn Stack.move(edit self, id: Id, place: Place) fails Refusal {
+  at = @position(id)
+  end = end_of(@layers, at)
+  if place is :above(anchor) | :below(anchor) and at < @position(anchor) < end {
+    fail Refusal.inside_itself(id)
+  }
+
+  slot = @slot(place)
+  if place is :inside(group) and at <= @position(group) < end { fail Refusal.inside_itself(id) }
+  @commit(:move(at, Slot {
+    ..slot,
+    at: if slot.at >= end { slot.at - (end - at) } else { slot.at },
+  }))
+}
+
+// Removes a layer, or a group with everything in it.
 pub fn Stack.remove(edit self, id: Id) fails Refusal { @commit(:remove(@position(id))) }
 
 // Changes any of a layer's settings in one edit.
@@ -128,7 +165,7 @@ pub fn Stack.write(edit self, id: Id, area: Rect, rgba: [u8]) fails Refusal {
   if rgba.size != area.width * area.height * 4 { fail Refusal.wrong_size(area) }
   if find_overflow(rgba) is some(index) { fail Refusal.not_premultiplied(index) }
 
-  @commit(:pixels(at, @layers[at].pixels.draft_pixels(@canvas, area, rgba)))
+  @commit(:pixels(at, @pixels_at(at).draft_pixels(@canvas, area, rgba)))
 }
 
 // Takes back the latest edit. Returns false if there's none left.
@@ -143,6 +180,14 @@ pub fn Stack.redo(edit self) -> Bool {
 
 pub fn Stack.undo_count(self) -> Size { @history.undo_count() }
 pub fn Stack.redo_count(self) -> Size { @history.redo_count() }
+
+fn Stack.add(edit self, take settings: Settings, take pixels: Sheet<4>?, place: Place) -> Id {
+  slot = @slot(place)
+  id = Id(@next_id)
+  @next_id += 1
+  @commit(:insert(slot, [Layer { id, settings, pixels }]))
+  id
+}
 
 fn Stack.commit(edit self, take change: Change) {
   @history.record(apply(change, edit @layers, edit @composited))
@@ -161,6 +206,30 @@ simd fn find_overflow(rgba: [u8]) -> Size? {
 
 fn Stack.position(self, id: Id) -> Size {
   @layers.find_where(layer => layer.id == id) else fail Refusal.no_such_layer(id)
+}
+
+fn Stack.slot(self, place: Place) -> Slot {
+  match place {
+    :top => Slot { at: 0, depth: 0 }
+    :bottom => Slot { at: @layers.size, depth: 0 }
+    :above(id) => {
+      at = @position(id)
+      Slot { at, depth: @layers[at].depth }
+    }
+    :below(id) => {
+      at = @position(id)
+      Slot { at: end_of(@layers, at), depth: @layers[at].depth }
+    }
+    :inside(id) => {
+      at = @position(id)
+      if not @layers[at].is_group() { fail Refusal.not_a_group(id) }
+      Slot { at: at + 1, depth: @layers[at].depth + 1 }
+    }
+  }
+}
+
+fn Stack.pixels_at(self, at: Size) -> read Sheet<4> {
+  @layers[at].pixels else fail Refusal.is_a_group(@layers[at].id)
 }
 
 fn Stack.check_within_canvas(self, area: Rect) {

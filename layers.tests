@@ -107,3 +107,53 @@ test "renaming a layer recomposites nothing" {
   stack.set_settings(id, Settings { name: "ink" })
   expect stack.refresh() == [] and stack.settings(id).name == "ink"
 }
+
+fn Stack.outline(self) -> List<Text> {
+  @entries().map(entry => "{"-".repeat(entry.depth)}{entry.settings.name}")
+}
+
+test "layers and groups go where they're put, and undo puts them back" {
+  var stack = Stack(10, 10)
+  outer = stack.add_group(Settings { name: "outer" })
+  inner = stack.add_group(Settings { name: "inner" }, :inside(outer))
+  a = stack.add_layer(Settings { name: "a" }, :inside(inner))
+  b = stack.add_layer(Settings { name: "b" }, :below(inner))
+  expect stack.outline() == ["outer", "-inner", "--a", "-b"]
+  expect stack.move(outer, :inside(outer)) fails :inside_itself(_)
+  expect stack.move(outer, :above(a)) fails :inside_itself(_)
+  expect stack.move(a, :inside(b)) fails :not_a_group(_)
+  expect stack.write(inner, corner, red) fails :is_a_group(_)
+  stack.move(inner, :bottom)
+  expect stack.outline() == ["outer", "-b", "inner", "-a"]
+  stack.remove(outer)
+  expect stack.outline() == ["inner", "-a"]
+  expect stack.undo() and stack.undo() and stack.outline() == ["outer", "-inner", "--a", "-b"]
+}
+
+test "a group's members blend only with each other" {
+  var stack = Stack(10, 10)
+  stack.write(stack.add_layer(), corner, gray)
+  group = stack.add_group()
+  stack.write(stack.add_layer(Settings { mode: :multiply }, :inside(group)), corner, red)
+  expect stack.picture(corner) == red
+  stack.set_mode(group, :multiply)
+  expect stack.picture(corner) == [128, 0, 0, 255]
+}
+
+test "an edit in a hidden group recomposites nothing" {
+  var stack = Stack(10, 10)
+  hidden = stack.add_group(Settings { is_visible: false })
+  id = stack.add_layer(place: :inside(stack.add_group(place: :inside(hidden))))
+  stack.write(id, corner, red)
+  stack.set_mode(id, :screen)
+  expect stack.refresh() == []
+  stack.move(id, :top)
+  expect stack.refresh().size == 1 and stack.picture(corner) == red
+}
+
+test "groups nest a thousand deep" {
+  var stack = Stack(10, 10), place = Place.top
+  for _ in 0..1000 { place = :inside(stack.add_group(place: place)) }
+  stack.write(stack.add_layer(place: place), corner, red)
+  expect stack.picture(corner) == red
+}

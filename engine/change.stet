@@ -2,27 +2,42 @@
 // take the same path, and nothing is ever recomputed to bring it back.
 
 import ./layer { Layer, Settings }
+import ./outline { Slot, cut, paste, reaches_picture, shown_within }
 import ./picture { Picture }
 import ./sheet { Patch }
 
-// The first number is a position in the list of layers.
+// Each number is a position in the list of layers. A group is inserted, removed or moved with
+// everything in it, and a move's slot is in the list as it is without them.
 pub type Change =
-  | insert(Size, Layer)
+  | insert(Slot, List<Layer>)
   | remove(Size)
+  | move(Size, Slot)
   | settings(Size, Settings)
   | pixels(Size, Patch<4>)
 
 // Makes a change, marks what it affects in the picture, and returns the change that undoes it.
 pub fn apply(take change: Change, edit layers: List<Layer>, edit picture: Picture) -> Change {
   match take change {
-    :insert(at, layer) => {
-      layers.insert(at, layer)
-      mark_layer(layers, at, edit picture)
-      :remove(at)
+    :insert(slot, branch) => {
+      paste(edit layers, slot, branch)
+      mark_layer(layers, slot.at, edit picture)
+      :remove(slot.at)
     }
     :remove(at) => {
+      slot = Slot { at, depth: layers[at].depth }
       mark_layer(layers, at, edit picture)
-      :insert(at, layers.remove(at))
+      :insert(slot, cut(edit layers, at))
+    }
+    :move(at, to) => {
+      from = Slot { at, depth: layers[at].depth }
+      if from != to {
+        mark_layer(layers, at, edit picture)
+        branch = cut(edit layers, at)
+        paste(edit layers, to, branch)
+        mark_layer(layers, to.at, edit picture)
+      }
+
+      :move(to.at, from)
     }
     :settings(at, settings) => {
       is_restyled = not settings.looks_like(layers[at].settings)
@@ -32,11 +47,12 @@ pub fn apply(take change: Change, edit layers: List<Layer>, edit picture: Pictur
       :settings(at, previous)
     }
     :pixels(at, patch) => {
-      if layers[at].shows() {
+      if reaches_picture(layers, at) {
         for replacement in patch { picture.mark_stale(replacement.cell, replacement.rows) }
       }
 
-      :pixels(at, layers[at].pixels.exchange(patch))
+      edit pixels = layers[at].pixels else panic("a patch is drafted from a layer's pixels")
+      :pixels(at, pixels.exchange(patch))
     }
   }
 }
@@ -44,14 +60,17 @@ pub fn apply(take change: Change, edit layers: List<Layer>, edit picture: Pictur
 // The memory of the tiles that a change holds. A tile that's shared counts each time.
 pub fn Change.bytes(self) -> Size {
   match self {
-    :insert(_, layer) => layer.pixels.bytes()
-    :remove(_) | :settings(_, _) => 0
+    :insert(_, branch) => branch.sum(layer => Int(layer.bytes()))
+    :remove(_) | :move(_, _) | :settings(_, _) => 0
     :pixels(_, patch) => sheet.patch_bytes(patch)
   }
 }
 
-// Marks wherever a layer adds to the picture.
+// Marks wherever a layer or a group adds to the picture. A transparent pixel changes nothing in any
+// mode, so the picture elsewhere is the same with it or without it.
 fn mark_layer(layers: [Layer], at: Size, edit picture: Picture) {
-  if not layers[at].shows() { return }
-  for cell, tile in layers[at].pixels.tiles { picture.mark_stale(cell, tile.painted) }
+  for shown in shown_within(layers, at) {
+    pixels = layers[shown].pixels else continue
+    for cell, tile in pixels.tiles { picture.mark_stale(cell, tile.painted) }
+  }
 }

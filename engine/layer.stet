@@ -1,4 +1,4 @@
-// One layer of a stack.
+// One layer or group of a stack.
 
 import ./pixel { Mode }
 import ./sheet { Sheet }
@@ -13,7 +13,18 @@ pub data Settings {
   is_visible: Bool = true,
 }
 
-pub data Layer { id: Id, settings: Settings, pixels: Sheet<4> }
+pub data Layer {
+  id: Id,
+  // How many groups it's inside.
+  depth: Size = 0,
+  settings: Settings,
+  // A group has none.
+  pixels: Sheet<4>?,
+}
+
+pub fn Layer.is_group(self) -> Bool { @pixels is none }
+
+pub fn Layer.bytes(self) -> Size { @pixels?.bytes() else 0 }
 
 pub fn Layer.shows(self) -> Bool { @settings.is_visible and @settings.opacity > 0 }
 

@@ -1,8 +1,8 @@
 // Makes random edits to a stack and to the plain version, and compares them as it goes.
 
-import layers { HistoryLimit, Id, Mode, Rect, Settings, Stack }
+import layers { HistoryLimit, Id, Mode, Place, Rect, Refusal, Settings, Stack }
 import random
-import ./plain { Painting }
+import ./plain { Node, Painting, find }
 
 // Four tiles, of which three are cut by the canvas's edges.
 const canvas = Rect { x: 0, y: 0, width: 70, height: 67 }
@@ -60,12 +60,44 @@ fn Session.any_pixels(edit self, area: Rect, channels: Int) -> List<u8> {
   bytes
 }
 
-fn Session.add_layer(edit self) {
-  settings = @any_settings()
-  id = @stack.add_layer(settings)
+// Now and then it's the id of a layer that's gone, so that the edit is refused.
+fn Session.any_id(edit self) -> Id {
+  present = @ids.filter(id => find(@model.nodes, id) is not none)
+  @rng.choice(if @rng.chance(0.95) { present[..] } else { @ids[..] }) else Id(0)
+}
+
+fn Session.any_place(edit self) -> Place {
+  groups = @ids.filter(id => find(@model.nodes, id) is some(node) and node.pixels is none)
+  match @rng.below(9) {
+    0 => :top
+    1 => :bottom
+    2..=3 => :above(@any_id())
+    4 => :below(@any_id())
+    5 => :inside(@any_id())
+    else => if @rng.choice(groups) is some(group) { :inside(group) } else { :top }
+  }
+}
+
+fn Session.add(edit self, is_group: Bool) {
+  (settings, place) = (@any_settings(), @any_place())
+  id = if is_group { @stack.add_group(settings, place) } else { @stack.add_layer(settings, place) }
   expect not @ids.has(id)
   @ids.push(id)
-  @model.add_layer(id, settings)
+  pixels = if is_group { none } else { some(List.filled(4 * canvas.width * canvas.height, u8(0))) }
+  @model.insert(Node { id, settings, pixels }, place)
+}
+
+fn Session.move(edit self, id: Id) {
+  place = @any_place()
+  @stack.move(id, place) catch :inside_itself(group) {
+    members = find(@model.nodes, id)?.members else []
+    is_inside = place is :above(anchor) | :below(anchor) | :inside(anchor)
+      and find(members, anchor) is not none
+    expect group == id and (is_inside or place == :inside(id))
+    fail Refusal.inside_itself(group)
+  }
+
+  @model.move(id, place)
 }
 
 fn Session.set_settings(edit self, id: Id) {
@@ -78,7 +110,10 @@ fn Session.write(edit self, id: Id) {
   area = @any_area()
   rgba = @any_pixels(area, 4)
   @stack.write(id, area, rgba)
-  @model.change(id, node => plain.paste(edit node.pixels, canvas, rgba, area, 4))
+  @model.change(id, node => {
+    edit pixels = node.pixels else panic("the stack wrote to a group")
+    plain.paste(edit pixels, canvas, rgba, area, 4)
+  })
 }
 
 fn Session.remove(edit self, id: Id) {
@@ -86,21 +121,33 @@ fn Session.remove(edit self, id: Id) {
   @model.remove(id)
 }
 
-// The ids include those of layers that are gone, so some edits are refused.
 fn Session.any_edit(edit self) {
-  id = @rng.choice(@ids) else return @add_layer()
-  match @rng.below(20) {
-    0..=3 => @add_layer()
-    4..=7 => @set_settings(id)
-    8 => @remove(id)
+  if @model.nodes.is_empty() { return @add(is_group: false) }
+  id = @any_id()
+  match @rng.below(28) {
+    0..=4 => @add(is_group: false)
+    5..=6 => @add(is_group: true)
+    7..=10 => @set_settings(id)
+    11..=14 => @move(id)
+    15 => @remove(id)
     else => @write(id)
+  }
+}
+
+fn Session.is_justified(self, refusal: Refusal) -> Bool {
+  match refusal {
+    :no_such_layer(id) => find(@model.nodes, id) is none
+    :is_a_group(id) => find(@model.nodes, id) is some(node) and node.pixels is none
+    :not_a_group(id) => find(@model.nodes, id) is some(node) and node.pixels is not none
+    :inside_itself(_) => true  // Session.move has checked it.
+    else => false
   }
 }
 
 fn Session.edit_or_refusal(edit self) {
   before = copy @model
   @any_edit() catch refusal {
-    expect refusal is :no_such_layer(id) and not @model.has(id)
+    expect @is_justified(refusal)
     return
   }
 
@@ -137,7 +184,7 @@ fn Session.check(edit self) {
 
 test "after any edits, the layers and the picture are those of the plain version" (seed: u32) {
   var session = Session(seed)
-  for _ in 0..50 {
+  for _ in 0..70 {
     match session.rng.below(12) {
       0 => for _ in 0..=session.rng.below(4) { session.undo() }
       1 => for _ in 0..=session.rng.below(4) { session.redo() }

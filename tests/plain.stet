@@ -1,20 +1,30 @@
 // The plain version of a painting: whole images, composited from scratch a pixel at a time.
 
-import layers { Id, Rect, Settings, Stack }
+import layers { Entry, Id, Place, Rect, Settings, Stack }
 import ./plain_pixel { Pixel, blend, clear }
 
-pub data Node { id: Id, settings: Settings, pixels: List<u8> }
+// A group has members, and no pixels.
+pub data Node { id: Id, settings: Settings, pixels: List<u8>?, members: List<Node> = [] }
 
 // The nodes are listed from the top down, and their images cover `area`.
 pub data Painting { area: Rect, nodes: List<Node> = [] }
 
 // Copies an area of every layer out of a stack.
 pub fn copy_of(stack: Stack, area: Rect) -> Painting {
-  nodes = stack.entries().map(entry => {
-    Node { id: entry.id, settings: entry.settings, pixels: stack.pixels(entry.id, area) }
-  })
+  Painting { area, nodes: copy_nodes(stack, area, stack.entries(), 0) }
+}
 
-  Painting { area, nodes }
+fn copy_nodes(stack: Stack, area: Rect, entries: [Entry], depth: Int) -> List<Node> {
+  var nodes = List<Node>()
+  for at, entry in entries {
+    if entry.depth < depth { break }
+    if entry.depth > depth { continue }
+    pixels = if entry.is_group { none } else { some(stack.pixels(entry.id, area)) }
+    members = copy_nodes(stack, area, entries[at + 1..], depth + 1)
+    nodes.push(Node { id: entry.id, settings: entry.settings, pixels, members })
+  }
+
+  nodes
 }
 
 pub fn Painting.picture(self) -> List<u8> {
@@ -27,7 +37,12 @@ fn composite(nodes: [Node], index: Int) -> Pixel {
   var result = clear
   for node in reverse nodes {
     if not node.settings.is_visible { continue }
-    own = pixel_at(node.pixels, index)
+    own = if node.pixels is some(rgba) {
+      pixel_at(rgba, index)
+    } else {
+      composite(node.members, index)
+    }
+
     result = blend(result, own, node.settings.mode, node.settings.opacity, 255)
   }
 
@@ -38,22 +53,44 @@ fn pixel_at(rgba: [u8], index: Int) -> Pixel {
   [rgba[4 * index], rgba[4 * index + 1], rgba[4 * index + 2], rgba[4 * index + 3]]
 }
 
-pub fn Painting.add_layer(edit self, id: Id, settings: Settings) {
-  @nodes.insert(0, Node {
-    id,
-    settings,
-    pixels: List.filled(4 * @area.width * @area.height, u8(0)),
-  })
+pub fn find(nodes: [Node], id: Id) -> read Node? {
+  for node in nodes {
+    if node.id == id { return node }
+    if find(node.members, id) is some(found) { return found }
+  }
+
+  none
 }
 
-pub fn Painting.remove(edit self, id: Id) { @nodes.retain(node => node.id != id) }
-
-pub fn Painting.has(self, id: Id) -> Bool { @nodes.any(node => node.id == id) }
+// Calls `change` with the list that has this id, and the position there.
+fn with_siblings(edit nodes: List<Node>, id: Id, change: fn(edit List<Node>, Int)) {
+  if nodes.find_where(node => node.id == id) is some(at) { return change(edit nodes, at) }
+  for edit node in nodes { with_siblings(edit node.members, id, change) }
+}
 
 pub fn Painting.change(edit self, id: Id, change: fn(edit Node)) {
-  for edit node in @nodes {
-    if node.id == id { change(edit node) }
+  with_siblings(edit @nodes, id, (edit nodes, at) => change(edit nodes[at]))
+}
+
+pub fn Painting.insert(edit self, node: Node, place: Place) {
+  match place {
+    :top => @nodes.insert(0, node)
+    :bottom => @nodes.push(node)
+    :above(id) => with_siblings(edit @nodes, id, (edit nodes, at) => nodes.insert(at, node))
+    :below(id) => with_siblings(edit @nodes, id, (edit nodes, at) => nodes.insert(at + 1, node))
+    :inside(id) => @change(id, group => group.members.insert(0, node))
   }
+}
+
+pub fn Painting.remove(edit self, id: Id) {
+  with_siblings(edit @nodes, id, (edit nodes, at) => { _ = nodes.remove(at) })
+}
+
+pub fn Painting.move(edit self, id: Id, place: Place) {
+  if place == :above(id) or place == :below(id) { return }
+  node = copy (find(@nodes, id) else panic("the stack moved a layer that doesn't exist"))
+  @remove(id)
+  @insert(node, place)
 }
 
 // Copies the part of `from`, which covers `from_area`, that lies in `to_area`.
