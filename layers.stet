@@ -1,7 +1,7 @@
 // A stack of layers for a painting program.
 //
 // Pixels come in and go out as bytes, row by row: red, green, blue and alpha, with the colors
-// premultiplied by the alpha.
+// premultiplied by the alpha. A mask has one byte for each pixel, from 0 (hidden) to 255 (shown).
 
 pub module
 
@@ -44,6 +44,8 @@ pub type Refusal =
   | is_a_group(Id)
   | not_a_group(Id)
   | inside_itself(Id)
+  | no_mask(Id)
+  | already_masked(Id)
   | outside_canvas(Rect)
   | wrong_size(Rect)
   | not_premultiplied(Size)
@@ -55,6 +57,8 @@ Refusal is Shown {
       :is_a_group(id) => "layer {Int(id)} is a group, which has no pixels of its own"
       :not_a_group(id) => "layer {Int(id)} isn't a group"
       :inside_itself(id) => "group {Int(id)} can't go inside itself"
+      :no_mask(id) => "layer {Int(id)} has no mask"
+      :already_masked(id) => "layer {Int(id)} already has a mask"
       :outside_canvas(area) => "{area} isn't within the canvas"
       :wrong_size(area) => "the pixels don't exactly fill {area}"
       :not_premultiplied(index) => "pixel {index} has a color above its alpha"
@@ -63,7 +67,7 @@ Refusal is Shown {
 }
 
 // One line of a layer panel. `depth` is how many groups it's inside.
-pub data Entry { id: Id, depth: Size, is_group: Bool, settings: Settings }
+pub data Entry { id: Id, depth: Size, is_group: Bool, has_mask: Bool, settings: Settings }
 
 // Each call that edits a stack is one step of its history, even if it changed nothing.
 pub type Stack {
@@ -86,16 +90,22 @@ pub fn Stack.entries(self) -> List<Entry> {
     id: layer.id,
     depth: layer.depth,
     is_group: layer.is_group(),
+    has_mask: layer.mask is not none,
     settings: layer.settings,
   })
 }
 
 pub fn Stack.settings(self, id: Id) -> Settings fails Refusal { @layers[@position(id)].settings }
 
-// A layer's own pixels, before its settings apply.
+// A layer's own pixels, before its settings and its mask apply.
 pub fn Stack.pixels(self, id: Id, area: Rect) -> List<u8> fails Refusal {
   @check_within_canvas(area)
   @pixels_at(@position(id)).pixels(area)
+}
+
+pub fn Stack.mask(self, id: Id, area: Rect) -> List<u8> fails Refusal {
+  @check_within_canvas(area)
+  @mask_at(@position(id)).pixels(area)
 }
 
 // The composited picture. It's always up to date.
@@ -168,6 +178,26 @@ pub fn Stack.write(edit self, id: Id, area: Rect, rgba: [u8]) fails Refusal {
   @commit(:pixels(at, @pixels_at(at).draft_pixels(@canvas, area, rgba)))
 }
 
+// Gives a layer or a group a mask that starts at `level` everywhere.
+pub fn Stack.add_mask(edit self, id: Id, level: u8 = 255) fails Refusal {
+  at = @position(id)
+  if @layers[at].mask is not none { fail Refusal.already_masked(id) }
+  @commit(:mask(at, Sheet<1> { background: level }))
+}
+
+pub fn Stack.remove_mask(edit self, id: Id) fails Refusal {
+  at = @position(id)
+  if @layers[at].mask is none { fail Refusal.no_mask(id) }
+  @commit(:mask(at, none))
+}
+
+// Replaces an area of a mask. Any levels that fall outside the canvas are left out.
+pub fn Stack.write_mask(edit self, id: Id, area: Rect, levels: [u8]) fails Refusal {
+  at = @position(id)
+  if levels.size != area.width * area.height { fail Refusal.wrong_size(area) }
+  @commit(:mask_levels(at, @mask_at(at).draft_pixels(@canvas, area, levels)))
+}
+
 // Takes back the latest edit. Returns false if there's none left.
 pub fn Stack.undo(edit self) -> Bool {
   @history.undo((take change) => apply(change, edit @layers, edit @composited))
@@ -230,6 +260,10 @@ fn Stack.slot(self, place: Place) -> Slot {
 
 fn Stack.pixels_at(self, at: Size) -> read Sheet<4> {
   @layers[at].pixels else fail Refusal.is_a_group(@layers[at].id)
+}
+
+fn Stack.mask_at(self, at: Size) -> read Sheet<1> {
+  @layers[at].mask else fail Refusal.no_mask(@layers[at].id)
 }
 
 fn Stack.check_within_canvas(self, area: Rect) {

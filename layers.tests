@@ -157,3 +157,31 @@ test "groups nest a thousand deep" {
   stack.write(stack.add_layer(place: place), corner, red)
   expect stack.picture(corner) == red
 }
+
+test "a mask hides part of a layer or a group" {
+  is_on_group = each(false, true)
+  var stack = Stack(3, 1)
+  group = stack.add_group()
+  ink = stack.add_layer(place: :inside(group))
+  stack.cover(ink, stack.canvas, red)
+  id = if is_on_group { group } else { ink }
+  expect stack.write_mask(id, corner, [0]) fails :no_mask(_)
+  stack.add_mask(id)
+  expect stack.add_mask(id) fails :already_masked(_)
+  expect stack.write_mask(id, corner, [0, 0]) fails :wrong_size(_)
+  stack.write_mask(id, Rect { ..corner, width: 2 }, [0, 51])
+  expect stack.picture(stack.canvas) == [0, 0, 0, 0, 51, 0, 0, 51, 255, 0, 0, 255]
+  stack.remove_mask(id)
+  expect stack.picture(corner) == red
+  expect stack.undo() and stack.mask(id, stack.canvas) == [0, 51, 255]
+}
+
+test "editing a mask recomposites only where there's paint under it" {
+  var stack = Stack(128, 64)
+  id = stack.add_layer()
+  stack.write(id, corner, red)
+  stack.add_mask(id)
+  _ = stack.refresh()
+  stack.write_mask(id, stack.canvas, List.filled(128 * 64, u8(9)))
+  expect stack.refresh() == [Rect { x: 0, y: 0, width: 64, height: 1 }]
+}

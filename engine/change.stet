@@ -4,7 +4,7 @@
 import ./layer { Layer, Settings }
 import ./outline { Slot, cut, paste, reaches_picture, shown_within }
 import ./picture { Picture }
-import ./sheet { Patch }
+import ./sheet { Patch, Sheet }
 
 // Each number is a position in the list of layers. A group is inserted, removed or moved with
 // everything in it, and a move's slot is in the list as it is without them.
@@ -14,6 +14,8 @@ pub type Change =
   | move(Size, Slot)
   | settings(Size, Settings)
   | pixels(Size, Patch<4>)
+  | mask(Size, Sheet<1>?)
+  | mask_levels(Size, Patch<1>)
 
 // Makes a change, marks what it affects in the picture, and returns the change that undoes it.
 pub fn apply(take change: Change, edit layers: List<Layer>, edit picture: Picture) -> Change {
@@ -54,6 +56,15 @@ pub fn apply(take change: Change, edit layers: List<Layer>, edit picture: Pictur
       edit pixels = layers[at].pixels else panic("a patch is drafted from a layer's pixels")
       :pixels(at, pixels.exchange(patch))
     }
+    :mask(at, mask) => {
+      mark_layer(layers, at, edit picture)
+      :mask(at, replace(edit layers[at].mask, mask))
+    }
+    :mask_levels(at, patch) => {
+      mark_under_mask(layers, at, patch, edit picture)
+      edit mask = layers[at].mask else panic("a patch is drafted from a layer's mask")
+      :mask_levels(at, mask.exchange(patch))
+    }
   }
 }
 
@@ -63,6 +74,8 @@ pub fn Change.bytes(self) -> Size {
     :insert(_, branch) => branch.sum(layer => Int(layer.bytes()))
     :remove(_) | :move(_, _) | :settings(_, _) => 0
     :pixels(_, patch) => sheet.patch_bytes(patch)
+    :mask(_, mask) => mask?.bytes() else 0
+    :mask_levels(_, patch) => sheet.patch_bytes(patch)
   }
 }
 
@@ -72,5 +85,16 @@ fn mark_layer(layers: [Layer], at: Size, edit picture: Picture) {
   for shown in shown_within(layers, at) {
     pixels = layers[shown].pixels else continue
     for cell, tile in pixels.tiles { picture.mark_stale(cell, tile.painted) }
+  }
+}
+
+// Marks the part of a mask's patch that has some paint under it.
+fn mark_under_mask(layers: [Layer], at: Size, patch: Patch<1>, edit picture: Picture) {
+  for shown in shown_within(layers, at) {
+    pixels = layers[shown].pixels else continue
+    for replacement in patch {
+      tile = pixels.tiles.get(replacement.cell) else continue
+      picture.mark_stale(replacement.cell, replacement.rows & tile.painted)
+    }
   }
 }

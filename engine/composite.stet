@@ -6,10 +6,11 @@
 import ./blending { blend_tile }
 import ./geometry { Cell }
 import ./layer { Layer }
-import ./tile { Rows, Tile }
+import ./pixel { scale }
+import ./tile { Rows, Tile, all_rows }
 
 // Some rows of one layer or group, which have to be blended.
-type Step { layer: read Layer, rows: Rows }
+type Step { layer: read Layer, rows: Rows, opacity: u8, mask: read Tile<1>? }
 
 // The members so far of a group that isn't finished. `depth` is that of the members.
 type Partial { depth: Size, tile: Box<Tile<4>> }
@@ -40,12 +41,30 @@ fn lay(step: Step, source: Tile<4>, edit picture: Tile<4>, edit groups: List<Par
 }
 
 fn Step.blend(self, source: Tile<4>, edit target: Tile<4>) {
-  settings = @layer.settings
-  blend_tile(edit target, source, @rows & source.painted, settings.mode, settings.opacity, none)
+  blend_tile(edit target, source, @rows & source.painted, @layer.settings.mode, @opacity, @mask)
 }
 
-// Lists the work from the top down, leaving out the rows that are transparent or covered. Most of
-// the time goes in fetching tiles from memory, and these rows are never fetched.
+// The rows that the step blends at full strength, in the normal mode.
+fn Step.solid_rows(self) -> Rows {
+  if @layer.settings.mode is not :normal or @opacity < 255 { return 0 }
+  @mask?.opaque else all_rows
+}
+
+// The step for `rows` of a layer, less those that its mask hides.
+fn masked_step(layer: Layer, cell: Cell, rows: Rows) -> Step {
+  step = Step { layer, rows, opacity: layer.settings.opacity, mask: none }
+  mask = layer.mask else return step
+  if mask.tiles.get(cell) is some(tile) {
+    return Step { ..step, rows: rows & tile.painted, mask: tile.value }
+  }
+
+  // The mask is even here, so it acts as an opacity.
+  opacity = u8(scale(mask.background, step.opacity))
+  Step { ..step, rows: if opacity == 0 { 0 } else { rows }, opacity }
+}
+
+// Lists the work from the top down, leaving out the rows that are transparent, masked or covered.
+// Most of the time goes in fetching tiles from memory, and these rows are never fetched.
 fn plan(layers: [Layer], cell: Cell, rows: Rows) -> List<Step> {
   var steps = List<Step>()
 
@@ -53,18 +72,17 @@ fn plan(layers: [Layer], cell: Cell, rows: Rows) -> List<Step> {
   var uncovered: List<Rows> = [rows]
   for layer in layers {
     uncovered.truncate(layer.depth + 1)
-    var seen = if layer.shows() { uncovered[layer.depth] } else { u64(0) }
-    if layer.is_group() { uncovered.push(seen) }
-    if seen == 0 { continue }
+    var step = masked_step(layer, cell, if layer.shows() { uncovered[layer.depth] } else { 0 })
+    if layer.is_group() { uncovered.push(step.rows) }
+    if step.rows == 0 { continue }
 
     if layer.pixels is some(sheet) {
       tile = sheet.tiles.get(cell) else continue
-      seen &= tile.painted
-      is_solid = layer.settings.mode is :normal and layer.settings.opacity == 255
-      if is_solid { uncovered[layer.depth] &= ~tile.opaque }
+      step.rows &= tile.painted
+      uncovered[layer.depth] &= ~(tile.opaque & step.solid_rows())
     }
 
-    if seen != 0 { steps.push(Step { layer, rows: seen }) }
+    if step.rows != 0 { steps.push(step) }
   }
 
   steps

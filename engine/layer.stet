@@ -20,11 +20,13 @@ pub data Layer {
   settings: Settings,
   // A group has none.
   pixels: Sheet<4>?,
+  // How much of each pixel shows, from 0 to 255.
+  mask: Sheet<1>? = none,
 }
 
 pub fn Layer.is_group(self) -> Bool { @pixels is none }
 
-pub fn Layer.bytes(self) -> Size { @pixels?.bytes() else 0 }
+pub fn Layer.bytes(self) -> Size { (@pixels?.bytes() else 0) + (@mask?.bytes() else 0) }
 
 pub fn Layer.shows(self) -> Bool { @settings.is_visible and @settings.opacity > 0 }
 

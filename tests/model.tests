@@ -116,6 +116,30 @@ fn Session.write(edit self, id: Id) {
   })
 }
 
+fn Session.add_mask(edit self, id: Id) {
+  level = @any_level()
+  @stack.add_mask(id, level)
+  @model.change(id, node => {
+    expect node.mask is none
+    node.mask = List.filled(canvas.width * canvas.height, level)
+  })
+}
+
+fn Session.remove_mask(edit self, id: Id) {
+  @stack.remove_mask(id)
+  @model.change(id, node => { expect node.mask.take() is not none })
+}
+
+fn Session.write_mask(edit self, id: Id) {
+  area = @any_area()
+  levels = @any_pixels(area, 1)
+  @stack.write_mask(id, area, levels)
+  @model.change(id, node => {
+    edit mask = node.mask else panic("the stack wrote to a missing mask")
+    plain.paste(edit mask, canvas, levels, area, 1)
+  })
+}
+
 fn Session.remove(edit self, id: Id) {
   @stack.remove(id)
   @model.remove(id)
@@ -124,12 +148,16 @@ fn Session.remove(edit self, id: Id) {
 fn Session.any_edit(edit self) {
   if @model.nodes.is_empty() { return @add(is_group: false) }
   id = @any_id()
-  match @rng.below(28) {
+  masked = @ids.filter(other => find(@model.nodes, other)?.mask is not none)
+  match @rng.below(38) {
     0..=4 => @add(is_group: false)
     5..=6 => @add(is_group: true)
     7..=10 => @set_settings(id)
     11..=14 => @move(id)
     15 => @remove(id)
+    16..=18 => @add_mask(id)
+    19 => @remove_mask(id)
+    20..=25 => @write_mask(@rng.choice(masked) else id)
     else => @write(id)
   }
 }
@@ -139,6 +167,8 @@ fn Session.is_justified(self, refusal: Refusal) -> Bool {
     :no_such_layer(id) => find(@model.nodes, id) is none
     :is_a_group(id) => find(@model.nodes, id) is some(node) and node.pixels is none
     :not_a_group(id) => find(@model.nodes, id) is some(node) and node.pixels is not none
+    :no_mask(id) => find(@model.nodes, id) is some(node) and node.mask is none
+    :already_masked(id) => find(@model.nodes, id) is some(node) and node.mask is not none
     :inside_itself(_) => true  // Session.move has checked it.
     else => false
   }
@@ -202,5 +232,40 @@ test "after any edits, the layers and the picture are those of the plain version
   for _ in 0..=history_steps {
     session.redo()
     session.check()
+  }
+}
+
+// This asks only the stack, so it doesn't depend on the plain version being right.
+test "a hidden or fully transparent layer never changes the picture" (seed: u32) {
+  var session = Session(seed)
+  for _ in 0..25 { session.edit_or_refusal() }
+  expected = session.stack.picture(canvas)
+  for mode in Mode.all {
+    // The new layer may be in a new group, and either of them is then made to show nothing.
+    place = session.any_place()
+    is_group = session.rng.chance(0.5)
+    settings = Settings { mode }
+    outer = (if is_group {
+      session.stack.add_group(settings, place)
+    } else {
+      session.stack.add_layer(settings, place)
+    }) catch :no_such_layer(_) | :not_a_group(_) {
+      continue
+    }
+
+    inner = if is_group { session.stack.add_layer(settings, :inside(outer)) } else { outer }
+    expect session.stack.picture(canvas) == expected
+
+    session.stack.write(inner, canvas, session.any_pixels(canvas, 4))
+    _ = session.stack.refresh()
+    id = if session.rng.chance(0.5) { inner } else { outer }
+    match session.rng.below(4) {
+      0 => session.stack.set_visible(id, false)
+      1 => session.stack.set_opacity(id, 0)
+      2 => session.stack.add_mask(id, 0)
+      else => session.stack.write(inner, canvas, List.filled(expected.size, u8(0)))
+    }
+
+    expect session.stack.picture(canvas) == expected
   }
 }

@@ -4,7 +4,13 @@ import layers { Entry, Id, Place, Rect, Settings, Stack }
 import ./plain_pixel { Pixel, blend, clear }
 
 // A group has members, and no pixels.
-pub data Node { id: Id, settings: Settings, pixels: List<u8>?, members: List<Node> = [] }
+pub data Node {
+  id: Id,
+  settings: Settings,
+  pixels: List<u8>?,
+  mask: List<u8>? = none,
+  members: List<Node> = [],
+}
 
 // The nodes are listed from the top down, and their images cover `area`.
 pub data Painting { area: Rect, nodes: List<Node> = [] }
@@ -20,8 +26,9 @@ fn copy_nodes(stack: Stack, area: Rect, entries: [Entry], depth: Int) -> List<No
     if entry.depth < depth { break }
     if entry.depth > depth { continue }
     pixels = if entry.is_group { none } else { some(stack.pixels(entry.id, area)) }
+    mask = if entry.has_mask { some(stack.mask(entry.id, area)) } else { none }
     members = copy_nodes(stack, area, entries[at + 1..], depth + 1)
-    nodes.push(Node { id: entry.id, settings: entry.settings, pixels, members })
+    nodes.push(Node { id: entry.id, settings: entry.settings, pixels, mask, members })
   }
 
   nodes
@@ -43,7 +50,8 @@ fn composite(nodes: [Node], index: Int) -> Pixel {
       composite(node.members, index)
     }
 
-    result = blend(result, own, node.settings.mode, node.settings.opacity, 255)
+    shown = if node.mask is some(levels) { levels[index] } else { u8(255) }
+    result = blend(result, own, node.settings.mode, node.settings.opacity, shown)
   }
 
   result
