@@ -1,0 +1,91 @@
+// Turns a pen's path into a row of round dabs.
+
+import ./geometry { Rect, max_side }
+
+// A dab's center and radius are in sixteenths of a pixel.
+pub const subpixels = 16
+
+// Dabs that were closer than this many pixels would cost more without looking smoother.
+const min_gap = 0.25
+
+// What a brush lays down: a color (red, green, blue), transparency, or a level on the layer's mask.
+pub type Ink = color(u8, u8, u8) | eraser | mask(u8)
+
+// In pixels. Distances across the largest dab just fit in 16 bits.
+pub type Radius = F64 where 0.0 < it <= 4095.0
+
+// The distance between dabs, as a part of their radius.
+pub type Spacing = F64 where it >= 0.0
+
+pub data Brush {
+  ink: Ink,
+  radius: Radius,
+  // How much of the radius is solid before the dab fades out, from 0 to 255.
+  hardness: u8 = 255,
+  // The most that one stroke can cover, however often it crosses itself.
+  opacity: u8 = 255,
+  // How much each dab adds.
+  flow: u8 = 255,
+  spacing: Spacing = 0.25,
+}
+
+// In pixels, so the middle of the first pixel is (0.5, 0.5). Pressure scales the brush's radius.
+pub data Point { x: F64, y: F64, pressure: F64 = 1.0 }
+
+pub fn Point.is_valid(self) -> Bool {
+  furthest = F64(2 * max_side)
+  @x.abs() <= furthest and @y.abs() <= furthest and 0.0 <= @pressure <= 1.0
+}
+
+pub data Dab { x: Int, y: Int, radius: Size }
+
+// A dab's soft edge straddles its radius, so it reaches half a pixel further.
+pub fn Dab.reach(self) -> Size { @radius + subpixels / 2 }
+
+// The pixels of the canvas that a dab might touch.
+pub fn Dab.bounds(self, canvas: Rect) -> Rect? {
+  left = max(0, (@x - @reach()).floor_div(subpixels))
+  top = max(0, (@y - @reach()).floor_div(subpixels))
+  right = min(canvas.width, (@x + @reach()).ceil_div(subpixels))
+  bottom = min(canvas.height, (@y + @reach()).ceil_div(subpixels))
+  if left >= right or top >= bottom { return none }
+  Rect { x: left, y: top, width: right - left, height: bottom - top }
+}
+
+// Where a pen is, and how far it has to go before its next dab.
+pub data Pen { last: Point? = none, until_dab: F64 = 0.0 }
+
+// Moves in a straight line to a valid point, and calls `visit` for each dab on the way.
+pub fn Pen.move_to(edit self, to: Point, brush: Brush, visit: fn(Dab)) {
+  from = replace(edit @last, to) else {
+    @until_dab = dab_at(to, brush, visit)
+    return
+  }
+
+  (dx, dy) = (to.x - from.x, to.y - from.y)
+  length = (dx * dx + dy * dy).sqrt()
+  while @until_dab <= length {
+    part = @until_dab / length
+    pressure = from.pressure + (to.pressure - from.pressure) * part
+    @until_dab += dab_at(
+      Point { x: from.x + dx * part, y: from.y + dy * part, pressure },
+      brush,
+      visit,
+    )
+  }
+
+  @until_dab -= length
+}
+
+// Makes one dab, unless it's too small to have a size, and returns the distance to the next.
+fn dab_at(point: Point, brush: Brush, visit: fn(Dab)) -> F64 {
+  radius = brush.radius * point.pressure
+  dab = Dab { x: to_subpixels(point.x), y: to_subpixels(point.y), radius: to_subpixels(radius) }
+  if dab.radius == 0 { return min_gap }
+  visit(dab)
+  max(brush.spacing * radius, min_gap)
+}
+
+fn to_subpixels(pixels: F64) -> Int {
+  (pixels * F64(subpixels)).round().to_int() else panic("points and radii have a range")
+}
