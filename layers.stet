@@ -5,6 +5,7 @@
 
 pub module
 
+import ./engine/brush
 import ./engine/change { Change, apply }
 import ./engine/geometry
 import ./engine/history { History }
@@ -33,6 +34,18 @@ pub type Settings = layer.Settings
 
 // How much history to keep: at most `steps` edits (1,000), holding at most `bytes` (1 GiB).
 pub type HistoryLimit = history.Limit
+
+// A round brush. It needs an `ink` and a `radius`, and may set `hardness`, `opacity` and `flow`
+// (each from 0 to 255), and the `spacing` of its dabs.
+pub type Brush = brush.Brush
+pub type Radius = brush.Radius
+pub type Spacing = brush.Spacing
+
+// `:color(red, green, blue)` or `:eraser` for a layer's pixels, or `:mask(level)` for its mask.
+pub type Ink = brush.Ink
+
+// A pen's position in pixels, and its `pressure` from 0 to 1, which scales the brush's radius.
+pub type Point = brush.Point
 
 // Where to put a layer. `top` and `bottom` are outside every group, `above` and `below` are in the
 // same group as that neighbor, and `inside` is at the top of that group.

@@ -38,6 +38,14 @@ pub inline fn scale(value: u16, strength: u16) -> u16 {
   div255(value *% strength)
 }
 
+// Moves a channel `amount` / 255 of the way to another.
+pub inline fn mix(from: u16, to: u16, amount: u16) -> u16 {
+  claim if from <= 255 and amount == 0 { result == from }
+  claim if to <= 255 and amount == 255 { result == to }
+
+  div255(from *% (255 -% amount) +% to *% amount)
+}
+
 // Divides and rounds to the nearest, up to a quotient of 255. Vectors can't divide integers, so
 // this is long division.
 inline fn quotient(dividend: u16, divisor: u16) -> u16 {

@@ -18,21 +18,33 @@ pub type Patch<n> = List<Replacement<n>>
 
 // Calls `draw` on a copy of each cell's tile, in parallel, and returns the ones that it changed.
 pub fn Sheet.draft<n>(self, cells: [Cell], draw: pure fn(Cell, edit Tile<n>)) -> Patch<n> {
-  blank = Frozen.of(Tile<n>.filled(@background))
-  var patch = parallel.map(cells, cell => {
-    before = @tiles.get(cell) else blank
-    var after = copy before
-    rows = after.edit_value(tile => {
-      draw(cell, edit tile)
-      tile.finish_edit(before.value)
-    })
-
-    Replacement { cell, tile: if @is_background(after.value) { none } else { some(after) }, rows }
+  blank = @blank_tile()
+  drafts = parallel.map(cells, cell => {
+    @redraw(cell, @tiles.get(cell) else blank, tile => draw(cell, edit tile))
   })
 
-  patch.retain(replacement => replacement.rows != 0)
-  patch
+  drafts.filter_map(replacement => replacement)
 }
+
+// Calls `draw` on a copy of a cell's tile, which is `before`. Returns none if nothing changed.
+pub fn Sheet.redraw<n>(
+  self,
+  cell: Cell,
+  before: Frozen<Tile<n>>,
+  draw: pure fn(edit Tile<n>),
+) -> Replacement<n>? {
+  var after = copy before
+  rows = after.edit_value(tile => {
+    draw(edit tile)
+    tile.finish_edit(before.value)
+  })
+
+  if rows == 0 { return none }
+  Replacement { cell, tile: if @is_background(after.value) { none } else { some(after) }, rows }
+}
+
+// What a cell with no tile looks like.
+pub fn Sheet.blank_tile<n>(self) -> Frozen<Tile<n>> { Frozen.of(Tile<n>.filled(@background)) }
 
 fn Sheet.is_background<n>(self, tile: Tile<n>) -> Bool {
   (@background == 0 and tile.painted == 0)

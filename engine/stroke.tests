@@ -1,0 +1,59 @@
+import random
+import ../tests/plain_brush
+
+const canvas = Rect { x: 0, y: 0, width: 80, height: 70 }
+
+fn drawn(brush: Brush, points: [Point], area: Rect = canvas) -> List<u8> {
+  var sheet = Sheet<1> {}, stroke = Stroke<1>(brush, [255])
+  _ = sheet.exchange(stroke.draft(sheet, area, points))
+  sheet.pixels(area)
+}
+
+test "a hard dab is a solid disk of its radius" {
+  radius = each(2.0, 5.5, 20.0)
+  levels = drawn(Brush { ink: :mask(255), radius }, [Point { x: 58.0, y: 48.25 }])
+  for index, level in levels {
+    (dx, dy) = (F64(index % 80) + 0.5 - 58.0, F64(index / 80) + 0.5 - 48.25)
+    distance = (dx * dx + dy * dy).sqrt()
+    if distance <= radius - 0.5 { expect level == 255 }
+    if distance >= radius + 0.5 { expect level == 0 }
+  }
+}
+
+test "a stroke never passes its opacity, and a faint flow builds up to it" {
+  scrub = List.filled_by(400, i => Point { x: 30.0 + F64(i % 2), y: 30.0 })
+  brush = Brush { ink: :mask(255), radius: 4.0, opacity: 200, flow: 1, spacing: 0.0 }
+  expect drawn(brush, scrub[..1]).max() == 1
+  expect drawn(brush, scrub + scrub).max() == 200
+}
+
+test "vectors draw as the plain version does, in one call or several" (seed: u32) {
+  var rng = random.new(seed)
+  radius = rng.choice([0.02, 0.4, 3.0, 17.3, 60.0, 4095.0]) else panic("the list isn't empty")
+  levels = rng.bytes(4)
+  brush = Brush {
+    ink: :mask(levels[0]),
+    radius,
+    hardness: if rng.chance(0.3) { 255 } else { levels[1] },
+    opacity: if rng.chance(0.3) { 255 } else { levels[2] },
+    flow: if rng.chance(0.3) { 255 } else { levels[3] },
+    spacing: 0.2 + rng.float(),
+  }
+
+  // The points stray as far as the brush can reach from.
+  points = List.filled_by(3, _ => {
+    (x, y) = (rng.float() * (80.0 + 2.0 * radius), rng.float() * (70.0 + 2.0 * radius))
+    Point { x: x - radius, y: y - radius, pressure: min(1.0, 2.0 * rng.float()) }
+  })
+
+  var sheet = Sheet<1> { background: 90 }, stroke = Stroke<1>(brush, [levels[0]])
+  for part in points.chunks(rng.between(1, 3)) {
+    _ = sheet.exchange(stroke.draft(sheet, canvas, part))
+  }
+
+  var expected = List.filled(80 * 70, u8(90))
+  plain_brush.draw(edit expected, canvas, brush, points)
+  expect sheet.pixels(canvas) == expected
+  expect sheet.pixels(Rect { x: 80, y: 0, width: 48, height: 128 }).all(level => level == 90)
+  expect sheet.pixels(Rect { x: 0, y: 70, width: 128, height: 58 }).all(level => level == 90)
+}

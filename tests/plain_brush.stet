@@ -1,0 +1,79 @@
+// The plain version of a brush: one pixel at a time, in ordinary integers.
+
+import layers { Brush, Point, Rect }
+import ./plain_pixel { nearest }
+
+// In sixteenths of a pixel.
+type Dab { x: Int, y: Int, radius: Int }
+
+fn sixteenths(pixels: F64) -> Int { (pixels * 16.0).round().to_int() else panic("out of range") }
+
+fn dabs_along(brush: Brush, points: [Point]) -> List<Dab> {
+  var dabs = List<Dab>(), ahead = 0.0
+  for index, to in points {
+    from = points[max(0, index - 1)]
+    length = ((to.x - from.x) * (to.x - from.x) + (to.y - from.y) * (to.y - from.y)).sqrt()
+    while ahead <= length {
+      part = if index == 0 { 0.0 } else { ahead / length }
+      radius = brush.radius * (from.pressure + (to.pressure - from.pressure) * part)
+      (x, y) = (from.x + (to.x - from.x) * part, from.y + (to.y - from.y) * part)
+      if sixteenths(radius) > 0 {
+        dabs.push(Dab { x: sixteenths(x), y: sixteenths(y), radius: sixteenths(radius) })
+        ahead += max(brush.spacing * radius, 0.25)
+      } else {
+        ahead += 0.25
+      }
+    }
+
+    ahead -= length
+  }
+
+  dabs
+}
+
+// (n / limit)^2, where 65,535 stands for 1 or more.
+fn squared(n: Int, limit: Int) -> Int {
+  if n >= limit { return 65_535 }
+  ratio = n * (65_535 * 65_536 / limit) / 65_536
+  ratio * ratio / 65_536
+}
+
+// How far a stroke moves a pixel toward its ink, from 0 to 255.
+fn amount_at(brush: Brush, dabs: [Dab], x: Int, y: Int) -> Int {
+  var covered = 0
+  for dab in dabs {
+    reach = dab.radius + 8
+    depth = 65_535
+      - squared((16 * x + 8 - dab.x).abs(), reach)
+      - squared((16 * y + 8 - dab.y).abs(), reach)
+    if depth <= 0 { continue }
+    core = max(0, min(dab.radius * brush.hardness / 255, dab.radius - 8))
+    added = squared(depth, 65_535 - squared(core, reach)) * brush.flow * 257 / 65_536
+    if added > 0 {
+      covered = min(65_535, covered + (65_535 - covered) * added / 65_536 + 1)
+    }
+  }
+
+  nearest(covered * brush.opacity / 256, 256)
+}
+
+// The channels of the pixel that a brush moves others toward.
+pub fn ink_of(brush: Brush) -> List<u8> {
+  match brush.ink {
+    :color(red, green, blue) => [red, green, blue, 255]
+    :eraser => [0, 0, 0, 0]
+    :mask(level) => [level]
+  }
+}
+
+// Draws a whole stroke on an image that covers `area`.
+pub fn draw(edit image: [u8], area: Rect, brush: Brush, points: [Point]) {
+  (dabs, ink) = (dabs_along(brush, points), ink_of(brush))
+  for index in 0..area.width * area.height {
+    amount = amount_at(brush, dabs, area.x + index % area.width, area.y + index / area.width)
+    for channel, level in ink {
+      at = index * ink.size + channel
+      image[at] = u8(nearest(image[at] * (255 - amount) + level * amount, 255))
+    }
+  }
+}
