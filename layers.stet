@@ -14,6 +14,7 @@ import ./engine/outline { Slot, end_of }
 import ./engine/picture { Picture }
 import ./engine/pixel
 import ./engine/sheet { Sheet }
+import ./engine/stroke { Stroke }
 
 // A rectangle of pixels: `Rect { x, y, width, height }`, from the canvas's top left corner.
 pub type Rect = geometry.Rect
@@ -62,6 +63,8 @@ pub type Refusal =
   | outside_canvas(Rect)
   | wrong_size(Rect)
   | not_premultiplied(Size)
+  | bad_point(Size)
+  | no_stroke
 
 Refusal is Shown {
   fn text(self) -> Text {
@@ -75,6 +78,8 @@ Refusal is Shown {
       :outside_canvas(area) => "{area} isn't within the canvas"
       :wrong_size(area) => "the pixels don't exactly fill {area}"
       :not_premultiplied(index) => "pixel {index} has a color above its alpha"
+      :bad_point(index) => "point {index} has a position or a pressure that's out of range"
+      :no_stroke => "there's no stroke to extend"
     }
   }
 }
@@ -82,12 +87,18 @@ Refusal is Shown {
 // One line of a layer panel. `depth` is how many groups it's inside.
 pub data Entry { id: Id, depth: Size, is_group: Bool, has_mask: Bool, settings: Settings }
 
-// Each call that edits a stack is one step of its history, even if it changed nothing.
+// A stroke on the pixels or the mask of the layer at some position.
+type OpenStroke = on_pixels(Size, Stroke<4>) | on_mask(Size, Stroke<1>)
+
+// Each call that edits a stack, apart from `extend_stroke`, is one step of its history, even if it
+// changed nothing.
 pub type Stack {
   pub readonly canvas: Rect,
   layers: List<Layer>,
   composited: Picture,
   history: History,
+  // The latest edit, if that was a stroke.
+  open_stroke: OpenStroke? = none,
   next_id: Int,
 }
 
@@ -211,8 +222,45 @@ pub fn Stack.write_mask(edit self, id: Id, area: Rect, levels: [u8]) fails Refus
   @commit(:mask_levels(at, @mask_at(at).draft_pixels(@canvas, area, levels)))
 }
 
+// Sets every pixel of an area to an ink.
+pub fn Stack.fill(edit self, id: Id, area: Rect, ink: Ink) fails Refusal {
+  (at, inside) = (@position(id), area.overlap(@canvas))
+  @commit(match ink {
+    :color(red, green, blue) =>
+      :pixels(at, @pixels_at(at).draft_fill(inside, [red, green, blue, 255]))
+    :eraser => :pixels(at, @pixels_at(at).draft_fill(inside, [0, 0, 0, 0]))
+    :mask(level) => :mask_levels(at, @mask_at(at).draft_fill(inside, [level]))
+  })
+}
+
+// Draws straight lines through the points, which may be outside the canvas. One point makes a dot.
+pub fn Stack.stroke(edit self, id: Id, brush: Brush, points: [Point]) fails Refusal {
+  at = @position(id)
+  check_points(points)
+  var open: OpenStroke = match brush.ink {
+    :color(red, green, blue) => :on_pixels(at, Stroke<4>(brush, [red, green, blue, 255]))
+    :eraser => :on_pixels(at, Stroke<4>(brush, [0, 0, 0, 0]))
+    :mask(level) => :on_mask(at, Stroke<1>(brush, [level]))
+  }
+
+  @commit(@draft_stroke(edit open, points))
+  @open_stroke = open
+}
+
+// Carries on the latest stroke as the pen moves, in the same step of the history. The result is
+// the same as if `stroke` had been given all the points. Any other edit, undo or redo ends a
+// stroke.
+pub fn Stack.extend_stroke(edit self, points: [Point]) fails Refusal {
+  check_points(points)
+  var open = @open_stroke.take() else fail Refusal.no_stroke
+  change = @draft_stroke(edit open, points)
+  @history.extend_latest(apply(change, edit @layers, edit @composited))
+  @open_stroke = open
+}
+
 // Takes back the latest edit. Returns false if there's none left.
 pub fn Stack.undo(edit self) -> Bool {
+  if @history.undo_count() > 0 { @open_stroke = none }
   @history.undo((take change) => apply(change, edit @layers, edit @composited))
 }
 
@@ -233,7 +281,21 @@ fn Stack.add(edit self, take settings: Settings, take pixels: Sheet<4>?, place: 
 }
 
 fn Stack.commit(edit self, take change: Change) {
+  @open_stroke = none
   @history.record(apply(change, edit @layers, edit @composited))
+}
+
+fn Stack.draft_stroke(self, edit open: OpenStroke, points: [Point]) -> Change {
+  match edit open {
+    :on_pixels(at, stroke) => :pixels(at, stroke.draft(@pixels_at(at), @canvas, points))
+    :on_mask(at, stroke) => :mask_levels(at, stroke.draft(@mask_at(at), @canvas, points))
+  }
+}
+
+fn check_points(points: [Point]) {
+  if points.find_where(point => not point.is_valid()) is some(index) {
+    fail Refusal.bad_point(index)
+  }
 }
 
 // The first pixel that has a color above its alpha. Blending one would overflow.

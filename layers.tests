@@ -185,3 +185,48 @@ test "editing a mask recomposites only where there's paint under it" {
   stack.write_mask(id, stack.canvas, List.filled(128 * 64, u8(9)))
   expect stack.refresh() == [Rect { x: 0, y: 0, width: 64, height: 1 }]
 }
+
+const pencil = Brush { ink: :color(255, 0, 0), radius: 3.0 }
+const origin = Point { x: 0.5, y: 0.5 }
+
+test "a stroke that's drawn in parts is undone in one step" {
+  var stack = Stack(200, 10)
+  id = stack.add_layer()
+  stack.fill(id, stack.canvas, :color(128, 128, 128))
+  before = stack.picture(stack.canvas)
+  stack.stroke(id, pencil, [origin])
+  stack.extend_stroke([Point { x: 100.0, y: 9.0 }])
+  expect stack.extend_stroke([origin, Point { ..origin, pressure: 1.5 }]) fails :bad_point(1)
+  stack.extend_stroke([Point { x: 300.0, y: 0.0 }])
+  after = stack.picture(stack.canvas)
+  expect stack.picture(corner) == red and stack.undo_count() == 3
+  expect stack.undo() and stack.picture(stack.canvas) == before
+  expect stack.redo() and stack.picture(stack.canvas) == after
+}
+
+test "another edit or an undo ends a stroke, and a refusal doesn't" {
+  var stack = Stack(10, 10)
+  id = stack.add_layer()
+  expect stack.extend_stroke([origin]) fails :no_stroke
+  stack.stroke(id, pencil, [origin])
+  expect stack.stroke(id, Brush { ..pencil, ink: :mask(0) }, [origin]) fails :no_mask(_)
+  expect not stack.redo()
+  stack.extend_stroke([origin])
+  if each(false, true) { _ = stack.add_layer() } else { expect stack.undo() and stack.redo() }
+  expect stack.extend_stroke([origin]) fails :no_stroke
+}
+
+test "a stroke can be extended with no history" {
+  var stack = Stack(10, 10, HistoryLimit { steps: 0 })
+  stack.stroke(stack.add_layer(), pencil, [Point { x: 9.0, y: 9.0 }])
+  stack.extend_stroke([origin])
+  expect stack.picture(corner) == red and not stack.undo()
+}
+
+test "the far corner of the largest canvas can be painted" {
+  side = 1 << 20
+  var stack = Stack(side, side)
+  stack.stroke(stack.add_layer(), pencil, [Point { x: F64(side), y: F64(side) }])
+  expect stack.picture(Rect { ..corner, x: side - 1, y: side - 1 }) == red
+  expect stack.refresh().size == 1
+}

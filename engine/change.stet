@@ -68,6 +68,16 @@ pub fn apply(take change: Change, edit layers: List<Layer>, edit picture: Pictur
   }
 }
 
+// Makes the undo of a stroke's earlier parts also undo its next part.
+pub fn Change.absorb(edit self, take next: Change) {
+  match take next {
+    :pixels(_, second) if edit self is :pixels(_, first) => sheet.absorb(edit first, second)
+    :mask_levels(_, second) if edit self is :mask_levels(_, first) =>
+      sheet.absorb(edit first, second)
+    else => panic("a stroke's parts all change one sheet")
+  }
+}
+
 // The memory of the tiles that a change holds. A tile that's shared counts each time.
 pub fn Change.bytes(self) -> Size {
   match self {

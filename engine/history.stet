@@ -34,10 +34,16 @@ pub fn History.record(edit self, take inverse: Change) {
   }
 }
 
+// Keeps the inverse of a stroke's next part, in the same step as its earlier parts.
+pub fn History.extend_latest(edit self, take inverse: Change) {
+  var latest = @pop_undo() else return  // The limit is 0 steps.
+  latest.absorb(inverse)
+  @record(latest)
+}
+
 // `apply` makes a change and returns its inverse.
 pub fn History.undo(edit self, apply: fn(take Change) -> Change) -> Bool {
-  change = @undos.pop_back() else return false
-  @undo_bytes -= change.bytes()
+  change = @pop_undo() else return false
   @redos.push(apply(change))
   true
 }
@@ -51,4 +57,10 @@ pub fn History.redo(edit self, apply: fn(take Change) -> Change) -> Bool {
 fn History.push_undo(edit self, take change: Change) {
   @undo_bytes += change.bytes()
   @undos.push_back(change)
+}
+
+fn History.pop_undo(edit self) -> Change? {
+  change = try @undos.pop_back()
+  @undo_bytes -= change.bytes()
+  change
 }

@@ -67,6 +67,18 @@ pub fn patch_bytes<n>(patch: [Replacement<n>]) -> Size {
   patch.count(replacement => replacement.tile is not none) * n * tile_side * tile_side
 }
 
+// Makes `first`, which undoes an edit, also undo the next edit, whose own undo is `second`.
+pub fn absorb<n>(edit first: Patch<n>, take second: Patch<n>) {
+  var positions = Map<Cell, Size>()
+  for at, replacement in first { positions[replacement.cell] = at }
+  for replacement in take second {
+    match positions.get(replacement.cell) {
+      some(at) => first[at].rows |= replacement.rows
+      none => first.push(replacement)
+    }
+  }
+}
+
 // The patch that copies in `pixels`, which fill `area` row by row, apart from any outside `canvas`.
 pub fn Sheet.draft_pixels<n>(self, canvas: Rect, area: Rect, pixels: [u8]) -> Patch<n> {
   require pixels.size == area.width * area.height * n
@@ -77,6 +89,19 @@ pub fn Sheet.draft_pixels<n>(self, canvas: Rect, area: Rect, pixels: [u8]) -> Pa
     for y in part.y..part.y + part.height {
       at = ((y - area.y) * area.width + part.x - area.x) * n
       tile.write_row(part.x - cell.x, y - cell.y, pixels[at..at + part.width * n])
+    }
+  })
+}
+
+// The patch that sets every pixel of `area` to `ink`.
+pub fn Sheet.draft_fill<n>(self, area: Rect, ink: [u8; n]) -> Patch<n> {
+  @draft(cells_in(area), (cell, edit tile) => {
+    part = area.overlap(cell.area())
+    left = part.x - cell.x
+    for y in part.y - cell.y..part.y - cell.y + part.height {
+      for channel in 0..n {
+        tile.rows[y][channel][left..left + part.width].fill(ink[channel])
+      }
     }
   })
 }

@@ -1,7 +1,8 @@
 // Makes random edits to a stack and to the plain version, and compares them as it goes.
 
-import layers { HistoryLimit, Id, Mode, Place, Rect, Refusal, Settings, Stack }
+import layers { Brush, HistoryLimit, Id, Ink, Mode, Place, Point, Rect, Refusal, Settings, Stack }
 import random
+import ./plain_brush
 import ./plain { Node, Painting, find }
 
 // Four tiles, of which three are cut by the canvas's edges.
@@ -140,6 +141,49 @@ fn Session.write_mask(edit self, id: Id) {
   })
 }
 
+fn Session.any_ink(edit self, id: Id) -> Ink {
+  has_mask = find(@model.nodes, id)?.mask is not none
+  if @rng.chance(if has_mask { 0.5 } else { 0.05 }) { return :mask(@any_level()) }
+  if @rng.chance(0.25) { :eraser } else { :color(@any_level(), @any_level(), @any_level()) }
+}
+
+fn Session.fill(edit self, id: Id) {
+  (area, ink) = (@any_area(), @any_ink(id))
+  @stack.fill(id, area, ink)
+  pixel = plain_brush.channels_of(ink)
+  filled = pixel.repeat(area.width * area.height)
+  @model.change(id, node => plain.paste(edit node.image(ink), canvas, filled, area, pixel.size))
+}
+
+// The stack gets the points a few at a time, and the model gets them all at once.
+fn Session.stroke(edit self, id: Id) {
+  brush = Brush {
+    ink: @any_ink(id),
+    radius: 2.0 + 40.0 * @rng.float(),
+    hardness: @any_level(),
+    opacity: @any_level(),
+    flow: @any_level(),
+    spacing: 0.7,
+  }
+
+  points = List.filled_by(@rng.below(5), _ => {
+    Point {
+      x: 100.0 * @rng.float() - 10.0,
+      y: 100.0 * @rng.float() - 10.0,
+      pressure: 0.5 + 0.5 * @rng.float(),
+    }
+  })
+
+  first = @rng.between(0, points.size)
+  @stack.stroke(id, brush, points[..first])
+  for point in points[first..] {
+    if @rng.chance(0.5) { @redraw_screen() }
+    @stack.extend_stroke([point])
+  }
+
+  @model.change(id, node => plain_brush.draw(edit node.image(brush.ink), canvas, brush, points))
+}
+
 fn Session.remove(edit self, id: Id) {
   @stack.remove(id)
   @model.remove(id)
@@ -149,7 +193,7 @@ fn Session.any_edit(edit self) {
   if @model.nodes.is_empty() { return @add(is_group: false) }
   id = @any_id()
   masked = @ids.filter(other => find(@model.nodes, other)?.mask is not none)
-  match @rng.below(38) {
+  match @rng.below(46) {
     0..=4 => @add(is_group: false)
     5..=6 => @add(is_group: true)
     7..=10 => @set_settings(id)
@@ -158,6 +202,8 @@ fn Session.any_edit(edit self) {
     16..=18 => @add_mask(id)
     19 => @remove_mask(id)
     20..=25 => @write_mask(@rng.choice(masked) else id)
+    26..=28 => @fill(id)
+    29..=35 => @stroke(id)
     else => @write(id)
   }
 }
@@ -196,6 +242,12 @@ fn Session.redo(edit self) {
   if @later.pop() is some(painting) { @earlier.push(replace(edit @model, painting)) }
 }
 
+fn Session.redraw_screen(edit self) {
+  for area in @stack.refresh() {
+    plain.paste(edit @screen, canvas, @stack.picture(area), area, 4)
+  }
+}
+
 fn Session.check(edit self) {
   expect plain.copy_of(@stack, canvas) == @model
   expect @stack.undo_count() == @earlier.size and @stack.redo_count() == @later.size
@@ -205,10 +257,7 @@ fn Session.check(edit self) {
   expected = @model.picture()
   expect @stack.picture(canvas) == expected
   if @rng.chance(0.3) { return }
-  for area in @stack.refresh() {
-    plain.paste(edit @screen, canvas, @stack.picture(area), area, 4)
-  }
-
+  @redraw_screen()
   expect @screen == expected
 }
 

@@ -1,6 +1,6 @@
 // The plain version of a painting: whole images, composited from scratch a pixel at a time.
 
-import layers { Entry, Id, Place, Rect, Settings, Stack }
+import layers { Entry, Id, Ink, Place, Rect, Settings, Stack }
 import ./plain_pixel { Pixel, blend, clear }
 
 // A group has members, and no pixels.
@@ -99,6 +99,15 @@ pub fn Painting.move(edit self, id: Id, place: Place) {
   node = copy (find(@nodes, id) else panic("the stack moved a layer that doesn't exist"))
   @remove(id)
   @insert(node, place)
+}
+
+// The image that an ink goes on.
+pub fn Node.image(self, ink: Ink) -> edit List<u8> {
+  if ink is :mask(_) {
+    @mask else panic("the stack drew on a missing mask")
+  } else {
+    @pixels else panic("the stack drew on a group")
+  }
 }
 
 // Copies the part of `from`, which covers `from_area`, that lies in `to_area`.

@@ -1,6 +1,6 @@
 // The plain version of a brush: one pixel at a time, in ordinary integers.
 
-import layers { Brush, Point, Rect }
+import layers { Brush, Ink, Point, Rect }
 import ./plain_pixel { nearest }
 
 // In sixteenths of a pixel.
@@ -57,9 +57,9 @@ fn amount_at(brush: Brush, dabs: [Dab], x: Int, y: Int) -> Int {
   nearest(covered * brush.opacity / 256, 256)
 }
 
-// The channels of the pixel that a brush moves others toward.
-pub fn ink_of(brush: Brush) -> List<u8> {
-  match brush.ink {
+// The channels of the pixel that an ink moves others toward.
+pub fn channels_of(ink: Ink) -> List<u8> {
+  match ink {
     :color(red, green, blue) => [red, green, blue, 255]
     :eraser => [0, 0, 0, 0]
     :mask(level) => [level]
@@ -68,7 +68,7 @@ pub fn ink_of(brush: Brush) -> List<u8> {
 
 // Draws a whole stroke on an image that covers `area`.
 pub fn draw(edit image: [u8], area: Rect, brush: Brush, points: [Point]) {
-  (dabs, ink) = (dabs_along(brush, points), ink_of(brush))
+  (dabs, ink) = (dabs_along(brush, points), channels_of(brush.ink))
   for index in 0..area.width * area.height {
     amount = amount_at(brush, dabs, area.x + index % area.width, area.y + index / area.width)
     for channel, level in ink {
