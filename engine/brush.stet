@@ -64,6 +64,8 @@ pub fn Pen.move_to(edit self, to: Point, brush: Brush, visit: fn(Dab)) {
 
   (dx, dy) = (to.x - from.x, to.y - from.y)
   length = (dx * dx + dy * dy).sqrt()
+
+  // allow(may-not-terminate): each pass adds at least `min_gap`, and valid points are finite.
   while @until_dab <= length {
     part = @until_dab / length
     pressure = from.pressure + (to.pressure - from.pressure) * part

@@ -27,6 +27,8 @@ fn copy_nodes(stack: Stack, area: Rect, entries: [Entry], depth: Int) -> List<No
     if entry.depth > depth { continue }
     pixels = if entry.is_group { none } else { some(stack.pixels(entry.id, area)) }
     mask = if entry.has_mask { some(stack.mask(entry.id, area)) } else { none }
+
+    // allow(may-not-terminate): each call goes one level down the tests' shallow trees.
     members = copy_nodes(stack, area, entries[at + 1..], depth + 1)
     nodes.push(Node { id: entry.id, settings: entry.settings, pixels, mask, members })
   }
@@ -64,6 +66,8 @@ fn pixel_at(rgba: [u8], index: Int) -> Pixel {
 pub fn find(nodes: [Node], id: Id) -> read Node? {
   for node in nodes {
     if node.id == id { return node }
+
+    // allow(may-not-terminate): each call goes one level down the tests' shallow trees.
     if find(node.members, id) is some(found) { return found }
   }
 
@@ -73,6 +77,8 @@ pub fn find(nodes: [Node], id: Id) -> read Node? {
 // Calls `change` with the list that has this id, and the position there.
 fn with_siblings(edit nodes: List<Node>, id: Id, change: fn(edit List<Node>, Int)) {
   if nodes.find_where(node => node.id == id) is some(at) { return change(edit nodes, at) }
+
+  // allow(may-not-terminate): each call goes one level down the tests' shallow trees.
   for edit node in nodes { with_siblings(edit node.members, id, change) }
 }
 

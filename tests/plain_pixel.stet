@@ -10,13 +10,17 @@ pub const clear: Pixel = [0, 0, 0, 0]
 // Divides and rounds to the nearest, with halves going up.
 pub fn nearest(dividend: Int, divisor: Int) -> Int { (2 * dividend + divisor) / (2 * divisor) }
 
+fn hard_light(s: Int, sa: Int, d: Int, da: Int) -> Int {
+  if 2 * s <= sa { 2 * s * d } else { sa * da - 2 * (sa - s) * (da - d) }
+}
+
 // The textbook formula of each mode, with s / sa on top of d / da, multiplied through by sa * da.
 fn mixed(mode: Mode, s: Int, sa: Int, d: Int, da: Int) -> Int {
   match mode {
     :normal => s * da
     :multiply => s * d
     :screen => sa * da - (sa - s) * (da - d)
-    :overlay => mixed(:hard_light, d, da, s, sa)
+    :overlay => hard_light(d, da, s, sa)
     :darken => min(s * da, d * sa)
     :lighten => max(s * da, d * sa)
     :color_dodge if d == 0 => 0
@@ -25,8 +29,7 @@ fn mixed(mode: Mode, s: Int, sa: Int, d: Int, da: Int) -> Int {
     :color_burn if d == da => sa * da
     :color_burn if s == 0 => 0
     :color_burn => sa * max(0, da - nearest((da - d) * sa, s))
-    :hard_light if 2 * s <= sa => 2 * s * d
-    :hard_light => sa * da - 2 * (sa - s) * (da - d)
+    :hard_light => hard_light(s, sa, d, da)
     :soft_light if da == 0 => 0
     :soft_light => (sa - 2 * s) * nearest(d * d, da) + 2 * s * d
     :difference => (s * da - d * sa).abs()

@@ -1,0 +1,120 @@
+// Makes several hundred strokes, undos and redos on the generated painting, and checks the results
+// against the plain version.
+
+import crc
+import layers { Rect, Stack }
+import parallel
+import random
+import ./painting
+import ../tests/plain
+import ../tests/plain_brush
+
+// Comparing in bands saves holding a plain copy of all the layers at once.
+const band_height = 50
+
+fn check(is_right: Bool, what: Str) {
+  if not is_right { panic("wrong: {what}") }
+}
+
+fn bands(canvas: Rect) -> List<Rect> {
+  List.filled_by(canvas.height / band_height, n => Rect {
+    ..canvas,
+    y: n * band_height,
+    height: band_height,
+  })
+}
+
+fn check_picture(edit stack: Stack, screen: [u8]) {
+  check(stack.picture(stack.canvas) == screen, "the areas that refresh returned")
+  matches = parallel.map(bands(stack.canvas), band => {
+    row_bytes = 4 * band.width
+    plain.copy_of(stack, band).picture()
+      == screen[band.y * row_bytes..(band.y + band.height) * row_bytes]
+  })
+
+  check(matches.all(is_same => is_same), "the picture")
+}
+
+// A checksum of each layer's pixels and mask.
+fn checksums(stack: Stack) -> List<u32> {
+  parallel.map(stack.entries(), entry => {
+    of_pixels = if entry.is_group {
+      u32(0)
+    } else {
+      crc.crc32(0, stack.pixels(entry.id, stack.canvas))
+    }
+
+    if entry.has_mask {
+      crc.crc32(of_pixels, stack.mask(entry.id, stack.canvas))
+    } else {
+      of_pixels
+    }
+  })
+}
+
+fn redraw(edit stack: Stack, edit screen: [u8]) {
+  for area in stack.refresh() {
+    plain.paste(edit screen, stack.canvas, stack.picture(area), area, 4)
+  }
+}
+
+// Draws a stroke, and compares a square at its middle with the plain brush's.
+fn draw(edit stack: Stack, stroke: painting.Stroke) {
+  middle = stroke.points[stroke.points.size / 2]
+  area = Rect {
+    x: (middle.x - 50.0).to_int_clamped(0, stack.canvas.width - 100),
+    y: (middle.y - 50.0).to_int_clamped(0, stack.canvas.height - 100),
+    width: 100,
+    height: 100,
+  }
+
+  var expected = plain.copy_of(stack, area)
+  expected.change(stroke.id, node => {
+    plain_brush.draw(edit node.image(stroke.brush.ink), area, stroke.brush, stroke.points)
+  })
+
+  stack.stroke(stroke.id, stroke.brush, stroke.points)
+  check(plain.copy_of(stack, area) == expected, "a stroke")
+}
+
+fn main() {
+  var rng = random.new(1)
+  var stack = painting.generate(edit rng)
+  var screen = List.filled(4 * stack.canvas.width * stack.canvas.height, u8(0))
+  (first_entries, first_checksums) = (stack.entries(), checksums(stack))
+
+  var edits = 0
+  for round in 0..600 {
+    draw(edit stack, painting.any_stroke(stack, edit rng))
+    edits += 1
+    if round % 40 == 0 {
+      moved = first_entries.filter(entry => not entry.is_group)[rng.below(30)]
+      stack.move(moved.id, :above(first_entries[rng.below(first_entries.size)].id))
+      stack.set_visible(moved.id, round % 80 == 0)
+      edits += 2
+    }
+
+    redraw(edit stack, edit screen)
+    if rng.chance(0.3) {
+      check(stack.undo(), "an undo")
+      redraw(edit stack, edit screen)
+      if rng.chance(0.3) { check(stack.redo(), "a redo") } else { edits -= 1 }
+    }
+  }
+
+  redraw(edit stack, edit screen)
+  check_picture(edit stack, screen)
+  (last_entries, last_checksums) = (stack.entries(), checksums(stack))
+
+  for _ in 0..edits {
+    check(stack.undo(), "an undo")
+    redraw(edit stack, edit screen)
+  }
+
+  check(stack.entries() == first_entries and checksums(stack) == first_checksums, "undoing it all")
+  check_picture(edit stack, screen)
+
+  for _ in 0..edits { check(stack.redo(), "a redo") }
+  check(stack.entries() == last_entries and checksums(stack) == last_checksums, "redoing it all")
+  Console.print("{edits} edits matched the plain version, and were undone and redone exactly")
+}
