@@ -300,13 +300,22 @@ fn check_points(points: [Point]) {
 
 // The first pixel that has a color above its alpha. Blending one would overflow.
 simd fn find_overflow(rgba: [u8]) -> Size? {
+  // A loop with no early exit is vectorized, and it nearly always finds nothing.
+  var worst: u8 = 0
+  for index in 0..rgba.size / 4 { worst |= overflow_at(rgba, index) }
+  if worst == 0 { return none }
   for index in 0..rgba.size / 4 {
-    pixel = rgba.load_le32(4 * index)
-    brightest = max(max(pixel & 255, (pixel >> 8) & 255), (pixel >> 16) & 255)
-    if brightest > pixel >> 24 { return index }
+    if overflow_at(rgba, index) != 0 { return index }
   }
 
   none
+}
+
+inline fn overflow_at(rgba: [u8], index: Size) -> u8 {
+  require 4 * index + 4 <= rgba.size
+
+  at = 4 * index
+  max(max(rgba[at], rgba[at + 1]), rgba[at + 2]).saturating_sub(rgba[at + 3])
 }
 
 fn Stack.position(self, id: Id) -> Size {

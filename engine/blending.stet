@@ -5,6 +5,7 @@ import ./pixel { Mode, blend, over, scale }
 import ./tile { Rows, Run, Tile, each_row }
 
 const lanes = 32
+const rows_ahead = 8
 
 type Vector = [u16; lanes]
 type Start = Int where 0 <= it <= tile_side - lanes
@@ -30,6 +31,9 @@ pub simd fn blend_tile(
   copied = rows & unscaled & (covering | ~target.painted)
   each_row(copied, y => { target.rows[y] = source.rows[y] })
   each_row(rows & ~copied, y => {
+    // A source tile is seldom in the cache, and the processor's own prefetching stops at each page.
+    ahead = min(y + rows_ahead, tile_side - 1)
+    for channel in 0..4 { source.rows[ahead][channel].prefetch(0) }
     for at in 0..tile_side by lanes {
       var top = [[u16(0); lanes]; 4]
       for channel in 0..4 { top[channel] = load(source.rows[y][channel], at) }

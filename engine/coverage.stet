@@ -81,10 +81,11 @@ pub simd fn Coverage.lay_ink<n>(
   ink: [u8; n],
   opacity: u8,
 ) {
+  strength = u16(opacity) * 256
   each_row(rows, y => {
-    var amounts = [u16(0); tile_side]
+    var amounts = @levels[y]
     for x in 0..tile_side {
-      amounts[x] = (high_product(@levels[y][x], u16(opacity) << 8) +% 128) >> 8
+      amounts[x] = (high_product(amounts[x], strength) +% 128) >> 8
     }
 
     for channel in 0..n {
