@@ -6,6 +6,7 @@
 pub module
 
 import ./engine/brush
+import ./engine/alpha { find_overflow }
 import ./engine/change { Change, apply }
 import ./engine/geometry
 import ./engine/history { History }
@@ -272,6 +273,21 @@ pub fn Stack.redo(edit self) -> Bool {
 pub fn Stack.undo_count(self) -> Size { @history.undo_count() }
 pub fn Stack.redo_count(self) -> Size { @history.redo_count() }
 
+// Converts pixels with straight alpha, as most image files have, to what `write` takes.
+pub fn premultiply(edit rgba: [u8]) {
+  require rgba.size % 4 == 0
+
+  alpha.premultiply(edit rgba)
+}
+
+// Converts pixels to straight alpha, for saving. `premultiply` gives the same pixels back.
+pub fn unpremultiply(edit rgba: [u8]) fails Refusal {
+  require rgba.size % 4 == 0
+
+  if find_overflow(rgba) is some(index) { fail Refusal.not_premultiplied(index) }
+  alpha.unpremultiply(edit rgba)
+}
+
 fn Stack.add(edit self, take settings: Settings, take pixels: Sheet<4>?, place: Place) -> Id {
   slot = @slot(place)
   id = Id(@next_id)
@@ -296,26 +312,6 @@ fn check_points(points: [Point]) {
   if points.find_where(point => not point.is_valid()) is some(index) {
     fail Refusal.bad_point(index)
   }
-}
-
-// The first pixel that has a color above its alpha. Blending one would overflow.
-simd fn find_overflow(rgba: [u8]) -> Size? {
-  // A loop with no early exit is vectorized, and it nearly always finds nothing.
-  var worst: u8 = 0
-  for index in 0..rgba.size / 4 { worst |= overflow_at(rgba, index) }
-  if worst == 0 { return none }
-  for index in 0..rgba.size / 4 {
-    if overflow_at(rgba, index) != 0 { return index }
-  }
-
-  none
-}
-
-inline fn overflow_at(rgba: [u8], index: Size) -> u8 {
-  require 4 * index + 4 <= rgba.size
-
-  at = 4 * index
-  max(max(rgba[at], rgba[at + 1]), rgba[at + 2]).saturating_sub(rgba[at + 3])
 }
 
 fn Stack.position(self, id: Id) -> Size {

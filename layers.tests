@@ -230,3 +230,28 @@ test "the far corner of the largest canvas can be painted" {
   expect stack.picture(Rect { ..corner, x: side - 1, y: side - 1 }) == red
   expect stack.refresh().size == 1
 }
+
+test "straight alpha converts, and every pixel survives being saved and loaded" {
+  var straight: List<u8> = [255, 128, 0, 51, 9, 9, 9, 0]
+  expect unpremultiply(edit straight) fails :not_premultiplied(0)
+  premultiply(edit straight)
+  expect straight == [51, 26, 0, 51, 0, 0, 0, 0]
+  unpremultiply(edit straight)
+  expect straight == [255, 130, 0, 51, 0, 0, 0, 0]
+
+  var all = List<u8>()
+  for opacity in 0..=255 {
+    for level in 0..=opacity { all.extend([u8(level), 0, u8(opacity - level), u8(opacity)]) }
+  }
+
+  var saved = copy all
+  unpremultiply(edit saved)
+  premultiply(edit saved)
+  expect saved == all
+}
+
+test "a color above its alpha is found in any channel" {
+  var stack = Stack(10, 10), pixel: List<u8> = [7, 7, 7, 7]
+  pixel[each(0..3)] = 8
+  expect stack.write(stack.add_layer(), corner, pixel) fails :not_premultiplied(0)
+}

@@ -48,7 +48,7 @@ pub inline fn mix(from: u16, to: u16, amount: u16) -> u16 {
 
 // Divides and rounds to the nearest, up to a quotient of 255. Vectors can't divide integers, so
 // this is long division.
-inline fn quotient(dividend: u16, divisor: u16) -> u16 {
+pub inline fn quotient(dividend: u16, divisor: u16) -> u16 {
   claim if 0 < divisor <= 255 and dividend <= 255 * 255 {
     result <= 255
       and result * divisor <= dividend + divisor / 2
