@@ -102,6 +102,10 @@ pub type Stack {
   open_stroke: OpenStroke? = none,
   next_id: Int,
 }
+  // A call that's refused changes nothing.
+  claim every pub method {
+    if fails { identical(self, old self) }
+  }
 
 // An empty stack, whose picture is transparent.
 pub fn Stack.new(width: Side, height: Side, limit: HistoryLimit = HistoryLimit {}) -> Stack {
@@ -254,7 +258,10 @@ pub fn Stack.stroke(edit self, id: Id, brush: Brush, points: [Point]) fails Refu
 pub fn Stack.extend_stroke(edit self, points: [Point]) fails Refusal {
   check_points(points)
   var open = @open_stroke.take() else fail Refusal.no_stroke
-  change = @draft_stroke(edit open, points)
+  change = @draft_stroke(edit open, points) catch _ {
+    panic("an edit that took away the stroke's layer or mask would have ended the stroke")
+  }
+
   @history.extend_latest(apply(change, edit @layers, edit @composited))
   @open_stroke = open
 }

@@ -130,3 +130,17 @@ pub inline fn blend(mode: Mode, s: u16, sa: u16, d: u16, da: u16) -> u16 {
   if mode is :normal { return over(s, sa, d) }
   div255(s *% (255 -% da) +% d *% (255 -% sa) +% overlap(mode, s, sa, d, da))
 }
+
+// Opacity and masks keep a color within its alpha.
+pub proof fn scale_keeps_premultiplied(color: u8, alpha: u8, strength: u8) {
+  require color <= alpha
+
+  claim scale(color, strength) <= scale(alpha, strength) <= 255
+}
+
+// So does a brush.
+pub proof fn mix_keeps_premultiplied(color: u8, alpha: u8, ink: u8, ink_alpha: u8, amount: u8) {
+  require color <= alpha, ink <= ink_alpha
+
+  claim mix(color, ink, amount) <= mix(alpha, ink_alpha, amount) <= 255
+}
