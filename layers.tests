@@ -255,3 +255,8 @@ test "a color above its alpha is found in any channel" {
   pixel[each(0..3)] = 8
   expect stack.write(stack.add_layer(), corner, pixel) fails :not_premultiplied(0)
 }
+
+test "a refusal says what was wrong" {
+  expect "{Refusal.no_mask(Id(3))}" == "layer 3 has no mask"
+  expect "{Refusal.outside_canvas(corner)}".ends_with("height: 1 } isn't within the canvas")
+}

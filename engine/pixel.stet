@@ -32,7 +32,7 @@ pub inline fn div255(n: u16) -> u16 {
 
 // Multiplies a channel by `strength` / 255.
 pub inline fn scale(value: u16, strength: u16) -> u16 {
-  claim if strength == 0 { result == 0 }
+  claim if value == 0 or strength == 0 { result == 0 }
   claim if strength == 255 and value <= 255 { result == value }
 
   div255(value *% strength)
