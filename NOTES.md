@@ -14,3 +14,20 @@
 4. An edit that is refused changes nothing, and costs me no undo or redo.
 5. Only the tiles that an edit affects are recomposited, and I'm told of every pixel that changed.
 6. Colors never overflow: no channel of a pixel is ever more than its alpha.
+
+## Other rules
+- Every edit that isn't refused is one step of the history, even if it changed nothing.
+  `extend_stroke` joins its stroke's step, and is refused once another edit or an undo has come between.
+- The latest edit can always be undone, however large, unless the limit is 0 steps. The limit on
+  bytes counts the tiles kept for undo, and not those kept for redo.
+- Strokes, fills and writes may hang over the canvas's edge, and are cut to it. A read may not.
+- A pen point may be up to 2^21 pixels from the origin, and its pressure is from 0 to 1.
+- A hidden layer can be drawn on.
+- A stroke never covers more than its brush's opacity, however often it crosses itself. Its dabs are
+  at least a quarter of a pixel apart, and a pen that doesn't move adds no more of them.
+- Changing a layer's look, place or whole mask recomposites wherever it has paint, even if another
+  layer covers that. Renaming it recomposites nothing.
+- Moving a layer above or below itself leaves it where it is.
+- An id is never reused, and undo and redo bring a layer back under the same id.
+- Rounding is to the nearest, in this order: opacity times mask, the layer's pixel times that, and
+  then the blend. tests/plain_pixel.stet is the definition.

@@ -1,3 +1,108 @@
 # layers
 
-A layer stack for painting programs, as a Stet package.
+A layer stack for painting programs, as a Stet package. It has drawable layers, masks, groups, twelve
+blend modes, and undo and redo, and it recomposites only the tiles that an edit affects.
+
+Add it to your program with `stet add PATH-TO-THIS-FOLDER paint/layers`.
+
+```stet
+import paint/layers { Brush, Point, Settings, Stack }
+
+fn main() {
+  var stack = Stack(800, 600)
+  paper = stack.add_layer(Settings { name: "paper" })
+  stack.fill(paper, stack.canvas, :color(250, 245, 230))
+  ink = stack.add_layer(Settings { name: "ink", mode: :multiply })
+  _ = stack.refresh()
+
+  // The pen goes down, and then moves. The whole stroke is one step of the history.
+  brush = Brush { ink: :color(30, 60, 200), radius: 8.0 }
+  stack.stroke(ink, brush, [Point { x: 100.0, y: 100.0 }])
+  stack.extend_stroke([Point { x: 180.0, y: 110.0, pressure: 0.5 }])
+
+  // Once a frame, copy the areas that changed to your screen.
+  for area in stack.refresh() {
+    rgba = stack.picture(area)
+    Console.print("redraw {area} from {rgba.size} bytes")
+  }
+
+  _ = stack.undo()
+}
+```
+
+demo/main.stet is a longer example, which saves sunset.bmp. To build and run it:
+`stet build demo/main.stet -o tmp/demo && tmp/demo`.
+
+## Calls
+
+| To | Call |
+|-|-|
+| Arrange | `add_layer`, `add_group`, `move`, `remove`. A place is `:top`, `:bottom`, `:above(id)`, `:below(id)` or `:inside(group)` |
+| Restyle | `set_visible`, `set_opacity`, `set_mode`, `set_settings` |
+| Draw | `stroke`, `extend_stroke`, `fill`. An ink is `:color(r, g, b)`, `:eraser`, or `:mask(level)` to draw on the mask |
+| Mask a layer or a group | `add_mask`, `remove_mask` |
+| Load and save | `write`, `write_mask`, `pixels`, `mask`, `entries`, `settings` |
+| Show | `refresh`, `picture` |
+| Go back | `undo`, `redo`, `undo_count`, `redo_count` |
+
+layers.stet describes each one. A call that can't be done fails with a `Refusal`.
+
+- **Pixels** are 8-bit RGBA with premultiplied alpha, row by row. `premultiply` and `unpremultiply`
+  convert to and from what image files hold. Opacities and masks run from 0 to 255.
+- **The modes** are `normal`, `multiply`, `screen`, `overlay`, `darken`, `lighten`, `color_dodge`,
+  `color_burn`, `hard_light`, `soft_light`, `difference` and `add`. They follow the W3C's formulas,
+  apart from `soft_light`, which is Pegtop's, and `add`, which is the sum of the colors up to white.
+- **Groups** are isolated. Their members blend only with each other, and the result blends with
+  what's beneath by the group's own mode, opacity and mask. They nest to any depth.
+- **The history** keeps the last 1,000 edits, or fewer if the tiles that they replaced pass 1 GiB.
+  To choose, write `Stack(width, height, HistoryLimit { steps, bytes })`.
+- **Sizes.** A canvas's side can be up to 2^20 pixels, and a brush's radius up to 4,095. Only tiles
+  that have paint take memory.
+
+## Speed
+
+Tiles are 64 by 64 pixels, with each row's channels stored apart. Blending, masking and brush marks
+run in 16-bit integer vector lanes, and tiles are shared out among the cores. Rows that are
+transparent, masked out or under opaque paint are skipped.
+
+bench/main.stet generates a 3000 by 2000 painting of thirty partly covered layers on paper, with
+groups, masks and every mode, and then makes 600 strokes, undos and redos. These are its medians on
+a 2.1 GHz Xeon with AVX-512, including the recompositing. AVX2 takes up to a third longer. Its
+memory peaks at 880 MB.
+
+| | Tiles | One core | Four cores |
+|-|-:|-:|-:|
+| One move of the pen | 1 or 2 | 0.03 ms | 0.03 ms |
+| A stroke 600 pixels long | 12 | 0.45 ms | 0.18 ms |
+| Undoing it | 12 | 0.26 ms | 0.08 ms |
+| Changing a layer's opacity | 709 | 27 ms | 7 ms |
+| The whole picture | 1,504 | 61 ms | 17 ms |
+
+To time it yourself: `stet build bench/main.stet -o tmp/bench && tmp/bench`.
+
+## What's proved
+
+- A refused call leaves the stack exactly as it was, including its history.
+- For one pixel, in all twelve modes: a transparent pixel, or one scaled by an opacity or a mask of
+  0, leaves the color beneath it unchanged. A color over nothing is itself.
+- For one pixel: blending, opacity, masks and brushes never take a color above its alpha.
+- Recording a new edit clears the redos, and leaves no more steps than the limit, and at least one
+  unless the limit is 0.
+
+The vector loops that apply that arithmetic to tiles are only tested.
+
+## What's only tested
+
+- The picture is identical to a plain version's, composited from scratch a pixel at a time, after
+  random edits of every kind. So is a screen that redraws only what `refresh` returns. Brush marks
+  have a plain version too. They're in tests/, and share no code with the package.
+- Undo and redo bring back exactly the pixels, masks, settings and arrangement.
+- A hidden or fully transparent layer or group never changes the picture.
+- An edit recomposites only the tiles that it touches, and none if its layer is hidden.
+- Each mode is within one level of its formula in floating point.
+
+test/six_megapixels.sh repeats the first two on the generated painting, in optimized builds with and
+without AVX-512.
+
+Pixels and pen points are checked at run time, and refused if they're out of range. A size, a
+rectangle or a radius outside its type's range is the caller's mistake, and panics.
