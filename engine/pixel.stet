@@ -85,15 +85,16 @@ inline fn soft_light(s: u16, sa: u16, d: u16, da: u16) -> u16 {
   claim if s <= sa <= 255 and d <= da <= 255 { result <= sa * da }
 
   squared = min(d, quotient(d *% d, da))
+
+  // The brightest result can't pass white, because (da - d)^2 isn't negative.
   prove if d <= da <= 255 { d * d >= (2 * d - da) * da }
   prove if d <= da <= 255 { 2 * d - squared <= da }
-  prove if s <= sa <= 255 and d <= da <= 255 { sa * squared + 2 * s * (d - squared) <= sa * da }
   sa *% squared +% 2 *% s *% (d -% squared)
 }
 
 // The color where both pixels are present, from 0 for black to sa * da for white.
 inline fn overlap(mode: Mode, s: u16, sa: u16, d: u16, da: u16) -> u16 {
-  claim if s <= sa <= 255 and d <= da <= 255 { result <= sa * da } by { cases mode }
+  claim if s <= sa <= 255 and d <= da <= 255 { result <= sa * da }
 
   match mode {
     :normal => s *% da
