@@ -3,9 +3,9 @@
 import layers { Brush, Id, Ink, Mode, Place, Point, Settings, Stack }
 import random { Rng }
 
-const width = 3000
-const height = 2000
-const layer_count = 30
+pub const width = 3000
+pub const height = 2000
+pub const layer_count = 30
 
 const palette: List<Ink> = [
   :color(38, 70, 83),
@@ -28,9 +28,7 @@ pub fn generate(edit rng: Rng) -> Stack {
       place = :inside(stack.add_group(Settings { name: "group", opacity: 230 }))
     }
 
-    mode = if number % 5 < 3 { Mode.normal } else { Mode.all[number / 5 * 2 + number % 5 - 3] }
-    opacity = u8(if mode is :normal { rng.between(200, 255) } else { rng.between(60, 160) })
-    id = stack.add_layer(Settings { name: "layer {number}", mode, opacity }, place)
+    id = stack.add_layer(settings_for(number, edit rng), place)
     paint_band(edit stack, id, edit rng)
     if number % 5 == 2 { mask_in_patches(edit stack, id, edit rng) }
   }
@@ -38,8 +36,14 @@ pub fn generate(edit rng: Rng) -> Stack {
   stack
 }
 
+pub fn settings_for(number: Size, edit rng: Rng) -> Settings {
+  mode = if number % 5 < 3 { Mode.normal } else { Mode.all[number / 5 * 2 + number % 5 - 3] }
+  opacity = u8(if mode is :normal { rng.between(200, 255) } else { rng.between(60, 160) })
+  Settings { name: "layer {number}", mode, opacity }
+}
+
 // Covers about a third of the canvas.
-fn paint_band(edit stack: Stack, id: Id, edit rng: Rng) {
+pub fn paint_band(edit stack: Stack, id: Id, edit rng: Rng) {
   (middle, ink) = (F64(height) * rng.float(), any_color(edit rng))
   for _ in 0..40 {
     brush = Brush {
@@ -54,7 +58,7 @@ fn paint_band(edit stack: Stack, id: Id, edit rng: Rng) {
   }
 }
 
-fn mask_in_patches(edit stack: Stack, id: Id, edit rng: Rng) {
+pub fn mask_in_patches(edit stack: Stack, id: Id, edit rng: Rng) {
   stack.add_mask(id)
   for _ in 0..6 {
     stack.stroke(
@@ -88,9 +92,9 @@ pub fn any_stroke(stack: Stack, edit rng: Rng) -> Stroke {
   Stroke { id: entry.id, brush, points: path(any_point(edit rng), 30) }
 }
 
-fn any_color(edit rng: Rng) -> Ink { palette[rng.below(palette.size)] }
+pub fn any_color(edit rng: Rng) -> Ink { palette[rng.below(palette.size)] }
 
-fn any_point(edit rng: Rng) -> Point {
+pub fn any_point(edit rng: Rng) -> Point {
   Point { x: F64(width) * rng.float(), y: F64(height) * rng.float() }
 }
 
