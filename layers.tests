@@ -93,6 +93,18 @@ test "the oldest edits are forgotten when their tiles pass the limit" {
   expect stack.undo_count() == 1 and stack.undo() and stack.picture(corner) == red
 }
 
+test "a stroke counts each tile that it replaces once, as soon as it does" {
+  var stack = Stack(256, 64, HistoryLimit { bytes: 3 * 64 * 64 * 4 })
+  id = stack.add_layer()
+  stack.fill(id, Rect { x: 0, y: 0, width: 192, height: 64 }, :color(9, 9, 9))
+  stack.write(id, corner, gray)
+  stack.stroke(id, pencil, [Point { x: 250.0, y: 9.0 }])
+  for x in [150.0, 100.0, 150.0] { stack.extend_stroke([Point { x, y: 9.0 }]) }
+  expect stack.undo_count() == 4
+  stack.extend_stroke([origin])
+  expect stack.undo_count() == 1
+}
+
 test "a stack can keep no history" {
   var stack = Stack(10, 10, HistoryLimit { steps: 0 })
   stack.write(stack.add_layer(), corner, red)

@@ -318,3 +318,54 @@ test "a hidden or fully transparent layer never changes the picture" (seed: u32)
     expect session.stack.picture(canvas) == expected
   }
 }
+
+// For each tile in which two pictures differ, the rows from the first that does to the last.
+fn differing_areas(before: [u8], after: [u8]) -> List<Rect> {
+  var areas = List<Rect>()
+  for top in 0..canvas.height by 64 {
+    for x in 0..canvas.width by 64 {
+      width = min(64, canvas.width - x)
+      var rows = List<Int>()
+      for y in top..min(top + 64, canvas.height) {
+        at = 4 * (y * canvas.width + x)
+        if before[at..at + 4 * width] != after[at..at + 4 * width] { rows.push(y) }
+      }
+
+      if rows.is_empty() { continue }
+      areas.push(Rect { x, y: rows[0], width, height: rows[rows.size - 1] - rows[0] + 1 })
+    }
+  }
+
+  areas
+}
+
+fn Session.refreshed_areas(edit self) -> List<Rect> {
+  @stack.refresh().sorted_by(area => (area.y / 64, area.x))
+}
+
+test "a refresh returns just the rows that an edit changed, or that a layer paints" (seed: u32) {
+  var session = Session(seed)
+  id = session.stack.add_layer()
+  blank = session.stack.pixels(id, canvas)
+  for _ in 0..8 {
+    before = session.stack.pixels(id, canvas)
+    area = session.any_area()
+    ink = if session.rng.chance(0.5) { Ink.eraser } else { Ink.color(session.any_level(), 9, 9) }
+    brush = Brush { ink, radius: 1.0 + 40.0 * session.rng.float(), opacity: session.any_level() }
+    match session.rng.below(5) {
+      0 => session.stack.write(id, area, session.any_pixels(area, 4))
+      1 => session.stack.fill(id, area, ink)
+      2 => if session.stack.undo_count() > 1 { expect session.stack.undo() }
+      else => {
+        session.stack.stroke(id, brush, [Point { x: F64(area.x), y: F64(area.y) }])
+        session.stack.extend_stroke([Point { x: F64(area.width), y: F64(area.height) }])
+      }
+    }
+
+    after = session.stack.pixels(id, canvas)
+    expect session.refreshed_areas() == differing_areas(before, after)
+    session.stack.set_mode(id, :screen)
+    expect session.refreshed_areas() == differing_areas(blank, after)
+    expect session.stack.undo() and session.refreshed_areas() == differing_areas(blank, after)
+  }
+}
