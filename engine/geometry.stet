@@ -1,5 +1,7 @@
 // Rectangles, and the grid of tiles that divides the canvas.
 
+import parallel
+
 // A tile has this many rows and columns, so a u64 has one bit for each row.
 pub const tile_side = 64
 
@@ -60,3 +62,24 @@ pub fn cells_in(area: Rect) -> List<Cell> {
 }
 
 pub fn Cell.area(self) -> Rect { Rect { x: @x, y: @y, width: tile_side, height: tile_side } }
+
+// Calls `visit` for each cell of `area`, with the part of `area` that's in it. `image` has n bytes
+// for each pixel of `area`, and `visit` gets it from the part's first pixel on. Rows of cells are
+// visited in parallel.
+pub fn each_part<n>(area: Rect, edit image: [u8], visit: pure fn(Cell, Rect, edit [u8])) {
+  require area.x >= 0, area.y >= 0, image.size == area.width * area.height * n
+
+  if area.is_empty() { return }
+  first_top = area.y.round_down(tile_side)
+  bounds = List.filled_by((area.y + area.height - first_top).ceil_div(tile_side) + 1, number => {
+    (first_top + number * tile_side - area.y).clamp(0, area.height) * area.width * n
+  })
+
+  parallel.parts(edit image, bounds, (number, edit strip) => {
+    for x in area.x.round_down(tile_side)..area.x + area.width by tile_side {
+      cell = Cell { x, y: first_top + number * tile_side }
+      part = area.overlap(cell.area())
+      visit(cell, part, edit strip[(part.x - area.x) * n..])
+    }
+  })
+}

@@ -1,7 +1,7 @@
 // An image that only stores the tiles that differ from its background.
 
 import parallel
-import ./geometry { Cell, Rect, cells_in, tile_side }
+import ./geometry { Cell, Rect, cells_in, each_part, tile_side }
 import ./tile { Rows, Tile, all_rows }
 
 // A layer's pixels or a mask. Tiles are frozen so that the history can share them.
@@ -109,14 +109,17 @@ pub fn Sheet.draft_fill<n>(self, area: Rect, ink: [u8; n]) -> Patch<n> {
 // The pixels of `area`, row by row.
 pub fn Sheet.pixels<n>(self, area: Rect) -> List<u8> {
   var pixels = List.filled(area.width * area.height * n, @background)
-  for cell in cells_in(area) {
-    tile = @tiles.get(cell) else continue
-    part = area.overlap(cell.area())
-    for y in part.y..part.y + part.height {
-      at = ((y - area.y) * area.width + part.x - area.x) * n
-      tile.value.read_row(part.x - cell.x, y - cell.y, edit pixels[at..at + part.width * n])
+  each_part<n>(area, edit pixels, (cell, part, edit image) => {
+    tile = @tiles.get(cell) else return
+    for row in 0..part.height {
+      at = row * area.width * n
+      tile.value.read_row(
+        part.x - cell.x,
+        part.y - cell.y + row,
+        edit image[at..at + part.width * n],
+      )
     }
-  }
+  })
 
   pixels
 }
