@@ -1,92 +1,117 @@
-// Blends one tile onto another, 32 pixels at a time.
+// Blends a pile of tiles, a block at a time. A block stays in registers from the bottom of the pile
+// to the top.
 
+import ./block { Vector, lanes, narrow, vector, widen }
 import ./geometry { tile_side }
 import ./pixel { Mode, blend, over, scale }
-import ./tile { Rows, Run, Tile, each_row }
+import ./tile { Blocks, Place, Tile, bit, each_block, left_of, top_of }
 
-const lanes = 32
-const rows_ahead = 8
+// A tile is seldom in the cache, and the processor's own prefetching is slow to start on each one.
+const slots_ahead: u8 = 3
 
-type Vector = [u16; lanes]
-type Start = Int where 0 <= it <= tile_side - lanes
+// A tile of a pile, whose `blocks` are blended after they're scaled by the opacity and the mask.
+// They all have to be painted, in the mask too.
+pub data Source { tile: read Tile<4>, blocks: Blocks, mode: Mode, opacity: u8, mask: read Tile<1>? }
 
-inline fn load(run: Run, at: Start) -> Vector {
-  var vector = [u16(0); lanes]
-  for k in 0..lanes { vector[k] = run[at + k] }
-  vector
+// The channels of each half of a block, widened.
+type Pixels = [[Vector; 4]; 2]
+
+// Blends a pile, from the bottom up, and puts the result in those blocks of `target`.
+pub simd fn blend_into_tile(pile: [Source], blocks: Blocks, edit target: Tile<4>) {
+  target.reserve(blocks)
+  each_block(blocks, place => {
+    pixels = blend_block(pile, place)
+    var packed = [[u16(0); lanes]; 4]
+    for channel in 0..4 {
+      packed[channel] = narrow(pixels[0][channel], pixels[1][channel])
+    }
+
+    target.put(place, packed)
+  })
 }
 
-// Blends `rows` of `source` onto `target`, after scaling them by the opacity and the mask.
-pub simd fn blend_tile(
-  edit target: Tile<4>,
-  source: Tile<4>,
-  rows: Rows,
-  mode: Mode,
-  opacity: u8,
-  mask: read Tile<1>?,
-) {
-  masked = if mask is some(tile) { ~tile.opaque } else { u64(0) }
-  unscaled = if opacity == 255 { ~masked } else { u64(0) }
-  covering = if mode is :normal { source.opaque } else { u64(0) }
-  copied = rows & unscaled & (covering | ~target.painted)
-  each_row(copied, y => { target.rows[y] = source.rows[y] })
-  each_row(rows & ~copied, y => {
-    // A source tile is seldom in the cache, and the processor's own prefetching stops at each page.
-    ahead = min(y + rows_ahead, tile_side - 1)
-    for channel in 0..4 { source.rows[ahead][channel].prefetch(0) }
-    for at in 0..tile_side by lanes {
-      var top = [[u16(0); lanes]; 4]
-      for channel in 0..4 { top[channel] = load(source.rows[y][channel], at) }
-      if ((unscaled >> y) & 1) == 0 {
-        var strength = [u16(opacity); lanes]
-        if mask is some(tile) {
-          shown = load(tile.rows[y][0], at)
-          for k in 0..lanes { strength[k] = scale(shown[k], strength[k]) }
-        }
+// The same, for a tile's pixels as callers read them.
+pub simd fn blend_into_image(pile: [Source], blocks: Blocks, edit rgba: [u8]) {
+  require rgba.size == 4 * tile_side * tile_side
 
-        for channel in 0..4 {
-          for k in 0..lanes { top[channel][k] = scale(top[channel][k], strength[k]) }
-        }
-      }
-
-      blend_in_any_mode(edit target.rows[y], at, top, mode)
+  each_block(blocks, place => {
+    pixels = blend_block(pile, place)
+    at = 4 * (top_of(place) * tile_side + left_of(place))
+    for half in 0..2 {
+      block.store_half(pixels[half], half, edit rgba[at..], 4 * tile_side)
     }
   })
+}
 
-  // Blending never lowers alpha, so the rows that were opaque still are.
-  target.painted |= rows & source.painted
-  target.opaque |= rows & source.opaque & unscaled
+inline fn blend_block(pile: [Source], place: Place) -> Pixels {
+  var below = [[[u16(0); lanes]; 4]; 2], is_empty = true
+  for source in pile {
+    if (source.blocks & bit(place)) == 0 { continue }
+    top = source.scaled_block(place)
+    below = if is_empty { top } else { blend_in_any_mode(below, top, source.mode) }
+    is_empty = false
+  }
+
+  below
+}
+
+inline fn Source.scaled_block(self, place: Place) -> Pixels {
+  @tile.prefetch(place, slots_ahead)
+  packed = @tile.painted_block(place)
+  var top = [[[u16(0); lanes]; 4]; 2]
+  for half in 0..2 {
+    for channel in 0..4 { top[half][channel] = widen(packed[channel], half) }
+  }
+
+  if @mask is some(mask) and (mask.opaque & bit(place)) == 0 {
+    mask.prefetch(place, slots_ahead)
+    for half in 0..2 {
+      shown = widen(mask.painted_block(place)[0], half)
+      strength = vector(k => scale(shown[k], @opacity))
+      for channel in 0..4 {
+        top[half][channel] = vector(k => scale(top[half][channel][k], strength[k]))
+      }
+    }
+  } else if @opacity < 255 {
+    for half in 0..2 {
+      for channel in 0..4 {
+        top[half][channel] = vector(k => scale(top[half][channel][k], @opacity))
+      }
+    }
+  }
+
+  top
 }
 
 // Naming each mode gives it its own vector code, with no test of the mode in a lane.
-inline fn blend_in_any_mode(edit row: [Run; 4], at: Start, top: [Vector; 4], mode: Mode) {
+inline fn blend_in_any_mode(below: Pixels, top: Pixels, mode: Mode) -> Pixels {
   match mode {
-    :normal => blend_vectors(edit row, at, top, :normal)
-    :multiply => blend_vectors(edit row, at, top, :multiply)
-    :screen => blend_vectors(edit row, at, top, :screen)
-    :overlay => blend_vectors(edit row, at, top, :overlay)
-    :darken => blend_vectors(edit row, at, top, :darken)
-    :lighten => blend_vectors(edit row, at, top, :lighten)
-    :color_dodge => blend_vectors(edit row, at, top, :color_dodge)
-    :color_burn => blend_vectors(edit row, at, top, :color_burn)
-    :hard_light => blend_vectors(edit row, at, top, :hard_light)
-    :soft_light => blend_vectors(edit row, at, top, :soft_light)
-    :difference => blend_vectors(edit row, at, top, :difference)
-    :add => blend_vectors(edit row, at, top, :add)
+    :normal => blend_pixels(below, top, :normal)
+    :multiply => blend_pixels(below, top, :multiply)
+    :screen => blend_pixels(below, top, :screen)
+    :overlay => blend_pixels(below, top, :overlay)
+    :darken => blend_pixels(below, top, :darken)
+    :lighten => blend_pixels(below, top, :lighten)
+    :color_dodge => blend_pixels(below, top, :color_dodge)
+    :color_burn => blend_pixels(below, top, :color_burn)
+    :hard_light => blend_pixels(below, top, :hard_light)
+    :soft_light => blend_pixels(below, top, :soft_light)
+    :difference => blend_pixels(below, top, :difference)
+    :add => blend_pixels(below, top, :add)
   }
 }
 
-inline fn blend_vectors(edit row: [Run; 4], at: Start, top: [Vector; 4], mode: Mode) {
-  var alpha = load(row[3], at)
-  for channel in 0..3 {
-    var color = load(row[channel], at)
-    for k in 0..lanes {
-      color[k] = blend(mode, top[channel][k], top[3][k], color[k], alpha[k])
+inline fn blend_pixels(below: Pixels, top: Pixels, mode: Mode) -> Pixels {
+  var blended = [[[u16(0); lanes]; 4]; 2]
+  for half in 0..2 {
+    (s, d) = (top[half], below[half])
+    for channel in 0..3 {
+      blended[half][channel] =
+        vector(k => blend(mode, s[channel][k], s[3][k], d[channel][k], d[3][k]))
     }
 
-    for k in 0..lanes { row[channel][at + k] = u8.wrap(color[k]) }
+    blended[half][3] = vector(k => over(s[3][k], s[3][k], d[3][k]))
   }
 
-  for k in 0..lanes { alpha[k] = over(top[3][k], top[3][k], alpha[k]) }
-  for k in 0..lanes { row[3][at + k] = u8.wrap(alpha[k]) }
+  blended
 }

@@ -50,7 +50,9 @@ pub fn apply(take change: Change, edit layers: List<Layer>, edit picture: Pictur
     }
     :pixels(at, patch) => {
       if reaches_picture(layers, at) {
-        for replacement in patch { picture.mark_stale(replacement.cell, replacement.rows) }
+        for replacement in patch {
+          picture.mark_stale(replacement.cell, replacement.rows, replacement.blocks)
+        }
       }
 
       edit pixels = layers[at].pixels else panic("a patch is drafted from a layer's pixels")
@@ -78,7 +80,7 @@ pub fn Change.absorb(edit self, take next: Change) {
   }
 }
 
-// The memory of the tiles that a change holds. A tile that's shared counts each time.
+// The memory of the tiles that a change holds.
 pub fn Change.bytes(self) -> Size {
   match self {
     :insert(_, branch) => branch.sum(layer => Int(layer.bytes()))
@@ -94,7 +96,7 @@ pub fn Change.bytes(self) -> Size {
 fn mark_layer(layers: [Layer], at: Size, edit picture: Picture) {
   for shown in shown_within(layers, at) {
     pixels = layers[shown].pixels else continue
-    for cell, tile in pixels.tiles { picture.mark_stale(cell, tile.painted) }
+    for cell, tile in pixels.tiles { picture.mark_stale(cell, tile.rows, tile.painted) }
   }
 }
 
@@ -104,7 +106,11 @@ fn mark_under_mask(layers: [Layer], at: Size, patch: Patch<1>, edit picture: Pic
     pixels = layers[shown].pixels else continue
     for replacement in patch {
       tile = pixels.tiles.get(replacement.cell) else continue
-      picture.mark_stale(replacement.cell, replacement.rows & tile.painted)
+      picture.mark_stale(
+        replacement.cell,
+        replacement.rows & tile.rows,
+        replacement.blocks & tile.painted,
+      )
     }
   }
 }

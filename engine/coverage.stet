@@ -3,14 +3,24 @@
 // Dabs build up here in one 16-bit channel, and the ink goes onto the tile afterward. So a dab
 // costs one channel and not four, and a faint one isn't lost to 8-bit rounding.
 
+import masks
+import ./block { Block, Vector, block_height, block_width, lanes, narrow, vector, widen }
 import ./brush { Brush, Dab, subpixels }
 import ./geometry { Cell, Rect, tile_side }
 import ./pixel { high_product, mix }
-import ./tile { Rows, Tile, each_row }
+import ./tile { Blocks, Place, bands, bit, blocks_across, each_block }
 
 const full: u16 = 65_535
 
-pub data Coverage { levels: [[u16; tile_side]; tile_side] = [[0; tile_side]; tile_side] }
+// From this level on, a pixel gets the brush's whole opacity.
+const enough: u16 = full - 127
+
+pub data Coverage {
+  // Each half of each block.
+  levels: [[Vector; 2]; 64] = [[[0; lanes]; 2]; 64],
+  // The blocks that more dabs can't change.
+  finished: Blocks = 0,
+}
 
 // Stretches the numbers from 0 to `limit` over those from 0 to `full`. The factor is in fixed
 // point.
@@ -35,8 +45,8 @@ inline fn Stretch.squared_distance(self, pixel: i32, center: i32) -> u16 {
   @squared(u16.wrap(min(max(offset, 0 -% offset), i32(full))))
 }
 
-// Adds a dab that overlaps this tile, and returns the rows that it may have touched.
-pub simd fn Coverage.add(edit self, dab: Dab, brush: Brush, cell: Cell, canvas: Rect) -> Rows {
+// Adds a dab that overlaps this tile, and returns the blocks that it may have touched.
+pub simd fn Coverage.add(edit self, dab: Dab, brush: Brush, cell: Cell, canvas: Rect) -> Blocks {
   // A pixel's depth in the dab is 1 - (distance / reach)^2, and the dab fades in as the depth goes
   // from 0 to that of its solid core. The fade is at least a pixel wide, so that edges are smooth.
   reach = Stretch(u16(dab.reach()))
@@ -45,54 +55,83 @@ pub simd fn Coverage.add(edit self, dab: Dab, brush: Brush, cell: Cell, canvas: 
   flow = u16(brush.flow) * 257
 
   (center_x, center_y) = (i32(dab.x - cell.x * subpixels), i32(dab.y - cell.y * subpixels))
-  columns = i32(canvas.width - cell.x)
-  var across = [u16(0); tile_side]
+  (columns, rows) = (i32(canvas.width - cell.x), i32(canvas.height - cell.y))
+  var across = [u16(0); tile_side], room = [u16(0); tile_side]
   for x in 0..tile_side {
     across[x] = if i32(x) < columns { reach.squared_distance(i32(x), center_x) } else { full }
   }
 
-  var nearest = full, touched: Rows = 0
-  for x in 0..tile_side { nearest = min(nearest, across[x]) }
-
-  bounds = dab.bounds(canvas) else panic("a dab is only added to the tiles that it overlaps")
-  part = bounds.overlap(cell.area())
-  for y in part.y - cell.y..part.y - cell.y + part.height {
-    room = full - reach.squared_distance(i32(y), center_y)
-    if room <= nearest { continue }
-    touched |= u64(1) << y
-    edit levels = @levels[y]
-    for x in 0..tile_side {
-      amount = high_product(fade.squared(room.saturating_sub(across[x])), flow)
-
-      // This rounds up, or a faint flow would stall just short of full coverage.
-      levels[x] = levels[x].saturating_add(high_product(full - levels[x], amount) +% min(amount, 1))
-    }
+  for y in 0..tile_side {
+    room[y] = if i32(y) < rows { full - reach.squared_distance(i32(y), center_y) } else { 0 }
   }
+
+  touched = reached(across, room) & ~@finished
+  each_block(touched, place => {
+    (left, top) = (tile.left_of(place), tile.top_of(place))
+    distances = vector(k => across[left + k / 2])
+    var least = [full; lanes]
+    for half in 0..2 {
+      (upper, lower) = (room[top + half], room[top + half + 2])
+      levels = vector(k => {
+        depth = (if k % 2 == 0 { upper } else { lower }).saturating_sub(distances[k])
+        amount = high_product(fade.squared(depth), flow)
+        level = @levels[place][half][k]
+
+        // This rounds up, or a faint flow would stall just short of full coverage.
+        level.saturating_add(high_product(full - level, amount) +% min(amount, 1))
+      })
+
+      @levels[place][half] = levels
+      least = vector(k => min(least[k], levels[k]))
+    }
+
+    @finished |= u64(masks.bitmask_x32(k => least[k] < enough) == 0) << place
+  })
 
   touched
 }
 
-// Sets `rows` of `tile` to those of `original`, moved toward `ink` by the coverage.
-pub simd fn Coverage.lay_ink<n>(
+// The blocks that have a pixel whose row has room for its column's distance.
+inline fn reached(across: [u16; tile_side], room: [u16; tile_side]) -> Blocks {
+  var nearest = [full; blocks_across]
+  for column in 0..blocks_across {
+    for x in 0..block_width {
+      nearest[column] = min(nearest[column], across[column * block_width + x])
+    }
+  }
+
+  var blocks: Blocks = 0
+  for column in 0..blocks_across {
+    // A band has as many rows as blocks, so its rows' bits are where its blocks' bits go.
+    rows = masks.bitmask_x64(y => room[y] > nearest[column])
+    pairs = rows | (rows >> 2)
+    blocks |= ((pairs | (pairs >> 1)) & 0x1111_1111_1111_1111) <<% column
+  }
+
+  blocks
+}
+
+// A block of the tile as it was before the stroke, moved toward `ink` by the coverage.
+pub inline fn Coverage.inked<n>(
   self,
-  edit tile: Tile<n>,
-  original: Tile<n>,
-  rows: Rows,
+  place: Place,
+  original: Block<n>,
   ink: [u8; n],
   opacity: u8,
-) {
+) -> Block<n> {
   strength = u16(opacity) * 256
-  each_row(rows, y => {
-    var amounts = @levels[y]
-    for x in 0..tile_side {
-      amounts[x] = (high_product(amounts[x], strength) +% 128) >> 8
-    }
+  var amounts = [[u16(0); lanes]; 2], inked = [[u16(0); lanes]; n]
+  for half in 0..2 {
+    amounts[half] = vector(k => (high_product(@levels[place][half][k], strength) +% 128) >> 8)
+  }
 
-    for channel in 0..n {
-      for x in 0..tile_side {
-        tile.rows[y][channel][x] =
-          u8.wrap(mix(original.rows[y][channel][x], ink[channel], amounts[x]))
-      }
-    }
-  })
+  for channel in 0..n {
+    (low, high) = (widen(original[channel], 0), widen(original[channel], 1))
+    inked[channel] = narrow(
+      vector(k => mix(low[k], ink[channel], amounts[0][k])),
+      vector(k => mix(high[k], ink[channel], amounts[1][k])),
+    )
+  }
+
+  inked
 }

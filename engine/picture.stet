@@ -3,37 +3,44 @@
 import ./composite { composite }
 import ./geometry { Cell, Rect, each_part, tile_side }
 import ./layer { Layer }
-import ./tile { Rows, Tile, each_row }
+import ./tile { Blocks, Rows }
 
 const row_bytes = 4 * tile_side
 
 // One cell of the picture.
 type Pane {
   cell: Cell,
-  // Row by row, as callers read them. It's empty until the pane has paint.
+  // Row by row, as callers read them. It's empty if the pane has no paint.
   rgba: List<u8> = [],
-  // Every row outside this set is transparent.
-  painted: Rows = 0,
-  // The rows that edits have affected since they were last composited.
-  stale: Rows = 0,
+  // Every block outside this set is transparent.
+  painted: Blocks = 0,
+  // The blocks that edits have affected since they were last composited.
+  stale: Blocks = 0,
+  // The rows that edits have affected since the caller was last told. They're kept apart so that
+  // reading one pixel, as an eyedropper does, can't make a screen miss an update.
+  unreported: Rows = 0,
 }
 
 pub type Picture {
-  // Those that have paint, and aren't stale.
-  panes: Map<Cell, Pane>,
-  stale: Map<Cell, Pane>,
-  // The rows that were recomposited since the caller was last told. They're kept apart so that
-  // reading one pixel, as an eyedropper does, can't make a screen miss an update.
-  unreported: Map<Cell, Rows>,
+  panes: List<Pane> = [],
+  // These all give positions in `panes`.
+  positions: Map<Cell, Size> = Map(),
+  stale: List<Size> = [],
+  unreported: List<Size> = [],
 }
 
-pub fn Picture.new() -> Picture { Picture { panes: Map(), stale: Map(), unreported: Map() } }
+pub fn Picture.new() -> Picture { Picture {} }
 
-pub fn Picture.mark_stale(edit self, cell: Cell, rows: Rows) {
+// Notes that pixels may have changed where some rows of a cell cross some of its blocks.
+pub fn Picture.mark_stale(edit self, cell: Cell, rows: Rows, blocks: Blocks) {
   if rows == 0 { return }
-  if not @stale.has(cell) { @stale[cell] = @panes.swap_remove(cell) else Pane { cell } }
-  @stale[cell].stale |= rows
-  @unreported.get_or_insert(cell, 0) |= rows
+  at: Size = @positions.get_or_insert(cell, @panes.size)
+  if at == @panes.size { @panes.push(Pane { cell }) }
+  edit pane = @panes[at]
+  if pane.stale == 0 and blocks != 0 { @stale.push(at) }
+  if pane.unreported == 0 { @unreported.push(at) }
+  pane.stale |= blocks
+  pane.unreported |= rows
 }
 
 pub fn Picture.pixels(edit self, layers: [Layer], area: Rect) -> List<u8> {
@@ -42,49 +49,60 @@ pub fn Picture.pixels(edit self, layers: [Layer], area: Rect) -> List<u8> {
   // Nearly every area that `refresh` returns is whole rows of one pane.
   top = area.y % tile_side
   if area.width == tile_side and area.x % tile_side == 0 and top + area.height <= tile_side {
-    if @panes.get(Cell { x: area.x, y: area.y - top }) is some(pane) {
-      return copy pane.rgba[top * row_bytes..(top + area.height) * row_bytes]
+    if @rgba_at(Cell { x: area.x, y: area.y - top }) is some(rgba) {
+      return copy rgba[top * row_bytes..(top + area.height) * row_bytes]
     }
   }
 
   var pixels = List.filled(4 * area.width * area.height, u8(0))
   each_part<4>(area, edit pixels, (cell, part, edit image) => {
-    pane = @panes.get(cell) else return
+    rgba = @rgba_at(cell) else return
     for row in 0..part.height {
       (from, to) =
         ((part.y - cell.y + row) * row_bytes + 4 * (part.x - cell.x), 4 * row * area.width)
-      image[to..to + 4 * part.width].copy_from(pane.rgba[from..from + 4 * part.width])
+      image[to..to + 4 * part.width].copy_from(rgba[from..from + 4 * part.width])
     }
   })
 
   pixels
 }
 
+fn Picture.rgba_at(self, cell: Cell) -> [u8]? {
+  pane = @panes[try @positions.get(cell)]
+  if pane.rgba.is_empty() { none } else { some(pane.rgba[..]) }
+}
+
 // Returns a rectangle in each tile that was recomposited since the last call.
 pub fn Picture.refresh(edit self, layers: [Layer]) -> List<Rect> {
   @recomposite(layers)
-  replace(edit @unreported, Map()).map((cell, rows) => {
+  areas = @unreported.map(at => {
+    (cell, rows) = (@panes[at].cell, @panes[at].unreported)
     top = rows.trailing_zeros()
     Rect { ..cell.area(), y: cell.y + top, height: rows.bit_width() - top }
   })
+
+  for at in @unreported { @panes[at].unreported = 0 }
+  @unreported.clear()
+  areas
 }
 
 fn Picture.recomposite(edit self, layers: [Layer]) {
   if @stale.is_empty() { return }
-  var panes = List<Pane>()
-  for _, pane in take replace(edit @stale, Map()) { panes.push(pane) }
-  panes.parallel_each((_, edit pane) => pane.recomposite(layers))
-  for pane in take panes {
-    if pane.painted != 0 { @panes[pane.cell] = pane }
+
+  // A parallel loop can only edit the items of a list, so the panes are moved to one and back.
+  var jobs = List<Pane>()
+  jobs.reserve(@stale.size)
+  for at in @stale {
+    jobs.push(replace(edit @panes[at], Pane { cell: Cell { x: 0, y: 0 } }))
   }
+
+  jobs.parallel_each((_, edit pane) => pane.recomposite(layers))
+  for number, at in @stale { swap(edit @panes[at], edit jobs[number]) }
+  @stale.clear()
 }
 
 fn Pane.recomposite(edit self, layers: [Layer]) {
-  var tile = Tile<4>.filled(0)
-  rows = replace(edit @stale, 0)
-  composite(layers, @cell, rows, edit tile)
-  @painted = (@painted & ~rows) | tile.painted
-  if @painted == 0 { return }
-  @rgba.grow_to(tile_side * row_bytes, 0)
-  each_row(rows, y => tile.read_row(0, y, edit @rgba.chunk(y, row_bytes)))
+  blocks = replace(edit @stale, 0)
+  @painted = (@painted & ~blocks) | composite(layers, @cell, blocks, edit @rgba)
+  if @painted == 0 { @rgba = [] }
 }

@@ -1,54 +1,50 @@
 // An image that only stores the tiles that differ from its background.
 
 import parallel
+import ./block { Block, block_height, block_width }
 import ./geometry { Cell, Rect, cells_in, each_part, tile_side }
-import ./tile { Rows, Tile, all_rows }
+import ./tile { Blocks, Place, Rows, Tile, all_blocks, bit, blocks_in, each_block, left_of, top_of }
 
-// A layer's pixels or a mask. Tiles are frozen so that the history can share them.
+// A layer's pixels or a mask.
 pub data Sheet<n> {
   // The level of every channel where there's no tile.
   background: u8 = 0,
-  tiles: Map<Cell, Frozen<Tile<n>>> = Map(),
+  tiles: Map<Cell, Tile<n>> = Map(),
 }
 
-// What to put in a cell, and the rows that this would change.
-pub data Replacement<n> { cell: Cell, tile: Frozen<Tile<n>>?, rows: Rows }
+// What to put in a cell, and the rows and blocks that this would change.
+pub data Replacement<n> { cell: Cell, tile: Tile<n>?, rows: Rows, blocks: Blocks }
 
 pub type Patch<n> = List<Replacement<n>>
 
-// Calls `draw` on a copy of each cell's tile, in parallel, and returns the ones that it changed.
-pub fn Sheet.draft<n>(self, cells: [Cell], draw: pure fn(Cell, edit Tile<n>)) -> Patch<n> {
-  blank = @blank_tile()
-  drafts = parallel.map(cells, cell => {
-    @redraw(cell, @tiles.get(cell) else blank, tile => draw(cell, edit tile))
-  })
-
-  drafts.filter_map(replacement => replacement)
-}
-
-// Calls `draw` on a copy of a cell's tile, which is `before`. Returns none if nothing changed.
-pub fn Sheet.redraw<n>(
+// Calls `draw` with each of some blocks of a cell, for what to put in its place. Returns none if
+// that would change nothing.
+pub inline fn Sheet.redraw<n>(
   self,
   cell: Cell,
-  before: Frozen<Tile<n>>,
-  draw: pure fn(edit Tile<n>),
+  places: Blocks,
+  draw: fn(Place, Block<n>) -> Block<n>,
 ) -> Replacement<n>? {
-  var after = copy before
-  rows = after.edit_value(tile => {
-    draw(edit tile)
-    tile.finish_edit(before.value)
+  blank = Tile<n>.filled(@background)
+  before = @tiles.get(cell) else blank
+  var rows: Rows = 0, blocks: Blocks = 0
+  after = Tile<n>.build(places | before.painted, place => {
+    was = before.block(place)
+    if (places & bit(place)) == 0 { return was }
+    next = draw(place, was)
+    changed = block.nonzero_rows(block.differences(next, was))
+    rows |= changed <<% top_of(place)
+    blocks |= u64(changed != 0) << place
+    next
   })
 
   if rows == 0 { return none }
-  Replacement { cell, tile: if @is_background(after.value) { none } else { some(after) }, rows }
+  Replacement { cell, tile: if @is_background(after) { none } else { some(after) }, rows, blocks }
 }
-
-// What a cell with no tile looks like.
-pub fn Sheet.blank_tile<n>(self) -> Frozen<Tile<n>> { Frozen.of(Tile<n>.filled(@background)) }
 
 fn Sheet.is_background<n>(self, tile: Tile<n>) -> Bool {
   (@background == 0 and tile.painted == 0)
-    or (n == 1 and @background == 255 and tile.opaque == all_rows)
+    or (n == 1 and @background == 255 and tile.opaque == all_blocks)
 }
 
 // Puts a patch's tiles in the sheet, and returns the patch that would put the old ones back.
@@ -61,6 +57,7 @@ pub fn Sheet.exchange<n>(edit self, take patch: Patch<n>) -> Patch<n> {
   patch
 }
 
+// Each tile counts at its full size.
 pub fn Sheet.bytes<n>(self) -> Size { @tiles.size * n * tile_side * tile_side }
 
 pub fn patch_bytes<n>(patch: [Replacement<n>]) -> Size {
@@ -72,38 +69,40 @@ pub fn absorb<n>(edit first: Patch<n>, take second: Patch<n>) {
   var positions = Map<Cell, Size>()
   for at, replacement in first { positions[replacement.cell] = at }
   for replacement in take second {
-    match positions.get(replacement.cell) {
-      some(at) => first[at].rows |= replacement.rows
-      none => first.push(replacement)
+    if positions.get(replacement.cell) is some(at) {
+      first[at].rows |= replacement.rows
+      first[at].blocks |= replacement.blocks
+    } else {
+      first.push(replacement)
     }
   }
+}
+
+fn draft<n>(area: Rect, redraw: pure fn(Cell, Rect) -> Replacement<n>?) -> Patch<n> {
+  drafts = parallel.map(cells_in(area), cell => redraw(cell, area.overlap(cell.area())))
+  var patch = Patch<n>()
+  for drafted in take drafts {
+    if take drafted is some(replacement) { patch.push(replacement) }
+  }
+
+  patch
 }
 
 // The patch that copies in `pixels`, which fill `area` row by row, apart from any outside `canvas`.
 pub fn Sheet.draft_pixels<n>(self, canvas: Rect, area: Rect, pixels: [u8]) -> Patch<n> {
   require pixels.size == area.width * area.height * n
 
-  inside = area.overlap(canvas)
-  @draft(cells_in(inside), (cell, edit tile) => {
-    part = inside.overlap(cell.area())
-    for y in part.y..part.y + part.height {
-      at = ((y - area.y) * area.width + part.x - area.x) * n
-      tile.write_row(part.x - cell.x, y - cell.y, pixels[at..at + part.width * n])
-    }
+  draft<n>(area.overlap(canvas), (cell, part) => {
+    at = ((part.y - area.y) * area.width + part.x - area.x) * n
+    @write_part(cell, part, pixels[at..], area.width * n)
   })
 }
 
 // The patch that sets every pixel of `area` to `ink`.
 pub fn Sheet.draft_fill<n>(self, area: Rect, ink: [u8; n]) -> Patch<n> {
-  @draft(cells_in(area), (cell, edit tile) => {
-    part = area.overlap(cell.area())
-    left = part.x - cell.x
-    for y in part.y - cell.y..part.y - cell.y + part.height {
-      for channel in 0..n {
-        tile.rows[y][channel][left..left + part.width].fill(ink[channel])
-      }
-    }
-  })
+  // Every row of this image is the same one.
+  row = ink.repeat(tile_side)
+  draft<n>(area, (cell, part) => @write_part(cell, part, row, 0))
 }
 
 // The pixels of `area`, row by row.
@@ -111,15 +110,89 @@ pub fn Sheet.pixels<n>(self, area: Rect) -> List<u8> {
   var pixels = List.filled(area.width * area.height * n, @background)
   each_part<n>(area, edit pixels, (cell, part, edit image) => {
     tile = @tiles.get(cell) else return
-    for row in 0..part.height {
-      at = row * area.width * n
-      tile.value.read_row(
-        part.x - cell.x,
-        part.y - cell.y + row,
-        edit image[at..at + part.width * n],
-      )
-    }
+    unlike_background = if @background == 0 { tile.painted } else { all_blocks }
+    read_part(
+      tile,
+      blocks_in(part, cell) & unlike_background,
+      cell,
+      part,
+      edit image,
+      area.width * n,
+    )
   })
 
   pixels
+}
+
+inline fn area_of(place: Place, cell: Cell) -> Rect {
+  Rect {
+    x: cell.x + left_of(place),
+    y: cell.y + top_of(place),
+    width: block_width,
+    height: block_height,
+  }
+}
+
+// In the rest of this file, `image` starts at the first pixel of `part`, which is part of a cell,
+// and its rows are `stride` bytes apart.
+
+simd fn Sheet.write_part<n>(
+  self,
+  cell: Cell,
+  part: Rect,
+  image: [u8],
+  stride: Size,
+) -> Replacement<n>? {
+  var spare = [u8(0); 4 * block_width * block_height]
+  @redraw(cell, blocks_in(part, cell), (place, was) => {
+    area = area_of(place, cell)
+    if part.contains(area) {
+      at = (area.y - part.y) * stride + (area.x - part.x) * n
+      for y in 0..block_height { image.prefetch(at + y * stride + tile_side * n) }
+      return block.load<n>(image[at..], stride)
+    }
+
+    block.store(was, edit spare, n * block_width)
+    each_shared_row<n>(area, part, stride, (in_block, in_image, size) => {
+      spare[in_block..in_block + size].copy_from(image[in_image..in_image + size])
+    })
+
+    block.load<n>(spare, n * block_width)
+  })
+}
+
+simd fn read_part<n>(
+  tile: Tile<n>,
+  blocks: Blocks,
+  cell: Cell,
+  part: Rect,
+  edit image: [u8],
+  stride: Size,
+) {
+  var spare = [u8(0); 4 * block_width * block_height]
+  each_block(blocks, place => {
+    area = area_of(place, cell)
+    if part.contains(area) {
+      at = (area.y - part.y) * stride + (area.x - part.x) * n
+      return block.store(tile.block(place), edit image[at..], stride)
+    }
+
+    block.store(tile.block(place), edit spare, n * block_width)
+    each_shared_row<n>(area, part, stride, (in_block, in_image, size) => {
+      image[in_image..in_image + size].copy_from(spare[in_block..in_block + size])
+    })
+  })
+}
+
+// For each row that a block shares with `part`, gives where its bytes are in the block's own image
+// and in the part's, and how many there are.
+fn each_shared_row<n>(area: Rect, part: Rect, stride: Size, visit: fn(Size, Size, Size)) {
+  shared = area.overlap(part)
+  for y in shared.y..shared.y + shared.height {
+    visit(
+      ((y - area.y) * block_width + shared.x - area.x) * n,
+      (y - part.y) * stride + (shared.x - part.x) * n,
+      shared.width * n,
+    )
+  }
 }

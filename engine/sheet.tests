@@ -29,13 +29,16 @@ test "the patch that an exchange returns undoes it" {
   expect sheet.pixels(canvas) == before and sheet.tiles.size == 1
 }
 
-test "a patch has only the rows that change, and a tile knows its painted and opaque rows" {
+test "a patch has only what changes, and a tile knows where it's painted and opaque" {
   var sheet = Sheet<4> {}
   _ = sheet.set(Rect { x: 0, y: 0, width: 64, height: 2 }, [9, 9, 9, 255])
   patch = sheet.set(Rect { x: 0, y: 1, width: 63, height: 2 }, [9, 9, 9, 255])
   expect patch.map(replacement => replacement.rows) == [0b100]
   tile = sheet.tiles[Cell { x: 0, y: 0 }]
-  expect tile.painted == 0b111 and tile.opaque == 0b011
+  expect tile.rows == 0b111 and tile.painted == 0b1111 and tile.opaque == 0
+  more = sheet.set(Rect { x: 0, y: 0, width: 40, height: 5 }, [9, 9, 9, 255])
+  expect more.map(replacement => replacement.blocks) == [0b0111_0111]
+  expect sheet.tiles[Cell { x: 0, y: 0 }].opaque == 0b0011
 }
 
 test "a tile that's cleared is dropped" {

@@ -4,13 +4,13 @@ import ./brush { Brush, Dab, Pen, Point }
 import ./coverage { Coverage }
 import ./geometry { Cell, Rect, cells_in }
 import ./sheet { Patch, Replacement, Sheet }
-import ./tile { Rows, Tile }
+import ./tile { Blocks, Tile }
 
 // Each part of a stroke is laid on the tiles as they were before it began. So the result doesn't
 // depend on how the points were divided among calls.
 pub type Stroke<n> { brush: Brush, ink: [u8; n], pen: Pen, marks: Map<Cell, Mark<n>> }
 
-type Mark<n> { original: Frozen<Tile<n>>, coverage: Box<Coverage> }
+type Mark<n> { original: Tile<n>, coverage: Box<Coverage> }
 
 type Job<n> { cell: Cell, dabs: List<Dab>, mark: Mark<n>?, replacement: Replacement<n>? = none }
 
@@ -30,18 +30,15 @@ pub fn Stroke.draft<n>(edit self, sheet: Sheet<n>, canvas: Rect, points: [Point]
 
   // Each job has its tile's mark to itself until it's done.
   var jobs = dabs.map((cell, list) => Job<n> { cell, dabs: list, mark: @marks.swap_remove(cell) })
-  blank = sheet.blank_tile()
   jobs.parallel_each((_, edit job) => {
-    before = sheet.tiles.get(job.cell) else blank
-    var mark = job.mark.take() else Mark { original: before, coverage: Box.of(Coverage {}) }
-    var rows: Rows = 0
-    for dab in job.dabs { rows |= mark.coverage.add(dab, @brush, job.cell, canvas) }
-    if rows != 0 {
-      job.replacement = sheet.redraw(job.cell, before, tile => {
-        mark.coverage.lay_ink(edit tile, mark.original.value, rows, @ink, @brush.opacity)
-      })
+    var mark = job.mark.take() else Mark {
+      original: sheet.tiles.get(job.cell) else Tile<n>.filled(sheet.background),
+      coverage: Box.of(Coverage {}),
     }
 
+    var blocks: Blocks = 0
+    for dab in job.dabs { blocks |= mark.coverage.add(dab, @brush, job.cell, canvas) }
+    if blocks != 0 { job.replacement = @lay_ink(sheet, job.cell, mark, blocks) }
     job.mark = mark
   })
 
@@ -52,4 +49,16 @@ pub fn Stroke.draft<n>(edit self, sheet: Sheet<n>, canvas: Rect, points: [Point]
   }
 
   patch
+}
+
+simd fn Stroke.lay_ink<n>(
+  self,
+  sheet: Sheet<n>,
+  cell: Cell,
+  mark: Mark<n>,
+  blocks: Blocks,
+) -> Replacement<n>? {
+  sheet.redraw(cell, blocks, (place, _) => {
+    mark.coverage.inked(place, mark.original.block(place), @ink, @brush.opacity)
+  })
 }

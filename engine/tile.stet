@@ -1,88 +1,143 @@
-// A square of 64 by 64 pixels.
+// A square of 64 by 64 pixels, which only stores the blocks that have paint.
 
 import masks
-import ./geometry { tile_side }
+import ./block { Block, block_height, block_width, lanes }
+import ./geometry { Cell, Rect, tile_side }
 
 // A set of a tile's rows, with bit y for row y.
 pub type Rows = u64
 
-pub const all_rows: Rows = 0xffff_ffff_ffff_ffff
+// A block's number in its tile, in reading order. A row of blocks is a band.
+pub type Place = masks.Lane64
 
-// One channel of one row.
-pub type Run = [u8; tile_side]
+// A set of a tile's blocks, with a bit for each place.
+pub type Blocks = u64
 
-// Each row keeps its n channels apart, so that a vector loads one channel of neighboring pixels.
-// The last channel is alpha: a color tile has red, green, blue and alpha, and a mask's only alpha.
-pub data Tile<n> {
-  rows: [[Run; n]; tile_side],
-  // Every row outside this set is fully transparent.
-  painted: Rows,
-  // Every row in this set is fully opaque.
-  opaque: Rows,
-}
+pub const all_blocks: Blocks = 0xffff_ffff_ffff_ffff
+pub const blocks_across = tile_side / block_width
+pub const bands = tile_side / block_height
 
-// A tile with `level` in every channel.
-pub fn Tile.filled<n>(level: u8) -> Tile<n> {
-  Tile {
-    rows: [[[level; tile_side]; n]; tile_side],
-    painted: if level == 0 { 0 } else { all_rows },
-    opaque: if level == 255 { all_rows } else { 0 },
-  }
-}
+pub inline fn bit(place: Place) -> Blocks { u64(1) << place }
 
-pub inline fn each_row(rows: Rows, visit: fn(masks.Lane64)) {
-  var left = rows
+pub inline fn left_of(place: Place) -> Size { place % blocks_across * block_width }
+pub inline fn top_of(place: Place) -> Size { place / blocks_across * block_height }
+
+pub inline fn each_block(blocks: Blocks, visit: fn(Place)) {
+  var left = blocks
   while left != 0 {
     visit(masks.first_set_bit(left))
     left = masks.clear_first_set_bit(left)
   }
 }
 
-pub simd fn Tile.clear<n>(edit self, rows: Rows) {
-  each_row(rows & @painted, y => { @rows[y] = [[u8(0); tile_side]; n] })
-  @painted &= ~rows
-  @opaque &= ~rows
+// The blocks of a cell that have a pixel in `part`, which is in the cell and isn't empty.
+pub fn blocks_in(part: Rect, cell: Cell) -> Blocks {
+  (x, y) = (part.x - cell.x, part.y - cell.y)
+  columns = bits_from(x / block_width, (x + part.width - 1) / block_width)
+  (columns * 0x1111_1111_1111_1111) & bits_from(
+    y / block_height * blocks_across,
+    (y + part.height - 1) / block_height * blocks_across + blocks_across - 1,
+  )
 }
 
-// Brings `painted` and `opaque` up to date after an edit, and returns the rows that differ from
-// those of `before`.
-pub simd fn Tile.finish_edit<n>(edit self, before: Tile<n>) -> Rows {
-  var changed: Rows = 0
-  each_row(all_rows, y => {
-    var differences: u8 = 0, any_alpha: u8 = 0, every_alpha: u8 = 255
-    for channel in 0..n {
-      for x in 0..tile_side {
-        differences |= @rows[y][channel][x] ^ before.rows[y][channel][x]
-      }
-    }
-
-    if differences != 0 {
-      for x in 0..tile_side { any_alpha |= @rows[y][n - 1][x] }
-      for x in 0..tile_side { every_alpha &= @rows[y][n - 1][x] }
-      bit = u64(1) << y
-      changed |= bit
-      @painted = if any_alpha != 0 { @painted | bit } else { @painted & ~bit }
-      @opaque = if every_alpha == 255 { @opaque | bit } else { @opaque & ~bit }
-    }
-  })
-
-  changed
+fn bits_from(first: Place, last: Place) -> u64 {
+  (all_blocks <<% first) & (all_blocks >> (63 - last))
 }
 
-// Copies pixels into row y, starting at column x. `pixels` has each pixel's n channels together.
-pub simd fn Tile.write_row<n>(edit self, x: Size, y: Size, pixels: [u8]) {
-  require y < tile_side, x + pixels.size / n <= tile_side
+pub type Tile<n> {
+  // The blocks that aren't fully transparent, and those that are fully opaque.
+  pub readonly painted: Blocks = 0,
+  pub readonly opaque: Blocks = 0,
+  // The rows that aren't fully transparent, as of the last `find_rows`.
+  pub readonly rows: Rows = 0,
+  // The blocks that have a slot to themselves. A run of equal blocks shares one.
+  owned: Blocks = 0,
+  // Where each painted or owned block is in `stored`.
+  slots: [u8; 64] = [0; 64],
+  stored: List<Block<n>> = [],
+}
 
-  for i in 0..pixels.size / n {
-    for channel in 0..n { @rows[y][channel][x + i] = pixels[n * i + channel] }
+pub fn Tile.empty<n>() -> Tile<n> { Tile {} }
+
+// A tile with `level` in every channel.
+pub fn Tile.filled<n>(level: u8) -> Tile<n> {
+  if level == 0 { return Tile {} }
+  Tile {
+    painted: all_blocks,
+    opaque: if level == 255 { all_blocks } else { 0 },
+    rows: all_blocks,
+    stored: [block.solid([level; n])],
   }
 }
 
-// The reverse of `write_row`.
-pub simd fn Tile.read_row<n>(self, x: Size, y: Size, edit pixels: [u8]) {
-  require y < tile_side, x + pixels.size / n <= tile_side
+// The smallest tile that has the given blocks at `places`, and is transparent elsewhere.
+pub inline fn Tile.build<n>(places: Blocks, block_at: fn(Place) -> Block<n>) -> Tile<n> {
+  var tile = Tile<n> {}, stored = [[[u16(0); lanes]; n]; 64], count = 0, previous: Blocks = 0
+  each_block(places, place => {
+    next = block_at(place)
+    if block.is_zero(next[n - 1]) { return }
+    tile.painted |= bit(place)
+    tile.opaque |= u64(block.is_full(next[n - 1])) << place
+    if count > 0 and block.is_zero(block.differences(next, stored[count - 1])) {
+      tile.owned &= ~previous
+    } else {
+      stored[count] = next
+      count += 1
+      previous = bit(place)
+      tile.owned |= previous
+    }
 
-  for i in 0..pixels.size / n {
-    for channel in 0..n { pixels[n * i + channel] = @rows[y][channel][x + i] }
+    tile.slots[place] = u8(count - 1)
+  })
+
+  tile.stored = copy stored[..count]
+  tile.find_rows(tile.painted)
+  tile
+}
+
+pub inline fn Tile.block<n>(self, place: Place) -> Block<n> {
+  if (@painted & bit(place)) == 0 { return [[u16(0); lanes]; n] }
+  @stored[@slots[place]]
+}
+
+// A block that's known to be painted.
+pub inline fn Tile.painted_block<n>(self, place: Place) -> read Block<n> { @stored[@slots[place]] }
+
+// Starts to fetch the block that's stored some slots after this one.
+pub inline fn Tile.prefetch<n>(self, place: Place, ahead: u8) {
+  @stored.prefetch(Int(@slots[place]) + ahead)
+}
+
+// Makes room for `put` to fill some places.
+pub fn Tile.reserve<n>(edit self, places: Blocks) {
+  @stored.reserve_exact((places & ~@owned).count_ones())
+}
+
+pub inline fn Tile.put<n>(edit self, place: Place, next: Block<n>) {
+  is_painted = not block.is_zero(next[n - 1])
+  @painted = (@painted & ~bit(place)) | (u64(is_painted) << place)
+  @opaque = (@opaque & ~bit(place)) | (u64(block.is_full(next[n - 1])) << place)
+  if not is_painted { return }
+  if (@owned & bit(place)) != 0 {
+    @stored[@slots[place]] = next
+  } else {
+    @owned |= bit(place)
+    @slots[place] = u8(@stored.size)
+    @stored.push(next)
+  }
+}
+
+// Brings `rows` up to date, after some blocks have changed.
+pub simd fn Tile.find_rows<n>(edit self, changed: Blocks) {
+  for band in 0..bands {
+    first = band * blocks_across
+    if ((changed >> first) & 15) == 0 { continue }
+    var alpha = [u16(0); lanes]
+    each_block(@painted & (u64(15) << first), place => {
+      for k in 0..lanes { alpha[k] |= @painted_block(place)[n - 1][k] }
+    })
+
+    top = band * block_height
+    @rows = (@rows & ~(u64(15) << top)) | (block.nonzero_rows(alpha) <<% top)
   }
 }
