@@ -7,7 +7,7 @@ pub module
 
 import ./engine/brush
 import ./engine/alpha { find_overflow }
-import ./engine/change { Change, apply }
+import ./engine/change { Change, apply, mark_pixels, mark_under_mask }
 import ./engine/geometry
 import ./engine/history { History }
 import ./engine/layer { Layer }
@@ -242,14 +242,17 @@ pub fn Stack.fill(edit self, id: Id, area: Rect, ink: Ink) fails Refusal {
 pub fn Stack.stroke(edit self, id: Id, brush: Brush, points: [Point]) fails Refusal {
   at = @position(id)
   check_points(points)
-  var open: OpenStroke = match brush.ink {
+  if brush.ink is :mask(_) { _ = @mask_at(at) } else { _ = @pixels_at(at) }
+
+  // This holds the stroke's place in the history until it ends.
+  @commit(if brush.ink is :mask(_) { :mask_levels(at, []) } else { :pixels(at, []) })
+  @open_stroke = match brush.ink {
     :color(red, green, blue) => :on_pixels(at, Stroke<4>(brush, [red, green, blue, 255]))
     :eraser => :on_pixels(at, Stroke<4>(brush, [0, 0, 0, 0]))
     :mask(level) => :on_mask(at, Stroke<1>(brush, [level]))
   }
 
-  @commit(@draft_stroke(edit open, points))
-  @open_stroke = open
+  @draw(points)
 }
 
 // Carries on the latest stroke as the pen moves, in the same step of the history. The result is
@@ -257,18 +260,13 @@ pub fn Stack.stroke(edit self, id: Id, brush: Brush, points: [Point]) fails Refu
 // stroke.
 pub fn Stack.extend_stroke(edit self, points: [Point]) fails Refusal {
   check_points(points)
-  var open = @open_stroke.take() else fail Refusal.no_stroke
-  change = @draft_stroke(edit open, points) catch _ {
-    panic("an edit that took away the stroke's layer or mask would have ended the stroke")
-  }
-
-  @history.extend_latest(apply(change, edit @layers, edit @composited))
-  @open_stroke = open
+  if @open_stroke is none { fail Refusal.no_stroke }
+  @draw(points)
 }
 
 // Takes back the latest edit. Returns false if there's none left.
 pub fn Stack.undo(edit self) -> Bool {
-  if @history.undo_count() > 0 { @open_stroke = none }
+  if @history.undo_count() > 0 { @end_stroke() }
   @history.undo((take change) => apply(change, edit @layers, edit @composited))
 }
 
@@ -304,15 +302,35 @@ fn Stack.add(edit self, take settings: Settings, take pixels: Sheet<4>?, place: 
 }
 
 fn Stack.commit(edit self, take change: Change) {
-  @open_stroke = none
+  @end_stroke()
   @history.record(apply(change, edit @layers, edit @composited))
 }
 
-fn Stack.draft_stroke(self, edit open: OpenStroke, points: [Point]) -> Change {
+// Carries on the open stroke. An edit that took away its layer or mask would have ended it.
+fn Stack.draw(edit self, points: [Point]) {
+  edit open = @open_stroke else panic("there's no stroke")
   match edit open {
-    :on_pixels(at, stroke) => :pixels(at, stroke.draft(@pixels_at(at), @canvas, points))
-    :on_mask(at, stroke) => :mask_levels(at, stroke.draft(@mask_at(at), @canvas, points))
+    :on_pixels(at, stroke) => {
+      edit pixels = @layers[at].pixels else panic("the stroke's layer is gone")
+      changed = stroke.draw(edit pixels, @canvas, points)
+      mark_pixels(@layers, at, changed, edit @composited)
+      @history.resize_latest(stroke.bytes)
+    }
+    :on_mask(at, stroke) => {
+      edit levels = @layers[at].mask else panic("the stroke's mask is gone")
+      changed = stroke.draw(edit levels, @canvas, points)
+      mark_under_mask(@layers, at, changed, edit @composited)
+      @history.resize_latest(stroke.bytes)
+    }
   }
+}
+
+fn Stack.end_stroke(edit self) {
+  open = @open_stroke.take() else return
+  @history.replace_latest(match take open {
+    :on_pixels(at, stroke) => :pixels(at, stroke.finish())
+    :on_mask(at, stroke) => :mask_levels(at, stroke.finish())
+  })
 }
 
 fn check_points(points: [Point]) {

@@ -4,7 +4,7 @@
 import ./layer { Layer, Settings }
 import ./outline { Slot, cut, paste, reaches_picture, shown_within }
 import ./picture { Picture }
-import ./sheet { Patch, Sheet }
+import ./sheet { Damage, Patch, Sheet }
 
 // Each number is a position in the list of layers. A group is inserted, removed or moved with
 // everything in it, and a move's slot is in the list as it is without them.
@@ -49,12 +49,7 @@ pub fn apply(take change: Change, edit layers: List<Layer>, edit picture: Pictur
       :settings(at, previous)
     }
     :pixels(at, patch) => {
-      if reaches_picture(layers, at) {
-        for replacement in patch {
-          picture.mark_stale(replacement.cell, replacement.rows, replacement.blocks)
-        }
-      }
-
+      mark_pixels(layers, at, patch.map(replacement => replacement.damage), edit picture)
       edit pixels = layers[at].pixels else panic("a patch is drafted from a layer's pixels")
       :pixels(at, pixels.exchange(patch))
     }
@@ -63,20 +58,10 @@ pub fn apply(take change: Change, edit layers: List<Layer>, edit picture: Pictur
       :mask(at, replace(edit layers[at].mask, mask))
     }
     :mask_levels(at, patch) => {
-      mark_under_mask(layers, at, patch, edit picture)
+      mark_under_mask(layers, at, patch.map(replacement => replacement.damage), edit picture)
       edit mask = layers[at].mask else panic("a patch is drafted from a layer's mask")
       :mask_levels(at, mask.exchange(patch))
     }
-  }
-}
-
-// Makes the undo of a stroke's earlier parts also undo its next part.
-pub fn Change.absorb(edit self, take next: Change) {
-  match take next {
-    :pixels(_, second) if edit self is :pixels(_, first) => sheet.absorb(edit first, second)
-    :mask_levels(_, second) if edit self is :mask_levels(_, first) =>
-      sheet.absorb(edit first, second)
-    else => panic("a stroke's parts all change one sheet")
   }
 }
 
@@ -100,17 +85,19 @@ fn mark_layer(layers: [Layer], at: Size, edit picture: Picture) {
   }
 }
 
-// Marks the part of a mask's patch that has some paint under it.
-fn mark_under_mask(layers: [Layer], at: Size, patch: Patch<1>, edit picture: Picture) {
+pub fn mark_pixels(layers: [Layer], at: Size, changed: [Damage], edit picture: Picture) {
+  if changed.is_empty() or not reaches_picture(layers, at) { return }
+  for damage in changed { picture.mark_stale(damage.cell, damage.rows, damage.blocks) }
+}
+
+// Marks the part of a change to a mask that has some paint under it.
+pub fn mark_under_mask(layers: [Layer], at: Size, changed: [Damage], edit picture: Picture) {
+  if changed.is_empty() { return }
   for shown in shown_within(layers, at) {
     pixels = layers[shown].pixels else continue
-    for replacement in patch {
-      tile = pixels.tiles.get(replacement.cell) else continue
-      picture.mark_stale(
-        replacement.cell,
-        replacement.rows & tile.rows,
-        replacement.blocks & tile.painted,
-      )
+    for damage in changed {
+      tile = pixels.tiles.get(damage.cell) else continue
+      picture.mark_stale(damage.cell, damage.rows & tile.rows, damage.blocks & tile.painted)
     }
   }
 }

@@ -46,19 +46,14 @@ spec fn has_pixel(area: Rect, x: Int, y: Int) -> Bool {
   area.x <= x < area.x + area.width and area.y <= y < area.y + area.height
 }
 
-// The cells that have a pixel in `area`, in reading order.
-pub fn cells_in(area: Rect) -> List<Cell> {
+// Visits the cells that have a pixel in `area`, in reading order.
+pub fn each_cell(area: Rect, visit: fn(Cell)) {
   require area.x >= 0, area.y >= 0
 
-  var cells = List<Cell>()
-  if area.is_empty() { return cells }
+  if area.is_empty() { return }
   for y in area.y.round_down(tile_side)..area.y + area.height by tile_side {
-    for x in area.x.round_down(tile_side)..area.x + area.width by tile_side {
-      cells.push(Cell { x, y })
-    }
+    for x in area.x.round_down(tile_side)..area.x + area.width by tile_side { visit(Cell { x, y }) }
   }
-
-  cells
 }
 
 pub fn Cell.area(self) -> Rect { Rect { x: @x, y: @y, width: tile_side, height: tile_side } }

@@ -6,10 +6,13 @@ import ./change { Change }
 // replaced take more than `bytes`. The latest edit is kept whatever its size, unless `steps` is 0.
 pub data Limit { steps: Size = 1000, bytes: Size = 1 << 30 }
 
+// `bytes` are what the change counts for against the limit.
+type Undo { change: Change, bytes: Size }
+
 pub type History {
   limit: Limit,
   // Each list ends with the change that would be made next.
-  undos: Deque<Change>,
+  undos: Deque<Undo>,
   redos: List<Change>,
   undo_bytes: Int,
 }
@@ -28,17 +31,29 @@ pub fn History.record(edit self, take inverse: Change) {
 
   @redos.clear()
   @push_undo(inverse)
-  while @undos.size > @limit.steps or (@undos.size > 1 and @undo_bytes > @limit.bytes) {
-    oldest = @undos.pop_front() else panic("the loop's condition needs an edit")
-    @undo_bytes -= oldest.bytes()
-  }
+  @forget_oldest()
 }
 
-// Keeps the inverse of a stroke's next part, in the same step as its earlier parts.
-pub fn History.extend_latest(edit self, take inverse: Change) {
-  var latest = @pop_undo() else return  // The limit is 0 steps.
-  latest.absorb(inverse)
-  @record(latest)
+// A stroke's undo isn't made until the stroke ends, so a change that does nothing holds its place.
+// This counts the bytes that the real one has come to.
+pub fn History.resize_latest(edit self, bytes: Size) {
+  if @undos.is_empty() { return }  // The limit is 0 steps.
+  @undo_bytes += bytes - replace(edit @undos[@undos.size - 1].bytes, bytes)
+  @forget_oldest()
+}
+
+pub fn History.replace_latest(edit self, take inverse: Change) {
+  if not @undos.is_empty() { @undos[@undos.size - 1].change = inverse }
+}
+
+fn History.forget_oldest(edit self) {
+  claim @undos.size <= @limit.steps
+  claim @undos.size >= min(min(1, @limit.steps), old @undos.size)
+
+  while @undos.size > @limit.steps or (@undos.size > 1 and @undo_bytes > @limit.bytes) {
+    oldest = @undos.pop_front() else panic("the loop's condition needs an edit")
+    @undo_bytes -= oldest.bytes
+  }
 }
 
 // `apply` makes a change and returns its inverse.
@@ -55,12 +70,13 @@ pub fn History.redo(edit self, apply: fn(take Change) -> Change) -> Bool {
 }
 
 fn History.push_undo(edit self, take change: Change) {
-  @undo_bytes += change.bytes()
-  @undos.push_back(change)
+  bytes = change.bytes()
+  @undo_bytes += bytes
+  @undos.push_back(Undo { change, bytes })
 }
 
 fn History.pop_undo(edit self) -> Change? {
-  change = try @undos.pop_back()
-  @undo_bytes -= change.bytes()
-  change
+  latest = try @undos.pop_back()
+  @undo_bytes -= latest.bytes
+  take latest.change
 }

@@ -1,8 +1,8 @@
 // An image that only stores the tiles that differ from its background.
 
 import parallel
-import ./block { Block, block_height, block_width }
-import ./geometry { Cell, Rect, cells_in, each_part, tile_side }
+import ./block { Block, Vector, block_height, block_width }
+import ./geometry { Cell, Rect, each_cell, each_part, tile_side }
 import ./tile { Blocks, Place, Rows, Tile, all_blocks, bit, blocks_in, each_block, left_of, top_of }
 
 // A layer's pixels or a mask.
@@ -12,14 +12,25 @@ pub data Sheet<n> {
   tiles: Map<Cell, Tile<n>> = Map(),
 }
 
-// What to put in a cell, and the rows and blocks that this would change.
-pub data Replacement<n> { cell: Cell, tile: Tile<n>?, rows: Rows, blocks: Blocks }
+// The rows and the blocks of a cell in which an edit changes some pixel.
+pub data Damage { cell: Cell, rows: Rows = 0, blocks: Blocks = 0 }
+
+// Adds the pixels of a block whose `differences` aren't zero, and returns whether there are any.
+pub inline fn Damage.note(edit self, place: Place, differences: Vector) -> ignorable Bool {
+  rows = block.nonzero_rows(differences)
+  @rows |= rows <<% top_of(place)
+  @blocks |= u64(rows != 0) << place
+  rows != 0
+}
+
+// What to put in a cell. A partial tile has only the damaged blocks, and the rest stay as they are.
+pub data Replacement<n> { damage: Damage, tile: Tile<n>?, is_partial: Bool = false }
 
 pub type Patch<n> = List<Replacement<n>>
 
 // Calls `draw` with each of some blocks of a cell, for what to put in its place. Returns none if
 // that would change nothing.
-pub inline fn Sheet.redraw<n>(
+inline fn Sheet.redraw<n>(
   self,
   cell: Cell,
   places: Blocks,
@@ -27,61 +38,58 @@ pub inline fn Sheet.redraw<n>(
 ) -> Replacement<n>? {
   blank = Tile<n>.filled(@background)
   before = @tiles.get(cell) else blank
-  var rows: Rows = 0, blocks: Blocks = 0
+  var damage = Damage { cell }
   after = Tile<n>.build(places | before.painted, place => {
     was = before.block(place)
     if (places & bit(place)) == 0 { return was }
     next = draw(place, was)
-    changed = block.nonzero_rows(block.differences(next, was))
-    rows |= changed <<% top_of(place)
-    blocks |= u64(changed != 0) << place
+    damage.note(place, block.differences(next, was))
     next
   })
 
-  if rows == 0 { return none }
-  Replacement { cell, tile: if @is_background(after) { none } else { some(after) }, rows, blocks }
-}
-
-fn Sheet.is_background<n>(self, tile: Tile<n>) -> Bool {
-  (@background == 0 and tile.painted == 0)
-    or (n == 1 and @background == 255 and tile.opaque == all_blocks)
+  if damage.rows == 0 { return none }
+  Replacement { damage, tile: if after.is_background(@background) { none } else { some(after) } }
 }
 
 // Puts a patch's tiles in the sheet, and returns the patch that would put the old ones back.
 pub fn Sheet.exchange<n>(edit self, take patch: Patch<n>) -> Patch<n> {
+  if patch.any(replacement => replacement.is_partial) {
+    patch.parallel_each((_, edit replacement) => @complete(edit replacement))
+  }
+
   for edit replacement in patch {
-    displaced = @tiles.swap_remove(replacement.cell)
-    if replace(edit replacement.tile, displaced) is some(tile) { @tiles[replacement.cell] = tile }
+    cell = replacement.damage.cell
+    displaced = @tiles.swap_remove(cell)
+    if replace(edit replacement.tile, displaced) is some(tile) { @tiles[cell] = tile }
   }
 
   patch
 }
 
-// Each tile counts at its full size.
-pub fn Sheet.bytes<n>(self) -> Size { @tiles.size * n * tile_side * tile_side }
-
-pub fn patch_bytes<n>(patch: [Replacement<n>]) -> Size {
-  patch.count(replacement => replacement.tile is not none) * n * tile_side * tile_side
+// Fills out a partial replacement with the blocks that it leaves alone.
+simd fn Sheet.complete<n>(self, edit replacement: Replacement<n>) {
+  if not replace(edit replacement.is_partial, false) { return }
+  part = replacement.tile.take() else panic("a replacement with no tile is whole")
+  blank = Tile<n>.filled(@background)
+  (rest, blocks) = (@tiles.get(replacement.damage.cell) else blank, replacement.damage.blocks)
+  replacement.tile = Tile<n>.build(part.painted | (rest.painted & ~blocks), place => {
+    if (blocks & bit(place)) != 0 { part.block(place) } else { rest.block(place) }
+  })
 }
 
-// Makes `first`, which undoes an edit, also undo the next edit, whose own undo is `second`.
-pub fn absorb<n>(edit first: Patch<n>, take second: Patch<n>) {
-  var positions = Map<Cell, Size>()
-  for at, replacement in first { positions[replacement.cell] = at }
-  for replacement in take second {
-    if positions.get(replacement.cell) is some(at) {
-      first[at].rows |= replacement.rows
-      first[at].blocks |= replacement.blocks
-    } else {
-      first.push(replacement)
-    }
-  }
+// The history's limit counts each tile at its full size, however little of it is stored.
+pub fn tile_bytes<n>() -> Size { n * tile_side * tile_side }
+
+pub fn Sheet.bytes<n>(self) -> Size { @tiles.size * tile_bytes<n>() }
+
+pub fn patch_bytes<n>(patch: [Replacement<n>]) -> Size {
+  patch.count(replacement => replacement.tile is not none) * tile_bytes<n>()
 }
 
 fn draft<n>(area: Rect, redraw: pure fn(Cell, Rect) -> Replacement<n>?) -> Patch<n> {
-  drafts = parallel.map(cells_in(area), cell => redraw(cell, area.overlap(cell.area())))
-  var patch = Patch<n>()
-  for drafted in take drafts {
+  var cells = List<Cell>(), patch = Patch<n>()
+  each_cell(area, cell => cells.push(cell))
+  for drafted in take parallel.map(cells, cell => redraw(cell, area.overlap(cell.area()))) {
     if take drafted is some(replacement) { patch.push(replacement) }
   }
 

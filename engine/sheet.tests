@@ -33,11 +33,11 @@ test "a patch has only what changes, and a tile knows where it's painted and opa
   var sheet = Sheet<4> {}
   _ = sheet.set(Rect { x: 0, y: 0, width: 64, height: 2 }, [9, 9, 9, 255])
   patch = sheet.set(Rect { x: 0, y: 1, width: 63, height: 2 }, [9, 9, 9, 255])
-  expect patch.map(replacement => replacement.rows) == [0b100]
+  expect patch.map(replacement => replacement.damage.rows) == [0b100]
   tile = sheet.tiles[Cell { x: 0, y: 0 }]
   expect tile.rows == 0b111 and tile.painted == 0b1111 and tile.opaque == 0
   more = sheet.set(Rect { x: 0, y: 0, width: 40, height: 5 }, [9, 9, 9, 255])
-  expect more.map(replacement => replacement.blocks) == [0b0111_0111]
+  expect more.map(replacement => replacement.damage.blocks) == [0b0111_0111]
   expect sheet.tiles[Cell { x: 0, y: 0 }].opaque == 0b0011
 }
 

@@ -1,64 +1,142 @@
 // A brush stroke on one sheet, which can be drawn a few points at a time.
 
+import ./block
 import ./brush { Brush, Dab, Pen, Point }
 import ./coverage { Coverage }
-import ./geometry { Cell, Rect, cells_in }
-import ./sheet { Patch, Replacement, Sheet }
-import ./tile { Blocks, Tile }
+import ./geometry { Cell, Rect, each_cell }
+import ./sheet { Damage, Patch, Replacement, Sheet, tile_bytes }
+import ./tile { Blocks, Tile, bit, each_block }
 
-// Each part of a stroke is laid on the tiles as they were before it began. So the result doesn't
-// depend on how the points were divided among calls.
-pub type Stroke<n> { brush: Brush, ink: [u8; n], pen: Pen, marks: Map<Cell, Mark<n>> }
-
-type Mark<n> { original: Tile<n>, coverage: Box<Coverage> }
-
-type Job<n> { cell: Cell, dabs: List<Dab>, mark: Mark<n>?, replacement: Replacement<n>? = none }
-
-pub fn Stroke.new<n>(brush: Brush, ink: [u8; n]) -> Stroke<n> {
-  Stroke { brush, ink, pen: Pen {}, marks: Map() }
+// A stroke paints on the sheet's own tiles, and saves each block as it first changes it. Each part
+// of the stroke is laid on those originals, so the result doesn't depend on how the points were
+// divided among calls.
+pub type Stroke<n> {
+  brush: Brush,
+  ink: [u8; n],
+  pen: Pen = Pen {},
+  marks: Map<Cell, Mark<n>?> = Map(),
+  // What `patch_bytes` will say of the stroke's undo.
+  pub readonly bytes: Size = 0,
 }
 
-// Carries on through some valid points, and returns the patch that adds them to the sheet.
-pub fn Stroke.draft<n>(edit self, sheet: Sheet<n>, canvas: Rect, points: [Point]) -> Patch<n> {
-  var dabs = Map<Cell, List<Dab>>()
+// What the stroke has done to one cell.
+type Mark<n> {
+  coverage: Box<Coverage>,
+  had_tile: Bool,
+  changed: Damage,
+  // The blocks that have changed, as they were before the stroke.
+  originals: Tile<n>,
+}
+
+// A job has its cell's mark and tile to itself until it's done.
+type Job<n> { dabs: List<Dab>, mark: Mark<n>?, tile: Tile<n>?, changed: Damage }
+
+pub fn Stroke.new<n>(brush: Brush, ink: [u8; n]) -> Stroke<n> { Stroke { brush, ink } }
+
+// Carries on through some valid points, and returns what that changed in the sheet.
+pub fn Stroke.draw<n>(
+  edit self,
+  edit sheet: Sheet<n>,
+  canvas: Rect,
+  points: [Point],
+) -> List<Damage> {
+  var jobs = List<Job<n>>(), positions = Map<Cell, Size>()
   for point in points {
     @pen.move_to(point, @brush, dab => {
       bounds = dab.bounds(canvas) else return
-      for cell in cells_in(bounds) { dabs.get_or_insert(cell, []).push(dab) }
+      each_cell(bounds, cell => {
+        at: Size = positions.get_or_insert(cell, jobs.size)
+        if at == jobs.size {
+          mark = @marks.get_or_insert(cell, none).take()
+          jobs.push(Job {
+            dabs: [],
+            mark,
+            tile: sheet.tiles.swap_remove(cell),
+            changed: Damage { cell },
+          })
+        }
+
+        jobs[at].dabs.push(dab)
+      })
     })
   }
 
-  // Each job has its tile's mark to itself until it's done.
-  var jobs = dabs.map((cell, list) => Job<n> { cell, dabs: list, mark: @marks.swap_remove(cell) })
-  jobs.parallel_each((_, edit job) => {
-    var mark = job.mark.take() else Mark {
-      original: sheet.tiles.get(job.cell) else Tile<n>.filled(sheet.background),
-      coverage: Box.of(Coverage {}),
+  background = sheet.background
+  jobs.parallel_each((_, edit job) => job.run(@brush, @ink, background, canvas))
+
+  var damage = List<Damage>()
+  for job in take jobs {
+    cell = job.changed.cell
+    if take job.tile is some(tile) { sheet.tiles[cell] = tile }
+    var mark = take job.mark else continue
+    if job.changed.rows != 0 {
+      if mark.had_tile and mark.changed.rows == 0 { @bytes += tile_bytes<n>() }
+      mark.changed.rows |= job.changed.rows
+      mark.changed.blocks |= job.changed.blocks
+      damage.push(job.changed)
     }
 
-    var blocks: Blocks = 0
-    for dab in job.dabs { blocks |= mark.coverage.add(dab, @brush, job.cell, canvas) }
-    if blocks != 0 { job.replacement = @lay_ink(sheet, job.cell, mark, blocks) }
-    job.mark = mark
-  })
+    @marks[cell] = mark
+  }
 
+  damage
+}
+
+// Returns the patch that undoes the whole stroke.
+pub fn Stroke.finish<n>(take self) -> Patch<n> {
   var patch = Patch<n>()
-  for job in take jobs {
-    if take job.mark is some(mark) { @marks[job.cell] = mark }
-    if take job.replacement is some(replacement) { patch.push(replacement) }
+  for _, kept in take @marks {
+    mark = take kept else continue
+    if mark.changed.rows == 0 { continue }
+    tile = if mark.had_tile { some(take mark.originals) } else { none }
+    patch.push(Replacement { damage: mark.changed, tile, is_partial: mark.had_tile })
   }
 
   patch
 }
 
-simd fn Stroke.lay_ink<n>(
-  self,
-  sheet: Sheet<n>,
-  cell: Cell,
-  mark: Mark<n>,
+fn Job.run<n>(edit self, brush: Brush, ink: [u8; n], background: u8, canvas: Rect) {
+  (cell, had_tile) = (@changed.cell, @tile is not none)
+  var mark = @mark.take() else Mark {
+    coverage: Box.of(Coverage {}),
+    had_tile,
+    changed: Damage { cell },
+    originals: Tile<n>.empty(),
+  }
+
+  var blocks: Blocks = 0
+  for dab in @dabs { blocks |= mark.coverage.add(dab, brush, cell, canvas) }
+  if blocks != 0 {
+    var tile = @tile.take() else Tile<n>.filled(background)
+    @changed = mark.lay_ink(edit tile, blocks, ink, brush.opacity)
+    if (had_tile or @changed.rows != 0) and not tile.is_background(background) { @tile = tile }
+  }
+
+  @mark = mark
+}
+
+// Brings some blocks of the tile up to date with the coverage, and returns what that changed.
+simd fn Mark.lay_ink<n>(
+  edit self,
+  edit tile: Tile<n>,
   blocks: Blocks,
-) -> Replacement<n>? {
-  sheet.redraw(cell, blocks, (place, _) => {
-    mark.coverage.inked(place, mark.original.block(place), @ink, @brush.opacity)
+  ink: [u8; n],
+  opacity: u8,
+) -> Damage {
+  var changed = Damage { cell: @changed.cell }
+  is_eraser = n > 1 and ink[n - 1] == 0
+  tile.reserve(if is_eraser { blocks & tile.painted } else { blocks })
+  @originals.reserve(blocks & tile.painted & ~@changed.blocks)
+  each_block(blocks, place => {
+    current = tile.block(place)
+    is_saved = (@changed.blocks & bit(place)) != 0
+    original = if is_saved { @originals.block(place) } else { current }
+    next = @coverage.inked(place, original, ink, opacity)
+    if not changed.note(place, block.differences(next, current)) { return }
+    if not is_saved { @originals.put(place, current) }
+    tile.put(place, next)
   })
+
+  tile.find_rows(changed.blocks)
+  changed
 }

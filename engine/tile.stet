@@ -95,6 +95,11 @@ pub inline fn Tile.build<n>(places: Blocks, block_at: fn(Place) -> Block<n>) -> 
   tile
 }
 
+// Whether a sheet with this background has no need of the tile.
+pub fn Tile.is_background<n>(self, level: u8) -> Bool {
+  (level == 0 and @painted == 0) or (n == 1 and level == 255 and @opaque == all_blocks)
+}
+
 pub inline fn Tile.block<n>(self, place: Place) -> Block<n> {
   if (@painted & bit(place)) == 0 { return [[u16(0); lanes]; n] }
   @stored[@slots[place]]
