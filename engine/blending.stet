@@ -1,9 +1,10 @@
 // Blends a pile of tiles, a block at a time. A block stays in registers from the bottom of the pile
 // to the top.
 
+import masks
 import ./block { Vector, lanes, narrow, vector, widen }
 import ./geometry { tile_side }
-import ./pixel { Mode, blend, over, scale }
+import ./pixel { Mode, blend, blend_on_opaque, factors, over, scale, scale_by }
 import ./tile { Blocks, Place, Tile, bit, each_block, left_of, top_of }
 
 // A tile is seldom in the cache, and the processor's own prefetching is slow to start on each one.
@@ -44,12 +45,23 @@ pub simd fn blend_into_image(pile: [Source], blocks: Blocks, edit rgba: [u8]) {
 }
 
 inline fn blend_block(pile: [Source], place: Place) -> Pixels {
-  var below = [[[u16(0); lanes]; 4]; 2], is_empty = true
+  var below = [[[u16(0); lanes]; 4]; 2], is_empty = true, is_opaque = false
   for source in pile {
     if (source.blocks & bit(place)) == 0 { continue }
     top = source.scaled_block(place)
-    below = if is_empty { top } else { blend_in_any_mode(below, top, source.mode) }
+    if is_opaque {
+      below = blend_in_any_mode(below, top, source.mode, on_opaque: true)
+      continue
+    }
+
+    below = if is_empty {
+      top
+    } else {
+      blend_in_any_mode(below, top, source.mode, on_opaque: false)
+    }
+
     is_empty = false
+    is_opaque = masks.bitmask_x32(k => (below[0][3][k] & below[1][3][k]) != 255) == 0
   }
 
   below
@@ -73,9 +85,10 @@ inline fn Source.scaled_block(self, place: Place) -> Pixels {
       }
     }
   } else if @opacity < 255 {
+    factor = factors[@opacity]
     for half in 0..2 {
       for channel in 0..4 {
-        top[half][channel] = vector(k => scale(top[half][channel][k], @opacity))
+        top[half][channel] = vector(k => scale_by(top[half][channel][k], factor))
       }
     }
   }
@@ -84,33 +97,40 @@ inline fn Source.scaled_block(self, place: Place) -> Pixels {
 }
 
 // Naming each mode gives it its own vector code, with no test of the mode in a lane.
-inline fn blend_in_any_mode(below: Pixels, top: Pixels, mode: Mode) -> Pixels {
+inline fn blend_in_any_mode(below: Pixels, top: Pixels, mode: Mode, on_opaque: Bool) -> Pixels {
   match mode {
-    :normal => blend_pixels(below, top, :normal)
-    :multiply => blend_pixels(below, top, :multiply)
-    :screen => blend_pixels(below, top, :screen)
-    :overlay => blend_pixels(below, top, :overlay)
-    :darken => blend_pixels(below, top, :darken)
-    :lighten => blend_pixels(below, top, :lighten)
-    :color_dodge => blend_pixels(below, top, :color_dodge)
-    :color_burn => blend_pixels(below, top, :color_burn)
-    :hard_light => blend_pixels(below, top, :hard_light)
-    :soft_light => blend_pixels(below, top, :soft_light)
-    :difference => blend_pixels(below, top, :difference)
-    :add => blend_pixels(below, top, :add)
+    :normal => blend_pixels(below, top, :normal, on_opaque)
+    :multiply => blend_pixels(below, top, :multiply, on_opaque)
+    :screen => blend_pixels(below, top, :screen, on_opaque)
+    :overlay => blend_pixels(below, top, :overlay, on_opaque)
+    :darken => blend_pixels(below, top, :darken, on_opaque)
+    :lighten => blend_pixels(below, top, :lighten, on_opaque)
+    :color_dodge => blend_pixels(below, top, :color_dodge, on_opaque)
+    :color_burn => blend_pixels(below, top, :color_burn, on_opaque)
+    :hard_light => blend_pixels(below, top, :hard_light, on_opaque)
+    :soft_light => blend_pixels(below, top, :soft_light, on_opaque)
+    :difference => blend_pixels(below, top, :difference, on_opaque)
+    :add => blend_pixels(below, top, :add, on_opaque)
   }
 }
 
-inline fn blend_pixels(below: Pixels, top: Pixels, mode: Mode) -> Pixels {
-  var blended = [[[u16(0); lanes]; 4]; 2]
+inline fn blend_pixels(below: Pixels, top: Pixels, mode: Mode, on_opaque: Bool) -> Pixels {
+  var blended = copy below
   for half in 0..2 {
     (s, d) = (top[half], below[half])
     for channel in 0..3 {
-      blended[half][channel] =
-        vector(k => blend(mode, s[channel][k], s[3][k], d[channel][k], d[3][k]))
+      blended[half][channel] = vector(k => {
+        if on_opaque {
+          return blend_on_opaque(mode, s[channel][k], s[3][k], d[channel][k])
+        }
+
+        blend(mode, s[channel][k], s[3][k], d[channel][k], d[3][k])
+      })
     }
 
-    blended[half][3] = vector(k => over(s[3][k], s[3][k], d[3][k]))
+    if not on_opaque {
+      blended[half][3] = vector(k => over(s[3][k], s[3][k], d[3][k]))
+    }
   }
 
   blended

@@ -38,6 +38,27 @@ pub inline fn scale(value: u16, strength: u16) -> u16 {
   div255(value *% strength)
 }
 
+// For each opacity, a factor with which `scale_by` gives just what `scale` does.
+pub const factors: [i16; 256] = find_factors()
+
+// The top half of a rounded product, which is one vector instruction where `scale` is three.
+pub inline fn scale_by(value: u16, factor: i16) -> u16 {
+  u16.wrap((i32(i16.wrap(value)) * i32(factor) + 16_384) >> 15)
+}
+
+// Each is the least that doesn't round any value too low.
+fn find_factors() -> [i16; 256] {
+  var found = [i16(0); 256]
+  for opacity in 0..256 {
+    for value in 1..256 {
+      least = (Int(scale(u16(value), u16(opacity))) * 32_768 - 16_384).ceil_div(value)
+      found[opacity] = max(found[opacity], i16(least))
+    }
+  }
+
+  found
+}
+
 // Moves a channel `amount` / 255 of the way to another.
 pub inline fn mix(from: u16, to: u16, amount: u16) -> u16 {
   claim if from <= 255 and amount == 0 { result == from }
@@ -55,15 +76,17 @@ pub inline fn quotient(dividend: u16, divisor: u16) -> u16 {
       and (result == 255 or dividend + divisor / 2 < (result + 1) * divisor)
   } by bits
 
-  var rest = dividend +% (divisor >> 1), bits: u16 = 0
-  for step in 0..8 {
-    part = divisor <<% (7 - step)
-    fits = rest >= part
-    rest = if fits { rest -% part } else { rest }
-    bits = if fits { bits | (u16(128) >> step) } else { bits }
+  // The quotient's bits are shifted into the bottom of the remainder. A subtraction that doesn't
+  // fit wraps around, so that `min` passes over it.
+  (rounded, part) = (dividend +% (divisor >> 1), divisor <<% 7)
+  var rest = min(rounded, rounded -% part)
+  first = if rounded >= part { u16(128) } else { u16(0) }
+  for _ in 0..7 {
+    doubled = rest +% rest
+    rest = min(doubled, doubled -% (part -% 1))
   }
 
-  bits
+  if (rounded >> 8) >= divisor { 255 } else { first | (rest & 127) }
 }
 
 // In the rest of this file, s is a channel of the source, which is on top, and sa is its alpha.
@@ -130,6 +153,22 @@ pub inline fn blend(mode: Mode, s: u16, sa: u16, d: u16, da: u16) -> u16 {
 
   if mode is :normal { return over(s, sa, d) }
   div255(s *% (255 -% da) +% d *% (255 -% sa) +% overlap(mode, s, sa, d, da))
+}
+
+// What `blend` gives when the destination is opaque, as it is wherever there's paper beneath.
+pub inline fn blend_on_opaque(mode: Mode, s: u16, sa: u16, d: u16) -> u16 {
+  tested claim if s <= sa <= 255 and d <= 255 { result == blend(mode, s, sa, d, 255) }
+
+  match mode {
+    :normal => over(s, sa, d)
+    :multiply => scale(d, 255 -% sa +% s)
+    :screen => over(s, s, d)
+    :darken => min(d, over(s, sa, d))
+    :lighten => max(d, over(s, sa, d))
+    :add => min(s +% d, over(sa, sa, d))
+    :soft_light => div255(d *% 255 +% (s +% s -% sa) *% (d -% scale(d, d)))
+    :overlay | :color_dodge | :color_burn | :hard_light | :difference => blend(mode, s, sa, d, 255)
+  }
 }
 
 // Opacity and masks keep a color within its alpha.

@@ -32,6 +32,9 @@ fn check_channel(mode: Mode, s: u16, sa: u16, d: u16, da: u16) {
   roundings = if mode is :color_dodge | :color_burn | :soft_light { 2.0 } else { 1.0 }
   expect (F64(blend(mode, s, sa, d, da)) - exact).abs() <= 0.5 * roundings
   expect blend(mode, s, sa, d, da) <= over(sa, sa, da)
+  if da == 255 {
+    expect blend_on_opaque(mode, s, sa, d) == blend(mode, s, sa, d, da)
+  }
 }
 
 test "each mode rounds its textbook formula, on all opaque colors" {
@@ -49,6 +52,14 @@ test "each mode rounds its textbook formula, at any alpha" (seed: u32) {
       for d in [0, da / 2, da, rng.below(da + 1)] {
         for mode in Mode.all { check_channel(mode, u16(s), u16(sa), u16(d), u16(da)) }
       }
+    }
+  }
+}
+
+test "each opacity's factor scales every value as the opacity does" {
+  for opacity in 0..=255 {
+    for value in 0..=255 {
+      expect scale_by(u16(value), factors[opacity]) == scale(u16(value), u16(opacity))
     }
   }
 }
