@@ -19,6 +19,12 @@ pub type Change =
 
 // Makes a change, marks what it affects in the picture, and returns the change that undoes it.
 pub fn apply(take change: Change, edit layers: List<Layer>, edit picture: Picture) -> Change {
+  match change {
+    :insert(_, _) | :remove(_) | :move(_, _) => picture.spans.note_rearrangement()
+    :settings(at, _) | :mask(at, _) => picture.spans.note_edit(at)
+    :pixels(_, _) | :mask_levels(_, _) => {}  // Marking their damage notes these.
+  }
+
   match take change {
     :insert(slot, branch) => {
       paste(edit layers, slot, branch)
@@ -86,12 +92,14 @@ fn mark_layer(layers: [Layer], at: Size, edit picture: Picture) {
 }
 
 pub fn mark_pixels(layers: [Layer], at: Size, changed: [Damage], edit picture: Picture) {
+  picture.spans.note_edit(at)
   if changed.is_empty() or not reaches_picture(layers, at) { return }
   for damage in changed { picture.mark_stale(damage.cell, damage.rows, damage.blocks) }
 }
 
 // Marks the part of a change to a mask that has some paint under it.
 pub fn mark_under_mask(layers: [Layer], at: Size, changed: [Damage], edit picture: Picture) {
+  picture.spans.note_edit(at)
   if changed.is_empty() { return }
   for shown in shown_within(layers, at) {
     pixels = layers[shown].pixels else continue

@@ -7,13 +7,17 @@ import ./blending { Source, blend_into_image, blend_into_tile }
 import ./geometry { Cell, tile_side }
 import ./layer { Layer }
 import ./pixel { Mode, scale }
+import ./spans { Span }
 import ./tile { Blocks, Tile, all_blocks }
 
-// Where a step's pixels are. A group has only its `members` until they're flattened, and then the
-// tile at some position in a list of those.
-type Paint = layer(read Tile<4>) | members | flattened(Size)
+// A span's composite in one cell, as far as it's been needed.
+pub type Kept { stamp: Int, known: Blocks = 0, tile: Tile<4> = Tile.empty() }
 
-// Some blocks of one layer or group, which have to be blended.
+// Where a step's pixels are. A group has only its `members` until they're flattened. The numbers
+// are positions in the lists of those tiles.
+type Paint = layer(read Tile<4>) | members | flattened(Size) | kept(Size)
+
+// Some blocks of one layer, group or span, which have to be blended.
 type Step {
   depth: Size,
   paint: Paint,
@@ -25,34 +29,66 @@ type Step {
 
 // Replaces `blocks` of `rgba` with the layers' composite at `cell`, and returns those that might
 // have paint. An empty `rgba` is transparent, and only grows if it has to.
-pub fn composite(layers: [Layer], cell: Cell, blocks: Blocks, edit rgba: List<u8>) -> Blocks {
-  // `pending` is from the bottom up, and a group takes the place of its members there.
+pub fn composite(
+  layers: [Layer],
+  spans: [Span],
+  cell: Cell,
+  blocks: Blocks,
+  edit kept: List<Kept>,
+  edit rgba: List<u8>,
+) -> Blocks {
+  kept.retain(entry => spans.any(span => span.stamp == entry.stamp))
+
+  // `pending` is from the bottom up, and a group or a span takes the place of its layers there.
   var pending = List<Step>(), flattened = List<Tile<4>>()
-  for step in reverse plan(layers, cell, blocks) {
-    if step.paint is not :members {
-      pending.push(step)
-      continue
+  for step in reverse plan(layers, spans, cell, blocks, edit kept) {
+    match step.paint {
+      :layer(_) | :flattened(_) => pending.push(step)
+      :kept(at) => {
+        first = first_at_depth(pending, step.depth)
+        if first < pending.size {
+          var tile = replace(edit kept[at].tile, Tile.empty())
+          flatten(pending[first..], flattened, kept, edit tile)
+          kept[at].tile = tile
+          pending.truncate(first)
+        }
+
+        kept[at].known |= step.blocks
+        pending.push(Step { ..step, blocks: step.blocks & kept[at].tile.painted })
+      }
+      :members => {
+        first = first_at_depth(pending, step.depth + 1)
+        if first == pending.size { continue }
+
+        // In any mode, a pixel over nothing is itself.
+        var paint = pending[first].paint, painted = pending[first].blocks
+        if first + 1 < pending.size or pending[first].is_scaled() {
+          var tile = Tile<4>.empty()
+          flatten(pending[first..], flattened, kept, edit tile)
+          (paint, painted) = (:flattened(flattened.size), tile.painted)
+          flattened.push(tile)
+        }
+
+        pending.truncate(first)
+        pending.push(Step { ..step, paint, blocks: painted })
+      }
     }
-
-    first = (pending.find_last_where(earlier => earlier.depth <= step.depth) else -1) + 1
-    if first == pending.size { continue }
-    var tile = Tile<4>.empty()
-    blend_into_tile(pile_of(pending[first..], flattened), blocks_of(pending[first..]), edit tile)
-    pending.truncate(first)
-    pending.push(Step {
-      ..step,
-      paint: :flattened(flattened.size),
-      blocks: step.blocks & tile.painted,
-    })
-
-    flattened.push(tile)
   }
 
   painted = blocks_of(pending)
   if painted == 0 and rgba.is_empty() { return 0 }
   rgba.grow_to(4 * tile_side * tile_side, 0)
-  blend_into_image(pile_of(pending, flattened), blocks, edit rgba)
+  blend_into_image(pile_of(pending, flattened, kept), blocks, edit rgba)
   painted
+}
+
+// Where the steps at the top of the pile that are at least this deep begin.
+fn first_at_depth(pending: [Step], depth: Size) -> Size {
+  (pending.find_last_where(step => step.depth < depth) else -1) + 1
+}
+
+fn flatten(steps: [Step], flattened: [Tile<4>], kept: [Kept], edit target: Tile<4>) {
+  blend_into_tile(pile_of(steps, flattened, kept), blocks_of(steps), edit target)
 }
 
 fn blocks_of(steps: [Step]) -> Blocks {
@@ -61,11 +97,12 @@ fn blocks_of(steps: [Step]) -> Blocks {
   blocks
 }
 
-fn pile_of(steps: [Step], flattened: [Tile<4>]) -> List<Source> {
+fn pile_of(steps: [Step], flattened: [Tile<4>], kept: [Kept]) -> List<Source> {
   steps.map(step => Source {
     tile: match step.paint {
       :layer(tile) => tile
       :flattened(at) => flattened[at]
+      :kept(at) => kept[at].tile
       :members => panic("a group is flattened before it's blended")
     },
     blocks: step.blocks,
@@ -74,6 +111,8 @@ fn pile_of(steps: [Step], flattened: [Tile<4>]) -> List<Source> {
     mask: step.mask,
   })
 }
+
+fn Step.is_scaled(self) -> Bool { @opacity < 255 or @mask is not none }
 
 // The blocks that the step blends at full strength, in the normal mode.
 fn Step.solid_blocks(self) -> Blocks {
@@ -95,15 +134,48 @@ fn masked_step(layer: Layer, paint: Paint, cell: Cell, blocks: Blocks) -> Step {
   Step { ..step, blocks: if opacity == 0 { 0 } else { blocks }, opacity }
 }
 
-// Lists the work from the top down, leaving out the blocks that are transparent, masked or covered.
-// Most of the time goes in fetching blocks from memory, and these are never fetched.
-fn plan(layers: [Layer], cell: Cell, blocks: Blocks) -> List<Step> {
+// Lists the work from the top down, leaving out the blocks that are transparent, masked, covered
+// or already kept. Most of the time goes in fetching blocks from memory, and these are never
+// fetched.
+fn plan(
+  layers: [Layer],
+  spans: [Span],
+  cell: Cell,
+  blocks: Blocks,
+  edit kept: List<Kept>,
+) -> List<Step> {
   var steps = List<Step>()
 
   // For each depth, the blocks that could still be seen of the next layer there.
   var uncovered: List<Blocks> = [blocks]
-  for layer in layers {
+  var next = 0, next_span = 0
+  while next < layers.size {
+    layer = layers[next]
     uncovered.truncate(layer.depth + 1)
+    while next_span < spans.size and spans[next_span].start < next { next_span += 1 }
+    if spans.get(next_span) is some(span) and span.start == next {
+      wanted = uncovered[layer.depth]
+      if wanted != 0 {
+        at = kept.find_where(entry => entry.stamp == span.stamp) else kept.size
+        if at == kept.size { kept.push(Kept { stamp: span.stamp }) }
+        steps.push(Step {
+          depth: layer.depth,
+          paint: :kept(at),
+          blocks: wanted,
+          mode: :normal,
+          opacity: 255,
+        })
+
+        uncovered[layer.depth] &= ~kept[at].known
+      }
+
+      if uncovered[layer.depth] == 0 {
+        next = span.end
+        continue
+      }
+    }
+
+    next += 1
     seen = if layer.shows() { uncovered[layer.depth] } else { u64(0) }
     if layer.pixels is some(sheet) {
       if seen == 0 { continue }

@@ -1,8 +1,9 @@
 // The composited picture, and the parts of it that are out of date.
 
-import ./composite { composite }
+import ./composite { Kept, composite }
 import ./geometry { Cell, Rect, each_part, tile_side }
 import ./layer { Layer }
+import ./spans { Span, Spans }
 import ./tile { Blocks, Rows }
 
 const row_bytes = 4 * tile_side
@@ -19,9 +20,11 @@ type Pane {
   // The rows that edits have affected since the caller was last told. They're kept apart so that
   // reading one pixel, as an eyedropper does, can't make a screen miss an update.
   unreported: Rows = 0,
+  kept: List<Kept> = [],
 }
 
 pub type Picture {
+  pub spans: Spans = Spans(),
   panes: List<Pane> = [],
   // These all give positions in `panes`.
   positions: Map<Cell, Size> = Map(),
@@ -88,6 +91,7 @@ pub fn Picture.refresh(edit self, layers: [Layer]) -> List<Rect> {
 
 fn Picture.recomposite(edit self, layers: [Layer]) {
   if @stale.is_empty() { return }
+  @spans.settle(layers)
 
   // A parallel loop can only edit the items of a list, so the panes are moved to one and back.
   var jobs = List<Pane>()
@@ -96,13 +100,13 @@ fn Picture.recomposite(edit self, layers: [Layer]) {
     jobs.push(replace(edit @panes[at], Pane { cell: Cell { x: 0, y: 0 } }))
   }
 
-  jobs.parallel_each((_, edit pane) => pane.recomposite(layers))
+  jobs.parallel_each((_, edit pane) => pane.recomposite(layers, @spans.chosen))
   for number, at in @stale { swap(edit @panes[at], edit jobs[number]) }
   @stale.clear()
 }
 
-fn Pane.recomposite(edit self, layers: [Layer]) {
+fn Pane.recomposite(edit self, layers: [Layer], spans: [Span]) {
   blocks = replace(edit @stale, 0)
-  @painted = (@painted & ~blocks) | composite(layers, @cell, blocks, edit @rgba)
-  if @painted == 0 { @rgba = [] }
+  @painted = (@painted & ~blocks) | composite(layers, spans, @cell, blocks, edit @kept, edit @rgba)
+  if @painted == 0 { (@rgba, @kept) = ([], []) }
 }

@@ -369,3 +369,31 @@ test "a refresh returns just the rows that an edit changed, or that a layer pain
     expect session.stack.undo() and session.refreshed_areas() == differing_areas(blank, after)
   }
 }
+
+// The engine keeps the composites of groups, and of what's beneath a layer that's edited
+// repeatedly.
+test "runs of edits on one layer leave the picture that of the plain version" (seed: u32) {
+  var session = Session(seed)
+  for number in 0..10 {
+    session.add(is_group: number % 3 == 0) catch _ { continue }
+    if number % 3 != 0 { session.write(session.ids[session.ids.size - 1]) }
+  }
+
+  for _ in 0..8 {
+    id = session.any_id()
+    for _ in 0..=session.rng.below(4) {
+      match session.rng.below(6) {
+        0..=1 => session.set_settings(id)
+        2 => if find(session.model.nodes, id)?.mask is none {
+          session.add_mask(id)
+        } else {
+          session.write_mask(id)
+        }
+        3 => session.stroke(id) catch _ {}
+        else => session.fill(id) catch _ {}
+      }
+
+      expect session.stack.picture(canvas) == session.model.picture()
+    }
+  }
+}
