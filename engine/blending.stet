@@ -8,7 +8,7 @@ import ./pixel { Mode, blend, blend_on_opaque, factors, over, scale, scale_by }
 import ./tile { Blocks, Place, Tile, bit, each_block, left_of, top_of }
 
 // A tile is seldom in the cache, and the processor's own prefetching is slow to start on each one.
-const slots_ahead: u8 = 3
+const blocks_ahead = 4
 
 // A tile of a pile, whose `blocks` are blended after they're scaled by the opacity and the mask.
 // They all have to be painted, in the mask too.
@@ -20,8 +20,7 @@ type Pixels = [[Vector; 4]; 2]
 // Blends a pile, from the bottom up, and puts the result in those blocks of `target`.
 pub simd fn blend_into_tile(pile: [Source], blocks: Blocks, edit target: Tile<4>) {
   target.reserve(blocks)
-  each_block(blocks, place => {
-    pixels = blend_block(pile, place)
+  each_blended(pile, blocks, (place, pixels) => {
     var packed = [[u16(0); lanes]; 4]
     for channel in 0..4 {
       packed[channel] = narrow(pixels[0][channel], pixels[1][channel])
@@ -35,8 +34,7 @@ pub simd fn blend_into_tile(pile: [Source], blocks: Blocks, edit target: Tile<4>
 pub simd fn blend_into_image(pile: [Source], blocks: Blocks, edit rgba: [u8]) {
   require rgba.size == 4 * tile_side * tile_side
 
-  each_block(blocks, place => {
-    pixels = blend_block(pile, place)
+  each_blended(pile, blocks, (place, pixels) => {
     at = 4 * (top_of(place) * tile_side + left_of(place))
     for half in 0..2 {
       block.store_half(pixels[half], half, edit rgba[at..], 4 * tile_side)
@@ -44,9 +42,30 @@ pub simd fn blend_into_image(pile: [Source], blocks: Blocks, edit rgba: [u8]) {
   })
 }
 
-inline fn blend_block(pile: [Source], place: Place) -> Pixels {
+inline fn each_blended(pile: [Source], blocks: Blocks, visit: fn(Place, Pixels)) {
+  var unfetched = blocks
+  for _ in 0..blocks_ahead {
+    if unfetched == 0 { break }
+    for source in pile { source.prefetch(masks.first_set_bit(unfetched)) }
+    unfetched = masks.clear_first_set_bit(unfetched)
+  }
+
+  each_block(blocks, place => {
+    ahead = if unfetched == 0 { place } else { masks.first_set_bit(unfetched) }
+    unfetched &= unfetched -% 1
+    visit(place, blend_block(pile, place, ahead))
+  })
+}
+
+inline fn Source.prefetch(self, place: Place) {
+  @tile.prefetch(place)
+  if @mask is some(mask) { mask.prefetch(place) }
+}
+
+inline fn blend_block(pile: [Source], place: Place, ahead: Place) -> Pixels {
   var below = [[[u16(0); lanes]; 4]; 2], is_empty = true, is_opaque = false
   for source in pile {
+    source.prefetch(ahead)
     if (source.blocks & bit(place)) == 0 { continue }
     top = source.scaled_block(place)
     if is_opaque {
@@ -68,7 +87,6 @@ inline fn blend_block(pile: [Source], place: Place) -> Pixels {
 }
 
 inline fn Source.scaled_block(self, place: Place) -> Pixels {
-  @tile.prefetch(place, slots_ahead)
   packed = @tile.painted_block(place)
   var top = [[[u16(0); lanes]; 4]; 2]
   for half in 0..2 {
@@ -76,7 +94,6 @@ inline fn Source.scaled_block(self, place: Place) -> Pixels {
   }
 
   if @mask is some(mask) and (mask.opaque & bit(place)) == 0 {
-    mask.prefetch(place, slots_ahead)
     for half in 0..2 {
       shown = widen(mask.painted_block(place)[0], half)
       strength = vector(k => scale(shown[k], @opacity))

@@ -108,10 +108,8 @@ pub inline fn Tile.block<n>(self, place: Place) -> Block<n> {
 // A block that's known to be painted.
 pub inline fn Tile.painted_block<n>(self, place: Place) -> read Block<n> { @stored[@slots[place]] }
 
-// Starts to fetch the block that's stored some slots after this one.
-pub inline fn Tile.prefetch<n>(self, place: Place, ahead: u8) {
-  @stored.prefetch(Int(@slots[place]) + ahead)
-}
+// Starts to fetch a block from memory. If it isn't painted, that's some other block.
+pub inline fn Tile.prefetch<n>(self, place: Place) { @stored.prefetch(@slots[place]) }
 
 // Makes room for `put` to fill some places.
 pub fn Tile.reserve<n>(edit self, places: Blocks) {
