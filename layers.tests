@@ -163,6 +163,20 @@ test "an edit in a hidden group recomposites nothing" {
   expect stack.refresh().size == 1 and stack.picture(corner) == red
 }
 
+test "what's edited in a hidden group is there when it's shown" {
+  var stack = Stack(10, 10)
+  stack.write(stack.add_layer(), corner, [0, 0, 0, 255])
+  group = stack.add_group()
+  (below, top) = (stack.add_layer(place: :inside(group)), stack.add_layer(place: :inside(group)))
+  stack.write(below, corner, gray)
+  expect stack.picture(corner) == gray
+  stack.set_visible(group, false)
+  if each(false, true) { _ = stack.refresh() }
+  stack.write(top, corner, red)
+  stack.set_visible(group, true)
+  expect stack.picture(corner) == red
+}
+
 test "groups nest a thousand deep" {
   var stack = Stack(10, 10), place = Place.top
   for _ in 0..1000 { place = :inside(stack.add_group(place: place)) }

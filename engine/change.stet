@@ -85,27 +85,32 @@ pub fn Change.bytes(self) -> Size {
 // Marks wherever a layer or a group adds to the picture. A transparent pixel changes nothing in any
 // mode, so the picture elsewhere is the same with it or without it.
 fn mark_layer(layers: [Layer], at: Size, edit picture: Picture) {
+  groups = picture.spans.groups_affected(layers, at)
   for shown in shown_within(layers, at) {
     pixels = layers[shown].pixels else continue
-    for cell, tile in pixels.tiles { picture.mark_stale(cell, tile.rows, tile.painted) }
+    for cell, tile in pixels.tiles { picture.mark_stale(cell, tile.rows, tile.painted, groups) }
   }
 }
 
 pub fn mark_pixels(layers: [Layer], at: Size, changed: [Damage], edit picture: Picture) {
   picture.spans.note_edit(at)
+  groups = picture.spans.groups_affected(layers, at)
   if changed.is_empty() or not reaches_picture(layers, at) { return }
-  for damage in changed { picture.mark_stale(damage.cell, damage.rows, damage.blocks) }
+  for damage in changed {
+    picture.mark_stale(damage.cell, damage.rows, damage.blocks, groups)
+  }
 }
 
 // Marks the part of a change to a mask that has some paint under it.
 pub fn mark_under_mask(layers: [Layer], at: Size, changed: [Damage], edit picture: Picture) {
   picture.spans.note_edit(at)
+  groups = picture.spans.groups_affected(layers, at)
   if changed.is_empty() { return }
   for shown in shown_within(layers, at) {
     pixels = layers[shown].pixels else continue
     for damage in changed {
       tile = pixels.tiles.get(damage.cell) else continue
-      picture.mark_stale(damage.cell, damage.rows & tile.rows, damage.blocks & tile.painted)
+      picture.mark_stale(damage.cell, damage.rows & tile.rows, damage.blocks & tile.painted, groups)
     }
   }
 }

@@ -7,11 +7,24 @@ import ./blending { Source, blend_into_image, blend_into_tile }
 import ./geometry { Cell, tile_side }
 import ./layer { Layer }
 import ./pixel { Mode, scale }
-import ./spans { Span }
+import ./spans { Groups, Span }
 import ./tile { Blocks, Tile, all_blocks }
 
 // A span's composite in one cell, as far as it's been needed.
 pub type Kept { stamp: Int, known: Blocks = 0, tile: Tile<4> = Tile.empty() }
+
+// Drops what's kept of former spans, and forgets some blocks of some groups.
+pub fn outdate(edit kept: List<Kept>, spans: [Span], groups: Groups, blocks: Blocks) {
+  for at in reverse 0..kept.size {
+    match spans.first_where(span => span.stamp == kept[at].stamp) {
+      none => { _ = kept.swap_remove(at) }
+      some(span) => if span.is_in(groups) {
+        kept[at].known &= ~blocks
+        kept[at].tile.clear(blocks)
+      }
+    }
+  }
+}
 
 // Where a step's pixels are. A group has only its `members` until they're flattened. The numbers
 // are positions in the lists of those tiles.
@@ -37,8 +50,6 @@ pub fn composite(
   edit kept: List<Kept>,
   edit rgba: List<u8>,
 ) -> Blocks {
-  kept.retain(entry => spans.any(span => span.stamp == entry.stamp))
-
   // `pending` is from the bottom up, and a group or a span takes the place of its layers there.
   var pending = List<Step>(), flattened = List<Tile<4>>()
   for step in reverse plan(layers, spans, cell, blocks, edit kept) {

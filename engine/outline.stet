@@ -18,16 +18,22 @@ pub fn end_of(layers: [Layer], at: Size) -> Size {
   end
 }
 
-// Whether a layer shows, along with every group that it's in.
-pub fn reaches_picture(layers: [Layer], at: Size) -> Bool {
+// Visits the groups that a layer is in, from the inside out.
+pub fn each_group_around(layers: [Layer], at: Size, visit: fn(Layer)) {
   var depth = layers[at].depth
   for layer in reverse layers[..at] {
+    if depth == 0 { return }
     if layer.depth >= depth { continue }
-    if not layer.shows() { return false }
+    visit(layer)
     depth = layer.depth
   }
+}
 
-  layers[at].shows()
+// Whether a layer shows, along with every group that it's in.
+pub fn reaches_picture(layers: [Layer], at: Size) -> Bool {
+  var shows = layers[at].shows()
+  each_group_around(layers, at, group => { shows = shows and group.shows() })
+  shows
 }
 
 // The positions of a layer and of everything in it, apart from those that don't reach the picture.

@@ -1,9 +1,9 @@
 // The composited picture, and the parts of it that are out of date.
 
-import ./composite { Kept, composite }
+import ./composite { Kept, composite, outdate }
 import ./geometry { Cell, Rect, each_part, tile_side }
 import ./layer { Layer }
-import ./spans { Span, Spans }
+import ./spans { Groups, Span, Spans }
 import ./tile { Blocks, Rows }
 
 const row_bytes = 4 * tile_side
@@ -15,8 +15,10 @@ type Pane {
   rgba: List<u8> = [],
   // Every block outside this set is transparent.
   painted: Blocks = 0,
-  // The blocks that edits have affected since they were last composited.
+  // The blocks that edits have affected since they were last composited, and the groups that those
+  // edits were in.
   stale: Blocks = 0,
+  stale_groups: Groups = 0,
   // The rows that edits have affected since the caller was last told. They're kept apart so that
   // reading one pixel, as an eyedropper does, can't make a screen miss an update.
   unreported: Rows = 0,
@@ -34,8 +36,9 @@ pub type Picture {
 
 pub fn Picture.new() -> Picture { Picture {} }
 
-// Notes that pixels may have changed where some rows of a cell cross some of its blocks.
-pub fn Picture.mark_stale(edit self, cell: Cell, rows: Rows, blocks: Blocks) {
+// Notes that pixels may have changed where some rows of a cell cross some of its blocks, in the
+// picture and in some groups.
+pub fn Picture.mark_stale(edit self, cell: Cell, rows: Rows, blocks: Blocks, groups: Groups) {
   if rows == 0 { return }
   at: Size = @positions.get_or_insert(cell, @panes.size)
   if at == @panes.size { @panes.push(Pane { cell }) }
@@ -43,6 +46,7 @@ pub fn Picture.mark_stale(edit self, cell: Cell, rows: Rows, blocks: Blocks) {
   if pane.stale == 0 and blocks != 0 { @stale.push(at) }
   if pane.unreported == 0 { @unreported.push(at) }
   pane.stale |= blocks
+  pane.stale_groups |= groups
   pane.unreported |= rows
 }
 
@@ -107,6 +111,7 @@ fn Picture.recomposite(edit self, layers: [Layer]) {
 
 fn Pane.recomposite(edit self, layers: [Layer], spans: [Span]) {
   blocks = replace(edit @stale, 0)
+  outdate(edit @kept, spans, replace(edit @stale_groups, 0), blocks)
   @painted = (@painted & ~blocks) | composite(layers, spans, @cell, blocks, edit @kept, edit @rgba)
   if @painted == 0 { (@rgba, @kept) = ([], []) }
 }

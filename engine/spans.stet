@@ -4,22 +4,32 @@
 // ends at the bottom of its group, or of the stack, is blended onto transparency, and so depends on
 // nothing else. That's all of a group's members, or the backdrop beneath the layer being edited.
 
-import ./layer { Layer }
-import ./outline { end_of }
+import ./layer { Id, Layer }
+import ./outline { each_group_around, end_of }
 
 // Each span may keep a copy of the picture, so this bounds their memory. Other runs are blended
 // afresh.
 const most_spans = 16
 
-// The layers from `start` up to `end`. No other span has had its stamp, so a composite that was
-// kept under that stamp is still right.
-pub data Span { start: Size, end: Size, stamp: Int }
+// A set of groups, with a bit for each. Several share each bit, so it may seem to have more.
+pub type Groups = u64
+
+fn flag_of(group: Id) -> Groups { u64(1) << Int(group).floor_mod(64) }
+
+// The layers from `start` up to `end`, which are a group's members, or else a backdrop. A span
+// keeps its stamp for as long as what was kept of it can be brought up to date, and no other has
+// it.
+pub data Span { start: Size, end: Size, group: Id?, stamp: Int = 0 }
+
+pub fn Span.is_in(self, groups: Groups) -> Bool {
+  @group is some(id) and (groups & flag_of(id)) != 0
+}
 
 pub type Spans {
-  // In the order of their starts.
+  // In the order of their starts, which are only right once they've been settled.
   pub readonly chosen: List<Span> = [],
   is_settled: Bool = false,
-  // The layer that was last edited, which no span includes.
+  // The layer that was last edited.
   focus: Size? = none,
   // Whether it was edited more than once in a row, and so is likely to be again.
   is_repeated: Bool = false,
@@ -33,61 +43,72 @@ pub fn Spans.note_edit(edit self, at: Size) {
   if @focus == at and @is_repeated { return }
   @is_repeated = @focus == at
   @focus = at
-  @is_settled = false
-  @chosen.retain(span => not (span.start <= at < span.end))
+  @forget(span => span.group is none)
 }
 
 // Has to be called when layers are added, removed or moved.
-pub fn Spans.note_rearrangement(edit self) { self = Spans { next_stamp: @next_stamp } }
+pub fn Spans.note_rearrangement(edit self) {
+  (@focus, @is_repeated) = (none, false)
+  @forget(span => span.group is none)
+}
 
-// Chooses the spans for the next composite. One that was already chosen keeps its stamp.
+// The groups whose composites go out of date wherever a change to this layer marks the picture.
+// Nothing is marked from inside a hidden group, so there they're forgotten instead.
+pub fn Spans.groups_affected(edit self, layers: [Layer], at: Size) -> Groups {
+  var groups: Groups = 0, is_hidden = false
+  each_group_around(layers, at, group => {
+    groups |= flag_of(group.id)
+    is_hidden = is_hidden or not group.shows()
+  })
+
+  if is_hidden { @forget(span => span.is_in(groups)) }
+  groups
+}
+
+fn Spans.forget(edit self, is_outdated: fn(Span) -> Bool) {
+  @chosen.retain(span => not is_outdated(span))
+  @is_settled = false
+}
+
+// Chooses the spans for the next composite.
 pub fn Spans.settle(edit self, layers: [Layer]) {
   if replace(edit @is_settled, true) { return }
-  var runs = List<(Size, Size)>()
-  if @focus is some(at) and @is_repeated { runs = backdrops(layers, at) }
-  runs.append(other_groups(layers, @focus))
+  var spans = List<Span>()
+  if @focus is some(at) and @is_repeated { spans = backdrops(layers, at) }
 
   // One layer is as quick to blend as its copy would be.
-  runs.retain(((start, end)) => end - start > 1)
-  runs.truncate(most_spans)
-  runs.sort()
-  earlier = @chosen.take()
-  for (start, end) in runs {
-    @chosen.push(earlier.first_where(span => span.start == start)
-      else Span { start, end, stamp: @next_stamp })
+  spans.retain(span => span.end - span.start > 1)
+  spans.truncate(most_spans)
+  for at, layer in layers {
+    if spans.size == most_spans { break }
+    if layer.is_group()
+        and layers.get(at + 2) is some(second)
+        and min(layers[at + 1].depth, second.depth) > layer.depth {
+      spans.push(Span { start: at + 1, end: end_of(layers, at), group: layer.id })
+    }
+  }
+
+  for edit span in spans {
+    same = @chosen.first_where(
+      earlier => earlier.group == span.group
+        and (span.group is not none or earlier.start == span.start)
+    )
+    span.stamp = same?.stamp else @next_stamp
     @next_stamp += 1
   }
+
+  spans.sort_by(span => span.start)
+  @chosen = spans
 }
 
 // What lies beneath a layer in its group, and beneath each group that it's in.
-fn backdrops(layers: [Layer], at: Size) -> List<(Size, Size)> {
-  var runs = List<(Size, Size)>(), start = end_of(layers, at)
+fn backdrops(layers: [Layer], at: Size) -> List<Span> {
+  var runs = List<Span>(), start = end_of(layers, at)
   for end in start + 1..=layers.size {
     if end == layers.size or layers[end].depth < layers[start].depth {
-      runs.push((start, end))
+      runs.push(Span { start, end, group: none })
       start = end
     }
-  }
-
-  runs
-}
-
-// The members of the outermost groups that the focus isn't in.
-fn other_groups(layers: [Layer], focus: Size?) -> List<(Size, Size)> {
-  var holds_focus = List.filled(layers.size, false)
-  if focus is some(at) {
-    var depth = layers[at].depth
-    for above in reverse 0..at {
-      holds_focus[above] = layers[above].depth < depth
-      depth = min(depth, layers[above].depth)
-    }
-  }
-
-  var runs = List<(Size, Size)>(), end = 0
-  for at, layer in layers {
-    if at < end or not layer.is_group() or holds_focus[at] { continue }
-    end = end_of(layers, at)
-    runs.push((at + 1, end))
   }
 
   runs

@@ -130,6 +130,12 @@ pub inline fn Tile.put<n>(edit self, place: Place, next: Block<n>) {
   }
 }
 
+// Makes some blocks transparent. They keep their slots, for when they're painted again.
+pub fn Tile.clear<n>(edit self, blocks: Blocks) {
+  @painted &= ~blocks
+  @opaque &= ~blocks
+}
+
 // Brings `rows` up to date, after some blocks have changed.
 pub simd fn Tile.find_rows<n>(edit self, changed: Blocks) {
   for band in 0..bands {
