@@ -65,7 +65,7 @@ pub simd fn Coverage.add(edit self, dab: Dab, brush: Brush, cell: Cell, canvas: 
     room[y] = if i32(y) < rows { full - reach.squared_distance(i32(y), center_y) } else { 0 }
   }
 
-  touched = reached(across, room) & ~@finished
+  touched = reached(across, room, min(Int(center_x).floor_div(subpixels), columns - 1)) & ~@finished
   each_block(touched, place => {
     (left, top) = (tile.left_of(place), tile.top_of(place))
     distances = vector(k => across[left + k / 2])
@@ -91,19 +91,15 @@ pub simd fn Coverage.add(edit self, dab: Dab, brush: Brush, cell: Cell, canvas: 
   touched
 }
 
-// The blocks that have a pixel whose row has room for its column's distance.
-inline fn reached(across: [u16; tile_side], room: [u16; tile_side]) -> Blocks {
-  var nearest = [full; blocks_across]
-  for column in 0..blocks_across {
-    for x in 0..block_width {
-      nearest[column] = min(nearest[column], across[column * block_width + x])
-    }
-  }
-
+// The blocks that have a pixel whose row has room for its column's distance. No column is nearer
+// than `middle`.
+inline fn reached(across: [u16; tile_side], room: [u16; tile_side], middle: Int) -> Blocks {
   var blocks: Blocks = 0
   for column in 0..blocks_across {
+    nearest = across[middle.clamp(column * block_width, (column + 1) * block_width - 1)]
+
     // A band has as many rows as blocks, so its rows' bits are where its blocks' bits go.
-    rows = masks.bitmask_x64(y => room[y] > nearest[column])
+    rows = masks.bitmask_x64(y => room[y] > nearest)
     pairs = rows | (rows >> 2)
     blocks |= ((pairs | (pairs >> 1)) & 0x1111_1111_1111_1111) <<% column
   }

@@ -124,7 +124,7 @@ simd fn Mark.lay_ink<n>(
   opacity: u8,
 ) -> Damage {
   var changed = Damage { cell: @changed.cell }
-  is_eraser = n > 1 and ink[n - 1] == 0
+  is_eraser = ink[n - 1] == 0
   tile.reserve(if is_eraser { blocks & tile.painted } else { blocks })
   @originals.reserve(blocks & tile.painted & ~@changed.blocks)
   each_block(blocks, place => {
@@ -137,6 +137,6 @@ simd fn Mark.lay_ink<n>(
     tile.put(place, next)
   })
 
-  tile.find_rows(changed.blocks)
+  if ink[n - 1] == 255 { tile.add_rows(changed.rows) } else { tile.find_rows(changed.blocks) }
   changed
 }

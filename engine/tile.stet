@@ -17,6 +17,8 @@ pub const all_blocks: Blocks = 0xffff_ffff_ffff_ffff
 pub const blocks_across = tile_side / block_width
 pub const bands = tile_side / block_height
 
+const growth = 16
+
 pub inline fn bit(place: Place) -> Blocks { u64(1) << place }
 
 pub inline fn left_of(place: Place) -> Size { place % blocks_across * block_width }
@@ -111,9 +113,12 @@ pub inline fn Tile.painted_block<n>(self, place: Place) -> read Block<n> { @stor
 // Starts to fetch a block from memory. If it isn't painted, that's some other block.
 pub inline fn Tile.prefetch<n>(self, place: Place) { @stored.prefetch(@slots[place]) }
 
-// Makes room for `put` to fill some places.
+// Makes room for `put` to fill some places. Growing may copy the tile, so it's done in steps.
 pub fn Tile.reserve<n>(edit self, places: Blocks) {
-  @stored.reserve_exact((places & ~@owned).count_ones())
+  needed = @stored.size + (places & ~@owned).count_ones()
+  if needed > @stored.size {
+    @stored.reserve_exact(needed.round_up(growth) - @stored.size)
+  }
 }
 
 pub inline fn Tile.put<n>(edit self, place: Place, next: Block<n>) {
@@ -135,6 +140,9 @@ pub fn Tile.clear<n>(edit self, blocks: Blocks) {
   @painted &= ~blocks
   @opaque &= ~blocks
 }
+
+// Brings `rows` up to date, after some have gained paint and none has lost any.
+pub fn Tile.add_rows<n>(edit self, rows: Rows) { @rows |= rows }
 
 // Brings `rows` up to date, after some blocks have changed.
 pub simd fn Tile.find_rows<n>(edit self, changed: Blocks) {
