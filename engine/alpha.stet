@@ -1,26 +1,35 @@
 // Checks and converts the alpha of pixels as callers hold them, with each one's four bytes
 // together.
 
+import parallel
 import ./pixel { quotient, scale }
 
+// How many bytes a core checks at a time.
+const batch = 1 << 18
+
 // The first pixel that has a color above its alpha. Blending one would overflow.
-pub simd fn find_overflow(rgba: [u8]) -> Size? {
-  // A loop with no early exit is vectorized, and it nearly always finds nothing.
-  var worst: u8 = 0
-  for index in 0..rgba.size / 4 { worst |= overflow_at(rgba, index) }
-  if worst == 0 { return none }
-  for index in 0..rgba.size / 4 {
-    if overflow_at(rgba, index) != 0 { return index }
+pub fn find_overflow(rgba: [u8]) -> Size? {
+  batches = rgba.chunks(batch).list()
+  first = try parallel.find_where(batches, has_overflow)
+  for at in first * batch..rgba.size by 4 {
+    if has_overflow(rgba[at..at + 4]) { return at / 4 }
   }
 
-  none
+  panic("the batch had such a pixel")
 }
 
-inline fn overflow_at(rgba: [u8], index: Size) -> u8 {
-  require 4 * index + 4 <= rgba.size
+// A loop with no early exit is vectorized, and it nearly always finds nothing.
+simd fn has_overflow(rgba: [u8]) -> Bool {
+  // Two colors at a time are subtracted from alpha. A ninth bit is borrowed if one is too large.
+  var unborrowed: u32 = 0x0100_0100
+  for index in 0..rgba.size / 4 {
+    pixel = rgba.load_le32(4 * index)
+    green_alpha = (pixel >> 8) & 0x00ff_00ff
+    alphas = (pixel >> 24) | (green_alpha & 0x00ff_0000) | 0x0100_0100
+    unborrowed &= (alphas -% (pixel & 0x00ff_00ff)) & (alphas -% green_alpha)
+  }
 
-  at = 4 * index
-  max(max(rgba[at], rgba[at + 1]), rgba[at + 2]).saturating_sub(rgba[at + 3])
+  unborrowed != 0x0100_0100
 }
 
 pub simd fn premultiply(edit rgba: [u8]) {
