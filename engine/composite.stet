@@ -10,6 +10,9 @@ import ./pixel { Mode, scale }
 import ./spans { Groups, Span }
 import ./tile { Blocks, Tile, all_blocks }
 
+// Room for this many saves growing the list for nearly every tile.
+const usual_steps = 16
+
 // A span's composite in one cell, as far as it's been needed.
 pub type Kept { stamp: Int, known: Blocks = 0, tile: Tile<4> = Tile.empty() }
 
@@ -52,7 +55,9 @@ pub fn composite(
 ) -> Blocks {
   // `pending` is from the bottom up, and a group or a span takes the place of its layers there.
   var pending = List<Step>(), flattened = List<Tile<4>>()
-  for step in reverse plan(layers, spans, cell, blocks, edit kept) {
+  steps = plan(layers, spans, cell, blocks, edit kept)
+  pending.reserve(steps.size)
+  for step in reverse steps {
     match step.paint {
       :layer(_) | :flattened(_) => pending.push(step)
       :kept(at) => {
@@ -156,6 +161,7 @@ fn plan(
   edit kept: List<Kept>,
 ) -> List<Step> {
   var steps = List<Step>()
+  steps.reserve(usual_steps)
 
   // For each depth, the blocks that could still be seen of the next layer there.
   var uncovered: List<Blocks> = [blocks]

@@ -14,22 +14,25 @@ pub type Stroke<n> {
   brush: Brush,
   ink: [u8; n],
   pen: Pen = Pen {},
-  marks: Map<Cell, Mark<n>?> = Map(),
+  marks: Map<Cell, Holder<n>> = Map(),
   // What `patch_bytes` will say of the stroke's undo.
   pub readonly bytes: Size = 0,
 }
 
 // What the stroke has done to one cell.
 type Mark<n> {
-  coverage: Box<Coverage>,
+  coverage: Coverage,
   had_tile: Bool,
   changed: Damage,
   // The blocks that have changed, as they were before the stroke.
   originals: Tile<n>,
 }
 
+// Where a cell's mark is. During a call, that's in the job at some position.
+type Holder<n> = untouched | stroke(Box<Mark<n>>) | job(Size)
+
 // A job has its cell's mark and tile to itself until it's done.
-type Job<n> { dabs: List<Dab>, mark: Mark<n>?, tile: Tile<n>?, changed: Damage }
+type Job<n> { dabs: List<Dab>, mark: Box<Mark<n>>?, tile: Tile<n>?, changed: Damage }
 
 pub fn Stroke.new<n>(brush: Brush, ink: [u8; n]) -> Stroke<n> { Stroke { brush, ink } }
 
@@ -40,23 +43,21 @@ pub fn Stroke.draw<n>(
   canvas: Rect,
   points: [Point],
 ) -> List<Damage> {
-  var jobs = List<Job<n>>(), positions = Map<Cell, Size>()
+  var jobs = List<Job<n>>()
   for point in points {
     @pen.move_to(point, @brush, dab => {
       bounds = dab.bounds(canvas) else return
       each_cell(bounds, cell => {
-        at: Size = positions.get_or_insert(cell, jobs.size)
-        if at == jobs.size {
-          mark = @marks.get_or_insert(cell, none).take()
-          jobs.push(Job {
-            dabs: [],
-            mark,
-            tile: sheet.tiles.swap_remove(cell),
-            changed: Damage { cell },
-          })
+        edit holder = @marks.get_or_insert(cell, :untouched)
+        if holder is :job(at) { return jobs[at].dabs.push(dab) }
+        mark = if replace(edit holder, :job(jobs.size)) is :stroke(made) {
+          some(made)
+        } else {
+          none
         }
 
-        jobs[at].dabs.push(dab)
+        tile = sheet.tiles.swap_remove(cell)
+        jobs.push(Job { dabs: [dab], mark, tile, changed: Damage { cell } })
       })
     })
   }
@@ -68,7 +69,7 @@ pub fn Stroke.draw<n>(
   for job in take jobs {
     cell = job.changed.cell
     if take job.tile is some(tile) { sheet.tiles[cell] = tile }
-    var mark = take job.mark else continue
+    var mark = take job.mark else panic("a job makes its mark")
     if job.changed.rows != 0 {
       if mark.had_tile and mark.changed.rows == 0 { @bytes += tile_bytes<n>() }
       mark.changed.rows |= job.changed.rows
@@ -76,7 +77,7 @@ pub fn Stroke.draw<n>(
       damage.push(job.changed)
     }
 
-    @marks[cell] = mark
+    @marks[cell] = :stroke(mark)
   }
 
   damage
@@ -85,10 +86,10 @@ pub fn Stroke.draw<n>(
 // Returns the patch that undoes the whole stroke.
 pub fn Stroke.finish<n>(take self) -> Patch<n> {
   var patch = Patch<n>()
-  for _, kept in take @marks {
-    mark = take kept else continue
+  for _, edit holder in @marks {
+    :stroke(mark) = edit holder else panic("no job outlasts its call")
     if mark.changed.rows == 0 { continue }
-    tile = if mark.had_tile { some(take mark.originals) } else { none }
+    tile = if mark.had_tile { some(replace(edit mark.originals, Tile.empty())) } else { none }
     patch.push(Replacement { damage: mark.changed, tile, is_partial: mark.had_tile })
   }
 
@@ -97,12 +98,12 @@ pub fn Stroke.finish<n>(take self) -> Patch<n> {
 
 fn Job.run<n>(edit self, brush: Brush, ink: [u8; n], background: u8, canvas: Rect) {
   (cell, had_tile) = (@changed.cell, @tile is not none)
-  var mark = @mark.take() else Mark {
-    coverage: Box.of(Coverage {}),
+  var mark = @mark.take() else Box.of(Mark {
+    coverage: Coverage {},
     had_tile,
     changed: Damage { cell },
     originals: Tile<n>.empty(),
-  }
+  })
 
   var blocks: Blocks = 0
   for dab in @dabs { blocks |= mark.coverage.add(dab, brush, cell, canvas) }
