@@ -64,7 +64,7 @@ pub fn composite(
         first = first_at_depth(pending, step.depth)
         if first < pending.size {
           var tile = replace(edit kept[at].tile, Tile.empty())
-          flatten(pending[first..], flattened, kept, edit tile)
+          flatten(pending[first..], edit flattened, kept, edit tile)
           kept[at].tile = tile
           pending.truncate(first)
         }
@@ -80,7 +80,7 @@ pub fn composite(
         var paint = pending[first].paint, painted = pending[first].blocks
         if first + 1 < pending.size or pending[first].is_scaled() {
           var tile = Tile<4>.empty()
-          flatten(pending[first..], flattened, kept, edit tile)
+          flatten(pending[first..], edit flattened, kept, edit tile)
           (paint, painted) = (:flattened(flattened.size), tile.painted)
           flattened.push(tile)
         }
@@ -103,8 +103,10 @@ fn first_at_depth(pending: [Step], depth: Size) -> Size {
   (pending.find_last_where(step => step.depth < depth) else -1) + 1
 }
 
-fn flatten(steps: [Step], flattened: [Tile<4>], kept: [Kept], edit target: Tile<4>) {
+// Blends the steps at the top of the pile, and drops their flattened tiles, which are the latest.
+fn flatten(steps: [Step], edit flattened: List<Tile<4>>, kept: [Kept], edit target: Tile<4>) {
   blend_into_tile(pile_of(steps, flattened, kept), blocks_of(steps), edit target)
+  flattened.truncate(flattened.size - steps.count(step => step.paint is :flattened(_)))
 }
 
 fn blocks_of(steps: [Step]) -> Blocks {

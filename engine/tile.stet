@@ -17,6 +17,7 @@ pub const all_blocks: Blocks = 0xffff_ffff_ffff_ffff
 pub const blocks_across = tile_side / block_width
 pub const bands = tile_side / block_height
 
+// How many blocks a tile makes room for at a time.
 const growth = 16
 
 pub inline fn bit(place: Place) -> Blocks { u64(1) << place }
