@@ -74,14 +74,20 @@ pub inline fn quotient(dividend: u16, divisor: u16) -> u16 {
     result <= 255
       and result * divisor <= dividend + divisor / 2
       and (result == 255 or dividend + divisor / 2 < (result + 1) * divisor)
-  } by bits
+  }
 
   // The quotient's bits are shifted into the bottom of the remainder. A subtraction that doesn't
   // fit wraps around, so that `min` passes over it.
   (rounded, part) = (dividend +% (divisor >> 1), divisor <<% 7)
   var rest = min(rounded, rounded -% part)
   first = if rounded >= part { u16(128) } else { u16(0) }
-  for _ in 0..7 {
+  spec start = Int(rest)
+  spec is_usual = 0 < divisor <= 255 and dividend <= 255 * 255 and rounded < 256 * divisor
+  for step in 0..7 {
+    invariant if is_usual {
+      rest < part and rest + rest % (1 << step) * (part - 1) == start * (1 << step)
+    }
+
     doubled = rest +% rest
     rest = min(doubled, doubled -% (part -% 1))
   }
@@ -112,6 +118,11 @@ inline fn soft_light(s: u16, sa: u16, d: u16, da: u16) -> u16 {
   // The brightest result can't pass white, because (da - d)^2 isn't negative.
   prove if d <= da <= 255 { d * d >= (2 * d - da) * da }
   prove if d <= da <= 255 { 2 * d - squared <= da }
+  softened(s, sa, d, squared)
+}
+
+// `squared` is d * d / da.
+inline fn softened(s: u16, sa: u16, d: u16, squared: u16) -> u16 {
   sa *% squared +% 2 *% s *% (d -% squared)
 }
 
@@ -157,8 +168,10 @@ pub inline fn blend(mode: Mode, s: u16, sa: u16, d: u16, da: u16) -> u16 {
 
 // What `blend` gives when the destination is opaque, as it is wherever there's paper beneath.
 pub inline fn blend_on_opaque(mode: Mode, s: u16, sa: u16, d: u16) -> u16 {
-  tested claim if s <= sa <= 255 and d <= 255 { result == blend(mode, s, sa, d, 255) }
+  claim if s <= sa <= 255 and d <= 255 { result == blend(mode, s, sa, d, 255) }
 
+  // Soft light needs no long division here.
+  prove if d <= 255 { quotient(d *% d, 255) == scale(d, d) <= d }
   match mode {
     :normal => over(s, sa, d)
     :multiply => scale(d, 255 -% sa +% s)
@@ -166,7 +179,7 @@ pub inline fn blend_on_opaque(mode: Mode, s: u16, sa: u16, d: u16) -> u16 {
     :darken => min(d, over(s, sa, d))
     :lighten => max(d, over(s, sa, d))
     :add => min(s +% d, over(sa, sa, d))
-    :soft_light => div255(d *% 255 +% (s +% s -% sa) *% (d -% scale(d, d)))
+    :soft_light => div255(d *% (255 -% sa) +% softened(s, sa, d, scale(d, d)))
     :overlay | :color_dodge | :color_burn | :hard_light | :difference => blend(mode, s, sa, d, 255)
   }
 }
