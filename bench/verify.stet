@@ -58,8 +58,9 @@ fn redraw(edit stack: Stack, edit screen: [u8]) {
   }
 }
 
-// Draws a stroke, and compares a square at its middle with the plain brush's.
-fn draw(edit stack: Stack, stroke: painting.Stroke) {
+// Draws a stroke, at once or a move at a time, and compares a square at its middle with the plain
+// brush's.
+fn draw(edit stack: Stack, stroke: painting.Stroke, is_at_once: Bool, edit screen: [u8]) {
   middle = stroke.points[stroke.points.size / 2]
   area = Rect {
     x: (middle.x - 50.0).to_int_clamped(0, stack.canvas.width - 100),
@@ -73,8 +74,35 @@ fn draw(edit stack: Stack, stroke: painting.Stroke) {
     plain_brush.draw(edit node.image(stroke.brush.ink), area, stroke.brush, stroke.points)
   })
 
-  stack.stroke(stroke.id, stroke.brush, stroke.points)
+  first = if is_at_once { stroke.points.size } else { 1 }
+  stack.stroke(stroke.id, stroke.brush, stroke.points[..first])
+  for point in stroke.points[first..] {
+    redraw(edit stack, edit screen)
+    stack.extend_stroke([point])
+  }
+
   check(plain.copy_of(stack, area) == expected, "a stroke")
+}
+
+// Writes each layer and mask to another stack, out of line with its tiles, and reads it back.
+fn check_reloading(stack: Stack) {
+  area = Rect { ..stack.canvas, x: 21, y: 3 }
+  for entry in stack.entries() {
+    var other = Stack(area.x + area.width, area.y + area.height)
+    id = other.add_layer()
+    if not entry.is_group {
+      rgba = stack.pixels(entry.id, stack.canvas)
+      other.write(id, area, rgba)
+      check(other.pixels(id, area) == rgba and other.picture(area) == rgba, "a reloaded layer")
+    }
+
+    if entry.has_mask {
+      levels = stack.mask(entry.id, stack.canvas)
+      other.add_mask(id)
+      other.write_mask(id, area, levels)
+      check(other.mask(id, area) == levels, "a reloaded mask")
+    }
+  }
 }
 
 fn main() {
@@ -85,13 +113,22 @@ fn main() {
 
   var edits = 0
   for round in 0..600 {
-    draw(edit stack, painting.any_stroke(stack, edit rng))
+    draw(edit stack, painting.any_stroke(stack, edit rng), round % 2 == 0, edit screen)
     edits += 1
     if round % 40 == 0 {
       moved = first_entries.filter(entry => not entry.is_group)[rng.below(30)]
       stack.move(moved.id, :above(first_entries[rng.below(first_entries.size)].id))
       stack.set_visible(moved.id, round % 80 == 0)
       edits += 2
+    }
+
+    if round % 60 == 59 {
+      dragged = first_entries[rng.below(first_entries.size)]
+      for opacity in [u8(255), 90, 200] {
+        stack.set_opacity(dragged.id, opacity)
+        redraw(edit stack, edit screen)
+        edits += 1
+      }
     }
 
     redraw(edit stack, edit screen)
@@ -104,6 +141,7 @@ fn main() {
 
   redraw(edit stack, edit screen)
   check_picture(edit stack, screen)
+  check_reloading(stack)
   (last_entries, last_checksums) = (stack.entries(), checksums(stack))
 
   for _ in 0..edits {
