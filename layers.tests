@@ -177,6 +177,18 @@ test "what's edited in a hidden group is there when it's shown" {
   expect stack.picture(corner) == red
 }
 
+test "an edit beneath a slider's layer shows, even with no refresh until the next drag" {
+  var stack = Stack(10, 10)
+  (paper, _, top) = (stack.add_layer(), stack.add_layer(), stack.add_layer())
+  stack.write(paper, corner, gray)
+  stack.write(top, corner, [0, 0, 0, 255])
+  stack.set_opacity(top, 51)
+  expect stack.picture(corner) == [102, 102, 102, 255]
+  stack.write(paper, corner, red)
+  for opacity in [u8(52), 51] { stack.set_opacity(top, opacity) }
+  expect stack.picture(corner) == [204, 0, 0, 255]
+}
+
 test "groups nest a thousand deep" {
   var stack = Stack(10, 10), place = Place.top
   for _ in 0..1000 { place = :inside(stack.add_group(place: place)) }
