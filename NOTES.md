@@ -27,6 +27,8 @@
   at least a quarter of a pixel apart, and a pen that doesn't move adds no more of them.
 - Changing a layer's look, place or whole mask recomposites wherever it has paint, even if another
   layer covers that. Renaming it recomposites nothing.
+- An area from `refresh` is as wide as its tile, and runs from the first row that was affected to
+  the last. The areas come in no particular order.
 - Moving a layer above or below itself leaves it where it is.
 - An id is never reused, and undo and redo bring a layer back under the same id.
 - Rounding is to the nearest, in this order: opacity times mask, the layer's pixel times that, and

@@ -54,42 +54,63 @@ layers.stet describes each one. A call that can't be done fails with a `Refusal`
   apart from `soft_light`, which is Pegtop's, and `add`, which is the sum of the colors up to white.
 - **Groups** are isolated. Their members blend only with each other, and the result blends with
   what's beneath by the group's own mode, opacity and mask. They nest to any depth.
-- **The history** keeps the last 1,000 edits, or fewer if the tiles that they replaced pass 1 GiB.
-  To choose, write `Stack(width, height, HistoryLimit { steps, bytes })`.
-- **Sizes.** A canvas's side can be up to 2^20 pixels, and a brush's radius up to 4,095. Only tiles
-  that have paint take memory.
+- **The history** keeps the last 1,000 edits, or fewer if the tiles that they changed pass 1 GiB,
+  counted at their full size. To choose, write
+  `Stack(width, height, HistoryLimit { steps, bytes })`.
+- **Sizes.** A canvas's side can be up to 2^20 pixels, and a brush's radius up to 4,095. Only the
+  parts that have paint take memory.
 
 ## Speed
 
-Tiles are 64 by 64 pixels, with each row's channels stored apart. Blending, masking and brush marks
-run in 16-bit integer vector lanes, and tiles are shared out among the cores. Rows that are
-transparent, masked out or under opaque paint are skipped.
+Tiles are 64 by 64 pixels, and are shared out among the cores. Each is made of blocks of 16 by 4, in
+which one channel fills a 64-byte vector. Blending, masking and brush marks run in 16-bit integer
+lanes.
 
-bench/main.stet generates a 3000 by 2000 painting of thirty partly covered layers on paper, with
-groups, masks and every mode, and then makes 600 strokes, undos and redos. These are its medians on
-a 2.1 GHz Xeon with AVX-512, including the recompositing. AVX2 takes up to a third longer. Its
-memory peaks at 880 MB.
+- A tile stores only the blocks that have paint, and a run of equal ones once.
+- Only the blocks that an edit changed are recomposited, leaving out those that are transparent,
+  masked out or under opaque paint.
+- The composites of groups, and of what's beneath the layer that's being edited, are kept. There are
+  at most 16 of them, each no larger than the picture.
+- A stroke paints in place, and its undo keeps just the blocks that it changed.
 
-| | Tiles | One core | Four cores |
-|-|-:|-:|-:|
-| One move of the pen | 1 or 2 | 0.03 ms | 0.03 ms |
-| A stroke 600 pixels long | 12 | 0.45 ms | 0.18 ms |
-| Undoing it | 12 | 0.26 ms | 0.08 ms |
-| Changing a layer's opacity | 709 | 27 ms | 7 ms |
-| The whole picture | 1,504 | 61 ms | 17 ms |
+bench/sitting.stet plays an artist's sitting at a 3000 by 2000 painting of thirty partly covered
+layers on paper, with groups, masks and every mode. After each pen move and each other edit, it
+refreshes and copies the changed areas to a screen. These are its best times on four cores of a
+shared 2.1 GHz Xeon with AVX-512. One core takes about twice as long, and AVX2 up to half as long
+again. Its memory peaks at 540 MB.
 
-To time it yourself: `stet build bench/main.stet -o tmp/bench && tmp/bench`.
+| | Time |
+|-|-:|
+| Loading every layer and mask, and showing the picture | 77 ms |
+| About 35,000 moves of a brush of radius 2 to 60 | 360 ms |
+| About 4,000 moves of a soft brush of radius 100 to 300 | 111 ms |
+| 300 undos and 100 redos | 59 ms |
+| 300 steps of opacity sliders | 529 ms |
+| 40 hides, shows and reorders | 166 ms |
+| Five fills of a whole layer | 44 ms |
+| Reading everything out to save it | 27 ms |
+| The whole sitting | 1.4 s |
+
+About two fifths of that goes in reading the changed areas and copying them to the screen, which
+happens on the caller's core.
+
+To time it yourself: `stet build bench/sitting.stet -o tmp/sitting && tmp/sitting`. bench/main.stet
+times single edits.
 
 ## What's proved
 
 - A refused call leaves the stack exactly as it was, including its history.
 - For one pixel, in all twelve modes: a transparent pixel, or one scaled by an opacity or a mask of
   0, leaves the color beneath it unchanged. A color over nothing is itself.
+- For one pixel, in all twelve modes: the shorter arithmetic for an opaque pixel beneath gives the
+  same color as the general one.
 - For one pixel: blending, opacity, masks and brushes never take a color above its alpha.
 - Recording a new edit clears the redos, and leaves no more steps than the limit, and at least one
   unless the limit is 0.
 
-The vector loops that apply that arithmetic to tiles are only tested.
+The vector loops that apply that arithmetic to tiles are only tested. Where there's no mask, they
+apply an opacity by a quicker multiplication, which is tested against the proved one for every
+opacity and level.
 
 ## What's only tested
 
@@ -99,6 +120,7 @@ The vector loops that apply that arithmetic to tiles are only tested.
 - Undo and redo bring back exactly the pixels, masks, settings and arrangement.
 - A hidden or fully transparent layer or group never changes the picture.
 - An edit recomposites only the tiles that it touches, and none if its layer is hidden.
+- The composites that are kept between edits never leave the picture out of date.
 - Each mode is within one level of its formula in floating point.
 
 test/six_megapixels.sh repeats the first two on the generated painting, in optimized builds with and
