@@ -189,6 +189,25 @@ test "an edit beneath a slider's layer shows, even with no refresh until the nex
   expect stack.picture(corner) == [204, 0, 0, 255]
 }
 
+test "an edit shows in each of many groups, whatever its id" {
+  var stack = Stack(70, 1), members = List<Id>()
+  for x in 0..70 {
+    pixel = Rect { ..corner, x }
+    group = stack.add_group()
+    stack.write(stack.add_layer(place: :inside(group)), pixel, gray)
+    members.push(stack.add_layer(place: :inside(group)))
+    expect stack.picture(pixel) == gray
+    stack.write(members[x], pixel, red)
+    expect stack.picture(pixel) == red
+  }
+
+  // Only the top groups' composites are still kept.
+  for x, id in members {
+    stack.set_visible(id, false)
+    expect stack.picture(stack.canvas) == gray.repeat(x + 1) + red.repeat(69 - x)
+  }
+}
+
 test "groups nest a thousand deep" {
   var stack = Stack(10, 10), place = Place.top
   for _ in 0..1000 { place = :inside(stack.add_group(place: place)) }

@@ -8,6 +8,9 @@ import ./plain { Node, Painting, find }
 // Four tiles, of which three are cut by the canvas's edges.
 const canvas = Rect { x: 0, y: 0, width: 70, height: 67 }
 
+// Two tiles, with so few pixels that the plain version can composite a hundred layers.
+const strip = Rect { x: 0, y: 0, width: 66, height: 5 }
+
 const history_steps = 12
 
 type Session {
@@ -22,11 +25,13 @@ type Session {
   ids: List<Id>,
 }
 
-fn Session.new(seed: u32) -> Session {
-  model = Painting { area: canvas }
-  stack = Stack(canvas.width, canvas.height, HistoryLimit { steps: history_steps })
+fn Session.new(seed: u32, area: Rect = canvas) -> Session {
+  model = Painting { area }
+  stack = Stack(area.width, area.height, HistoryLimit { steps: history_steps })
   Session { rng: random.new(seed), stack, screen: model.picture(), model, ids: [] }
 }
+
+fn Session.pixel_count(self) -> Size { @model.area.width * @model.area.height }
 
 // 0 and 255 let the engine skip work, so they come up often.
 fn Session.any_level(edit self) -> u8 {
@@ -44,9 +49,16 @@ fn Session.any_settings(edit self) -> Settings {
 
 // Some areas span whole rows of a tile, and some hang over the edges or are empty.
 fn Session.any_area(edit self) -> Rect {
+  if @model.area == strip { return @any_narrow_area() }
   (y, height) = (@rng.between(-10, 66), @rng.below(70))
   if @rng.chance(0.5) { return Rect { x: -2, y, width: 75, height } }
   Rect { x: @rng.between(-10, 72), y, width: @rng.below(60), height }
+}
+
+// Among many layers, wide paint would soon cover a mistake in those beneath.
+fn Session.any_narrow_area(edit self) -> Rect {
+  (x, y) = (@rng.between(-2, strip.width - 1), @rng.between(-1, strip.height - 1))
+  Rect { x, y, width: @rng.between(1, 9), height: @rng.between(2, 5) }
 }
 
 fn Session.any_pixels(edit self, area: Rect, channels: Int) -> List<u8> {
@@ -79,13 +91,15 @@ fn Session.any_place(edit self) -> Place {
   }
 }
 
-fn Session.add(edit self, is_group: Bool) {
-  (settings, place) = (@any_settings(), @any_place())
+fn Session.add(edit self, is_group: Bool) { _ = @add_at(is_group, @any_settings(), @any_place()) }
+
+fn Session.add_at(edit self, is_group: Bool, settings: Settings, place: Place) -> Id {
   id = if is_group { @stack.add_group(settings, place) } else { @stack.add_layer(settings, place) }
   expect not @ids.has(id)
   @ids.push(id)
-  pixels = if is_group { none } else { some(List.filled(4 * canvas.width * canvas.height, u8(0))) }
+  pixels = if is_group { none } else { some(List.filled(4 * @pixel_count(), u8(0))) }
   @model.insert(Node { id, settings, pixels }, place)
+  id
 }
 
 fn Session.move(edit self, id: Id) {
@@ -113,16 +127,17 @@ fn Session.write(edit self, id: Id) {
   @stack.write(id, area, rgba)
   @model.change(id, node => {
     edit pixels = node.pixels else panic("the stack wrote to a group")
-    plain.paste(edit pixels, canvas, rgba, area, 4)
+    plain.paste(edit pixels, @stack.canvas, rgba, area, 4)
   })
 }
 
 fn Session.add_mask(edit self, id: Id) {
   level = @any_level()
   @stack.add_mask(id, level)
+  levels = List.filled(@pixel_count(), level)
   @model.change(id, node => {
     expect node.mask is none
-    node.mask = List.filled(canvas.width * canvas.height, level)
+    node.mask = levels
   })
 }
 
@@ -137,7 +152,7 @@ fn Session.write_mask(edit self, id: Id) {
   @stack.write_mask(id, area, levels)
   @model.change(id, node => {
     edit mask = node.mask else panic("the stack wrote to a missing mask")
-    plain.paste(edit mask, canvas, levels, area, 1)
+    plain.paste(edit mask, @stack.canvas, levels, area, 1)
   })
 }
 
@@ -152,14 +167,18 @@ fn Session.fill(edit self, id: Id) {
   @stack.fill(id, area, ink)
   pixel = plain_brush.channels_of(ink)
   filled = pixel.repeat(area.width * area.height)
-  @model.change(id, node => plain.paste(edit node.image(ink), canvas, filled, area, pixel.size))
+  @model.change(
+    id,
+    node => plain.paste(edit node.image(ink), @stack.canvas, filled, area, pixel.size),
+  )
 }
 
 // The stack gets the points a few at a time, and the model gets them all at once.
 fn Session.stroke(edit self, id: Id) {
+  size = F64(@model.area.height) / F64(canvas.height)
   brush = Brush {
     ink: @any_ink(id),
-    radius: 2.0 + 40.0 * @rng.float(),
+    radius: size * (2.0 + 40.0 * @rng.float()),
     hardness: @any_level(),
     opacity: @any_level(),
     flow: @any_level(),
@@ -169,7 +188,7 @@ fn Session.stroke(edit self, id: Id) {
   points = List.filled_by(@rng.below(5), _ => {
     Point {
       x: 100.0 * @rng.float() - 10.0,
-      y: 100.0 * @rng.float() - 10.0,
+      y: size * (100.0 * @rng.float() - 10.0),
       pressure: 0.5 + 0.5 * @rng.float(),
     }
   })
@@ -181,7 +200,10 @@ fn Session.stroke(edit self, id: Id) {
     @stack.extend_stroke([point])
   }
 
-  @model.change(id, node => plain_brush.draw(edit node.image(brush.ink), canvas, brush, points))
+  @model.change(
+    id,
+    node => plain_brush.draw(edit node.image(brush.ink), @stack.canvas, brush, points),
+  )
 }
 
 fn Session.remove(edit self, id: Id) {
@@ -189,9 +211,8 @@ fn Session.remove(edit self, id: Id) {
   @model.remove(id)
 }
 
-fn Session.any_edit(edit self) {
+fn Session.any_edit(edit self, id: Id) {
   if @model.nodes.is_empty() { return @add(is_group: false) }
-  id = @any_id()
   masked = @ids.filter(other => find(@model.nodes, other)?.mask is not none)
   match @rng.below(46) {
     0..=4 => @add(is_group: false)
@@ -220,13 +241,17 @@ fn Session.is_justified(self, refusal: Refusal) -> Bool {
   }
 }
 
-fn Session.edit_or_refusal(edit self) {
+fn Session.edit_or_refusal(edit self, id: Id) {
   before = copy @model
-  @any_edit() catch refusal {
+  @any_edit(id) catch refusal {
     expect @is_justified(refusal)
     return
   }
 
+  @record(before)
+}
+
+fn Session.record(edit self, take before: Painting) {
   @earlier.push(before)
   if @earlier.size > history_steps { _ = @earlier.remove(0) }
   @later.clear()
@@ -244,18 +269,18 @@ fn Session.redo(edit self) {
 
 fn Session.redraw_screen(edit self) {
   for area in @stack.refresh() {
-    plain.paste(edit @screen, canvas, @stack.picture(area), area, 4)
+    plain.paste(edit @screen, @stack.canvas, @stack.picture(area), area, 4)
   }
 }
 
 fn Session.check(edit self) {
-  expect plain.copy_of(@stack, canvas) == @model
+  expect plain.copy_of(@stack, @model.area) == @model
   expect @stack.undo_count() == @earlier.size and @stack.redo_count() == @later.size
 
   // Skipping some lets several edits pile up before they're composited.
   if @rng.chance(0.4) { return }
   expected = @model.picture()
-  expect @stack.picture(canvas) == expected
+  expect @stack.picture(@model.area) == expected
   if @rng.chance(0.3) { return }
   @redraw_screen()
   expect @screen == expected
@@ -267,7 +292,7 @@ test "after any edits, the layers and the picture are those of the plain version
     match session.rng.below(12) {
       0 => for _ in 0..=session.rng.below(4) { session.undo() }
       1 => for _ in 0..=session.rng.below(4) { session.redo() }
-      else => session.edit_or_refusal()
+      else => session.edit_or_refusal(session.any_id())
     }
 
     session.check()
@@ -287,7 +312,7 @@ test "after any edits, the layers and the picture are those of the plain version
 // This asks only the stack, so it doesn't depend on the plain version being right.
 test "a hidden or fully transparent layer never changes the picture" (seed: u32) {
   var session = Session(seed)
-  for _ in 0..25 { session.edit_or_refusal() }
+  for _ in 0..25 { session.edit_or_refusal(session.any_id()) }
   expected = session.stack.picture(canvas)
   for mode in Mode.all {
     // The new layer may be in a new group, and either of them is then made to show nothing.
@@ -394,6 +419,60 @@ test "runs of edits on one layer leave the picture that of the plain version" (s
       }
 
       expect session.stack.picture(canvas) == session.model.picture()
+    }
+  }
+}
+
+// Adds a group of two painted layers, and returns its id. They all show, so a mistake in them does.
+fn Session.add_painted_group(edit self, place: Place) -> Id {
+  group = @add_showing(is_group: true, place: place)
+  for _ in 0..2 {
+    id = @add_showing(is_group: false, place: :inside(group))
+    before = copy @model
+    @write(id)
+    @record(before)
+  }
+
+  group
+}
+
+fn Session.add_showing(edit self, is_group: Bool, place: Place) -> Id {
+  before = copy @model
+  opacity = max(@any_level(), 100)
+  id = @add_at(is_group, Settings { ..@any_settings(), opacity, is_visible: true }, place)
+  @record(before)
+  id
+}
+
+// The engine keeps the composites of only 16 groups, and tells groups apart by a set of 64 bits.
+test "a long-lived painting with many groups stays that of the plain version" (seed: u32) {
+  set_time_limit(120s)
+  var session = Session(seed, strip), place = Place.top
+
+  // Layers that were added and undone have used up some ids.
+  for _ in 0..session.rng.below(200) {
+    _ = session.add_showing(is_group: false, place: :top)
+    session.undo()
+  }
+
+  // In some paintings the groups are side by side, and in others each is inside the last.
+  nesting = [0.0, 0.5, 1.0][session.rng.below(3)]
+  for _ in 0..24 {
+    group = session.add_painted_group(place)
+    place = if session.rng.chance(nesting) { :inside(group) } else { :top }
+  }
+
+  for _ in 0..30 {
+    match session.rng.below(8) {
+      0 => for _ in 0..=session.rng.below(4) { session.undo() }
+      1 => for _ in 0..=session.rng.below(4) { session.redo() }
+      else => {}
+    }
+
+    id = session.any_id()
+    for _ in 0..=session.rng.below(3) {
+      session.edit_or_refusal(id)
+      session.check()
     }
   }
 }
