@@ -4,6 +4,7 @@ import layers { Brush, HistoryLimit, Id, Ink, Mode, Place, Point, Rect, Refusal,
 import random
 import ./plain_brush
 import ./plain { Node, Painting, find }
+import ./plain_history { History }
 
 // Four tiles, of which three are cut by the canvas's edges.
 const canvas = Rect { x: 0, y: 0, width: 70, height: 67 }
@@ -12,23 +13,22 @@ const canvas = Rect { x: 0, y: 0, width: 70, height: 67 }
 const strip = Rect { x: 0, y: 0, width: 66, height: 5 }
 
 const history_steps = 12
+const usual_limit = HistoryLimit { steps: history_steps }
 
 type Session {
   rng: random.Rng,
   stack: Stack,
   model: Painting,
-  // The model's history is a whole copy of the painting for each step.
-  earlier: List<Painting> = [],
-  later: List<Painting> = [],
+  history: History,
   // What a program would be showing if it only redrew the areas that `refresh` returned.
   screen: List<u8>,
   ids: List<Id>,
 }
 
-fn Session.new(seed: u32, area: Rect = canvas) -> Session {
+fn Session.new(seed: u32, area: Rect = canvas, limit: HistoryLimit = usual_limit) -> Session {
   model = Painting { area }
-  stack = Stack(area.width, area.height, HistoryLimit { steps: history_steps })
-  Session { rng: random.new(seed), stack, screen: model.picture(), model, ids: [] }
+  (stack, history) = (Stack(area.width, area.height, limit), History(limit, area))
+  Session { rng: random.new(seed), stack, screen: model.picture(), model, history, ids: [] }
 }
 
 fn Session.pixel_count(self) -> Size { @model.area.width * @model.area.height }
@@ -242,29 +242,22 @@ fn Session.is_justified(self, refusal: Refusal) -> Bool {
 }
 
 fn Session.edit_or_refusal(edit self, id: Id) {
-  before = copy @model
   @any_edit(id) catch refusal {
     expect @is_justified(refusal)
     return
   }
 
-  @record(before)
-}
-
-fn Session.record(edit self, take before: Painting) {
-  @earlier.push(before)
-  if @earlier.size > history_steps { _ = @earlier.remove(0) }
-  @later.clear()
+  @history.record(@model)
 }
 
 fn Session.undo(edit self) {
-  expect @stack.undo() == not @earlier.is_empty()
-  if @earlier.pop() is some(painting) { @later.push(replace(edit @model, painting)) }
+  expect @stack.undo() == @history.undo()
+  @model = @history.painting()
 }
 
 fn Session.redo(edit self) {
-  expect @stack.redo() == not @later.is_empty()
-  if @later.pop() is some(painting) { @earlier.push(replace(edit @model, painting)) }
+  expect @stack.redo() == @history.redo()
+  @model = @history.painting()
 }
 
 fn Session.redraw_screen(edit self) {
@@ -275,7 +268,8 @@ fn Session.redraw_screen(edit self) {
 
 fn Session.check(edit self) {
   expect plain.copy_of(@stack, @model.area) == @model
-  expect @stack.undo_count() == @earlier.size and @stack.redo_count() == @later.size
+  expect @stack.undo_count() == @history.undo_count()
+  expect @stack.redo_count() == @history.redo_count()
 
   // Skipping some lets several edits pile up before they're composited.
   if @rng.chance(0.4) { return }
@@ -286,27 +280,41 @@ fn Session.check(edit self) {
   expect @screen == expected
 }
 
-test "after any edits, the layers and the picture are those of the plain version" (seed: u32) {
-  var session = Session(seed)
-  for _ in 0..70 {
-    match session.rng.below(12) {
-      0 => for _ in 0..=session.rng.below(4) { session.undo() }
-      1 => for _ in 0..=session.rng.below(4) { session.redo() }
-      else => session.edit_or_refusal(session.any_id())
+// Makes random edits, undos and redos, and then goes to each end of the history.
+fn Session.play(edit self, steps: Size) {
+  for _ in 0..steps {
+    match @rng.below(12) {
+      0 => for _ in 0..=@rng.below(4) { @undo() }
+      1 => for _ in 0..=@rng.below(4) { @redo() }
+      else => @edit_or_refusal(@any_id())
     }
 
-    session.check()
+    @check()
   }
 
   for _ in 0..=history_steps {
-    session.undo()
-    session.check()
+    @undo()
+    @check()
   }
 
   for _ in 0..=history_steps {
-    session.redo()
-    session.check()
+    @redo()
+    @check()
   }
+}
+
+test "after any edits, the layers and the picture are those of the plain version" (seed: u32) {
+  var session = Session(seed)
+  session.play(70)
+}
+
+test "the history keeps just the edits that fit in its limits" (seed: u32) {
+  // A mask's tile is 4,096 bytes. Some limits are an exact number of those, and some a byte less.
+  var rng = random.new(seed)
+  bytes = max(0, 4096 * rng.below(20) - rng.below(2))
+  steps = if rng.chance(0.7) { history_steps } else { rng.below(4) }
+  var session = Session(seed, strip, HistoryLimit { steps, bytes })
+  session.play(120)
 }
 
 // This asks only the stack, so it doesn't depend on the plain version being right.
@@ -428,19 +436,17 @@ fn Session.add_painted_group(edit self, place: Place) -> Id {
   group = @add_showing(is_group: true, place: place)
   for _ in 0..2 {
     id = @add_showing(is_group: false, place: :inside(group))
-    before = copy @model
     @write(id)
-    @record(before)
+    @history.record(@model)
   }
 
   group
 }
 
 fn Session.add_showing(edit self, is_group: Bool, place: Place) -> Id {
-  before = copy @model
   opacity = max(@any_level(), 100)
   id = @add_at(is_group, Settings { ..@any_settings(), opacity, is_visible: true }, place)
-  @record(before)
+  @history.record(@model)
   id
 }
 
