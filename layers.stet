@@ -308,6 +308,8 @@ fn Stack.commit(edit self, take change: Change) {
 
 // Carries on the open stroke. An edit that took away its layer or mask would have ended it.
 fn Stack.draw(edit self, points: [Point]) {
+  proved require points.all(point => point.is_valid())
+
   edit open = @open_stroke else panic("there's no stroke")
   match edit open {
     :on_pixels(at, stroke) => {

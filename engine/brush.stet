@@ -53,10 +53,17 @@ pub fn Dab.bounds(self, canvas: Rect) -> Rect? {
 }
 
 // Where a pen is, and how far it has to go before its next dab.
-pub data Pen { last: Point? = none, until_dab: F64 = 0.0 }
+pub type Pen { last: Point? = none, until_dab: F64 = 0.0 }
+  claim if @last is some(point) { point.is_valid() }
+  claim @until_dab >= 0.0
+
+pub fn Pen.new() -> Pen { Pen {} }
 
 // Moves in a straight line to a valid point, and calls `visit` for each dab on the way.
 pub fn Pen.move_to(edit self, to: Point, brush: Brush, visit: fn(Dab)) {
+  proved require to.is_valid()
+  claim terminates
+
   from = replace(edit @last, to) else {
     @until_dab = dab_at(to, brush, visit)
     return
@@ -65,8 +72,12 @@ pub fn Pen.move_to(edit self, to: Point, brush: Brush, visit: fn(Dab)) {
   (dx, dy) = (to.x - from.x, to.y - from.y)
   length = (dx * dx + dy * dy).sqrt()
 
-  // allow(may-not-terminate): each pass adds at least `min_gap`, and valid points are finite.
+  spec var passes = 0
   while @until_dab <= length {
+    invariant 0 <= passes <= 50_000_000 and @until_dab >= F64(passes) * 0.2
+    decreases 50_000_000 - passes
+
+    spec passes += 1
     part = @until_dab / length
     pressure = from.pressure + (to.pressure - from.pressure) * part
     @until_dab += dab_at(
@@ -81,11 +92,14 @@ pub fn Pen.move_to(edit self, to: Point, brush: Brush, visit: fn(Dab)) {
 
 // Makes one dab, unless it's too small to have a size, and returns the distance to the next.
 fn dab_at(point: Point, brush: Brush, visit: fn(Dab)) -> F64 {
+  claim result >= min_gap
+
   radius = brush.radius * point.pressure
   dab = Dab { x: to_subpixels(point.x), y: to_subpixels(point.y), radius: to_subpixels(radius) }
   if dab.radius == 0 { return min_gap }
   visit(dab)
-  max(brush.spacing * radius, min_gap)
+  gap = brush.spacing * radius
+  if gap > min_gap { gap } else { min_gap }
 }
 
 fn to_subpixels(pixels: F64) -> Int {

@@ -13,7 +13,7 @@ import ./tile { Blocks, Tile, bit, each_block }
 pub type Stroke<n> {
   brush: Brush,
   ink: [u8; n],
-  pen: Pen = Pen {},
+  pen: Pen = Pen(),
   marks: Map<Cell, Holder<n>> = Map(),
   // What `patch_bytes` will say of the stroke's undo.
   pub readonly bytes: Size = 0,
@@ -43,6 +43,8 @@ pub fn Stroke.draw<n>(
   canvas: Rect,
   points: [Point],
 ) -> List<Damage> {
+  proved require points.all(point => point.is_valid())
+
   var jobs = List<Job<n>>()
   for point in points {
     @pen.move_to(point, @brush, dab => {
