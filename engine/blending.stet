@@ -5,7 +5,7 @@ import masks
 import ./block { Vector, lanes, narrow, vector, widen }
 import ./geometry { tile_side }
 import ./pixel { Mode, blend, blend_on_opaque, factors, over, scale, scale_by }
-import ./tile { Blocks, Place, Tile, bit, each_block, left_of, top_of }
+import ./tile { Blocks, Place, Tile, bit, left_of, places_in, top_of }
 
 // A tile is seldom in the cache, and the processor's own prefetching is slow to start on each one.
 const blocks_ahead = 4
@@ -50,11 +50,11 @@ inline fn each_blended(pile: [Source], blocks: Blocks, visit: fn(Place, Pixels))
     unfetched = masks.clear_first_set_bit(unfetched)
   }
 
-  each_block(blocks, place => {
+  for place in places_in(blocks) {
     ahead = if unfetched == 0 { place } else { masks.first_set_bit(unfetched) }
     unfetched &= unfetched -% 1
     visit(place, blend_block(pile, place, ahead))
-  })
+  }
 }
 
 inline fn Source.prefetch(self, place: Place) {

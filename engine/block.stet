@@ -23,6 +23,8 @@ type Words = [u32; block_width]
 
 // Makes a vector from its lanes. It becomes a few instructions in a `simd` function.
 pub inline fn vector(lane: fn(masks.Lane32) -> u16) -> Vector {
+  claim every k in 0..lanes { result[k] == lane(k) }
+
   var made = [u16(0); lanes]
   for k in 0..lanes { made[k] = lane(k) }
   made
@@ -40,6 +42,8 @@ pub inline fn widen(channel: Vector, half: Half) -> Vector {
 
 pub inline fn narrow(low: Vector, high: Vector) -> Vector { vector(k => low[k] | (high[k] <<% 8)) }
 
+pub inline fn transparent<n>() -> Block<n> { [[u16(0); lanes]; n] }
+
 // A block whose pixels are all the same.
 pub inline fn solid<n>(pixel: [u8; n]) -> Block<n> {
   var block = [[u16(0); lanes]; n]
@@ -47,15 +51,35 @@ pub inline fn solid<n>(pixel: [u8; n]) -> Block<n> {
   block
 }
 
-pub inline fn is_zero(levels: Vector) -> Bool { masks.bitmask_x32(k => levels[k] != 0) == 0 }
+pub spec fn has_only(levels: Vector, lane: Int) -> Bool {
+  opaque
 
-pub inline fn is_full(levels: Vector) -> Bool { masks.bitmask_x32(k => levels[k] != 0xffff) == 0 }
+  every k in 0..lanes { levels[k] == lane }
+}
+
+pub inline fn is_zero(levels: Vector) -> Bool {
+  claim result == has_only(levels, 0)
+
+  masks.bitmask_x32(k => levels[k] != 0) == 0
+}
+
+pub inline fn is_full(levels: Vector) -> Bool {
+  claim result == has_only(levels, 0xffff)
+
+  masks.bitmask_x32(k => levels[k] != 0xffff) == 0
+}
 
 // A channel that's zero for just the pixels that are the same in both blocks.
 pub inline fn differences<n>(a: Block<n>, b: Block<n>) -> Vector {
+  claim has_only(result, 0) == (a == b)
+
   var found = [u16(0); lanes]
   for channel in 0..n {
-    for k in 0..lanes { found[k] |= a[channel][k] ^ b[channel][k] }
+    invariant every k in 0..lanes {
+      (found[k] == 0) == every c in 0..channel { a[c][k] == b[c][k] }
+    }
+
+    found = vector(k => found[k] | (a[channel][k] ^ b[channel][k]))
   }
 
   found

@@ -8,7 +8,7 @@ import ./block { Block, Vector, block_height, block_width, lanes, narrow, vector
 import ./brush { Brush, Dab, subpixels }
 import ./geometry { Cell, Rect, tile_side }
 import ./pixel { high_product, mix }
-import ./tile { Blocks, Place, bands, bit, blocks_across, each_block }
+import ./tile { Blocks, Place, bands, bit, blocks_across, places_in }
 
 const full: u16 = 65_535
 
@@ -66,7 +66,7 @@ pub simd fn Coverage.add(edit self, dab: Dab, brush: Brush, cell: Cell, canvas: 
   }
 
   touched = reached(across, room, min(Int(center_x).floor_div(subpixels), columns - 1)) & ~@finished
-  each_block(touched, place => {
+  for place in places_in(touched) {
     (left, top) = (tile.left_of(place), tile.top_of(place))
     distances = vector(k => across[left + k / 2])
     var least = [full; lanes]
@@ -86,7 +86,7 @@ pub simd fn Coverage.add(edit self, dab: Dab, brush: Brush, cell: Cell, canvas: 
     }
 
     @finished |= u64(masks.bitmask_x32(k => least[k] < enough) == 0) << place
-  })
+  }
 
   touched
 }

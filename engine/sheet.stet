@@ -3,7 +3,9 @@
 import parallel
 import ./block { Block, Vector, block_height, block_width }
 import ./geometry { Cell, Rect, each_cell, each_part, tile_side }
-import ./tile { Blocks, Place, Rows, Tile, all_blocks, bit, blocks_in, each_block, left_of, top_of }
+import ./tile {
+  Blocks, Builder, Place, Rows, Tile, all_blocks, bit, blocks_in, left_of, places_in, top_of,
+}
 
 // A layer's pixels or a mask.
 pub data Sheet<n> {
@@ -38,16 +40,24 @@ inline fn Sheet.redraw<n>(
 ) -> Replacement<n>? {
   blank = Tile<n>.filled(@background)
   before = @tiles.get(cell) else blank
-  var damage = Damage { cell }
-  after = Tile<n>.build(places | before.painted, place => {
-    was = before.block(place)
-    if (places & bit(place)) == 0 { return was }
-    next = draw(place, was)
-    damage.note(place, block.differences(next, was))
-    next
-  })
+  var damage = Damage { cell }, builder = Builder<n>()
+  for place in places_in(places | before.painted) {
+    invariant every later: Place {
+      if has_bit(_rest.left, later) { builder.block(later) == block.transparent<n>() }
+    }
+
+    var next = before.block(place)
+    if (places & bit(place)) != 0 {
+      was = next
+      next = draw(place, was)
+      damage.note(place, block.differences(next, was))
+    }
+
+    builder.add(place, next)
+  }
 
   if damage.rows == 0 { return none }
+  after = builder.finish()
   Replacement { damage, tile: if after.is_background(@background) { none } else { some(after) } }
 }
 
@@ -72,9 +82,19 @@ simd fn Sheet.complete<n>(self, edit replacement: Replacement<n>) {
   part = replacement.tile.take() else panic("a replacement with no tile is whole")
   blank = Tile<n>.filled(@background)
   (rest, blocks) = (@tiles.get(replacement.damage.cell) else blank, replacement.damage.blocks)
-  replacement.tile = Tile<n>.build(part.painted | (rest.painted & ~blocks), place => {
-    if (blocks & bit(place)) != 0 { part.block(place) } else { rest.block(place) }
-  })
+  var builder = Builder<n>()
+  for place in places_in(part.painted | (rest.painted & ~blocks)) {
+    invariant every later: Place {
+      if has_bit(_rest.left, later) { builder.block(later) == block.transparent<n>() }
+    }
+
+    builder.add(
+      place,
+      if (blocks & bit(place)) != 0 { part.block(place) } else { rest.block(place) },
+    )
+  }
+
+  replacement.tile = builder.finish()
 }
 
 // The history's limit counts each tile at its full size, however little of it is stored.
@@ -178,18 +198,19 @@ simd fn read_part<n>(
   stride: Size,
 ) {
   var spare = [u8(0); 4 * block_width * block_height]
-  each_block(blocks, place => {
+  for place in places_in(blocks) {
     area = area_of(place, cell)
     if part.contains(area) {
       at = (area.y - part.y) * stride + (area.x - part.x) * n
-      return block.store(tile.block(place), edit image[at..], stride)
+      block.store(tile.block(place), edit image[at..], stride)
+      continue
     }
 
     block.store(tile.block(place), edit spare, n * block_width)
     each_shared_row<n>(area, part, stride, (in_block, in_image, size) => {
       image[in_image..in_image + size].copy_from(spare[in_block..in_block + size])
     })
-  })
+  }
 }
 
 // For each row that a block shares with `part`, gives where its bytes are in the block's own image

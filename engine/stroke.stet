@@ -5,7 +5,7 @@ import ./brush { Brush, Dab, Pen, Point }
 import ./coverage { Coverage }
 import ./geometry { Cell, Rect, each_cell }
 import ./sheet { Damage, Patch, Replacement, Sheet, tile_bytes }
-import ./tile { Blocks, Tile, bit, each_block }
+import ./tile { Blocks, Tile, bit, places_in }
 
 // A stroke paints on the sheet's own tiles, and saves each block as it first changes it. Each part
 // of the stroke is laid on those originals, so the result doesn't depend on how the points were
@@ -130,15 +130,15 @@ simd fn Mark.lay_ink<n>(
   is_eraser = ink[n - 1] == 0
   tile.reserve(if is_eraser { blocks & tile.painted } else { blocks })
   @originals.reserve(blocks & tile.painted & ~@changed.blocks)
-  each_block(blocks, place => {
+  for place in places_in(blocks) {
     current = tile.block(place)
     is_saved = (@changed.blocks & bit(place)) != 0
     original = if is_saved { @originals.block(place) } else { current }
     next = @coverage.inked(place, original, ink, opacity)
-    if not changed.note(place, block.differences(next, current)) { return }
+    if not changed.note(place, block.differences(next, current)) { continue }
     if not is_saved { @originals.put(place, current) }
     tile.put(place, next)
-  })
+  }
 
   if ink[n - 1] == 255 { tile.add_rows(changed.rows) } else { tile.find_rows(changed.blocks) }
   changed

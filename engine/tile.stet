@@ -1,7 +1,7 @@
 // A square of 64 by 64 pixels, which only stores the blocks that have paint.
 
 import masks
-import ./block { Block, block_height, block_width, lanes }
+import ./block { Block, block_height, block_width, has_only, lanes, transparent }
 import ./geometry { Cell, Rect, tile_side }
 
 // A set of a tile's rows, with bit y for row y.
@@ -25,13 +25,19 @@ pub inline fn bit(place: Place) -> Blocks { u64(1) << place }
 pub inline fn left_of(place: Place) -> Size { place % blocks_across * block_width }
 pub inline fn top_of(place: Place) -> Size { place / blocks_across * block_height }
 
-pub inline fn each_block(blocks: Blocks, visit: fn(Place)) {
-  var left = blocks
-  while left != 0 {
-    visit(masks.first_set_bit(left))
-    left = masks.clear_first_set_bit(left)
+// Goes through a set of blocks in order. A loop's invariant can name those that are `left`.
+pub data Places { left: Blocks }
+
+pub Places is Iterator {
+  inline fn next(edit self) -> Place? {
+    if @left == 0 { return none }
+    place: Place = masks.first_set_bit(@left)
+    @left = masks.clear_first_set_bit(@left)
+    place
   }
 }
+
+pub inline fn places_in(blocks: Blocks) -> Places { Places { left: blocks } }
 
 // The blocks of a cell that have a pixel in `part`, which is in the cell and isn't empty.
 pub fn blocks_in(part: Rect, cell: Cell) -> Blocks {
@@ -59,11 +65,43 @@ pub type Tile<n> {
   slots: [u8; 64] = [0; 64],
   stored: List<Block<n>> = [],
 }
+  claim is_sound(@painted, @opaque, @owned, @slots, @stored)
+
+spec fn is_sound<n>(
+  painted: Blocks,
+  opaque: Blocks,
+  owned: Blocks,
+  slots: [u8; 64],
+  stored: [Block<n>],
+) -> Bool {
+  every place in 0..64 {
+    (slot, is_painted) = (slots[place], has_bit(painted, place))
+
+    // The compositor skips work by these two sets, so they have to be exact.
+    (if is_painted { slot < stored.size and not has_only(stored[slot][n - 1], 0) })
+      and has_bit(opaque, place) == (is_painted and has_only(stored[slot][n - 1], 0xffff))
+      // Painting over an owned block changes no other.
+      and if has_bit(owned, place) {
+        slot < stored.size and every other in 0..64 {
+          if other != place and (has_bit(painted, other) or has_bit(owned, other)) {
+            slots[other] != slot
+          }
+        }
+      }
+  }
+}
+
+// What a tile keeps of a block. Nothing is kept of a transparent one.
+pub spec fn as_stored<n>(next: Block<n>) -> Block<n> {
+  if has_only(next[n - 1], 0) { transparent<n>() } else { next }
+}
 
 pub fn Tile.empty<n>() -> Tile<n> { Tile {} }
 
 // A tile with `level` in every channel.
 pub fn Tile.filled<n>(level: u8) -> Tile<n> {
+  claim every place: Place { result.block(place) == block.solid([level; n]) }
+
   if level == 0 { return Tile {} }
   Tile {
     painted: all_blocks,
@@ -73,38 +111,73 @@ pub fn Tile.filled<n>(level: u8) -> Tile<n> {
   }
 }
 
-// The smallest tile that has the given blocks at `places`, and is transparent elsewhere.
-pub inline fn Tile.build<n>(places: Blocks, block_at: fn(Place) -> Block<n>) -> Tile<n> {
-  var tile = Tile<n> {}, stored = [[[u16(0); lanes]; n]; 64], count = 0, previous: Blocks = 0
-  each_block(places, place => {
-    next = block_at(place)
-    if block.is_zero(next[n - 1]) { return }
-    tile.painted |= bit(place)
-    tile.opaque |= u64(block.is_full(next[n - 1])) << place
-    if count > 0 and block.is_zero(block.differences(next, stored[count - 1])) {
-      tile.owned &= ~previous
-    } else {
-      stored[count] = next
-      count += 1
-      previous = bit(place)
-      tile.owned |= previous
-    }
+// Makes the smallest tile that has the blocks that are added, and is transparent elsewhere.
+pub type Builder<n> {
+  painted: Blocks = 0,
+  opaque: Blocks = 0,
+  owned: Blocks = 0,
+  slots: [u8; 64] = [0; 64],
+  stored: [Block<n>; 64] = [[[u16(0); lanes]; n]; 64],
+  count: Size = 0,
+  // The block that was last stored.
+  previous: Blocks = 0,
+}
+  claim (@owned & ~@painted) == 0
+  claim @count <= 64 and is_sound(@painted, @opaque, @owned, @slots, @stored[..@count])
+  claim every place in 0..64 {
+    if has_bit(@owned, place) and @slots[place] == @count - 1 { has_bit(@previous, place) }
+  }
 
-    tile.slots[place] = u8(count - 1)
-  })
+pub inline fn Builder.new<n>() -> Builder<n> {
+  claim every place: Place { result.block(place) == transparent<n>() }
 
-  tile.stored = copy stored[..count]
+  Builder {}
+}
+
+pub spec fn Builder.block<n>(self, place: Place) -> Block<n> {
+  if has_bit(@painted, place) { @stored[@slots[place]] } else { transparent<n>() }
+}
+
+pub inline fn Builder.add<n>(edit self, place: Place, next: Block<n>) {
+  proved require @block(place) == transparent<n>()
+  claim @block(place) == as_stored(next)
+  claim every other: Place { other == place or @block(other) == (old self).block(other) }
+
+  if block.is_zero(next[n - 1]) { return }
+  @painted |= bit(place)
+  @opaque |= u64(block.is_full(next[n - 1])) << place
+  if @count > 0 and block.is_zero(block.differences(next, @stored[@count - 1])) {
+    @owned &= ~@previous
+  } else {
+    @stored[@count] = next
+    @count += 1
+    @previous = bit(place)
+    @owned |= @previous
+  }
+
+  @slots[place] = u8(@count - 1)
+}
+
+pub inline fn Builder.finish<n>(self) -> Tile<n> {
+  claim every place: Place { result.block(place) == @block(place) }
+
+  stored = copy @stored[..@count]
+  var tile = Tile { painted: @painted, opaque: @opaque, owned: @owned, slots: @slots, stored }
   tile.find_rows(tile.painted)
   tile
 }
 
 // Whether a sheet with this background has no need of the tile.
 pub fn Tile.is_background<n>(self, level: u8) -> Bool {
+  claim if result {
+    every place: Place { @block(place) == block.solid([level; n]) }
+  }
+
   (level == 0 and @painted == 0) or (n == 1 and level == 255 and @opaque == all_blocks)
 }
 
 pub inline fn Tile.block<n>(self, place: Place) -> Block<n> {
-  if (@painted & bit(place)) == 0 { return [[u16(0); lanes]; n] }
+  if (@painted & bit(place)) == 0 { return transparent<n>() }
   @stored[@slots[place]]
 }
 
@@ -123,6 +196,9 @@ pub fn Tile.reserve<n>(edit self, places: Blocks) {
 }
 
 pub inline fn Tile.put<n>(edit self, place: Place, next: Block<n>) {
+  claim @block(place) == as_stored(next)
+  claim every other: Place { other == place or @block(other) == (old self).block(other) }
+
   is_painted = not block.is_zero(next[n - 1])
   @painted = (@painted & ~bit(place)) | (u64(is_painted) << place)
   @opaque = (@opaque & ~bit(place)) | (u64(block.is_full(next[n - 1])) << place)
@@ -138,6 +214,10 @@ pub inline fn Tile.put<n>(edit self, place: Place, next: Block<n>) {
 
 // Makes some blocks transparent. They keep their slots, for when they're painted again.
 pub fn Tile.clear<n>(edit self, blocks: Blocks) {
+  claim every place: Place {
+    @block(place) == if has_bit(blocks, place) { transparent<n>() } else { (old self).block(place) }
+  }
+
   @painted &= ~blocks
   @opaque &= ~blocks
 }
@@ -151,9 +231,9 @@ pub simd fn Tile.find_rows<n>(edit self, changed: Blocks) {
     first = band * blocks_across
     if ((changed >> first) & 15) == 0 { continue }
     var alpha = [u16(0); lanes]
-    each_block(@painted & (u64(15) << first), place => {
+    for place in places_in(@painted & (u64(15) << first)) {
       for k in 0..lanes { alpha[k] |= @painted_block(place)[n - 1][k] }
-    })
+    }
 
     top = band * block_height
     @rows = (@rows & ~(u64(15) << top)) | (block.nonzero_rows(alpha) <<% top)
