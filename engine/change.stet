@@ -1,10 +1,13 @@
 // Every edit to the layers, as data. Applying one returns its inverse, so edits, undo and redo all
 // take the same path, and nothing is ever recomputed to bring it back.
 
-import ./layer { Layer, Settings }
-import ./outline { Slot, cut, paste, reaches_picture, shown_within }
+import ./layer { Layer, Settings, are_same }
+import ./outline {
+  Slot, branch_at, cut, is_branch, is_outline, is_pasted, paste, reaches_picture, shown_within,
+  without_branch,
+}
 import ./picture { Picture }
-import ./sheet { Damage, Patch, Sheet }
+import ./sheet { Damage, Patch, Sheet, has_each_cell_once, patches }
 
 // Each number is a position in the list of layers. A group is inserted, removed or moved with
 // everything in it, and a move's slot is in the list as it is without them.
@@ -17,8 +20,52 @@ pub type Change =
   | mask(Size, Sheet<1>?)
   | mask_levels(Size, Patch<1>)
 
+// Whether a change can be made to these layers.
+pub spec fn Change.fits(self, layers: [Layer]) -> Bool {
+  match self {
+    :insert(slot, branch) => slot.is_in(layers) and is_branch(branch)
+    :remove(at) | :settings(at, _) | :mask(at, _) => at < layers.size
+    :move(at, slot) => at < layers.size and slot.is_in(without_branch(layers, at))
+    :pixels(at, patch) =>
+      at < layers.size and layers[at].pixels is not none and has_each_cell_once(patch)
+    :mask_levels(at, patch) =>
+      at < layers.size and layers[at].mask is not none and has_each_cell_once(patch)
+  }
+}
+
+// Whether a change turns one painting into another.
+pub spec fn Change.leads(self, from: [Layer], to: [Layer]) -> Bool {
+  opaque
+
+  @fits(from) and match self {
+    :insert(slot, branch) => is_pasted(to, from, slot, branch)
+    :remove(at) => are_same(to, without_branch(from, at))
+    :move(at, slot) => is_pasted(to, without_branch(from, at), slot, branch_at(from, at))
+    :settings(at, settings) => are_same(to, from.with_item_at(at, Layer { ..from[at], settings }))
+    :mask(at, mask) => are_same(to, from.with_item_at(at, Layer { ..from[at], mask }))
+    :pixels(at, patch) => at < to.size
+      and are_same(to, from.with_item_at(at, Layer { ..from[at], pixels: to[at].pixels }))
+      and from[at].pixels is some(before)
+      and to[at].pixels is some(after)
+      and patches(patch, before, after)
+    :mask_levels(at, patch) => at < to.size
+      and are_same(to, from.with_item_at(at, Layer { ..from[at], mask: to[at].mask }))
+      and from[at].mask is some(before)
+      and to[at].mask is some(after)
+      and patches(patch, before, after)
+  }
+}
+
 // Makes a change, marks what it affects in the picture, and returns the change that undoes it.
 pub fn apply(take change: Change, edit layers: List<Layer>, edit picture: Picture) -> Change {
+  spec is_valid = is_outline(old layers) and (old change).fits(old layers)
+
+  claim if is_valid {
+    is_outline(layers) and (old change).leads(old layers, layers)
+  }
+
+  claim if is_valid { result.leads(layers, old layers) }
+
   match change {
     :insert(_, _) | :remove(_) | :move(_, _) => picture.spans.note_rearrangement()
     :settings(at, _) | :mask(at, _) => picture.spans.note_edit(at)
@@ -33,11 +80,13 @@ pub fn apply(take change: Change, edit layers: List<Layer>, edit picture: Pictur
     }
     :remove(at) => {
       slot = Slot { at, depth: layers[at].depth }
+      proof if is_valid { outline.paste_undoes_cut(layers, at) }
       mark_layer(layers, at, edit picture)
       :insert(slot, cut(edit layers, at))
     }
     :move(at, to) => {
       from = Slot { at, depth: layers[at].depth }
+      proof if is_valid { outline.paste_undoes_cut(layers, at) }
       if from != to {
         mark_layer(layers, at, edit picture)
         branch = cut(edit layers, at)

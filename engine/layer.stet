@@ -24,6 +24,27 @@ pub data Layer {
   mask: Sheet<1>? = none,
 }
 
+// Whether two layers are the same, apart from their depths and how their pixels are stored.
+pub spec fn Layer.is_copy_of(self, other: Layer) -> Bool {
+  @id == other.id
+    and @settings == other.settings
+    and are_same_sheets(@pixels, other.pixels)
+    and are_same_sheets(@mask, other.mask)
+}
+
+pub spec fn Layer.is_same_as(self, other: Layer) -> Bool {
+  @depth == other.depth and @is_copy_of(other)
+}
+
+spec fn are_same_sheets<n>(a: Sheet<n>?, b: Sheet<n>?) -> Bool {
+  if a is some(sheet) { b is some(other) and sheet.is_same_as(other) } else { b is none }
+}
+
+// Whether two paintings have exactly the same pixels, masks, settings and arrangement.
+pub spec fn are_same(a: [Layer], b: [Layer]) -> Bool {
+  a.size == b.size and every at in 0..a.size { a[at].is_same_as(b[at]) }
+}
+
 pub fn Layer.is_group(self) -> Bool { @pixels is none }
 
 pub fn Layer.bytes(self) -> Size { (@pixels?.bytes() else 0) + (@mask?.bytes() else 0) }

@@ -1,17 +1,81 @@
 // How layers nest. They're kept in one list, as a layer panel shows them: from the top down, with
 // each group followed by its members, one level deeper. So nothing recurses, at any depth.
 
-import ./layer { Layer }
+import ./layer { Layer, are_same }
 
 // A gap in the list, and the depth that a layer would have there.
 pub data Slot { at: Size, depth: Size }
 
+// The deepest that a layer could be at a position, which is inside the one above if that's a group.
+pub spec fn deepest_at(layers: [Layer], at: Int) -> Int {
+  require 0 <= at <= layers.size
+
+  if at == 0 { return 0 }
+  layers[at - 1].depth + if layers[at - 1].pixels is none { 1 } else { 0 }
+}
+
+pub spec fn is_outline(layers: [Layer]) -> Bool {
+  every at in 0..layers.size { layers[at].depth <= deepest_at(layers, at) }
+}
+
+// Whether these are one layer and everything in it.
+pub spec fn is_branch(layers: [Layer]) -> Bool {
+  layers.size > 0
+    and every at in 1..layers.size { layers[0].depth < layers[at].depth <= deepest_at(layers, at) }
+}
+
+// Whether a branch can go in the slot, without taking any other layer out of its group.
+pub spec fn Slot.is_in(self, layers: [Layer]) -> Bool {
+  @at <= layers.size
+    and @depth <= deepest_at(layers, @at)
+    and (@at == layers.size or layers[@at].depth <= @depth)
+}
+
 // The position just past a layer and everything in it.
-pub fn end_of(layers: [Layer], at: Size) -> Size {
-  require at < layers.size
+pub spec fn branch_end(layers: [Layer], at: Int) -> Int {
+  opaque
+
+  require 0 <= at < layers.size
   claim at < result <= layers.size
   claim every member in at + 1..result { layers[member].depth > layers[at].depth }
   claim result == layers.size or layers[result].depth <= layers[at].depth
+
+  rest = layers[at + 1..]
+  at + 1 + (rest.find_where(layer => layer.depth <= layers[at].depth) else rest.size)
+}
+
+pub spec fn branch_at(layers: [Layer], at: Int) -> [Layer] {
+  require 0 <= at < layers.size
+
+  layers[at..branch_end(layers, at)]
+}
+
+pub spec fn without_branch(layers: [Layer], at: Int) -> [Layer] {
+  require 0 <= at < layers.size
+
+  layers[..at] + layers[branch_end(layers, at)..]
+}
+
+// Whether `whole` is `rest` with a branch in a slot.
+pub spec fn is_pasted(whole: [Layer], rest: [Layer], slot: Slot, branch: [Layer]) -> Bool {
+  slot.is_in(rest)
+    and is_branch(branch)
+    and whole.size == rest.size + branch.size
+    and every at in 0..whole.size {
+      if at < slot.at {
+        whole[at].is_same_as(rest[at])
+      } else if at < slot.at + branch.size {
+        whole[at].is_copy_of(branch[at - slot.at])
+          and whole[at].depth - slot.depth == branch[at - slot.at].depth - branch[0].depth
+      } else {
+        whole[at].is_same_as(rest[at - branch.size])
+      }
+    }
+}
+
+pub fn end_of(layers: [Layer], at: Size) -> Size {
+  require at < layers.size
+  claim result == branch_end(layers, at)
 
   var end: Size = at + 1
   while end < layers.size and layers[end].depth > layers[at].depth { end += 1 }
@@ -55,6 +119,10 @@ pub fn shown_within(layers: [Layer], at: Size) -> List<Size> {
 
 // Takes out a layer and everything in it.
 pub fn cut(edit layers: List<Layer>, at: Size) -> List<Layer> {
+  claim at < old layers.size
+  claim identical(result[..], branch_at(old layers, at))
+  claim identical(layers[..], without_branch(old layers, at))
+
   below = layers.split_off(end_of(layers, at))
   branch = layers.split_off(at)
   layers.append(below)
@@ -63,9 +131,28 @@ pub fn cut(edit layers: List<Layer>, at: Size) -> List<Layer> {
 
 // Puts in what `cut` took out.
 pub fn paste(edit layers: List<Layer>, slot: Slot, take branch: List<Layer>) {
+  spec is_valid = is_outline(old layers) and slot.is_in(old layers) and is_branch(old branch)
+
+  claim if is_valid {
+    is_outline(layers) and is_pasted(layers, old layers, slot, old branch)
+  }
+
+  // Cutting it again gives the same layers.
+  claim if is_valid { branch_end(layers, slot.at) == slot.at + old branch.size }
+  claim if is_valid { identical(without_branch(layers, slot.at), old layers[..]) }
+
   old_depth = branch[0].depth
   for edit layer in branch { layer.depth = layer.depth - old_depth + slot.depth }
   below = layers.split_off(slot.at)
   layers.append(branch)
   layers.append(below)
+}
+
+// Cutting a branch leaves an outline, and pasting it back where it was gives the same layers.
+pub proof fn paste_undoes_cut(layers: [Layer], at: Size) {
+  require is_outline(layers), at < layers.size
+
+  spec slot = Slot { at, depth: layers[at].depth }
+  claim is_outline(without_branch(layers, at))
+  claim is_pasted(layers, without_branch(layers, at), slot, branch_at(layers, at))
 }

@@ -14,6 +14,21 @@ pub data Sheet<n> {
   tiles: Map<Cell, Tile<n>> = Map(),
 }
 
+// A block of a cell, given the cell's tile if it has one.
+pub spec fn block_of<n>(tile: Tile<n>?, background: u8, place: Place) -> Block<n> {
+  if tile is some(stored) { stored.block(place) } else { block.solid([background; n]) }
+}
+
+pub spec fn Sheet.block<n>(self, cell: Cell, place: Place) -> Block<n> {
+  block_of(@tiles.get(cell), @background, place)
+}
+
+// Whether two sheets have the same pixels, however they're stored.
+pub spec fn Sheet.is_same_as<n>(self, other: Sheet<n>) -> Bool {
+  @background == other.background
+    and every cell: Cell, place: Place { @block(cell, place) == other.block(cell, place) }
+}
+
 // The rows and the blocks of a cell in which an edit changes some pixel.
 pub data Damage { cell: Cell, rows: Rows = 0, blocks: Blocks = 0 }
 
@@ -29,6 +44,28 @@ pub inline fn Damage.note(edit self, place: Place, differences: Vector) -> ignor
 pub data Replacement<n> { damage: Damage, tile: Tile<n>?, is_partial: Bool = false }
 
 pub type Patch<n> = List<Replacement<n>>
+
+spec fn Replacement.block<n>(self, sheet: Sheet<n>, place: Place) -> Block<n> {
+  if @is_partial and not has_bit(@damage.blocks, place) { return sheet.block(@damage.cell, place) }
+  block_of(@tile, sheet.background, place)
+}
+
+pub spec fn has_each_cell_once<n>(patch: [Replacement<n>]) -> Bool {
+  every i in 0..patch.size, j in 0..i { patch[i].damage.cell != patch[j].damage.cell }
+}
+
+// Whether a patch turns one sheet into another.
+pub spec fn patches<n>(patch: [Replacement<n>], from: Sheet<n>, to: Sheet<n>) -> Bool {
+  has_each_cell_once(patch)
+    and to.background == from.background
+    and (every replacement in patch, place: Place {
+      to.block(replacement.damage.cell, place) == replacement.block(from, place)
+    })
+    and every cell: Cell, place: Place {
+      to.block(cell, place) == from.block(cell, place)
+        or any replacement in patch { replacement.damage.cell == cell }
+    }
+}
 
 // Calls `draw` with each of some blocks of a cell, for what to put in its place. Returns none if
 // that would change nothing.
@@ -63,11 +100,39 @@ inline fn Sheet.redraw<n>(
 
 // Puts a patch's tiles in the sheet, and returns the patch that would put the old ones back.
 pub fn Sheet.exchange<n>(edit self, take patch: Patch<n>) -> Patch<n> {
-  if patch.any(replacement => replacement.is_partial) {
-    patch.parallel_each((_, edit replacement) => @complete(edit replacement))
+  claim if has_each_cell_once(old patch) {
+    patches(old patch, old self, self) and patches(result, self, old self)
   }
 
-  for edit replacement in patch {
+  spec given = patch
+  if patch.any(replacement => replacement.is_partial) {
+    patch.parallel_each((at, edit replacement) => {
+      invariant patch.size == given.size
+      invariant every i in 0..at { patch[i].completes(given[i], self) }
+      invariant every i in at..patch.size { identical(patch[i], given[i]) }
+
+      @complete(edit replacement)
+    })
+  }
+
+  spec whole = patch
+  prove every i in 0..patch.size { whole[i].completes(given[i], self) }
+  for at, edit replacement in patch {
+    invariant patch.size == whole.size
+    invariant every i in at..patch.size { identical(patch[i], whole[i]) }
+    invariant if has_each_cell_once(given) {
+      every i in 0..at {
+        cell = whole[i].damage.cell
+        identical(patch[i], Replacement { ..whole[i], tile: (old @tiles).get(cell) })
+          and identical(@tiles.get(cell), whole[i].tile)
+      }
+    }
+
+    invariant every cell: Cell {
+      identical(@tiles.get(cell), (old @tiles).get(cell))
+        or any i in 0..at { whole[i].damage.cell == cell }
+    }
+
     cell = replacement.damage.cell
     displaced = @tiles.swap_remove(cell)
     if replace(edit replacement.tile, displaced) is some(tile) { @tiles[cell] = tile }
@@ -76,16 +141,31 @@ pub fn Sheet.exchange<n>(edit self, take patch: Patch<n>) -> Patch<n> {
   patch
 }
 
+spec fn Replacement.completes<n>(self, given: Replacement<n>, sheet: Sheet<n>) -> Bool {
+  not @is_partial
+    and @damage == given.damage
+    and every place: Place { @block(sheet, place) == given.block(sheet, place) }
+}
+
 // Fills out a partial replacement with the blocks that it leaves alone.
 simd fn Sheet.complete<n>(self, edit replacement: Replacement<n>) {
+  claim replacement.completes(old replacement, self)
+
   if not replace(edit replacement.is_partial, false) { return }
   part = replacement.tile.take() else panic("a replacement with no tile is whole")
   blank = Tile<n>.filled(@background)
   (rest, blocks) = (@tiles.get(replacement.damage.cell) else blank, replacement.damage.blocks)
   var builder = Builder<n>()
   for place in places_in(part.painted | (rest.painted & ~blocks)) {
-    invariant every later: Place {
-      if has_bit(_rest.left, later) { builder.block(later) == block.transparent<n>() }
+    invariant every other: Place {
+      builder.block(other)
+        == if has_bit(_rest.left, other) {
+          block.transparent<n>()
+        } else if has_bit(blocks, other) {
+          part.block(other)
+        } else {
+          rest.block(other)
+        }
     }
 
     builder.add(

@@ -177,6 +177,8 @@ pub fn Tile.is_background<n>(self, level: u8) -> Bool {
 }
 
 pub inline fn Tile.block<n>(self, place: Place) -> Block<n> {
+  claim result == as_stored(result)
+
   if (@painted & bit(place)) == 0 { return transparent<n>() }
   @stored[@slots[place]]
 }
