@@ -91,6 +91,13 @@ pub data Entry { id: Id, depth: Size, is_group: Bool, has_mask: Bool, settings: 
 // A stroke on the pixels or the mask of the layer at some position.
 type OpenStroke = on_pixels(Size, Stroke<4>) | on_mask(Size, Stroke<1>)
 
+spec fn OpenStroke.is_on(self, layers: [Layer]) -> Bool {
+  match self {
+    :on_pixels(at, stroke) => layers.get(at)?.pixels is some(sheet) and stroke.can_restore(sheet)
+    :on_mask(at, stroke) => layers.get(at)?.mask is some(sheet) and stroke.can_restore(sheet)
+  }
+}
+
 // Each call that edits a stack, apart from `extend_stroke`, is one step of its history, even if it
 // changed nothing.
 pub type Stack {
@@ -102,6 +109,8 @@ pub type Stack {
   open_stroke: OpenStroke? = none,
   next_id: Int,
 }
+  claim if @open_stroke is some(open) { open.is_on(@layers) and @history.redo_count() == 0 }
+
   // A call that's refused changes nothing.
   claim every pub method {
     if fails { identical(self, old self) }
@@ -242,16 +251,16 @@ pub fn Stack.fill(edit self, id: Id, area: Rect, ink: Ink) fails Refusal {
 pub fn Stack.stroke(edit self, id: Id, brush: Brush, points: [Point]) fails Refusal {
   at = @position(id)
   check_points(points)
-  if brush.ink is :mask(_) { _ = @mask_at(at) } else { _ = @pixels_at(at) }
+  open: OpenStroke = match brush.ink {
+    :color(red, green, blue) =>
+      :on_pixels(at, Stroke<4>(brush, [red, green, blue, 255], @pixels_at(at)))
+    :eraser => :on_pixels(at, Stroke<4>(brush, [0, 0, 0, 0], @pixels_at(at)))
+    :mask(level) => :on_mask(at, Stroke<1>(brush, [level], @mask_at(at)))
+  }
 
   // This holds the stroke's place in the history until it ends.
   @commit(if brush.ink is :mask(_) { :mask_levels(at, []) } else { :pixels(at, []) })
-  @open_stroke = match brush.ink {
-    :color(red, green, blue) => :on_pixels(at, Stroke<4>(brush, [red, green, blue, 255]))
-    :eraser => :on_pixels(at, Stroke<4>(brush, [0, 0, 0, 0]))
-    :mask(level) => :on_mask(at, Stroke<1>(brush, [level]))
-  }
-
+  @open_stroke = open
   @draw(points)
 }
 
@@ -330,8 +339,10 @@ fn Stack.draw(edit self, points: [Point]) {
 fn Stack.end_stroke(edit self) {
   open = @open_stroke.take() else return
   @history.replace_latest(match take open {
-    :on_pixels(at, stroke) => :pixels(at, stroke.finish())
-    :on_mask(at, stroke) => :mask_levels(at, stroke.finish())
+    :on_pixels(at, stroke) =>
+      :pixels(at, stroke.finish(proof_only(@layers[at].pixels else Sheet {})))
+    :on_mask(at, stroke) =>
+      :mask_levels(at, stroke.finish(proof_only(@layers[at].mask else Sheet {})))
   })
 }
 

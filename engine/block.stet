@@ -87,6 +87,8 @@ pub inline fn differences<n>(a: Block<n>, b: Block<n>) -> Vector {
 
 // Has bit y set if a channel isn't all zero in row y.
 pub inline fn nonzero_rows(channel: Vector) -> u64 {
+  claim result < 16 and (result == 0) == has_only(channel, 0)
+
   low = masks.bitmask_x32(k => (channel[k] & 0x00ff) != 0)
   high = masks.bitmask_x32(k => (channel[k] & 0xff00) != 0)
   u64((low & 0x5555_5555) != 0)

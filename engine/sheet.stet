@@ -34,6 +34,10 @@ pub data Damage { cell: Cell, rows: Rows = 0, blocks: Blocks = 0 }
 
 // Adds the pixels of a block whose `differences` aren't zero, and returns whether there are any.
 pub inline fn Damage.note(edit self, place: Place, differences: Vector) -> ignorable Bool {
+  claim result == not block.has_only(differences, 0)
+  claim @cell == old @cell
+  claim if result { @rows != 0 and @blocks == old @blocks | bit(place) } else { self == old self }
+
   rows = block.nonzero_rows(differences)
   @rows |= rows <<% top_of(place)
   @blocks |= u64(rows != 0) << place
@@ -45,7 +49,7 @@ pub data Replacement<n> { damage: Damage, tile: Tile<n>?, is_partial: Bool = fal
 
 pub type Patch<n> = List<Replacement<n>>
 
-spec fn Replacement.block<n>(self, sheet: Sheet<n>, place: Place) -> Block<n> {
+pub spec fn Replacement.block<n>(self, sheet: Sheet<n>, place: Place) -> Block<n> {
   if @is_partial and not has_bit(@damage.blocks, place) { return sheet.block(@damage.cell, place) }
   block_of(@tile, sheet.background, place)
 }

@@ -5,7 +5,7 @@ import ../tests/plain_brush
 const canvas = Rect { x: 0, y: 0, width: 80, height: 70 }
 
 fn drawn(brush: Brush, points: [Point], area: Rect = canvas) -> List<u8> {
-  var sheet = Sheet<1> {}, stroke = Stroke<1>(brush, [255])
+  var sheet = Sheet<1> {}, stroke = Stroke<1>(brush, [255], sheet)
   _ = stroke.draw(edit sheet, area, points)
   sheet.pixels(area)
 }
@@ -47,7 +47,7 @@ test "vectors draw as the plain version does, in one call or several" (seed: u32
     Point { x: x - radius, y: y - radius, pressure: min(1.0, 2.0 * rng.float()) }
   })
 
-  var sheet = Sheet<1> { background: 90 }, stroke = Stroke<1>(brush, [levels[0]])
+  var sheet = Sheet<1> { background: 90 }, stroke = Stroke<1>(brush, [levels[0]], sheet)
   for part in points.chunks(rng.between(1, 3)) { _ = stroke.draw(edit sheet, canvas, part) }
 
   var expected = List.filled(80 * 70, u8(90))
@@ -61,11 +61,11 @@ test "a stroke's undo holds just the blocks that it changed, and brings back a d
   var sheet = Sheet<4> {}
   _ = sheet.exchange(sheet.draft_fill(Rect { x: 40, y: 0, width: 30, height: 12 }, [1, 2, 3, 255]))
   before = sheet.pixels(canvas)
-  var stroke = Stroke<4>(Brush { ink: :eraser, radius: 14.0 }, [0, 0, 0, 0])
+  var stroke = Stroke<4>(Brush { ink: :eraser, radius: 14.0 }, [0, 0, 0, 0], sheet)
   for y in [0.0, 12.0] { _ = stroke.draw(edit sheet, canvas, [Point { x: 70.0, y }]) }
   expect sheet.tiles.size == 1
   bytes = stroke.bytes
-  undo = stroke.finish()
+  undo = stroke.finish(proof_only(sheet))
   expect patch_bytes(undo) == bytes
   expect undo.map(replacement => replacement.tile?.painted else 0) == [0x888, 0x111]
   _ = sheet.exchange(undo)
