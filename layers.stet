@@ -9,9 +9,9 @@ import ./engine/brush
 import ./engine/alpha { find_overflow }
 import ./engine/change { Change, apply, mark_pixels, mark_under_mask }
 import ./engine/geometry
-import ./engine/history { History }
-import ./engine/layer { Layer }
-import ./engine/outline { Slot, end_of }
+import ./engine/history { History, Version }
+import ./engine/layer { Layer, are_same }
+import ./engine/outline { Slot, end_of, is_outline }
 import ./engine/picture { Picture }
 import ./engine/pixel
 import ./engine/sheet { Sheet }
@@ -98,6 +98,18 @@ spec fn OpenStroke.is_on(self, layers: [Layer]) -> Bool {
   }
 }
 
+// Whether the layers are `goal`, apart from what the stroke has painted.
+spec fn OpenStroke.began_at(self, goal: [Layer], layers: [Layer]) -> Bool {
+  match self {
+    :on_pixels(at, stroke) => at < layers.size and are_same(goal, layers.with_item_at(at, Layer {
+      ..layers[at],
+      pixels: some(stroke.start),
+    }))
+    :on_mask(at, stroke) => at < layers.size
+      and are_same(goal, layers.with_item_at(at, Layer { ..layers[at], mask: some(stroke.start) }))
+  }
+}
+
 // Each call that edits a stack, apart from `extend_stroke`, is one step of its history, even if it
 // changed nothing.
 pub type Stack {
@@ -109,7 +121,22 @@ pub type Stack {
   open_stroke: OpenStroke? = none,
   next_id: Int,
 }
-  claim if @open_stroke is some(open) { open.is_on(@layers) and @history.redo_count() == 0 }
+  claim is_outline(@layers) and @history.can_redo_from(@layers)
+  claim if @open_stroke is some(open) {
+    open.is_on(@layers)
+      and @history.redo_count() == 0
+      and if @history.past().last() is some(goal) { open.began_at(goal, @layers) }
+  } else {
+    @history.can_undo_from(@layers)
+  }
+
+  // An edit is one step of the history, which will go back to the layers as they were before it.
+  claim every pub method except [undo, redo, extend_stroke, picture, refresh] {
+    if succeeds {
+      @history.keeps_latest_of((old @history).past() + [old @layers[..]])
+        and @history.redo_count() == 0
+    }
+  }
 
   // A call that's refused changes nothing.
   claim every pub method {
@@ -268,6 +295,8 @@ pub fn Stack.stroke(edit self, id: Id, brush: Brush, points: [Point]) fails Refu
 // the same as if `stroke` had been given all the points. Any other edit, undo or redo ends a
 // stroke.
 pub fn Stack.extend_stroke(edit self, points: [Point]) fails Refusal {
+  claim if succeeds { @history.keeps_latest_of((old @history).past()) }
+
   check_points(points)
   if @open_stroke is none { fail Refusal.no_stroke }
   @draw(points)
@@ -275,13 +304,37 @@ pub fn Stack.extend_stroke(edit self, points: [Point]) fails Refusal {
 
 // Takes back the latest edit. Returns false if there's none left.
 pub fn Stack.undo(edit self) -> Bool {
-  if @history.undo_count() > 0 { @end_stroke() }
-  @history.undo((take change) => apply(change, edit @layers, edit @composited))
+  spec past = (old @history).past()
+
+  claim result == (past.size > 0)
+  claim if result {
+    are_same(@layers, past[past.size - 1])
+      and identical(@history.past(), past[..past.size - 1])
+      and identical(@history.future(), (old @history).future() + [old @layers[..]])
+  } else {
+    identical(self, old self)
+  }
+
+  if @history.undo_count() == 0 { return false }
+  @end_stroke()
+  @history.undo(edit @layers, edit @composited)
 }
 
 // Makes the edit that was last undone. Returns false if there's none, as after a new edit.
 pub fn Stack.redo(edit self) -> Bool {
-  @history.redo((take change) => apply(change, edit @layers, edit @composited))
+  spec future = (old @history).future()
+
+  claim result == (future.size > 0)
+  claim if result {
+    are_same(@layers, future[future.size - 1])
+      and identical(@history.future(), future[..future.size - 1])
+      and identical(@history.past(), (old @history).past() + [old @layers[..]])
+  } else {
+    identical(self, old self)
+  }
+
+  if @history.redo_count() == 0 { return false }
+  @history.redo(edit @layers, edit @composited)
 }
 
 pub fn Stack.undo_count(self) -> Size { @history.undo_count() }
@@ -311,13 +364,20 @@ fn Stack.add(edit self, take settings: Settings, take pixels: Sheet<4>?, place: 
 }
 
 fn Stack.commit(edit self, take change: Change) {
+  proved require change.fits(@layers)
+  claim (old change).leads(old @layers, @layers) and @open_stroke is none
+  claim @history.keeps_latest_of((old @history).past() + [old @layers[..]])
+    and @history.redo_count() == 0
+
   @end_stroke()
-  @history.record(apply(change, edit @layers, edit @composited))
+  before: Version = proof_only(@layers)
+  @history.record(apply(change, edit @layers, edit @composited), before)
 }
 
 // Carries on the open stroke. An edit that took away its layer or mask would have ended it.
 fn Stack.draw(edit self, points: [Point]) {
   proved require points.all(point => point.is_valid())
+  claim @history.keeps_latest_of((old @history).past()) and @history.redo_count() == 0
 
   edit open = @open_stroke else panic("there's no stroke")
   match edit open {
@@ -337,13 +397,19 @@ fn Stack.draw(edit self, points: [Point]) {
 }
 
 fn Stack.end_stroke(edit self) {
+  claim @open_stroke is none
+  claim identical(@history.past(), (old @history).past())
+    and identical(@history.future(), (old @history).future())
+
   open = @open_stroke.take() else return
-  @history.replace_latest(match take open {
+  inverse: Change = match take open {
     :on_pixels(at, stroke) =>
       :pixels(at, stroke.finish(proof_only(@layers[at].pixels else Sheet {})))
     :on_mask(at, stroke) =>
       :mask_levels(at, stroke.finish(proof_only(@layers[at].mask else Sheet {})))
-  })
+  }
+
+  @history.replace_latest(inverse, proof_only(@layers))
 }
 
 fn check_points(points: [Point]) {

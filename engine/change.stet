@@ -56,6 +56,24 @@ pub spec fn Change.leads(self, from: [Layer], to: [Layer]) -> Bool {
   }
 }
 
+// A change has only one result, apart from how the pixels are stored.
+pub proof fn Change.has_one_result(self, from: [Layer], a: [Layer], b: [Layer]) {
+  require @leads(from, a), @leads(from, b)
+  claim are_same(a, b) by { cases self }
+}
+
+// Nor does it matter how they were stored before.
+pub proof fn Change.leads_from_same(self, from: [Layer], same: [Layer], to: [Layer]) {
+  require @leads(from, to), are_same(same, from)
+  claim @leads(same, to)
+
+  if self is :remove(at) | :move(at, _) {
+    prove outline.branch_end(same, at) == outline.branch_end(from, at)
+  }
+
+  prove @leads(same, to) by { cases self }
+}
+
 // Makes a change, marks what it affects in the picture, and returns the change that undoes it.
 pub fn apply(take change: Change, edit layers: List<Layer>, edit picture: Picture) -> Change {
   spec is_valid = is_outline(old layers) and (old change).fits(old layers)

@@ -56,6 +56,28 @@ pub fn each_cell(area: Rect, visit: fn(Cell)) {
   }
 }
 
+// The same cells, as a list.
+pub fn cells_in(area: Rect) -> List<Cell> {
+  require area.x >= 0, area.y >= 0
+  claim every i in 0..result.size, j in 0..i { result[i] != result[j] }
+
+  var cells = List<Cell>()
+  if area.is_empty() { return cells }
+  for y in area.y.round_down(tile_side)..area.y + area.height by tile_side {
+    invariant every cell in cells { cell.y < y }
+    invariant every i in 0..cells.size, j in 0..i { cells[i] != cells[j] }
+
+    for x in area.x.round_down(tile_side)..area.x + area.width by tile_side {
+      invariant every cell in cells { cell.y < y or (cell.y == y and cell.x < x) }
+      invariant every i in 0..cells.size, j in 0..i { cells[i] != cells[j] }
+
+      cells.push(Cell { x, y })
+    }
+  }
+
+  cells
+}
+
 pub fn Cell.area(self) -> Rect { Rect { x: @x, y: @y, width: tile_side, height: tile_side } }
 
 // Calls `visit` for each cell of `area`, with the part of `area` that's in it. `image` has n bytes

@@ -1,22 +1,57 @@
 // The changes that undo and redo would make.
 
-import ./change { Change }
+import ./change { Change, apply }
+import ./layer { Layer, are_same }
+import ./outline { is_outline }
+import ./picture { Picture }
 
 // The oldest edits are forgotten once there are more than `steps`, or once the tiles that they
 // replaced take more than `bytes`. The latest edit is kept whatever its size, unless `steps` is 0.
 pub data Limit { steps: Size = 1000, bytes: Size = 1 << 30 }
 
-// `bytes` are what the change counts for against the limit.
-type Undo { change: Change, bytes: Size }
+// The layers as they once were. Only proofs keep this.
+pub type Version = ProofOnly<List<Layer>>
+
+// A change that brings back the `goal`. An undo counts for `bytes` against the limit.
+type Undo { change: Change, goal: Version, bytes: Size }
+type Redo { change: Change, goal: Version }
 
 pub type History {
   limit: Limit,
   // Each list ends with the change that would be made next.
   undos: Deque<Undo>,
-  redos: List<Change>,
+  redos: List<Redo>,
   undo_bytes: Int,
 }
   claim @undo_bytes == bytes_of(@undos.items())
+
+  // Each change starts from where the one after it leaves off.
+  claim every at in 1..@undos.size {
+    @undos[at - 1].change.leads(@undos[at].goal, @undos[at - 1].goal)
+  }
+
+  claim every at in 1..@redos.size {
+    @redos[at - 1].change.leads(@redos[at].goal, @redos[at - 1].goal)
+  }
+
+// The versions that undo and redo would bring back. Each list ends with the nearest.
+pub spec fn History.past(self) -> [[Layer]] { @undos.items().map(undo => undo.goal[..]) }
+pub spec fn History.future(self) -> [[Layer]] { @redos.map(redo => redo.goal[..]) }
+
+pub spec fn History.can_undo_from(self, layers: [Layer]) -> Bool {
+  if @undos.items().last() is some(undo) { undo.change.leads(layers, undo.goal) }
+}
+
+pub spec fn History.can_redo_from(self, layers: [Layer]) -> Bool {
+  if @redos.last() is some(redo) { redo.change.leads(layers, redo.goal) }
+}
+
+// Whether `kept` is what's left of `all` once the oldest are forgotten. The latest is only
+// forgotten if no steps are kept.
+pub spec fn History.keeps_latest_of(self, all: [[Layer]]) -> Bool {
+  min(min(1, @limit.steps), all.size) <= @undos.size <= all.size
+    and identical(@past(), all[all.size - @undos.size..])
+}
 
 spec fn bytes_of(undos: [Undo]) -> Int { undos.sum(undo => undo.bytes) }
 
@@ -42,13 +77,23 @@ pub fn History.undo_count(self) -> Size { @undos.size }
 pub fn History.redo_count(self) -> Size { @redos.size }
 
 // Keeps the inverse of a new edit. What had been undone can no longer be redone.
-pub fn History.record(edit self, take inverse: Change) {
+pub fn History.record(edit self, take inverse: Change, before: Version) {
+  proved require @can_undo_from(before)
+  claim @keeps_latest_of((old self).past() + [before[..]])
+  claim every after: List<Layer> {
+    if (old inverse).leads(after, before) { @can_undo_from(after) }
+  }
+
   claim @redos.is_empty() and @undos.size <= @limit.steps
   claim @undos.size >= min(1, @limit.steps)
-  claim is_latest_that_fit(@undos.items(), (old @undos).items() + [undo_of(inverse)], @limit)
+  claim is_latest_that_fit(
+    @undos.items(),
+    (old @undos).items() + [undo_of(inverse, before)],
+    @limit,
+  )
 
   @redos.clear()
-  @push_undo(inverse)
+  @push_undo(inverse, before)
   @forget_oldest()
 }
 
@@ -62,18 +107,17 @@ pub fn History.resize_latest(edit self, bytes: Size) {
     is_latest_that_fit(@undos.items(), resized, @limit)
   }
 
+  claim @keeps_latest_of((old self).past()) and identical(@redos, old @redos)
+
   if @undos.is_empty() { return }  // The limit is 0 steps.
   @undo_bytes += bytes - replace(edit @undos[@undos.size - 1].bytes, bytes)
   @forget_oldest()
 }
 
-pub fn History.replace_latest(edit self, take inverse: Change) {
-  spec before = old @undos.items()
-
-  claim if before.last() is some(latest) {
-    replaced = Undo { ..latest, change: inverse }
-    identical(@undos.items(), before.with_item_at(before.size - 1, replaced))
-  }
+pub fn History.replace_latest(edit self, take inverse: Change, layers: Version) {
+  proved require if @past().last() is some(goal) { inverse.leads(layers, goal) }
+  claim @can_undo_from(layers)
+  claim identical(@past(), (old self).past()) and identical(@redos, old @redos)
 
   if not @undos.is_empty() { @undos[@undos.size - 1].change = inverse }
 }
@@ -92,45 +136,60 @@ fn History.forget_oldest(edit self) {
   }
 }
 
-// `apply` makes a change and returns its inverse.
-pub fn History.undo(edit self, apply: fn(take Change) -> Change) -> Bool {
+pub fn History.undo(edit self, edit layers: List<Layer>, edit picture: Picture) -> Bool {
+  proved require is_outline(layers) and @can_undo_from(layers) and @can_redo_from(layers)
+  claim is_outline(layers) and @can_undo_from(layers) and @can_redo_from(layers)
   claim result == (old @undos.size > 0)
-  claim if not result { identical(self, old self) }
   claim if result {
-    identical(@undos.items(), old @undos.items()[..@undos.size - 1])
-      and @redos.size == old @redos.size + 1
-      and identical(@redos[..@redos.size - 1], old @redos)
+    are_same(layers, (old self).past()[@undos.size])
+      and identical(@past(), (old self).past()[..old @undos.size - 1])
+      and identical(@future(), (old self).future() + [old layers[..]])
+  } else {
+    identical(self, old self) and identical(layers, old layers)
   }
 
-  change = @pop_undo() else return false
-  @redos.push(apply(change))
+  Undo { change, goal, bytes } = @undos.pop_back() else return false
+  @undo_bytes -= bytes
+  before: Version = proof_only(layers)
+  spec made = change
+  @redos.push(Redo { change: apply(change, edit layers, edit picture), goal: before })
+  proof made.has_one_result(before, layers, goal)
+  proof if @undos.items().last() is some(next) {
+    next.change.leads_from_same(goal, layers, next.goal)
+  }
+
   true
 }
 
-pub fn History.redo(edit self, apply: fn(take Change) -> Change) -> Bool {
+pub fn History.redo(edit self, edit layers: List<Layer>, edit picture: Picture) -> Bool {
+  proved require is_outline(layers) and @can_undo_from(layers) and @can_redo_from(layers)
+  claim is_outline(layers) and @can_undo_from(layers) and @can_redo_from(layers)
   claim result == (old @redos.size > 0)
-  claim if not result { identical(self, old self) }
   claim if result {
-    identical(@redos, old @redos[..@redos.size - 1])
-      and @undos.size == old @undos.size + 1
-      and identical(@undos.items()[..@undos.size - 1], old @undos.items())
+    are_same(layers, (old self).future()[@redos.size])
+      and identical(@future(), (old self).future()[..old @redos.size - 1])
+      and identical(@past(), (old self).past() + [old layers[..]])
+  } else {
+    identical(self, old self) and identical(layers, old layers)
   }
 
-  change = @redos.pop() else return false
-  @push_undo(apply(change))
+  Redo { change, goal } = @redos.pop() else return false
+  before: Version = proof_only(layers)
+  spec made = change
+  @push_undo(apply(change, edit layers, edit picture), before)
+  proof made.has_one_result(before, layers, goal)
+  proof if @redos.last() is some(next) { next.change.leads_from_same(goal, layers, next.goal) }
   true
 }
 
-fn History.push_undo(edit self, take change: Change) {
-  undo = undo_of(change)
+fn History.push_undo(edit self, take change: Change, goal: Version) {
+  proved require @can_undo_from(goal)
+
+  undo = undo_of(change, goal)
   @undo_bytes += undo.bytes
   @undos.push_back(undo)
 }
 
-fn undo_of(take change: Change) -> Undo { Undo { bytes: change.bytes(), change } }
-
-fn History.pop_undo(edit self) -> Change? {
-  latest = try @undos.pop_back()
-  @undo_bytes -= latest.bytes
-  take latest.change
+fn undo_of(take change: Change, goal: Version) -> Undo {
+  Undo { bytes: change.bytes(), change, goal }
 }

@@ -2,7 +2,7 @@
 
 import parallel
 import ./block { Block, Vector, block_height, block_width }
-import ./geometry { Cell, Rect, each_cell, each_part, tile_side }
+import ./geometry { Cell, Rect, cells_in, each_part, tile_side }
 import ./tile {
   Blocks, Builder, Place, Rows, Tile, all_blocks, bit, blocks_in, left_of, places_in, top_of,
 }
@@ -25,6 +25,8 @@ pub spec fn Sheet.block<n>(self, cell: Cell, place: Place) -> Block<n> {
 
 // Whether two sheets have the same pixels, however they're stored.
 pub spec fn Sheet.is_same_as<n>(self, other: Sheet<n>) -> Bool {
+  opaque
+
   @background == other.background
     and every cell: Cell, place: Place { @block(cell, place) == other.block(cell, place) }
 }
@@ -60,6 +62,8 @@ pub spec fn has_each_cell_once<n>(patch: [Replacement<n>]) -> Bool {
 
 // Whether a patch turns one sheet into another.
 pub spec fn patches<n>(patch: [Replacement<n>], from: Sheet<n>, to: Sheet<n>) -> Bool {
+  opaque
+
   has_each_cell_once(patch)
     and to.background == from.background
     and (every replacement in patch, place: Place {
@@ -71,6 +75,36 @@ pub spec fn patches<n>(patch: [Replacement<n>], from: Sheet<n>, to: Sheet<n>) ->
     }
 }
 
+proof fn sameness_is_shared<n>(a: Sheet<n>, b: Sheet<n>, c: Sheet<n>) {
+  about a.is_same_as(b), a.is_same_as(c)
+  claim if a.is_same_as(b) and a.is_same_as(c) { b.is_same_as(c) }
+}
+
+proof fn sameness_is_symmetric<n>(a: Sheet<n>, b: Sheet<n>) {
+  about a.is_same_as(b)
+  claim a.is_same_as(b) == b.is_same_as(a) and a.is_same_as(a)
+}
+
+proof fn patch_has_one_result<n>(
+  patch: [Replacement<n>],
+  from: Sheet<n>,
+  a: Sheet<n>,
+  b: Sheet<n>,
+) {
+  about patches(patch, from, a), patches(patch, from, b)
+  claim if patches(patch, from, a) and patches(patch, from, b) { a.is_same_as(b) }
+}
+
+proof fn patches_from_same<n>(
+  patch: [Replacement<n>],
+  from: Sheet<n>,
+  same: Sheet<n>,
+  to: Sheet<n>,
+) {
+  about patches(patch, from, to), same.is_same_as(from)
+  claim if patches(patch, from, to) and same.is_same_as(from) { patches(patch, same, to) }
+}
+
 // Calls `draw` with each of some blocks of a cell, for what to put in its place. Returns none if
 // that would change nothing.
 inline fn Sheet.redraw<n>(
@@ -79,6 +113,8 @@ inline fn Sheet.redraw<n>(
   places: Blocks,
   draw: fn(Place, Block<n>) -> Block<n>,
 ) -> Replacement<n>? {
+  claim if result is some(replacement) { replacement.damage.cell == cell }
+
   blank = Tile<n>.filled(@background)
   before = @tiles.get(cell) else blank
   var damage = Damage { cell }, builder = Builder<n>()
@@ -191,9 +227,15 @@ pub fn patch_bytes<n>(patch: [Replacement<n>]) -> Size {
 }
 
 fn draft<n>(area: Rect, redraw: pure fn(Cell, Rect) -> Replacement<n>?) -> Patch<n> {
-  var cells = List<Cell>(), patch = Patch<n>()
-  each_cell(area, cell => cells.push(cell))
-  for drafted in take parallel.map(cells, cell => redraw(cell, area.overlap(cell.area()))) {
+  var patch = Patch<n>()
+  cells = cells_in(area)
+  drafts = parallel.map(cells, cell => redraw(cell, area.overlap(cell.area())))
+  for at, drafted in take drafts {
+    invariant has_each_cell_once(patch)
+    invariant every replacement in patch, later in at..cells.size {
+      replacement.damage.cell != cells[later]
+    }
+
     if take drafted is some(replacement) { patch.push(replacement) }
   }
 
@@ -203,6 +245,7 @@ fn draft<n>(area: Rect, redraw: pure fn(Cell, Rect) -> Replacement<n>?) -> Patch
 // The patch that copies in `pixels`, which fill `area` row by row, apart from any outside `canvas`.
 pub fn Sheet.draft_pixels<n>(self, canvas: Rect, area: Rect, pixels: [u8]) -> Patch<n> {
   require pixels.size == area.width * area.height * n
+  claim has_each_cell_once(result)
 
   draft<n>(area.overlap(canvas), (cell, part) => {
     at = ((part.y - area.y) * area.width + part.x - area.x) * n
@@ -212,6 +255,8 @@ pub fn Sheet.draft_pixels<n>(self, canvas: Rect, area: Rect, pixels: [u8]) -> Pa
 
 // The patch that sets every pixel of `area` to `ink`.
 pub fn Sheet.draft_fill<n>(self, area: Rect, ink: [u8; n]) -> Patch<n> {
+  claim has_each_cell_once(result)
+
   // Every row of this image is the same one.
   row = ink.repeat(tile_side)
   draft<n>(area, (cell, part) => @write_part(cell, part, row, 0))
@@ -255,6 +300,8 @@ simd fn Sheet.write_part<n>(
   image: [u8],
   stride: Size,
 ) -> Replacement<n>? {
+  claim if result is some(replacement) { replacement.damage.cell == cell }
+
   var spare = [u8(0); 4 * block_width * block_height]
   @redraw(cell, blocks_in(part, cell), (place, was) => {
     area = area_of(place, cell)
