@@ -110,6 +110,10 @@ spec fn OpenStroke.began_at(self, goal: [Layer], layers: [Layer]) -> Bool {
   }
 }
 
+spec fn has_ids_below(layers: [Layer], limit: Int) -> Bool {
+  every layer in layers { Int(layer.id) < limit }
+}
+
 // Each call that edits a stack, apart from `extend_stroke`, is one step of its history, even if it
 // changed nothing.
 pub type Stack {
@@ -129,6 +133,12 @@ pub type Stack {
   } else {
     @history.can_undo_from(@layers)
   }
+
+  // An id is never reused.
+  claim has_ids_below(@layers, @next_id)
+  claim every version in @history.past() { has_ids_below(version, @next_id) }
+  claim every version in @history.future() { has_ids_below(version, @next_id) }
+  claim every pub method { @next_id >= old @next_id }
 
   // An edit is one step of the history, which will go back to the layers as they were before it.
   claim every pub method except [undo, redo, extend_stroke, picture, refresh] {
@@ -356,6 +366,8 @@ pub fn unpremultiply(edit rgba: [u8]) fails Refusal {
 }
 
 fn Stack.add(edit self, take settings: Settings, take pixels: Sheet<4>?, place: Place) -> Id {
+  claim if succeeds { Int(result) == old @next_id < @next_id }
+
   slot = @slot(place)
   id = Id(@next_id)
   @next_id += 1
@@ -365,6 +377,7 @@ fn Stack.add(edit self, take settings: Settings, take pixels: Sheet<4>?, place: 
 
 fn Stack.commit(edit self, take change: Change) {
   proved require change.fits(@layers)
+  proved require if change is :insert(_, branch) { has_ids_below(branch, @next_id) }
   claim (old change).leads(old @layers, @layers) and @open_stroke is none
   claim @history.keeps_latest_of((old @history).past() + [old @layers[..]])
     and @history.redo_count() == 0

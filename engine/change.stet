@@ -3,7 +3,7 @@
 
 import ./layer { Layer, Settings, are_same }
 import ./outline {
-  Slot, branch_at, cut, is_branch, is_outline, is_pasted, paste, reaches_picture, shown_within,
+  Slot, branch_at, can_paste, cut, is_outline, is_pasted, paste, reaches_picture, shown_within,
   without_branch,
 }
 import ./picture { Picture }
@@ -23,9 +23,10 @@ pub type Change =
 // Whether a change can be made to these layers.
 pub spec fn Change.fits(self, layers: [Layer]) -> Bool {
   match self {
-    :insert(slot, branch) => slot.is_in(layers) and is_branch(branch)
+    :insert(slot, branch) => can_paste(layers, slot, branch)
     :remove(at) | :settings(at, _) | :mask(at, _) => at < layers.size
-    :move(at, slot) => at < layers.size and slot.is_in(without_branch(layers, at))
+    :move(at, slot) =>
+      at < layers.size and can_paste(without_branch(layers, at), slot, branch_at(layers, at))
     :pixels(at, patch) =>
       at < layers.size and layers[at].pixels is not none and has_each_cell_once(patch)
     :mask_levels(at, patch) =>

@@ -15,20 +15,28 @@ pub spec fn deepest_at(layers: [Layer], at: Int) -> Int {
 }
 
 pub spec fn is_outline(layers: [Layer]) -> Bool {
-  every at in 0..layers.size { layers[at].depth <= deepest_at(layers, at) }
+  has_each_id_once(layers)
+    and every at in 0..layers.size { layers[at].depth <= deepest_at(layers, at) }
+}
+
+spec fn has_each_id_once(layers: [Layer]) -> Bool {
+  every i in 0..layers.size, j in 0..i { layers[i].id != layers[j].id }
 }
 
 // Whether these are one layer and everything in it.
 pub spec fn is_branch(layers: [Layer]) -> Bool {
   layers.size > 0
+    and has_each_id_once(layers)
     and every at in 1..layers.size { layers[0].depth < layers[at].depth <= deepest_at(layers, at) }
 }
 
-// Whether a branch can go in the slot, without taking any other layer out of its group.
-pub spec fn Slot.is_in(self, layers: [Layer]) -> Bool {
-  @at <= layers.size
-    and @depth <= deepest_at(layers, @at)
-    and (@at == layers.size or layers[@at].depth <= @depth)
+// Whether a branch can go in a slot, without taking any other layer out of its group.
+pub spec fn can_paste(layers: [Layer], slot: Slot, branch: [Layer]) -> Bool {
+  is_branch(branch)
+    and slot.at <= layers.size
+    and slot.depth <= deepest_at(layers, slot.at)
+    and (slot.at == layers.size or layers[slot.at].depth <= slot.depth)
+    and every layer in layers, added in branch { layer.id != added.id }
 }
 
 // The position just past a layer and everything in it.
@@ -58,8 +66,7 @@ pub spec fn without_branch(layers: [Layer], at: Int) -> [Layer] {
 
 // Whether `whole` is `rest` with a branch in a slot.
 pub spec fn is_pasted(whole: [Layer], rest: [Layer], slot: Slot, branch: [Layer]) -> Bool {
-  slot.is_in(rest)
-    and is_branch(branch)
+  can_paste(rest, slot, branch)
     and whole.size == rest.size + branch.size
     and every at in 0..whole.size {
       if at < slot.at {
@@ -131,7 +138,7 @@ pub fn cut(edit layers: List<Layer>, at: Size) -> List<Layer> {
 
 // Puts in what `cut` took out.
 pub fn paste(edit layers: List<Layer>, slot: Slot, take branch: List<Layer>) {
-  spec is_valid = is_outline(old layers) and slot.is_in(old layers) and is_branch(old branch)
+  spec is_valid = is_outline(old layers) and can_paste(old layers, slot, old branch)
 
   claim if is_valid {
     is_outline(layers) and is_pasted(layers, old layers, slot, old branch)
