@@ -7,10 +7,32 @@ import ./pixel { quotient, scale }
 // How many bytes a core checks at a time.
 const batch = 1 << 18
 
+// Whether no pixel has a color above its alpha.
+pub spec fn is_premultiplied(rgba: [u8]) -> Bool {
+  every index in 0..rgba.size / 4 { not overflows(rgba, index) }
+}
+
+spec fn overflows(rgba: [u8], index: Int) -> Bool {
+  require 0 <= index < rgba.size / 4
+
+  max(max(rgba[4 * index], rgba[4 * index + 1]), rgba[4 * index + 2]) > rgba[4 * index + 3]
+}
+
 // The first pixel that has a color above its alpha. Blending one would overflow.
 pub fn find_overflow(rgba: [u8]) -> Size? {
+  claim (result is none) == is_premultiplied(rgba)
+
   batches = rgba.chunks(batch).list()
-  first = try parallel.find_where(batches, has_overflow)
+  first = parallel.find_where(batches, has_overflow) else {
+    prove every index in 0..rgba.size / 4 { not overflows(rgba, index) } by {
+      prove batches[index / (batch / 4)]
+        == rgba[index / (batch / 4) * batch..min(rgba.size, (index / (batch / 4) + 1) * batch)]
+      prove not overflows(batches[index / (batch / 4)], index % (batch / 4))
+    }
+
+    return none
+  }
+
   for at in first * batch..rgba.size by 4 {
     if has_overflow(rgba[at..at + 4]) { return at / 4 }
   }
@@ -20,9 +42,15 @@ pub fn find_overflow(rgba: [u8]) -> Size? {
 
 // A loop with no early exit is vectorized, and it nearly always finds nothing.
 simd fn has_overflow(rgba: [u8]) -> Bool {
+  claim result == not is_premultiplied(rgba)
+
   // Two colors at a time are subtracted from alpha. A ninth bit is borrowed if one is too large.
   var unborrowed: u32 = 0x0100_0100
   for index in 0..rgba.size / 4 {
+    invariant (unborrowed & ~0x0100_0100) == 0
+    invariant (unborrowed == 0x0100_0100)
+      == every earlier in 0..index { not overflows(rgba, earlier) }
+
     pixel = rgba.load_le32(4 * index)
     green_alpha = (pixel >> 8) & 0x00ff_00ff
     alphas = (pixel >> 24) | (green_alpha & 0x00ff_0000) | 0x0100_0100

@@ -5,6 +5,7 @@
 // bytes are rows 0 and 2, and the high bytes rows 1 and 3.
 
 import masks
+import ./color { Color }
 
 pub const block_width = 16
 pub const block_height = 4
@@ -17,6 +18,41 @@ pub type Block<n> = [Vector; n]
 
 // Which byte of each lane: 0 for the low one, and 1 for the high one.
 pub type Half = Int where 0 <= it < 2
+
+pub type Lane = masks.Lane32
+
+// One pixel's level in a channel.
+pub spec fn level_at(channel: Vector, half: Half, k: Lane) -> u16 {
+  if half == 0 { channel[k] & 255 } else { channel[k] >> 8 }
+}
+
+pub spec fn color_at(block: Block<4>, half: Half, k: Lane) -> Color {
+  Color {
+    red: level_at(block[0], half, k),
+    green: level_at(block[1], half, k),
+    blue: level_at(block[2], half, k),
+    alpha: level_at(block[3], half, k),
+  }
+}
+
+// The pixel's row in its block. Its column is k / 2.
+pub spec fn row_of(half: Half, k: Lane) -> Int { 2 * (k % 2) + half }
+
+pub spec fn is_premultiplied<n>(block: Block<n>) -> Bool {
+  opaque
+
+  every channel in 0..n, half: Half, k: Lane {
+    level_at(block[channel], half, k) <= level_at(block[n - 1], half, k)
+  }
+}
+
+// Whether an image starts with a block. Its rows are `stride` bytes apart, and have each pixel's n
+// channels together.
+pub spec fn starts_with_block<n>(image: [u8], stride: Size, block: Block<n>) -> Bool {
+  3 * stride + n * block_width <= image.size and every channel in 0..n, half: Half, k: Lane {
+    image[row_of(half, k) * stride + n * (k / 2) + channel] == level_at(block[channel], half, k)
+  }
+}
 
 // Sixteen pixels, or sixteen columns of one channel, with four bytes in each.
 type Words = [u32; block_width]
@@ -31,16 +67,28 @@ pub inline fn vector(lane: fn(masks.Lane32) -> u16) -> Vector {
 }
 
 inline fn words(word: fn(masks.Lane16) -> u32) -> Words {
+  claim every x in 0..block_width { result[x] == word(x) }
+
   var made = [u32(0); block_width]
   for x in 0..block_width { made[x] = word(x) }
   made
 }
 
 pub inline fn widen(channel: Vector, half: Half) -> Vector {
+  claim every k: Lane { result[k] == level_at(channel, half, k) }
+
   vector(k => if half == 0 { channel[k] & 255 } else { channel[k] >> 8 })
 }
 
-pub inline fn narrow(low: Vector, high: Vector) -> Vector { vector(k => low[k] | (high[k] <<% 8)) }
+pub inline fn narrow(low: Vector, high: Vector) -> Vector {
+  claim every k: Lane {
+    if low[k] <= 255 and high[k] <= 255 {
+      level_at(result, 0, k) == low[k] and level_at(result, 1, k) == high[k]
+    }
+  }
+
+  vector(k => low[k] | (high[k] <<% 8))
+}
 
 pub inline fn transparent<n>() -> Block<n> { [[u16(0); lanes]; n] }
 
@@ -100,6 +148,10 @@ pub inline fn nonzero_rows(channel: Vector) -> u64 {
 inline fn as_words(v: Vector) -> Words { words(x => u32(v[2 * x]) | (u32(v[2 * x + 1]) << 16)) }
 
 inline fn as_vector(w: Words) -> Vector {
+  claim every k: Lane {
+    result[k] == if k % 2 == 0 { w[k / 2] & 0xffff } else { w[k / 2] >> 16 }
+  }
+
   var made = [u16(0); lanes]
   for x in 0..block_width {
     made[2 * x] = u16.wrap(w[x])
@@ -114,10 +166,10 @@ inline fn pair_up(a: Words, b: Words) -> (Words, Words) {
   (words(x => (a[x] & 0xffff) | (b[x] <<% 16)), words(x => (a[x] >> 16) | (b[x] & 0xffff_0000)))
 }
 
-// Reads a block from the start of an image, whose rows are `stride` bytes apart and have each
-// pixel's n channels together.
+// Reads a block from the start of an image.
 pub inline fn load<n>(image: [u8], stride: Size) -> Block<n> {
   require 3 * stride + n * block_width <= image.size
+  claim starts_with_block(image, stride, result)
 
   var block = [[u16(0); lanes]; n]
   if n == 1 {
@@ -131,17 +183,12 @@ pub inline fn load<n>(image: [u8], stride: Size) -> Block<n> {
     return block
   }
 
-  // For each half, its red and green, and then its blue and alpha.
-  var pairs = [[[u16(0); lanes]; 2]; 2]
-  for half in 0..2 {
-    (first, second) = pair_up(
-      words(x => image.load_le32(half * stride + 4 * x)),
-      words(x => image.load_le32((half + 2) * stride + 4 * x)),
-    )
-    pairs[half] = [as_vector(first), as_vector(second)]
-  }
-
+  pairs = [load_half(image, 0, stride), load_half(image, 1, stride)]
   for channel in 0..n {
+    invariant every done in 0..channel, half: Half, k: Lane {
+      level_at(block[done], half, k) == level_at(pairs[half][done / 2], done % 2, k)
+    }
+
     block[channel] =
       narrow(widen(pairs[0][channel / 2], channel % 2), widen(pairs[1][channel / 2], channel % 2))
   }
@@ -149,9 +196,35 @@ pub inline fn load<n>(image: [u8], stride: Size) -> Block<n> {
   block
 }
 
+// Reads half of a color block: its red and green, and then its blue and alpha.
+inline fn load_half(image: [u8], half: Half, stride: Size) -> [Vector; 2] {
+  require 3 * stride + 4 * block_width <= image.size
+  claim every channel in 0..4, k: Lane {
+    level_at(result[channel / 2], channel % 2, k)
+      == image[row_of(half, k) * stride + 4 * (k / 2) + channel]
+  } by {
+    cases channel
+    cases k % 2
+    cases half
+  }
+
+  (first, second) = pair_up(load_row(image, half * stride), load_row(image, (half + 2) * stride))
+  [as_vector(first), as_vector(second)]
+}
+
+inline fn load_row(image: [u8], start: Size) -> Words {
+  require start + 4 * block_width <= image.size
+  claim every x in 0..block_width, channel in 0..4 {
+    byte_of(result[x], channel) == image[start + 4 * x + channel]
+  }
+
+  words(x => image.load_le32(start + 4 * x))
+}
+
 // The reverse of `load`.
 pub inline fn store<n>(block: Block<n>, edit image: [u8], stride: Size) {
   require 3 * stride + n * block_width <= image.size
+  claim if n == 4 and stride >= 4 * block_width { starts_with_block(image, stride, block) }
 
   if n == 1 {
     columns = as_words(block[0])
@@ -163,6 +236,12 @@ pub inline fn store<n>(block: Block<n>, edit image: [u8], stride: Size) {
   }
 
   for half in 0..2 {
+    invariant if n == 4 and stride >= 4 * block_width {
+      every done in 0..half, channel in 0..n, k: Lane {
+        image[row_of(done, k) * stride + 4 * (k / 2) + channel] == level_at(block[channel], done, k)
+      }
+    }
+
     var channels = [[u16(0); lanes]; 4]
     for channel in 0..n { channels[channel] = widen(block[channel], half) }
     store_half(channels, half, edit image, stride)
@@ -172,9 +251,50 @@ pub inline fn store<n>(block: Block<n>, edit image: [u8], stride: Size) {
 // Stores half of a color block, whose channels have been widened.
 pub inline fn store_half(channels: [Vector; 4], half: Half, edit image: [u8], stride: Size) {
   require 3 * stride + 4 * block_width <= image.size
+  claim if stride >= 4 * block_width
+      and every channel in 0..4, k: Lane { channels[channel][k] <= 255 } {
+    every channel in 0..4, k: Lane {
+      image[row_of(half, k) * stride + 4 * (k / 2) + channel] == channels[channel][k]
+    }
+  }
+
+  claim every at in 0..image.size {
+    image[at] == (old image)[at]
+      or 0 <= at - half * stride < 4 * block_width
+      or 0 <= at - (half + 2) * stride < 4 * block_width
+  }
 
   (upper, lower) =
     pair_up(as_words(narrow(channels[0], channels[1])), as_words(narrow(channels[2], channels[3])))
-  for x in 0..block_width { image.store_le32(half * stride + 4 * x, upper[x]) }
-  for x in 0..block_width { image.store_le32((half + 2) * stride + 4 * x, lower[x]) }
+  store_row(upper, edit image, half * stride)
+  store_row(lower, edit image, (half + 2) * stride)
+}
+
+inline fn store_row(row: Words, edit image: [u8], start: Size) {
+  claim every x in 0..block_width, channel in 0..4 {
+    image[start + 4 * x + channel] == byte_of(row[x], channel)
+  }
+
+  claim every at in 0..image.size {
+    image[at] == (old image)[at] or 0 <= at - start < 4 * block_width
+  }
+
+  for x in 0..block_width {
+    invariant every done in 0..x, channel in 0..4 {
+      image[start + 4 * done + channel] == byte_of(row[done], channel)
+    }
+
+    invariant every at in 0..image.size { image[at] == (old image)[at] or 0 <= at - start < 4 * x }
+
+    image.store_le32(start + 4 * x, row[x])
+  }
+}
+
+spec fn byte_of(word: u32, number: Int) -> Int {
+  match number {
+    0 => word & 255
+    1 => (word >> 8) & 255
+    2 => (word >> 16) & 255
+    else => word >> 24
+  }
 }

@@ -127,7 +127,7 @@ inline fn softened(s: u16, sa: u16, d: u16, squared: u16) -> u16 {
 }
 
 // The color where both pixels are present, from 0 for black to sa * da for white.
-inline fn overlap(mode: Mode, s: u16, sa: u16, d: u16, da: u16) -> u16 {
+pub inline fn overlap(mode: Mode, s: u16, sa: u16, d: u16, da: u16) -> u16 {
   claim if s <= sa <= 255 and d <= da <= 255 { result <= sa * da }
 
   match mode {

@@ -15,7 +15,7 @@ fn hard_light(s: Int, sa: Int, d: Int, da: Int) -> Int {
 }
 
 // The textbook formula of each mode, with s / sa on top of d / da, multiplied through by sa * da.
-fn mixed(mode: Mode, s: Int, sa: Int, d: Int, da: Int) -> Int {
+pub fn mixed(mode: Mode, s: Int, sa: Int, d: Int, da: Int) -> Int {
   match mode {
     :normal => s * da
     :multiply => s * d
