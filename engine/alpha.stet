@@ -12,7 +12,7 @@ pub spec fn is_premultiplied(rgba: [u8]) -> Bool {
   every index in 0..rgba.size / 4 { not overflows(rgba, index) }
 }
 
-spec fn overflows(rgba: [u8], index: Int) -> Bool {
+pub spec fn overflows(rgba: [u8], index: Int) -> Bool {
   require 0 <= index < rgba.size / 4
 
   max(max(rgba[4 * index], rgba[4 * index + 1]), rgba[4 * index + 2]) > rgba[4 * index + 3]

@@ -46,14 +46,8 @@ test "vectors blend as the plain version does" (seed: u32, is_masked: Bool) {
   for mode in Mode.all {
     (blocks, opacity) = (u64(rng.below(256)), u8(edgy(edit rng, 255)))
     pile = [
-      Source { tile: below_tile, blocks: below_tile.painted, mode, opacity: 255, mask: none },
-      Source {
-        tile: top_tile,
-        blocks: blocks & top_tile.painted & mask_tile.painted,
-        mode,
-        opacity,
-        mask: if is_masked { some(mask_tile) } else { none },
-      },
+      Source(below_tile, all_blocks, mode, 255, none),
+      Source(top_tile, blocks, mode, opacity, if is_masked { some(mask_tile) } else { none }),
     ]
 
     var expected = List<u8>()

@@ -46,6 +46,10 @@ pub spec fn is_premultiplied<n>(block: Block<n>) -> Bool {
   }
 }
 
+pub spec fn is_color<n>(pixel: [u8; n]) -> Bool {
+  every level in pixel { level <= pixel[n - 1] }
+}
+
 // Whether an image starts with a block. Its rows are `stride` bytes apart, and have each pixel's n
 // channels together.
 pub spec fn starts_with_block<n>(image: [u8], stride: Size, block: Block<n>) -> Bool {

@@ -116,18 +116,20 @@ fn blocks_of(steps: [Step]) -> Blocks {
 }
 
 fn pile_of(steps: [Step], flattened: [Tile<4>], kept: [Kept]) -> List<Source> {
-  steps.map(step => Source {
-    tile: match step.paint {
-      :layer(tile) => tile
-      :flattened(at) => flattened[at]
-      :kept(at) => kept[at].tile
-      :members => panic("a group is flattened before it's blended")
-    },
-    blocks: step.blocks,
-    mode: step.mode,
-    opacity: step.opacity,
-    mask: step.mask,
-  })
+  steps.map(
+    step => Source(
+      tile: match step.paint {
+        :layer(tile) => tile
+        :flattened(at) => flattened[at]
+        :kept(at) => kept[at].tile
+        :members => panic("a group is flattened before it's blended")
+      },
+      blocks: step.blocks,
+      mode: step.mode,
+      opacity: step.opacity,
+      mask: step.mask,
+    )
+  )
 }
 
 fn Step.is_scaled(self) -> Bool { @opacity < 255 or @mask is not none }

@@ -4,7 +4,10 @@
 // costs one channel and not four, and a faint one isn't lost to 8-bit rounding.
 
 import masks
-import ./block { Block, Vector, block_height, block_width, lanes, narrow, vector, widen }
+import ./block {
+  Block, Half, Lane, is_color, is_premultiplied, level_at, Vector, block_height, block_width, lanes,
+  narrow, vector, widen,
+}
 import ./brush { Brush, Dab, subpixels }
 import ./geometry { Cell, Rect, tile_side }
 import ./pixel { high_product, mix }
@@ -115,17 +118,38 @@ pub inline fn Coverage.inked<n>(
   ink: [u8; n],
   opacity: u8,
 ) -> Block<n> {
+  proved require is_premultiplied(original) and is_color(ink)
+  claim is_premultiplied(result)
+
   strength = u16(opacity) * 256
   var amounts = [[u16(0); lanes]; 2], inked = [[u16(0); lanes]; n]
   for half in 0..2 {
     amounts[half] = vector(k => (high_product(@levels[place][half][k], strength) +% 128) >> 8)
   }
 
+  prove every half: Half, k: Lane { amounts[half][k] <= 255 }
   for channel in 0..n {
+    invariant every done in 0..channel, half: Half, k: Lane {
+      level_at(inked[done], half, k)
+        == mix(level_at(original[done], half, k), ink[done], amounts[half][k])
+    }
+
     (low, high) = (widen(original[channel], 0), widen(original[channel], 1))
     inked[channel] = narrow(
       vector(k => mix(low[k], ink[channel], amounts[0][k])),
       vector(k => mix(high[k], ink[channel], amounts[1][k])),
+    )
+  }
+
+  prove every channel in 0..n, half: Half, k: Lane {
+    level_at(inked[channel], half, k) <= level_at(inked[n - 1], half, k)
+  } by {
+    pixel.mix_keeps_premultiplied(
+      u8(level_at(original[channel], half, k)),
+      u8(level_at(original[n - 1], half, k)),
+      ink[channel],
+      ink[n - 1],
+      u8(amounts[half][k]),
     )
   }
 

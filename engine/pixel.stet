@@ -46,6 +46,22 @@ pub inline fn scale_by(value: u16, factor: i16) -> u16 {
   u16.wrap((i32(i16.wrap(value)) * i32(factor) + 16_384) >> 15)
 }
 
+// The build tries every factor on every value, which proves this.
+pub proof fn factor_scales_exactly(value: u16, opacity: u8) {
+  require value <= 255
+  claim scale_by(value, factors[opacity]) == scale(value, opacity)
+
+  prove are_factors_exact
+}
+
+const are_factors_exact: Bool = are_exact(factors)
+
+fn are_exact(found: [i16; 256]) -> Bool {
+  every opacity in 0..256, value in 0..256 {
+    scale_by(u16(value), found[opacity]) == scale(u16(value), u16(opacity))
+  }
+}
+
 // Each is the least that doesn't round any value too low.
 fn find_factors() -> [i16; 256] {
   var found = [i16(0); 256]

@@ -1,6 +1,9 @@
 // An image that only stores the tiles that differ from its background.
 
+part proofs/sheet
+
 import parallel
+import ./alpha
 import ./block { Block, Vector, block_height, block_width }
 import ./geometry { Cell, Rect, cells_in, each_part, tile_side }
 import ./tile {
@@ -73,69 +76,6 @@ pub spec fn patches<n>(patch: [Replacement<n>], from: Sheet<n>, to: Sheet<n>) ->
       to.block(cell, place) == from.block(cell, place)
         or any replacement in patch { replacement.damage.cell == cell }
     }
-}
-
-proof fn sameness_is_shared<n>(a: Sheet<n>, b: Sheet<n>, c: Sheet<n>) {
-  about a.is_same_as(b), a.is_same_as(c)
-  claim if a.is_same_as(b) and a.is_same_as(c) { b.is_same_as(c) }
-}
-
-proof fn sameness_is_symmetric<n>(a: Sheet<n>, b: Sheet<n>) {
-  about a.is_same_as(b)
-  claim a.is_same_as(b) == b.is_same_as(a) and a.is_same_as(a)
-}
-
-proof fn patch_has_one_result<n>(
-  patch: [Replacement<n>],
-  from: Sheet<n>,
-  a: Sheet<n>,
-  b: Sheet<n>,
-) {
-  about patches(patch, from, a), patches(patch, from, b)
-  claim if patches(patch, from, a) and patches(patch, from, b) { a.is_same_as(b) }
-}
-
-proof fn patches_from_same<n>(
-  patch: [Replacement<n>],
-  from: Sheet<n>,
-  same: Sheet<n>,
-  to: Sheet<n>,
-) {
-  about patches(patch, from, to), same.is_same_as(from)
-  claim if patches(patch, from, to) and same.is_same_as(from) { patches(patch, same, to) }
-}
-
-// Calls `draw` with each of some blocks of a cell, for what to put in its place. Returns none if
-// that would change nothing.
-inline fn Sheet.redraw<n>(
-  self,
-  cell: Cell,
-  places: Blocks,
-  draw: fn(Place, Block<n>) -> Block<n>,
-) -> Replacement<n>? {
-  claim if result is some(replacement) { replacement.damage.cell == cell }
-
-  blank = Tile<n>.filled(@background)
-  before = @tiles.get(cell) else blank
-  var damage = Damage { cell }, builder = Builder<n>()
-  for place in places_in(places | before.painted) {
-    invariant every later: Place {
-      if has_bit(_rest.left, later) { builder.block(later) == block.transparent<n>() }
-    }
-
-    var next = before.block(place)
-    if (places & bit(place)) != 0 {
-      was = next
-      next = draw(place, was)
-      damage.note(place, block.differences(next, was))
-    }
-
-    builder.add(place, next)
-  }
-
-  if damage.rows == 0 { return none }
-  after = builder.finish()
-  Replacement { damage, tile: if after.is_background(@background) { none } else { some(after) } }
 }
 
 // Puts a patch's tiles in the sheet, and returns the patch that would put the old ones back.
@@ -226,10 +166,15 @@ pub fn patch_bytes<n>(patch: [Replacement<n>]) -> Size {
   patch.count(replacement => replacement.tile is not none) * tile_bytes<n>()
 }
 
-fn draft<n>(area: Rect, redraw: pure fn(Cell, Rect) -> Replacement<n>?) -> Patch<n> {
+// The patch that copies an image to `area`. The image starts at the area's first pixel, and its
+// rows are `stride` bytes apart. If that's 0, the image is one row, which every cell starts again.
+fn Sheet.draft<n>(self, area: Rect, image: [u8], stride: Size) -> Patch<n> {
+  proved require is_image<n>(image) and stride % n == 0
+  claim has_each_cell_once(result)
+
   var patch = Patch<n>()
   cells = cells_in(area)
-  drafts = parallel.map(cells, cell => redraw(cell, area.overlap(cell.area())))
+  drafts = parallel.map(cells, cell => @draft_cell(cell, area, image, stride))
   for at, drafted in take drafts {
     invariant has_each_cell_once(patch)
     invariant every replacement in patch, later in at..cells.size {
@@ -242,24 +187,40 @@ fn draft<n>(area: Rect, redraw: pure fn(Cell, Rect) -> Replacement<n>?) -> Patch
   patch
 }
 
+fn Sheet.draft_cell<n>(self, cell: Cell, area: Rect, image: [u8], stride: Size) -> Replacement<n>? {
+  proved require is_image<n>(image) and stride % n == 0
+  claim if result is some(replacement) { replacement.damage.cell == cell }
+
+  part = area.overlap(cell.area())
+  at = if stride == 0 { 0 } else { (part.y - area.y) * stride + (part.x - area.x) * n }
+  proof part_is_image<n>(image, at)
+  @write_part(cell, part, image[at..], stride)
+}
+
+// Whether these are whole pixels, with no color above its alpha.
+pub spec fn is_image<n>(bytes: [u8]) -> Bool {
+  n == 1 or (n == 4 and bytes.size % 4 == 0 and alpha.is_premultiplied(bytes))
+}
+
 // The patch that copies in `pixels`, which fill `area` row by row, apart from any outside `canvas`.
 pub fn Sheet.draft_pixels<n>(self, canvas: Rect, area: Rect, pixels: [u8]) -> Patch<n> {
   require pixels.size == area.width * area.height * n
+  proved require is_image<n>(pixels)
   claim has_each_cell_once(result)
 
-  draft<n>(area.overlap(canvas), (cell, part) => {
-    at = ((part.y - area.y) * area.width + part.x - area.x) * n
-    @write_part(cell, part, pixels[at..], area.width * n)
-  })
+  inside = area.overlap(canvas)
+  if inside.is_empty() { return [] }
+  at = ((inside.y - area.y) * area.width + inside.x - area.x) * n
+  proof part_is_image<n>(pixels, at)
+  @draft(inside, pixels[at..], area.width * n)
 }
 
 // The patch that sets every pixel of `area` to `ink`.
 pub fn Sheet.draft_fill<n>(self, area: Rect, ink: [u8; n]) -> Patch<n> {
+  proved require block.is_color(ink)
   claim has_each_cell_once(result)
 
-  // Every row of this image is the same one.
-  row = ink.repeat(tile_side)
-  draft<n>(area, (cell, part) => @write_part(cell, part, row, 0))
+  @draft(area, ink.repeat(tile_side), 0)
 }
 
 // The pixels of `area`, row by row.
@@ -293,6 +254,7 @@ inline fn area_of(place: Place, cell: Cell) -> Rect {
 // In the rest of this file, `image` starts at the first pixel of `part`, which is part of a cell,
 // and its rows are `stride` bytes apart.
 
+// Returns none if writing the image would change nothing.
 simd fn Sheet.write_part<n>(
   self,
   cell: Cell,
@@ -300,24 +262,60 @@ simd fn Sheet.write_part<n>(
   image: [u8],
   stride: Size,
 ) -> Replacement<n>? {
+  proved require is_image<n>(image) and stride % n == 0
   claim if result is some(replacement) { replacement.damage.cell == cell }
 
-  var spare = [u8(0); 4 * block_width * block_height]
-  @redraw(cell, blocks_in(part, cell), (place, was) => {
-    area = area_of(place, cell)
-    if part.contains(area) {
-      at = (area.y - part.y) * stride + (area.x - part.x) * n
-      for y in 0..block_height { image.prefetch(at + y * stride + tile_side * n) }
-      return block.load<n>(image[at..], stride)
+  blank = Tile<n>.filled(@background)
+  (before, places) = (@tiles.get(cell) else blank, blocks_in(part, cell))
+  var damage = Damage { cell }, builder = Builder<n>()
+  for place in places_in(places | before.painted) {
+    invariant every later: Place {
+      if has_bit(_rest.left, later) { builder.block(later) == block.transparent<n>() }
     }
 
-    block.store(was, edit spare, n * block_width)
-    each_shared_row<n>(area, part, stride, (in_block, in_image, size) => {
-      spare[in_block..in_block + size].copy_from(image[in_image..in_image + size])
-    })
+    var next = before.block(place)
+    if (places & bit(place)) != 0 {
+      was = next
+      next = written(was, area_of(place, cell), part, image, stride)
+      damage.note(place, block.differences(next, was))
+    }
 
-    block.load<n>(spare, n * block_width)
+    builder.add(place, next)
+  }
+
+  if damage.rows == 0 { return none }
+  after = builder.finish()
+  Replacement { damage, tile: if after.is_background(@background) { none } else { some(after) } }
+}
+
+// The block at `area`, with the image written over it.
+inline fn written<n>(was: Block<n>, area: Rect, part: Rect, image: [u8], stride: Size) -> Block<n> {
+  proved require block.is_premultiplied(was) and is_image<n>(image) and stride % n == 0
+  claim block.is_premultiplied(result)
+
+  if part.contains(area) {
+    at = (area.y - part.y) * stride + (area.x - part.x) * n
+    for y in 0..block_height { image.prefetch(at + y * stride + tile_side * n) }
+    proof part_is_image<n>(image, at)
+    loaded = block.load<n>(image[at..], stride)
+    proof block_of_image(image[at..], stride, loaded)
+    return loaded
+  }
+
+  var spare = [u8(0); 4 * block_width * block_height]
+  block.store(was, edit spare, n * block_width)
+  proof image_of_block(spare, was)
+  each_shared_row<n>(area, part, stride, (in_block, in_image, size) => {
+    invariant is_image<n>(spare)
+
+    spec before = spare
+    spare[in_block..in_block + size].copy_from(image[in_image..in_image + size])
+    proof pasted_is_image<n>(spare, before, in_block, image, in_image, size)
   })
+
+  loaded = block.load<n>(spare, n * block_width)
+  proof block_of_image(spare, n * block_width, loaded)
+  loaded
 }
 
 simd fn read_part<n>(

@@ -1,6 +1,6 @@
 // A brush stroke on one sheet, which can be drawn a few points at a time.
 
-import ./block { Block }
+import ./block { Block, is_color }
 import ./brush { Brush, Dab, Pen, Point }
 import ./coverage { Coverage }
 import ./geometry { Cell, Rect, each_cell }
@@ -22,6 +22,7 @@ pub type Stroke<n> {
   // The sheet as it was when the stroke began.
   pub readonly start: ProofOnly<Sheet<n>>,
 }
+  claim is_color(@ink)
 
 // What the stroke has done to one cell.
 type Mark<n> {
@@ -107,6 +108,7 @@ spec fn are_shared_out<n>(
 }
 
 pub fn Stroke.new<n>(brush: Brush, ink: [u8; n], sheet: Sheet<n>) -> Stroke<n> {
+  proved require is_color(ink)
   claim identical(result.start, sheet)
   claim every same: Sheet<n> {
     if same.is_same_as(sheet) { result.can_restore(same) }
@@ -235,6 +237,7 @@ fn Job.run<n>(
   canvas: Rect,
   start: ProofOnly<Sheet<n>>,
 ) {
+  proved require is_color(ink)
   proved require background == start.background and has_saved(@mark, @tile, start, @changed.cell)
   claim @changed.cell == old @changed.cell and has_saved(@mark, @tile, start, @changed.cell)
 
@@ -267,6 +270,7 @@ simd fn Mark.lay_ink<n>(
   ink: [u8; n],
   opacity: u8,
 ) -> Damage {
+  proved require is_color(ink)
   claim every place: Place {
     @original(tile.block(place), place) == (old self).original((old tile).block(place), place)
   }

@@ -1,7 +1,10 @@
 // A square of 64 by 64 pixels, which only stores the blocks that have paint.
 
 import masks
-import ./block { Block, block_height, block_width, has_only, lanes, transparent }
+import ./block {
+  Block, Half, Lane, block_height, block_width, has_only, is_premultiplied, lanes, transparent,
+}
+import ./color { Color }
 import ./geometry { Cell, Rect, tile_side }
 
 // A set of a tile's rows, with bit y for row y.
@@ -24,6 +27,12 @@ pub inline fn bit(place: Place) -> Blocks { u64(1) << place }
 
 pub inline fn left_of(place: Place) -> Size { place % blocks_across * block_width }
 pub inline fn top_of(place: Place) -> Size { place / blocks_across * block_height }
+
+// One pixel of a tile, for claims.
+pub data Spot { place: Place, half: Half, lane: Lane }
+
+pub spec fn Spot.x(self) -> Int { left_of(@place) + @lane / 2 }
+pub spec fn Spot.y(self) -> Int { top_of(@place) + block.row_of(@half, @lane) }
 
 // Goes through a set of blocks in order. A loop's invariant can name those that are `left`.
 pub data Places { left: Blocks }
@@ -67,6 +76,9 @@ pub type Tile<n> {
 }
   claim is_sound(@painted, @opaque, @owned, @slots, @stored)
 
+  // No color is ever above its alpha.
+  claim every kept in @stored { is_premultiplied(kept) }
+
 spec fn is_sound<n>(
   painted: Blocks,
   opaque: Blocks,
@@ -89,6 +101,26 @@ spec fn is_sound<n>(
         }
       }
   }
+}
+
+pub spec fn color_in(tile: Tile<4>, spot: Spot) -> Color {
+  opaque
+
+  claim result.is_premultiplied()
+  claim if not has_bit(tile.painted, spot.place) { result == color.clear }
+  claim if has_bit(tile.opaque, spot.place) { result.alpha == 255 }
+
+  block.color_at(tile.block(spot.place), spot.half, spot.lane)
+}
+
+pub spec fn level_in(mask: Tile<1>, spot: Spot) -> u16 {
+  opaque
+
+  claim result <= 255
+  claim if not has_bit(mask.painted, spot.place) { result == 0 }
+  claim if has_bit(mask.opaque, spot.place) { result == 255 }
+
+  block.level_at(mask.block(spot.place)[0], spot.half, spot.lane)
 }
 
 // What a tile keeps of a block. Nothing is kept of a transparent one.
@@ -124,6 +156,7 @@ pub type Builder<n> {
 }
   claim (@owned & ~@painted) == 0
   claim @count <= 64 and is_sound(@painted, @opaque, @owned, @slots, @stored[..@count])
+  claim every slot in 0..@count { is_premultiplied(@stored[slot]) }
   claim every place in 0..64 {
     if has_bit(@owned, place) and @slots[place] == @count - 1 { has_bit(@previous, place) }
   }
@@ -139,7 +172,7 @@ pub spec fn Builder.block<n>(self, place: Place) -> Block<n> {
 }
 
 pub inline fn Builder.add<n>(edit self, place: Place, next: Block<n>) {
-  proved require @block(place) == transparent<n>()
+  proved require @block(place) == transparent<n>() and is_premultiplied(next)
   claim @block(place) == as_stored(next)
   claim every other: Place { other == place or @block(other) == (old self).block(other) }
 
@@ -177,7 +210,7 @@ pub fn Tile.is_background<n>(self, level: u8) -> Bool {
 }
 
 pub inline fn Tile.block<n>(self, place: Place) -> Block<n> {
-  claim result == as_stored(result)
+  claim result == as_stored(result) and is_premultiplied(result)
 
   if (@painted & bit(place)) == 0 { return transparent<n>() }
   @stored[@slots[place]]
@@ -198,6 +231,7 @@ pub fn Tile.reserve<n>(edit self, places: Blocks) {
 }
 
 pub inline fn Tile.put<n>(edit self, place: Place, next: Block<n>) {
+  proved require is_premultiplied(next)
   claim @block(place) == as_stored(next)
   claim every other: Place { other == place or @block(other) == (old self).block(other) }
 
