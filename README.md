@@ -99,32 +99,49 @@ times single edits.
 
 ## What's proved
 
-- A refused call leaves the stack exactly as it was, including its history.
-- For one pixel, in all twelve modes: a transparent pixel, or one scaled by an opacity or a mask of
-  0, leaves the color beneath it unchanged. A color over nothing is itself.
-- For one pixel, in all twelve modes: the shorter arithmetic for an opaque pixel beneath gives the
-  same color as the general one.
-- For one pixel: blending, opacity, masks and brushes never take a color above its alpha.
-- Recording a new edit clears the redos, and leaves no more steps than the limit, and at least one
-  unless the limit is 0.
+Each proof is about the calls that return. None says that a call can't panic or run out of memory.
 
-The vector loops that apply that arithmetic to tiles are only tested. Where there's no mask, they
-apply an opacity by a quicker multiplication, which is tested against the proved one for every
-opacity and level.
+**Undo and the history**
+- After any series of calls, undo brings back exactly the pixels, masks, settings and arrangement
+  from before the edit, and redo exactly what was undone. That includes a stroke that's drawn in
+  parts. The proof is about what the layers store. Reading that out through `pixels` and `mask` is
+  only tested, and so is that an edit makes the change that was asked for.
+- An edit that isn't refused is one step of the history, and clears the redos. `extend_stroke` adds
+  no step. A refused call leaves the stack exactly as it was, including its history.
+- After an edit, the history keeps the latest steps that fit its limits, and forgets none
+  needlessly. It keeps at least one, unless the limit is 0 steps. How many bytes a step counts for
+  is only tested.
+- No two layers share an id, and a new layer never gets one that was used before.
+
+**Pixels**
+- No layer or composite ever stores a color above its alpha, whether it was written, filled,
+  painted or blended.
+- In all twelve modes, at any opacity and mask level, the engine's arithmetic for one pixel gives
+  just what tests/plain_pixel.stet does.
+- The vector loops give that arithmetic's answer for every pixel of the pile of tiles that they're
+  given, and leave the other blocks alone. That includes their shortcuts for an opaque or empty
+  backdrop and for an opacity with no mask.
+- A transparent pixel, or one with an opacity or a mask of 0, leaves the color beneath unchanged.
+- A tile always knows exactly which of its blocks are painted and which are opaque, and painting
+  one block never changes another that shared its storage.
+
+**The pen's** loop ends, for any points that aren't refused.
 
 ## What's only tested
 
-- The picture is identical to a plain version's, composited from scratch a pixel at a time, after
-  random edits of every kind. So is a screen that redraws only what `refresh` returns. Brush marks
-  have a plain version too. They're in tests/, and share no code with the package.
-- Undo and redo bring back exactly the pixels, masks, settings and arrangement.
-- A hidden or fully transparent layer or group never changes the picture.
+- The whole picture is identical to a plain version's, composited from scratch a pixel at a time,
+  after random edits of every kind. So is a screen that redraws only what `refresh` returns. The
+  plain version is in tests/, and shares no code with the package.
+- Brush marks are those of a plain brush.
+- A hidden or fully transparent layer or group never changes the whole picture.
 - An edit recomposites only the tiles that it touches, and none if its layer is hidden.
-- The composites that are kept between edits never leave the picture out of date.
+- The composites that are kept between edits never leave the picture out of date, even in a
+  long-lived painting with more than 16 groups and ids past 63.
+- The history keeps the same steps as a plain one, under random limits on steps and bytes.
 - Each mode is within one level of its formula in floating point.
 
-test/six_megapixels.sh repeats the first two on the generated painting, in optimized builds with and
-without AVX-512.
+test/six_megapixels.sh checks the picture, strokes, undo and redo on the generated painting, in
+optimized builds with and without AVX-512.
 
 Pixels and pen points are checked at run time, and refused if they're out of range. A size, a
 rectangle or a radius outside its type's range is the caller's mistake, and panics.
