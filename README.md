@@ -122,6 +122,9 @@ Each proof is about the calls that return. None says that a call can't panic or 
   given, and leave the other blocks alone. That includes their shortcuts for an opaque or empty
   backdrop and for an opacity with no mask.
 - A transparent pixel, or one with an opacity or a mask of 0, leaves the color beneath unchanged.
+- The compositor's two tests for skipping a layer's blocks are right: those that it takes as masked
+  out show nothing, and those that it takes as covering hide whatever is beneath. How it goes
+  through the groups and applies those tests is only tested.
 - A tile always knows exactly which of its blocks are painted and which are opaque, and painting
   one block never changes another that shared its storage.
 

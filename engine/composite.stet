@@ -3,12 +3,13 @@
 // A group is isolated: its members are composited onto transparency, and the result is blended
 // with what lies beneath as if it were one layer.
 
-import ./blending { Source, blend_into_image, blend_into_tile }
+import ./blending { Source, blend_into_image, blend_into_tile, strength_at }
+import ./color { Color }
 import ./geometry { Cell, tile_side }
 import ./layer { Layer }
 import ./pixel { Mode, scale }
 import ./spans { Groups, Span }
-import ./tile { Blocks, Tile, all_blocks }
+import ./tile { Blocks, Spot, Tile, all_blocks, color_in }
 
 // Room for this many saves growing the list for nearly every tile.
 const usual_steps = 16
@@ -132,16 +133,39 @@ fn pile_of(steps: [Step], flattened: [Tile<4>], kept: [Kept]) -> List<Source> {
   )
 }
 
-fn Step.is_scaled(self) -> Bool { @opacity < 255 or @mask is not none }
+// How much of the step's pixel is blended.
+spec fn Step.strength(self, spot: Spot) -> u16 {
+  if has_bit(@blocks, spot.place) { strength_at(@opacity, @mask, spot) } else { 0 }
+}
 
-// The blocks that the step blends at full strength, in the normal mode.
-fn Step.solid_blocks(self) -> Blocks {
+fn Step.is_scaled(self) -> Bool {
+  claim result or every spot: Spot {
+    if has_bit(@blocks, spot.place) { @strength(spot) == 255 }
+  }
+
+  @opacity < 255 or @mask is not none
+}
+
+// The blocks in which blending this tile hides whatever is beneath it.
+fn Step.covered_by(self, tile: Tile<4>) -> Blocks {
+  claim every spot: Spot, below: Color {
+    if has_bit(result, spot.place) and below.is_premultiplied() {
+      color_in(tile, spot).scaled(@strength(spot)).on(below, @mode) == color_in(tile, spot)
+    }
+  }
+
   if @mode is not :normal or @opacity < 255 { return 0 }
-  @mask?.opaque else all_blocks
+  @blocks & tile.opaque & (@mask?.opaque else all_blocks)
 }
 
 // The step for `blocks` of a layer, less those that its mask hides.
 fn masked_step(layer: Layer, paint: Paint, cell: Cell, blocks: Blocks) -> Step {
+  claim result.mode == layer.settings.mode and result.depth == layer.depth
+  claim every spot: Spot {
+    result.strength(spot)
+      == if has_bit(blocks, spot.place) { layer.strength(cell, spot) } else { 0 }
+  }
+
   settings = layer.settings
   step = Step { depth: layer.depth, paint, blocks, mode: settings.mode, opacity: settings.opacity }
   mask = layer.mask else return step
@@ -203,7 +227,7 @@ fn plan(
       tile = sheet.tiles.get(cell) else continue
       if (seen & tile.painted) == 0 { continue }
       step = masked_step(layer, :layer(tile), cell, seen & tile.painted)
-      uncovered[layer.depth] &= ~(tile.opaque & step.solid_blocks())
+      uncovered[layer.depth] &= ~step.covered_by(tile)
       if step.blocks != 0 { steps.push(step) }
     } else {
       step = masked_step(layer, :members, cell, seen)

@@ -1,7 +1,10 @@
 // One layer or group of a stack.
 
+import ./color { strength_of }
+import ./geometry { Cell }
 import ./pixel { Mode }
 import ./sheet { Sheet }
+import ./tile { Spot, level_in }
 
 pub type Id = distinct Int
 
@@ -43,6 +46,13 @@ spec fn are_same_sheets<n>(a: Sheet<n>?, b: Sheet<n>?) -> Bool {
 // Whether two paintings have exactly the same pixels, masks, settings and arrangement.
 pub spec fn are_same(a: [Layer], b: [Layer]) -> Bool {
   a.size == b.size and every at in 0..a.size { a[at].is_same_as(b[at]) }
+}
+
+// How much of a visible layer's pixel shows, by its opacity and its mask.
+pub spec fn Layer.strength(self, cell: Cell, spot: Spot) -> u16 {
+  mask = @mask else return strength_of(@settings.opacity, 255)
+  level = if mask.tiles.get(cell) is some(tile) { level_in(tile, spot) } else { mask.background }
+  strength_of(@settings.opacity, level)
 }
 
 pub fn Layer.is_group(self) -> Bool { @pixels is none }
