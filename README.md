@@ -128,6 +128,10 @@ Each proof is about the calls that return. None says that a call can't panic or 
 - A tile always knows exactly which of its blocks are painted and which are opaque, and painting
   one block never changes another that shared its storage.
 
+**Kept composites.** Every group has a bit in the sets that say what's out of date, whatever its id.
+Noting a rearrangement, or an edit to another layer, forgets every backdrop. That each edit is
+noted, and marks all that it affects, is only tested.
+
 **The pen's** loop ends, for any points that aren't refused.
 
 ## What's only tested
@@ -139,7 +143,8 @@ Each proof is about the calls that return. None says that a call can't panic or 
 - A hidden or fully transparent layer or group never changes the whole picture.
 - An edit recomposites only the tiles that it touches, and none if its layer is hidden.
 - The composites that are kept between edits never leave the picture out of date, even in a
-  long-lived painting with more than 16 groups and ids past 63.
+  long-lived painting with more than 16 groups and ids past 63, or after edits inside hidden
+  groups.
 - The history keeps the same steps as a plain one, under random limits on steps and bytes.
 - Each mode is within one level of its formula in floating point.
 

@@ -177,6 +177,30 @@ test "what's edited in a hidden group is there when it's shown" {
   expect stack.picture(corner) == red
 }
 
+test "what's edited in nested groups is there when they show again, however they were hidden" {
+  var stack = Stack(10, 10), groups = List<Id>(), place = Place.top
+
+  // The paper keeps the pane in use, and each group has enough members for its composite to be
+  // kept.
+  stack.write(stack.add_layer(), corner, [0, 0, 0, 255])
+  for _ in 0..3 {
+    group = stack.add_group(place: place)
+    groups.push(group)
+    place = :inside(group)
+    stack.write(stack.add_layer(place: place), corner, gray)
+  }
+
+  top = stack.add_layer(place: place)
+  expect stack.picture(corner) == gray
+  hidden = groups[each(0..3)]
+  stack.set_settings(hidden, each(Settings { is_visible: false }, Settings { opacity: 0 }))
+  if each(false, true) { _ = stack.refresh() }
+  stack.write(top, corner, red)
+  if each(false, true) { _ = stack.refresh() }
+  stack.set_settings(hidden, Settings {})
+  expect stack.picture(corner) == red
+}
+
 test "an edit beneath a slider's layer shows, even with no refresh until the next drag" {
   var stack = Stack(10, 10)
   (paper, _, top) = (stack.add_layer(), stack.add_layer(), stack.add_layer())

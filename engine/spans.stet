@@ -14,7 +14,12 @@ const most_spans = 16
 // A set of groups, with a bit for each. Several share each bit, so it may seem to have more.
 pub type Groups = u64
 
-fn flag_of(group: Id) -> Groups { u64(1) << Int(group).floor_mod(64) }
+fn flag_of(group: Id) -> Groups {
+  // A group with no bit would never be in a set, and so never go out of date.
+  claim result != 0
+
+  u64(1) << Int(group).floor_mod(64)
+}
 
 // The layers from `start` up to `end`, which are a group's members, or else a backdrop. A span
 // keeps its stamp for as long as what was kept of it can be brought up to date, and no other has
@@ -40,6 +45,10 @@ pub fn Spans.new() -> Spans { Spans {} }
 
 // Has to be called for any change to a layer's pixels, mask or look, even if it's hidden.
 pub fn Spans.note_edit(edit self, at: Size) {
+  // A backdrop only outlasts edits to the layer that it's beneath.
+  claim @focus == at
+  claim old @focus == at or every span in @chosen { span.group is not none }
+
   if @focus == at and @is_repeated { return }
   @is_repeated = @focus == at
   @focus = at
@@ -48,6 +57,9 @@ pub fn Spans.note_edit(edit self, at: Size) {
 
 // Has to be called when layers are added, removed or moved.
 pub fn Spans.note_rearrangement(edit self) {
+  claim @focus is none and not @is_settled
+  claim every span in @chosen { span.group is not none }
+
   (@focus, @is_repeated) = (none, false)
   @forget(span => span.group is none)
 }

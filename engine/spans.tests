@@ -47,3 +47,22 @@ test "only so many spans are kept" {
   expect spans.after_edit(outline(List.filled_by(90, at => Size(min(at % 3, 1)))), 0).size
     == most_spans
 }
+
+test "nor are more backdrops kept, in a deep nest of groups" {
+  // Twenty groups are each inside the last, and each has two layers at its bottom.
+  layers = outline(List.filled_by(61, at => Size(if at <= 20 { at } else { (62 - at) / 2 })))
+  var spans = Spans()
+  _ = spans.after_edit(layers, 20)
+  expect spans.after_edit(layers, 20).size == most_spans
+}
+
+test "each backdrop keeps its own stamp when the spans are chosen again" {
+  var layers = outline([0, 1, 1, 1, 0, 0]), spans = Spans()
+  for _ in 0..2 { _ = spans.after_edit(layers, 1) }
+  backdrops_before = spans.chosen.filter(span => span.group is none)
+  layers[0].settings.is_visible = false
+  _ = spans.groups_affected(layers, 1)
+  spans.settle(layers)
+  expect backdrops_before.size == 2
+  expect spans.chosen.filter(span => span.group is none) == backdrops_before
+}
