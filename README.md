@@ -111,6 +111,7 @@ Each proof is about the calls that return. None says that a call can't panic or 
 - After an edit, the history keeps the latest steps that fit its limits, and forgets none
   needlessly. It keeps at least one, unless the limit is 0 steps. How many bytes a step counts for
   is only tested.
+- `picture` and `refresh` change no layer, and nothing in the history.
 - No two layers share an id, and a new layer never gets one that was used before.
 
 **Pixels**

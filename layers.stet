@@ -185,6 +185,8 @@ pub fn Stack.mask(self, id: Id, area: Rect) -> List<u8> fails Refusal {
 
 // The composited picture. It's always up to date.
 pub fn Stack.picture(edit self, area: Rect) -> List<u8> fails Refusal {
+  claim identical(self, Stack { ..old self, composited: @composited })
+
   @check_within_canvas(area)
   @composited.pixels(@layers, area)
 }
@@ -192,6 +194,8 @@ pub fn Stack.picture(edit self, area: Rect) -> List<u8> fails Refusal {
 // Recomposites what the edits since the last refresh have affected, and returns those areas for
 // you to redraw. Each lies in one tile.
 pub fn Stack.refresh(edit self) -> List<Rect> {
+  claim identical(self, Stack { ..old self, composited: @composited })
+
   @composited.refresh(@layers).map(area => area.overlap(@canvas))
 }
 
@@ -367,11 +371,15 @@ pub fn unpremultiply(edit rgba: [u8]) fails Refusal {
 
 fn Stack.add(edit self, take settings: Settings, take pixels: Sheet<4>?, place: Place) -> Id {
   claim if succeeds { Int(result) == old @next_id < @next_id }
+  claim if succeeds {
+    any layer in @layers { layer.id == result }
+  }
 
   slot = @slot(place)
   id = Id(@next_id)
   @next_id += 1
   @commit(:insert(slot, [Layer { id, settings, pixels }]))
+  prove @layers[slot.at].id == id
   id
 }
 
