@@ -379,7 +379,6 @@ fn Stack.add(edit self, take settings: Settings, take pixels: Sheet<4>?, place: 
   id = Id(@next_id)
   @next_id += 1
   @commit(:insert(slot, [Layer { id, settings, pixels }]))
-  prove @layers[slot.at].id == id
   id
 }
 

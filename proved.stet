@@ -35,9 +35,7 @@ proof fn scales_as_plain(value: u8, strength: u8) {
 proof fn channel_blends_as_plain(mode: Mode, s: u16, sa: u16, d: u16, da: u16) {
   require s <= sa <= 255, d <= da <= 255
   claim blend(mode, s, sa, d, da)
-      == nearest(s * (255 - da) + d * (255 - sa) + mixed(mode, s, sa, d, da), 255) by {
-    cases mode
-  }
+    == nearest(s * (255 - da) + d * (255 - sa) + mixed(mode, s, sa, d, da), 255)
 
   claim over(sa, sa, da) == nearest(255 * (sa + da) - sa * da, 255)
 
@@ -61,8 +59,6 @@ proof fn overlaps_as_plain(mode: Mode, s: u16, sa: u16, d: u16, da: u16) {
   if mode is :soft_light and da > 0 {
     squared = quotient(d *% d, da)
     prove squared == nearest(d * d, da) <= d
-    prove 2 * d - squared <= da
-    prove sa * squared + 2 * s * (d - squared) <= sa * da
     prove sa *% squared +% 2 *% s *% (d -% squared) == sa * squared + 2 * s * (d - squared)
   }
 }

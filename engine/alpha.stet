@@ -27,7 +27,6 @@ pub fn find_overflow(rgba: [u8]) -> Size? {
     prove every index in 0..rgba.size / 4 { not overflows(rgba, index) } by {
       prove batches[index / (batch / 4)]
         == rgba[index / (batch / 4) * batch..min(rgba.size, (index / (batch / 4) + 1) * batch)]
-      prove not overflows(batches[index / (batch / 4)], index % (batch / 4))
     }
 
     return none

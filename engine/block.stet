@@ -240,12 +240,6 @@ pub inline fn store<n>(block: Block<n>, edit image: [u8], stride: Size) {
   }
 
   for half in 0..2 {
-    invariant if n == 4 and stride >= 4 * block_width {
-      every done in 0..half, channel in 0..n, k: Lane {
-        image[row_of(done, k) * stride + 4 * (k / 2) + channel] == level_at(block[channel], done, k)
-      }
-    }
-
     var channels = [[u16(0); lanes]; 4]
     for channel in 0..n { channels[channel] = widen(block[channel], half) }
     store_half(channels, half, edit image, stride)
@@ -283,15 +277,7 @@ inline fn store_row(row: Words, edit image: [u8], start: Size) {
     image[at] == (old image)[at] or 0 <= at - start < 4 * block_width
   }
 
-  for x in 0..block_width {
-    invariant every done in 0..x, channel in 0..4 {
-      image[start + 4 * done + channel] == byte_of(row[done], channel)
-    }
-
-    invariant every at in 0..image.size { image[at] == (old image)[at] or 0 <= at - start < 4 * x }
-
-    image.store_le32(start + 4 * x, row[x])
-  }
+  for x in 0..block_width { image.store_le32(start + 4 * x, row[x]) }
 }
 
 spec fn byte_of(word: u32, number: Int) -> Int {

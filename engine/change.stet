@@ -60,7 +60,7 @@ pub spec fn Change.leads(self, from: [Layer], to: [Layer]) -> Bool {
 // A change has only one result, apart from how the pixels are stored.
 pub proof fn Change.has_one_result(self, from: [Layer], a: [Layer], b: [Layer]) {
   require @leads(from, a), @leads(from, b)
-  claim are_same(a, b) by { cases self }
+  claim are_same(a, b)
 }
 
 // Nor does it matter how they were stored before.
@@ -71,8 +71,6 @@ pub proof fn Change.leads_from_same(self, from: [Layer], same: [Layer], to: [Lay
   if self is :remove(at) | :move(at, _) {
     prove outline.branch_end(same, at) == outline.branch_end(from, at)
   }
-
-  prove @leads(same, to) by { cases self }
 }
 
 // Makes a change, marks what it affects in the picture, and returns the change that undoes it.
@@ -99,7 +97,6 @@ pub fn apply(take change: Change, edit layers: List<Layer>, edit picture: Pictur
     }
     :remove(at) => {
       slot = Slot { at, depth: layers[at].depth }
-      proof if is_valid { outline.paste_undoes_cut(layers, at) }
       mark_layer(layers, at, edit picture)
       :insert(slot, cut(edit layers, at))
     }

@@ -64,12 +64,8 @@ pub fn cells_in(area: Rect) -> List<Cell> {
   var cells = List<Cell>()
   if area.is_empty() { return cells }
   for y in area.y.round_down(tile_side)..area.y + area.height by tile_side {
-    invariant every cell in cells { cell.y < y }
-    invariant every i in 0..cells.size, j in 0..i { cells[i] != cells[j] }
-
     for x in area.x.round_down(tile_side)..area.x + area.width by tile_side {
       invariant every cell in cells { cell.y < y or (cell.y == y and cell.x < x) }
-      invariant every i in 0..cells.size, j in 0..i { cells[i] != cells[j] }
 
       cells.push(Cell { x, y })
     }

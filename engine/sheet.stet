@@ -86,20 +86,12 @@ pub fn Sheet.exchange<n>(edit self, take patch: Patch<n>) -> Patch<n> {
 
   spec given = patch
   if patch.any(replacement => replacement.is_partial) {
-    patch.parallel_each((at, edit replacement) => {
-      invariant patch.size == given.size
-      invariant every i in 0..at { patch[i].completes(given[i], self) }
-      invariant every i in at..patch.size { identical(patch[i], given[i]) }
-
-      @complete(edit replacement)
-    })
+    patch.parallel_each((_, edit replacement) => @complete(edit replacement))
   }
 
   spec whole = patch
   prove every i in 0..patch.size { whole[i].completes(given[i], self) }
   for at, edit replacement in patch {
-    invariant patch.size == whole.size
-    invariant every i in at..patch.size { identical(patch[i], whole[i]) }
     invariant if has_each_cell_once(given) {
       every i in 0..at {
         cell = whole[i].damage.cell
@@ -176,7 +168,6 @@ fn Sheet.draft<n>(self, area: Rect, image: [u8], stride: Size) -> Patch<n> {
   cells = cells_in(area)
   drafts = parallel.map(cells, cell => @draft_cell(cell, area, image, stride))
   for at, drafted in take drafts {
-    invariant has_each_cell_once(patch)
     invariant every replacement in patch, later in at..cells.size {
       replacement.damage.cell != cells[later]
     }
@@ -193,7 +184,6 @@ fn Sheet.draft_cell<n>(self, cell: Cell, area: Rect, image: [u8], stride: Size) 
 
   part = area.overlap(cell.area())
   at = if stride == 0 { 0 } else { (part.y - area.y) * stride + (part.x - area.x) * n }
-  proof part_is_image<n>(image, at)
   @write_part(cell, part, image[at..], stride)
 }
 
@@ -211,7 +201,6 @@ pub fn Sheet.draft_pixels<n>(self, canvas: Rect, area: Rect, pixels: [u8]) -> Pa
   inside = area.overlap(canvas)
   if inside.is_empty() { return [] }
   at = ((inside.y - area.y) * area.width + inside.x - area.x) * n
-  proof part_is_image<n>(pixels, at)
   @draft(inside, pixels[at..], area.width * n)
 }
 
@@ -296,7 +285,6 @@ inline fn written<n>(was: Block<n>, area: Rect, part: Rect, image: [u8], stride:
   if part.contains(area) {
     at = (area.y - part.y) * stride + (area.x - part.x) * n
     for y in 0..block_height { image.prefetch(at + y * stride + tile_side * n) }
-    proof part_is_image<n>(image, at)
     loaded = block.load<n>(image[at..], stride)
     proof block_of_image(image[at..], stride, loaded)
     return loaded
@@ -306,6 +294,7 @@ inline fn written<n>(was: Block<n>, area: Rect, part: Rect, image: [u8], stride:
   block.store(was, edit spare, n * block_width)
   proof image_of_block(spare, was)
   each_shared_row<n>(area, part, stride, (in_block, in_image, size) => {
+    // Only whole pixels are copied, so no color ends up beside another pixel's alpha.
     invariant is_image<n>(spare)
 
     spec before = spare
@@ -314,7 +303,6 @@ inline fn written<n>(was: Block<n>, area: Rect, part: Rect, image: [u8], stride:
   })
 
   loaded = block.load<n>(spare, n * block_width)
-  proof block_of_image(spare, n * block_width, loaded)
   loaded
 }
 

@@ -292,7 +292,6 @@ simd fn Mark.lay_ink<n>(
   tile.reserve(if is_eraser { blocks & tile.painted } else { blocks })
   @originals.reserve(blocks & tile.painted & ~@changed.blocks)
   for place in places_in(blocks) {
-    invariant changed.cell == @changed.cell and (changed.rows != 0 or changed.blocks == 0)
     invariant every later: Place {
       if has_bit(_rest.left, later) { not has_bit(changed.blocks, later) }
     }

@@ -32,10 +32,6 @@ proof fn patches_from_same<n>(
   claim if patches(patch, from, to) and same.is_same_as(from) { patches(patch, same, to) }
 }
 
-proof fn part_is_image<n>(image: [u8], at: Int) {
-  claim if is_image<n>(image) and 0 <= at <= image.size and at % n == 0 { is_image<n>(image[at..]) }
-}
-
 proof fn pasted_is_image<n>(after: [u8], before: [u8], to: Int, image: [u8], from: Int, size: Int) {
   require is_image<n>(before), is_image<n>(image), to % n == 0, from % n == 0, size % n == 0
   require 0 <= size, 0 <= to <= before.size - size, 0 <= from <= image.size - size
@@ -52,9 +48,6 @@ proof fn block_of_image<n>(image: [u8], stride: Size, loaded: Block<n>) {
       block.level_at(loaded[channel], half, k) <= block.level_at(loaded[n - 1], half, k)
     } by {
       index = block.row_of(half, k) * (stride / 4) + k / 2
-      prove 4 * index == block.row_of(half, k) * stride + 4 * (k / 2) by {
-        cases block.row_of(half, k)
-      }
 
       prove not alpha.overflows(image, index)
     }
@@ -69,7 +62,6 @@ proof fn image_of_block<n>(image: [u8], stored: Block<n>) {
   if n == 4 {
     prove every index in 0..image.size / 4 { not alpha.overflows(image, index) } by {
       (half, k) = (index / 16 % 2, 2 * (index % 16) + index / 32)
-      prove block.row_of(half, k) * 64 + 4 * (k / 2) == 4 * index
       prove every channel in 0..n {
         image[4 * index + channel] == block.level_at(stored[channel], half, k)
       }
