@@ -1,7 +1,10 @@
 // What an edit costs should depend on the paint, and not on the size of the canvas.
 
-import layers { Brush, Point, Rect, Stack }
+import layers { Brush, Id, Ink, Point, Rect, Stack }
+import random
 import tasks
+import ./plain { Painting }
+import ./plain_brush
 
 // A test fails if its work goes over these.
 const modest = tasks.Limits { cpu: :total(10s), memory: 32 << 20 }
@@ -29,5 +32,96 @@ test "the largest eraser can be dragged over a large canvas with little paint" {
     stack.stroke(id, Brush { ink: :eraser, radius: 4095.0 }, [origin, Point { x: 9e3, y: 9e3 }])
     expect stack.picture(corner) == [0, 0, 0, 0]
     expect stack.undo() and stack.picture(corner) == [255, 0, 0, 255]
+  })
+}
+
+// A canvas of any size, with one masked layer. All of its paint is in the model's small area.
+type Sketch { rng: random.Rng, stack: Stack, id: Id, mask_level: u8, model: Painting }
+
+fn Sketch.new(seed: u32) -> Sketch {
+  var rng = random.new(seed)
+  side = 1 << rng.between(7, 20)
+  var stack = Stack(side, side)
+  (id, mask_level) = (stack.add_layer(), [u8(0), 90, 255][rng.below(3)])
+  stack.add_mask(id, mask_level)
+
+  // This has a corner of each of four tiles.
+  (x, y) = (64 * rng.between(1, side / 64 - 1), 64 * rng.between(1, side / 64 - 1))
+  model = plain.copy_of(stack, Rect { x: x - 8, y: y - 4, width: 16, height: 8 })
+  Sketch { rng, stack, id, mask_level, model }
+}
+
+// A distance of any magnitude, up to 2^bits.
+fn Sketch.any_distance(edit self, bits: Int) -> Int { @rng.below(1 << @rng.between(1, bits)) }
+
+// An area of any size, which may cover the paint, cut through it or miss it.
+fn Sketch.any_area(edit self) -> Rect {
+  (left, top) = (@any_distance(20), @any_distance(20))
+  Rect {
+    x: @model.area.x + 16 - left,
+    y: @model.area.y + 8 - top,
+    width: if @rng.chance(0.7) { left + @any_distance(20) } else { @any_distance(20) },
+    height: if @rng.chance(0.7) { top + @any_distance(20) } else { @any_distance(20) },
+  }
+}
+
+fn Sketch.fill(edit self, area: Rect, ink: Ink) {
+  @stack.fill(@id, area, ink)
+  (seen, pixel) = (@model.area, plain_brush.channels_of(ink))
+  edit image = @model.nodes[0].image(ink)
+  for index in 0..seen.width * seen.height {
+    (x, y) = (seen.x + index % seen.width, seen.y + index / seen.width)
+    if area.x <= x < area.x + area.width and area.y <= y < area.y + area.height {
+      image[index * pixel.size..(index + 1) * pixel.size].copy_from(pixel)
+    }
+  }
+}
+
+// A brush of any size passes near the paint, in one call or in two.
+fn Sketch.stroke(edit self, ink: Ink) {
+  radius = 0.5 + F64(min(@any_distance(13), 4094))
+  brush = Brush { ink, radius, hardness: u8(@rng.below(256)), flow: 99, spacing: 1.0 }
+  points = List.filled_by(2, _ => Point {
+    x: F64(@model.area.x + 8) + radius * (2.0 * @rng.float() - 1.0),
+    y: F64(@model.area.y + 4) + radius * (2.0 * @rng.float() - 1.0),
+  })
+
+  first = @rng.between(1, 2)
+  @stack.stroke(@id, brush, points[..first])
+  @stack.extend_stroke(points[first..])
+  plain_brush.draw(edit @model.nodes[0].image(ink), @model.area, brush, points)
+}
+
+fn Sketch.check(edit self) {
+  _ = @stack.refresh()
+  expect plain.copy_of(@stack, @model.area) == @model
+  expect @stack.picture(@model.area) == @model.picture()
+}
+
+test "edits that add little paint are right and cheap, whatever their size" (seed: u32) {
+  tasks.isolated(limits: modest, () => {
+    var sketch = Sketch(seed)
+    for _ in 0..8 {
+      (paint, blank) = if sketch.rng.chance(0.5) {
+        (Ink.color(200, 100, 0), Ink.eraser)
+      } else {
+        (Ink.mask(170), Ink.mask(sketch.mask_level))
+      }
+
+      if sketch.rng.chance(0.7) { sketch.fill(sketch.model.area, paint) }
+      before = sketch.model
+      if sketch.rng.chance(0.7) {
+        sketch.fill(sketch.any_area(), blank)
+      } else {
+        sketch.stroke(blank)
+      }
+
+      sketch.check()
+      if sketch.rng.chance(0.3) {
+        expect sketch.stack.undo()
+        sketch.model = before
+        sketch.check()
+      }
+    }
   })
 }
