@@ -46,7 +46,15 @@ spec fn has_pixel(area: Rect, x: Int, y: Int) -> Bool {
   area.x <= x < area.x + area.width and area.y <= y < area.y + area.height
 }
 
-// Visits the cells that have a pixel in `area`, in reading order.
+// How many cells have a pixel in `area`.
+pub fn cell_count(area: Rect) -> Int {
+  if area.is_empty() { return 0 }
+  columns = (area.x + area.width).ceil_div(tile_side) - area.x.floor_div(tile_side)
+  rows = (area.y + area.height).ceil_div(tile_side) - area.y.floor_div(tile_side)
+  columns * rows
+}
+
+// Visits those cells, in reading order.
 pub fn each_cell(area: Rect, visit: fn(Cell)) {
   require area.x >= 0, area.y >= 0
 
@@ -59,7 +67,7 @@ pub fn each_cell(area: Rect, visit: fn(Cell)) {
 // The same cells, as a list.
 pub fn cells_in(area: Rect) -> List<Cell> {
   require area.x >= 0, area.y >= 0
-  claim every i in 0..result.size, j in 0..i { result[i] != result[j] }
+  claim are_distinct(result)
 
   var cells = List<Cell>()
   if area.is_empty() { return cells }
@@ -72,6 +80,10 @@ pub fn cells_in(area: Rect) -> List<Cell> {
   }
 
   cells
+}
+
+pub spec fn are_distinct(cells: [Cell]) -> Bool {
+  every i in 0..cells.size, j in 0..i { cells[i] != cells[j] }
 }
 
 pub fn Cell.area(self) -> Rect { Rect { x: @x, y: @y, width: tile_side, height: tile_side } }

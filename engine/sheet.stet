@@ -5,7 +5,7 @@ part proofs/sheet
 import parallel
 import ./alpha
 import ./block { Block, Vector, block_height, block_width }
-import ./geometry { Cell, Rect, cells_in, each_part, tile_side }
+import ./geometry { Cell, Rect, are_distinct, cell_count, cells_in, each_part, tile_side }
 import ./tile {
   Blocks, Builder, Place, Rows, Tile, all_blocks, bit, blocks_in, left_of, places_in, top_of,
 }
@@ -158,14 +158,26 @@ pub fn patch_bytes<n>(patch: [Replacement<n>]) -> Size {
   patch.count(replacement => replacement.tile is not none) * tile_bytes<n>()
 }
 
-// The patch that copies an image to `area`. The image starts at the area's first pixel, and its
-// rows are `stride` bytes apart. If that's 0, the image is one row, which every cell starts again.
-fn Sheet.draft<n>(self, area: Rect, image: [u8], stride: Size) -> Patch<n> {
-  proved require is_image<n>(image) and stride % n == 0
+// Whether an ink is the background, and so changes nothing where there's no tile.
+pub fn Sheet.is_erased_by<n>(self, ink: [u8; n]) -> Bool { ink == [@background; n] }
+
+// The cells of `area` that have a tile. Either may far outnumber the other, so it goes through the
+// fewer.
+fn Sheet.stored_cells_in<n>(self, area: Rect) -> List<Cell> {
+  claim are_distinct(result)
+
+  if cell_count(area) < @tiles.size { return cells_in(area).filter(cell => @tiles.has(cell)) }
+  @tiles.keys().filter(cell => not area.overlap(cell.area()).is_empty())
+}
+
+// The patch that copies an image to some cells of `area`. The image starts at the area's first
+// pixel, and its rows are `stride` bytes apart. If that's 0, the image is one row, which every cell
+// starts again.
+fn Sheet.draft<n>(self, cells: [Cell], area: Rect, image: [u8], stride: Size) -> Patch<n> {
+  proved require are_distinct(cells) and is_image<n>(image) and stride % n == 0
   claim has_each_cell_once(result)
 
   var patch = Patch<n>()
-  cells = cells_in(area)
   drafts = parallel.map(cells, cell => @draft_cell(cell, area, image, stride))
   for at, drafted in take drafts {
     invariant every replacement in patch, later in at..cells.size {
@@ -201,7 +213,7 @@ pub fn Sheet.draft_pixels<n>(self, canvas: Rect, area: Rect, pixels: [u8]) -> Pa
   inside = area.overlap(canvas)
   if inside.is_empty() { return [] }
   at = ((inside.y - area.y) * area.width + inside.x - area.x) * n
-  @draft(inside, pixels[at..], area.width * n)
+  @draft(cells_in(inside), inside, pixels[at..], area.width * n)
 }
 
 // The patch that sets every pixel of `area` to `ink`.
@@ -209,7 +221,8 @@ pub fn Sheet.draft_fill<n>(self, area: Rect, ink: [u8; n]) -> Patch<n> {
   proved require block.is_color(ink)
   claim has_each_cell_once(result)
 
-  @draft(area, ink.repeat(tile_side), 0)
+  cells = if @is_erased_by(ink) { @stored_cells_in(area) } else { cells_in(area) }
+  @draft(cells, area, ink.repeat(tile_side), 0)
 }
 
 // The pixels of `area`, row by row.
