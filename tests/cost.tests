@@ -78,9 +78,9 @@ fn Sketch.fill(edit self, area: Rect, ink: Ink) {
 }
 
 // A brush of any size passes near the paint, in one call or in two.
-fn Sketch.stroke(edit self, ink: Ink) {
+fn Sketch.stroke(edit self, ink: Ink, opacity: u8 = 255, flow: u8 = 99) {
   radius = 0.5 + F64(min(@any_distance(13), 4094))
-  brush = Brush { ink, radius, hardness: u8(@rng.below(256)), flow: 99, spacing: 1.0 }
+  brush = Brush { ink, radius, hardness: u8(@rng.below(256)), opacity, flow, spacing: 1.0 }
   points = List.filled_by(2, _ => Point {
     x: F64(@model.area.x + 8) + radius * (2.0 * @rng.float() - 1.0),
     y: F64(@model.area.y + 4) + radius * (2.0 * @rng.float() - 1.0),
@@ -110,10 +110,11 @@ test "edits that add little paint are right and cheap, whatever their size" (see
 
       if sketch.rng.chance(0.7) { sketch.fill(sketch.model.area, paint) }
       before = sketch.model
-      if sketch.rng.chance(0.7) {
-        sketch.fill(sketch.any_area(), blank)
-      } else {
-        sketch.stroke(blank)
+      match sketch.rng.below(12) {
+        0..=2 => sketch.stroke(blank)
+        3 => sketch.stroke(paint, opacity: 0)
+        4 => sketch.stroke(paint, flow: 0)
+        else => sketch.fill(sketch.any_area(), blank)
       }
 
       sketch.check()
