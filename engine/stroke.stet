@@ -128,7 +128,7 @@ pub fn Stroke.draw<n>(
   proved require @can_restore(sheet)
   claim @can_restore(sheet) and identical(@start, old @start)
 
-  is_erasing = sheet.is_erased_by(@ink)
+  adds_paint = @brush.opacity > 0 and @brush.flow > 0 and not sheet.is_erased_by(@ink)
   var jobs = List<Job<n>>()
   for point in points {
     invariant are_shared_out(jobs, @marks, sheet, @start, 0)
@@ -140,8 +140,8 @@ pub fn Stroke.draw<n>(
       each_cell(bounds, cell => {
         invariant are_shared_out(jobs, @marks, sheet, @start, 0)
 
-        // A mark takes memory, so none is made where there was never anything to erase.
-        if is_erasing and not sheet.tiles.has(cell) and not @marks.has(cell) { return }
+        // A mark takes memory, so none is made in a cell that's sure to stay blank.
+        if not (adds_paint or sheet.tiles.has(cell) or @marks.has(cell)) { return }
         edit holder = @marks.get_or_insert(cell, :untouched)
         if holder is :job(at) { return jobs[at].dabs.push(dab) }
         mark = if replace(edit holder, :job(jobs.size)) is :stroke(made) {
