@@ -126,3 +126,15 @@ test "edits that add little paint are right and cheap, whatever their size" (see
     }
   })
 }
+
+// A few tiles need less than this, with a stroke's marks on them.
+const tight = tasks.Limits { ..modest, memory: 512 << 10 }
+
+test "a long, closely spaced stroke can be drawn in one call" {
+  scribble = List.filled_by(60, i => Point { x: F64(i % 2 * 128), y: F64(2 * i) })
+  tasks.isolated(limits: tight, () => {
+    var stack = Stack(128, 128)
+    stack.stroke(stack.add_layer(), Brush { ..pencil, radius: 30.0, spacing: 0.0 }, scribble)
+    expect stack.picture(corner) == [255, 0, 0, 255]
+  })
+}
