@@ -138,3 +138,37 @@ test "a long, closely spaced stroke can be drawn in one call" {
     expect stack.picture(corner) == [255, 0, 0, 255]
   })
 }
+
+test "a stroke's memory depends on its area, and not on its length" (seed: u32) {
+  var rng = random.new(seed)
+  brush = Brush {
+    ink: [Ink.color(200, 100, 0), Ink.eraser, Ink.mask(30)][rng.below(3)],
+    radius: F64(1 << rng.below(12)),
+    hardness: u8(rng.below(256)),
+    flow: u8(rng.between(1, 1 << rng.below(8))),
+    spacing: if rng.chance(0.7) { 0.0 } else { rng.float() },
+  }
+
+  // A large brush makes thousands of dabs between two points, and a small one needs many points.
+  count = if brush.radius > 100.0 { 3 } else { 2 + rng.below(1 << rng.below(8)) }
+  path = List.filled_by(count, _ => Point {
+    x: 64.0 + (64.0 + brush.radius) * (2.0 * rng.float() - 1.0),
+    y: 4.0 * rng.float(),
+  })
+
+  (first, seen) = (rng.between(0, path.size), Rect { x: 63, y: 0, width: 2, height: 1 })
+  var primed = Stack(128, 4)
+  id = primed.add_layer()
+  primed.add_mask(id)
+  primed.fill(id, primed.canvas, :color(9, 9, 9))
+  drawn = tasks.isolated(limits: tight, () => {
+    var stack = copy primed
+    stack.stroke(id, brush, path[..first])
+    stack.extend_stroke(path[first..])
+    plain.copy_of(stack, seen)
+  })
+
+  var expected = plain.copy_of(primed, seen)
+  plain_brush.draw(edit expected.nodes[0].image(brush.ink), seen, brush, path)
+  expect drawn == expected
+}
