@@ -9,6 +9,10 @@ import ./sheet {
 }
 import ./tile { Blocks, Place, Tile, bit, places_in }
 
+// A job lists every dab that reaches its cell, so they're laid down this many at a time. The list
+// is then smaller than the cell's coverage, however long the stroke is.
+const most_dabs = 256
+
 // A stroke paints on the sheet's own tiles, and saves each block as it first changes it. Each part
 // of the stroke is laid on those originals, so the result doesn't depend on how the points were
 // divided among calls.
@@ -117,7 +121,8 @@ pub fn Stroke.new<n>(brush: Brush, ink: [u8; n], sheet: Sheet<n>) -> Stroke<n> {
   Stroke { brush, ink, start: proof_only(sheet) }
 }
 
-// Carries on through some valid points, and returns what that changed in the sheet.
+// Carries on through some valid points, and returns what that changed in the sheet. A cell may be
+// listed more than once.
 pub fn Stroke.draw<n>(
   edit self,
   edit sheet: Sheet<n>,
@@ -128,31 +133,53 @@ pub fn Stroke.draw<n>(
   proved require @can_restore(sheet)
   claim @can_restore(sheet) and identical(@start, old @start)
 
+  brush = @brush
+  var pen = @pen, dabs = List<Dab>(), damage = List<Damage>()
+  for point in points {
+    invariant @can_restore(sheet) and identical(@start, old @start)
+
+    pen.move_to(point, brush, dab => {
+      invariant @can_restore(sheet) and identical(@start, old @start)
+
+      dabs.push(dab)
+      if dabs.size < most_dabs { return }
+      @paint(edit sheet, canvas, dabs, edit damage)
+      dabs.clear()
+    })
+  }
+
+  @pen = pen
+  @paint(edit sheet, canvas, dabs, edit damage)
+  damage
+}
+
+// Lays down some dabs, with a job for each cell, and adds what they changed to `damage`.
+fn Stroke.paint<n>(
+  edit self,
+  edit sheet: Sheet<n>,
+  canvas: Rect,
+  dabs: [Dab],
+  edit damage: List<Damage>,
+) {
+  proved require @can_restore(sheet)
+  claim @can_restore(sheet) and identical(@start, old @start)
+
   adds_paint = @brush.opacity > 0 and @brush.flow > 0 and not sheet.is_erased_by(@ink)
   var jobs = List<Job<n>>()
-  for point in points {
+  for dab in dabs {
     invariant are_shared_out(jobs, @marks, sheet, @start, 0)
 
-    @pen.move_to(point, @brush, dab => {
+    bounds = dab.bounds(canvas) else continue
+    each_cell(bounds, cell => {
       invariant are_shared_out(jobs, @marks, sheet, @start, 0)
 
-      bounds = dab.bounds(canvas) else return
-      each_cell(bounds, cell => {
-        invariant are_shared_out(jobs, @marks, sheet, @start, 0)
-
-        // A mark takes memory, so none is made in a cell that's sure to stay blank.
-        if not (adds_paint or sheet.tiles.has(cell) or @marks.has(cell)) { return }
-        edit holder = @marks.get_or_insert(cell, :untouched)
-        if holder is :job(at) { return jobs[at].dabs.push(dab) }
-        mark = if replace(edit holder, :job(jobs.size)) is :stroke(made) {
-          some(made)
-        } else {
-          none
-        }
-
-        tile = sheet.tiles.swap_remove(cell)
-        jobs.push(Job { dabs: [dab], mark, tile, changed: Damage { cell } })
-      })
+      // A mark takes memory, so none is made in a cell that's sure to stay blank.
+      if not (adds_paint or sheet.tiles.has(cell) or @marks.has(cell)) { return }
+      edit holder = @marks.get_or_insert(cell, :untouched)
+      if holder is :job(at) { return jobs[at].dabs.push(dab) }
+      mark = if replace(edit holder, :job(jobs.size)) is :stroke(made) { some(made) } else { none }
+      tile = sheet.tiles.swap_remove(cell)
+      jobs.push(Job { dabs: [dab], mark, tile, changed: Damage { cell } })
     })
   }
 
@@ -163,7 +190,6 @@ pub fn Stroke.draw<n>(
     job.run(@brush, @ink, background, canvas, @start)
   })
 
-  var damage = List<Damage>()
   spec finished = jobs
   for at, job in take jobs {
     invariant are_shared_out(finished, @marks, sheet, @start, at)
@@ -174,8 +200,6 @@ pub fn Stroke.draw<n>(
     @bytes += job.bytes
     if job.changed.rows != 0 { damage.push(job.changed) }
   }
-
-  damage
 }
 
 // Returns the patch that undoes the whole stroke.

@@ -71,3 +71,14 @@ test "a stroke's undo holds just the blocks that it changed, and brings back a d
   _ = sheet.exchange(undo)
   expect sheet.pixels(canvas) == before
 }
+
+test "each dab of a long line is laid down once, and reported" {
+  count = each(most_dabs - 1, most_dabs, most_dabs + 1, 3 * most_dabs + 7)
+  area = Rect { x: 0, y: 0, width: count, height: 1 }
+  brush = Brush { ink: :mask(255), radius: 0.5, flow: 100, spacing: 2.0 }
+  var sheet = Sheet<1> {}, stroke = Stroke<1>(brush, [255], sheet)
+  line = [Point { x: 0.5, y: 0.5 }, Point { x: F64(count), y: 0.5 }]
+  damage = stroke.draw(edit sheet, area, line)
+  expect sheet.pixels(area) == List.filled(count, u8(100))
+  expect Set.of(damage.map(part => part.cell)) == Set.of(geometry.cells_in(area))
+}
