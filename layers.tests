@@ -105,6 +105,16 @@ test "a stroke counts each tile that it replaces once, as soon as it does" {
   expect stack.undo_count() == 1
 }
 
+test "a mask that's painted back to its first level costs no undos to remove" {
+  level = each(u8(0), 128, 255)
+  var stack = Stack(64, 64, HistoryLimit { bytes: 64 * 64 })
+  id = stack.add_layer()
+  stack.add_mask(id, level)
+  for painted in [u8(7), level] { stack.fill(id, stack.canvas, :mask(painted)) }
+  stack.remove_mask(id)
+  expect stack.undo_count() == 5
+}
+
 test "a stack can keep no history" {
   var stack = Stack(10, 10, HistoryLimit { steps: 0 })
   stack.write(stack.add_layer(), corner, red)
