@@ -42,9 +42,9 @@ test "a patch has only what changes, and a tile knows where it's painted and opa
 }
 
 test "a tile that's cleared is dropped" {
-  background = each(u8(0), 255)
+  background = u8(each(0..256))
   var sheet = Sheet<1> { background }
-  _ = sheet.set(canvas, [100])
+  _ = sheet.set(canvas, [background ^ 1])
   expect sheet.tiles.size == 6
   _ = sheet.set(canvas, [background])
   expect sheet.tiles.is_empty()

@@ -82,3 +82,17 @@ test "each dab of a long line is laid down once, and reported" {
   expect sheet.pixels(area) == List.filled(count, u8(100))
   expect Set.of(damage.map(part => part.cell)) == Set.of(geometry.cells_in(area))
 }
+
+test "a tile is kept just as long as some pixel differs from the background" {
+  background = u8(each(0..256))
+  var sheet = Sheet<1> { background }
+  for x in [0, 63, 64] {
+    _ = sheet.exchange(sheet.draft_fill(Rect { x, y: x, width: 1, height: 1 }, [background ^ 1]))
+  }
+
+  var stroke = Stroke<1>(Brush { ink: :mask(background), radius: 2.0 }, [background], sheet)
+  _ = stroke.draw(edit sheet, canvas, [Point { x: 0.5, y: 0.5 }])
+  expect sheet.tiles.size == 2
+  _ = stroke.draw(edit sheet, canvas, [Point { x: 66.0, y: 66.0 }])
+  expect sheet.tiles.is_empty()
+}

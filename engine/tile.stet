@@ -202,9 +202,7 @@ pub inline fn Builder.finish<n>(self) -> Tile<n> {
 
 // Whether a sheet with this background has no need of the tile.
 pub fn Tile.is_background<n>(self, level: u8) -> Bool {
-  claim if result {
-    every place: Place { @block(place) == block.solid([level; n]) }
-  }
+  claim result == every place: Place { @block(place) == block.solid([level; n]) }
 
   (level == 0 and @painted == 0) or (n == 1 and level == 255 and @opaque == all_blocks)
 }

@@ -63,8 +63,7 @@ pub fn History.record(edit self, painting: Painting) {
   @now = steps
 }
 
-// A tile takes memory if it differs from how its layer or mask started. In a mask that started
-// partly see-through, it goes on doing so if it's painted back.
+// A tile takes memory if it differs from how its layer or mask started.
 fn Version.add_tiles(edit self, nodes: [Node], before: Version) {
   area = @painting.area
   for node in nodes {
@@ -84,7 +83,7 @@ fn Version.add_tiles(edit self, nodes: [Node], before: Version) {
         if node.mask is some(levels) {
           (tile, start) = (Tile { id: node.id, is_mask: true, x, y }, @mask_levels[node.id])
           part = cut_tile(levels, area, x, y, 1)
-          if part != List.filled(part.size, start) or (0 < start < 255 and before.tiles.has(tile)) {
+          if part != List.filled(part.size, start) {
             @tiles[tile] = part
           }
         }
