@@ -21,8 +21,7 @@
 - The latest edit can always be undone, however large, unless the limit is 0 steps. The limit on
   bytes counts the tiles kept for undo, and not those kept for redo.
 - An edit counts for each tile that it changes or removes, unless that tile was blank. A mask's
-  tile is blank if it's all the level that the mask started at. But if that level isn't 0 or 255, a
-  tile that has been drawn on is never blank again.
+  tile is blank if it's all the level that the mask started at.
 - Strokes, fills and writes may hang over the canvas's edge, and are cut to it. A read may not.
 - A pen point may be up to 2^21 pixels from the origin, and its pressure is from 0 to 1.
 - A hidden layer can be drawn on.

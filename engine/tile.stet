@@ -204,7 +204,11 @@ pub inline fn Builder.finish<n>(self) -> Tile<n> {
 pub fn Tile.is_background<n>(self, level: u8) -> Bool {
   claim result == every place: Place { @block(place) == block.solid([level; n]) }
 
-  (level == 0 and @painted == 0) or (n == 1 and level == 255 and @opaque == all_blocks)
+  if @painted == 0 { return level == 0 }
+  blank = block.solid([level; n])
+
+  // Nearly every tile differs in its first painted block.
+  @block(masks.first_set_bit(@painted)) == blank and every place in 0..64 { @block(place) == blank }
 }
 
 pub inline fn Tile.block<n>(self, place: Place) -> Block<n> {

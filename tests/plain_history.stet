@@ -83,9 +83,7 @@ fn Version.add_tiles(edit self, nodes: [Node], before: Version) {
         if node.mask is some(levels) {
           (tile, start) = (Tile { id: node.id, is_mask: true, x, y }, @mask_levels[node.id])
           part = cut_tile(levels, area, x, y, 1)
-          if part != List.filled(part.size, start) {
-            @tiles[tile] = part
-          }
+          if part != List.filled(part.size, start) { @tiles[tile] = part }
         }
       }
     }
