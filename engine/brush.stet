@@ -52,52 +52,64 @@ pub fn Dab.bounds(self, canvas: Rect) -> Rect? {
   Rect { x: left, y: top, width: right - left, height: bottom - top }
 }
 
-// Where a pen is, and how far it has to go before its next dab.
-pub type Pen { last: Point? = none, until_dab: F64 = 0.0 }
+// No line between valid points has more steps than this.
+const most_steps = 50_000_000
+
+// Where a pen's line starts, and how far along it the next dab is.
+pub type Pen {
+  last: Point? = none,
+  until_dab: F64 = 0.0,
+  // How many steps it has taken along that line.
+  steps: ProofOnly<Int> = proof_only(0),
+}
   claim if @last is some(point) { point.is_valid() }
-  claim @until_dab >= 0.0
+  claim 0 <= @steps <= most_steps and @until_dab >= F64(@steps) * 0.2
+
+pub spec fn Pen.steps_left(self) -> Int { most_steps - @steps }
 
 pub fn Pen.new() -> Pen { Pen {} }
 
-// Moves in a straight line to a valid point, and calls `visit` for each dab on the way.
-pub fn Pen.move_to(edit self, to: Point, brush: Brush, visit: fn(Dab)) {
+// Moves in a straight line to a valid point, and adds the dabs on the way. If there come to be
+// `most` dabs it stops and returns false, and a call with the same point carries on from there.
+pub fn Pen.move_to(edit self, to: Point, brush: Brush, edit dabs: List<Dab>, most: Size) -> Bool {
   proved require to.is_valid()
   claim terminates
+  claim result or 0 <= @steps_left() < (old self).steps_left()
 
-  from = replace(edit @last, to) else {
-    @until_dab = dab_at(to, brush, visit)
-    return
+  from = @last else {
+    self = Pen { last: to, until_dab: dab_at(to, brush, edit dabs) }
+    return true
   }
 
   (dx, dy) = (to.x - from.x, to.y - from.y)
   length = (dx * dx + dy * dy).sqrt()
-
-  spec var passes = 0
   while @until_dab <= length {
-    invariant 0 <= passes <= 50_000_000 and @until_dab >= F64(passes) * 0.2
-    decreases 50_000_000 - passes
+    invariant old @steps <= @steps <= most_steps and @until_dab >= F64(@steps) * 0.2
 
-    spec passes += 1
+    spec left = most_steps - @steps
+
+    decreases left
+
+    @steps = proof_only(@steps + 1)
     part = @until_dab / length
     pressure = from.pressure + (to.pressure - from.pressure) * part
-    @until_dab += dab_at(
-      Point { x: from.x + dx * part, y: from.y + dy * part, pressure },
-      brush,
-      visit,
-    )
+    point = Point { x: from.x + dx * part, y: from.y + dy * part, pressure }
+    @until_dab += dab_at(point, brush, edit dabs)
+    if dabs.size >= most { return false }
   }
 
-  @until_dab -= length
+  self = Pen { last: to, until_dab: @until_dab - length }
+  true
 }
 
-// Makes one dab, unless it's too small to have a size, and returns the distance to the next.
-fn dab_at(point: Point, brush: Brush, visit: fn(Dab)) -> F64 {
+// Adds one dab, unless it's too small to have a size, and returns the distance to the next.
+fn dab_at(point: Point, brush: Brush, edit dabs: List<Dab>) -> F64 {
   claim result >= min_gap
 
   radius = brush.radius * point.pressure
   dab = Dab { x: to_subpixels(point.x), y: to_subpixels(point.y), radius: to_subpixels(radius) }
   if dab.radius == 0 { return min_gap }
-  visit(dab)
+  dabs.push(dab)
   gap = brush.spacing * radius
   if gap > min_gap { gap } else { min_gap }
 }

@@ -1,10 +1,12 @@
 fn dabs(brush: Brush, points: [Point]) -> List<(Int, Int, Int)> {
-  var pen = Pen {}, made = List<(Int, Int, Int)>()
+  // The pen makes the same dabs whether or not it stops after each.
+  most = each(1, 1000)
+  var pen = Pen {}, made = List<Dab>()
   for point in points {
-    pen.move_to(point, brush, dab => made.push((dab.x, dab.y, dab.radius)))
+    while not pen.move_to(point, brush, edit made, most) {}
   }
 
-  made
+  made.map(dab => (dab.x, dab.y, Int(dab.radius)))
 }
 
 const wide = Brush { ink: :eraser, radius: 4.0, spacing: 0.5 }

@@ -133,22 +133,19 @@ pub fn Stroke.draw<n>(
   proved require @can_restore(sheet)
   claim @can_restore(sheet) and identical(@start, old @start)
 
-  brush = @brush
-  var pen = @pen, dabs = List<Dab>(), damage = List<Damage>()
+  var dabs = List<Dab>(), damage = List<Damage>()
   for point in points {
     invariant @can_restore(sheet) and identical(@start, old @start)
 
-    pen.move_to(point, brush, dab => {
+    while not @pen.move_to(point, @brush, edit dabs, most_dabs) {
       invariant @can_restore(sheet) and identical(@start, old @start)
+      decreases @pen.steps_left()
 
-      dabs.push(dab)
-      if dabs.size < most_dabs { return }
       @paint(edit sheet, canvas, dabs, edit damage)
       dabs.clear()
-    })
+    }
   }
 
-  @pen = pen
   @paint(edit sheet, canvas, dabs, edit damage)
   damage
 }
