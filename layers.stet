@@ -148,6 +148,9 @@ pub type Stack {
     }
   }
 
+  // The history's limits stay those that the caller chose.
+  claim every pub method { @history.limit == old @history.limit }
+
   // A call that's refused changes nothing.
   claim every pub method {
     if fails { identical(self, old self) }
@@ -155,6 +158,8 @@ pub type Stack {
 
 // An empty stack, whose picture is transparent.
 pub fn Stack.new(width: Side, height: Side, limit: HistoryLimit = HistoryLimit {}) -> Stack {
+  claim result.history.limit == limit
+
   canvas = Rect { x: 0, y: 0, width, height }
   Stack { canvas, layers: [], composited: Picture(), history: History(limit), next_id: 1 }
 }
@@ -351,8 +356,17 @@ pub fn Stack.redo(edit self) -> Bool {
   @history.redo(edit @layers, edit @composited)
 }
 
-pub fn Stack.undo_count(self) -> Size { @history.undo_count() }
-pub fn Stack.redo_count(self) -> Size { @history.redo_count() }
+pub fn Stack.undo_count(self) -> Size {
+  claim result == @history.past().size
+
+  @history.undo_count()
+}
+
+pub fn Stack.redo_count(self) -> Size {
+  claim result == @history.future().size
+
+  @history.redo_count()
+}
 
 // Converts pixels with straight alpha, as most image files have, to what `write` takes.
 pub fn premultiply(edit rgba: [u8]) {

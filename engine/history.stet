@@ -17,7 +17,7 @@ type Undo { change: Change, goal: Version, bytes: Size }
 type Redo { change: Change, goal: Version }
 
 pub type History {
-  limit: Limit,
+  pub readonly limit: Limit,
   // Each list ends with the change that would be made next.
   undos: Deque<Undo>,
   redos: List<Redo>,
