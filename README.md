@@ -108,6 +108,10 @@ Each proof is about the calls that return. None says that a call can't panic or 
   only tested, and so is that an edit makes the change that was asked for.
 - An edit that isn't refused is one step of the history, and clears the redos. `extend_stroke` adds
   no step. A refused call leaves the stack exactly as it was, including its history.
+- A call on a stack is refused just when it can't be done: it needs a layer, a group, pixels, a mask
+  or a stroke that isn't there, adds a second mask, puts a group inside itself, reads outside the
+  canvas, or is given bad pixels or points. Which `Refusal` it gives, and just where a pen point's
+  range ends, are only tested.
 - After an edit, the history keeps the latest steps that fit its limits, and forgets none
   needlessly. It keeps at least one, unless the limit is 0 steps. How many bytes a step counts for
   is only tested.

@@ -114,6 +114,44 @@ spec fn has_ids_below(layers: [Layer], limit: Int) -> Bool {
   every layer in layers { Int(layer.id) < limit }
 }
 
+// These say what a call needs if it's not to be refused.
+spec fn find_layer(layers: [Layer], id: Id) -> Layer? {
+  if layers.find_where(layer => layer.id == id) is some(at) { some(layers[at]) } else { none }
+}
+
+spec fn has_id(layers: [Layer], id: Id) -> Bool { find_layer(layers, id) is not none }
+
+spec fn has_pixels(layers: [Layer], id: Id) -> Bool {
+  find_layer(layers, id) is some(layer) and layer.pixels is not none
+}
+
+spec fn has_mask(layers: [Layer], id: Id) -> Bool {
+  find_layer(layers, id) is some(layer) and layer.mask is not none
+}
+
+spec fn takes_ink(layers: [Layer], id: Id, ink: Ink) -> Bool {
+  if ink is :mask(_) { has_mask(layers, id) } else { has_pixels(layers, id) }
+}
+
+spec fn has_place(layers: [Layer], place: Place) -> Bool {
+  match place {
+    :top | :bottom => true
+    :above(id) | :below(id) => has_id(layers, id)
+    :inside(id) => has_id(layers, id) and not has_pixels(layers, id)
+  }
+}
+
+// Whether a place is within a group, at any depth.
+spec fn is_within(layers: [Layer], place: Place, id: Id) -> Bool {
+  at = layers.find_where(layer => layer.id == id) else return false
+  branch = outline.branch_at(layers, at)
+  match place {
+    :top | :bottom => false
+    :above(anchor) | :below(anchor) => anchor != id and has_id(branch, anchor)
+    :inside(group) => has_id(branch, group)
+  }
+}
+
 // Each call that edits a stack, apart from `extend_stroke`, is one step of its history, even if it
 // changed nothing.
 pub type Stack {
@@ -175,21 +213,30 @@ pub fn Stack.entries(self) -> List<Entry> {
   })
 }
 
-pub fn Stack.settings(self, id: Id) -> Settings fails Refusal { @layers[@position(id)].settings }
+pub fn Stack.settings(self, id: Id) -> Settings fails Refusal {
+  claim succeeds == has_id(@layers, id)
+
+  @layers[@position(id)].settings
+}
 
 // A layer's own pixels, before its settings and its mask apply.
 pub fn Stack.pixels(self, id: Id, area: Rect) -> List<u8> fails Refusal {
+  claim succeeds == (has_pixels(@layers, id) and @canvas.contains(area))
+
   @check_within_canvas(area)
   @pixels_at(@position(id)).pixels(area)
 }
 
 pub fn Stack.mask(self, id: Id, area: Rect) -> List<u8> fails Refusal {
+  claim succeeds == (has_mask(@layers, id) and @canvas.contains(area))
+
   @check_within_canvas(area)
   @mask_at(@position(id)).pixels(area)
 }
 
 // The composited picture. It's always up to date.
 pub fn Stack.picture(edit self, area: Rect) -> List<u8> fails Refusal {
+  claim succeeds == @canvas.contains(area)
   claim identical(self, Stack { ..old self, composited: @composited })
 
   @check_within_canvas(area)
@@ -207,6 +254,8 @@ pub fn Stack.refresh(edit self) -> List<Rect> {
 // Adds a transparent layer.
 pub fn Stack.add_layer(edit self, take settings: Settings = Settings {}, place: Place = :top) -> Id
     fails Refusal {
+  claim succeeds == has_place(old @layers, place)
+
   @add(settings, some(Sheet {}), place)
 }
 
@@ -214,11 +263,18 @@ pub fn Stack.add_layer(edit self, take settings: Settings = Settings {}, place: 
 // beneath by the group's own settings.
 pub fn Stack.add_group(edit self, take settings: Settings = Settings {}, place: Place = :top) -> Id
     fails Refusal {
+  claim succeeds == has_place(old @layers, place)
+
   @add(settings, none, place)
 }
 
 // Moves a layer, or a group with everything in it.
 pub fn Stack.move(edit self, id: Id, place: Place) fails Refusal {
+  claim succeeds
+    == (has_id(old @layers, id)
+      and has_place(old @layers, place)
+      and not is_within(old @layers, place, id))
+
   at = @position(id)
   end = end_of(@layers, at)
   if place is :above(anchor) | :below(anchor) and at < @position(anchor) < end {
@@ -234,27 +290,44 @@ pub fn Stack.move(edit self, id: Id, place: Place) fails Refusal {
 }
 
 // Removes a layer, or a group with everything in it.
-pub fn Stack.remove(edit self, id: Id) fails Refusal { @commit(:remove(@position(id))) }
+pub fn Stack.remove(edit self, id: Id) fails Refusal {
+  claim succeeds == has_id(old @layers, id)
+
+  @commit(:remove(@position(id)))
+}
 
 // Changes any of a layer's settings in one edit.
 pub fn Stack.set_settings(edit self, id: Id, take settings: Settings) fails Refusal {
+  claim succeeds == has_id(old @layers, id)
+
   @commit(:settings(@position(id), settings))
 }
 
 pub fn Stack.set_visible(edit self, id: Id, is_visible: Bool) fails Refusal {
+  claim succeeds == has_id(old @layers, id)
+
   @set_settings(id, Settings { ..@settings(id), is_visible })
 }
 
 pub fn Stack.set_opacity(edit self, id: Id, opacity: u8) fails Refusal {
+  claim succeeds == has_id(old @layers, id)
+
   @set_settings(id, Settings { ..@settings(id), opacity })
 }
 
 pub fn Stack.set_mode(edit self, id: Id, mode: Mode) fails Refusal {
+  claim succeeds == has_id(old @layers, id)
+
   @set_settings(id, Settings { ..@settings(id), mode })
 }
 
 // Replaces an area of a layer's pixels. Any that fall outside the canvas are left out.
 pub fn Stack.write(edit self, id: Id, area: Rect, rgba: [u8]) fails Refusal {
+  claim succeeds
+    == (has_pixels(old @layers, id)
+      and rgba.size == area.width * area.height * 4
+      and alpha.is_premultiplied(rgba))
+
   at = @position(id)
   if rgba.size != area.width * area.height * 4 { fail Refusal.wrong_size(area) }
   if find_overflow(rgba) is some(index) { fail Refusal.not_premultiplied(index) }
@@ -264,12 +337,16 @@ pub fn Stack.write(edit self, id: Id, area: Rect, rgba: [u8]) fails Refusal {
 
 // Gives a layer or a group a mask that starts at `level` everywhere.
 pub fn Stack.add_mask(edit self, id: Id, level: u8 = 255) fails Refusal {
+  claim succeeds == (has_id(old @layers, id) and not has_mask(old @layers, id))
+
   at = @position(id)
   if @layers[at].mask is not none { fail Refusal.already_masked(id) }
   @commit(:mask(at, Sheet<1> { background: level }))
 }
 
 pub fn Stack.remove_mask(edit self, id: Id) fails Refusal {
+  claim succeeds == has_mask(old @layers, id)
+
   at = @position(id)
   if @layers[at].mask is none { fail Refusal.no_mask(id) }
   @commit(:mask(at, none))
@@ -277,6 +354,8 @@ pub fn Stack.remove_mask(edit self, id: Id) fails Refusal {
 
 // Replaces an area of a mask. Any levels that fall outside the canvas are left out.
 pub fn Stack.write_mask(edit self, id: Id, area: Rect, levels: [u8]) fails Refusal {
+  claim succeeds == (has_mask(old @layers, id) and levels.size == area.width * area.height)
+
   at = @position(id)
   if levels.size != area.width * area.height { fail Refusal.wrong_size(area) }
   @commit(:mask_levels(at, @mask_at(at).draft_pixels(@canvas, area, levels)))
@@ -284,6 +363,8 @@ pub fn Stack.write_mask(edit self, id: Id, area: Rect, levels: [u8]) fails Refus
 
 // Sets every pixel of an area to an ink.
 pub fn Stack.fill(edit self, id: Id, area: Rect, ink: Ink) fails Refusal {
+  claim succeeds == takes_ink(old @layers, id, ink)
+
   (at, inside) = (@position(id), area.overlap(@canvas))
   @commit(match ink {
     :color(red, green, blue) =>
@@ -295,6 +376,9 @@ pub fn Stack.fill(edit self, id: Id, area: Rect, ink: Ink) fails Refusal {
 
 // Draws straight lines through the points, which may be outside the canvas. One point makes a dot.
 pub fn Stack.stroke(edit self, id: Id, brush: Brush, points: [Point]) fails Refusal {
+  claim succeeds
+    == (takes_ink(old @layers, id, brush.ink) and points.all(point => point.is_valid()))
+
   at = @position(id)
   check_points(points)
   open: OpenStroke = match brush.ink {
@@ -314,6 +398,7 @@ pub fn Stack.stroke(edit self, id: Id, brush: Brush, points: [Point]) fails Refu
 // the same as if `stroke` had been given all the points. Any other edit, undo or redo ends a
 // stroke.
 pub fn Stack.extend_stroke(edit self, points: [Point]) fails Refusal {
+  claim succeeds == (old @open_stroke is not none and points.all(point => point.is_valid()))
   claim if succeeds { @history.keeps_latest_of((old @history).past()) }
 
   check_points(points)

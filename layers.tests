@@ -314,6 +314,21 @@ test "a stroke can be extended with no history" {
   expect stack.picture(corner) == red and not stack.undo()
 }
 
+test "a pen may go 2^21 pixels from the origin and press from 0 to 1, and no more" {
+  var stack = Stack(10, 10)
+  (id, far) = (stack.add_layer(), each(-2_097_152.0, 2_097_152.0))
+  edge = Point { x: far, y: far, pressure: each(0.0, 1.0) }
+  expect stack.stroke(id, pencil, [edge]) succeeds
+  beyond = each(
+    Point { ..edge, x: far * 1.000_001 },
+    Point { ..edge, y: far * 1.000_001 },
+    Point { ..edge, pressure: -0.000_001 },
+    Point { ..edge, pressure: 1.000_001 },
+  )
+
+  expect stack.stroke(id, pencil, [edge, beyond]) fails :bad_point(1)
+}
+
 test "the far corner of the largest canvas can be painted" {
   side = 1 << 20
   var stack = Stack(side, side)

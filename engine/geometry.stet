@@ -24,6 +24,14 @@ pub data Cell { x: Coordinate, y: Coordinate }
 pub fn Rect.is_empty(self) -> Bool { @width == 0 or @height == 0 }
 
 pub fn Rect.contains(self, other: Rect) -> Bool {
+  claim other.is_empty()
+    or result == every x: Int, y: Int {
+      if has_pixel(other, x, y) { has_pixel(self, x, y) }
+    }
+
+  // Two opposite corners settle it.
+  prove other.is_empty() or has_pixel(other, other.x, other.y)
+  prove other.is_empty() or has_pixel(other, other.x + other.width - 1, other.y + other.height - 1)
   @x <= other.x
     and other.x + other.width <= @x + @width
     and @y <= other.y
