@@ -101,11 +101,17 @@ times single edits.
 
 Each proof is about the calls that return. None says that a call can't panic or run out of memory.
 
+**Edits**
+- An edit changes no layer but the one that it names, along with a group's members if it's moved or
+  removed. A write, a fill or a stroke changes only that layer's pixels, or only its mask.
+- Removing a layer, changing its settings, and adding or removing its mask each do just what was
+  asked. What gets painted, and what `add_layer`, `add_group` and `move` put where, are only tested.
+
 **Undo and the history**
 - After any series of calls, undo brings back exactly the pixels, masks, settings and arrangement
   from before the edit, and redo exactly what was undone. That includes a stroke that's drawn in
   parts. The proof is about what the layers store. Reading that out through `pixels` and `mask` is
-  only tested, and so is that an edit makes the change that was asked for.
+  only tested.
 - An edit that isn't refused is one step of the history, and clears the redos. `extend_stroke` adds
   no step. A refused call leaves the stack exactly as it was, including its history.
 - A call on a stack is refused just when it can't be done: it needs a layer, a group, pixels, a mask

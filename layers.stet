@@ -152,6 +152,49 @@ spec fn is_within(layers: [Layer], place: Place, id: Id) -> Bool {
   }
 }
 
+// Whether the only difference between two paintings is this change to one layer.
+spec fn differ_by(before: [Layer], after: [Layer], id: Id, change: fn(Layer) -> Layer) -> Bool {
+  before.find_where(layer => layer.id == id) is some(at)
+    and are_same(after, before.with_item_at(at, change(before[at])))
+}
+
+// The mask of the layer at some position, or else its pixels.
+spec data Surface { at: Int, is_mask: Bool }
+
+spec fn surface_of(layers: [Layer], id: Id, is_mask: Bool) -> Surface {
+  Surface { at: layers.find_where(layer => layer.id == id) else layers.size, is_mask }
+}
+
+spec fn OpenStroke.surface(self) -> Surface {
+  match self {
+    :on_pixels(at, _) => Surface { at, is_mask: false }
+    :on_mask(at, _) => Surface { at, is_mask: true }
+  }
+}
+
+spec fn Stack.is_stroking(self, surface: Surface) -> Bool {
+  @open_stroke is some(open) and open.surface() == surface
+}
+
+// Whether two paintings differ at most in what's painted on one surface.
+spec fn differ_on(before: [Layer], after: [Layer], surface: Surface) -> Bool {
+  layer = before.get(surface.at) else return false
+  painted = after.get(surface.at) else return false
+  changed = if surface.is_mask {
+    Layer { ..layer, mask: painted.mask }
+  } else {
+    Layer { ..layer, pixels: painted.pixels }
+  }
+
+  are_same(after, before.with_item_at(surface.at, changed))
+}
+
+// The rest of a painting, apart from one layer and everything in it.
+spec fn all_but(layers: [Layer], id: Id) -> [Layer] {
+  at = layers.find_where(layer => layer.id == id) else return layers
+  outline.without_branch(layers, at)
+}
+
 // Each call that edits a stack, apart from `extend_stroke`, is one step of its history, even if it
 // changed nothing.
 pub type Stack {
@@ -255,6 +298,11 @@ pub fn Stack.refresh(edit self) -> List<Rect> {
 pub fn Stack.add_layer(edit self, take settings: Settings = Settings {}, place: Place = :top) -> Id
     fails Refusal {
   claim succeeds == has_place(old @layers, place)
+  claim if succeeds {
+    Int(result) == old @next_id
+      and has_id(@layers, result)
+      and are_same(all_but(@layers, result), old @layers)
+  }
 
   @add(settings, some(Sheet {}), place)
 }
@@ -264,6 +312,11 @@ pub fn Stack.add_layer(edit self, take settings: Settings = Settings {}, place: 
 pub fn Stack.add_group(edit self, take settings: Settings = Settings {}, place: Place = :top) -> Id
     fails Refusal {
   claim succeeds == has_place(old @layers, place)
+  claim if succeeds {
+    Int(result) == old @next_id
+      and has_id(@layers, result)
+      and are_same(all_but(@layers, result), old @layers)
+  }
 
   @add(settings, none, place)
 }
@@ -274,6 +327,9 @@ pub fn Stack.move(edit self, id: Id, place: Place) fails Refusal {
     == (has_id(old @layers, id)
       and has_place(old @layers, place)
       and not is_within(old @layers, place, id))
+  claim if succeeds {
+    has_id(@layers, id) and are_same(all_but(@layers, id), all_but(old @layers, id))
+  }
 
   at = @position(id)
   end = end_of(@layers, at)
@@ -292,6 +348,7 @@ pub fn Stack.move(edit self, id: Id, place: Place) fails Refusal {
 // Removes a layer, or a group with everything in it.
 pub fn Stack.remove(edit self, id: Id) fails Refusal {
   claim succeeds == has_id(old @layers, id)
+  claim if succeeds { are_same(@layers, all_but(old @layers, id)) }
 
   @commit(:remove(@position(id)))
 }
@@ -299,24 +356,45 @@ pub fn Stack.remove(edit self, id: Id) fails Refusal {
 // Changes any of a layer's settings in one edit.
 pub fn Stack.set_settings(edit self, id: Id, take settings: Settings) fails Refusal {
   claim succeeds == has_id(old @layers, id)
+  claim if succeeds {
+    differ_by(old @layers, @layers, id, layer => Layer { ..layer, settings: old settings })
+  }
 
   @commit(:settings(@position(id), settings))
 }
 
 pub fn Stack.set_visible(edit self, id: Id, is_visible: Bool) fails Refusal {
   claim succeeds == has_id(old @layers, id)
+  claim if succeeds {
+    differ_by(old @layers, @layers, id, layer => Layer {
+      ..layer,
+      settings: Settings { ..layer.settings, is_visible },
+    })
+  }
 
   @set_settings(id, Settings { ..@settings(id), is_visible })
 }
 
 pub fn Stack.set_opacity(edit self, id: Id, opacity: u8) fails Refusal {
   claim succeeds == has_id(old @layers, id)
+  claim if succeeds {
+    differ_by(old @layers, @layers, id, layer => Layer {
+      ..layer,
+      settings: Settings { ..layer.settings, opacity },
+    })
+  }
 
   @set_settings(id, Settings { ..@settings(id), opacity })
 }
 
 pub fn Stack.set_mode(edit self, id: Id, mode: Mode) fails Refusal {
   claim succeeds == has_id(old @layers, id)
+  claim if succeeds {
+    differ_by(old @layers, @layers, id, layer => Layer {
+      ..layer,
+      settings: Settings { ..layer.settings, mode },
+    })
+  }
 
   @set_settings(id, Settings { ..@settings(id), mode })
 }
@@ -327,6 +405,9 @@ pub fn Stack.write(edit self, id: Id, area: Rect, rgba: [u8]) fails Refusal {
     == (has_pixels(old @layers, id)
       and rgba.size == area.width * area.height * 4
       and alpha.is_premultiplied(rgba))
+  claim if succeeds {
+    differ_on(old @layers, @layers, surface_of(old @layers, id, is_mask: false))
+  }
 
   at = @position(id)
   if rgba.size != area.width * area.height * 4 { fail Refusal.wrong_size(area) }
@@ -338,6 +419,12 @@ pub fn Stack.write(edit self, id: Id, area: Rect, rgba: [u8]) fails Refusal {
 // Gives a layer or a group a mask that starts at `level` everywhere.
 pub fn Stack.add_mask(edit self, id: Id, level: u8 = 255) fails Refusal {
   claim succeeds == (has_id(old @layers, id) and not has_mask(old @layers, id))
+  claim if succeeds {
+    differ_by(old @layers, @layers, id, layer => Layer {
+      ..layer,
+      mask: Sheet<1> { background: level },
+    })
+  }
 
   at = @position(id)
   if @layers[at].mask is not none { fail Refusal.already_masked(id) }
@@ -346,6 +433,9 @@ pub fn Stack.add_mask(edit self, id: Id, level: u8 = 255) fails Refusal {
 
 pub fn Stack.remove_mask(edit self, id: Id) fails Refusal {
   claim succeeds == has_mask(old @layers, id)
+  claim if succeeds {
+    differ_by(old @layers, @layers, id, layer => Layer { ..layer, mask: none })
+  }
 
   at = @position(id)
   if @layers[at].mask is none { fail Refusal.no_mask(id) }
@@ -355,6 +445,9 @@ pub fn Stack.remove_mask(edit self, id: Id) fails Refusal {
 // Replaces an area of a mask. Any levels that fall outside the canvas are left out.
 pub fn Stack.write_mask(edit self, id: Id, area: Rect, levels: [u8]) fails Refusal {
   claim succeeds == (has_mask(old @layers, id) and levels.size == area.width * area.height)
+  claim if succeeds {
+    differ_on(old @layers, @layers, surface_of(old @layers, id, is_mask: true))
+  }
 
   at = @position(id)
   if levels.size != area.width * area.height { fail Refusal.wrong_size(area) }
@@ -364,6 +457,9 @@ pub fn Stack.write_mask(edit self, id: Id, area: Rect, levels: [u8]) fails Refus
 // Sets every pixel of an area to an ink.
 pub fn Stack.fill(edit self, id: Id, area: Rect, ink: Ink) fails Refusal {
   claim succeeds == takes_ink(old @layers, id, ink)
+  claim if succeeds {
+    differ_on(old @layers, @layers, surface_of(old @layers, id, is_mask: ink is :mask(_)))
+  }
 
   (at, inside) = (@position(id), area.overlap(@canvas))
   @commit(match ink {
@@ -378,6 +474,10 @@ pub fn Stack.fill(edit self, id: Id, area: Rect, ink: Ink) fails Refusal {
 pub fn Stack.stroke(edit self, id: Id, brush: Brush, points: [Point]) fails Refusal {
   claim succeeds
     == (takes_ink(old @layers, id, brush.ink) and points.all(point => point.is_valid()))
+  claim if succeeds {
+    surface = surface_of(old @layers, id, is_mask: brush.ink is :mask(_))
+    differ_on(old @layers, @layers, surface) and @is_stroking(surface)
+  }
 
   at = @position(id)
   check_points(points)
@@ -400,6 +500,11 @@ pub fn Stack.stroke(edit self, id: Id, brush: Brush, points: [Point]) fails Refu
 pub fn Stack.extend_stroke(edit self, points: [Point]) fails Refusal {
   claim succeeds == (old @open_stroke is not none and points.all(point => point.is_valid()))
   claim if succeeds { @history.keeps_latest_of((old @history).past()) }
+  claim if succeeds {
+    old @open_stroke is some(was)
+      and differ_on(old @layers, @layers, was.surface())
+      and @is_stroking(was.surface())
+  }
 
   check_points(points)
   if @open_stroke is none { fail Refusal.no_stroke }
@@ -497,6 +602,9 @@ fn Stack.commit(edit self, take change: Change) {
 fn Stack.draw(edit self, points: [Point]) {
   proved require points.all(point => point.is_valid())
   claim @history.keeps_latest_of((old @history).past()) and @history.redo_count() == 0
+  claim old @open_stroke is some(was)
+    and differ_on(old @layers, @layers, was.surface())
+    and @is_stroking(was.surface())
 
   edit open = @open_stroke else panic("there's no stroke")
   match edit open {
