@@ -5,6 +5,8 @@
 
 pub module
 
+part proofs/layers
+
 import ./engine/brush
 import ./engine/alpha { find_overflow }
 import ./engine/change { Change, apply, mark_pixels, mark_under_mask }
@@ -112,87 +114,6 @@ spec fn OpenStroke.began_at(self, goal: [Layer], layers: [Layer]) -> Bool {
 
 spec fn has_ids_below(layers: [Layer], limit: Int) -> Bool {
   every layer in layers { Int(layer.id) < limit }
-}
-
-// These say what a call needs if it's not to be refused.
-spec fn find_layer(layers: [Layer], id: Id) -> Layer? {
-  if layers.find_where(layer => layer.id == id) is some(at) { some(layers[at]) } else { none }
-}
-
-spec fn has_id(layers: [Layer], id: Id) -> Bool { find_layer(layers, id) is not none }
-
-spec fn has_pixels(layers: [Layer], id: Id) -> Bool {
-  find_layer(layers, id) is some(layer) and layer.pixels is not none
-}
-
-spec fn has_mask(layers: [Layer], id: Id) -> Bool {
-  find_layer(layers, id) is some(layer) and layer.mask is not none
-}
-
-spec fn takes_ink(layers: [Layer], id: Id, ink: Ink) -> Bool {
-  if ink is :mask(_) { has_mask(layers, id) } else { has_pixels(layers, id) }
-}
-
-spec fn has_place(layers: [Layer], place: Place) -> Bool {
-  match place {
-    :top | :bottom => true
-    :above(id) | :below(id) => has_id(layers, id)
-    :inside(id) => has_id(layers, id) and not has_pixels(layers, id)
-  }
-}
-
-// Whether a place is within a group, at any depth.
-spec fn is_within(layers: [Layer], place: Place, id: Id) -> Bool {
-  at = layers.find_where(layer => layer.id == id) else return false
-  branch = outline.branch_at(layers, at)
-  match place {
-    :top | :bottom => false
-    :above(anchor) | :below(anchor) => anchor != id and has_id(branch, anchor)
-    :inside(group) => has_id(branch, group)
-  }
-}
-
-// Whether the only difference between two paintings is this change to one layer.
-spec fn differ_by(before: [Layer], after: [Layer], id: Id, change: fn(Layer) -> Layer) -> Bool {
-  before.find_where(layer => layer.id == id) is some(at)
-    and are_same(after, before.with_item_at(at, change(before[at])))
-}
-
-// The mask of the layer at some position, or else its pixels.
-spec data Surface { at: Int, is_mask: Bool }
-
-spec fn surface_of(layers: [Layer], id: Id, is_mask: Bool) -> Surface {
-  Surface { at: layers.find_where(layer => layer.id == id) else layers.size, is_mask }
-}
-
-spec fn OpenStroke.surface(self) -> Surface {
-  match self {
-    :on_pixels(at, _) => Surface { at, is_mask: false }
-    :on_mask(at, _) => Surface { at, is_mask: true }
-  }
-}
-
-spec fn Stack.is_stroking(self, surface: Surface) -> Bool {
-  @open_stroke is some(open) and open.surface() == surface
-}
-
-// Whether two paintings differ at most in what's painted on one surface.
-spec fn differ_on(before: [Layer], after: [Layer], surface: Surface) -> Bool {
-  layer = before.get(surface.at) else return false
-  painted = after.get(surface.at) else return false
-  changed = if surface.is_mask {
-    Layer { ..layer, mask: painted.mask }
-  } else {
-    Layer { ..layer, pixels: painted.pixels }
-  }
-
-  are_same(after, before.with_item_at(surface.at, changed))
-}
-
-// The rest of a painting, apart from one layer and everything in it.
-spec fn all_but(layers: [Layer], id: Id) -> [Layer] {
-  at = layers.find_where(layer => layer.id == id) else return layers
-  outline.without_branch(layers, at)
 }
 
 // Each call that edits a stack, apart from `extend_stroke`, is one step of its history, even if it
