@@ -1,6 +1,6 @@
 // What an edit costs should depend on the paint, and not on the size of the canvas.
 
-import layers { Brush, Id, Ink, Point, Rect, Stack }
+import layers { Brush, HistoryLimit, Id, Ink, Point, Rect, Stack }
 import random
 import tasks
 import ./plain { Painting }
@@ -171,4 +171,16 @@ test "a stroke's memory depends on its area, and not on its length" (seed: u32) 
   var expected = plain.copy_of(primed, seen)
   plain_brush.draw(edit expected.nodes[0].image(brush.ink), seen, brush, path)
   expect drawn == expected
+}
+
+test "a dot that's drawn and erased all over a large canvas leaves nothing behind" {
+  tasks.isolated(limits: tight, () => {
+    var stack = Stack(1 << 20, 1, HistoryLimit { steps: 1 })
+    id = stack.add_layer()
+    for x in 0..5000 * 64 by 64 {
+      stack.fill(id, Rect { ..corner, x }, pencil.ink)
+      stack.fill(id, Rect { ..corner, x }, :eraser)
+      expect stack.refresh().size == 1
+    }
+  })
 }
