@@ -1,6 +1,6 @@
 // What an edit costs should depend on the paint, and not on the size of the canvas.
 
-import layers { Brush, HistoryLimit, Id, Ink, Point, Rect, Stack }
+import layers { Brush, HistoryLimit, Id, Ink, Place, Point, Rect, Stack }
 import random
 import tasks
 import ./plain { Painting }
@@ -182,5 +182,52 @@ test "a dot that's drawn and erased all over a large canvas leaves nothing behin
       stack.fill(id, Rect { ..corner, x }, :eraser)
       expect stack.refresh().size == 1
     }
+  })
+}
+
+type Removal = erase | rub_out | undo | remove_layer | hide_and_remove
+
+// Takes away what the latest edit painted in an area of a layer.
+fn take_away(edit stack: Stack, id: Id, area: Rect, removal: Removal) {
+  match removal {
+    :erase => stack.fill(id, area, :eraser)
+    :rub_out => {
+      (x, y) = (F64(area.x), F64(area.y))
+      stack.stroke(id, Brush { ink: :eraser, radius: 9.0 }, [Point { x, y }])
+    }
+    :undo => { expect stack.undo() }
+    :remove_layer => stack.remove(id)
+    :hide_and_remove => {
+      stack.set_visible(id, false)
+      stack.remove(id)
+    }
+  }
+}
+
+test "a stack's memory depends on the paint that it has, and not on what it once had" {
+  (removal, is_grouped, is_seen) = (each(Removal.all), each(false, true), each(false, true))
+  tasks.isolated(limits: tight, () => {
+    var stack = Stack(1 << 20, 128, HistoryLimit { steps: 1 })
+    place = if is_grouped { Place.inside(stack.add_group()) } else { Place.top }
+    lasting = stack.add_layer(place: place)
+    var id = stack.add_layer(place: place), kept = List<Rect>()
+
+    // Each dot has a corner of four tiles. A few stay, and have to outlast those around them.
+    for number in 0..1200 {
+      dot = Rect { x: 128 * number + 63, y: 63, width: 2, height: 2 }
+      stack.fill(id, dot, pencil.ink)
+      if is_seen { expect stack.refresh().size == 4 }
+      take_away(edit stack, id, dot, removal)
+      if removal is :remove_layer | :hide_and_remove { id = stack.add_layer(place: place) }
+      if number % 500 == 0 {
+        kept.push(Rect { ..corner, x: dot.x + 64 * 3, y: 0 })
+        stack.fill(lasting, kept[kept.size - 1], :color(0, 0, 255))
+      }
+
+      expect stack.refresh().size == if number % 500 == 0 { 5 } else { 4 }
+      expect stack.picture(dot) == List.filled(16, u8(0))
+    }
+
+    for area in kept { expect stack.picture(area) == [0, 0, 255, 255] }
   })
 }
