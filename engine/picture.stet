@@ -8,7 +8,7 @@ import ./tile { Blocks, Rows }
 
 const row_bytes = 4 * tile_side
 
-// One cell of the picture.
+// One cell of the picture. A cell with no paint only has one until the caller has been told.
 type Pane {
   cell: Cell,
   // Row by row, as callers read them. It's empty if the pane has no paint.
@@ -88,9 +88,24 @@ pub fn Picture.refresh(edit self, layers: [Layer]) -> List<Rect> {
     Rect { ..cell.area(), y: cell.y + top, height: rows.bit_width() - top }
   })
 
-  for at in @unreported { @panes[at].unreported = 0 }
+  var blank = List<Cell>()
+  for at in @unreported {
+    @panes[at].unreported = 0
+    if @panes[at].painted == 0 { blank.push(@panes[at].cell) }
+  }
+
   @unreported.clear()
+  for cell in blank { @drop_pane(cell) }
   areas
+}
+
+// This moves another pane, so no list may be holding positions.
+fn Picture.drop_pane(edit self, cell: Cell) {
+  require @stale.is_empty(), @unreported.is_empty()
+
+  at = @positions.swap_remove(cell) else panic("every pane has a position")
+  _ = @panes.swap_remove(at)
+  if at < @panes.size { @positions[@panes[at].cell] = at }
 }
 
 fn Picture.recomposite(edit self, layers: [Layer]) {
