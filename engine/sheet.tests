@@ -1,6 +1,8 @@
 const canvas = Rect { x: 0, y: 0, width: 150, height: 100 }
 
 fn Sheet.set<n>(edit self, area: Rect, pixel: [u8]) -> Patch<n> {
+  require pixel.size == n, pixel.all(level => level <= pixel[n - 1])
+
   @exchange(@draft_pixels(canvas, area, pixel.repeat(area.width * area.height)))
 }
 
