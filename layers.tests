@@ -61,6 +61,29 @@ test "bad pixels and areas are refused" {
   expect stack.pixels(id, corner) == [0, 0, 0, 0]
 }
 
+test "an area with no pixels on the canvas changes nothing, and an empty one reads as nothing" {
+  var stack = Stack(64, 64)
+  id = stack.add_layer()
+  stack.add_mask(id)
+  stack.cover(id, stack.canvas, gray)
+  _ = stack.refresh()
+  empty = each(
+    Rect { ..stack.canvas, width: 0 },
+    Rect { ..stack.canvas, height: 0 },
+    Rect { ..stack.canvas, y: 64, height: 0 },
+  )
+
+  expect stack.picture(empty) == [] and stack.pixels(id, empty) == []
+  expect stack.mask(id, empty) == []
+  for area in [empty, Rect { ..corner, x: -2_097_152 }, Rect { ..corner, y: 2_097_152 }] {
+    stack.cover(id, area, red)
+    stack.write_mask(id, area, List.filled(area.width * area.height, u8(0)))
+    for ink in [Ink.color(1, 2, 3), :eraser, :mask(0), :mask(255)] { stack.fill(id, area, ink) }
+  }
+
+  expect stack.refresh() == [] and stack.picture(stack.canvas) == gray.repeat(64 * 64)
+}
+
 test "undo and redo walk the history, and a new edit ends the redos" {
   var stack = Stack(10, 10)
   expect not stack.undo() and not stack.redo()
