@@ -5,6 +5,13 @@
   everything. All three are taken to be meant, for groups as well as for layers.
 - The spec doesn't say who the "other programs" are. They are taken to be Stet programs, so
   nothing is exported to other languages.
+- Does an edit "affect" a tile where it can't be seen? It's taken to, if it's only covered by opaque
+  paint or masked out, so `refresh` returns that tile though it looks the same. The alternative is
+  to compare each recomposited tile with what it was, which saves redraws and slows every edit.
+- Should an edit that changes nothing be a step? It is one, so that one call is always one undo. But
+  then it also ends the redos. The alternative is to leave it out of the history.
+- Should pressing harder on one spot make a larger dot? It doesn't, so a tap that starts with no
+  pressure and never moves leaves no mark. The alternative is a new dab whenever the pressure rises.
 
 ## Rules that must always hold
 1. The picture I see is never stale. After any edits it is identical to one composited from scratch,
@@ -27,8 +34,8 @@
 - A hidden layer can be drawn on.
 - A stroke never covers more than its brush's opacity, however often it crosses itself. Its dabs are
   at least a quarter of a pixel apart, and a pen that doesn't move adds no more of them.
-- Changing a layer's look, place or whole mask recomposites wherever it has paint, even if another
-  layer covers that. Renaming it recomposites nothing.
+- Changing a layer's look, place or whole mask recomposites wherever it has paint, even if that's
+  covered or masked out. Renaming it recomposites nothing.
 - An area from `refresh` is as wide as its tile, and runs from the first row that was affected to
   the last. The areas come in no particular order.
 - Moving a layer above or below itself leaves it where it is.

@@ -157,10 +157,14 @@ noted, and marks all that it affects, is only tested.
   long-lived painting with more than 16 groups and ids past 63, or after edits inside hidden
   groups.
 - The history keeps the same steps as a plain one, under random limits on steps and bytes.
+- Erasing a large canvas costs no more than its paint, a stroke's memory doesn't grow with its
+  length, and paint that's gone takes none once `refresh` has reported it and the history has
+  forgotten it.
 - Each mode is within one level of its formula in floating point.
 
 test/six_megapixels.sh checks the picture, strokes, undo and redo on the generated painting, in
 optimized builds with and without AVX-512.
 
 Pixels and pen points are checked at run time, and refused if they're out of range. A size, a
-rectangle or a radius outside its type's range is the caller's mistake, and panics.
+rectangle, a radius or a spacing outside its type's range is the caller's mistake, and panics. So
+does giving `premultiply` or `unpremultiply` part of a pixel.
