@@ -48,7 +48,6 @@ proof fn overlaps_as_plain(mode: Mode, s: u16, sa: u16, d: u16, da: u16) {
 
   divides_as_plain(d *% sa, sa -% s)
   divides_as_plain((da -% d) *% sa, s)
-  divides_as_plain(d *% d, da)
   prove (da -% d) *% sa == (da - d) * sa and d *% d == d * d and sa -% (sa -% s) == s
   if mode is :color_burn and s > 0 {
     burnt = min(da, quotient((da -% d) *% sa, s))

@@ -310,9 +310,7 @@ inline fn written<n>(was: Block<n>, area: Rect, part: Rect, image: [u8], stride:
     // Only whole pixels are copied, so no color ends up beside another pixel's alpha.
     invariant is_image<n>(spare)
 
-    spec before = spare
     spare[in_block..in_block + size].copy_from(image[in_image..in_image + size])
-    proof pasted_is_image<n>(spare, before, in_block, image, in_image, size)
   })
 
   loaded = block.load<n>(spare, n * block_width)

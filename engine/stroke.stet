@@ -135,10 +135,10 @@ pub fn Stroke.draw<n>(
 
   var dabs = List<Dab>(), damage = List<Damage>()
   for point in points {
+    // The stroke can be undone after each batch of dabs, wherever the pen has got to.
     invariant @can_restore(sheet) and identical(@start, old @start)
 
     while not @pen.move_to(point, @brush, edit dabs, most_dabs) {
-      invariant @can_restore(sheet) and identical(@start, old @start)
       decreases @pen.steps_left()
 
       @paint(edit sheet, canvas, dabs, edit damage)

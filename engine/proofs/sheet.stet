@@ -32,13 +32,6 @@ proof fn patches_from_same<n>(
   claim if patches(patch, from, to) and same.is_same_as(from) { patches(patch, same, to) }
 }
 
-proof fn pasted_is_image<n>(after: [u8], before: [u8], to: Int, image: [u8], from: Int, size: Int) {
-  require is_image<n>(before), is_image<n>(image), to % n == 0, from % n == 0, size % n == 0
-  require 0 <= size, 0 <= to <= before.size - size, 0 <= from <= image.size - size
-  require after == before[..to] + image[from..from + size] + before[to + size..]
-  claim is_image<n>(after)
-}
-
 proof fn block_of_image<n>(image: [u8], stride: Size, loaded: Block<n>) {
   require is_image<n>(image), stride % n == 0, block.starts_with_block(image, stride, loaded)
   claim block.is_premultiplied(loaded)
