@@ -1,15 +1,6 @@
 # Notes
 
 ## Open questions about the spec
-- "Fully transparent" could mean an opacity of 0, no painted pixels, or a mask that hides
-  everything. All three are taken to be meant, for groups as well as for layers.
-- The spec doesn't say who the "other programs" are. They are taken to be Stet programs, so
-  nothing is exported to other languages.
-- Does an edit "affect" a tile where it can't be seen? It's taken to, if it's only covered by opaque
-  paint or masked out, so `refresh` returns that tile though it looks the same. The alternative is
-  to compare each recomposited tile with what it was, which saves redraws and slows every edit.
-- Should an edit that changes nothing be a step? It is one, so that one call is always one undo. But
-  then it also ends the redos. The alternative is to leave it out of the history.
 - Should pressing harder on one spot make a larger dot? It doesn't, so a tap that starts with no
   pressure and never moves leaves no mark. The alternative is a new dab whenever the pressure rises.
 
@@ -21,10 +12,17 @@
 4. An edit that is refused changes nothing, and costs me no undo or redo.
 5. Only the tiles that an edit affects are recomposited, and I'm told of every pixel that changed.
 6. Colors never overflow: no channel of a pixel is ever more than its alpha.
+7. Any part of the picture that I read is just that part of the whole picture.
 
 ## Other rules
-- Every edit that isn't refused is one step of the history, even if it changed nothing.
-  `extend_stroke` joins its stroke's step, and is refused once another edit or an undo has come between.
+- Callers are Stet programs, so nothing is exported to other languages.
+- A layer or a group is "fully transparent" if it has an opacity of 0, no paint, or a mask that hides
+  everything.
+- An edit affects a tile even where it's covered by opaque paint or masked out, so `refresh` may
+  return a tile that looks the same.
+- Every edit that isn't refused is one step of the history and ends the redos, even if it changed
+  nothing. `extend_stroke` joins its stroke's step, and is refused once another edit or an undo has
+  come between.
 - The latest edit can always be undone, however large, unless the limit is 0 steps. The limit on
   bytes counts the tiles kept for undo, and not those kept for redo.
 - An edit counts for each tile that it changes or removes, unless that tile was blank. A mask's
