@@ -47,3 +47,36 @@ test "a dab's bounds are cut to the canvas" {
   expect Dab { x: 0, y: 150, radius: 32 }.bounds(canvas) == Rect { x: 0, y: 6, width: 3, height: 4 }
   expect Dab { x: -40, y: 0, radius: 32 }.bounds(canvas) is none
 }
+
+fn tap(pressures: [F64]) -> List<Point> {
+  pressures.map(pressure => Point { x: 50.0, y: 50.0, pressure })
+}
+
+const broad = Brush { ink: :eraser, radius: 20.0 }
+
+test "a pen on one spot adds a dab each time that its radius has grown by a quarter of a pixel" {
+  expect dabs(broad, tap([0.0, 0.5, 1.0, 0.5, 0.0])) == [(800, 800, 160), (800, 800, 320)]
+  expect dabs(broad, tap([0.5, 1.0, 0.5, 1.0, 1.0])) == [(800, 800, 160), (800, 800, 320)]
+  brush = Brush { ..broad, radius: 16.0 }
+  expect dabs(brush, tap([0.5, 0.515625])) == [(800, 800, 128), (800, 800, 132)]
+  expect dabs(brush, tap([0.5, 0.51171875])) == [(800, 800, 128)]
+}
+
+test "a point gets its own dab if that encloses the latest with a quarter of a pixel to spare" {
+  (brush, start) = (Brush { ..broad, spacing: 1.0 }, Point { x: 50.0, y: 50.0, pressure: 0.5 })
+  expect dabs(brush, [start, Point { x: 53.0, y: 54.0, pressure: 0.7625 }])
+    == [(800, 800, 160), (848, 864, 244)]
+  expect dabs(brush, [start, Point { x: 53.0, y: 54.0, pressure: 0.75 }]) == [(800, 800, 160)]
+}
+
+test "the next dab is spaced from a point's own" {
+  expect dabs(broad, tap([0.5, 1.0]) + [Point { x: 59.0, y: 50.0 }])
+    == [(800, 800, 160), (800, 800, 320), (880, 800, 320)]
+}
+
+test "a dab that's too small to show counts as the latest" {
+  // The pen lifts, and goes on for 9 pixels before it presses again.
+  lifted = Point { x: 59.0, y: 50.0, pressure: 0.0 }
+  path = tap([0.05, 0.0]) + [lifted, Point { ..lifted, pressure: 0.0125 }]
+  expect dabs(broad, path) == [(800, 800, 16), (944, 800, 4)]
+}
