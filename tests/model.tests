@@ -185,13 +185,19 @@ fn Session.stroke(edit self, id: Id) {
     spacing: 0.7,
   }
 
-  points = List.filled_by(@rng.below(5), _ => {
-    Point {
+  var points = List<Point>()
+  for _ in 0..@rng.below(5) {
+    point = Point {
       x: 100.0 * @rng.float() - 10.0,
       y: size * (100.0 * @rng.float() - 10.0),
       pressure: 0.5 + 0.5 * @rng.float(),
     }
-  })
+
+    points.push(point)
+
+    // The pen may stop there, and press harder or ease off.
+    if @rng.chance(0.3) { points.push(Point { ..point, pressure: @rng.float() }) }
+  }
 
   first = @rng.between(0, points.size)
   @stack.stroke(id, brush, points[..first])

@@ -4,11 +4,19 @@ import layers { Brush, Ink, Point, Rect }
 import ./plain_pixel { nearest }
 
 // In sixteenths of a pixel.
-type Dab { x: Int, y: Int, radius: Int }
+pub data Dab { x: Int, y: Int, radius: Int }
 
 fn sixteenths(pixels: F64) -> Int { (pixels * 16.0).round().to_int() else panic("out of range") }
 
-fn dabs_along(brush: Brush, points: [Point]) -> List<Dab> {
+fn dab_at(x: F64, y: F64, radius: F64) -> Dab {
+  Dab { x: sixteenths(x), y: sixteenths(y), radius: sixteenths(radius) }
+}
+
+fn gap_after(brush: Brush, radius: F64) -> F64 {
+  if sixteenths(radius) > 0 { max(brush.spacing * radius, 0.25) } else { 0.25 }
+}
+
+pub fn dabs_along(brush: Brush, points: [Point]) -> List<Dab> {
   var dabs = List<Dab>(), ahead = 0.0
   for index, to in points {
     from = points[max(0, index - 1)]
@@ -16,19 +24,23 @@ fn dabs_along(brush: Brush, points: [Point]) -> List<Dab> {
     while ahead <= length {
       part = if index == 0 { 0.0 } else { ahead / length }
       radius = brush.radius * (from.pressure + (to.pressure - from.pressure) * part)
-      (x, y) = (from.x + (to.x - from.x) * part, from.y + (to.y - from.y) * part)
-      if sixteenths(radius) > 0 {
-        dabs.push(Dab { x: sixteenths(x), y: sixteenths(y), radius: sixteenths(radius) })
-        ahead += max(brush.spacing * radius, 0.25)
-      } else {
-        ahead += 0.25
-      }
+      dabs.push(dab_at(from.x + (to.x - from.x) * part, from.y + (to.y - from.y) * part, radius))
+      ahead += gap_after(brush, radius)
     }
 
     ahead -= length
+
+    // The point gets a dab of its own if that encloses the latest with a quarter of a pixel to
+    // spare.
+    (own, latest) = (dab_at(to.x, to.y, brush.radius * to.pressure), dabs[dabs.size - 1])
+    distance = F64((own.x - latest.x).pow(2) + (own.y - latest.y).pow(2)).sqrt()
+    if F64(own.radius) >= F64(latest.radius) + distance + 4.0 {
+      dabs.push(own)
+      ahead = gap_after(brush, brush.radius * to.pressure)
+    }
   }
 
-  dabs
+  dabs.filter(dab => dab.radius > 0)
 }
 
 // (n / limit)^2, where 65,535 stands for 1 or more.

@@ -1,6 +1,9 @@
 // A pen that presses harder makes a larger dot.
 
-import layers { Brush, Id, Point, Rect, Stack }
+import layers { Brush, Id, Ink, Point, Rect, Stack }
+import random
+import ./plain
+import ./plain_brush
 
 const black = Brush { ink: :color(0, 0, 0), radius: 20.0 }
 const canvas = Rect { x: 0, y: 0, width: 100, height: 100 }
@@ -65,4 +68,36 @@ test "a pen that has moved has to press harder by that distance too" {
 
 test "a stroke carries on from a tap's dot" {
   expect drawn(black, tap([0.5, 1.0]) + [Point { x: 59.0, y: 50.0 }]).painted() == 1504
+}
+
+test "presses draw as the plain version does, in any ink, however they're divided" (seed: u32) {
+  var rng = random.new(seed), stack = Stack(80, 80)
+  id = stack.add_layer()
+  stack.add_mask(id, 200)
+  stack.fill(id, stack.canvas, :color(9, 90, 200))
+  brush = Brush {
+    ink: [Ink.color(200, 100, 0), Ink.eraser, Ink.mask(30)][rng.below(3)],
+    radius: 1.0 + 15.0 * rng.float(),
+    hardness: u8(rng.below(256)),
+    opacity: u8(rng.between(100, 255)),
+    flow: u8(rng.between(20, 255)),
+  }
+
+  // The pen starts where four tiles meet.
+  var x = 64.0
+  points = List.filled_by(12, _ => {
+    x += [0.0, 0.0, 0.05, 4.0][rng.below(4)] * (rng.float() - 0.5)
+    Point { x, y: 64.0, pressure: max(0.0, 1.2 * rng.float() - 0.2) }
+  })
+
+  seen = Rect { x: 40, y: 48, width: 40, height: 32 }
+  before = plain.copy_of(stack, seen)
+  first = rng.between(0, points.size)
+  stack.stroke(id, brush, points[..first])
+  for part in points[first..].chunks(rng.between(1, 4)) { stack.extend_stroke(part) }
+
+  var expected = copy before
+  plain_brush.draw(edit expected.nodes[0].image(brush.ink), seen, brush, points)
+  expect plain.copy_of(stack, seen) == expected
+  expect stack.undo() and plain.copy_of(stack, seen) == before
 }
