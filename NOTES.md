@@ -1,8 +1,7 @@
 # Notes
 
 ## Open questions about the spec
-- Should pressing harder on one spot make a larger dot? It doesn't, so a tap that starts with no
-  pressure and never moves leaves no mark. The alternative is a new dab whenever the pressure rises.
+None.
 
 ## Rules that must always hold
 1. The picture I see is never stale. After any edits it is identical to one composited from scratch,
@@ -13,6 +12,9 @@
 5. Only the tiles that an edit affects are recomposited, and I'm told of every pixel that changed.
 6. Colors never overflow: no channel of a pixel is ever more than its alpha.
 7. Any part of the picture that I read is just that part of the whole picture.
+8. A tap on one spot makes a dot as large as my hardest press, to within a quarter of a pixel.
+9. A pen that rests on one spot, and presses no harder than it has since it stopped there, adds no
+   ink.
 
 ## Other rules
 - Callers are Stet programs, so nothing is exported to other languages.
@@ -30,8 +32,12 @@
 - Strokes, fills and writes may hang over the canvas's edge, and are cut to it. A read may not.
 - A pen point may be up to 2^21 pixels from the origin, and its pressure is from 0 to 1.
 - A hidden layer can be drawn on.
-- A stroke never covers more than its brush's opacity, however often it crosses itself. Its dabs are
-  at least a quarter of a pixel apart, and a pen that doesn't move adds no more of them.
+- A stroke never covers more than its brush's opacity, however often it crosses itself. The dabs on
+  the way to a pen point are at least a quarter of a pixel apart.
+- After those, the point gets a dab of its own if its radius is at least the latest dab's, plus the
+  distance between their centers, plus a quarter of a pixel. All are compared in sixteenths of a
+  pixel. It's an ordinary dab, and the next is spaced from it, by its radius.
+- A dab that's too small to show still counts as the latest, at its place and with a radius of 0.
 - Changing a layer's look, place or whole mask recomposites wherever it has paint, even if that's
   covered or masked out. Renaming it recomposites nothing.
 - An area from `refresh` is as wide as its tile, and runs from the first row that was affected to

@@ -54,6 +54,10 @@ layers.stet describes each one. A call that can't be done fails with a `Refusal`
   apart from `soft_light`, which is Pegtop's, and `add`, which is the sum of the colors up to white.
 - **Groups** are isolated. Their members blend only with each other, and the result blends with
   what's beneath by the group's own mode, opacity and mask. They nest to any depth.
+- **A tap** makes a dot as large as its hardest press, to within a quarter of a pixel, however
+  lightly the pen lands. With any ink, and anywhere in a stroke, a pen point gets a dab of its own if
+  that would enclose the latest dab with a quarter of a pixel to spare. Each such dab adds the
+  brush's flow, within its opacity. A pen that rests and presses no harder adds no ink.
 - **The history** keeps the last 1,000 edits, or fewer if the tiles that they changed pass 1 GiB,
   counted at their full size. To choose, write
   `Stack(width, height, HistoryLimit { steps, bytes })`.
@@ -150,7 +154,9 @@ noted, and marks all that it affects, is only tested.
 - The whole picture is identical to a plain version's, composited from scratch a pixel at a time,
   after random edits of every kind. So is a screen that redraws only what `refresh` returns. The
   plain version is in tests/, and shares no code with the package.
-- Brush marks are those of a plain brush.
+- Brush marks are those of a plain brush, whether the pen moves, trembles or presses on one spot.
+- A tap's dot is as large as its hardest press, and a resting pen adds no ink. A straight stroke
+  whose radius grows no faster than the pen moves has only its spaced dabs.
 - A hidden or fully transparent layer or group never changes the whole picture.
 - An edit recomposites only the tiles that it touches, and none if its layer is hidden.
 - The composites that are kept between edits never leave the picture out of date, even in a

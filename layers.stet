@@ -391,7 +391,8 @@ pub fn Stack.fill(edit self, id: Id, area: Rect, ink: Ink) fails Refusal {
   })
 }
 
-// Draws straight lines through the points, which may be outside the canvas. One point makes a dot.
+// Draws straight lines through the points, which may be outside the canvas. One point makes a dot,
+// and pressing harder on the same spot makes it larger.
 pub fn Stack.stroke(edit self, id: Id, brush: Brush, points: [Point]) fails Refusal {
   claim succeeds
     == (takes_ink(old @layers, id, brush.ink) and points.all(point => point.is_valid()))

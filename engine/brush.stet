@@ -8,6 +8,9 @@ pub const subpixels = 16
 // Dabs that were closer than this many pixels would cost more without looking smoother.
 const min_gap = 0.25
 
+// How much further than the latest dab a point's own has to reach, in sixteenths.
+const min_growth = subpixels / 4
+
 // What a brush lays down: a color (red, green, blue), transparency, or a level on the layer's mask.
 pub type Ink = color(u8, u8, u8) | eraser | mask(u8)
 
@@ -52,6 +55,12 @@ pub fn Dab.bounds(self, canvas: Rect) -> Rect? {
   Rect { x: left, y: top, width: right - left, height: bottom - top }
 }
 
+// Whether a dab encloses another with `min_growth` to spare.
+fn Dab.outgrows(self, other: Dab) -> Bool {
+  (dx, dy, room) = (@x - other.x, @y - other.y, @radius - other.radius - min_growth)
+  room >= 0 and dx * dx + dy * dy <= room * room
+}
+
 // No line between valid points has more steps than this.
 const most_steps = 50_000_000
 
@@ -59,6 +68,8 @@ const most_steps = 50_000_000
 pub type Pen {
   last: Point? = none,
   until_dab: F64 = 0.0,
+  // The stroke's latest dab, even if it was too small to show.
+  latest: Dab = Dab { x: 0, y: 0, radius: 0 },
   // How many steps it has taken along that line.
   steps: ProofOnly<Int> = proof_only(0),
 }
@@ -69,15 +80,17 @@ pub spec fn Pen.steps_left(self) -> Int { most_steps - @steps }
 
 pub fn Pen.new() -> Pen { Pen {} }
 
-// Moves in a straight line to a valid point, and adds the dabs on the way. If there come to be
-// `most` dabs it stops and returns false, and a call with the same point carries on from there.
+// Moves in a straight line to a valid point, and adds the dabs on the way, and then the point's own
+// if that outgrows the latest. If there come to be `most` dabs on the way it stops and returns
+// false, and a call with the same point carries on from there.
 pub fn Pen.move_to(edit self, to: Point, brush: Brush, edit dabs: List<Dab>, most: Size) -> Bool {
   proved require to.is_valid()
   claim terminates
   claim result or 0 <= @steps_left() < (old self).steps_left()
 
   from = @last else {
-    self = Pen { last: to, until_dab: dab_at(to, brush, edit dabs) }
+    until_dab = add_dab(to, brush, edit @latest, edit dabs)
+    self = Pen { last: to, until_dab, latest: @latest }
     return true
   }
 
@@ -94,24 +107,34 @@ pub fn Pen.move_to(edit self, to: Point, brush: Brush, edit dabs: List<Dab>, mos
     part = @until_dab / length
     pressure = from.pressure + (to.pressure - from.pressure) * part
     point = Point { x: from.x + dx * part, y: from.y + dy * part, pressure }
-    @until_dab += dab_at(point, brush, edit dabs)
+    @until_dab += add_dab(point, brush, edit @latest, edit dabs)
     if dabs.size >= most { return false }
   }
 
-  self = Pen { last: to, until_dab: @until_dab - length }
+  until_dab = if dab_at(to, brush).outgrows(@latest) {
+    add_dab(to, brush, edit @latest, edit dabs)
+  } else {
+    @until_dab - length
+  }
+
+  self = Pen { last: to, until_dab, latest: @latest }
   true
 }
 
 // Adds one dab, unless it's too small to have a size, and returns the distance to the next.
-fn dab_at(point: Point, brush: Brush, edit dabs: List<Dab>) -> F64 {
+fn add_dab(point: Point, brush: Brush, edit latest: Dab, edit dabs: List<Dab>) -> F64 {
   claim result >= min_gap
 
-  radius = brush.radius * point.pressure
-  dab = Dab { x: to_subpixels(point.x), y: to_subpixels(point.y), radius: to_subpixels(radius) }
-  if dab.radius == 0 { return min_gap }
-  dabs.push(dab)
-  gap = brush.spacing * radius
+  latest = dab_at(point, brush)
+  if latest.radius == 0 { return min_gap }
+  dabs.push(latest)
+  gap = brush.spacing * (brush.radius * point.pressure)
   if gap > min_gap { gap } else { min_gap }
+}
+
+fn dab_at(point: Point, brush: Brush) -> Dab {
+  radius = brush.radius * point.pressure
+  Dab { x: to_subpixels(point.x), y: to_subpixels(point.y), radius: to_subpixels(radius) }
 }
 
 fn to_subpixels(pixels: F64) -> Int {

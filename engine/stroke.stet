@@ -144,6 +144,12 @@ pub fn Stroke.draw<n>(
       @paint(edit sheet, canvas, dabs, edit damage)
       dabs.clear()
     }
+
+    // A pen that only presses harder fills a batch without ever stopping on the way to a point.
+    if dabs.size >= most_dabs {
+      @paint(edit sheet, canvas, dabs, edit damage)
+      dabs.clear()
+    }
   }
 
   @paint(edit sheet, canvas, dabs, edit damage)

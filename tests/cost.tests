@@ -139,6 +139,16 @@ test "a long, closely spaced stroke can be drawn in one call" {
   })
 }
 
+test "a long, slow press can be drawn in one call" {
+  // Every point makes a dab, and none of them is on the way to another.
+  press = List.filled_by(8000, i => Point { ..origin, pressure: F64(i + 1) / 8000.0 })
+  tasks.isolated(limits: tight, () => {
+    var stack = Stack(256, 1)
+    stack.stroke(stack.add_layer(), Brush { ..pencil, radius: 4000.0 }, press)
+    expect stack.picture(stack.canvas) == [u8(255), 0, 0, 255].repeat(256)
+  })
+}
+
 test "a stroke's memory depends on its area, and not on its length" (seed: u32) {
   var rng = random.new(seed)
   brush = Brush {
