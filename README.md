@@ -147,7 +147,13 @@ Each proof is about the calls that return. None says that a call can't panic or 
 Noting a rearrangement, or an edit to another layer, forgets every backdrop. That each edit is
 noted, and marks all that it affects, is only tested.
 
-**The pen's** loop ends, for any points that aren't refused.
+**The pen**
+- Its loop ends, for any points that aren't refused.
+- A tap on one spot ends with a dab there that's as large as its hardest press, or less than a
+  quarter of a pixel smaller.
+- A pen that has stopped on a spot adds a dab only by pressing harder than it has since it stopped.
+- Those two are about the dabs that the pen makes, and measure a press by its dab's radius. Working
+  that out from the pressure, and turning dabs into paint, are only tested.
 
 ## What's only tested
 
@@ -155,7 +161,7 @@ noted, and marks all that it affects, is only tested.
   after random edits of every kind. So is a screen that redraws only what `refresh` returns. The
   plain version is in tests/, and shares no code with the package.
 - Brush marks are those of a plain brush, whether the pen moves, trembles or presses on one spot.
-- A tap's dot is as large as its hardest press, and a resting pen adds no ink. A straight stroke
+- A tap's dot is about as large as its hardest press even if the pen trembles. A straight stroke
   whose radius grows no faster than the pen moves has only its spaced dabs.
 - A hidden or fully transparent layer or group never changes the whole picture.
 - An edit recomposites only the tiles that it touches, and none if its layer is hidden.

@@ -1,5 +1,6 @@
-// Laws that tie the engine to the plain version in tests/.
+// Laws that tie the engine to the plain version in tests/, and laws about a pen on one spot.
 
+import ./engine/brush { Brush, Dab, Pen, Point, dab_at }
 import ./engine/color { Color, strength_of }
 import ./engine/pixel { Mode, blend, over, quotient, scale }
 import ./tests/plain_pixel { Pixel, mixed, nearest }
@@ -66,4 +67,70 @@ proof fn divides_as_plain(dividend: u16, divisor: u16) {
   require dividend <= 255 * 255, divisor <= 255
   claim quotient(dividend, divisor)
     == if divisor == 0 { 255 } else { min(255, nearest(dividend, divisor)) }
+}
+
+// A pen lands on a spot, and presses there in any way. Its last dab is then its hardest press's, to
+// within a quarter of a pixel.
+pub fn tap_makes_its_dot(brush: Brush, spot: Point, pressures: [F64], most: Size) -> Bool {
+  proved require spot.is_valid() and every pressure in pressures { 0.0 <= pressure <= 1.0 }
+  claim result
+
+  var pen = Pen(), dabs = List<Dab>(), hardest = dab_at(spot, brush)
+  spec center = hardest
+  _ = pen.move_to(spot, brush, edit dabs, most)
+  for pressure in pressures {
+    invariant pen.last is some(last) and last.x == spot.x and last.y == spot.y
+    invariant hardest.x == center.x and hardest.y == center.y
+    invariant is_nearly(pen.latest, hardest)
+    invariant pen.latest == (dabs.last() else Dab { ..hardest, radius: 0 })
+
+    point = Point { ..spot, pressure }
+    _ = pen.move_to(point, brush, edit dabs, most)
+    hardest.radius = max(hardest.radius, dab_at(point, brush).radius)
+  }
+
+  is_nearly(dabs.last() else Dab { ..hardest, radius: 0 }, hardest)
+}
+
+fn is_nearly(dot: Dab, press: Dab) -> Bool {
+  dot.x == press.x and dot.y == press.y and 0 <= press.radius - dot.radius < 4
+}
+
+// A pen comes from anywhere, and stops on a spot. It then adds a dab only by pressing harder than
+// it has there.
+pub fn resting_adds_no_ink(
+  edit pen: Pen,
+  brush: Brush,
+  spot: Point,
+  pressures: [F64],
+  most: Size,
+) -> Bool {
+  proved require spot.is_valid() and every pressure in pressures { 0.0 <= pressure <= 1.0 }
+  claim result
+
+  var dabs = List<Dab>(), hardest = dab_at(spot, brush)
+  spec center = hardest
+  while not pen.move_to(spot, brush, edit dabs, most) {
+    decreases pen.steps_left()
+  }
+
+  for pressure in pressures {
+    invariant pen.last is some(last) and last.x == spot.x and last.y == spot.y
+    invariant hardest.x == center.x and hardest.y == center.y
+    invariant not hardest.outgrows(pen.latest)
+
+    point = Point { ..spot, pressure }
+    (press, count) = (dab_at(point, brush), dabs.size)
+    proof larger_outgrows_too(press, hardest, pen.latest)
+    _ = pen.move_to(point, brush, edit dabs, most)
+    if press.radius <= hardest.radius and dabs.size > count { return false }
+    hardest.radius = max(hardest.radius, press.radius)
+  }
+
+  true
+}
+
+proof fn larger_outgrows_too(small: Dab, large: Dab, other: Dab) {
+  require small.x == large.x, small.y == large.y
+  claim if small.radius <= large.radius and small.outgrows(other) { large.outgrows(other) }
 }

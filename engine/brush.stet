@@ -56,7 +56,7 @@ pub fn Dab.bounds(self, canvas: Rect) -> Rect? {
 }
 
 // Whether a dab encloses another with `min_growth` to spare.
-fn Dab.outgrows(self, other: Dab) -> Bool {
+pub fn Dab.outgrows(self, other: Dab) -> Bool {
   (dx, dy, room) = (@x - other.x, @y - other.y, @radius - other.radius - min_growth)
   room >= 0 and dx * dx + dy * dy <= room * room
 }
@@ -66,17 +66,22 @@ const most_steps = 50_000_000
 
 // Where a pen's line starts, and how far along it the next dab is.
 pub type Pen {
-  last: Point? = none,
+  pub readonly last: Point? = none,
   until_dab: F64 = 0.0,
   // The stroke's latest dab, even if it was too small to show.
-  latest: Dab = Dab { x: 0, y: 0, radius: 0 },
+  pub readonly latest: Dab = Dab { x: 0, y: 0, radius: 0 },
   // How many steps it has taken along that line.
   steps: ProofOnly<Int> = proof_only(0),
 }
-  claim if @last is some(point) { point.is_valid() }
+  claim if @last is some(point) { point.is_valid() and @until_dab > 0.0 }
   claim 0 <= @steps <= most_steps and @until_dab >= F64(@steps) * 0.2
 
 pub spec fn Pen.steps_left(self) -> Int { most_steps - @steps }
+
+// A pen that hasn't landed yet doesn't have to move to get anywhere.
+spec fn Pen.is_at(self, point: Point) -> Bool {
+  if @last is some(last) { last.x == point.x and last.y == point.y }
+}
 
 pub fn Pen.new() -> Pen { Pen {} }
 
@@ -88,6 +93,18 @@ pub fn Pen.move_to(edit self, to: Point, brush: Brush, edit dabs: List<Dab>, mos
   claim terminates
   claim result or 0 <= @steps_left() < (old self).steps_left()
 
+  spec own = dab_at(to, brush)
+
+  claim if result { identical(@last, some(to)) and not own.outgrows(@latest) }
+
+  // A pen that hasn't moved adds no dab but the point's own.
+  claim if (old self).is_at(to) {
+    is_added = old @last is none or own.outgrows(old @latest)
+    result
+      and @latest == (if is_added { own } else { old @latest })
+      and dabs == if is_added and own.radius > 0 { old dabs + [own] } else { old dabs }
+  }
+
   from = @last else {
     until_dab = add_dab(to, brush, edit @latest, edit dabs)
     self = Pen { last: to, until_dab, latest: @latest }
@@ -96,7 +113,10 @@ pub fn Pen.move_to(edit self, to: Point, brush: Brush, edit dabs: List<Dab>, mos
 
   (dx, dy) = (to.x - from.x, to.y - from.y)
   length = (dx * dx + dy * dy).sqrt()
+  prove if @is_at(to) { length == 0.0 }
   while @until_dab <= length {
+    invariant if (old self).is_at(to) { identical(self, old self) and dabs == old dabs }
+    invariant @until_dab > 0.0
     invariant old @steps <= @steps <= most_steps and @until_dab >= F64(@steps) * 0.2
 
     spec left = most_steps - @steps
@@ -132,7 +152,7 @@ fn add_dab(point: Point, brush: Brush, edit latest: Dab, edit dabs: List<Dab>) -
   if gap > min_gap { gap } else { min_gap }
 }
 
-fn dab_at(point: Point, brush: Brush) -> Dab {
+pub fn dab_at(point: Point, brush: Brush) -> Dab {
   radius = brush.radius * point.pressure
   Dab { x: to_subpixels(point.x), y: to_subpixels(point.y), radius: to_subpixels(radius) }
 }
