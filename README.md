@@ -160,6 +160,9 @@ noted, and marks all that it affects, is only tested.
 - The whole picture is identical to a plain version's, composited from scratch a pixel at a time,
   after random edits of every kind. So is a screen that redraws only what `refresh` returns. The
   plain version is in tests/, and shares no code with the package.
+- Any part of the picture, a layer or a mask that's read is just that part of the whole. That's tried
+  for every area whose sides are on a tile's, or a pixel from one, across four tiles each way, with
+  and without blank ones, and for random areas on canvases of any size.
 - Brush marks are those of a plain brush, whether the pen moves, trembles or presses on one spot.
 - A tap's dot is about as large as its hardest press even if the pen trembles. A straight stroke
   whose radius grows no faster than the pen moves has only its spaced dabs.

@@ -280,6 +280,15 @@ fn Session.check(edit self) {
   // Skipping some lets several edits pile up before they're composited.
   if @rng.chance(0.4) { return }
   expected = @model.picture()
+
+  // A view that's scrolled reads just a part, and may be the first to read since an edit.
+  view = @any_area().overlap(@model.area)
+  if not view.is_empty() {
+    var seen = List.filled(4 * view.width * view.height, u8(0))
+    plain.paste(edit seen, view, expected, @model.area, 4)
+    expect @stack.picture(view) == seen
+  }
+
   expect @stack.picture(@model.area) == expected
   if @rng.chance(0.3) { return }
   @redraw_screen()
