@@ -45,6 +45,8 @@ proof fn channel_blends_as_plain(mode: Mode, s: u16, sa: u16, d: u16, da: u16) {
 
 proof fn overlaps_as_plain(mode: Mode, s: u16, sa: u16, d: u16, da: u16) {
   require s <= sa <= 255, d <= da <= 255
+
+  // Each mode has its own formula.
   claim pixel.overlap(mode, s, sa, d, da) == mixed(mode, s, sa, d, da) by { cases mode }
 
   divides_as_plain(d *% sa, sa -% s)
@@ -52,6 +54,8 @@ proof fn overlaps_as_plain(mode: Mode, s: u16, sa: u16, d: u16, da: u16) {
   prove (da -% d) *% sa == (da - d) * sa and d *% d == d * d and sa -% (sa -% s) == s
   if mode is :color_burn and s > 0 {
     burnt = min(da, quotient((da -% d) *% sa, s))
+
+    // The engine's quotient stops at 255, which makes no difference below `da`.
     prove burnt == min(da, nearest((da - d) * sa, s))
     prove sa *% da -% sa *% burnt == sa * (da - burnt)
   }
@@ -76,11 +80,9 @@ pub fn tap_makes_its_dot(brush: Brush, spot: Point, pressures: [F64], most: Size
   claim result
 
   var pen = Pen(), dabs = List<Dab>(), hardest = dab_at(spot, brush)
-  spec center = hardest
   _ = pen.move_to(spot, brush, edit dabs, most)
   for pressure in pressures {
     invariant pen.last is some(last) and last.x == spot.x and last.y == spot.y
-    invariant hardest.x == center.x and hardest.y == center.y
     invariant is_nearly(pen.latest, hardest)
     invariant pen.latest == (dabs.last() else Dab { ..hardest, radius: 0 })
 
