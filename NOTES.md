@@ -18,8 +18,8 @@ None.
 
 ## Other rules
 - Callers are Stet programs, so nothing is exported to other languages.
-- A layer or a group is "fully transparent" if it has an opacity of 0, no paint, or a mask that hides
-  everything.
+- A layer or a group is "fully transparent" if it has an opacity of 0, no paint, or a mask that
+  hides everything.
 - An edit affects a tile even where it's covered by opaque paint or masked out, so `refresh` may
   return a tile that looks the same.
 - Every edit that isn't refused is one step of the history and ends the redos, even if it changed

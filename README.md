@@ -55,8 +55,8 @@ layers.stet describes each one. A call that can't be done fails with a `Refusal`
 - **Groups** are isolated. Their members blend only with each other, and the result blends with
   what's beneath by the group's own mode, opacity and mask. They nest to any depth.
 - **A tap** makes a dot as large as its hardest press, to within a quarter of a pixel, however
-  lightly the pen lands. With any ink, and anywhere in a stroke, a pen point gets a dab of its own if
-  that would enclose the latest dab with a quarter of a pixel to spare. Each such dab adds the
+  lightly the pen lands. With any ink, and anywhere in a stroke, a pen point gets a dab of its own
+  if that would enclose the latest dab with a quarter of a pixel to spare. Each such dab adds the
   brush's flow, within its opacity. A pen that rests and presses no harder adds no ink.
 - **The history** keeps the last 1,000 edits, or fewer if the tiles that they changed pass 1 GiB,
   counted at their full size. To choose, write
@@ -150,7 +150,7 @@ noted, and marks all that it affects, is only tested.
 **The pen**
 - Its loop ends, for any points that aren't refused.
 - A tap on one spot ends with a dab there that's as large as its hardest press, or less than a
-  quarter of a pixel smaller.
+  quarter of a pixel smaller. If no press reaches a quarter of a pixel, there may be no dab.
 - A pen that has stopped on a spot adds a dab only by pressing harder than it has since it stopped.
 - Those two are about the dabs that the pen makes, and measure a press by its dab's radius. Working
   that out from the pressure, and turning dabs into paint, are only tested.
@@ -160,9 +160,9 @@ noted, and marks all that it affects, is only tested.
 - The whole picture is identical to a plain version's, composited from scratch a pixel at a time,
   after random edits of every kind. So is a screen that redraws only what `refresh` returns. The
   plain version is in tests/, and shares no code with the package.
-- Any part of the picture, a layer or a mask that's read is just that part of the whole. That's tried
-  for every area whose sides are on a tile's, or a pixel from one, across four tiles each way, with
-  and without blank ones, and for random areas on canvases of any size.
+- Any part of the picture, a layer or a mask that's read is just that part of the whole. That's
+  tried on a canvas of four tiles each way, some of them blank, for every area whose sides are on or
+  beside a tile's. It's also tried for random areas on canvases of any size.
 - Brush marks are those of a plain brush, whether the pen moves, trembles or presses on one spot.
 - A tap's dot is about as large as its hardest press even if the pen trembles. A straight stroke
   whose radius grows no faster than the pen moves has only its spaced dabs.
