@@ -1,7 +1,10 @@
 # Notes
 
 ## Open questions about the spec
-None.
+- The ticket on clipping calls its blend the W3C's "source-atop". Where the base is partly
+  transparent and the mode isn't `normal`, the W3C's formula also mixes in some of the clipped
+  layer's unblended color, so case 2 would start with a red of 57 and not 50. I followed the
+  ticket's words and cases, which leave that out. Is that what you want?
 
 ## Rules that must always hold
 1. The picture I see is never stale. After any edits it is identical to one composited from scratch,
@@ -15,6 +18,9 @@ None.
 8. A tap on one spot makes a dot as large as my hardest press, to within a quarter of a pixel.
 9. A pen that rests on one spot, and presses no harder than it has since it stopped there, adds no
    ink.
+10. Clipped layers never show outside their base or thicken its edge: the picture's alpha is exactly
+    what it would be without them.
+11. Arranging one layer never changes what another is clipped to.
 
 ## Other rules
 - Callers are Stet programs, so nothing is exported to other languages.
@@ -39,10 +45,25 @@ None.
   pixel. It's an ordinary dab, and the next is spaced from it, by its radius.
 - A dab that's too small to show still counts as the latest, at its place and with a radius of 0.
 - Changing a layer's look, place or whole mask recomposites wherever it has paint, even if that's
-  covered or masked out. Renaming it recomposites nothing.
+  covered or masked out, but not where it's clipped away. Renaming it recomposites nothing.
 - An area from `refresh` is as wide as its tile, and runs from the first row that was affected to
   the last. The areas come in no particular order.
-- Moving a layer above or below itself leaves it where it is.
+- Moving a layer above or below itself leaves it as it is, clipped or not.
+- A layer's clipped layers sit directly above it, in the same group. "Clipped to" a base is the top
+  of them, and above or below one of them is clipped to the same base. Above a base is above them
+  all, and isn't clipped. Nor is below a base.
+- A base takes its clipped layers along when it's moved or removed. Removing it counts their tiles
+  toward the step's bytes. A move changes no tile, and so counts for none.
+- There are no chains: nothing is clipped to a clipped layer, and a base that has clipped layers
+  can't go where it would be clipped. A clipped group's members may be clipped to each other.
+- A move is refused if its place names something that would go along with it, or clips the layer to
+  itself.
+- Clipped layers blend onto their base's own pixels, or a group's composite, from the bottom up. The
+  result blends with what's beneath by the base's mode, opacity and mask. The part of a clipped
+  layer that lies over transparency is left out of the blend, but the layer keeps those pixels.
+- An edit to a clipped layer, or to a member of a clipped group, recomposites no tile where the base
+  has no paint, and none while the base is hidden or has an opacity of 0. A group has paint wherever
+  a member has, but its hidden and its clipped members can't show there, and don't count.
 - An id is never reused, and undo and redo bring a layer back under the same id.
 - Rounding is to the nearest, in this order: opacity times mask, the layer's pixel times that, and
   then the blend. tests/plain_pixel.stet is the definition.
