@@ -5,7 +5,7 @@ import masks
 import ./color { Color, clear, strength_of }
 import ./block { Half, Lane, Vector, lanes, narrow, vector, widen }
 import ./geometry { tile_side }
-import ./pixel { Mode, blend, blend_on_opaque, factors, over, scale, scale_by }
+import ./pixel { Mode, blend, blend_atop, blend_on_opaque, factors, over, scale, scale_by }
 import ./tile {
   Blocks, Place, Spot, Tile, all_blocks, bit, color_in, level_in, left_of, places_in, top_of,
 }
@@ -14,12 +14,14 @@ import ./tile {
 const blocks_ahead = 4
 
 // A tile of a pile, whose `blocks` are blended after they're scaled by the opacity and the mask.
+// If it's clipped, it only shows on what's beneath it in the pile.
 pub type Source {
   tile: read Tile<4>,
   blocks: Blocks,
   pub readonly mode: Mode,
   opacity: u8,
   mask: read Tile<1>?,
+  pub readonly is_clipped: Bool,
 }
   claim every place: Place {
     if has_bit(@blocks, place) {
@@ -34,8 +36,9 @@ pub inline fn Source.new(
   mode: Mode,
   opacity: u8,
   mask: read Tile<1>?,
+  is_clipped: Bool = false,
 ) -> Source {
-  claim result.mode == mode
+  claim result.mode == mode and result.is_clipped == is_clipped
   claim every spot: Spot {
     result.color(spot)
       == if has_bit(blocks, spot.place) {
@@ -51,6 +54,7 @@ pub inline fn Source.new(
     mode,
     opacity,
     mask,
+    is_clipped,
   }
 }
 
@@ -68,7 +72,8 @@ pub spec fn color_of(pile: [Source], spot: Spot) -> Color {
   claim result.is_premultiplied()
 
   top = pile.last() else return clear
-  top.color(spot).on(color_of(pile[..pile.size - 1], spot), top.mode)
+  (own, below) = (top.color(spot), color_of(pile[..pile.size - 1], spot))
+  if top.is_clipped { own.atop(below, top.mode) } else { own.on(below, top.mode) }
 }
 
 // One pixel of a tile, as callers read it.
@@ -234,15 +239,16 @@ inline fn blend_block(pile: [Source], place: Place, ahead: Place) -> Pixels {
     if (source.blocks & bit(place)) == 0 { continue }
     top = source.scaled_block(place)
     if is_opaque {
-      below = blend_in_any_mode(below, top, source.mode, on_opaque: true)
+      below = blend_in_any_mode(below, top, source.mode, :on_opaque)
       continue
     }
 
-    below = if is_empty {
-      top
-    } else {
-      blend_in_any_mode(below, top, source.mode, on_opaque: false)
+    if source.is_clipped {
+      below = blend_in_any_mode(below, top, source.mode, :atop)
+      continue
     }
+
+    below = if is_empty { top } else { blend_in_any_mode(below, top, source.mode, :on_anything) }
 
     is_empty = false
     is_opaque = masks.bitmask_x32(k => (below[0][3][k] & below[1][3][k]) != 255) == 0
@@ -322,57 +328,62 @@ inline fn faded(pixels: Pixels, opacity: u8) -> Pixels {
   scaled
 }
 
-spec fn can_blend(below: Pixels, top: Pixels, on_opaque: Bool) -> Bool {
+// Which arithmetic a block needs.
+type Way = on_anything | on_opaque | atop
+
+spec fn Way.blend(self, below: Color, top: Color, mode: Mode) -> Color {
+  if self is :atop { top.atop(below, mode) } else { top.on(below, mode) }
+}
+
+spec fn can_blend(below: Pixels, top: Pixels, way: Way) -> Bool {
   every half: Half, k: Lane {
     color_at(top, half, k).is_premultiplied()
       and color_at(below, half, k).is_premultiplied()
-      and if on_opaque { color_at(below, half, k).alpha == 255 }
+      and if way is :on_opaque { color_at(below, half, k).alpha == 255 }
   }
 }
 
 // Naming each mode gives it its own vector code, with no test of the mode in a lane.
-inline fn blend_in_any_mode(below: Pixels, top: Pixels, mode: Mode, on_opaque: Bool) -> Pixels {
-  proved require can_blend(below, top, on_opaque)
+inline fn blend_in_any_mode(below: Pixels, top: Pixels, mode: Mode, way: Way) -> Pixels {
+  proved require can_blend(below, top, way)
   claim every half: Half, k: Lane {
-    color_at(result, half, k) == color_at(top, half, k).on(color_at(below, half, k), mode)
+    color_at(result, half, k) == way.blend(color_at(below, half, k), color_at(top, half, k), mode)
   }
 
   match mode {
-    :normal => blend_pixels(below, top, :normal, on_opaque)
-    :multiply => blend_pixels(below, top, :multiply, on_opaque)
-    :screen => blend_pixels(below, top, :screen, on_opaque)
-    :overlay => blend_pixels(below, top, :overlay, on_opaque)
-    :darken => blend_pixels(below, top, :darken, on_opaque)
-    :lighten => blend_pixels(below, top, :lighten, on_opaque)
-    :color_dodge => blend_pixels(below, top, :color_dodge, on_opaque)
-    :color_burn => blend_pixels(below, top, :color_burn, on_opaque)
-    :hard_light => blend_pixels(below, top, :hard_light, on_opaque)
-    :soft_light => blend_pixels(below, top, :soft_light, on_opaque)
-    :difference => blend_pixels(below, top, :difference, on_opaque)
-    :add => blend_pixels(below, top, :add, on_opaque)
+    :normal => blend_pixels(below, top, :normal, way)
+    :multiply => blend_pixels(below, top, :multiply, way)
+    :screen => blend_pixels(below, top, :screen, way)
+    :overlay => blend_pixels(below, top, :overlay, way)
+    :darken => blend_pixels(below, top, :darken, way)
+    :lighten => blend_pixels(below, top, :lighten, way)
+    :color_dodge => blend_pixels(below, top, :color_dodge, way)
+    :color_burn => blend_pixels(below, top, :color_burn, way)
+    :hard_light => blend_pixels(below, top, :hard_light, way)
+    :soft_light => blend_pixels(below, top, :soft_light, way)
+    :difference => blend_pixels(below, top, :difference, way)
+    :add => blend_pixels(below, top, :add, way)
   }
 }
 
-inline fn blend_pixels(below: Pixels, top: Pixels, mode: Mode, on_opaque: Bool) -> Pixels {
-  proved require can_blend(below, top, on_opaque)
+inline fn blend_pixels(below: Pixels, top: Pixels, mode: Mode, way: Way) -> Pixels {
+  proved require can_blend(below, top, way)
   claim every half: Half, k: Lane {
-    color_at(result, half, k) == color_at(top, half, k).on(color_at(below, half, k), mode)
+    color_at(result, half, k) == way.blend(color_at(below, half, k), color_at(top, half, k), mode)
   }
 
   var blended = copy below
   for half in 0..2 {
     (s, d) = (top[half], below[half])
     for channel in 0..3 {
-      blended[half][channel] = vector(k => {
-        if on_opaque {
-          return blend_on_opaque(mode, s[channel][k], s[3][k], d[channel][k])
-        }
-
-        blend(mode, s[channel][k], s[3][k], d[channel][k], d[3][k])
+      blended[half][channel] = vector(k => match way {
+        :on_anything => blend(mode, s[channel][k], s[3][k], d[channel][k], d[3][k])
+        :on_opaque => blend_on_opaque(mode, s[channel][k], s[3][k], d[channel][k])
+        :atop => blend_atop(mode, s[channel][k], s[3][k], d[channel][k], d[3][k])
       })
     }
 
-    if not on_opaque {
+    if way is :on_anything {
       blended[half][3] = vector(k => over(s[3][k], s[3][k], d[3][k]))
     }
   }

@@ -39,6 +39,7 @@ fn pixel_at(rgba: [u8], index: Int) -> Pixel {
 }
 
 test "vectors blend as the plain version does" (seed: u32, is_masked: Bool) {
+  is_clipped = each(false, true)
   var rng = random.new(seed)
   (below, top) = (random_image(edit rng, 4), random_image(edit rng, 4))
   mask = if is_masked { random_image(edit rng, 1) } else { List.filled(size, u8(255)) }
@@ -47,14 +48,26 @@ test "vectors blend as the plain version does" (seed: u32, is_masked: Bool) {
     (blocks, opacity) = (u64(rng.below(256)), u8(edgy(edit rng, 255)))
     pile = [
       Source(below_tile, all_blocks, mode, 255, none),
-      Source(top_tile, blocks, mode, opacity, if is_masked { some(mask_tile) } else { none }),
+      Source(
+        top_tile,
+        blocks,
+        mode,
+        opacity,
+        if is_masked { some(mask_tile) } else { none },
+        is_clipped,
+      ),
     ]
 
     var expected = List<u8>()
     for index in 0..size {
       shown = if (blocks & bit(place_of(index))) != 0 { mask[index] } else { u8(0) }
+      (lower, upper) = (pixel_at(below, index), pixel_at(top, index))
       expected.extend(
-        plain_pixel.blend(pixel_at(below, index), pixel_at(top, index), mode, opacity, shown)
+        if is_clipped {
+          plain_pixel.blend_clipped(lower, upper, mode, opacity, shown)
+        } else {
+          plain_pixel.blend(lower, upper, mode, opacity, shown)
+        }
       )
     }
 

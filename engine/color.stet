@@ -1,7 +1,7 @@
 // Whole pixels, for claims. The vector code is proved to give these, and proved.stet proves that
 // they're what the plain version gives.
 
-import ./pixel { Mode, blend, over, scale }
+import ./pixel { Mode, blend, blend_atop, over, scale }
 
 pub data Color { red: u16, green: u16, blue: u16, alpha: u16 }
 
@@ -52,5 +52,24 @@ pub spec fn Color.on(self, below: Color, mode: Mode) -> Color {
     green: blend(mode, @green, @alpha, below.green, below.alpha),
     blue: blend(mode, @blue, @alpha, below.blue, below.alpha),
     alpha: over(@alpha, @alpha, below.alpha),
+  }
+}
+
+// The same, for a layer that's clipped to what's below.
+pub spec fn Color.atop(self, below: Color, mode: Mode) -> Color {
+  opaque
+
+  claim result.alpha == below.alpha
+  claim if @is_premultiplied() and below.is_premultiplied() {
+    result.is_premultiplied()
+      and (if self == clear or below == clear { result == below })
+      and (if below.alpha == 255 { result == @on(below, mode) })
+  }
+
+  Color {
+    red: blend_atop(mode, @red, @alpha, below.red, below.alpha),
+    green: blend_atop(mode, @green, @alpha, below.green, below.alpha),
+    blue: blend_atop(mode, @blue, @alpha, below.blue, below.alpha),
+    alpha: below.alpha,
   }
 }

@@ -200,6 +200,18 @@ pub inline fn blend_on_opaque(mode: Mode, s: u16, sa: u16, d: u16) -> u16 {
   }
 }
 
+// Blends one color channel of a clipped layer. That's `blend` without the part of the source that
+// lies over transparency, so the alpha stays `da`.
+pub inline fn blend_atop(mode: Mode, s: u16, sa: u16, d: u16, da: u16) -> u16 {
+  claim if s <= sa <= 255 and d <= da <= 255 { result <= da }
+  claim if s == 0 and sa == 0 and d <= da <= 255 { result == d }
+
+  // The compositor uses its code for an opaque backdrop whether a layer is clipped or not.
+  claim if s <= sa <= 255 and d <= 255 and da == 255 { result == blend(mode, s, sa, d, da) }
+
+  div255(d *% (255 -% sa) +% overlap(mode, s, sa, d, da))
+}
+
 // Opacity and masks keep a color within its alpha.
 pub proof fn scale_keeps_premultiplied(color: u8, alpha: u8, strength: u8) {
   require color <= alpha

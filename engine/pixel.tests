@@ -32,6 +32,11 @@ fn check_channel(mode: Mode, s: u16, sa: u16, d: u16, da: u16) {
   roundings = if mode is :color_dodge | :color_burn | :soft_light { 2.0 } else { 1.0 }
   expect (F64(blend(mode, s, sa, d, da)) - exact).abs() <= 0.5 * roundings
   expect blend(mode, s, sa, d, da) <= over(sa, sa, da)
+
+  // A clipped layer leaves out the part that lies over transparency.
+  clipped = exact - F64(s) * (1.0 - below_alpha)
+  expect (F64(blend_atop(mode, s, sa, d, da)) - clipped).abs() <= 0.5 * roundings
+  expect blend_atop(mode, s, sa, d, da) <= da
   if da == 255 {
     expect blend_on_opaque(mode, s, sa, d) == blend(mode, s, sa, d, da)
   }

@@ -50,3 +50,17 @@ pub fn blend(below: Pixel, top: Pixel, mode: Mode, opacity: u8, mask: u8) -> Pix
   result[3] = u8(nearest(255 * (sa + da) - sa * da, 255))
   result
 }
+
+// Blends a clipped layer's pixel onto its base's. The part that lies over transparency is left out,
+// and the base's alpha is kept.
+pub fn blend_clipped(base: Pixel, top: Pixel, mode: Mode, opacity: u8, mask: u8) -> Pixel {
+  strength = nearest(Int(opacity) * mask, 255)
+  (sa, da) = (nearest(top[3] * strength, 255), Int(base[3]))
+  var result = base
+  for channel in 0..3 {
+    (s, d) = (nearest(top[channel] * strength, 255), Int(base[channel]))
+    result[channel] = u8(nearest(d * (255 - sa) + mixed(mode, s, sa, d, da), 255))
+  }
+
+  result
+}
