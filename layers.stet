@@ -13,7 +13,7 @@ import ./engine/change { Change, apply, mark_pixels, mark_under_mask }
 import ./engine/geometry
 import ./engine/history { History, Version }
 import ./engine/layer { Layer, are_same }
-import ./engine/outline { Slot, end_of, is_outline }
+import ./engine/outline { Slot, end_of, is_outline, slot_of, start_of }
 import ./engine/picture { Picture }
 import ./engine/pixel
 import ./engine/sheet { Sheet }
@@ -53,7 +53,11 @@ pub type Point = brush.Point
 
 // Where to put a layer. `top` and `bottom` are outside every group, `above` and `below` are in the
 // same group as that neighbor, and `inside` is at the top of that group.
-pub type Place = top | bottom | above(Id) | below(Id) | inside(Id)
+//
+// `clipped_to` is the top of that base's clipped layers, which sit directly above it and show only
+// within its shape. Above or below one of those is clipped to the same base. Above a base is above
+// them all. No other place is clipped.
+pub type Place = top | bottom | above(Id) | below(Id) | inside(Id) | clipped_to(Id)
 
 // Why a call was refused. A call that's refused changes nothing.
 pub type Refusal =
@@ -68,6 +72,9 @@ pub type Refusal =
   | not_premultiplied(Size)
   | bad_point(Size)
   | no_stroke
+  | is_clipped(Id)
+  | is_a_base(Id)
+  | clipped_to_itself(Id)
 
 Refusal is Shown {
   fn text(self) -> Text {
@@ -83,12 +90,23 @@ Refusal is Shown {
       :not_premultiplied(index) => "pixel {index} has a color above its alpha"
       :bad_point(index) => "point {index} has a position or a pressure that's out of range"
       :no_stroke => "there's no stroke to extend"
+      :is_clipped(id) => "layer {Int(id)} is clipped, so nothing can be clipped to it"
+      :is_a_base(id) => "layer {Int(id)} has clipped layers, so it can't be clipped"
+      :clipped_to_itself(id) => "layer {Int(id)} can't be clipped to itself, or go inside what is"
     }
   }
 }
 
-// One line of a layer panel. `depth` is how many groups it's inside.
-pub data Entry { id: Id, depth: Size, is_group: Bool, has_mask: Bool, settings: Settings }
+// One line of a layer panel. `depth` is how many groups it's inside, and `base` is what it's
+// clipped to.
+pub data Entry {
+  id: Id,
+  depth: Size,
+  is_group: Bool,
+  has_mask: Bool,
+  settings: Settings,
+  base: Id? = none,
+}
 
 // A stroke on the pixels or the mask of the layer at some position.
 type OpenStroke = on_pixels(Size, Stroke<4>) | on_mask(Size, Stroke<1>)
@@ -166,7 +184,8 @@ pub fn Stack.new(width: Side, height: Side, limit: HistoryLimit = HistoryLimit {
   Stack { canvas, layers: [], composited: Picture(), history: History(limit), next_id: 1 }
 }
 
-// Lists the layers from the top down, with each group followed by its members.
+// Lists the layers from the top down, with each group followed by its members. Clipped layers come
+// before their base, at its depth.
 pub fn Stack.entries(self) -> List<Entry> {
   @layers.map(layer => Entry {
     id: layer.id,
@@ -174,6 +193,7 @@ pub fn Stack.entries(self) -> List<Entry> {
     is_group: layer.is_group(),
     has_mask: layer.mask is not none,
     settings: layer.settings,
+    base: layer.base,
   })
 }
 
@@ -242,31 +262,34 @@ pub fn Stack.add_group(edit self, take settings: Settings = Settings {}, place: 
   @add(settings, none, place)
 }
 
-// Moves a layer, or a group with everything in it.
+// Moves a layer or a group, with its members and its clipped layers. It's clipped afterward only if
+// the place is.
 pub fn Stack.move(edit self, id: Id, place: Place) fails Refusal {
   claim succeeds
     == (has_id(old @layers, id)
       and has_place(old @layers, place)
-      and not is_within(old @layers, place, id))
+      and not is_within(old @layers, place, id)
+      and not (is_base(old @layers, id) and base_for(old @layers, place) is not none))
   claim if succeeds {
     has_id(@layers, id) and are_same(all_but(@layers, id), all_but(old @layers, id))
   }
 
   at = @position(id)
-  end = end_of(@layers, at)
-  if place is :above(anchor) | :below(anchor) and at < @position(anchor) < end {
-    fail Refusal.inside_itself(id)
+  (start, end, slot) = (start_of(@layers, at), end_of(@layers, at), @slot(place))
+  if place is :above(anchor) | :below(anchor) | :inside(anchor) | :clipped_to(anchor) {
+    named = @position(anchor)
+    if at < named < end or place == :inside(id) { fail Refusal.inside_itself(id) }
+    if start <= named < at or place == :clipped_to(id) { fail Refusal.clipped_to_itself(id) }
   }
 
-  slot = @slot(place)
-  if place is :inside(group) and at <= @position(group) < end { fail Refusal.inside_itself(id) }
+  if start < at and slot.base is not none { fail Refusal.is_a_base(id) }
   @commit(:move(at, Slot {
     ..slot,
-    at: if slot.at >= end { slot.at - (end - at) } else { slot.at },
+    at: if slot.at >= end { slot.at - (end - start) } else { slot.at },
   }))
 }
 
-// Removes a layer, or a group with everything in it.
+// Removes a layer or a group, with its members and its clipped layers.
 pub fn Stack.remove(edit self, id: Id) fails Refusal {
   claim succeeds == has_id(old @layers, id)
   claim if succeeds { are_same(@layers, all_but(old @layers, id)) }
@@ -575,18 +598,20 @@ fn Stack.slot(self, place: Place) -> Slot {
   match place {
     :top => Slot { at: 0, depth: 0 }
     :bottom => Slot { at: @layers.size, depth: 0 }
-    :above(id) => {
-      at = @position(id)
-      Slot { at, depth: @layers[at].depth }
-    }
+    :above(id) => slot_of(@layers, @position(id))
     :below(id) => {
       at = @position(id)
-      Slot { at: end_of(@layers, at), depth: @layers[at].depth }
+      Slot { at: end_of(@layers, at), depth: @layers[at].depth, base: @layers[at].base }
     }
     :inside(id) => {
       at = @position(id)
       if not @layers[at].is_group() { fail Refusal.not_a_group(id) }
       Slot { at: at + 1, depth: @layers[at].depth + 1 }
+    }
+    :clipped_to(id) => {
+      at = @position(id)
+      if @layers[at].base is not none { fail Refusal.is_clipped(id) }
+      Slot { ..slot_of(@layers, at), base: id }
     }
   }
 }

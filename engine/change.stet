@@ -4,13 +4,13 @@
 import ./layer { Layer, Settings, are_same }
 import ./outline {
   Slot, branch_at, can_paste, cut, is_outline, is_pasted, paste, reaches_picture, shown_within,
-  without_branch,
+  slot_of, without_branch,
 }
 import ./picture { Picture }
 import ./sheet { Damage, Patch, Sheet, has_each_cell_once, patches }
 
-// Each number is a position in the list of layers. A group is inserted, removed or moved with
-// everything in it, and a move's slot is in the list as it is without them.
+// Each number is a position in the list of layers. A layer is inserted, removed or moved with its
+// whole branch, and a move's slot is in the list as it is without that.
 pub type Change =
   | insert(Slot, List<Layer>)
   | remove(Size)
@@ -70,6 +70,7 @@ pub proof fn Change.leads_from_same(self, from: [Layer], same: [Layer], to: [Lay
 
   if self is :remove(at) | :move(at, _) {
     prove outline.branch_end(same, at) == outline.branch_end(from, at)
+    prove outline.branch_start(same, at) == outline.branch_start(from, at)
   }
 }
 
@@ -91,26 +92,24 @@ pub fn apply(take change: Change, edit layers: List<Layer>, edit picture: Pictur
 
   match take change {
     :insert(slot, branch) => {
-      paste(edit layers, slot, branch)
-      mark_layer(layers, slot.at, edit picture)
-      :remove(slot.at)
+      at = paste(edit layers, slot, branch)
+      mark_layer(layers, at, edit picture)
+      :remove(at)
     }
     :remove(at) => {
-      slot = Slot { at, depth: layers[at].depth }
+      slot = slot_of(layers, at)
       mark_layer(layers, at, edit picture)
       :insert(slot, cut(edit layers, at))
     }
     :move(at, to) => {
-      from = Slot { at, depth: layers[at].depth }
+      from = slot_of(layers, at)
       proof if is_valid { outline.paste_undoes_cut(layers, at) }
-      if from != to {
-        mark_layer(layers, at, edit picture)
-        branch = cut(edit layers, at)
-        paste(edit layers, to, branch)
-        mark_layer(layers, to.at, edit picture)
-      }
-
-      :move(to.at, from)
+      if from == to { return :move(at, from) }
+      mark_layer(layers, at, edit picture)
+      branch = cut(edit layers, at)
+      moved = paste(edit layers, to, branch)
+      mark_layer(layers, moved, edit picture)
+      :move(moved, from)
     }
     :settings(at, settings) => {
       is_restyled = not settings.looks_like(layers[at].settings)

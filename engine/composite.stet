@@ -221,7 +221,7 @@ fn plan(
     }
 
     next += 1
-    seen = if layer.shows() { uncovered[layer.depth] } else { u64(0) }
+    seen = if layer.shows() and layer.base is none { uncovered[layer.depth] } else { u64(0) }
     if layer.pixels is some(sheet) {
       if seen == 0 { continue }
       tile = sheet.tiles.get(cell) else continue

@@ -20,6 +20,8 @@ pub data Layer {
   id: Id,
   // How many groups it's inside.
   depth: Size = 0,
+  // The layer or group that it's clipped to.
+  base: Id? = none,
   settings: Settings,
   // A group has none.
   pixels: Sheet<4>?,
@@ -27,7 +29,7 @@ pub data Layer {
   mask: Sheet<1>? = none,
 }
 
-// Whether two layers are the same, apart from their depths and how their pixels are stored.
+// Whether two layers are the same, apart from their places and how their pixels are stored.
 pub spec fn Layer.is_copy_of(self, other: Layer) -> Bool {
   @id == other.id
     and @settings == other.settings
@@ -36,7 +38,7 @@ pub spec fn Layer.is_copy_of(self, other: Layer) -> Bool {
 }
 
 pub spec fn Layer.is_same_as(self, other: Layer) -> Bool {
-  @depth == other.depth and @is_copy_of(other)
+  @depth == other.depth and @base == other.base and @is_copy_of(other)
 }
 
 spec fn are_same_sheets<n>(a: Sheet<n>?, b: Sheet<n>?) -> Bool {

@@ -1,10 +1,14 @@
 // How layers nest. They're kept in one list, as a layer panel shows them: from the top down, with
 // each group followed by its members, one level deeper. So nothing recurses, at any depth.
+//
+// A base's clipped layers come just before it, at its depth. A branch is a layer with all that goes
+// along with it: its clipped layers, then the layer itself, which is the root, and then its
+// members.
 
-import ./layer { Layer, are_same }
+import ./layer { Id, Layer, are_same }
 
-// A gap in the list, and the depth that a layer would have there.
-pub data Slot { at: Size, depth: Size }
+// A gap in the list, and the depth and the base that a layer would have there.
+pub data Slot { at: Size, depth: Size, base: Id? = none }
 
 // The deepest that a layer could be at a position, which is inside the one above if that's a group.
 pub spec fn deepest_at(layers: [Layer], at: Int) -> Int {
@@ -16,27 +20,96 @@ pub spec fn deepest_at(layers: [Layer], at: Int) -> Int {
 
 pub spec fn is_outline(layers: [Layer]) -> Bool {
   has_each_id_once(layers)
-    and every at in 0..layers.size { layers[at].depth <= deepest_at(layers, at) }
+    and (every at in 0..layers.size { layers[at].depth <= deepest_at(layers, at) })
+    and every at in 0..layers.size { sits_on_base(layers, at) }
+}
+
+// Whether a layer is directly above its base, if it has one.
+pub spec fn sits_on_base(layers: [Layer], at: Int) -> Bool {
+  require 0 <= at < layers.size
+
+  layers[at].base is none or any base in at + 1..layers.size { sits_on(layers, at, base) }
+}
+
+// Whether one layer is clipped to another that's in the same group and isn't clipped, with only
+// more of its clipped layers between them.
+pub spec fn sits_on(layers: [Layer], at: Int, base: Int) -> Bool {
+  require 0 <= at < base < layers.size
+
+  layers[base].base is none
+    and layers[at].depth == layers[base].depth
+    and every between in at..base { is_clipped_or_deeper(layers[between], layers[base]) }
+}
+
+spec fn is_clipped_or_deeper(layer: Layer, base: Layer) -> Bool {
+  layer.depth > base.depth or (layer.depth == base.depth and layer.base == base.id)
 }
 
 spec fn has_each_id_once(layers: [Layer]) -> Bool {
   every i in 0..layers.size, j in 0..i { layers[i].id != layers[j].id }
 }
 
-// Whether these are one layer and everything in it.
-pub spec fn is_branch(layers: [Layer]) -> Bool {
-  layers.size > 0
-    and has_each_id_once(layers)
-    and every at in 1..layers.size { layers[0].depth < layers[at].depth <= deepest_at(layers, at) }
+pub spec fn root_in(branch: [Layer]) -> Int {
+  opaque
+
+  require branch.size > 0
+  claim 0 <= result < branch.size and branch[result].depth == branch[0].depth
+  claim every member in result + 1..branch.size { branch[member].depth != branch[0].depth }
+
+  branch.find_last_where(layer => layer.depth == branch[0].depth) else 0
 }
 
-// Whether a branch can go in a slot, without taking any other layer out of its group.
+// Whether these are one layer and all that goes along with it.
+pub spec fn is_branch(layers: [Layer]) -> Bool {
+  if layers.is_empty() { return false }
+  root = root_in(layers)
+  has_each_id_once(layers)
+    and (every at in 1..layers.size {
+      layers[0].depth <= layers[at].depth <= deepest_at(layers, at)
+    })
+    and (root == 0 or sits_on(layers, 0, root))
+    and every at in 0..layers.size { at == root or sits_on_base(layers, at) }
+}
+
+// Whether a branch can go in a slot, without taking any other layer out of its group or away from
+// its base.
 pub spec fn can_paste(layers: [Layer], slot: Slot, branch: [Layer]) -> Bool {
   is_branch(branch)
     and slot.at <= layers.size
     and slot.depth <= deepest_at(layers, slot.at)
     and (slot.at == layers.size or layers[slot.at].depth <= slot.depth)
-    and every layer in layers, added in branch { layer.id != added.id }
+    and (every layer in layers, added in branch { layer.id != added.id })
+    and (slot.base is none or root_in(branch) == 0)
+    and has_right_base(layers, slot)
+}
+
+// Whether a slot's base is one that it's directly above, and is that of any clipped layer that it's
+// directly beneath.
+pub spec fn has_right_base(layers: [Layer], slot: Slot) -> Bool {
+  require slot.at <= layers.size
+
+  (if slot.base is some(id) {
+    layers.get(slot.at) is some(next)
+      and next.depth == slot.depth
+      and (next.base else next.id) == id
+  })
+    and every above in 0..slot.at, below in slot.at..layers.size {
+      if layers[above].base == layers[below].id {
+        slot.depth > layers[above].depth or slot.base == layers[above].base
+      }
+    }
+}
+
+// The position of a layer's top clipped layer, or its own if it has none.
+pub spec fn branch_start(layers: [Layer], at: Int) -> Int {
+  opaque
+
+  require 0 <= at < layers.size
+  claim 0 <= result <= at
+  claim result == at or layers[result].base == layers[at].id
+  claim every above in 0..result { layers[above].base != layers[at].id }
+
+  layers[..at].find_where(layer => layer.base == layers[at].id) else at
 }
 
 // The position just past a layer and everything in it.
@@ -55,13 +128,13 @@ pub spec fn branch_end(layers: [Layer], at: Int) -> Int {
 pub spec fn branch_at(layers: [Layer], at: Int) -> [Layer] {
   require 0 <= at < layers.size
 
-  layers[at..branch_end(layers, at)]
+  layers[branch_start(layers, at)..branch_end(layers, at)]
 }
 
 pub spec fn without_branch(layers: [Layer], at: Int) -> [Layer] {
   require 0 <= at < layers.size
 
-  layers[..at] + layers[branch_end(layers, at)..]
+  layers[..branch_start(layers, at)] + layers[branch_end(layers, at)..]
 }
 
 // Whether `whole` is `rest` with a branch in a slot.
@@ -74,10 +147,19 @@ pub spec fn is_pasted(whole: [Layer], rest: [Layer], slot: Slot, branch: [Layer]
       } else if at < slot.at + branch.size {
         whole[at].is_copy_of(branch[at - slot.at])
           and whole[at].depth - slot.depth == branch[at - slot.at].depth - branch[0].depth
+          and whole[at].base
+            == if at - slot.at == root_in(branch) { slot.base } else { branch[at - slot.at].base }
       } else {
         whole[at].is_same_as(rest[at - branch.size])
       }
     }
+}
+
+pub fn start_of(layers: [Layer], at: Size) -> Size {
+  require at < layers.size
+  claim result == branch_start(layers, at)
+
+  layers[..at].find_where(layer => layer.base == layers[at].id) else at
 }
 
 pub fn end_of(layers: [Layer], at: Size) -> Size {
@@ -87,6 +169,11 @@ pub fn end_of(layers: [Layer], at: Size) -> Size {
   var end: Size = at + 1
   while end < layers.size and layers[end].depth > layers[at].depth { end += 1 }
   end
+}
+
+// The slot that a layer's branch is in.
+pub fn slot_of(layers: [Layer], at: Size) -> Slot {
+  Slot { at: start_of(layers, at), depth: layers[at].depth, base: layers[at].base }
 }
 
 // Visits the groups that a layer is in, from the inside out.
@@ -124,20 +211,21 @@ pub fn shown_within(layers: [Layer], at: Size) -> List<Size> {
   shown
 }
 
-// Takes out a layer and everything in it.
+// Takes out a layer's branch.
 pub fn cut(edit layers: List<Layer>, at: Size) -> List<Layer> {
   claim at < old layers.size
   claim identical(result[..], branch_at(old layers, at))
   claim identical(layers[..], without_branch(old layers, at))
 
+  start = start_of(layers, at)
   below = layers.split_off(end_of(layers, at))
-  branch = layers.split_off(at)
+  branch = layers.split_off(start)
   layers.append(below)
   branch
 }
 
-// Puts in what `cut` took out.
-pub fn paste(edit layers: List<Layer>, slot: Slot, take branch: List<Layer>) {
+// Puts in what `cut` took out, and returns the position of its root.
+pub fn paste(edit layers: List<Layer>, slot: Slot, take branch: List<Layer>) -> Size {
   spec is_valid = is_outline(old layers) and can_paste(old layers, slot, old branch)
 
   claim if is_valid {
@@ -145,21 +233,30 @@ pub fn paste(edit layers: List<Layer>, slot: Slot, take branch: List<Layer>) {
   }
 
   // Cutting it again gives the same layers.
-  claim if is_valid { branch_end(layers, slot.at) == slot.at + old branch.size }
-  claim if is_valid { identical(without_branch(layers, slot.at), old layers[..]) }
+  claim if is_valid { result == slot.at + root_in(old branch) }
+  claim if is_valid {
+    branch_start(layers, result) == slot.at
+      and branch_end(layers, result) == slot.at + old branch.size
+  }
+
+  claim if is_valid { identical(without_branch(layers, result), old layers[..]) }
 
   old_depth = branch[0].depth
+  root = branch.find_last_where(layer => layer.depth == old_depth)
+    else panic("the first has its own depth")
+  branch[root].base = slot.base
   for edit layer in branch { layer.depth = layer.depth - old_depth + slot.depth }
   below = layers.split_off(slot.at)
   layers.append(branch)
   layers.append(below)
+  slot.at + root
 }
 
 // Cutting a branch leaves an outline, and pasting it back where it was gives the same layers.
 pub proof fn paste_undoes_cut(layers: [Layer], at: Size) {
   require is_outline(layers), at < layers.size
 
-  spec slot = Slot { at, depth: layers[at].depth }
+  spec slot = Slot { at: branch_start(layers, at), depth: layers[at].depth, base: layers[at].base }
   claim is_outline(without_branch(layers, at))
   claim is_pasted(layers, without_branch(layers, at), slot, branch_at(layers, at))
 }

@@ -25,17 +25,36 @@ spec fn has_place(layers: [Layer], place: Place) -> Bool {
     :top | :bottom => true
     :above(id) | :below(id) => has_id(layers, id)
     :inside(id) => has_id(layers, id) and not has_pixels(layers, id)
+    :clipped_to(id) => has_id(layers, id) and base_of(layers, id) is none
   }
 }
 
-// Whether a place is within a group, at any depth.
+spec fn base_of(layers: [Layer], id: Id) -> Id? {
+  if find_layer(layers, id) is some(layer) { layer.base } else { none }
+}
+
+spec fn is_base(layers: [Layer], id: Id) -> Bool {
+  any layer in layers { layer.base == id }
+}
+
+// What a layer is clipped to once it's put in a place.
+spec fn base_for(layers: [Layer], place: Place) -> Id? {
+  match place {
+    :top | :bottom | :inside(_) => none
+    :above(id) | :below(id) => base_of(layers, id)
+    :clipped_to(id) => id
+  }
+}
+
+// Whether a place names a layer's members or its clipped layers, at any depth, or is inside or
+// clipped to the layer itself.
 spec fn is_within(layers: [Layer], place: Place, id: Id) -> Bool {
   at = layers.find_where(layer => layer.id == id) else return false
   branch = outline.branch_at(layers, at)
   match place {
     :top | :bottom => false
     :above(anchor) | :below(anchor) => anchor != id and has_id(branch, anchor)
-    :inside(group) => has_id(branch, group)
+    :inside(anchor) | :clipped_to(anchor) => has_id(branch, anchor)
   }
 }
 
@@ -76,7 +95,7 @@ spec fn differ_on(before: [Layer], after: [Layer], surface: Surface) -> Bool {
   are_same(after, before.with_item_at(surface.at, changed))
 }
 
-// The rest of a painting, apart from one layer and everything in it.
+// The rest of a painting, apart from one layer, its members and its clipped layers.
 spec fn all_but(layers: [Layer], id: Id) -> [Layer] {
   at = layers.find_where(layer => layer.id == id) else return layers
   outline.without_branch(layers, at)

@@ -81,12 +81,13 @@ fn Session.any_id(edit self) -> Id {
 
 fn Session.any_place(edit self) -> Place {
   groups = @ids.filter(id => find(@model.nodes, id) is some(node) and node.pixels is none)
-  match @rng.below(9) {
+  match @rng.below(12) {
     0 => :top
     1 => :bottom
     2..=3 => :above(@any_id())
     4 => :below(@any_id())
     5 => :inside(@any_id())
+    6..=8 => :clipped_to(@any_id())
     else => if @rng.choice(groups) is some(group) { :inside(group) } else { :top }
   }
 }
@@ -95,23 +96,49 @@ fn Session.add(edit self, is_group: Bool) { _ = @add_at(is_group, @any_settings(
 
 fn Session.add_at(edit self, is_group: Bool, settings: Settings, place: Place) -> Id {
   id = if is_group { @stack.add_group(settings, place) } else { @stack.add_layer(settings, place) }
-  expect not @ids.has(id)
+  expect not @ids.has(id) and not @is_chained(place)
   @ids.push(id)
   pixels = if is_group { none } else { some(List.filled(4 * @pixel_count(), u8(0))) }
   @model.insert(Node { id, settings, pixels }, place)
   id
 }
 
-fn Session.move(edit self, id: Id) {
-  place = @any_place()
-  @stack.move(id, place) catch :inside_itself(group) {
-    members = find(@model.nodes, id)?.members else []
-    is_inside = place is :above(anchor) | :below(anchor) | :inside(anchor)
-      and find(members, anchor) is not none
-    expect group == id and (is_inside or place == :inside(id))
-    fail Refusal.inside_itself(group)
+fn Session.is_chained(self, place: Place) -> Bool {
+  place is :clipped_to(base) and plain.is_clipped(@model.nodes, base)
+}
+
+fn names_any(place: Place, nodes: [Node]) -> Bool {
+  place is :above(anchor) | :below(anchor) | :inside(anchor) | :clipped_to(anchor)
+    and find(nodes, anchor) is not none
+}
+
+// The reasons why this layer can't go to a place that others could.
+fn Session.objections(self, id: Id, place: Place) -> List<Refusal> {
+  var reasons = List<Refusal>()
+  node = find(@model.nodes, id) else return reasons
+  would_clip = place is :clipped_to(_)
+    or (place is :above(anchor) | :below(anchor) and plain.is_clipped(@model.nodes, anchor))
+  if names_any(place, node.members) or place == :inside(id) { reasons.push(:inside_itself(id)) }
+  if names_any(place, node.clipped) or place == :clipped_to(id) {
+    reasons.push(:clipped_to_itself(id))
   }
 
+  if would_clip and not node.clipped.is_empty() { reasons.push(:is_a_base(id)) }
+  reasons
+}
+
+fn Session.move(edit self, id: Id) {
+  place = @any_place()
+  objections = @objections(id, place)
+  @stack.move(id, place) catch refusal {
+    if refusal is :inside_itself(_) | :clipped_to_itself(_) | :is_a_base(_) {
+      expect objections.first() == refusal
+    }
+
+    fail refusal
+  }
+
+  expect objections.is_empty() and not @is_chained(place)
   @model.move(id, place)
 }
 
@@ -242,7 +269,9 @@ fn Session.is_justified(self, refusal: Refusal) -> Bool {
     :not_a_group(id) => find(@model.nodes, id) is some(node) and node.pixels is not none
     :no_mask(id) => find(@model.nodes, id) is some(node) and node.mask is none
     :already_masked(id) => find(@model.nodes, id) is some(node) and node.mask is not none
-    :inside_itself(_) => true  // Session.move has checked it.
+    :is_clipped(id) => plain.is_clipped(@model.nodes, id)
+    // Session.move has checked it.
+    :inside_itself(_) | :clipped_to_itself(_) | :is_a_base(_) => true
     else => false
   }
 }
@@ -346,7 +375,7 @@ test "a hidden or fully transparent layer never changes the picture" (seed: u32)
       session.stack.add_group(settings, place)
     } else {
       session.stack.add_layer(settings, place)
-    }) catch :no_such_layer(_) | :not_a_group(_) {
+    }) catch :no_such_layer(_) | :not_a_group(_) | :is_clipped(_) {
       continue
     }
 

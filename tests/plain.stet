@@ -3,13 +3,14 @@
 import layers { Entry, Id, Ink, Place, Rect, Settings, Stack }
 import ./plain_pixel { Pixel, blend, clear }
 
-// A group has members, and no pixels.
+// A group has members, and no pixels. A base holds its clipped layers.
 pub data Node {
   id: Id,
   settings: Settings,
   pixels: List<u8>?,
   mask: List<u8>? = none,
   members: List<Node> = [],
+  clipped: List<Node> = [],
 }
 
 // The nodes are listed from the top down, and their images cover `area`.
@@ -21,7 +22,7 @@ pub fn copy_of(stack: Stack, area: Rect) -> Painting {
 }
 
 fn copy_nodes(stack: Stack, area: Rect, entries: [Entry], depth: Int) -> List<Node> {
-  var nodes = List<Node>()
+  var nodes = List<Node>(), above = List<(Id, Node)>()
   for at, entry in entries {
     if entry.depth < depth { break }
     if entry.depth > depth { continue }
@@ -30,9 +31,21 @@ fn copy_nodes(stack: Stack, area: Rect, entries: [Entry], depth: Int) -> List<No
 
     // allow(may-not-terminate): each call goes one level down the tests' shallow trees.
     members = copy_nodes(stack, area, entries[at + 1..], depth + 1)
-    nodes.push(Node { id: entry.id, settings: entry.settings, pixels, mask, members })
+    var node = Node { id: entry.id, settings: entry.settings, pixels, mask, members }
+    if entry.base is some(base) {
+      above.push((base, node))
+      continue
+    }
+
+    for (base, clipped) in replace(edit above, []) {
+      if base != entry.id { panic("a clipped layer isn't listed just before its base") }
+      node.clipped.push(clipped)
+    }
+
+    nodes.push(node)
   }
 
+  if not above.is_empty() { panic("a clipped layer has no base in its group") }
   nodes
 }
 
@@ -69,17 +82,34 @@ pub fn find(nodes: [Node], id: Id) -> read Node? {
 
     // allow(may-not-terminate): each call goes one level down the tests' shallow trees.
     if find(node.members, id) is some(found) { return found }
+
+    // allow(may-not-terminate): the same.
+    if find(node.clipped, id) is some(found) { return found }
   }
 
   none
+}
+
+pub fn is_clipped(nodes: [Node], id: Id) -> Bool {
+  nodes.any(node => {
+    // allow(may-not-terminate): each call goes one level down the tests' shallow trees.
+    node.clipped.any(layer => layer.id == id)
+      or is_clipped(node.members, id)
+      or is_clipped(node.clipped, id)
+  })
 }
 
 // Calls `change` with the list that has this id, and the position there.
 fn with_siblings(edit nodes: List<Node>, id: Id, change: fn(edit List<Node>, Int)) {
   if nodes.find_where(node => node.id == id) is some(at) { return change(edit nodes, at) }
 
-  // allow(may-not-terminate): each call goes one level down the tests' shallow trees.
-  for edit node in nodes { with_siblings(edit node.members, id, change) }
+  for edit node in nodes {
+    // allow(may-not-terminate): each call goes one level down the tests' shallow trees.
+    with_siblings(edit node.members, id, change)
+
+    // allow(may-not-terminate): the same.
+    with_siblings(edit node.clipped, id, change)
+  }
 }
 
 pub fn Painting.change(edit self, id: Id, change: fn(edit Node)) {
@@ -93,6 +123,7 @@ pub fn Painting.insert(edit self, node: Node, place: Place) {
     :above(id) => with_siblings(edit @nodes, id, (edit nodes, at) => nodes.insert(at, node))
     :below(id) => with_siblings(edit @nodes, id, (edit nodes, at) => nodes.insert(at + 1, node))
     :inside(id) => @change(id, group => group.members.insert(0, node))
+    :clipped_to(id) => @change(id, base => base.clipped.insert(0, node))
   }
 }
 

@@ -90,6 +90,9 @@ fn Version.add_tiles(edit self, nodes: [Node], before: Version) {
 
     // allow(may-not-terminate): each call goes one level down the tests' shallow trees.
     @add_tiles(node.members, before)
+
+    // allow(may-not-terminate): the same.
+    @add_tiles(node.clipped, before)
   }
 }
 
