@@ -2,11 +2,15 @@
 //
 // A group is isolated: its members are composited onto transparency, and the result is blended
 // with what lies beneath as if it were one layer.
+//
+// A base and its clipped layers are composited as a group would be. The group has the base's mode,
+// opacity and mask, and its bottom member is the base without them.
 
 import ./blending { Source, blend_into_image, blend_into_tile, strength_at }
 import ./color { Color }
 import ./geometry { Cell, tile_side }
-import ./layer { Layer }
+import ./layer { Id, Layer }
+import ./outline { base_position, end_of }
 import ./pixel { Mode, scale }
 import ./spans { Groups, Span }
 import ./tile { Blocks, Spot, Tile, all_blocks, color_in }
@@ -36,12 +40,14 @@ type Paint = layer(read Tile<4>) | members | flattened(Size) | kept(Size)
 
 // Some blocks of one layer, group or span, which have to be blended.
 type Step {
+  // How many groups it's inside, counting those that clipping makes.
   depth: Size,
   paint: Paint,
   blocks: Blocks,
-  mode: Mode,
-  opacity: u8,
+  mode: Mode = :normal,
+  opacity: u8 = 255,
   mask: read Tile<1>? = none,
+  is_clipped: Bool = false,
 }
 
 // Replaces `blocks` of `rgba` with the layers' composite at `cell`, and returns those that might
@@ -77,6 +83,13 @@ pub fn composite(
         first = first_at_depth(pending, step.depth + 1)
         if first == pending.size { continue }
 
+        // The base has no paint here.
+        if pending[first].is_clipped {
+          drop_flattened(pending[first..], edit flattened)
+          pending.truncate(first)
+          continue
+        }
+
         // In any mode, a pixel over nothing is itself.
         var paint = pending[first].paint, painted = pending[first].blocks
         if first + 1 < pending.size or pending[first].is_scaled() {
@@ -104,15 +117,24 @@ fn first_at_depth(pending: [Step], depth: Size) -> Size {
   (pending.find_last_where(step => step.depth < depth) else -1) + 1
 }
 
-// Blends the steps at the top of the pile, and drops their flattened tiles, which are the latest.
+// Blends the steps at the top of the pile, which are then done with.
 fn flatten(steps: [Step], edit flattened: List<Tile<4>>, kept: [Kept], edit target: Tile<4>) {
   blend_into_tile(pile_of(steps, flattened, kept), blocks_of(steps), edit target)
+  drop_flattened(steps, edit flattened)
+}
+
+// The flattened tiles of the steps at the top of the pile are the latest.
+fn drop_flattened(steps: [Step], edit flattened: List<Tile<4>>) {
   flattened.truncate(flattened.size - steps.count(step => step.paint is :flattened(_)))
 }
 
+// The blocks in which blending these may leave some paint.
 fn blocks_of(steps: [Step]) -> Blocks {
   var blocks: Blocks = 0
-  for step in steps { blocks |= step.blocks }
+  for step in steps {
+    if not step.is_clipped { blocks |= step.blocks }
+  }
+
   blocks
 }
 
@@ -129,6 +151,7 @@ fn pile_of(steps: [Step], flattened: [Tile<4>], kept: [Kept]) -> List<Source> {
       mode: step.mode,
       opacity: step.opacity,
       mask: step.mask,
+      is_clipped: step.is_clipped,
     )
   )
 }
@@ -154,20 +177,32 @@ fn Step.covered_by(self, tile: Tile<4>) -> Blocks {
     }
   }
 
-  if @mode is not :normal or @opacity < 255 { return 0 }
+  // A clipped layer takes its alpha from what's beneath it.
+  claim if @is_clipped { result == 0 }
+
+  if @mode is not :normal or @opacity < 255 or @is_clipped { return 0 }
   @blocks & tile.opaque & (@mask?.opaque else all_blocks)
 }
 
 // The step for `blocks` of a layer, less those that its mask hides.
-fn masked_step(layer: Layer, paint: Paint, cell: Cell, blocks: Blocks) -> Step {
-  claim result.mode == layer.settings.mode and result.depth == layer.depth
+fn masked_step(layer: Layer, depth: Size, paint: Paint, cell: Cell, blocks: Blocks) -> Step {
+  claim result.mode == layer.settings.mode and result.depth == depth
+  claim result.is_clipped == (layer.base is not none)
   claim every spot: Spot {
     result.strength(spot)
       == if has_bit(blocks, spot.place) { layer.strength(cell, spot) } else { 0 }
   }
 
   settings = layer.settings
-  step = Step { depth: layer.depth, paint, blocks, mode: settings.mode, opacity: settings.opacity }
+  step = Step {
+    depth,
+    paint,
+    blocks,
+    mode: settings.mode,
+    opacity: settings.opacity,
+    is_clipped: layer.base is not none,
+  }
+
   mask = layer.mask else return step
   if mask.tiles.get(cell) is some(tile) {
     return Step { ..step, blocks: blocks & tile.painted, mask: tile }
@@ -177,6 +212,20 @@ fn masked_step(layer: Layer, paint: Paint, cell: Cell, blocks: Blocks) -> Step {
   opacity = u8(scale(mask.background, step.opacity))
   Step { ..step, blocks: if opacity == 0 { 0 } else { blocks }, opacity }
 }
+
+// The step that blends a base with its clipped layers on it. They leave its alpha as it is, so it
+// has paint and covers `uncovered` just where it would without them.
+fn clipping_step(base: Layer, depth: Size, cell: Cell, edit uncovered: Blocks) -> Step {
+  seen = if base.shows() { uncovered } else { u64(0) }
+  sheet = base.pixels else return masked_step(base, depth, :members, cell, seen)
+  tile = sheet.tiles.get(cell) else return Step { depth, paint: :members, blocks: 0 }
+  step = masked_step(base, depth, :members, cell, seen & tile.painted)
+  uncovered &= ~step.covered_by(tile)
+  step
+}
+
+// A base whose branch `plan` is partway through.
+type Clipping { base: Id, end: Size }
 
 // Lists the work from the top down, leaving out the blocks that are transparent, masked, covered
 // or already kept. Most of the time goes in fetching blocks from memory, and these are never
@@ -193,44 +242,64 @@ fn plan(
 
   // For each depth, the blocks that could still be seen of the next layer there.
   var uncovered: List<Blocks> = [blocks]
-  var next = 0, next_span = 0
+  var clippings = List<Clipping>(), next = 0, next_span = 0
   while next < layers.size {
     layer = layers[next]
-    uncovered.truncate(layer.depth + 1)
+    while clippings.last() is some(clipping) and clipping.end <= next { _ = clippings.pop() }
+    var depth: Size = layer.depth + clippings.size
+    uncovered.truncate(depth + 1)
     while next_span < spans.size and spans[next_span].start < next { next_span += 1 }
     if spans.get(next_span) is some(span) and span.start == next {
-      wanted = uncovered[layer.depth]
+      wanted = uncovered[depth]
       if wanted != 0 {
         at = kept.find_where(entry => entry.stamp == span.stamp) else kept.size
         if at == kept.size { kept.push(Kept { stamp: span.stamp }) }
-        steps.push(Step {
-          depth: layer.depth,
-          paint: :kept(at),
-          blocks: wanted,
-          mode: :normal,
-          opacity: 255,
-        })
-
-        uncovered[layer.depth] &= ~kept[at].known
+        steps.push(Step { depth, paint: :kept(at), blocks: wanted })
+        uncovered[depth] &= ~kept[at].known
       }
 
-      if uncovered[layer.depth] == 0 {
+      if uncovered[depth] == 0 {
         next = span.end
         continue
       }
     }
 
+    if layer.base != clippings.last()?.base and base_position(layers, next) is some(base) {
+      step = clipping_step(layers[base], depth, cell, edit uncovered[depth])
+      end = end_of(layers, base)
+      if step.blocks == 0 {
+        next = end
+        continue
+      }
+
+      steps.push(step)
+      uncovered.push(step.blocks)
+      clippings.push(Clipping { base: layers[base].id, end })
+      depth += 1
+    }
+
     next += 1
-    seen = if layer.shows() and layer.base is none { uncovered[layer.depth] } else { u64(0) }
+    is_base = clippings.last()?.base == layer.id
+    seen = if layer.shows() { uncovered[depth] } else { u64(0) }
     if layer.pixels is some(sheet) {
       if seen == 0 { continue }
       tile = sheet.tiles.get(cell) else continue
       if (seen & tile.painted) == 0 { continue }
-      step = masked_step(layer, :layer(tile), cell, seen & tile.painted)
-      uncovered[layer.depth] &= ~step.covered_by(tile)
+      step = if is_base {
+        Step { depth, paint: :layer(tile), blocks: seen & tile.painted }
+      } else {
+        masked_step(layer, depth, :layer(tile), cell, seen & tile.painted)
+      }
+
+      uncovered[depth] &= ~step.covered_by(tile)
       if step.blocks != 0 { steps.push(step) }
     } else {
-      step = masked_step(layer, :members, cell, seen)
+      step = if is_base {
+        Step { depth, paint: :members, blocks: seen }
+      } else {
+        masked_step(layer, depth, :members, cell, seen)
+      }
+
       uncovered.push(step.blocks)
       if step.blocks != 0 { steps.push(step) }
     }

@@ -176,13 +176,32 @@ pub fn slot_of(layers: [Layer], at: Size) -> Slot {
   Slot { at: start_of(layers, at), depth: layers[at].depth, base: layers[at].base }
 }
 
-// Visits the groups that a layer is in, from the inside out.
-pub fn each_group_around(layers: [Layer], at: Size, visit: fn(Layer)) {
+// The position of the layer that one is clipped to.
+pub fn base_position(layers: [Layer], at: Size) -> Size? {
+  id = try layers[at].base
+  at
+    + (layers[at..].find_where(layer => layer.id == id)
+      else panic("a base is below its clipped layers"))
+}
+
+// The positions of a layer's base, and of the base of each clipped group that it's in.
+pub fn bases_around(layers: [Layer], at: Size) -> List<Size> {
+  var bases = List<Size>()
+  if base_position(layers, at) is some(base) { bases.push(base) }
+  each_group_around(layers, at, group => {
+    if base_position(layers, group) is some(base) { bases.push(base) }
+  })
+
+  bases
+}
+
+// Visits the positions of the groups that a layer is in, from the inside out.
+pub fn each_group_around(layers: [Layer], at: Size, visit: fn(Size)) {
   var depth = layers[at].depth
-  for layer in reverse layers[..at] {
+  for above, layer in reverse layers[..at] {
     if depth == 0 { return }
     if layer.depth >= depth { continue }
-    visit(layer)
+    visit(above)
     depth = layer.depth
   }
 }
@@ -190,7 +209,7 @@ pub fn each_group_around(layers: [Layer], at: Size, visit: fn(Layer)) {
 // Whether a layer shows, along with every group that it's in.
 pub fn reaches_picture(layers: [Layer], at: Size) -> Bool {
   var shows = layers[at].shows()
-  each_group_around(layers, at, group => { shows = shows and group.shows() })
+  each_group_around(layers, at, group => { shows = shows and layers[group].shows() })
   shows
 }
 

@@ -2,10 +2,11 @@
 //
 // Each blend rounds, so the layers above an edit have to be blended again, in order. But a run that
 // ends at the bottom of its group, or of the stack, is blended onto transparency, and so depends on
-// nothing else. That's all of a group's members, or the backdrop beneath the layer being edited.
+// nothing else. That's all of a group's members, or the backdrop beneath the layer being edited. A
+// clipped layer has one that ends at its base, too.
 
 import ./layer { Id, Layer }
-import ./outline { each_group_around, end_of }
+import ./outline { bases_around, each_group_around, end_of }
 
 // Each span may keep a copy of the picture, so this bounds their memory. Other runs are blended
 // afresh.
@@ -69,8 +70,8 @@ pub fn Spans.note_rearrangement(edit self) {
 pub fn Spans.groups_affected(edit self, layers: [Layer], at: Size) -> Groups {
   var groups: Groups = 0, is_hidden = false
   each_group_around(layers, at, group => {
-    groups |= flag_of(group.id)
-    is_hidden = is_hidden or not group.shows()
+    groups |= flag_of(layers[group].id)
+    is_hidden = is_hidden or not layers[group].shows()
   })
 
   if is_hidden { @forget(span => span.is_in(groups)) }
@@ -113,11 +114,13 @@ pub fn Spans.settle(edit self, layers: [Layer]) {
   @chosen = spans
 }
 
-// What lies beneath a layer in its group, and beneath each group that it's in.
+// What lies beneath a layer in its group, and beneath each group that it's in. Beneath one that's
+// clipped, a run stops at the end of its base, and the next starts there.
 fn backdrops(layers: [Layer], at: Size) -> List<Span> {
   var runs = List<Span>(), start = end_of(layers, at)
+  base_ends = bases_around(layers, at).map(base => end_of(layers, base))
   for end in start + 1..=layers.size {
-    if end == layers.size or layers[end].depth < layers[start].depth {
+    if end == layers.size or layers[end].depth < layers[start].depth or base_ends.has(end) {
       runs.push(Span { start, end, group: none })
       start = end
     }

@@ -66,3 +66,12 @@ test "each backdrop keeps its own stamp when the spans are chosen again" {
   expect backdrops_before.size == 2
   expect spans.chosen.filter(span => span.group is none) == backdrops_before
 }
+
+test "a clipped layer has a backdrop that ends at its base, and another beneath that" {
+  var layers = outline([0, 0, 0, 0, 0, 0, 0]), spans = Spans()
+  for at in 1..4 { layers[at].base = Id(4) }
+  _ = spans.after_edit(layers, 1)
+  expect spans.after_edit(layers, 1) == [(2, 5), (5, 7)]
+  _ = spans.after_edit(layers, 0)
+  expect spans.after_edit(layers, 0) == [(1, 7)]
+}

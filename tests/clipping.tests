@@ -95,3 +95,94 @@ test "removing a base counts its clipped layers' tiles" {
   stack.remove(b)
   expect stack.undo_count() == if spare == 0 { 5 } else { 1 }
 }
+
+fn filled(edit stack: Stack, settings: Settings, place: Place, ink: Ink) -> ignorable Id {
+  id = stack.add_layer(settings, place)
+  stack.fill(id, stack.canvas, ink)
+  id
+}
+
+test "a clipped layer takes its base's shape and edge, and keeps all of its own pixels" {
+  var stack = Stack(3, 1)
+  b = layer(edit stack, "B")
+  stack.write(b, stack.canvas, [255, 0, 0, 255, 128, 0, 0, 128, 0, 0, 0, 0])
+  s = filled(edit stack, Settings { name: "S" }, :clipped_to(b), blue)
+  shaded: List<u8> = [0, 0, 255, 255, 0, 0, 128, 128, 0, 0, 0, 0]
+  all_blue = [u8(0), 0, 255, 255].repeat(3)
+  expect stack.picture(stack.canvas) == shaded and stack.pixels(s, stack.canvas) == all_blue
+
+  third = Rect { x: 2, y: 0, width: 1, height: 1 }
+  stack.fill(b, third, red)
+  expect stack.picture(third) == [0, 0, 255, 255]
+  expect stack.undo() and stack.picture(third) == [0, 0, 0, 0]
+  stack.move(s, :above(b))
+  expect stack.picture(stack.canvas) == all_blue
+  expect stack.undo() and listed(stack) == "S>B B" and stack.picture(stack.canvas) == shaded
+}
+
+test "clipped layers blend from the bottom up, by their own modes, opacities and masks" {
+  var stack = Stack(1, 1)
+  b = stack.add_layer()
+  stack.write(b, stack.canvas, [100, 50, 25, 128])
+  s = filled(edit stack, Settings { mode: :multiply }, :clipped_to(b), :color(128, 128, 255))
+  expect stack.picture(stack.canvas) == [50, 25, 25, 128]
+  t = filled(
+    edit stack,
+    Settings { mode: :screen, opacity: 128 },
+    :clipped_to(b),
+    :color(255, 255, 0),
+  )
+  stack.add_mask(t, 128)
+  expect stack.picture(stack.canvas) == [70, 51, 25, 128]
+  stack.move(t, :below(s))
+  expect stack.picture(stack.canvas) == [54, 35, 25, 128]
+}
+
+test "a base's look applies to its clipped layers, and one that doesn't show hides them" {
+  var stack = Stack(1, 1)
+  filled(edit stack, Settings {}, :top, :color(200, 200, 200))
+  b = filled(edit stack, Settings { mode: :multiply, opacity: 128 }, :top, red)
+  filled(edit stack, Settings {}, :clipped_to(b), blue)
+  expect stack.picture(stack.canvas) == [100, 100, 200, 255]
+  match each(0..5) {
+    0 => stack.set_visible(b, false)
+    1 => stack.set_opacity(b, 0)
+    2 => stack.add_mask(b, 0)
+    3 => stack.fill(b, stack.canvas, :eraser)
+    else => stack.remove(b)
+  }
+
+  expect stack.picture(stack.canvas) == [200, 200, 200, 255]
+}
+
+test "a group can be clipped to a group" {
+  var stack = Stack(3, 1)
+  first = Rect { x: 0, y: 0, width: 1, height: 1 }
+  g = stack.add_group(Settings { name: "G" })
+  stack.write(layer(edit stack, "green", :inside(g)), Rect { ..first, x: 1 }, [0, 64, 0, 64])
+  reds = layer(edit stack, "red", :inside(g))
+  stack.fill(reds, first, red)
+  h = stack.add_group(Settings { name: "H", opacity: 128 }, :clipped_to(g))
+  filled(edit stack, Settings { name: "blue" }, :inside(h), blue)
+  expect stack.picture(stack.canvas) == [127, 0, 128, 255, 0, 32, 32, 64, 0, 0, 0, 0]
+  expect listed(stack) == "H>G -blue G -red -green"
+  stack.set_visible(reds, false)
+  expect stack.picture(first) == [0, 0, 0, 0]
+}
+
+test "a layer that's clipped to an empty group shows nothing" {
+  var stack = Stack(1, 1)
+  filled(edit stack, Settings {}, :clipped_to(stack.add_group()), blue)
+  expect stack.picture(stack.canvas) == [0, 0, 0, 0]
+}
+
+test "clipped groups nest a thousand deep" {
+  var stack = Stack(1, 1), place = Place.top
+  for _ in 0..1000 {
+    base = filled(edit stack, Settings {}, place, red)
+    place = :inside(stack.add_group(place: :clipped_to(base)))
+  }
+
+  filled(edit stack, Settings {}, place, blue)
+  expect stack.picture(stack.canvas) == [0, 0, 255, 255]
+}

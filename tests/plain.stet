@@ -1,7 +1,7 @@
 // The plain version of a painting: whole images, composited from scratch a pixel at a time.
 
 import layers { Entry, Id, Ink, Place, Rect, Settings, Stack }
-import ./plain_pixel { Pixel, blend, clear }
+import ./plain_pixel { Pixel, blend, blend_clipped, clear }
 
 // A group has members, and no pixels. A base holds its clipped layers.
 pub data Node {
@@ -59,17 +59,25 @@ fn composite(nodes: [Node], index: Int) -> Pixel {
   var result = clear
   for node in reverse nodes {
     if not node.settings.is_visible { continue }
-    own = if node.pixels is some(rgba) {
-      pixel_at(rgba, index)
-    } else {
-      composite(node.members, index)
+    var shaded = node.own_pixel(index)
+    for layer in reverse node.clipped {
+      if not layer.settings.is_visible { continue }
+      (mode, opacity) = (layer.settings.mode, layer.settings.opacity)
+      shaded = blend_clipped(shaded, layer.own_pixel(index), mode, opacity, layer.shown(index))
     }
 
-    shown = if node.mask is some(levels) { levels[index] } else { u8(255) }
-    result = blend(result, own, node.settings.mode, node.settings.opacity, shown)
+    result = blend(result, shaded, node.settings.mode, node.settings.opacity, node.shown(index))
   }
 
   result
+}
+
+fn Node.own_pixel(self, index: Int) -> Pixel {
+  if @pixels is some(rgba) { pixel_at(rgba, index) } else { composite(@members, index) }
+}
+
+fn Node.shown(self, index: Int) -> u8 {
+  if @mask is some(levels) { levels[index] } else { 255 }
 }
 
 fn pixel_at(rgba: [u8], index: Int) -> Pixel {
