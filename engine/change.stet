@@ -3,11 +3,12 @@
 
 import ./layer { Layer, Settings, are_same }
 import ./outline {
-  Slot, branch_at, can_paste, cut, is_outline, is_pasted, paste, reaches_picture, shown_within,
-  slot_of, without_branch,
+  Slot, bases_around, branch_at, can_paste, cut, is_outline, is_pasted, paste, reaches_picture,
+  shape_of, slot_of, without_branch,
 }
 import ./picture { Picture }
 import ./sheet { Damage, Patch, Sheet, has_each_cell_once, patches }
+import ./spans { Groups }
 
 // Each number is a position in the list of layers. A layer is inserted, removed or moved with its
 // whole branch, and a move's slot is in the list as it is without that.
@@ -150,9 +151,13 @@ pub fn Change.bytes(self) -> Size {
 // mode, so the picture elsewhere is the same with it or without it.
 fn mark_layer(layers: [Layer], at: Size, edit picture: Picture) {
   groups = picture.spans.groups_affected(layers, at)
-  for shown in shown_within(layers, at) {
+  if not reaches_picture(layers, at) { return }
+  marker = Marker(layers, at, groups)
+  for shown in shape_of(layers, at) {
     pixels = layers[shown].pixels else continue
-    for cell, tile in pixels.tiles { picture.mark_stale(cell, tile.rows, tile.painted, groups) }
+    for cell, tile in pixels.tiles {
+      marker.mark(Damage { cell, rows: tile.rows, blocks: tile.painted }, edit picture)
+    }
   }
 }
 
@@ -160,21 +165,51 @@ pub fn mark_pixels(layers: [Layer], at: Size, changed: [Damage], edit picture: P
   picture.spans.note_edit(at)
   groups = picture.spans.groups_affected(layers, at)
   if changed.is_empty() or not reaches_picture(layers, at) { return }
-  for damage in changed {
-    picture.mark_stale(damage.cell, damage.rows, damage.blocks, groups)
-  }
+  marker = Marker(layers, at, groups)
+  for damage in changed { marker.mark(damage, edit picture) }
 }
 
 // Marks the part of a change to a mask that has some paint under it.
 pub fn mark_under_mask(layers: [Layer], at: Size, changed: [Damage], edit picture: Picture) {
   picture.spans.note_edit(at)
   groups = picture.spans.groups_affected(layers, at)
-  if changed.is_empty() { return }
-  for shown in shown_within(layers, at) {
+  if changed.is_empty() or not reaches_picture(layers, at) { return }
+  marker = Marker(layers, at, groups)
+  for shown in shape_of(layers, at) {
     pixels = layers[shown].pixels else continue
     for damage in changed {
       tile = pixels.tiles.get(damage.cell) else continue
-      picture.mark_stale(damage.cell, damage.rows & tile.rows, damage.blocks & tile.painted, groups)
+      marker.mark(
+        Damage { ..damage, rows: damage.rows & tile.rows, blocks: damage.blocks & tile.painted },
+        edit picture,
+      )
     }
   }
+}
+
+// Marks an edit to one layer, which is in `groups`. It only shows within each of `shapes`, which
+// are those of the bases around it.
+type Marker { layers: [Layer], groups: Groups, shapes: List<List<Size>> }
+
+fn Marker.new(layers: [Layer], at: Size, groups: Groups) -> Marker {
+  Marker { layers, groups, shapes: bases_around(layers, at).map(base => shape_of(layers, base)) }
+}
+
+fn Marker.mark(self, damage: Damage, edit picture: Picture) {
+  var shown = damage
+  for shape in @shapes {
+    var painted = Damage { cell: damage.cell }
+    for at in shape {
+      tile = @layers[at].pixels?.tiles.get(damage.cell) else continue
+      painted.rows |= tile.rows
+      painted.blocks |= tile.painted
+    }
+
+    shown.rows &= painted.rows
+    shown.blocks &= painted.blocks
+  }
+
+  // A clipped group changes even where that doesn't show, and its base may be painted there later.
+  if shown != damage { picture.outdate_groups(damage.cell, damage.blocks, @groups) }
+  picture.mark_stale(damage.cell, shown.rows, shown.blocks, @groups)
 }

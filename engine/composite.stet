@@ -10,7 +10,7 @@ import ./blending { Source, blend_into_image, blend_into_tile, strength_at }
 import ./color { Color }
 import ./geometry { Cell, tile_side }
 import ./layer { Id, Layer }
-import ./outline { base_position, end_of }
+import ./outline { end_of, find_base }
 import ./pixel { Mode, scale }
 import ./spans { Groups, Span }
 import ./tile { Blocks, Spot, Tile, all_blocks, color_in }
@@ -264,7 +264,8 @@ fn plan(
       }
     }
 
-    if layer.base != clippings.last()?.base and base_position(layers, next) is some(base) {
+    if layer.base is some(id) and clippings.last()?.base != id {
+      base = find_base(layers, next, id)
       step = clipping_step(layers[base], depth, cell, edit uncovered[depth])
       end = end_of(layers, base)
       if step.blocks == 0 {
@@ -274,7 +275,7 @@ fn plan(
 
       steps.push(step)
       uncovered.push(step.blocks)
-      clippings.push(Clipping { base: layers[base].id, end })
+      clippings.push(Clipping { base: id, end })
       depth += 1
     }
 

@@ -176,20 +176,19 @@ pub fn slot_of(layers: [Layer], at: Size) -> Slot {
   Slot { at: start_of(layers, at), depth: layers[at].depth, base: layers[at].base }
 }
 
-// The position of the layer that one is clipped to.
-pub fn base_position(layers: [Layer], at: Size) -> Size? {
-  id = try layers[at].base
-  at
-    + (layers[at..].find_where(layer => layer.id == id)
+// The position of a base, searching down from any position above it.
+pub fn find_base(layers: [Layer], from: Size, id: Id) -> Size {
+  from
+    + (layers[from..].find_where(layer => layer.id == id)
       else panic("a base is below its clipped layers"))
 }
 
 // The positions of a layer's base, and of the base of each clipped group that it's in.
 pub fn bases_around(layers: [Layer], at: Size) -> List<Size> {
   var bases = List<Size>()
-  if base_position(layers, at) is some(base) { bases.push(base) }
+  if layers[at].base is some(id) { bases.push(find_base(layers, at, id)) }
   each_group_around(layers, at, group => {
-    if base_position(layers, group) is some(base) { bases.push(base) }
+    if layers[group].base is some(id) { bases.push(find_base(layers, bases.last() else at, id)) }
   })
 
   bases
@@ -213,13 +212,13 @@ pub fn reaches_picture(layers: [Layer], at: Size) -> Bool {
   shows
 }
 
-// The positions of a layer and of everything in it, apart from those that don't reach the picture.
-pub fn shown_within(layers: [Layer], at: Size) -> List<Size> {
+// The positions of the layers that give a layer or a group its shape. That leaves out what's
+// hidden, and clipped members, which only show where their bases do.
+pub fn shape_of(layers: [Layer], at: Size) -> List<Size> {
   var shown = List<Size>(), next = at
-  if not reaches_picture(layers, at) { return shown }
   end = end_of(layers, at)
   while next < end {
-    if layers[next].shows() {
+    if layers[next].shows() and (next == at or layers[next].base is none) {
       shown.push(next)
       next += 1
     } else {

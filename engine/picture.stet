@@ -50,6 +50,12 @@ pub fn Picture.mark_stale(edit self, cell: Cell, rows: Rows, blocks: Blocks, gro
   pane.unreported |= rows
 }
 
+// Forgets what's kept of some groups in some blocks of a cell, and recomposites nothing.
+pub fn Picture.outdate_groups(edit self, cell: Cell, blocks: Blocks, groups: Groups) {
+  at = @positions.get(cell) else return
+  outdate(edit @panes[at].kept, @spans.chosen, groups, blocks)
+}
+
 pub fn Picture.pixels(edit self, layers: [Layer], area: Rect) -> List<u8> {
   @recomposite(layers)
 

@@ -1,6 +1,7 @@
 // Clipping, in the owner's cases and at their edges. model.tests tries it among random edits.
 
-import layers { HistoryLimit, Id, Ink, Place, Rect, Settings, Stack }
+import layers { Brush, HistoryLimit, Id, Ink, Place, Point, Rect, Settings, Stack }
+import ./plain
 
 const red = Ink.color(255, 0, 0)
 const blue = Ink.color(0, 0, 255)
@@ -185,4 +186,119 @@ test "clipped groups nest a thousand deep" {
 
   filled(edit stack, Settings {}, place, blue)
   expect stack.picture(stack.canvas) == [0, 0, 255, 255]
+}
+
+const square = Rect { x: 70, y: 70, width: 10, height: 10 }
+const square_rows = Rect { ..square, x: 64, width: 64 }
+
+// Copies what `refresh` returns to a screen.
+fn redraw(edit stack: Stack, edit screen: [u8]) -> ignorable List<Rect> {
+  areas = stack.refresh()
+  for area in areas {
+    plain.paste(edit screen, stack.canvas, stack.picture(area), area, 4)
+  }
+
+  areas
+}
+
+test "a flooded clipped layer is only recomposited where its base has paint and shows" {
+  var stack = Stack(640, 640), screen = List.filled(4 * 640 * 640, u8(0))
+  b = stack.add_layer()
+  stack.fill(b, square, red)
+  s = stack.add_layer(place: :clipped_to(b))
+  redraw(edit stack, edit screen)
+  stack.fill(s, stack.canvas, blue)
+  expect redraw(edit stack, edit screen) == [square_rows]
+  stack.set_opacity(s, 128)
+  expect redraw(edit stack, edit screen) == [square_rows]
+  stack.set_visible(b, false)
+  redraw(edit stack, edit screen)
+  stack.set_opacity(s, 255)
+  expect redraw(edit stack, edit screen) == []
+
+  dot = Rect { x: 300, y: 300, width: 1, height: 1 }
+  stack.set_visible(b, true)
+  stack.fill(b, dot, red)
+  redraw(edit stack, edit screen)
+  var expected = List.filled(screen.size, u8(0))
+  for area in [square, dot] {
+    plain.paste(edit expected, stack.canvas, [u8(0), 0, 255, 255].repeat(100), area, 4)
+  }
+
+  expect screen == expected
+}
+
+type Retouch = fill | stroke | fill_mask | remove_mask | mode | hide | remove
+
+fn retouch(edit stack: Stack, id: Id, painted: Id, how: Retouch) {
+  match how {
+    :fill => stack.fill(painted, stack.canvas, :color(0, 255, 0))
+    :stroke =>
+      stack.stroke(painted, Brush { ink: :eraser, radius: 200.0 }, [Point { x: 75.0, y: 75.0 }])
+    :fill_mask => stack.fill(id, stack.canvas, :mask(9))
+    :remove_mask => stack.remove_mask(id)
+    :mode => stack.set_mode(id, :screen)
+    :hide => stack.set_visible(id, false)
+    :remove => stack.remove(id)
+  }
+}
+
+test "no edit to what's clipped, or its undo, recomposites beyond a base that shows" {
+  var stack = Stack(192, 192)
+  base = if each(false, true) { stack.add_group() } else { stack.add_layer() }
+  flat = if stack.entries()[0].is_group { stack.add_layer(place: :inside(base)) } else { base }
+  stack.fill(flat, square, red)
+
+  // Where the base is a group, this member is flooded too, and adds nothing to its shape.
+  filled(edit stack, Settings {}, :clipped_to(flat), red)
+  group = stack.add_group(place: :clipped_to(base))
+  painted = filled(edit stack, Settings {}, each(Place.inside(group), :clipped_to(base)), blue)
+  id = if stack.entries()[0].id == group { each(group, painted) } else { painted }
+  stack.add_mask(id)
+  look = each(Settings {}, Settings { is_visible: false }, Settings { opacity: 0 })
+  stack.set_settings(base, look)
+  _ = stack.refresh()
+
+  expected: List<Rect> = if look == Settings {} { [square_rows] } else { [] }
+  retouch(edit stack, id, painted, each(Retouch.all))
+  expect stack.refresh() == expected
+  expect stack.undo() and stack.refresh() == expected
+}
+
+test "a base or a group that changes its look leaves out what's clipped away" {
+  var stack = Stack(192, 192)
+  group = stack.add_group()
+  b = stack.add_layer(place: :inside(group))
+  stack.fill(b, square, red)
+  filled(edit stack, Settings {}, :clipped_to(b), blue)
+  _ = stack.refresh()
+  stack.set_opacity(each(b, group), 9)
+  expect stack.refresh() == [square_rows]
+}
+
+test "what's edited in a clipped group while it can't be seen is there when it can" {
+  var stack = Stack(1, 2)
+  upper = Rect { ..stack.canvas, height: 1 }
+
+  // The paper keeps the pane in use, and the group has enough members for its composite to be kept.
+  filled(edit stack, Settings {}, :top, :color(0, 0, 0))
+  b = filled(edit stack, Settings {}, :top, red)
+  h = stack.add_group(place: :clipped_to(b))
+  filled(edit stack, Settings {}, :inside(h), :color(0, 255, 0))
+  m = stack.add_layer(place: :inside(h))
+  expect stack.picture(upper) == [0, 255, 0, 255]
+
+  // Erasing just the upper pixel leaves the base with paint in the same block.
+  match each(0..3) {
+    0 => stack.set_visible(b, false)
+    1 => stack.fill(b, stack.canvas, :eraser)
+    else => stack.fill(b, upper, :eraser)
+  }
+
+  _ = stack.refresh()
+  stack.fill(m, upper, blue)
+  expect stack.refresh() == []
+  stack.set_visible(b, true)
+  stack.fill(b, upper, red)
+  expect stack.picture(upper) == [0, 0, 255, 255]
 }
