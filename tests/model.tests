@@ -1,6 +1,8 @@
 // Makes random edits to a stack and to the plain version, and compares them as it goes.
 
-import layers { Brush, HistoryLimit, Id, Ink, Mode, Place, Point, Rect, Refusal, Settings, Stack }
+import layers {
+  Brush, Entry, HistoryLimit, Id, Ink, Mode, Place, Point, Rect, Refusal, Settings, Stack,
+}
 import random
 import ./plain_brush
 import ./plain { Node, Painting, find }
@@ -11,6 +13,9 @@ const canvas = Rect { x: 0, y: 0, width: 70, height: 67 }
 
 // Two tiles, with so few pixels that the plain version can composite a hundred layers.
 const strip = Rect { x: 0, y: 0, width: 66, height: 5 }
+
+// Four blocks, in which narrow areas often meet and often miss each other.
+const patch = Rect { x: 0, y: 0, width: 20, height: 6 }
 
 const history_steps = 12
 const usual_limit = HistoryLimit { steps: history_steps }
@@ -49,7 +54,7 @@ fn Session.any_settings(edit self) -> Settings {
 
 // Some areas span whole rows of a tile, and some hang over the edges or are empty.
 fn Session.any_area(edit self) -> Rect {
-  if @model.area == strip { return @any_narrow_area() }
+  if @model.area != canvas { return @any_narrow_area() }
   (y, height) = (@rng.between(-10, 66), @rng.below(70))
   if @rng.chance(0.5) { return Rect { x: -2, y, width: 75, height } }
   Rect { x: @rng.between(-10, 72), y, width: @rng.below(60), height }
@@ -57,7 +62,7 @@ fn Session.any_area(edit self) -> Rect {
 
 // Among many layers, wide paint would soon cover a mistake in those beneath.
 fn Session.any_narrow_area(edit self) -> Rect {
-  (x, y) = (@rng.between(-2, strip.width - 1), @rng.between(-1, strip.height - 1))
+  (x, y) = (@rng.between(-2, @model.area.width - 1), @rng.between(-1, @model.area.height - 1))
   Rect { x, y, width: @rng.between(1, 9), height: @rng.between(2, 5) }
 }
 
@@ -148,8 +153,9 @@ fn Session.set_settings(edit self, id: Id) {
   @model.change(id, node => node.settings = settings)
 }
 
-fn Session.write(edit self, id: Id) {
-  area = @any_area()
+fn Session.write(edit self, id: Id) { @write_area(id, @any_area()) }
+
+fn Session.write_area(edit self, id: Id, area: Rect) {
   rgba = @any_pixels(area, 4)
   @stack.write(id, area, rgba)
   @model.change(id, node => {
@@ -525,4 +531,136 @@ test "a long-lived painting with many groups stays that of the plain version" (s
       session.check()
     }
   }
+}
+
+// Adds a painted layer or a group of two, which shows, and returns its id.
+fn Session.add_painted(edit self, place: Place) -> Id {
+  if @rng.chance(0.5) { return @add_painted_group(place) }
+  id = @add_showing(is_group: false, place: place)
+  @write(id)
+  @history.record(@model)
+  id
+}
+
+// A few bases that each have clipped layers, and may be inside each other's groups.
+fn Session.shaded(seed: u32) -> Session {
+  var session = Session(seed, patch), place = Place.top
+
+  // The engine keeps nothing of a tile that has no paint.
+  paper = session.add_showing(is_group: false, place: :top)
+  session.write_area(paper, patch)
+  session.history.record(session.model)
+  for _ in 0..3 {
+    base = session.add_painted(place)
+    for _ in 0..=session.rng.below(3) { _ = session.add_painted(:clipped_to(base)) }
+    groups = session.stack.entries().filter(entry => entry.is_group)
+    place = if session.rng.chance(0.5) and session.rng.choice(groups) is some(group) {
+      :inside(group.id)
+    } else {
+      :top
+    }
+  }
+
+  session
+}
+
+// A clipped group's composite is kept, and has to follow the edits that its base keeps from
+// showing.
+test "a painting that's mostly clipped stays that of the plain version" (seed: u32) {
+  set_time_limit(120s)
+  var session = Session.shaded(seed)
+  for _ in 0..40 {
+    match session.rng.below(8) {
+      0 => for _ in 0..=session.rng.below(4) { session.undo() }
+      1 => for _ in 0..=session.rng.below(4) { session.redo() }
+      else => {}
+    }
+
+    id = session.any_id()
+    for _ in 0..=session.rng.below(3) {
+      session.edit_or_refusal(id)
+      session.check()
+    }
+  }
+}
+
+fn alphas(rgba: [u8]) -> List<u8> { List.filled_by(rgba.size / 4, index => rgba[4 * index + 3]) }
+
+// This and the next two ask only the stack.
+test "the picture's alpha is what it would be with no clipped layers" (seed: u32) {
+  var session = Session.shaded(seed)
+  session.remove(session.ids[0])  // The paper would hide some mistakes.
+  for _ in 0..20 {
+    session.edit_or_refusal(session.any_id())
+    var bare = copy session.stack
+    while bare.entries().first_where(entry => entry.base is not none) is some(entry) {
+      bare.remove(entry.id)
+    }
+
+    expect alphas(session.stack.picture(patch)) == alphas(bare.picture(patch))
+  }
+}
+
+test "arranging one layer never changes what another is clipped to" (seed: u32) {
+  var session = Session.shaded(seed)
+  for _ in 0..40 {
+    (before, id) = (session.stack.entries(), session.any_id())
+    how = session.rng.below(8)
+    match how {
+      0 => session.remove(id)
+      1..=2 => session.add(is_group: how == 1)
+      else => session.move(id)
+    } catch _ {}
+
+    for entry in session.stack.entries() {
+      was = before.first_where(other => other.id == entry.id) else continue
+      expect entry.base == was.base or (how > 2 and entry.id == id)
+    }
+  }
+}
+
+test "a painting can be rebuilt from its list of layers" (seed: u32) {
+  var session = Session.shaded(seed)
+  for _ in 0..20 { session.edit_or_refusal(session.any_id()) }
+  var rebuilt = Stack(patch.width, patch.height), ids = Map<Id, Id>()
+
+  // Each goes on top of those before it, so a group comes before its members, from the bottom up.
+  saved = session.stack.entries()
+  for depth in 0..=(saved.map(entry => entry.depth).max() else 0) {
+    for at, entry in reverse saved {
+      if entry.depth != depth { continue }
+      group = saved[..at].last_where(above => above.depth < depth)
+      place: Place = if entry.base is some(base) {
+        :clipped_to(ids[base])
+      } else if group is some(around) {
+        :inside(ids[around.id])
+      } else {
+        :top
+      }
+
+      id = if entry.is_group {
+        rebuilt.add_group(entry.settings, place)
+      } else {
+        rebuilt.add_layer(entry.settings, place)
+      }
+
+      ids[entry.id] = id
+      if not entry.is_group {
+        rebuilt.write(id, patch, session.stack.pixels(entry.id, patch))
+      }
+
+      if entry.has_mask {
+        rebuilt.add_mask(id)
+        rebuilt.write_mask(id, patch, session.stack.mask(entry.id, patch))
+      }
+    }
+  }
+
+  expect rebuilt.entries() == saved.map(entry => Entry {
+    ..entry,
+    id: ids[entry.id],
+    base: entry.base.map(base => ids[base]),
+  })
+
+  expect rebuilt.picture(patch) == session.stack.picture(patch)
 }
