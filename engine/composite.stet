@@ -246,10 +246,16 @@ fn plan(
   while next < layers.size {
     layer = layers[next]
     while clippings.last() is some(clipping) and clipping.end <= next { _ = clippings.pop() }
-    var depth: Size = layer.depth + clippings.size
+    depth: Size = layer.depth + clippings.size
+    new_base = if layer.base == clippings.last()?.base { none } else { layer.base }
     uncovered.truncate(depth + 1)
     while next_span < spans.size and spans[next_span].start < next { next_span += 1 }
-    if spans.get(next_span) is some(span) and span.start == next {
+
+    // A clipping's span waits until its group has begun.
+    if spans.get(next_span) is some(span)
+        and span.start == next
+        and not (span.is_clipping and new_base is not none) {
+      next_span += 1
       wanted = uncovered[depth]
       if wanted != 0 {
         at = kept.find_where(entry => entry.stamp == span.stamp) else kept.size
@@ -264,7 +270,7 @@ fn plan(
       }
     }
 
-    if layer.base is some(id) and clippings.last()?.base != id {
+    if new_base is some(id) {
       base = find_base(layers, next, id)
       step = clipping_step(layers[base], depth, cell, edit uncovered[depth])
       end = end_of(layers, base)
@@ -276,7 +282,7 @@ fn plan(
       steps.push(step)
       uncovered.push(step.blocks)
       clippings.push(Clipping { base: id, end })
-      depth += 1
+      continue
     }
 
     next += 1

@@ -2,11 +2,11 @@
 //
 // Each blend rounds, so the layers above an edit have to be blended again, in order. But a run that
 // ends at the bottom of its group, or of the stack, is blended onto transparency, and so depends on
-// nothing else. That's all of a group's members, or the backdrop beneath the layer being edited. A
-// clipped layer has one that ends at its base, too.
+// nothing else. That's all of a group's members, or the backdrop beneath the layer being edited.
+// A base with its clipped layers counts as a group here.
 
 import ./layer { Id, Layer }
-import ./outline { bases_around, each_group_around, end_of }
+import ./outline { bases_around, each_group_around, end_of, find_base }
 
 // Each span may keep a copy of the picture, so this bounds their memory. Other runs are blended
 // afresh.
@@ -22,14 +22,21 @@ fn flag_of(group: Id) -> Groups {
   u64(1) << Int(group).floor_mod(64)
 }
 
-// The layers from `start` up to `end`, which are a group's members, or else a backdrop. A span
-// keeps its stamp for as long as what was kept of it can be brought up to date, and no other has
-// it.
-pub data Span { start: Size, end: Size, group: Id?, stamp: Int = 0 }
+// The layers from `start` up to `end`, which are a group's members, or else a backdrop. If it
+// `is_clipping`, they're a base with its clipped layers, and `group` is the base. A span keeps its
+// stamp for as long as what was kept of it can be brought up to date, and no other has it.
+pub data Span { start: Size, end: Size, group: Id?, is_clipping: Bool = false, stamp: Int = 0 }
 
-pub fn Span.is_in(self, groups: Groups) -> Bool {
-  @group is some(id) and (groups & flag_of(id)) != 0
+// A clipping has a bit apart from its base's, since an edit to a clipped layer leaves the base's
+// members as they were.
+fn Span.flag(self) -> Groups {
+  claim (result != 0) == (@group is not none)
+
+  id = @group else return 0
+  flag_of(if @is_clipping { Id(-1 - Int(id)) } else { id })
 }
+
+pub fn Span.is_in(self, groups: Groups) -> Bool { (groups & @flag()) != 0 }
 
 pub type Spans {
   // In the order of their starts, which are only right once they've been settled.
@@ -59,20 +66,28 @@ pub fn Spans.note_edit(edit self, at: Size) {
 // Has to be called when layers are added, removed or moved.
 pub fn Spans.note_rearrangement(edit self) {
   claim @focus is none and not @is_settled
-  claim every span in @chosen { span.group is not none }
+  claim every span in @chosen { span.group is not none and not span.is_clipping }
 
   (@focus, @is_repeated) = (none, false)
-  @forget(span => span.group is none)
+  @forget(span => span.group is none or span.is_clipping)
 }
 
 // The groups whose composites go out of date wherever a change to this layer marks the picture.
-// Nothing is marked from inside a hidden group, so there they're forgotten instead.
+// Nothing is marked from inside a hidden group, or from a hidden base, so there they're forgotten
+// instead.
 pub fn Spans.groups_affected(edit self, layers: [Layer], at: Size) -> Groups {
   var groups: Groups = 0, is_hidden = false
   each_group_around(layers, at, group => {
     groups |= flag_of(layers[group].id)
     is_hidden = is_hidden or not layers[group].shows()
   })
+
+  // No clipping outlasts a rearrangement, so their positions are right.
+  for span in @chosen {
+    if not span.is_clipping or not span.start <= at < span.end { continue }
+    groups |= span.flag()
+    if span.group == layers[at].id and not layers[at].shows() { is_hidden = true }
+  }
 
   if is_hidden { @forget(span => span.is_in(groups)) }
   groups
@@ -94,6 +109,12 @@ pub fn Spans.settle(edit self, layers: [Layer]) {
   spans.truncate(most_spans)
   for at, layer in layers {
     if spans.size == most_spans { break }
+    if layer.base is some(base) and not spans.any(span => span.is_clipping and span.group == base) {
+      end = end_of(layers, find_base(layers, at, base))
+      spans.push(Span { start: at, end, group: base, is_clipping: true })
+    }
+
+    if spans.size == most_spans { break }
     if layer.is_group()
         and layers.get(at + 2) is some(second)
         and min(layers[at + 1].depth, second.depth) > layer.depth {
@@ -104,13 +125,15 @@ pub fn Spans.settle(edit self, layers: [Layer]) {
   for edit span in spans {
     same = @chosen.first_where(
       earlier => earlier.group == span.group
+        and earlier.is_clipping == span.is_clipping
         and (span.group is not none or earlier.start == span.start)
     )
     span.stamp = same?.stamp else @next_stamp
     @next_stamp += 1
   }
 
-  spans.sort_by(span => span.start)
+  // A clipping is inside any other span that starts with it.
+  spans.sort_by(span => (span.start, span.is_clipping))
   @chosen = spans
 }
 

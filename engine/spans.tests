@@ -67,11 +67,21 @@ test "each backdrop keeps its own stamp when the spans are chosen again" {
   expect spans.chosen.filter(span => span.group is none) == backdrops_before
 }
 
-test "a clipped layer has a backdrop that ends at its base, and another beneath that" {
+test "a base is kept with its clipped layers, and a backdrop among them ends at the base" {
   var layers = outline([0, 0, 0, 0, 0, 0, 0]), spans = Spans()
   for at in 1..4 { layers[at].base = Id(4) }
   _ = spans.after_edit(layers, 1)
-  expect spans.after_edit(layers, 1) == [(2, 5), (5, 7)]
+  expect spans.after_edit(layers, 1) == [(1, 5), (2, 5), (5, 7)]
   _ = spans.after_edit(layers, 0)
-  expect spans.after_edit(layers, 0) == [(1, 7)]
+  expect spans.after_edit(layers, 0) == [(1, 7), (1, 5)]
+}
+
+test "an edit to a clipped layer doesn't affect the members of its base" {
+  var layers = outline([0, 0, 0, 1, 1]), spans = Spans()
+  layers[1].base = Id(2)
+  expect spans.after_edit(layers, 0) == [(1, 5), (3, 5)]
+  for (at, expected) in [(0, [false, false]), (1, [true, false]), (3, [true, true])] {
+    groups = spans.groups_affected(layers, at)
+    expect spans.chosen.map(span => span.is_in(groups)) == expected
+  }
 }

@@ -302,3 +302,19 @@ test "what's edited in a clipped group while it can't be seen is there when it c
   stack.fill(b, upper, red)
   expect stack.picture(upper) == [0, 0, 255, 255]
 }
+
+test "what's edited on a hidden base is there when it's shown" {
+  var stack = Stack(1, 1)
+  filled(edit stack, Settings {}, :top, :color(0, 0, 0))
+  b = if each(false, true) { stack.add_group() } else { stack.add_layer() }
+  flat = if stack.entries()[0].is_group { stack.add_layer(place: :inside(b)) } else { b }
+  stack.fill(flat, stack.canvas, red)
+  filled(edit stack, Settings { mode: :screen }, :clipped_to(b), blue)
+  expect stack.picture(stack.canvas) == [255, 0, 255, 255]
+  stack.set_visible(b, false)
+  if each(false, true) { _ = stack.refresh() }
+  is_erased = each(false, true)
+  stack.fill(flat, stack.canvas, if is_erased { :eraser } else { :color(0, 255, 0) })
+  stack.set_visible(b, true)
+  expect stack.picture(stack.canvas) == if is_erased { [0, 0, 0, 255] } else { [0, 255, 255, 255] }
+}
