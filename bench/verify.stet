@@ -2,7 +2,7 @@
 // against the plain version.
 
 import crc
-import layers { Rect, Stack }
+import layers { Mode, Rect, Stack }
 import parallel
 import random
 import ./painting
@@ -105,6 +105,30 @@ fn check_reloading(stack: Stack) {
   }
 }
 
+// Clips the top group to the layer beneath it, and a flooded layer in each mode to one of the
+// others, and then draws.
+fn check_clipping(edit rng: random.Rng) {
+  var stack = painting.generate(edit rng)
+  var screen = List.filled(4 * stack.canvas.width * stack.canvas.height, u8(0))
+  entries = stack.entries()
+  stack.move(entries[0].id, :clipped_to(entries[6].id))
+  for number, mode in Mode.all {
+    base = entries[1 + 2 * number].id
+    id = stack.add_layer(layers.Settings { mode, opacity: 200 }, :clipped_to(base))
+    stack.fill(id, stack.canvas, painting.any_color(edit rng))
+  }
+
+  for _ in 0..100 {
+    stroke = painting.any_stroke(stack, edit rng)
+    draw(edit stack, stroke, is_at_once: false, screen: edit screen)
+    if rng.chance(0.3) { check(stack.undo(), "an undo") }
+    redraw(edit stack, edit screen)
+  }
+
+  check_picture(edit stack, screen)
+  Console.print("So did a painting with clipped layers")
+}
+
 fn main() {
   var rng = random.new(1)
   var stack = painting.generate(edit rng)
@@ -155,4 +179,5 @@ fn main() {
   for _ in 0..edits { check(stack.redo(), "a redo") }
   check(stack.entries() == last_entries and checksums(stack) == last_checksums, "redoing it all")
   Console.print("{edits} edits matched the plain version, and were undone and redone exactly")
+  check_clipping(edit rng)
 }
