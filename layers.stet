@@ -245,6 +245,11 @@ pub fn Stack.add_layer(edit self, take settings: Settings = Settings {}, place: 
       and are_same(all_but(@layers, result), old @layers)
   }
 
+  claim if succeeds {
+    base_of(@layers, result) == base_for(old @layers, place)
+      and keeps_bases(old @layers, @layers, result)
+  }
+
   @add(settings, some(Sheet {}), place)
 }
 
@@ -257,6 +262,11 @@ pub fn Stack.add_group(edit self, take settings: Settings = Settings {}, place: 
     Int(result) == old @next_id
       and has_id(@layers, result)
       and are_same(all_but(@layers, result), old @layers)
+  }
+
+  claim if succeeds {
+    base_of(@layers, result) == base_for(old @layers, place)
+      and keeps_bases(old @layers, @layers, result)
   }
 
   @add(settings, none, place)
@@ -274,8 +284,13 @@ pub fn Stack.move(edit self, id: Id, place: Place) fails Refusal {
     has_id(@layers, id) and are_same(all_but(@layers, id), all_but(old @layers, id))
   }
 
+  claim if succeeds {
+    base_of(@layers, id) == base_for(old @layers, place) and keeps_bases(old @layers, @layers, id)
+  }
+
   at = @position(id)
   (start, end, slot) = (start_of(@layers, at), end_of(@layers, at), @slot(place))
+  proof branch_has_its_own(@layers, at, place)
   if place is :above(anchor) | :below(anchor) | :inside(anchor) | :clipped_to(anchor) {
     named = @position(anchor)
     if at < named < end or place == :inside(id) { fail Refusal.inside_itself(id) }
@@ -283,16 +298,18 @@ pub fn Stack.move(edit self, id: Id, place: Place) fails Refusal {
   }
 
   if start < at and slot.base is not none { fail Refusal.is_a_base(id) }
-  @commit(:move(at, Slot {
-    ..slot,
-    at: if slot.at >= end { slot.at - (end - start) } else { slot.at },
-  }))
+  to = Slot { ..slot, at: if slot.at >= end { slot.at - (end - start) } else { slot.at } }
+  spec before = @layers
+  proof outline.gap_outlasts_cut(before, at, slot, to)
+  @commit(:move(at, to))
+  proof moves_one_branch(before, at, to, @layers)
 }
 
 // Removes a layer or a group, with its members and its clipped layers.
 pub fn Stack.remove(edit self, id: Id) fails Refusal {
   claim succeeds == has_id(old @layers, id)
   claim if succeeds { are_same(@layers, all_but(old @layers, id)) }
+  claim keeps_bases(old @layers, @layers, id)
 
   @commit(:remove(@position(id)))
 }
@@ -520,14 +537,24 @@ pub fn unpremultiply(edit rgba: [u8]) fails Refusal {
 
 fn Stack.add(edit self, take settings: Settings, take pixels: Sheet<4>?, place: Place) -> Id {
   claim if succeeds { Int(result) == old @next_id < @next_id }
+  claim succeeds == has_place(old @layers, place)
   claim if succeeds {
-    any layer in @layers { layer.id == result }
+    has_id(@layers, result) and are_same(all_but(@layers, result), old @layers)
+  }
+
+  claim if succeeds {
+    base_of(@layers, result) == base_for(old @layers, place)
+      and keeps_bases(old @layers, @layers, result)
   }
 
   slot = @slot(place)
   id = Id(@next_id)
   @next_id += 1
-  @commit(:insert(slot, [Layer { id, settings, pixels }]))
+  branch: List<Layer> = [Layer { id, settings, pixels }]
+  spec (before, added) = (@layers, branch)
+  proof outline.one_layer_is_branch(added)
+  @commit(:insert(slot, branch))
+  proof pastes_one_branch(@layers, before, slot, added)
   id
 }
 
@@ -595,6 +622,20 @@ fn Stack.position(self, id: Id) -> Size {
 }
 
 fn Stack.slot(self, place: Place) -> Slot {
+  claim succeeds == has_place(@layers, place)
+  claim if succeeds {
+    outline.is_gap(@layers, result) and result.base == base_for(@layers, place)
+  }
+
+  // The slot only depends on a layer's branch if the place names part of that.
+  claim if succeeds {
+    every at in 0..@layers.size {
+      names_branch(@layers, place, at) or outline.is_clear_of(@layers, result, at)
+    }
+  }
+
+  proof if anchor_of(@layers, place) is some(named) { outline.gaps_beside(@layers, named) }
+  proof outline.each_sits_on_base(@layers)
   match place {
     :top => Slot { at: 0, depth: 0 }
     :bottom => Slot { at: @layers.size, depth: 0 }

@@ -2,7 +2,7 @@
 
 import ./engine/brush { Brush, Dab, Pen, Point, dab_at }
 import ./engine/color { Color, strength_of }
-import ./engine/pixel { Mode, blend, over, quotient, scale }
+import ./engine/pixel { Mode, blend, blend_atop, over, quotient, scale }
 import ./tests/plain_pixel { Pixel, mixed, nearest }
 
 spec fn color_of(pixel: Pixel) -> Color {
@@ -27,6 +27,35 @@ pub proof fn blends_as_plain(below: Pixel, top: Pixel, mode: Mode, opacity: u8, 
   channel_blends_as_plain(mode, scaled.red, scaled.alpha, below[0], below[3])
   channel_blends_as_plain(mode, scaled.green, scaled.alpha, below[1], below[3])
   channel_blends_as_plain(mode, scaled.blue, scaled.alpha, below[2], below[3])
+}
+
+// So it does for a clipped layer's pixel, which leaves its base's alpha as it was.
+pub proof fn clips_as_plain(base: Pixel, top: Pixel, mode: Mode, opacity: u8, mask: u8) {
+  require color_of(base).is_premultiplied(), color_of(top).is_premultiplied()
+
+  spec shaded = color_of(top).scaled(strength_of(opacity, mask)).atop(color_of(base), mode)
+  claim color_of(plain_pixel.blend_clipped(base, top, mode, opacity, mask)) == shaded
+  claim shaded.alpha == base[3]
+
+  scales_as_plain(mask, opacity)
+  strength = u8(strength_of(opacity, mask))
+  prove every channel in 0..4 {
+    scale(top[channel], strength) == nearest(Int(top[channel]) * strength, 255)
+  } by {
+    scales_as_plain(top[channel], strength)
+  }
+
+  scaled = color_of(top).scaled(strength)
+  channel_clips_as_plain(mode, scaled.red, scaled.alpha, base[0], base[3])
+  channel_clips_as_plain(mode, scaled.green, scaled.alpha, base[1], base[3])
+  channel_clips_as_plain(mode, scaled.blue, scaled.alpha, base[2], base[3])
+}
+
+proof fn channel_clips_as_plain(mode: Mode, s: u16, sa: u16, d: u16, da: u16) {
+  require s <= sa <= 255, d <= da <= 255
+  claim blend_atop(mode, s, sa, d, da) == nearest(d * (255 - sa) + mixed(mode, s, sa, d, da), 255)
+
+  overlaps_as_plain(mode, s, sa, d, da)
 }
 
 proof fn scales_as_plain(value: u8, strength: u8) {

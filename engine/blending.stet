@@ -76,6 +76,14 @@ pub spec fn color_of(pile: [Source], spot: Spot) -> Color {
   if top.is_clipped { own.atop(below, top.mode) } else { own.on(below, top.mode) }
 }
 
+// Clipped tiles never add to a pile's alpha, or take from it.
+pub proof fn clipping_keeps_alpha(pile: [Source], spot: Spot) {
+  claim color_of(pile, spot).alpha
+    == color_of(pile.filter(source => not source.is_clipped), spot).alpha
+
+  if not pile.is_empty() { clipping_keeps_alpha(pile[..pile.size - 1], spot) }
+}
+
 // One pixel of a tile, as callers read it.
 pub spec fn color_in_image(rgba: [u8], spot: Spot) -> Color {
   opaque

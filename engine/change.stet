@@ -72,6 +72,26 @@ pub proof fn Change.leads_from_same(self, from: [Layer], same: [Layer], to: [Lay
   if self is :remove(at) | :move(at, _) {
     prove outline.branch_end(same, at) == outline.branch_end(from, at)
     prove outline.branch_start(same, at) == outline.branch_start(from, at)
+    prove are_same(without_branch(same, at), without_branch(from, at))
+    prove are_same(branch_at(same, at), branch_at(from, at))
+  }
+
+  if self is :insert(slot, branch) { outline.pastes_into_same(to, from, slot, branch, same) }
+  if self is :move(at, slot) {
+    outline.pastes_same_branch(
+      to,
+      without_branch(from, at),
+      slot,
+      branch_at(from, at),
+      branch_at(same, at),
+    )
+    outline.pastes_into_same(
+      to,
+      without_branch(from, at),
+      slot,
+      branch_at(same, at),
+      without_branch(same, at),
+    )
   }
 }
 
@@ -99,6 +119,7 @@ pub fn apply(take change: Change, edit layers: List<Layer>, edit picture: Pictur
     }
     :remove(at) => {
       slot = slot_of(layers, at)
+      proof if is_valid { outline.paste_undoes_cut(layers, at) }
       mark_layer(layers, at, edit picture)
       :insert(slot, cut(edit layers, at))
     }
@@ -109,6 +130,7 @@ pub fn apply(take change: Change, edit layers: List<Layer>, edit picture: Pictur
       mark_layer(layers, at, edit picture)
       branch = cut(edit layers, at)
       moved = paste(edit layers, to, branch)
+      proof if is_valid { outline.move_undoes_move(old layers, at, layers, to) }
       mark_layer(layers, moved, edit picture)
       :move(moved, from)
     }

@@ -40,6 +40,7 @@ pub spec fn Color.scaled(self, strength: u16) -> Color {
 pub spec fn Color.on(self, below: Color, mode: Mode) -> Color {
   opaque
 
+  claim result.alpha == over(@alpha, @alpha, below.alpha)
   claim if @is_premultiplied() and below.is_premultiplied() {
     result.is_premultiplied()
       and (if self == clear { result == below })

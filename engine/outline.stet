@@ -5,6 +5,8 @@
 // along with it: its clipped layers, then the layer itself, which is the root, and then its
 // members.
 
+part proofs/outline
+
 import ./layer { Id, Layer, are_same }
 
 // A gap in the list, and the depth and the base that a layer would have there.
@@ -21,11 +23,19 @@ pub spec fn deepest_at(layers: [Layer], at: Int) -> Int {
 pub spec fn is_outline(layers: [Layer]) -> Bool {
   has_each_id_once(layers)
     and (every at in 0..layers.size { layers[at].depth <= deepest_at(layers, at) })
-    and every at in 0..layers.size { sits_on_base(layers, at) }
+    and are_on_bases(layers, but: -1)
 }
 
-// Whether a layer is directly above its base, if it has one.
-pub spec fn sits_on_base(layers: [Layer], at: Int) -> Bool {
+// Whether each clipped layer is directly above its base, leaving out any at the position `but`.
+pub spec fn are_on_bases(layers: [Layer], but: Int) -> Bool {
+  opaque
+
+  every at in 0..layers.size { at == but or sits_on_base(layers, at) }
+}
+
+spec fn sits_on_base(layers: [Layer], at: Int) -> Bool {
+  opaque
+
   require 0 <= at < layers.size
 
   layers[at].base is none or any base in at + 1..layers.size { sits_on(layers, at, base) }
@@ -68,18 +78,23 @@ pub spec fn is_branch(layers: [Layer]) -> Bool {
       layers[0].depth <= layers[at].depth <= deepest_at(layers, at)
     })
     and (root == 0 or sits_on(layers, 0, root))
-    and every at in 0..layers.size { at == root or sits_on_base(layers, at) }
+    and are_on_bases(layers, but: root)
 }
 
-// Whether a branch can go in a slot, without taking any other layer out of its group or away from
-// its base.
+// Whether a branch can go in a slot.
 pub spec fn can_paste(layers: [Layer], slot: Slot, branch: [Layer]) -> Bool {
   is_branch(branch)
-    and slot.at <= layers.size
+    and is_gap(layers, slot)
+    and (slot.base is none or root_in(branch) == 0)
+    and every layer in layers, added in branch { layer.id != added.id }
+}
+
+// Whether a layer can go in a slot, without taking any other out of its group or away from its
+// base.
+pub spec fn is_gap(layers: [Layer], slot: Slot) -> Bool {
+  slot.at <= layers.size
     and slot.depth <= deepest_at(layers, slot.at)
     and (slot.at == layers.size or layers[slot.at].depth <= slot.depth)
-    and (every layer in layers, added in branch { layer.id != added.id })
-    and (slot.base is none or root_in(branch) == 0)
     and has_right_base(layers, slot)
 }
 
@@ -259,6 +274,7 @@ pub fn paste(edit layers: List<Layer>, slot: Slot, take branch: List<Layer>) -> 
 
   claim if is_valid { identical(without_branch(layers, result), old layers[..]) }
 
+  spec (rest, given) = (layers, branch)
   old_depth = branch[0].depth
   root = branch.find_last_where(layer => layer.depth == old_depth)
     else panic("the first has its own depth")
@@ -267,6 +283,13 @@ pub fn paste(edit layers: List<Layer>, slot: Slot, take branch: List<Layer>) -> 
   below = layers.split_off(slot.at)
   layers.append(branch)
   layers.append(below)
+  proof if is_valid {
+    prove root == root_in(given)
+    prove is_pasted(layers, rest, slot, given)
+    pasting_keeps_outline(layers, rest, slot, given)
+    pasted_branch_is_whole(layers, rest, slot, given)
+  }
+
   slot.at + root
 }
 
@@ -277,4 +300,15 @@ pub proof fn paste_undoes_cut(layers: [Layer], at: Size) {
   spec slot = Slot { at: branch_start(layers, at), depth: layers[at].depth, base: layers[at].base }
   claim is_outline(without_branch(layers, at))
   claim is_pasted(layers, without_branch(layers, at), slot, branch_at(layers, at))
+
+  cutting_keeps_outline(layers, at)
+  branch_at_is_branch(layers, at)
+  spec (start, end) = (branch_start(layers, at), branch_end(layers, at))
+  spec rest = without_branch(layers, at)
+  branch_is_closed(layers, at)
+  each_sits_on_base(layers)
+  if layers[at].base is not none { finds_base(layers, -1, at) }
+  prove slot.depth <= deepest_at(rest, start)
+  prove has_right_base(rest, slot)
+  prove can_paste(rest, slot, branch_at(layers, at))
 }

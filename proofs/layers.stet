@@ -46,6 +46,13 @@ spec fn base_for(layers: [Layer], place: Place) -> Id? {
   }
 }
 
+// Whether every layer but one that's in both paintings is clipped to the same base, or to none.
+spec fn keeps_bases(before: [Layer], after: [Layer], arranged: Id) -> Bool {
+  every was in before, now in after {
+    if was.id == now.id and now.id != arranged { now.base == was.base }
+  }
+}
+
 // Whether a place names a layer's members or its clipped layers, at any depth, or is inside or
 // clipped to the layer itself.
 spec fn is_within(layers: [Layer], place: Place, id: Id) -> Bool {
@@ -99,4 +106,85 @@ spec fn differ_on(before: [Layer], after: [Layer], surface: Surface) -> Bool {
 spec fn all_but(layers: [Layer], id: Id) -> [Layer] {
   at = layers.find_where(layer => layer.id == id) else return layers
   outline.without_branch(layers, at)
+}
+
+// The rest of this file has lemmas about arranging.
+
+// The same as `is_within`, by position.
+spec fn names_branch(layers: [Layer], place: Place, at: Int) -> Bool {
+  require 0 <= at < layers.size
+
+  named = anchor_of(layers, place) else return false
+  outline.branch_start(layers, at) <= named < outline.branch_end(layers, at)
+    and not (named == at and place is :above(_) | :below(_))
+}
+
+spec fn anchor_of(layers: [Layer], place: Place) -> Int? {
+  match place {
+    :top | :bottom => none
+    :above(id) | :below(id) | :inside(id) | :clipped_to(id) =>
+      layers.find_where(layer => layer.id == id)
+  }
+}
+
+proof fn branch_has_its_own(layers: [Layer], at: Size, place: Place) {
+  require is_outline(layers), at < layers.size
+  claim is_base(layers, layers[at].id) == (outline.branch_start(layers, at) < at)
+  claim is_within(layers, place, layers[at].id) == names_branch(layers, place, at)
+
+  outline.each_sits_on_base(layers)
+  prove layers.find_where(layer => layer.id == layers[at].id) == at
+  if anchor_of(layers, place) is some(named)
+      and outline.branch_start(layers, at) <= named < outline.branch_end(layers, at) {
+    prove outline.branch_at(layers, at)[named - outline.branch_start(layers, at)].id
+      == layers[named].id
+  }
+}
+
+proof fn pastes_one_branch(whole: [Layer], rest: [Layer], slot: Slot, branch: [Layer]) {
+  require is_outline(rest), outline.is_pasted(whole, rest, slot, branch)
+
+  spec id = branch[outline.root_in(branch)].id
+  claim has_id(whole, id) and base_of(whole, id) == slot.base
+  claim are_same(all_but(whole, id), rest)
+  claim keeps_bases(rest, whole, id) and keeps_bases(branch, whole, id)
+
+  outline.pasting_keeps_outline(whole, rest, slot, branch)
+  outline.pasted_branch_is_whole(whole, rest, slot, branch)
+  prove whole[slot.at + outline.root_in(branch)].id == id
+  prove whole.find_where(layer => layer.id == id) == slot.at + outline.root_in(branch)
+}
+
+proof fn moves_one_branch(before: [Layer], at: Size, to: Slot, after: [Layer]) {
+  require is_outline(before), at < before.size
+  require outline.is_pasted(
+    after,
+    outline.without_branch(before, at),
+    to,
+    outline.branch_at(before, at),
+  )
+
+  spec id = before[at].id
+  claim has_id(after, id) and base_of(after, id) == to.base
+  claim are_same(all_but(after, id), all_but(before, id))
+  claim keeps_bases(before, after, id)
+
+  spec (rest, branch) = (outline.without_branch(before, at), outline.branch_at(before, at))
+  outline.paste_undoes_cut(before, at)
+  outline.branch_at_is_branch(before, at)
+  pastes_one_branch(after, rest, to, branch)
+  prove before.find_where(layer => layer.id == id) == at
+  spec (start, end) = (outline.branch_start(before, at), outline.branch_end(before, at))
+  prove every was in 0..before.size {
+    identical(
+      before[was],
+      if was < start {
+        rest[was]
+      } else if was < end {
+        branch[was - start]
+      } else {
+        rest[was - branch.size]
+      },
+    )
+  }
 }
