@@ -552,7 +552,6 @@ fn Stack.add(edit self, take settings: Settings, take pixels: Sheet<4>?, place: 
   @next_id += 1
   branch: List<Layer> = [Layer { id, settings, pixels }]
   spec (before, added) = (@layers, branch)
-  proof outline.one_layer_is_branch(added)
   @commit(:insert(slot, branch))
   proof pastes_one_branch(@layers, before, slot, added)
   id

@@ -284,8 +284,6 @@ pub fn paste(edit layers: List<Layer>, slot: Slot, take branch: List<Layer>) -> 
   layers.append(branch)
   layers.append(below)
   proof if is_valid {
-    prove root == root_in(given)
-    prove is_pasted(layers, rest, slot, given)
     pasting_keeps_outline(layers, rest, slot, given)
     pasted_branch_is_whole(layers, rest, slot, given)
   }
@@ -310,5 +308,4 @@ pub proof fn paste_undoes_cut(layers: [Layer], at: Size) {
   if layers[at].base is not none { finds_base(layers, -1, at) }
   prove slot.depth <= deepest_at(rest, start)
   prove has_right_base(rest, slot)
-  prove can_paste(rest, slot, branch_at(layers, at))
 }

@@ -131,14 +131,6 @@ proof fn branch_has_its_own(layers: [Layer], at: Size, place: Place) {
   require is_outline(layers), at < layers.size
   claim is_base(layers, layers[at].id) == (outline.branch_start(layers, at) < at)
   claim is_within(layers, place, layers[at].id) == names_branch(layers, place, at)
-
-  outline.each_sits_on_base(layers)
-  prove layers.find_where(layer => layer.id == layers[at].id) == at
-  if anchor_of(layers, place) is some(named)
-      and outline.branch_start(layers, at) <= named < outline.branch_end(layers, at) {
-    prove outline.branch_at(layers, at)[named - outline.branch_start(layers, at)].id
-      == layers[named].id
-  }
 }
 
 proof fn pastes_one_branch(whole: [Layer], rest: [Layer], slot: Slot, branch: [Layer]) {
@@ -152,7 +144,6 @@ proof fn pastes_one_branch(whole: [Layer], rest: [Layer], slot: Slot, branch: [L
   outline.pasting_keeps_outline(whole, rest, slot, branch)
   outline.pasted_branch_is_whole(whole, rest, slot, branch)
   prove whole[slot.at + outline.root_in(branch)].id == id
-  prove whole.find_where(layer => layer.id == id) == slot.at + outline.root_in(branch)
 }
 
 proof fn moves_one_branch(before: [Layer], at: Size, to: Slot, after: [Layer]) {
@@ -171,20 +162,5 @@ proof fn moves_one_branch(before: [Layer], at: Size, to: Slot, after: [Layer]) {
 
   spec (rest, branch) = (outline.without_branch(before, at), outline.branch_at(before, at))
   outline.paste_undoes_cut(before, at)
-  outline.branch_at_is_branch(before, at)
   pastes_one_branch(after, rest, to, branch)
-  prove before.find_where(layer => layer.id == id) == at
-  spec (start, end) = (outline.branch_start(before, at), outline.branch_end(before, at))
-  prove every was in 0..before.size {
-    identical(
-      before[was],
-      if was < start {
-        rest[was]
-      } else if was < end {
-        branch[was - start]
-      } else {
-        rest[was - branch.size]
-      },
-    )
-  }
 }

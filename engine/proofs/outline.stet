@@ -23,14 +23,12 @@ proof fn finds_base(layers: [Layer], but: Int, at: Int) {
   require are_on_bases(layers, but), 0 <= at < layers.size, at != but, layers[at].base is not none
   claim at < base_at(layers, at) < layers.size and sits_on(layers, at, base_at(layers, at))
   claim layers[at].base == layers[base_at(layers, at)].id
-
-  prove sits_on_base(layers, at) by { unfold are_on_bases(layers, but) }
 }
 
 proof fn has_base(layers: [Layer], at: Int, base: Int) {
   require 0 <= at < layers.size
   require layers[at].base is none or (at < base < layers.size and sits_on(layers, at, base))
-  claim sits_on_base(layers, at) by { unfold sits_on_base(layers, at) }
+  claim sits_on_base(layers, at)
 }
 
 spec fn have_same_places(a: [Layer], b: [Layer]) -> Bool {
@@ -42,15 +40,6 @@ spec fn have_same_places(a: [Layer], b: [Layer]) -> Bool {
 proof fn only_places_matter(a: [Layer], b: [Layer], but: Int) {
   about are_on_bases(a, but), are_on_bases(b, but)
   claim if are_on_bases(a, but) and have_same_places(a, b) { are_on_bases(b, but) }
-
-  if are_on_bases(a, but) and have_same_places(a, b) {
-    prove every at in 0..b.size { at == but or sits_on_base(b, at) } by {
-      if a[at].base is not none { finds_base(a, but, at) }
-      has_base(b, at, base_at(a, at))
-    }
-
-    unfold are_on_bases(b, but)
-  }
 }
 
 // In an outline, a layer sits on whichever has its base's id.
@@ -58,8 +47,6 @@ pub proof fn each_sits_on_base(layers: [Layer]) {
   require is_outline(layers)
   claim every at in 0..layers.size, base in 0..layers.size {
     if layers[at].base == layers[base].id { at < base and sits_on(layers, at, base) }
-  } by {
-    finds_base(layers, -1, at)
   }
 }
 
@@ -87,12 +74,9 @@ proof fn cutting_keeps_outline(layers: [Layer], at: Int) {
   branch_is_closed(layers, at)
   prove every left in 0..rest.size { sits_on_base(rest, left) } by {
     spec was = if left < start { left } else { left + end - start }
-    if layers[was].base is not none { finds_base(layers, -1, was) }
     spec base = base_at(layers, was)
     has_base(rest, left, if base < start { base } else { base - (end - start) })
   }
-
-  prove are_on_bases(rest, -1) by { unfold are_on_bases(rest, -1) }
 }
 
 pub proof fn branch_at_is_branch(layers: [Layer], at: Int) {
@@ -107,10 +91,7 @@ pub proof fn branch_at_is_branch(layers: [Layer], at: Int) {
   prove root_in(branch) == at - start
   prove every inner in 0..branch.size { inner == at - start or sits_on_base(branch, inner) } by {
     if branch[inner].base is not none { finds_base(layers, -1, start + inner) }
-    has_base(branch, inner, base_at(layers, start + inner) - start)
   }
-
-  prove are_on_bases(branch, at - start) by { unfold are_on_bases(branch, at - start) }
 }
 
 pub proof fn pasting_keeps_outline(whole: [Layer], rest: [Layer], slot: Slot, branch: [Layer]) {
@@ -123,19 +104,15 @@ pub proof fn pasting_keeps_outline(whole: [Layer], rest: [Layer], slot: Slot, br
     } else if at < slot.at + branch.size {
       pasted_is_on_base(whole, rest, slot, branch, at)
     } else {
-      if whole[at].base is not none { finds_base(rest, -1, at - branch.size) }
       has_base(whole, at, base_at(rest, at - branch.size) + branch.size)
     }
   }
-
-  prove are_on_bases(whole, -1) by { unfold are_on_bases(whole, -1) }
 }
 
 proof fn above_stays_on_base(whole: [Layer], rest: [Layer], slot: Slot, branch: [Layer], at: Int) {
   require is_outline(rest), is_pasted(whole, rest, slot, branch), 0 <= at < slot.at
   claim sits_on_base(whole, at)
 
-  if whole[at].base is not none { finds_base(rest, -1, at) }
   spec base = base_at(rest, at)
   has_base(whole, at, if base < slot.at { base } else { base + branch.size })
 }
@@ -146,15 +123,12 @@ proof fn pasted_is_on_base(whole: [Layer], rest: [Layer], slot: Slot, branch: [L
     slot.at <= at < slot.at + branch.size
   claim sits_on_base(whole, at)
 
-  if whole[at].base is none {
-    has_base(whole, at, at)
-  } else if at - slot.at != root_in(branch) {
-    finds_base(branch, root_in(branch), at - slot.at)
+  if whole[at].base is none { return }
+
+  // The root's base comes from the slot, and any other layer's is in the branch.
+  if at - slot.at != root_in(branch) {
     has_base(whole, at, slot.at + base_at(branch, at - slot.at))
-  } else if rest[slot.at].base is none {
-    has_base(whole, at, slot.at + branch.size)
-  } else {
-    finds_base(rest, -1, slot.at)
+  } else if rest[slot.at].base is not none {
     has_base(whole, at, base_at(rest, slot.at) + branch.size)
   }
 }
@@ -166,11 +140,7 @@ pub proof fn pasted_branch_is_whole(whole: [Layer], rest: [Layer], slot: Slot, b
   spec root = slot.at + root_in(branch)
   claim branch_start(whole, root) == slot.at and branch_end(whole, root) == slot.at + branch.size
 
-  prove every above in 0..slot.at { whole[above].base != whole[root].id } by {
-    finds_base(rest, -1, above)
-  }
-
-  prove root == slot.at or whole[slot.at].base == whole[root].id
+  prove every above in 0..slot.at { whole[above].base != whole[root].id }
 }
 
 // A branch that was moved can be moved back.
@@ -188,7 +158,6 @@ pub proof fn move_undoes_move(before: [Layer], at: Size, after: [Layer], to: Slo
   pasted_branch_is_whole(after, rest, to, branch)
   branch_at_is_branch(after, root)
   spec moved = branch_at(after, root)
-  prove are_alike(branch, moved)
   pastes_alike(before, rest, from, branch, moved)
 }
 
@@ -204,8 +173,6 @@ spec fn are_alike(a: [Layer], b: [Layer]) -> Bool {
 proof fn pastes_alike(whole: [Layer], rest: [Layer], slot: Slot, a: [Layer], b: [Layer]) {
   require is_pasted(whole, rest, slot, a), is_branch(b), are_alike(a, b)
   claim is_pasted(whole, rest, slot, b)
-
-  prove can_paste(rest, slot, b)
 }
 
 // Pasting doesn't depend on how the pixels are stored.
@@ -220,10 +187,7 @@ pub proof fn pastes_same_branch(
   claim is_pasted(whole, rest, slot, same)
 
   prove root_in(same) == root_in(branch)
-
-  only_places_matter(branch, same, root_in(branch))
   prove is_branch(same)
-  pastes_alike(whole, rest, slot, branch, same)
 }
 
 pub proof fn pastes_into_same(
@@ -237,7 +201,6 @@ pub proof fn pastes_into_same(
   claim is_pasted(whole, same, slot, branch)
 
   prove has_right_base(same, slot)
-  prove can_paste(same, slot, branch)
 }
 
 // The slots above, below, clipped to and inside a layer.
@@ -290,17 +253,6 @@ pub proof fn gap_outlasts_cut(layers: [Layer], at: Size, slot: Slot, to: Slot) {
   require slot.base is none or branch_start(layers, at) == at
   claim can_paste(without_branch(layers, at), to, branch_at(layers, at))
 
-  branch_is_closed(layers, at)
   branch_at_is_branch(layers, at)
-  each_sits_on_base(layers)
   if layers[at].base is not none { finds_base(layers, -1, at) }
-  prove has_right_base(without_branch(layers, at), to)
-  prove is_gap(without_branch(layers, at), to)
-}
-
-pub proof fn one_layer_is_branch(branch: [Layer]) {
-  require branch.size == 1
-  claim is_branch(branch) and root_in(branch) == 0
-
-  prove are_on_bases(branch, 0) by { unfold are_on_bases(branch, 0) }
 }
