@@ -83,16 +83,9 @@ pub fn composite(
         first = first_at_depth(pending, step.depth + 1)
         if first == pending.size { continue }
 
-        // The base has no paint here.
-        if pending[first].is_clipped {
-          drop_flattened(pending[first..], edit flattened)
-          pending.truncate(first)
-          continue
-        }
-
-        // In any mode, a pixel over nothing is itself.
+        // In any mode, a pixel over nothing is itself, unless it's clipped.
         var paint = pending[first].paint, painted = pending[first].blocks
-        if first + 1 < pending.size or pending[first].is_scaled() {
+        if first + 1 < pending.size or pending[first].is_scaled() or pending[first].is_clipped {
           var tile = Tile<4>.empty()
           flatten(pending[first..], edit flattened, kept, edit tile)
           (paint, painted) = (:flattened(flattened.size), tile.painted)
@@ -117,14 +110,9 @@ fn first_at_depth(pending: [Step], depth: Size) -> Size {
   (pending.find_last_where(step => step.depth < depth) else -1) + 1
 }
 
-// Blends the steps at the top of the pile, which are then done with.
+// Blends the steps at the top of the pile, and drops their flattened tiles, which are the latest.
 fn flatten(steps: [Step], edit flattened: List<Tile<4>>, kept: [Kept], edit target: Tile<4>) {
   blend_into_tile(pile_of(steps, flattened, kept), blocks_of(steps), edit target)
-  drop_flattened(steps, edit flattened)
-}
-
-// The flattened tiles of the steps at the top of the pile are the latest.
-fn drop_flattened(steps: [Step], edit flattened: List<Tile<4>>) {
   flattened.truncate(flattened.size - steps.count(step => step.paint is :flattened(_)))
 }
 

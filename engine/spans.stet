@@ -73,8 +73,9 @@ pub fn Spans.note_rearrangement(edit self) {
 }
 
 // The groups whose composites go out of date wherever a change to this layer marks the picture.
-// Nothing is marked from inside a hidden group, or from a hidden base, so there they're forgotten
-// instead.
+// Nothing is marked from inside a hidden group, so there they're forgotten instead. A hidden base
+// with pixels needs no such care: its clipping is only used where it has paint, and showing it
+// marks all of that.
 pub fn Spans.groups_affected(edit self, layers: [Layer], at: Size) -> Groups {
   var groups: Groups = 0, is_hidden = false
   each_group_around(layers, at, group => {
@@ -84,9 +85,7 @@ pub fn Spans.groups_affected(edit self, layers: [Layer], at: Size) -> Groups {
 
   // No clipping outlasts a rearrangement, so their positions are right.
   for span in @chosen {
-    if not span.is_clipping or not span.start <= at < span.end { continue }
-    groups |= span.flag()
-    if span.group == layers[at].id and not layers[at].shows() { is_hidden = true }
+    if span.is_clipping and span.start <= at < span.end { groups |= span.flag() }
   }
 
   if is_hidden { @forget(span => span.is_in(groups)) }

@@ -173,8 +173,12 @@ test "a group can be clipped to a group" {
 
 test "a layer that's clipped to an empty group shows nothing" {
   var stack = Stack(1, 1)
+  filled(edit stack, Settings {}, :top, red)
   filled(edit stack, Settings {}, :clipped_to(stack.add_group()), blue)
-  expect stack.picture(stack.canvas) == [0, 0, 0, 0]
+
+  // With this many others above it, its composite isn't kept.
+  for _ in 0..each(0, 16) { _ = stack.add_layer(place: :clipped_to(stack.add_layer())) }
+  expect stack.picture(stack.canvas) == [255, 0, 0, 255]
 }
 
 test "clipped groups nest a thousand deep" {
