@@ -1,7 +1,8 @@
 # layers
 
-A layer stack for painting programs, as a Stet package. It has drawable layers, masks, groups, twelve
-blend modes, and undo and redo, and it recomposites only the tiles that an edit affects.
+A layer stack for painting programs, as a Stet package. It has drawable layers, masks, groups,
+clipping, twelve blend modes, and undo and redo, and it recomposites only the tiles that an edit
+affects.
 
 Add it to your program with `stet add PATH-TO-THIS-FOLDER paint/layers`.
 
@@ -37,7 +38,7 @@ demo/main.stet is a longer example, which saves sunset.bmp. To build and run it:
 
 | To | Call |
 |-|-|
-| Arrange | `add_layer`, `add_group`, `move`, `remove`. A place is `:top`, `:bottom`, `:above(id)`, `:below(id)` or `:inside(group)` |
+| Arrange | `add_layer`, `add_group`, `move`, `remove`. A place is `:top`, `:bottom`, `:above(id)`, `:below(id)`, `:inside(group)` or `:clipped_to(base)` |
 | Restyle | `set_visible`, `set_opacity`, `set_mode`, `set_settings` |
 | Draw | `stroke`, `extend_stroke`, `fill`. An ink is `:color(r, g, b)`, `:eraser`, or `:mask(level)` to draw on the mask |
 | Mask a layer or a group | `add_mask`, `remove_mask` |
@@ -64,6 +65,34 @@ layers.stet describes each one. A call that can't be done fails with a `Refusal`
 - **Sizes.** A canvas's side can be up to 2^20 pixels, and a brush's radius up to 4,095. Only the
   parts that have paint take memory.
 
+## Clipping
+
+To shade a flat color without going over its edges, clip a layer to it.
+
+```stet
+flat = stack.add_layer(Settings { name: "flat" })
+stack.stroke(flat, Brush { ink: :color(220, 60, 40), radius: 90.0 }, [Point { x: 400.0, y: 300.0 }])
+
+// This shows only on the disk, though it keeps all of its pixels.
+shade = stack.add_layer(Settings { name: "shade", mode: :multiply }, :clipped_to(flat))
+stack.fill(shade, stack.canvas, :color(120, 120, 200))
+
+stack.move(shade, :above(flat))  // Release it.
+stack.move(shade, :clipped_to(flat))  // Clip it again.
+```
+
+- **Arranging.** A layer or a group can be clipped, or be the base. Clipped layers sit directly above
+  their base, and go with it when it's moved or removed. `:clipped_to(base)` is the top of them, and
+  above or below one is clipped to the same base. Above a base is above them all, and isn't clipped.
+- **Refusals.** Nothing can be clipped to a clipped layer (`:is_clipped`), and a base with clipped
+  layers can't be clipped (`:is_a_base`). A move can't name what would go along with it
+  (`:inside_itself` or `:clipped_to_itself`).
+- **The picture.** Clipped layers blend onto the base's own pixels, or a group's composite, from the
+  bottom up, and keep its alpha. The result blends with what's beneath by the base's mode, opacity
+  and mask, so a hidden base hides them.
+- **Saving.** `entries` lists clipped layers before their base, at its depth, with its id as their
+  `base`. To rebuild a painting, add each base and then its clipped layers from the bottom up.
+
 ## Speed
 
 Tiles are 64 by 64 pixels, and are shared out among the cores. Each is made of blocks of 16 by 4, in
@@ -73,8 +102,10 @@ lanes.
 - A tile stores only the blocks that have paint, and a run of equal ones once.
 - Only the blocks that an edit changed are recomposited, leaving out those that are transparent,
   masked out or under opaque paint.
-- The composites of groups, and of what's beneath the layer that's being edited, are kept. There are
-  at most 16 of them, each no larger than the picture.
+- The composites of groups, of bases with their clipped layers, and of what's beneath the layer
+  that's being edited, are kept. There are at most 16 of them, each no larger than the picture.
+- An edit to a clipped layer recomposites only where its base has paint, and nothing while the base
+  is hidden.
 - A stroke paints in place, and its undo keeps just the blocks that it changed.
 
 bench/sitting.stet plays an artist's sitting at a 3000 by 2000 painting of thirty partly covered
@@ -101,27 +132,47 @@ happens on the caller's core.
 To time it yourself: `stet build bench/sitting.stet -o tmp/sitting && tmp/sitting`. bench/main.stet
 times single edits.
 
+bench/clipping.stet adds three overlapping figures to that painting, each a flat color under three
+flooded layers, and draws on the lowest. It times one move of a brush of radius 2 to 60, with the
+refresh and reading what changed. These are its best times on four cores of a shared Xeon with
+AVX-512.
+
+| Drawing on | With clipping | In a masked group |
+|-|-:|-:|
+| The top shading layer | 8.8 us | 8.7 us |
+| The flat color | 8.3 us | 9.1 us |
+
 ## What's proved
 
 Each proof is about the calls that return. None says that a call can't panic or run out of memory.
 
 **Edits**
-- An edit changes no layer but the one that it names, along with a group's members if it's moved or
-  removed. A write, a fill or a stroke changes only that layer's pixels, or only its mask.
+- An edit changes no layer but the one that it names, along with its members and its clipped layers
+  if it's moved or removed. A write, a fill or a stroke changes only that layer's pixels, or only
+  its mask.
 - Removing a layer, changing its settings, and adding or removing its mask each do just what was
   asked. What gets painted, and what `add_layer`, `add_group` and `move` put where, are only tested.
 
+**Clipping**
+- Adding, moving or removing one layer never changes what another is clipped to. One that's added
+  or moved is clipped just as its place says.
+- After any calls, a clipped layer's base is below it in the same group, with only more of its
+  clipped layers between them, and isn't clipped itself.
+- Blending a pile of tiles gives the same alpha as it would without the clipped ones. That the
+  compositor makes the right piles, and so that this holds for the whole picture, is only tested.
+
 **Undo and the history**
-- After any series of calls, undo brings back exactly the pixels, masks, settings and arrangement
-  from before the edit, and redo exactly what was undone. That includes a stroke that's drawn in
-  parts. The proof is about what the layers store. Reading that out through `pixels` and `mask` is
-  only tested.
+- After any series of calls, undo brings back exactly the pixels, masks, settings, arrangement and
+  clipping from before the edit, and redo exactly what was undone. That includes a stroke that's
+  drawn in parts. The proof is about what the layers store. Reading that out through `entries`,
+  `pixels` and `mask` is only tested.
 - An edit that isn't refused is one step of the history, and clears the redos. `extend_stroke` adds
   no step. A refused call leaves the stack exactly as it was, including its history.
 - A call on a stack is refused just when it can't be done: it needs a layer, a group, pixels, a mask
-  or a stroke that isn't there, adds a second mask, puts a group inside itself, reads outside the
-  canvas, or is given bad pixels or points. Which `Refusal` it gives, and just where a pen point's
-  range ends, are only tested.
+  or a stroke that isn't there, adds a second mask, makes a chain of clipped layers, moves a layer
+  into or onto itself or beside what goes along with it, reads outside the canvas, or is given bad
+  pixels or points. Which `Refusal` it gives, and just where a pen point's range ends, are only
+  tested.
 - After an edit, the history keeps the latest steps that fit its limits, and forgets none
   needlessly. It keeps at least one, unless the limit is 0 steps. How many bytes a step counts for
   is only tested.
@@ -131,8 +182,8 @@ Each proof is about the calls that return. None says that a call can't panic or 
 **Pixels**
 - No layer or composite ever stores a color above its alpha, whether it was written, filled,
   painted or blended.
-- In all twelve modes, at any opacity and mask level, the engine's arithmetic for one pixel gives
-  just what tests/plain_pixel.stet does.
+- In all twelve modes, at any opacity and mask level, clipped or not, the engine's arithmetic for
+  one pixel gives just what tests/plain_pixel.stet does.
 - The vector loops give that arithmetic's answer for every pixel of the pile of tiles that they're
   given, and leave the other blocks alone. That includes their shortcuts for an opaque or empty
   backdrop and for an opacity with no mask.
@@ -167,18 +218,21 @@ noted, and marks all that it affects, is only tested.
 - A tap's dot is about as large as its hardest press even if the pen trembles. A straight stroke
   whose radius grows no faster than the pen moves has only its spaced dabs.
 - A hidden or fully transparent layer or group never changes the whole picture.
-- An edit recomposites only the tiles that it touches, and none if its layer is hidden.
+- An edit recomposites only the tiles that it touches, and none if its layer is hidden. One to a
+  clipped layer recomposites none where its base has no paint, or while that's hidden.
+- The whole picture's alpha is what it would be with no clipped layers.
+- A painting with clipped layers can be rebuilt from `entries`, `pixels` and `mask`.
 - The composites that are kept between edits never leave the picture out of date, even in a
   long-lived painting with more than 16 groups and ids past 63, or after edits inside hidden
-  groups.
+  groups, or in clipped groups where their base keeps those from showing.
 - The history keeps the same steps as a plain one, under random limits on steps and bytes.
 - Erasing a large canvas costs no more than its paint, a stroke's memory doesn't grow with its
   length, and paint that's gone takes none once `refresh` has reported it and the history has
   forgotten it.
 - Each mode is within one level of its formula in floating point.
 
-test/six_megapixels.sh checks the picture, strokes, undo and redo on the generated painting, in
-optimized builds with and without AVX-512.
+test/six_megapixels.sh checks the picture, strokes, undo, redo and clipping on the generated
+painting, in optimized builds with and without AVX-512.
 
 Pixels and pen points are checked at run time, and refused if they're out of range. A size, a
 rectangle, a radius or a spacing outside its type's range is the caller's mistake, and panics. So
