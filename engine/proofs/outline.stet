@@ -203,25 +203,30 @@ pub proof fn pastes_into_same(
   prove has_right_base(same, slot)
 }
 
+spec fn Slot.is_at(self, at: Int, depth: Int, base: Id?) -> Bool {
+  @at == at and @depth == depth and @base == base
+}
+
 // The slots above, below, clipped to and inside a layer.
 pub proof fn gaps_beside(layers: [Layer], at: Size) {
   require is_outline(layers), at < layers.size
 
   spec (start, end) = (branch_start(layers, at), branch_end(layers, at))
   spec (depth, base) = (layers[at].depth, layers[at].base)
-  claim is_gap(layers, Slot { at: start, depth, base })
-  claim is_gap(layers, Slot { at: end, depth, base })
-  claim if base is none {
-    is_gap(layers, Slot { at: start, depth, base: layers[at].id })
+  claim every slot: Slot {
+    if slot.is_at(start, depth, base) { is_gap(layers, slot) }
   }
 
-  claim every inside: Slot {
-    if layers[at].pixels is none
-        and inside.at == at + 1
-        and inside.depth == depth + 1
-        and inside.base is none {
-      is_gap(layers, inside)
-    }
+  claim every slot: Slot {
+    if slot.is_at(end, depth, base) { is_gap(layers, slot) }
+  }
+
+  claim every slot: Slot {
+    if base is none and slot.is_at(start, depth, layers[at].id) { is_gap(layers, slot) }
+  }
+
+  claim every slot: Slot {
+    if layers[at].pixels is none and slot.is_at(at + 1, depth + 1, none) { is_gap(layers, slot) }
   }
 
   branch_is_closed(layers, at)
