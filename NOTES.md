@@ -1,10 +1,12 @@
 # Notes
 
 ## Open questions about the spec
-- The ticket on clipping calls its blend the W3C's "source-atop". Where the base is partly
-  transparent and the mode isn't `normal`, the W3C's formula also mixes in some of the clipped
-  layer's unblended color, so case 2 would start with a red of 57 and not 50. I followed the
-  ticket's words and cases, which leave that out. Is that what you want?
+- The ticket on inverting says that each color becomes "255 minus what it was", and all its cases
+  are opaque. But pixels are premultiplied, so on any other that can break rule 6: a transparent
+  pixel would become (255, 255, 255, 0). I took the words to mean the color that a painter sees, so
+  a stored color becomes its alpha minus what it was. That's 255 minus it wherever the pixel is
+  opaque. A line's soft black edge, (0, 0, 0, 200), turns soft white, (200, 200, 200, 200), and rule
+  12 needs that to turn back to black, though 255 minus it would fit. Is that what you want?
 
 ## Rules that must always hold
 1. The picture I see is never stale. After any edits it is identical to one composited from scratch,
@@ -21,6 +23,8 @@
 10. Clipped layers never show outside their base or thicken its edge: the picture's alpha is exactly
     what it would be without them.
 11. Arranging one layer never changes what another is clipped to.
+12. Inverting the same area twice gives back exactly the pixels that I had.
+13. Inverting changes nothing outside its area, and no other layer or mask.
 
 ## Other rules
 - Callers are Stet programs, so nothing is exported to other languages.
@@ -35,9 +39,15 @@
   bytes counts the tiles kept for undo, and not those kept for redo.
 - An edit counts for each tile that it changes or removes, unless that tile was blank. A mask's
   tile is blank if it's all the level that the mask started at.
-- Strokes, fills and writes may hang over the canvas's edge, and are cut to it. A read may not.
+- Strokes, fills, writes and inversions may hang over the canvas's edge, and are cut to it. A read
+  may not.
 - A pen point may be up to 2^21 pixels from the origin, and its pressure is from 0 to 1.
 - A hidden layer can be drawn on.
+- Inverting turns each of a pixel's colors into its alpha minus that color, and keeps the alpha. It
+  changes only the layer's own pixels, even if it's hidden or clipped, and whatever its mask and its
+  settings. A group is refused.
+- An inversion counts for the same bytes, and recomposites the same tiles, as a write of its result.
+  So a tile that's blank, or whose colors are all just half of their alpha, counts for nothing.
 - A stroke never covers more than its brush's opacity, however often it crosses itself. The dabs on
   the way to a pen point are at least a quarter of a pixel apart.
 - After those, the point gets a dab of its own if its radius is at least the latest dab's, plus the
@@ -61,6 +71,7 @@
 - Clipped layers blend onto their base's own pixels, or a group's composite, from the bottom up. The
   result blends with what's beneath by the base's mode, opacity and mask. The part of a clipped
   layer that lies over transparency is left out of the blend, but the layer keeps those pixels.
+  None of its unblended color is mixed in where the base is partly transparent.
 - An edit to a clipped layer, or to a member of a clipped group, recomposites no tile where the base
   has no paint, and none while the base is hidden or has an opacity of 0. A group has paint wherever
   a member has, but its hidden and its clipped members can't show there, and don't count.
