@@ -41,6 +41,7 @@ demo/main.stet is a longer example, which saves sunset.bmp. To build and run it:
 | Arrange | `add_layer`, `add_group`, `move`, `remove`. A place is `:top`, `:bottom`, `:above(id)`, `:below(id)`, `:inside(group)` or `:clipped_to(base)` |
 | Restyle | `set_visible`, `set_opacity`, `set_mode`, `set_settings` |
 | Draw | `stroke`, `extend_stroke`, `fill`. An ink is `:color(r, g, b)`, `:eraser`, or `:mask(level)` to draw on the mask |
+| Invert the colors of an area of a layer | `invert` |
 | Mask a layer or a group | `add_mask`, `remove_mask` |
 | Load and save | `write`, `write_mask`, `pixels`, `mask`, `entries`, `settings` |
 | Show | `refresh`, `picture` |
@@ -59,6 +60,10 @@ layers.stet describes each one. A call that can't be done fails with a `Refusal`
   lightly the pen lands. With any ink, and anywhere in a stroke, a pen point gets a dab of its own
   if that would enclose the latest dab with a quarter of a pixel to spare. Each such dab adds the
   brush's flow, within its opacity. A pen that rests and presses no harder adds no ink.
+- **Inverting** turns black to white and red to cyan, and keeps alpha, so soft edges stay soft and
+  what's transparent stays so. Each premultiplied color becomes its alpha minus what it was, which
+  is 255 minus it if the pixel is opaque. To invert a whole layer, write
+  `stack.invert(id, stack.canvas)`.
 - **The history** keeps the last 1,000 edits, or fewer if the tiles that they changed pass 1 GiB,
   counted at their full size. To choose, write
   `Stack(width, height, HistoryLimit { steps, bytes })`.

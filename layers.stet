@@ -16,7 +16,7 @@ import ./engine/layer { Layer, are_same }
 import ./engine/outline { Slot, end_of, is_outline, slot_of, start_of }
 import ./engine/picture { Picture }
 import ./engine/pixel
-import ./engine/sheet { Sheet }
+import ./engine/sheet { Sheet, draft_inversion }
 import ./engine/stroke { Stroke }
 
 // A rectangle of pixels: `Rect { x, y, width, height }`, from the canvas's top left corner.
@@ -429,6 +429,18 @@ pub fn Stack.fill(edit self, id: Id, area: Rect, ink: Ink) fails Refusal {
     :eraser => :pixels(at, @pixels_at(at).draft_fill(inside, [0, 0, 0, 0]))
     :mask(level) => :mask_levels(at, @mask_at(at).draft_fill(inside, [level]))
   })
+}
+
+// Inverts the colors of an area of a layer, and keeps their alpha. They're premultiplied, so each
+// becomes its alpha minus what it was, which is 255 minus it if the pixel is opaque.
+pub fn Stack.invert(edit self, id: Id, area: Rect) fails Refusal {
+  claim succeeds == has_pixels(old @layers, id)
+  claim if succeeds {
+    differ_on(old @layers, @layers, surface_of(old @layers, id, is_mask: false))
+  }
+
+  at = @position(id)
+  @commit(:pixels(at, draft_inversion(@pixels_at(at), area.overlap(@canvas))))
 }
 
 // Draws straight lines through the points, which may be outside the canvas. One point makes a dot,

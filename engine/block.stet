@@ -103,6 +103,38 @@ pub inline fn solid<n>(pixel: [u8; n]) -> Block<n> {
   block
 }
 
+// A channel that's 255 from the pixel at `left` and `top` up to `right` and `bottom`, and 0
+// elsewhere.
+pub inline fn rectangle(left: Int, top: Int, right: Int, bottom: Int) -> Vector {
+  (from, to) = (u16(left.clamp(0, block_width)), u16(right.clamp(0, block_width)))
+  (upper, lower) = (two_rows(top, bottom), two_rows(top - 2, bottom - 2))
+  vector(k => if from <= u16(k / 2) < to {
+    if k % 2 == 0 { upper } else { lower }
+  } else {
+    0
+  })
+}
+
+inline fn two_rows(top: Int, bottom: Int) -> u16 {
+  (u16(top <= 0 < bottom) * 0x00ff) | (u16(top <= 1 < bottom) * 0xff00)
+}
+
+// Takes each color from its alpha, in the pixels where `chosen` is 255. No color is above its
+// alpha, so a lane's low byte never borrows from its high one.
+pub inline fn inverted(block: Block<4>, chosen: Vector) -> Block<4> {
+  proved require is_premultiplied(block)
+  claim is_premultiplied(result)
+
+  var next = block
+  for channel in 0..3 {
+    next[channel] = vector(k => {
+      ((block[3][k] -% block[channel][k]) & chosen[k]) | (block[channel][k] & ~chosen[k])
+    })
+  }
+
+  next
+}
+
 pub spec fn has_only(levels: Vector, lane: Int) -> Bool {
   opaque
 

@@ -170,15 +170,13 @@ fn Sheet.stored_cells_in<n>(self, area: Rect) -> List<Cell> {
   @tiles.keys().filter(cell => not area.overlap(cell.area()).is_empty())
 }
 
-// The patch that copies an image to some cells of `area`. The image starts at the area's first
-// pixel, and its rows are `stride` bytes apart. If that's 0, the image is one row, which every cell
-// starts again.
-fn Sheet.draft<n>(self, cells: [Cell], area: Rect, image: [u8], stride: Size) -> Patch<n> {
-  proved require are_distinct(cells) and is_image<n>(image) and stride % n == 0
+// The patch that has the replacement for each of these cells that needs one.
+fn draft_each<n>(cells: [Cell], replacement_for: pure fn(Cell) -> Replacement<n>?) -> Patch<n> {
+  proved require are_distinct(cells)
   claim has_each_cell_once(result)
 
   var patch = Patch<n>()
-  drafts = parallel.map(cells, cell => @draft_cell(cell, area, image, stride))
+  drafts = parallel.map(cells, replacement_for)
   for at, drafted in take drafts {
     invariant every replacement in patch, later in at..cells.size {
       replacement.damage.cell != cells[later]
@@ -188,6 +186,16 @@ fn Sheet.draft<n>(self, cells: [Cell], area: Rect, image: [u8], stride: Size) ->
   }
 
   patch
+}
+
+// The patch that copies an image to some cells of `area`. The image starts at the area's first
+// pixel, and its rows are `stride` bytes apart. If that's 0, the image is one row, which every cell
+// starts again.
+fn Sheet.draft<n>(self, cells: [Cell], area: Rect, image: [u8], stride: Size) -> Patch<n> {
+  proved require are_distinct(cells) and is_image<n>(image) and stride % n == 0
+  claim has_each_cell_once(result)
+
+  draft_each<n>(cells, cell => @draft_cell(cell, area, image, stride))
 }
 
 fn Sheet.draft_cell<n>(self, cell: Cell, area: Rect, image: [u8], stride: Size) -> Replacement<n>? {
@@ -223,6 +231,42 @@ pub fn Sheet.draft_fill<n>(self, area: Rect, ink: [u8; n]) -> Patch<n> {
 
   cells = if @is_erased_by(ink) { @stored_cells_in(area) } else { cells_in(area) }
   @draft(cells, area, ink.repeat(tile_side), 0)
+}
+
+// The patch that inverts the colors of `area`. Transparent pixels stay as they are, so it only goes
+// through the tiles that are stored.
+pub fn draft_inversion(sheet: Sheet<4>, area: Rect) -> Patch<4> {
+  require sheet.background == 0
+  claim has_each_cell_once(result)
+
+  draft_each<4>(sheet.stored_cells_in(area), cell => invert_cell(sheet, cell, area))
+}
+
+// Returns none if inverting would change nothing.
+simd fn invert_cell(sheet: Sheet<4>, cell: Cell, area: Rect) -> Replacement<4>? {
+  claim if result is some(replacement) { replacement.damage.cell == cell }
+
+  before = try sheet.tiles.get(cell)
+  var damage = Damage { cell }, builder = Builder<4>()
+  for place in places_in(before.painted) {
+    invariant every later: Place {
+      if has_bit(_rest.left, later) { builder.block(later) == block.transparent<4>() }
+    }
+
+    was = before.painted_block(place)
+    next = block.inverted(was, pixels_in(area, place, cell))
+    damage.note(place, block.differences(next, was))
+    builder.add(place, next)
+  }
+
+  if damage.rows == 0 { return none }
+  Replacement { damage, tile: builder.finish() }
+}
+
+// A channel that's 255 for a block's pixels that are in `area`, and 0 for the others.
+inline fn pixels_in(area: Rect, place: Place, cell: Cell) -> Vector {
+  (x, y) = (area.x - cell.x - left_of(place), area.y - cell.y - top_of(place))
+  block.rectangle(x, y, x + area.width, y + area.height)
 }
 
 // The pixels of `area`, row by row.
