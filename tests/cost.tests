@@ -127,6 +127,21 @@ test "edits that add little paint are right and cheap, whatever their size" (see
   })
 }
 
+test "inverting costs no more than the paint, whatever the size of its area" (seed: u32) {
+  tasks.isolated(limits: modest, () => {
+    var sketch = Sketch(seed)
+    sketch.fill(sketch.model.area, :color(200, 100, 0))
+    sketch.stroke(:eraser)
+    for _ in 0..4 {
+      area = if sketch.rng.chance(0.2) { sketch.stack.canvas } else { sketch.any_area() }
+      sketch.stack.invert(sketch.id, area)
+      seen = sketch.model.area
+      plain.invert(edit sketch.model.nodes[0].image(:eraser), seen, area)
+      sketch.check()
+    }
+  })
+}
+
 // A few tiles need less than this, with a stroke's marks on them.
 const tight = tasks.Limits { ..modest, memory: 512 << 10 }
 

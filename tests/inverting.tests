@@ -1,6 +1,6 @@
-// Inverting, in the owner's cases and at their edges.
+// Inverting, in the owner's cases and at their edges. model.tests tries it among random edits.
 
-import layers { Brush, Id, Ink, Point, Rect, Settings, Stack }
+import layers { Brush, HistoryLimit, Id, Ink, Point, Rect, Settings, Stack }
 
 const red = Ink.color(255, 0, 0)
 const corner = Rect { x: 0, y: 0, width: 1, height: 1 }
@@ -161,4 +161,19 @@ test "at every alpha, the color that's seen becomes 255 minus what it was, and c
 
   stack.invert(id, stack.canvas)
   expect stack.pixels(id, stack.canvas) == first
+}
+
+test "a tile that inverting leaves as it was counts for no bytes, and isn't recomposited" {
+  var stack = Stack(192, 1, HistoryLimit { bytes: 2 * 64 * 64 * 4 })
+  id = stack.add_layer()
+
+  // The first tile is its own inverse, and the last is blank.
+  stack.write(id, corner, [50, 50, 50, 100])
+  stack.fill(id, Rect { ..corner, x: 64 }, red)
+  _ = stack.refresh()
+  for _ in 0..2 { stack.invert(id, stack.canvas) }
+  expect stack.undo_count() == 5
+  expect stack.refresh() == [Rect { x: 64, y: 0, width: 64, height: 1 }]
+  stack.invert(id, stack.canvas)
+  expect stack.undo_count() == 2
 }

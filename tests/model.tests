@@ -206,6 +206,15 @@ fn Session.fill(edit self, id: Id) {
   )
 }
 
+fn Session.invert(edit self, id: Id) {
+  area = @any_area()
+  @stack.invert(id, area)
+  @model.change(id, node => {
+    edit pixels = node.pixels else panic("the stack inverted a group")
+    plain.invert(edit pixels, @stack.canvas, area)
+  })
+}
+
 // The stack gets the points a few at a time, and the model gets them all at once.
 fn Session.stroke(edit self, id: Id) {
   size = F64(@model.area.height) / F64(canvas.height)
@@ -253,7 +262,7 @@ fn Session.remove(edit self, id: Id) {
 fn Session.any_edit(edit self, id: Id) {
   if @model.nodes.is_empty() { return @add(is_group: false) }
   masked = @ids.filter(other => find(@model.nodes, other)?.mask is not none)
-  match @rng.below(46) {
+  match @rng.below(50) {
     0..=4 => @add(is_group: false)
     5..=6 => @add(is_group: true)
     7..=10 => @set_settings(id)
@@ -264,6 +273,7 @@ fn Session.any_edit(edit self, id: Id) {
     20..=25 => @write_mask(@rng.choice(masked) else id)
     26..=28 => @fill(id)
     29..=35 => @stroke(id)
+    36..=39 => @invert(id)
     else => @write(id)
   }
 }
@@ -435,10 +445,11 @@ test "a refresh returns just the rows that an edit changed, or that a layer pain
     area = session.any_area()
     ink = if session.rng.chance(0.5) { Ink.eraser } else { Ink.color(session.any_level(), 9, 9) }
     brush = Brush { ink, radius: 1.0 + 40.0 * session.rng.float(), opacity: session.any_level() }
-    match session.rng.below(5) {
+    match session.rng.below(6) {
       0 => session.stack.write(id, area, session.any_pixels(area, 4))
       1 => session.stack.fill(id, area, ink)
       2 => if session.stack.undo_count() > 1 { expect session.stack.undo() }
+      3 => session.stack.invert(id, area)
       else => {
         session.stack.stroke(id, brush, [Point { x: F64(area.x), y: F64(area.y) }])
         session.stack.extend_stroke([Point { x: F64(area.width), y: F64(area.height) }])
@@ -465,7 +476,7 @@ test "runs of edits on one layer leave the picture that of the plain version" (s
   for _ in 0..8 {
     id = session.any_id()
     for _ in 0..=session.rng.below(4) {
-      match session.rng.below(6) {
+      match session.rng.below(7) {
         0..=1 => session.set_settings(id)
         2 => if find(session.model.nodes, id)?.mask is none {
           session.add_mask(id)
@@ -473,6 +484,7 @@ test "runs of edits on one layer leave the picture that of the plain version" (s
           session.write_mask(id)
         }
         3 => session.stroke(id) catch _ {}
+        4 => session.invert(id) catch _ {}
         else => session.fill(id) catch _ {}
       }
 
@@ -663,4 +675,22 @@ test "a painting can be rebuilt from its list of layers" (seed: u32) {
   })
 
   expect rebuilt.picture(patch) == session.stack.picture(patch)
+}
+
+// This asks only the stack.
+test "inverting changes nothing but its own area, and doing it twice changes nothing" (seed: u32) {
+  var session = Session(seed)
+  for _ in 0..25 { session.edit_or_refusal(session.any_id()) }
+  before = plain.copy_of(session.stack, canvas)
+  for entry in session.stack.entries().filter(entry => not entry.is_group) {
+    area = session.any_area()
+    inside = area.overlap(canvas)
+    was = if inside.is_empty() { [] } else { session.stack.pixels(entry.id, inside) }
+    session.stack.invert(entry.id, area)
+    var mended = plain.copy_of(session.stack, canvas)
+    mended.change(entry.id, node => plain.paste(edit node.image(:eraser), canvas, was, inside, 4))
+    expect mended == before
+    session.stack.invert(entry.id, area)
+    expect plain.copy_of(session.stack, canvas) == before
+  }
 }

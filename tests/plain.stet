@@ -173,3 +173,16 @@ pub fn paste(edit to: [u8], to_area: Rect, from: [u8], from_area: Rect, channels
     }
   }
 }
+
+// Inverts the pixels of `rgba`, which covers `image_area`, that lie in `area`. A color is its level
+// times its alpha over 255, so 255 minus that level is the alpha minus the color.
+pub fn invert(edit rgba: [u8], image_area: Rect, area: Rect) {
+  for index in 0..image_area.width * image_area.height {
+    (x, y) = (image_area.x + index % image_area.width, image_area.y + index / image_area.width)
+    if area.x <= x < area.x + area.width and area.y <= y < area.y + area.height {
+      for c in 0..3 {
+        rgba[4 * index + c] = rgba[4 * index + 3] - rgba[4 * index + c]
+      }
+    }
+  }
+}
