@@ -247,15 +247,20 @@ simd fn invert_cell(sheet: Sheet<4>, cell: Cell, area: Rect) -> Replacement<4>? 
   claim if result is some(replacement) { replacement.damage.cell == cell }
 
   before = try sheet.tiles.get(cell)
+  places = blocks_in(area.overlap(cell.area()), cell)
   var damage = Damage { cell }, builder = Builder<4>()
   for place in places_in(before.painted) {
     invariant every later: Place {
       if has_bit(_rest.left, later) { builder.block(later) == block.transparent<4>() }
     }
 
-    was = before.painted_block(place)
-    next = block.inverted(was, pixels_in(area, place, cell))
-    damage.note(place, block.differences(next, was))
+    var next = before.block(place)
+    if (places & bit(place)) != 0 {
+      was = next
+      next = block.inverted(was, pixels_in(area, place, cell))
+      damage.note(place, block.differences(next, was))
+    }
+
     builder.add(place, next)
   }
 
