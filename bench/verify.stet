@@ -105,6 +105,26 @@ fn check_reloading(stack: Stack) {
   }
 }
 
+// Inverts an area of each layer, out of line with its tiles and over the canvas's edge. Then it
+// inverts them all back.
+fn check_inverting(edit stack: Stack, edit screen: [u8]) {
+  area = Rect { x: 21, y: 3, width: stack.canvas.width, height: stack.canvas.height - 5 }
+  ids = stack.entries().filter(entry => not entry.is_group).map(entry => entry.id)
+  before = checksums(stack)
+  for id in ids {
+    var expected = stack.pixels(id, stack.canvas)
+    plain.invert(edit expected, stack.canvas, area)
+    stack.invert(id, area)
+    check(stack.pixels(id, stack.canvas) == expected, "an inverted layer")
+  }
+
+  redraw(edit stack, edit screen)
+  check_picture(edit stack, screen)
+  for id in ids { stack.invert(id, area) }
+  check(checksums(stack) == before, "inverting twice")
+  Console.print("Every layer was inverted as the plain version's is, and came back exactly")
+}
+
 // Clips the top group to the layer beneath it, and a flooded layer in each mode to one of the
 // others, and then draws.
 fn check_clipping(edit rng: random.Rng) {
@@ -180,4 +200,5 @@ fn main() {
   check(stack.entries() == last_entries and checksums(stack) == last_checksums, "redoing it all")
   Console.print("{edits} edits matched the plain version, and were undone and redone exactly")
   check_clipping(edit rng)
+  check_inverting(edit stack, edit screen)
 }
