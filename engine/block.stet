@@ -106,6 +106,11 @@ pub inline fn solid<n>(pixel: [u8; n]) -> Block<n> {
 // A channel that's 255 from the pixel at `left` and `top` up to `right` and `bottom`, and 0
 // elsewhere.
 pub inline fn rectangle(left: Int, top: Int, right: Int, bottom: Int) -> Vector {
+  claim every half: Half, k: Lane {
+    level_at(result, half, k)
+      == if left <= k / 2 < right and top <= row_of(half, k) < bottom { 255 } else { 0 }
+  }
+
   (from, to) = (u16(left.clamp(0, block_width)), u16(right.clamp(0, block_width)))
   (upper, lower) = (two_rows(top, bottom), two_rows(top - 2, bottom - 2))
   vector(k => if from <= u16(k / 2) < to {
@@ -119,20 +124,31 @@ inline fn two_rows(top: Int, bottom: Int) -> u16 {
   (u16(top <= 0 < bottom) * 0x00ff) | (u16(top <= 1 < bottom) * 0xff00)
 }
 
-// Takes each color from its alpha, in the pixels where `chosen` is 255. No color is above its
-// alpha, so a lane's low byte never borrows from its high one.
+// Inverts the pixels for which `chosen` is 255.
 pub inline fn inverted(block: Block<4>, chosen: Vector) -> Block<4> {
   proved require is_premultiplied(block)
+  proved require every half: Half, k: Lane { level_at(chosen, half, k) is 0 | 255 }
   claim is_premultiplied(result)
 
-  var next = block
-  for channel in 0..3 {
-    next[channel] = vector(k => {
-      ((block[3][k] -% block[channel][k]) & chosen[k]) | (block[channel][k] & ~chosen[k])
-    })
-  }
+  alpha = block[3]
+  [
+    vector(k => inverted_lane(block[0][k], alpha[k], chosen[k])),
+    vector(k => inverted_lane(block[1][k], alpha[k], chosen[k])),
+    vector(k => inverted_lane(block[2][k], alpha[k], chosen[k])),
+    alpha,
+  ]
+}
 
-  next
+// No color is above its alpha, so the low byte never borrows from the high one.
+inline fn inverted_lane(levels: u16, alpha: u16, chosen: u16) -> u16 {
+  claim if (levels & 255) <= (alpha & 255) and (levels >> 8) <= (alpha >> 8) {
+    (if (chosen & 255) == 0 { (result & 255) == (levels & 255) })
+      and (if (chosen >> 8) == 0 { (result >> 8) == (levels >> 8) })
+      and (if (chosen & 255) == 255 { (result & 255) == (alpha & 255) - (levels & 255) })
+      and if (chosen >> 8) == 255 { (result >> 8) == (alpha >> 8) - (levels >> 8) }
+  } by bits
+
+  ((alpha -% levels) & chosen) | (levels & ~chosen)
 }
 
 pub spec fn has_only(levels: Vector, lane: Int) -> Bool {

@@ -170,16 +170,18 @@ fn Sheet.stored_cells_in<n>(self, area: Rect) -> List<Cell> {
   @tiles.keys().filter(cell => not area.overlap(cell.area()).is_empty())
 }
 
-// The patch that has the replacement for each of these cells that needs one.
-fn draft_each<n>(cells: [Cell], replacement_for: pure fn(Cell) -> Replacement<n>?) -> Patch<n> {
-  proved require are_distinct(cells)
+// The patch that has the replacements that were drafted. A cell that doesn't change has none.
+fn patch_of<n>(take drafts: List<Replacement<n>?>) -> Patch<n> {
+  proved require every i in 0..drafts.size, j in 0..i {
+    if drafts[i] is some(a) and drafts[j] is some(b) { a.damage.cell != b.damage.cell }
+  }
+
   claim has_each_cell_once(result)
 
   var patch = Patch<n>()
-  drafts = parallel.map(cells, replacement_for)
   for at, drafted in take drafts {
-    invariant every replacement in patch, later in at..cells.size {
-      replacement.damage.cell != cells[later]
+    invariant every replacement in patch {
+      any i in 0..at { identical((old drafts)[i], some(replacement)) }
     }
 
     if take drafted is some(replacement) { patch.push(replacement) }
@@ -195,7 +197,7 @@ fn Sheet.draft<n>(self, cells: [Cell], area: Rect, image: [u8], stride: Size) ->
   proved require are_distinct(cells) and is_image<n>(image) and stride % n == 0
   claim has_each_cell_once(result)
 
-  draft_each<n>(cells, cell => @draft_cell(cell, area, image, stride))
+  patch_of(parallel.map(cells, cell => @draft_cell(cell, area, image, stride)))
 }
 
 fn Sheet.draft_cell<n>(self, cell: Cell, area: Rect, image: [u8], stride: Size) -> Replacement<n>? {
@@ -239,7 +241,7 @@ pub fn draft_inversion(sheet: Sheet<4>, area: Rect) -> Patch<4> {
   require sheet.background == 0
   claim has_each_cell_once(result)
 
-  draft_each<4>(sheet.stored_cells_in(area), cell => invert_cell(sheet, cell, area))
+  patch_of(parallel.map(sheet.stored_cells_in(area), cell => invert_cell(sheet, cell, area)))
 }
 
 // Returns none if inverting would change nothing.
