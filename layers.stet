@@ -437,6 +437,7 @@ pub fn Stack.invert(edit self, id: Id, area: Rect) fails Refusal {
   claim succeeds == has_pixels(old @layers, id)
   claim if succeeds {
     differ_on(old @layers, @layers, surface_of(old @layers, id, is_mask: false))
+      and is_inverted(old @layers, @layers, id, area.overlap(@canvas))
   }
 
   at = @position(id)

@@ -128,15 +128,34 @@ inline fn two_rows(top: Int, bottom: Int) -> u16 {
 pub inline fn inverted(block: Block<4>, chosen: Vector) -> Block<4> {
   proved require is_premultiplied(block)
   proved require every half: Half, k: Lane { level_at(chosen, half, k) is 0 | 255 }
-  claim is_premultiplied(result)
+  claim is_premultiplied(result) and result[3] == block[3]
+  claim every half: Half, k: Lane {
+    was = color_at(block, half, k)
+    color_at(result, half, k) == if level_at(chosen, half, k) == 255 { was.inverted() } else { was }
+  }
 
   alpha = block[3]
   [
-    vector(k => inverted_lane(block[0][k], alpha[k], chosen[k])),
-    vector(k => inverted_lane(block[1][k], alpha[k], chosen[k])),
-    vector(k => inverted_lane(block[2][k], alpha[k], chosen[k])),
+    inverted_channel(block[0], alpha, chosen),
+    inverted_channel(block[1], alpha, chosen),
+    inverted_channel(block[2], alpha, chosen),
     alpha,
   ]
+}
+
+inline fn inverted_channel(levels: Vector, alpha: Vector, chosen: Vector) -> Vector {
+  proved require every half: Half, k: Lane { level_at(levels, half, k) <= level_at(alpha, half, k) }
+  claim every half: Half, k: Lane {
+    (was, now) = (level_at(levels, half, k), level_at(result, half, k))
+    (if level_at(chosen, half, k) == 0 { now == was })
+      and if level_at(chosen, half, k) == 255 { now == level_at(alpha, half, k) - was }
+  } by {
+    prove level_at(levels, 0, k) <= level_at(alpha, 0, k)
+    prove level_at(levels, 1, k) <= level_at(alpha, 1, k)
+    cases half
+  }
+
+  vector(k => inverted_lane(levels[k], alpha[k], chosen[k]))
 }
 
 // No color is above its alpha, so the low byte never borrows from the high one.

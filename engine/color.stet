@@ -11,6 +11,12 @@ pub spec fn Color.is_premultiplied(self) -> Bool {
   @red <= @alpha and @green <= @alpha and @blue <= @alpha and @alpha <= 255
 }
 
+// Each color is scaled by the alpha, so this is 255 minus the color that's seen.
+pub spec fn Color.inverted(self) -> Color {
+  if not @is_premultiplied() { return self }
+  Color { red: @alpha - @red, green: @alpha - @green, blue: @alpha - @blue, alpha: @alpha }
+}
+
 // How much of a layer's pixel shows, given its opacity and its mask's level there.
 pub spec fn strength_of(opacity: u8, level: u16) -> u16 {
   opaque

@@ -50,7 +50,7 @@ pub fn Rect.overlap(self, other: Rect) -> Rect {
   Rect { x, y, width, height }
 }
 
-spec fn has_pixel(area: Rect, x: Int, y: Int) -> Bool {
+pub spec fn has_pixel(area: Rect, x: Int, y: Int) -> Bool {
   area.x <= x < area.x + area.width and area.y <= y < area.y + area.height
 }
 
@@ -76,18 +76,40 @@ pub fn each_cell(area: Rect, visit: fn(Cell)) {
 pub fn cells_in(area: Rect) -> List<Cell> {
   require area.x >= 0, area.y >= 0
   claim are_distinct(result)
+  claim every cell: Cell {
+    if cell.meets(area) { result.has(cell) }
+  }
 
   var cells = List<Cell>()
   if area.is_empty() { return cells }
   for y in area.y.round_down(tile_side)..area.y + area.height by tile_side {
+    invariant y % tile_side == 0
+    invariant every cell: Cell {
+      if cell.meets(area) and cell.y < y { cells.has(cell) }
+    }
+
     for x in area.x.round_down(tile_side)..area.x + area.width by tile_side {
+      invariant x % tile_side == 0
       invariant every cell in cells { cell.y < y or (cell.y == y and cell.x < x) }
+      invariant every cell: Cell {
+        if cell.meets(area) and (cell.y < y or (cell.y == y and cell.x < x)) { cells.has(cell) }
+      }
 
       cells.push(Cell { x, y })
     }
   }
 
   cells
+}
+
+pub spec fn Cell.is_on_grid(self) -> Bool { @x % tile_side == 0 and @y % tile_side == 0 }
+
+// Whether this is a cell of the grid that has a pixel in `area`.
+pub spec fn Cell.meets(self, area: Rect) -> Bool {
+  @is_on_grid()
+    and not area.is_empty()
+    and area.x - tile_side < @x < area.x + area.width
+    and area.y - tile_side < @y < area.y + area.height
 }
 
 pub spec fn are_distinct(cells: [Cell]) -> Bool {

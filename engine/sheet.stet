@@ -4,10 +4,12 @@ part proofs/sheet
 
 import parallel
 import ./alpha
-import ./block { Block, Vector, block_height, block_width }
-import ./geometry { Cell, Rect, are_distinct, cell_count, cells_in, each_part, tile_side }
+import ./block { Block, Half, Lane, Vector, block_height, block_width, color_at }
+import ./geometry {
+  Cell, Rect, are_distinct, cell_count, cells_in, each_part, has_pixel, tile_side,
+}
 import ./tile {
-  Blocks, Builder, Place, Rows, Tile, all_blocks, bit, blocks_in, left_of, places_in, top_of,
+  Blocks, Builder, Place, Rows, Spot, Tile, all_blocks, bit, blocks_in, left_of, places_in, top_of,
 }
 
 // A layer's pixels or a mask.
@@ -32,6 +34,38 @@ pub spec fn Sheet.is_same_as<n>(self, other: Sheet<n>) -> Bool {
 
   @background == other.background
     and every cell: Cell, place: Place { @block(cell, place) == other.block(cell, place) }
+}
+
+// Whether every pixel has the same color and alpha in both sheets.
+pub spec fn has_same_colors(a: Sheet<4>, b: Sheet<4>) -> Bool {
+  opaque
+
+  every cell: Cell, place: Place, half: Half, lane: Lane {
+    if cell.is_on_grid() {
+      color_at(a.block(cell, place), half, lane) == color_at(b.block(cell, place), half, lane)
+    }
+  }
+}
+
+// Whether the pixels of `area` are inverted from one sheet to the other, and the rest are the same.
+pub spec fn is_inversion(from: Sheet<4>, to: Sheet<4>, area: Rect) -> Bool {
+  opaque
+
+  every cell: Cell, place: Place {
+    if cell.is_on_grid() {
+      inverts_block(from.block(cell, place), to.block(cell, place), area, cell, place)
+    }
+  }
+}
+
+spec fn inverts_block(from: Block<4>, to: Block<4>, area: Rect, cell: Cell, place: Place) -> Bool {
+  opaque
+
+  every half: Half, lane: Lane {
+    (spot, was) = (Spot { place, half, lane }, color_at(from, half, lane))
+    is_inside = has_pixel(area, cell.x + spot.x(), cell.y + spot.y())
+    color_at(to, half, lane) == if is_inside { was.inverted() } else { was }
+  }
 }
 
 // The rows and the blocks of a cell in which an edit changes some pixel.
@@ -165,6 +199,9 @@ pub fn Sheet.is_erased_by<n>(self, ink: [u8; n]) -> Bool { ink == [@background; 
 // fewer.
 fn Sheet.stored_cells_in<n>(self, area: Rect) -> List<Cell> {
   claim are_distinct(result)
+  claim every cell: Cell {
+    if cell.meets(area) and @tiles.has(cell) { result.has(cell) }
+  }
 
   if cell_count(area) < @tiles.size { return cells_in(area).filter(cell => @tiles.has(cell)) }
   @tiles.keys().filter(cell => not area.overlap(cell.area()).is_empty())
@@ -177,11 +214,23 @@ fn patch_of<n>(take drafts: List<Replacement<n>?>) -> Patch<n> {
   }
 
   claim has_each_cell_once(result)
+  claim every replacement in result {
+    any drafted in old drafts { identical(drafted, some(replacement)) }
+  }
+
+  claim every drafted in old drafts {
+    drafted is none or any replacement in result { identical(drafted, some(replacement)) }
+  }
 
   var patch = Patch<n>()
   for at, drafted in take drafts {
     invariant every replacement in patch {
       any i in 0..at { identical((old drafts)[i], some(replacement)) }
+    }
+
+    invariant every i in 0..at {
+      (old drafts)[i] is none
+        or any replacement in patch { identical((old drafts)[i], some(replacement)) }
     }
 
     if take drafted is some(replacement) { patch.push(replacement) }
@@ -240,6 +289,9 @@ pub fn Sheet.draft_fill<n>(self, area: Rect, ink: [u8; n]) -> Patch<n> {
 pub fn draft_inversion(sheet: Sheet<4>, area: Rect) -> Patch<4> {
   require sheet.background == 0
   claim has_each_cell_once(result)
+  claim every to: Sheet<4> {
+    if patches(result, sheet, to) { is_inversion(sheet, to, area) }
+  }
 
   patch_of(parallel.map(sheet.stored_cells_in(area), cell => invert_cell(sheet, cell, area)))
 }
@@ -247,6 +299,11 @@ pub fn draft_inversion(sheet: Sheet<4>, area: Rect) -> Patch<4> {
 // Returns none if inverting would change nothing.
 simd fn invert_cell(sheet: Sheet<4>, cell: Cell, area: Rect) -> Replacement<4>? {
   claim if result is some(replacement) { replacement.damage.cell == cell }
+  claim every place: Place {
+    was = sheet.block(cell, place)
+    now = if result is some(replacement) { replacement.block(sheet, place) } else { was }
+    if sheet.background == 0 { inverts_block(was, now, area, cell, place) }
+  }
 
   before = try sheet.tiles.get(cell)
   places = blocks_in(area.overlap(cell.area()), cell)
@@ -256,6 +313,13 @@ simd fn invert_cell(sheet: Sheet<4>, cell: Cell, area: Rect) -> Replacement<4>? 
       if has_bit(_rest.left, later) { builder.block(later) == block.transparent<4>() }
     }
 
+    invariant every done: Place {
+      if not has_bit(_rest.left, done) {
+        inverts_block(before.block(done), builder.block(done), area, cell, done)
+          and (damage.rows != 0 or builder.block(done) == before.block(done))
+      }
+    }
+
     var next = before.block(place)
     if (places & bit(place)) != 0 {
       was = next
@@ -263,6 +327,7 @@ simd fn invert_cell(sheet: Sheet<4>, cell: Cell, area: Rect) -> Replacement<4>? 
       damage.note(place, block.differences(next, was))
     }
 
+    prove inverts_block(before.block(place), next, area, cell, place)
     builder.add(place, next)
   }
 
@@ -272,6 +337,12 @@ simd fn invert_cell(sheet: Sheet<4>, cell: Cell, area: Rect) -> Replacement<4>? 
 
 // A channel that's 255 for a block's pixels that are in `area`, and 0 for the others.
 inline fn pixels_in(area: Rect, place: Place, cell: Cell) -> Vector {
+  claim every half: Half, lane: Lane {
+    spot = Spot { place, half, lane }
+    block.level_at(result, half, lane)
+      == if has_pixel(area, cell.x + spot.x(), cell.y + spot.y()) { 255 } else { 0 }
+  }
+
   (x, y) = (area.x - cell.x - left_of(place), area.y - cell.y - top_of(place))
   block.rectangle(x, y, x + area.width, y + area.height)
 }

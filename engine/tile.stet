@@ -5,7 +5,7 @@ import ./block {
   Block, Half, Lane, block_height, block_width, has_only, is_premultiplied, lanes, transparent,
 }
 import ./color { Color }
-import ./geometry { Cell, Rect, tile_side }
+import ./geometry { Cell, Rect, has_pixel, tile_side }
 
 // A set of a tile's rows, with bit y for row y.
 pub type Rows = u64
@@ -19,6 +19,9 @@ pub type Blocks = u64
 pub const all_blocks: Blocks = 0xffff_ffff_ffff_ffff
 pub const blocks_across = tile_side / block_width
 pub const bands = tile_side / block_height
+
+type Column = Int where 0 <= it < blocks_across
+type Band = Int where 0 <= it < bands
 
 // How many blocks a tile makes room for at a time.
 const growth = 16
@@ -50,12 +53,30 @@ pub inline fn places_in(blocks: Blocks) -> Places { Places { left: blocks } }
 
 // The blocks of a cell that have a pixel in `part`, which is in the cell and isn't empty.
 pub fn blocks_in(part: Rect, cell: Cell) -> Blocks {
+  claim every spot: Spot {
+    if cell.area().contains(part) and has_pixel(part, cell.x + spot.x(), cell.y + spot.y()) {
+      has_bit(result, spot.place)
+    }
+  }
+
   (x, y) = (part.x - cell.x, part.y - cell.y)
-  columns = bits_from(x / block_width, (x + part.width - 1) / block_width)
-  (columns * 0x1111_1111_1111_1111) & bits_from(
-    y / block_height * blocks_across,
-    (y + part.height - 1) / block_height * blocks_across + blocks_across - 1,
+  blocks_from(
+    x / block_width,
+    (x + part.width - 1) / block_width,
+    y / block_height,
+    (y + part.height - 1) / block_height,
   )
+}
+
+// The blocks from one column to another, and from one band to another.
+inline fn blocks_from(left: Column, right: Column, top: Band, bottom: Band) -> Blocks {
+  claim every place in 0..64 {
+    has_bit(result, place)
+      == (left <= place % blocks_across <= right and top <= place / blocks_across <= bottom)
+  } by bits
+
+  (bits_from(left, right) * 0x1111_1111_1111_1111)
+    & bits_from(top * blocks_across, bottom * blocks_across + blocks_across - 1)
 }
 
 fn bits_from(first: Place, last: Place) -> u64 {

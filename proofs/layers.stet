@@ -102,6 +102,25 @@ spec fn differ_on(before: [Layer], after: [Layer], surface: Surface) -> Bool {
   are_same(after, before.with_item_at(surface.at, changed))
 }
 
+// Whether a layer's pixels in `area` have been inverted, and its others are the same.
+spec fn is_inverted(before: [Layer], after: [Layer], id: Id, area: Rect) -> Bool {
+  find_layer(before, id)?.pixels is some(from)
+    and find_layer(after, id)?.pixels is some(to)
+    and sheet.is_inversion(from, to, area)
+}
+
+// Inverting an area twice gives back every pixel of the layer.
+fn inverting_twice_restores(edit stack: Stack, id: Id, area: Rect) fails Refusal {
+  claim if succeeds {
+    find_layer(old stack.layers, id)?.pixels is some(first)
+      and find_layer(stack.layers, id)?.pixels is some(last)
+      and sheet.has_same_colors(first, last)
+  }
+
+  stack.invert(id, area)
+  stack.invert(id, area)
+}
+
 // The rest of a painting, apart from one layer, its members and its clipped layers.
 spec fn all_but(layers: [Layer], id: Id) -> [Layer] {
   at = layers.find_where(layer => layer.id == id) else return layers

@@ -32,6 +32,11 @@ proof fn patches_from_same<n>(
   claim if patches(patch, from, to) and same.is_same_as(from) { patches(patch, same, to) }
 }
 
+proof fn inversion_undoes_itself(a: Sheet<4>, b: Sheet<4>, c: Sheet<4>, area: Rect) {
+  about is_inversion(a, b, area), is_inversion(b, c, area)
+  claim if is_inversion(a, b, area) and is_inversion(b, c, area) { has_same_colors(a, c) }
+}
+
 proof fn block_of_image<n>(image: [u8], stride: Size, loaded: Block<n>) {
   require is_image<n>(image), stride % n == 0, block.starts_with_block(image, stride, loaded)
   claim block.is_premultiplied(loaded)
