@@ -151,8 +151,6 @@ inline fn inverted_channel(levels: Vector, alpha: Vector, chosen: Vector) -> Vec
       and if level_at(chosen, half, k) == 255 { now == level_at(alpha, half, k) - was }
   } by {
     prove level_at(levels, 0, k) <= level_at(alpha, 0, k)
-    prove level_at(levels, 1, k) <= level_at(alpha, 1, k)
-    cases half
   }
 
   vector(k => inverted_lane(levels[k], alpha[k], chosen[k]))

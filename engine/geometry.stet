@@ -84,12 +84,8 @@ pub fn cells_in(area: Rect) -> List<Cell> {
   if area.is_empty() { return cells }
   for y in area.y.round_down(tile_side)..area.y + area.height by tile_side {
     invariant y % tile_side == 0
-    invariant every cell: Cell {
-      if cell.meets(area) and cell.y < y { cells.has(cell) }
-    }
 
     for x in area.x.round_down(tile_side)..area.x + area.width by tile_side {
-      invariant x % tile_side == 0
       invariant every cell in cells { cell.y < y or (cell.y == y and cell.x < x) }
       invariant every cell: Cell {
         if cell.meets(area) and (cell.y < y or (cell.y == y and cell.x < x)) { cells.has(cell) }

@@ -228,11 +228,6 @@ fn patch_of<n>(take drafts: List<Replacement<n>?>) -> Patch<n> {
       any i in 0..at { identical((old drafts)[i], some(replacement)) }
     }
 
-    invariant every i in 0..at {
-      (old drafts)[i] is none
-        or any replacement in patch { identical((old drafts)[i], some(replacement)) }
-    }
-
     if take drafted is some(replacement) { patch.push(replacement) }
   }
 
