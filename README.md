@@ -147,6 +147,16 @@ AVX-512.
 | The top shading layer | 8.8 us | 8.7 us |
 | The flat color | 8.3 us | 9.1 us |
 
+bench/inverting.stet times `invert` against reading the area out and writing its inverse back, with
+that inverse worked out beforehand and nothing recomposited. These are its best times on the same
+kind of machine. Inverting only goes through the tiles that have paint.
+
+| Area | Inverting | Reading and writing |
+|-|-:|-:|
+| A partly covered layer of 3000 by 2000 | 0.8 ms | 2.9 ms |
+| A layer of that size that's all noise | 1.8 ms | 5.2 ms |
+| 10 by 10 pixels of it | 1.2 us | 1.8 us |
+
 ## What's proved
 
 Each proof is about the calls that return. None says that a call can't panic or run out of memory.
@@ -154,7 +164,10 @@ Each proof is about the calls that return. None says that a call can't panic or 
 **Edits**
 - An edit changes no layer but the one that it names, along with its members and its clipped layers
   if it's moved or removed. A write, a fill or a stroke changes only that layer's pixels, or only
-  its mask.
+  its mask. An inversion changes only its pixels.
+- Inverting takes each color from its alpha in every pixel of the area that's on the canvas, and
+  changes no alpha and no other pixel. Inverting the same area twice gives back exactly the same
+  pixels. Both are about what the layer stores, and reading that out is only tested.
 - Removing a layer, changing its settings, and adding or removing its mask each do just what was
   asked. What gets painted, and what `add_layer`, `add_group` and `move` put where, are only tested.
 
@@ -186,7 +199,7 @@ Each proof is about the calls that return. None says that a call can't panic or 
 
 **Pixels**
 - No layer or composite ever stores a color above its alpha, whether it was written, filled,
-  painted or blended.
+  inverted, painted or blended.
 - In all twelve modes, at any opacity and mask level, clipped or not, the engine's arithmetic for
   one pixel gives just what tests/plain_pixel.stet does.
 - The vector loops give that arithmetic's answer for every pixel of the pile of tiles that they're
@@ -231,13 +244,13 @@ noted, and marks all that it affects, is only tested.
   long-lived painting with more than 16 groups and ids past 63, or after edits inside hidden
   groups, or in clipped groups where their base keeps those from showing.
 - The history keeps the same steps as a plain one, under random limits on steps and bytes.
-- Erasing a large canvas costs no more than its paint, a stroke's memory doesn't grow with its
-  length, and paint that's gone takes none once `refresh` has reported it and the history has
-  forgotten it.
+- Erasing or inverting a large canvas costs no more than its paint, a stroke's memory doesn't grow
+  with its length, and paint that's gone takes none once `refresh` has reported it and the history
+  has forgotten it.
 - Each mode is within one level of its formula in floating point.
 
-test/six_megapixels.sh checks the picture, strokes, undo, redo and clipping on the generated
-painting, in optimized builds with and without AVX-512.
+test/six_megapixels.sh checks the picture, strokes, undo, redo, clipping and inverting on the
+generated painting, in optimized builds with and without AVX-512.
 
 Pixels and pen points are checked at run time, and refused if they're out of range. A size, a
 rectangle, a radius or a spacing outside its type's range is the caller's mistake, and panics. So
