@@ -159,15 +159,20 @@ kind of machine. Inverting only goes through the tiles that have paint.
 
 ## What's proved
 
-Each proof is about the calls that return. None says that a call can't panic or run out of memory.
+Three limits apply throughout.
+- Blending is proved a tile at a time. That the whole picture is right and up to date is only
+  tested.
+- The proofs about layers are about what they store. Reading that out through `entries`, `pixels`
+  and `mask` is only tested.
+- Each proof is about the calls that return. None says that a call can't panic or run out of memory.
 
 **Edits**
 - An edit changes no layer but the one that it names, along with its members and its clipped layers
   if it's moved or removed. A write, a fill or a stroke changes only that layer's pixels, or only
   its mask. An inversion changes only its pixels.
-- Inverting takes each color from its alpha in every pixel of the area that's on the canvas, and
-  changes no alpha and no other pixel. Inverting the same area twice gives back exactly the same
-  pixels. Both are about what the layer stores, and reading that out is only tested.
+- Inverting makes each color its alpha minus what it was, in every pixel of the area that's on the
+  canvas. It changes no alpha and no other pixel. Inverting the same area twice gives back exactly
+  the same pixels.
 - Removing a layer, changing its settings, and adding or removing its mask each do just what was
   asked. What gets painted, and what `add_layer`, `add_group` and `move` put where, are only tested.
 
@@ -176,14 +181,12 @@ Each proof is about the calls that return. None says that a call can't panic or 
   or moved is clipped just as its place says.
 - After any calls, a clipped layer's base is below it in the same group, with only more of its
   clipped layers between them, and isn't clipped itself.
-- Blending a pile of tiles gives the same alpha as it would without the clipped ones. That the
-  compositor makes the right piles, and so that this holds for the whole picture, is only tested.
+- Blending a clipped layer's tile never changes the alpha of what's beneath it.
 
 **Undo and the history**
 - After any series of calls, undo brings back exactly the pixels, masks, settings, arrangement and
   clipping from before the edit, and redo exactly what was undone. That includes a stroke that's
-  drawn in parts. The proof is about what the layers store. Reading that out through `entries`,
-  `pixels` and `mask` is only tested.
+  drawn in parts.
 - An edit that isn't refused is one step of the history, and clears the redos. `extend_stroke` adds
   no step. A refused call leaves the stack exactly as it was, including its history.
 - A call on a stack is refused just when it can't be done: it needs a layer, a group, pixels, a mask
@@ -191,38 +194,40 @@ Each proof is about the calls that return. None says that a call can't panic or 
   into or onto itself or beside what goes along with it, reads outside the canvas, or is given bad
   pixels or points. Which `Refusal` it gives, and just where a pen point's range ends, are only
   tested.
-- After an edit, the history keeps the latest steps that fit its limits, and forgets none
-  needlessly. It keeps at least one, unless the limit is 0 steps. How many bytes a step counts for
-  is only tested.
+- An edit that's just been made can always be undone, unless the limit is 0 steps. The history
+  forgets its oldest steps first.
+- When the history trims itself to its limits, it keeps as many steps as fit. That an edit loses
+  steps in no other way, and how many bytes a step counts for, are only tested.
 - `picture` and `refresh` change no layer, and nothing in the history.
 - No two layers share an id, and a new layer never gets one that was used before.
 
 **Pixels**
-- No layer or composite ever stores a color above its alpha, whether it was written, filled,
-  inverted, painted or blended.
-- In all twelve modes, at any opacity and mask level, clipped or not, the engine's arithmetic for
-  one pixel gives just what tests/plain_pixel.stet does.
-- The vector loops give that arithmetic's answer for every pixel of the pile of tiles that they're
-  given, and leave the other blocks alone. That includes their shortcuts for an opaque or empty
-  backdrop and for an opacity with no mask.
+- No layer ever stores a color above its alpha, whether it was written, filled, inverted or painted.
+  Blending never makes one either.
+- In all twelve modes, at any opacity and mask level, clipped or not, blending one pixel gives just
+  what the plain version in tests/plain_pixel.stet does.
+- The SIMD code, with all its shortcuts, gives that same answer for every pixel that it's asked to
+  blend, and changes no other.
 - A transparent pixel, or one with an opacity or a mask of 0, leaves the color beneath unchanged.
-- The compositor's two tests for skipping a layer's blocks are right: those that it takes as masked
-  out show nothing, and those that it takes as covering hide whatever is beneath. How it goes
-  through the groups and applies those tests is only tested.
+- Paint that's taken to be masked out really shows nothing, and paint that's taken to cover really
+  hides what's beneath it. Choosing which tiles to blend and which to skip is only tested.
 - A tile always knows exactly which of its blocks are painted and which are opaque, and painting
-  one block never changes another that shared its storage.
+  one block never changes another.
 
-**Kept composites.** Every group has a bit in the sets that say what's out of date, whatever its id.
-Noting a rearrangement, or an edit to another layer, forgets every backdrop. That each edit is
-noted, and marks all that it affects, is only tested.
+**The composites that are kept between edits**
+- Any group's can be marked as out of date, whatever the group's id.
+- Those of what's beneath the layer that's being edited are dropped as soon as a rearrangement, or
+  an edit to another layer, is noted. That every edit is noted, and marks all that it affects, is
+  only tested.
 
-**The pen**
-- Its loop ends, for any points that aren't refused.
+**The pen.** A stroke is a row of round marks, called dabs.
+- Placing a stroke's dabs always comes to an end, for any points that aren't refused.
 - A tap on one spot ends with a dab there that's as large as its hardest press, or less than a
   quarter of a pixel smaller. If no press reaches a quarter of a pixel, there may be no dab.
 - A pen that has stopped on a spot adds a dab only by pressing harder than it has since it stopped.
-- Those two are about the dabs that the pen makes, and measure a press by its dab's radius. Working
-  that out from the pressure, and turning dabs into paint, are only tested.
+- Those two are proved of the code that places dabs, and measure a press by its dab's radius. The
+  rest is only tested: how `stroke` and `extend_stroke` pass your points to that code, how pressure
+  becomes a radius, and how dabs become paint.
 
 ## What's only tested
 
