@@ -22,11 +22,13 @@ pub spec fn overflows(rgba: [u8], index: Int) -> Bool {
 pub fn find_overflow(rgba: [u8]) -> Size? {
   claim (result is none) == is_premultiplied(rgba)
 
-  batches = rgba.chunks(batch).list()
+  batches = List.filled_by(rgba.size.ceil_div(batch), number => batch_at(rgba, number))
   first = parallel.find_where(batches, has_overflow) else {
+    // A caller's release has to find this proof afresh, so these steps keep the search short.
     prove every index in 0..rgba.size / 4 { not overflows(rgba, index) } by {
-      prove batches[index / (batch / 4)]
-        == rgba[index / (batch / 4) * batch..min(rgba.size, (index / (batch / 4) + 1) * batch)]
+      number = index / (batch / 4)
+      prove is_premultiplied(batches[number])
+      prove not overflows(batches[number], index - number * (batch / 4))
     }
 
     return none
@@ -37,6 +39,10 @@ pub fn find_overflow(rgba: [u8]) -> Size? {
   }
 
   panic("the batch had such a pixel")
+}
+
+fn batch_at(rgba: [u8], number: Int) -> [u8] {
+  rgba[number * batch..min(rgba.size, (number + 1) * batch)]
 }
 
 // A loop with no early exit is vectorized, and it nearly always finds nothing.
