@@ -1,35 +1,6 @@
 #!/bin/sh
-# Releases separate programs that add the package as README.md says. A caller's release proves the
-# package's claims again, without proofs/found/, so it can fail where the package's own passes.
-set -e
-package=$PWD
-folder=$(mktemp -d)
-trap 'rm -rf "$folder"' EXIT
-
-# Releases the program on standard input under a name, and checks what it prints.
-release() (
-  source=$(cat)
-  cd "$folder"
-  stet new "$1" tool empty
-  cd "$1"
-  stet add "$package" paint/layers
-  printf '%s\n' "$source" > src/main.stet
-  stet release -o out/caller
-  printed=$(out/caller)
-  [ "$printed" = "$2" ] || { echo "$1 printed $printed, and not $2"; exit 1; }
-)
-
-release one_pixel 10 <<'END'
-import paint/layers { Stack }
-
-fn main() {
-  var stack = Stack(1, 1)
-  stack.write(stack.add_layer(), stack.canvas, [10, 20, 30, 255])
-  Console.print("{stack.picture(stack.canvas)[0]}")
-}
-END
-
-release every_call "255 0 0 255, 3 layers, 20 undos, 0 redos" <<'END'
+# Releases a separate program that makes every call in README.md. Run it from the package's folder.
+test/caller/release.sh "255 0 0 255, 3 layers, 20 undos, 0 redos" <<'END'
 import paint/layers { Brush, HistoryLimit, Point, Settings, Stack, premultiply, unpremultiply }
 
 fn main() {
