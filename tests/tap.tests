@@ -6,7 +6,7 @@ import ./plain
 import ./plain_brush
 
 const black = Brush { ink: :color(0, 0, 0), radius: 20.0 }
-const canvas = Rect { x: 0, y: 0, width: 100, height: 100 }
+const canvas = Rect { x: 0, y: 0, width: 120, height: 120 }
 
 fn tap(pressures: [F64]) -> List<Point> {
   pressures.map(pressure => Point { x: 50.0, y: 50.0, pressure })
@@ -68,6 +68,41 @@ test "a pen that has moved has to press harder by that distance too" {
 
 test "a stroke carries on from a tap's dot" {
   expect drawn(black, tap([0.5, 1.0]) + [Point { x: 59.0, y: 50.0 }]).painted() == 1504
+}
+
+const middle = Point { x: 60.5, y: 60.5 }
+
+test "a faint tap is as faint however often the pen reports, and is undone in one step" {
+  (reports, is_at_once) = (each(1, 10, 100), each(true, false))
+  points = List.filled_by(reports, i => Point { ..middle, pressure: F64(i + 1) / F64(reports) })
+  first = if is_at_once { reports } else { 1 }
+  var stack = Stack(canvas.width, canvas.height)
+  id = stack.add_layer()
+  stack.stroke(id, Brush { ..black, radius: 50.0, hardness: 0, flow: 26 }, points[..first])
+  for point in points[first..] { stack.extend_stroke([point]) }
+  dot = Alphas.of(stack, id)
+  expect [60, 85, 100].map(x => dot.at(x, 60)) == [26, 15, 4]
+  expect stack.undo() and Alphas.of(stack, id).painted() == 0
+}
+
+test "pressing harder in mid-stroke leaves what the spaced dabs built up" {
+  var stack = Stack(canvas.width, canvas.height)
+  id = stack.add_layer()
+  light = Point { ..middle, pressure: 0.5 }
+  stack.stroke(id, Brush { ..black, radius: 40.0, flow: 100 }, [Point { ..light, x: 55.5 }, light])
+  expect [60, 90].map(x => Alphas.of(stack, id).at(x, 60)) == [161, 0]
+  stack.extend_stroke([middle])
+  expect [60, 90].map(x => Alphas.of(stack, id).at(x, 60)) == [161, 100]
+}
+
+test "separate taps build up" {
+  var stack = Stack(canvas.width, canvas.height)
+  id = stack.add_layer()
+  for _ in 0..2 {
+    stack.stroke(id, Brush { ..black, radius: 50.0, flow: 100 }, [middle])
+  }
+
+  expect Alphas.of(stack, id).at(60, 60) == 161
 }
 
 test "presses draw as the plain version does, in any ink, however they're divided" (seed: u32) {
