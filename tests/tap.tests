@@ -105,6 +105,66 @@ test "separate taps build up" {
   expect Alphas.of(stack, id).at(60, 60) == 161
 }
 
+// A brush of any size, from a hairline to the largest.
+fn any_brush(edit rng: random.Rng) -> Brush {
+  levels = rng.bytes(3).map(level => if rng.chance(0.4) { u8(255) } else { level })
+  radius = min(4095.0, (2.0).pow(15.0 * rng.float() - 2.0))
+  Brush { ..black, radius, hardness: levels[0], opacity: levels[1], flow: levels[2] }
+}
+
+// The alphas that a stroke leaves on a small canvas.
+fn glimpse(brush: Brush, points: [Point]) -> List<u8> {
+  var stack = Stack(16, 16)
+  id = stack.add_layer()
+  stack.stroke(id, brush, points)
+  stack.pixels(id, stack.canvas).chunks(4).map(pixel => pixel[3])
+}
+
+// A spot from which the brush's edge, or else any part of it, falls on that canvas.
+fn any_spot(edit rng: random.Rng, brush: Brush) -> Point {
+  (heading, distance) = (6.3 * rng.float(), brush.radius * min(1.0, 2.0 * rng.float()))
+  Point { x: 8.0 + distance * heading.cos(), y: 8.0 + distance * heading.sin() }
+}
+
+// These two don't depend on the plain version being right.
+test "a tap leaves the dot of its largest dab alone, however it gets there" (seed: u32) {
+  var rng = random.new(seed)
+  for _ in 0..20 {
+    brush = any_brush(edit rng)
+    spot = any_spot(edit rng, brush)
+
+    // Every other report is over a quarter of a pixel short of the hardest, which so gets a dab.
+    stride = [0.0, 0.3, F64(brush.radius)][rng.below(3)]
+    var points = List.filled_by(rng.below(1 << rng.below(7)), i => {
+      short = 0.26 + stride * F64(i) * rng.float()
+      Point { ..spot, pressure: max(0.0, 1.0 - short / brush.radius) }
+    })
+
+    if rng.chance(0.7) { points.reverse() }
+    points.insert(if rng.chance(0.7) { points.size } else { rng.below(points.size + 1) }, spot)
+    (dot, alone) = (glimpse(brush, points), glimpse(brush, [spot]))
+    expect every at in 0..dot.size { (Int(dot[at]) - alone[at]).abs() <= 1 }
+  }
+}
+
+test "anywhere in a stroke, a press raises each pixel just to what it'd give alone" (seed: u32) {
+  var rng = random.new(seed)
+  brush = any_brush(edit rng)
+  spot = any_spot(edit rng, brush)
+
+  // The pen wanders so near, and so lightly, that full pressure is sure to get a dab.
+  room = max(0.0, brush.radius - 0.5) / 2.0
+  path = List.filled_by(1 + rng.below(6), _ => Point {
+    x: spot.x + room * (rng.float() - 0.5),
+    y: spot.y + room * (rng.float() - 0.5),
+    pressure: rng.float() * room / brush.radius,
+  })
+
+  rested = path + [Point { ..spot, pressure: path[path.size - 1].pressure }]
+  (before, alone) = (glimpse(brush, rested), glimpse(brush, [spot]))
+  expect glimpse(brush, rested + [spot]) == List.filled_by(256, at => max(before[at], alone[at]))
+}
+
 test "presses draw as the plain version does, in any ink, however they're divided" (seed: u32) {
   var rng = random.new(seed), stack = Stack(80, 80)
   id = stack.add_layer()
