@@ -25,6 +25,9 @@
 11. Arranging one layer never changes what another is clipped to.
 12. Inverting the same area twice gives back exactly the pixels that I had.
 13. Inverting changes nothing outside its area, and no other layer or mask.
+14. A program that uses the package can be released, whichever calls it makes.
+15. A tap on one spot leaves the dot of its largest dab alone, to within one level, however often
+    the pen reports.
 
 ## Other rules
 - Callers are Stet programs, so nothing is exported to other languages.
@@ -52,7 +55,8 @@
   the way to a pen point are at least a quarter of a pixel apart.
 - After those, the point gets a dab of its own if its radius is at least the latest dab's, plus the
   distance between their centers, plus a quarter of a pixel. All are compared in sixteenths of a
-  pixel. It's an ordinary dab, and the next is spaced from it, by its radius.
+  pixel. The next is spaced from it, by its radius. It raises a pixel's coverage only to what it
+  would give alone, and never lowers it. The spaced dabs build up.
 - A dab that's too small to show still counts as the latest, at its place and with a radius of 0.
 - Changing a layer's look, place or whole mask recomposites wherever it has paint, even if that's
   covered or masked out, but not where it's clipped away. Renaming it recomposites nothing.

@@ -58,8 +58,9 @@ layers.stet describes each one. A call that can't be done fails with a `Refusal`
   what's beneath by the group's own mode, opacity and mask. They nest to any depth.
 - **A tap** makes a dot as large as its hardest press, to within a quarter of a pixel, however
   lightly the pen lands. With any ink, and anywhere in a stroke, a pen point gets a dab of its own
-  if that would enclose the latest dab with a quarter of a pixel to spare. Each such dab adds the
-  brush's flow, within its opacity. A pen that rests and presses no harder adds no ink.
+  if that would enclose the latest dab with a quarter of a pixel to spare. Such a dab only raises each
+  pixel to what it would give alone, so a tap is no darker on a faster tablet. The spaced dabs
+  between points build up. A pen that rests and presses no harder adds no ink.
 - **Inverting** turns black to white and red to cyan, and keeps alpha, so soft edges stay soft and
   what's transparent stays so. Each premultiplied color becomes its alpha minus what it was, which
   is 255 minus it if the pixel is opaque. To invert a whole layer, write

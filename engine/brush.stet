@@ -27,7 +27,7 @@ pub data Brush {
   hardness: u8 = 255,
   // The most that one stroke can cover, however often it crosses itself.
   opacity: u8 = 255,
-  // How much each dab adds.
+  // How much each spaced dab adds, and the most that a tap can cover.
   flow: u8 = 255,
   spacing: Spacing = 0.25,
 }
@@ -40,7 +40,9 @@ pub fn Point.is_valid(self) -> Bool {
   @x.abs() <= furthest and @y.abs() <= furthest and 0.0 <= @pressure <= 1.0
 }
 
-pub data Dab { x: Int, y: Int, radius: Size }
+// A spaced dab builds on the stroke's coverage. A point's own only raises that to what it would
+// give alone, since how many of those there are depends on how often the pen reports.
+pub data Dab { x: Int, y: Int, radius: Size, is_spaced: Bool = false }
 
 // A dab's soft edge straddles its radius, so it reaches half a pixel further.
 pub fn Dab.reach(self) -> Size { @radius + subpixels / 2 }
@@ -127,7 +129,7 @@ pub fn Pen.move_to(edit self, to: Point, brush: Brush, edit dabs: List<Dab>, mos
     part = @until_dab / length
     pressure = from.pressure + (to.pressure - from.pressure) * part
     point = Point { x: from.x + dx * part, y: from.y + dy * part, pressure }
-    @until_dab += add_dab(point, brush, edit @latest, edit dabs)
+    @until_dab += add_dab(point, brush, edit @latest, edit dabs, is_spaced: true)
     if dabs.size >= most { return false }
   }
 
@@ -142,10 +144,16 @@ pub fn Pen.move_to(edit self, to: Point, brush: Brush, edit dabs: List<Dab>, mos
 }
 
 // Adds one dab, unless it's too small to have a size, and returns the distance to the next.
-fn add_dab(point: Point, brush: Brush, edit latest: Dab, edit dabs: List<Dab>) -> F64 {
+fn add_dab(
+  point: Point,
+  brush: Brush,
+  edit latest: Dab,
+  edit dabs: List<Dab>,
+  is_spaced: Bool = false,
+) -> F64 {
   claim result >= min_gap
 
-  latest = dab_at(point, brush)
+  latest = Dab { ..dab_at(point, brush), is_spaced }
   if latest.radius == 0 { return min_gap }
   dabs.push(latest)
   gap = brush.spacing * (brush.radius * point.pressure)

@@ -56,6 +56,7 @@ pub simd fn Coverage.add(edit self, dab: Dab, brush: Brush, cell: Cell, canvas: 
   core = max(0, min(dab.radius * brush.hardness / 255, dab.radius - subpixels / 2))
   fade = Stretch(full - reach.squared(u16(core)))
   flow = u16(brush.flow) * 257
+  built_on = if dab.is_spaced { full } else { u16(0) }
 
   (center_x, center_y) = (i32(dab.x - cell.x * subpixels), i32(dab.y - cell.y * subpixels))
   (columns, rows) = (i32(canvas.width - cell.x), i32(canvas.height - cell.y))
@@ -79,9 +80,10 @@ pub simd fn Coverage.add(edit self, dab: Dab, brush: Brush, cell: Cell, canvas: 
         depth = (if k % 2 == 0 { upper } else { lower }).saturating_sub(distances[k])
         amount = high_product(fade.squared(depth), flow)
         level = @levels[place][half][k]
+        start = level & built_on
 
         // This rounds up, or a faint flow would stall just short of full coverage.
-        level.saturating_add(high_product(full - level, amount) +% min(amount, 1))
+        max(level, start.saturating_add(high_product(full - start, amount) +% min(amount, 1)))
       })
 
       @levels[place][half] = levels

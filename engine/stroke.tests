@@ -83,10 +83,10 @@ test "each dab of a long line is laid down once, and reported" {
   expect Set.of(damage.map(part => part.cell)) == Set.of(geometry.cells_in(area))
 }
 
-test "each dab of a long press is laid down once" {
+test "a long press loses no dab between batches" {
   count = each(most_dabs - 1, most_dabs, most_dabs + 1, 2 * most_dabs + 7)
   area = Rect { x: 0, y: 0, width: 150, height: 1 }
-  brush = Brush { ink: :mask(255), radius: 256.0, flow: 2 }
+  brush = Brush { ink: :mask(255), radius: 256.0, flow: u8(each(2, 200)) }
   press = List.filled_by(count, i => Point { x: 0.5, y: 0.5, pressure: F64(i + 1) / 1024.0 })
   var expected = List.filled(area.width, u8(0))
   plain_brush.draw(edit expected, area, brush, press)

@@ -4,7 +4,7 @@ import layers { Brush, Ink, Point, Rect }
 import ./plain_pixel { nearest }
 
 // In sixteenths of a pixel.
-pub data Dab { x: Int, y: Int, radius: Int }
+pub data Dab { x: Int, y: Int, radius: Int, is_pressed: Bool = false }
 
 fn sixteenths(pixels: F64) -> Int { (pixels * 16.0).round().to_int() else panic("out of range") }
 
@@ -35,7 +35,7 @@ pub fn dabs_along(brush: Brush, points: [Point]) -> List<Dab> {
     (own, latest) = (dab_at(to.x, to.y, brush.radius * to.pressure), dabs[dabs.size - 1])
     distance = F64((own.x - latest.x).pow(2) + (own.y - latest.y).pow(2)).sqrt()
     if F64(own.radius) >= F64(latest.radius) + distance + 4.0 {
-      dabs.push(own)
+      dabs.push(Dab { ..own, is_pressed: true })
       ahead = gap_after(brush, brush.radius * to.pressure)
     }
   }
@@ -50,6 +50,11 @@ fn squared(n: Int, limit: Int) -> Int {
   ratio * ratio / 65_536
 }
 
+fn built_up(covered: Int, added: Int) -> Int {
+  if added == 0 { return covered }
+  min(65_535, covered + (65_535 - covered) * added / 65_536 + 1)
+}
+
 // How far a stroke moves a pixel toward its ink, from 0 to 255.
 fn amount_at(brush: Brush, dabs: [Dab], x: Int, y: Int) -> Int {
   var covered = 0
@@ -61,8 +66,10 @@ fn amount_at(brush: Brush, dabs: [Dab], x: Int, y: Int) -> Int {
     if depth <= 0 { continue }
     core = max(0, min(dab.radius * brush.hardness / 255, dab.radius - 8))
     added = squared(depth, 65_535 - squared(core, reach)) * brush.flow * 257 / 65_536
-    if added > 0 {
-      covered = min(65_535, covered + (65_535 - covered) * added / 65_536 + 1)
+    covered = if dab.is_pressed {
+      max(covered, built_up(0, added))
+    } else {
+      built_up(covered, added)
     }
   }
 

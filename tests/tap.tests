@@ -49,9 +49,9 @@ test "a tap stays within its brush's opacity" {
   expect dot.at(50, 50) == 128 and dot.at(68, 50) == 128 and dot.levels.max() == 128
 }
 
-test "pressing as hard again adds no more flow" {
+test "pressing harder, or as hard again, adds no more flow" {
   dot = drawn(Brush { ..black, flow: 51 }, tap([0.5, 1.0, 0.5, 1.0, 1.0]))
-  expect dot.at(50, 50) == 92 and dot.at(62, 50) == 51
+  expect dot.at(50, 50) == 51 and dot.at(62, 50) == 51
 }
 
 test "a dot grows by a quarter of a pixel, and not by less" {
