@@ -28,6 +28,7 @@
 14. A program that uses the package can be released, whichever calls it makes.
 15. A tap on one spot leaves the dot of its largest dab alone, to within one level, however often
     the pen reports.
+16. A thin line's weight doesn't depend on where it falls between pixels.
 
 ## Other rules
 - Callers are Stet programs, so nothing is exported to other languages.
@@ -57,7 +58,14 @@
   distance between their centers, plus a quarter of a pixel. All are compared in sixteenths of a
   pixel. The next is spaced from it, by its radius. It raises a pixel's coverage only to what it
   would give alone, and never lowers it. The spaced dabs build up.
-- A dab that's too small to show still counts as the latest, at its place and with a radius of 0.
+- A dab with no pressure leaves no mark, but still counts as the latest, at its place and with a
+  radius of 0.
+- A dab is thin if its radius is under 3 before any rounding. Its place and radius are then drawn to
+  a 256th of a pixel, and it reaches at least a pixel and a half from its center.
+- One pass of thin dabs builds up no further than the line's width allows. A stroke that comes back
+  over itself builds on that, up to its opacity.
+- A hard line is pale if its radius is under 0.69, and with no hardness it has half of that ink. Any
+  radius above 0 and under 0.07 is drawn as 0.07, so that the line is unbroken and even.
 - Changing a layer's look, place or whole mask recomposites wherever it has paint, even if that's
   covered or masked out, but not where it's clipped away. Renaming it recomposites nothing.
 - An area from `refresh` is as wide as its tile, and runs from the first row that was affected to

@@ -61,6 +61,9 @@ layers.stet describes each one. A call that can't be done fails with a `Refusal`
   if that would enclose the latest dab with a quarter of a pixel to spare. Such a dab only raises each
   pixel to what it would give alone, so a tap is no darker on a faster tablet. The spaced dabs
   between points build up. A pen that rests and presses no harder adds no ink.
+- **Thin lines,** of a radius under 3, are as heavy as they're wide, wherever they fall. With full
+  hardness, flow and opacity and the usual spacing, a straight one has twice its radius in ink, to
+  within a quarter of a pixel, and that varies by at most 15%. A hairline is paler, and unbroken.
 - **Inverting** turns black to white and red to cyan, and keeps alpha, so soft edges stay soft and
   what's transparent stays so. Each premultiplied color becomes its alpha minus what it was, which
   is 255 minus it if the pixel is opaque. To invert a whole layer, write

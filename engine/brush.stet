@@ -1,6 +1,7 @@
 // Turns a pen's path into a row of round dabs.
 
 import ./geometry { Rect, max_side }
+import ./thin { Thin, broad_radius, fine_subpixels }
 
 // A dab's center and radius are in sixteenths of a pixel.
 pub const subpixels = 16
@@ -42,10 +43,17 @@ pub fn Point.is_valid(self) -> Bool {
 
 // A spaced dab builds on the stroke's coverage. A point's own only raises that to what it would
 // give alone, since how many of those there are depends on how often the pen reports.
-pub data Dab { x: Int, y: Int, radius: Size, is_spaced: Bool = false }
+pub data Dab { x: Int, y: Int, radius: Size, is_spaced: Bool = false, thin: Thin? = none }
 
-// A dab's soft edge straddles its radius, so it reaches half a pixel further.
-pub fn Dab.reach(self) -> Size { @radius + subpixels / 2 }
+// Only a dab with no pressure at all leaves no mark.
+pub fn Dab.shows(self) -> Bool { @radius > 0 or @thin is not none }
+
+// A dab's soft edge straddles its radius, so it reaches half a pixel further. A thin one's center
+// may also be a little off the nearest sixteenth.
+pub fn Dab.reach(self) -> Size {
+  thin = @thin else return @radius + subpixels / 2
+  (thin.reach() * subpixels).ceil_div(fine_subpixels) + 1
+}
 
 // The pixels of the canvas that a dab might touch.
 pub fn Dab.bounds(self, canvas: Rect) -> Rect? {
@@ -70,7 +78,7 @@ const most_steps = 50_000_000
 pub type Pen {
   pub readonly last: Point? = none,
   until_dab: F64 = 0.0,
-  // The stroke's latest dab, even if it was too small to show.
+  // The stroke's latest dab, even if it left no mark.
   pub readonly latest: Dab = Dab { x: 0, y: 0, radius: 0 },
   // How many steps it has taken along that line.
   steps: ProofOnly<Int> = proof_only(0),
@@ -104,7 +112,7 @@ pub fn Pen.move_to(edit self, to: Point, brush: Brush, edit dabs: List<Dab>, mos
     is_added = old @last is none or own.outgrows(old @latest)
     result
       and @latest == (if is_added { own } else { old @latest })
-      and dabs == if is_added and own.radius > 0 { old dabs + [own] } else { old dabs }
+      and dabs == if is_added and own.shows() { old dabs + [own] } else { old dabs }
   }
 
   from = @last else {
@@ -143,7 +151,7 @@ pub fn Pen.move_to(edit self, to: Point, brush: Brush, edit dabs: List<Dab>, mos
   true
 }
 
-// Adds one dab, unless it's too small to have a size, and returns the distance to the next.
+// Adds one dab, unless it would leave no mark, and returns the distance to the next.
 fn add_dab(
   point: Point,
   brush: Brush,
@@ -153,17 +161,40 @@ fn add_dab(
 ) -> F64 {
   claim result >= min_gap
 
-  latest = Dab { ..dab_at(point, brush), is_spaced }
+  dab = dab_at(point, brush)
+  latest = if is_spaced { dab.spaced_from(latest) } else { dab }
+  if latest.shows() { dabs.push(latest) }
   if latest.radius == 0 { return min_gap }
-  dabs.push(latest)
   gap = brush.spacing * (brush.radius * point.pressure)
   if gap > min_gap { gap } else { min_gap }
 }
 
+fn Dab.spaced_from(self, latest: Dab) -> Dab {
+  var spaced = Dab { ..self, is_spaced: true }
+  if @thin is some(own) and latest.thin is some(from) {
+    spaced.thin = Thin { ..own, from_x: from.x, from_y: from.y }
+  }
+
+  spaced
+}
+
 pub fn dab_at(point: Point, brush: Brush) -> Dab {
   radius = brush.radius * point.pressure
-  Dab { x: to_subpixels(point.x), y: to_subpixels(point.y), radius: to_subpixels(radius) }
+  Dab {
+    x: to_subpixels(point.x),
+    y: to_subpixels(point.y),
+    radius: to_subpixels(radius),
+    thin: thin_at(point, radius),
+  }
 }
+
+fn thin_at(point: Point, radius: F64) -> Thin? {
+  if not (0.0 < radius < broad_radius) { return none }
+  (x, y) = (i32(to_fine(point.x)), i32(to_fine(point.y)))
+  Thin { x, y, radius: u16(to_fine(radius)), from_x: x, from_y: y }
+}
+
+fn to_fine(pixels: F64) -> Int { to_subpixels(pixels * F64(fine_subpixels / subpixels)) }
 
 fn to_subpixels(pixels: F64) -> Int {
   (pixels * F64(subpixels)).round().to_int() else panic("points and radii have a range")

@@ -77,7 +77,7 @@ test "the next dab is spaced from a point's own" {
     == [(800, 800, 160), (800, 800, 320), (880, 800, 320)]
 }
 
-test "a dab that's too small to show counts as the latest" {
+test "a dab with no pressure counts as the latest" {
   // The pen lifts, and goes on for 9 pixels before it presses again.
   lifted = Point { x: 59.0, y: 50.0, pressure: 0.0 }
   path = tap([0.05, 0.0]) + [lifted, Point { ..lifted, pressure: 0.0125 }]

@@ -10,10 +10,9 @@ import ./block {
 }
 import ./brush { Brush, Dab, subpixels }
 import ./geometry { Cell, Rect, tile_side }
-import ./pixel { high_product, mix }
+import ./pixel { full, high_product, mix }
+import ./thin { Shares, Thin, fine_subpixels }
 import ./tile { Blocks, Place, bands, bit, blocks_across, places_in }
-
-const full: u16 = 65_535
 
 // From this level on, a pixel gets the brush's whole opacity.
 const enough: u16 = full - 127
@@ -36,55 +35,128 @@ fn Stretch.new(limit: u16) -> Stretch {
   Stretch { limit, whole: u16(factor >> 16), fraction: u16.wrap(factor) }
 }
 
-// The square of a stretched number. Anything from the limit on gives `full`.
+// Anything from the limit on gives `full`.
+inline fn Stretch.of(self, n: u16) -> u16 {
+  if n >= @limit { full } else { n *% @whole +% high_product(n, @fraction) }
+}
+
+// The square of a stretched number, or `full` from the limit on.
 inline fn Stretch.squared(self, n: u16) -> u16 {
   stretched = n *% @whole +% high_product(n, @fraction)
   if n >= @limit { full } else { high_product(stretched, stretched) }
 }
 
 // The same, for how far the middle of a pixel is from `center`, which is measured from the tile.
-inline fn Stretch.squared_distance(self, pixel: i32, center: i32) -> u16 {
-  offset = pixel *% subpixels +% subpixels / 2 -% center
+// Distances are in `parts` of a pixel.
+inline fn Stretch.squared_distance(self, pixel: i32, center: i32, parts: i32) -> u16 {
+  offset = pixel *% parts +% parts / 2 -% center
   @squared(u16.wrap(min(max(offset, 0 -% offset), i32(full))))
+}
+
+// A circle over one tile. A pixel's depth in it is 1 - (distance / reach)^2, which is the `room` of
+// its row less the distance `across` to its column. Off the canvas it's 0.
+type Disk { across: [u16; tile_side], room: [u16; tile_side], middle: Int }
+
+// The center and the reach are in `parts` of a pixel.
+inline fn Disk.new(x: Int, y: Int, reach: Stretch, parts: i32, cell: Cell, canvas: Rect) -> Disk {
+  (center_x, center_y) = (i32(x - cell.x * parts), i32(y - cell.y * parts))
+  (columns, rows) = (i32(canvas.width - cell.x), i32(canvas.height - cell.y))
+  var across = [u16(0); tile_side], room = [u16(0); tile_side]
+  for at in 0..tile_side {
+    across[at] = if i32(at) < columns {
+      reach.squared_distance(i32(at), center_x, parts)
+    } else {
+      full
+    }
+  }
+
+  for at in 0..tile_side {
+    room[at] = if i32(at) < rows {
+      full - reach.squared_distance(i32(at), center_y, parts)
+    } else {
+      0
+    }
+  }
+
+  Disk { across, room, middle: min(Int(center_x).floor_div(parts), columns - 1) }
+}
+
+inline fn Disk.depths(self, place: Place, half: Half) -> Vector {
+  (left, top) = (tile.left_of(place), tile.top_of(place))
+  distances = vector(k => @across[left + k / 2])
+  (upper, lower) = (@room[top + half], @room[top + half + 2])
+  vector(k => (if k % 2 == 0 { upper } else { lower }).saturating_sub(distances[k]))
 }
 
 // Adds a dab that overlaps this tile, and returns the blocks that it may have touched.
 pub simd fn Coverage.add(edit self, dab: Dab, brush: Brush, cell: Cell, canvas: Rect) -> Blocks {
-  // A pixel's depth in the dab is 1 - (distance / reach)^2, and the dab fades in as the depth goes
-  // from 0 to that of its solid core. The fade is at least a pixel wide, so that edges are smooth.
+  if dab.thin is some(thin) { return @add_thin(thin, dab.is_spaced, brush, cell, canvas) }
+
+  // The dab fades in as the depth goes from 0 to that of its solid core. The fade is at least a
+  // pixel wide, so that edges are smooth.
   reach = Stretch(u16(dab.reach()))
   core = max(0, min(dab.radius * brush.hardness / 255, dab.radius - subpixels / 2))
   fade = Stretch(full - reach.squared(u16(core)))
   flow = u16(brush.flow) * 257
-  built_on = if dab.is_spaced { full } else { u16(0) }
 
-  (center_x, center_y) = (i32(dab.x - cell.x * subpixels), i32(dab.y - cell.y * subpixels))
-  (columns, rows) = (i32(canvas.width - cell.x), i32(canvas.height - cell.y))
-  var across = [u16(0); tile_side], room = [u16(0); tile_side]
-  for x in 0..tile_side {
-    across[x] = if i32(x) < columns { reach.squared_distance(i32(x), center_x) } else { full }
-  }
+  disk = Disk(dab.x, dab.y, reach, subpixels, cell, canvas)
+  @raise(disk.blocks(), dab.is_spaced, (place, half, levels) => {
+    depths = disk.depths(place, half)
+    vector(k => part_of(full - levels[k], high_product(fade.squared(depths[k]), flow)))
+  })
+}
 
-  for y in 0..tile_side {
-    room[y] = if i32(y) < rows { full - reach.squared_distance(i32(y), center_y) } else { 0 }
-  }
+// A thin dab adds what a broad one would, but only within its share of each pixel.
+simd fn Coverage.add_thin(
+  edit self,
+  thin: Thin,
+  is_spaced: Bool,
+  brush: Brush,
+  cell: Cell,
+  canvas: Rect,
+) -> Blocks {
+  reach = Stretch(u16(thin.reach()))
+  fade = Stretch(full - reach.squared(u16(thin.core(brush.hardness))))
+  (shares, flow) = (Shares(thin, brush.hardness), u16(brush.flow) * 257)
 
-  touched = reached(across, room, min(Int(center_x).floor_div(subpixels), columns - 1)) & ~@finished
+  disk = Disk(thin.x, thin.y, reach, fine_subpixels, cell, canvas)
+  earlier = Disk(thin.from_x, thin.from_y, reach, fine_subpixels, cell, canvas)
+  @raise(disk.blocks(), is_spaced, (place, half, levels) => {
+    (depths, earlier_depths) = (disk.depths(place, half), earlier.depths(place, half))
+    vector(k => {
+      // This pass has covered no more than the share that it had a dab ago. The rest came from
+      // other passes, and this one builds on them.
+      used = min(levels[k], shares.at(fade.of(earlier_depths[k])))
+      left = shares.at(fade.of(depths[k])).saturating_sub(used)
+      usual = part_of(full - levels[k], high_product(fade.squared(depths[k]), flow))
+      min(usual, min(part_of(left, flow), left))
+    })
+  })
+}
+
+// This rounds up, or a faint flow would stall just short of full coverage.
+inline fn part_of(whole: u16, part: u16) -> u16 { high_product(whole, part) +% min(part, 1) }
+
+// Raises the levels in some blocks by what a dab `gains` on them, or if it isn't spaced, to what it
+// gains on nothing. Returns the blocks that weren't already finished.
+inline fn Coverage.raise(
+  edit self,
+  blocks: Blocks,
+  is_spaced: Bool,
+  gains: fn(Place, Half, Vector) -> Vector,
+) -> Blocks {
+  touched = blocks & ~@finished
   for place in places_in(touched) {
-    (left, top) = (tile.left_of(place), tile.top_of(place))
-    distances = vector(k => across[left + k / 2])
     var least = [full; lanes]
     for half in 0..2 {
-      (upper, lower) = (room[top + half], room[top + half + 2])
-      levels = vector(k => {
-        depth = (if k % 2 == 0 { upper } else { lower }).saturating_sub(distances[k])
-        amount = high_product(fade.squared(depth), flow)
-        level = @levels[place][half][k]
-        start = level & built_on
-
-        // This rounds up, or a faint flow would stall just short of full coverage.
-        max(level, start.saturating_add(high_product(full - start, amount) +% min(amount, 1)))
-      })
+      before = vector(k => @levels[place][half][k])
+      levels = if is_spaced {
+        gained = gains(place, half, before)
+        vector(k => before[k].saturating_add(gained[k]))
+      } else {
+        alone = gains(place, half, [0; lanes])
+        vector(k => max(before[k], alone[k]))
+      }
 
       @levels[place][half] = levels
       least = vector(k => min(least[k], levels[k]))
@@ -98,13 +170,13 @@ pub simd fn Coverage.add(edit self, dab: Dab, brush: Brush, cell: Cell, canvas: 
 
 // The blocks that have a pixel whose row has room for its column's distance. No column is nearer
 // than `middle`.
-inline fn reached(across: [u16; tile_side], room: [u16; tile_side], middle: Int) -> Blocks {
+inline fn Disk.blocks(self) -> Blocks {
   var blocks: Blocks = 0
   for column in 0..blocks_across {
-    nearest = across[middle.clamp(column * block_width, (column + 1) * block_width - 1)]
+    nearest = @across[@middle.clamp(column * block_width, (column + 1) * block_width - 1)]
 
     // A band has as many rows as blocks, so its rows' bits are where its blocks' bits go.
-    rows = masks.bitmask_x64(y => room[y] > nearest)
+    rows = masks.bitmask_x64(y => @room[y] > nearest)
     pairs = rows | (rows >> 2)
     blocks |= ((pairs | (pairs >> 1)) & 0x1111_1111_1111_1111) <<% column
   }

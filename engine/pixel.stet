@@ -20,6 +20,9 @@ pub type Mode =
   | difference
   | add
 
+// The whole, as a 16-bit fraction.
+pub const full: u16 = 65_535
+
 // The top half of a product, which is one vector instruction.
 pub inline fn high_product(a: u16, b: u16) -> u16 { u16((u32(a) * u32(b)) >> 16) }
 

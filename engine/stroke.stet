@@ -10,7 +10,7 @@ import ./sheet {
 import ./tile { Blocks, Place, Tile, bit, places_in }
 
 // A job lists every dab that reaches its cell, so they're laid down this many at a time. The list
-// is then smaller than the cell's coverage, however long the stroke is.
+// is then about the size of the cell's coverage, however long the stroke is.
 const most_dabs = 256
 
 // A stroke paints on the sheet's own tiles, and saves each block as it first changes it. Each part

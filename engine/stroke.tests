@@ -79,7 +79,9 @@ test "each dab of a long line is laid down once, and reported" {
   var sheet = Sheet<1> {}, stroke = Stroke<1>(brush, [255], sheet)
   line = [Point { x: 0.5, y: 0.5 }, Point { x: F64(count), y: 0.5 }]
   damage = stroke.draw(edit sheet, area, line)
-  expect sheet.pixels(area) == List.filled(count, u8(100))
+
+  // Each pixel gets 73 from its own dab, and 7 from the edge of the one before.
+  expect sheet.pixels(area) == List.filled_by(count, x => if x == 0 { u8(73) } else { u8(80) })
   expect Set.of(damage.map(part => part.cell)) == Set.of(geometry.cells_in(area))
 }
 

@@ -3,13 +3,23 @@
 import layers { Brush, Ink, Point, Rect }
 import ./plain_pixel { nearest }
 
-// In sixteenths of a pixel.
-pub data Dab { x: Int, y: Int, radius: Int, is_pressed: Bool = false }
+// In sixteenths of a pixel. One that's under 3 pixels in radius is drawn from `thin`.
+pub data Dab { x: Int, y: Int, radius: Int, is_pressed: Bool = false, thin: Thin? }
+
+// In 256ths of a pixel. `from` is the center of the dab before, if that was thin too.
+pub data Thin { center: (Int, Int), radius: Int, from: (Int, Int) }
 
 fn sixteenths(pixels: F64) -> Int { (pixels * 16.0).round().to_int() else panic("out of range") }
 
 fn dab_at(x: F64, y: F64, radius: F64) -> Dab {
-  Dab { x: sixteenths(x), y: sixteenths(y), radius: sixteenths(radius) }
+  center = (sixteenths(16.0 * x), sixteenths(16.0 * y))
+  thin = if 0.0 < radius < 3.0 {
+    some(Thin { center, radius: sixteenths(16.0 * radius), from: center })
+  } else {
+    none
+  }
+
+  Dab { x: sixteenths(x), y: sixteenths(y), radius: sixteenths(radius), thin }
 }
 
 fn gap_after(brush: Brush, radius: F64) -> F64 {
@@ -40,37 +50,75 @@ pub fn dabs_along(brush: Brush, points: [Point]) -> List<Dab> {
     }
   }
 
-  dabs.filter(dab => dab.radius > 0)
+  for at in 1..dabs.size {
+    from = dabs[at - 1].thin?.center else continue
+    if edit dabs[at].thin is some(thin) { thin.from = from }
+  }
+
+  dabs.filter(dab => dab.radius > 0 or dab.thin is not none)
 }
 
-// (n / limit)^2, where 65,535 stands for 1 or more.
+// n / limit, where 65,535 stands for 1 or more.
+fn ratio(n: Int, limit: Int) -> Int {
+  if n >= limit { 65_535 } else { n * (65_535 * 65_536 / limit) / 65_536 }
+}
+
+fn times(a: Int, b: Int) -> Int { a * b / 65_536 }
+
 fn squared(n: Int, limit: Int) -> Int {
-  if n >= limit { return 65_535 }
-  ratio = n * (65_535 * 65_536 / limit) / 65_536
-  ratio * ratio / 65_536
+  if n >= limit { 65_535 } else { times(ratio(n, limit), ratio(n, limit)) }
 }
 
-fn built_up(covered: Int, added: Int) -> Int {
-  if added == 0 { return covered }
-  min(65_535, covered + (65_535 - covered) * added / 65_536 + 1)
+fn depth_at(dx: Int, dy: Int, reach: Int) -> Int {
+  max(0, 65_535 - squared(dx.abs(), reach) - squared(dy.abs(), reach))
+}
+
+// What a dab adds to a pixel that's at some depth in it.
+fn gain(brush: Brush, covered: Int, depth: Int, core_depth: Int) -> Int {
+  added = times(squared(depth, core_depth), Int(brush.flow) * 257)
+  if added == 0 { 0 } else { times(65_535 - covered, added) + 1 }
+}
+
+fn broad_gain(brush: Brush, dab: Dab, x: Int, y: Int, covered: Int) -> Int {
+  reach = dab.radius + 8
+  depth = depth_at(16 * x + 8 - dab.x, 16 * y + 8 - dab.y, reach)
+  if depth == 0 { return 0 }
+  core = max(0, min(dab.radius * brush.hardness / 255, dab.radius - 8))
+  gain(brush, covered, depth, 65_535 - squared(core, reach))
+}
+
+// A thin dab adds no more than the flow's part of what this pass has left of its share.
+fn thin_gain(brush: Brush, dab: Thin, x: Int, y: Int, covered: Int) -> Int {
+  reach = max(384, dab.radius + 128)
+  depth = depth_at(256 * x + 128 - dab.center.0, 256 * y + 128 - dab.center.1, reach)
+  if depth == 0 { return 0 }
+  earlier = depth_at(256 * x + 128 - dab.from.0, 256 * y + 128 - dab.from.1, reach)
+  core_depth = 65_535 - squared(max(0, dab.radius - 128) * brush.hardness / 255, reach)
+  left = share(brush, dab, ratio(depth, core_depth))
+    - min(covered, share(brush, dab, ratio(earlier, core_depth)))
+  if left <= 0 { return 0 }
+  min(gain(brush, covered, depth, core_depth), times(left, Int(brush.flow) * 257) + 1)
+}
+
+// A hard line is pale if its radius is under 176, and no paler than one of 18.
+fn share(brush: Brush, dab: Thin, faded: Int) -> Int {
+  radius = max(18, dab.radius)
+  peak = min(65_535, 65_535 * radius * (255 + Int(brush.hardness)) / (510 * 176))
+  bend = 65_535 - times(min(65_535, 65_535 * 176 * 176 * 176 / radius.pow(3)), 65_535 - faded)
+  times(times(peak, faded), times(bend, bend))
 }
 
 // How far a stroke moves a pixel toward its ink, from 0 to 255.
 fn amount_at(brush: Brush, dabs: [Dab], x: Int, y: Int) -> Int {
   var covered = 0
   for dab in dabs {
-    reach = dab.radius + 8
-    depth = 65_535
-      - squared((16 * x + 8 - dab.x).abs(), reach)
-      - squared((16 * y + 8 - dab.y).abs(), reach)
-    if depth <= 0 { continue }
-    core = max(0, min(dab.radius * brush.hardness / 255, dab.radius - 8))
-    added = squared(depth, 65_535 - squared(core, reach)) * brush.flow * 257 / 65_536
-    covered = if dab.is_pressed {
-      max(covered, built_up(0, added))
-    } else {
-      built_up(covered, added)
+    start = if dab.is_pressed { 0 } else { covered }
+    gained = match dab.thin {
+      some(thin) => thin_gain(brush, thin, x, y, start)
+      none => broad_gain(brush, dab, x, y, start)
     }
+
+    covered = max(covered, min(65_535, start + gained))
   }
 
   nearest(covered * brush.opacity / 256, 256)
