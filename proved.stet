@@ -113,7 +113,7 @@ pub fn tap_makes_its_dot(brush: Brush, spot: Point, pressures: [F64], most: Size
   for pressure in pressures {
     invariant pen.last is some(last) and last.x == spot.x and last.y == spot.y
     invariant is_nearly(pen.latest, hardest)
-    invariant pen.latest == (dabs.last() else Dab { ..hardest, radius: 0 })
+    invariant if dabs.last() is some(dot) { pen.latest == dot } else { pen.latest.radius == 0 }
 
     point = Point { ..spot, pressure }
     _ = pen.move_to(point, brush, edit dabs, most)

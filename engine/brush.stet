@@ -71,7 +71,8 @@ pub fn Dab.outgrows(self, other: Dab) -> Bool {
   room >= 0 and dx * dx + dy * dy <= room * room
 }
 
-// No line between valid points has more steps than this.
+// No line between valid points is longer than this many pixels, or has more steps than this.
+const longest_line = 6e6
 const most_steps = 50_000_000
 
 // Where a pen's line starts, and how far along it the next dab is.
@@ -122,8 +123,7 @@ pub fn Pen.move_to(edit self, to: Point, brush: Brush, edit dabs: List<Dab>, mos
   }
 
   (dx, dy) = (to.x - from.x, to.y - from.y)
-  length = (dx * dx + dy * dy).sqrt()
-  prove if @is_at(to) { length == 0.0 }
+  length = distance(from, to)
   while @until_dab <= length {
     invariant if (old self).is_at(to) { identical(self, old self) and dabs == old dabs }
     invariant @until_dab > 0.0
@@ -133,11 +133,13 @@ pub fn Pen.move_to(edit self, to: Point, brush: Brush, edit dabs: List<Dab>, mos
 
     decreases left
 
-    @steps = proof_only(@steps + 1)
     part = @until_dab / length
     pressure = from.pressure + (to.pressure - from.pressure) * part
     point = Point { x: from.x + dx * part, y: from.y + dy * part, pressure }
-    @until_dab += add_dab(point, brush, edit @latest, edit dabs, is_spaced: true)
+    gap = add_dab(point, brush, edit @latest, edit dabs, is_spaced: true)
+    proof gap_makes_headway(@until_dab, gap, @steps)
+    @until_dab += gap
+    @steps = proof_only(@steps + 1)
     if dabs.size >= most { return false }
   }
 
@@ -149,6 +151,22 @@ pub fn Pen.move_to(edit self, to: Point, brush: Brush, edit dabs: List<Dab>, mos
 
   self = Pen { last: to, until_dab, latest: @latest }
   true
+}
+
+fn distance(from: Point, to: Point) -> F64 {
+  proved require from.is_valid() and to.is_valid()
+  claim 0.0 <= result <= longest_line
+  claim if from.x == to.x and from.y == to.y { result == 0.0 }
+
+  (dx, dy) = (to.x - from.x, to.y - from.y)
+  (dx * dx + dy * dy).sqrt()
+}
+
+// Rounding never swallows a gap, anywhere on a line.
+proof fn gap_makes_headway(along: F64, gap: F64, steps: Int) {
+  require 0 <= steps <= most_steps, F64(steps) * 0.2 <= along, 0.0 < along <= longest_line
+  require gap >= min_gap
+  claim steps < most_steps and along + gap >= F64(steps + 1) * 0.2 and along + gap > 0.0
 }
 
 // Adds one dab, unless it would leave no mark, and returns the distance to the next.
