@@ -1,6 +1,6 @@
 // What an edit costs should depend on the paint, and not on the size of the canvas.
 
-import layers { Brush, HistoryLimit, Id, Ink, Place, Point, Rect, Stack }
+import layers { Brush, HistoryLimit, Id, Ink, Place, Point, Rect, Settings, Stack }
 import random
 import tasks
 import ./plain { Painting }
@@ -255,4 +255,64 @@ test "a stack's memory depends on the paint that it has, and not on what it once
 
     for area in kept { expect stack.picture(area) == [0, 0, 255, 255] }
   })
+}
+
+// Adds a group of many layers, each with the same area of paint.
+fn add_crowd(edit stack: Stack, area: Rect) -> Id {
+  group = stack.add_group()
+  for _ in 0..2000 {
+    stack.fill(stack.add_layer(Settings { opacity: 200 }, :inside(group)), area, pencil.ink)
+  }
+
+  group
+}
+
+type Restyling = hide | fade | blend | unmask | fill_mask | stroke_mask | release | remove
+
+fn restyle(edit stack: Stack, id: Id, restyling: Restyling) {
+  match restyling {
+    :hide => stack.set_visible(id, false)
+    :fade => stack.set_opacity(id, 100)
+    :blend => stack.set_mode(id, :multiply)
+    :unmask => stack.remove_mask(id)
+    :fill_mask => stack.fill(id, stack.canvas, :mask(90))
+    :stroke_mask => {
+      line = [origin, Point { ..origin, x: F64(stack.canvas.width) }]
+      stack.stroke(id, Brush { ..pencil, ink: :mask(90) }, line)
+    }
+    :release => stack.move(id, :top)
+    :remove => stack.remove(id)
+  }
+}
+
+// Looking at every pair of layers would take several times this. Recompositing is left to
+// test/large_groups.sh, since it's far slower here than in an optimized build.
+const brief = tasks.Limits { cpu: :total(600ms) }
+
+test "an edit to a large group costs no more than its layers and its base's, added together" {
+  set_time_limit(120s)
+  var crowded = Stack(1024, 8, HistoryLimit { steps: 1 })
+
+  // The base covers some of the group's paint, and not all of it.
+  base = add_crowd(edit crowded, Rect { x: 0, y: 0, width: 1000, height: 1 })
+  group = add_crowd(edit crowded, Rect { x: 0, y: 0, width: 1024, height: 2 })
+  crowded.add_mask(group)
+  crowded.add_mask(base)
+  is_nested = each(false, true)
+  place = if is_nested {
+    Place.inside(crowded.add_group(place: :clipped_to(base)))
+  } else {
+    Place.clipped_to(base)
+  }
+
+  crowded.move(group, place)
+  for id in [group, base] {
+    for restyling in Restyling.all {
+      tasks.isolated(limits: brief, () => {
+        var stack = copy crowded
+        restyle(edit stack, id, restyling)
+        expect stack.undo()
+      })
+    }
+  }
 }
