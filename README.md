@@ -114,7 +114,8 @@ lanes.
 - The composites of groups, of bases with their clipped layers, and of what's beneath the layer
   that's being edited, are kept. There are at most 16 of them, each no larger than the picture.
 - An edit to a clipped layer recomposites only where its base has paint, and nothing while the base
-  is hidden.
+  is hidden. Restyling a clipped group takes time in step with its layers and its base's: under
+  10 ms with 1,000 in each, on a canvas of 1000 by 700 (bench/large_groups.stet).
 - A stroke paints in place, and its undo keeps just the blocks that it changed.
 
 bench/sitting.stet plays an artist's sitting at a 3000 by 2000 painting of thirty partly covered

@@ -1,6 +1,7 @@
 // Every edit to the layers, as data. Applying one returns its inverse, so edits, undo and redo all
 // take the same path, and nothing is ever recomputed to bring it back.
 
+import ./geometry { Cell }
 import ./layer { Layer, Settings, are_same }
 import ./outline {
   Slot, bases_around, branch_at, can_paste, cut, is_outline, is_pasted, paste, reaches_picture,
@@ -175,12 +176,7 @@ fn mark_layer(layers: [Layer], at: Size, edit picture: Picture) {
   groups = picture.spans.groups_affected(layers, at)
   if not reaches_picture(layers, at) { return }
   marker = Marker(layers, at, groups)
-  for shown in shape_of(layers, at) {
-    pixels = layers[shown].pixels else continue
-    for cell, tile in pixels.tiles {
-      marker.mark(Damage { cell, rows: tile.rows, blocks: tile.painted }, edit picture)
-    }
-  }
+  for _, paint in paint_of(layers, shape_of(layers, at)) { marker.mark(paint, edit picture) }
 }
 
 pub fn mark_pixels(layers: [Layer], at: Size, changed: [Damage], edit picture: Picture) {
@@ -196,17 +192,36 @@ pub fn mark_under_mask(layers: [Layer], at: Size, changed: [Damage], edit pictur
   picture.spans.note_edit(at)
   groups = picture.spans.groups_affected(layers, at)
   if changed.is_empty() or not reaches_picture(layers, at) { return }
-  marker = Marker(layers, at, groups)
-  for shown in shape_of(layers, at) {
-    pixels = layers[shown].pixels else continue
-    for damage in changed {
-      tile = pixels.tiles.get(damage.cell) else continue
-      marker.mark(
-        Damage { ..damage, rows: damage.rows & tile.rows, blocks: damage.blocks & tile.painted },
-        edit picture,
-      )
+  (marker, shape) = (Marker(layers, at, groups), shape_of(layers, at))
+  for damage in changed { marker.mark(on_paint(layers, shape, damage), edit picture) }
+}
+
+// Where any of the layers at some positions has paint.
+fn paint_of(layers: [Layer], shape: [Size]) -> Map<Cell, Damage> {
+  var paint = Map<Cell, Damage>()
+  for at in shape {
+    pixels = layers[at].pixels else continue
+    for cell, tile in pixels.tiles {
+      edit painted = paint.get_or_insert(cell, Damage { cell })
+      painted.rows |= tile.rows
+      painted.blocks |= tile.painted
     }
   }
+
+  paint
+}
+
+// The part of some damage where any of those layers has paint.
+fn on_paint(layers: [Layer], shape: [Size], damage: Damage) -> Damage {
+  var part = Damage { cell: damage.cell }
+  for at in shape {
+    if part == damage { break }
+    tile = layers[at].pixels?.tiles.get(damage.cell) else continue
+    part.rows |= damage.rows & tile.rows
+    part.blocks |= damage.blocks & tile.painted
+  }
+
+  part
 }
 
 // Marks an edit to one layer, which is in `groups`. It only shows within each of `shapes`, which
@@ -217,19 +232,11 @@ fn Marker.new(layers: [Layer], at: Size, groups: Groups) -> Marker {
   Marker { layers, groups, shapes: bases_around(layers, at).map(base => shape_of(layers, base)) }
 }
 
+// This may look at every layer of those shapes, so call it for each cell, and not for each tile of
+// each layer.
 fn Marker.mark(self, damage: Damage, edit picture: Picture) {
   var shown = damage
-  for shape in @shapes {
-    var painted = Damage { cell: damage.cell }
-    for at in shape {
-      tile = @layers[at].pixels?.tiles.get(damage.cell) else continue
-      painted.rows |= tile.rows
-      painted.blocks |= tile.painted
-    }
-
-    shown.rows &= painted.rows
-    shown.blocks &= painted.blocks
-  }
+  for shape in @shapes { shown = on_paint(@layers, shape, shown) }
 
   // A clipped group changes even where that doesn't show, and its base may be painted there later.
   if shown != damage { picture.outdate_groups(damage.cell, damage.blocks, @groups) }
