@@ -1,12 +1,7 @@
 # Notes
 
 ## Open questions about the spec
-- The ticket on inverting says that each color becomes "255 minus what it was", and all its cases
-  are opaque. But pixels are premultiplied, so on any other that can break rule 6: a transparent
-  pixel would become (255, 255, 255, 0). I took the words to mean the color that a painter sees, so
-  a stored color becomes its alpha minus what it was. That's 255 minus it wherever the pixel is
-  opaque. A line's soft black edge, (0, 0, 0, 200), turns soft white, (200, 200, 200, 200), and rule
-  12 needs that to turn back to black, though 255 minus it would fit. Is that what you want?
+None.
 
 ## Rules that must always hold
 1. The picture I see is never stale. After any edits it is identical to one composited from scratch,

@@ -74,6 +74,16 @@ layers.stet describes each one. A call that can't be done fails with a `Refusal`
 - **Sizes.** A canvas's side can be up to 2^20 pixels, and a brush's radius up to 4,095. Only the
   parts that have paint take memory.
 
+## What may surprise you
+
+- Each change of a setting is a step of the history and ends the redos, even in a slider's drag, or
+  to the value that it already has.
+- An id from another stack isn't always refused. It may name a layer of this one.
+- A stroke can stop up to one gap between dabs short of its last point.
+- Very faint strokes stall short of their color, however many you draw.
+- A fill takes memory wherever it changes a layer or a mask, and flat tiles count at their full size
+  toward the history's limit.
+
 ## Clipping
 
 To shade a flat color without going over its edges, clip a layer to it.
@@ -245,6 +255,10 @@ Three limits apply throughout.
 - Brush marks are those of a plain brush, whether the pen moves, trembles or presses on one spot.
 - A tap's dot is about as large as its hardest press even if the pen trembles. A straight stroke
   whose radius grows no faster than the pen moves has only its spaced dabs.
+- A tap leaves the dot of its largest dab alone, to within one level, however often the pen reports.
+  Anywhere in a stroke, pressing harder raises a pixel just to what that dab gives alone.
+- A thin line's ink matches its width at any slope and offset, in any ink, and a taper never breaks.
+  Less flow or hardness makes it lighter.
 - A hidden or fully transparent layer or group never changes the whole picture.
 - An edit recomposites only the tiles that it touches, and none if its layer is hidden. One to a
   clipped layer recomposites none where its base has no paint, or while that's hidden.
@@ -257,10 +271,15 @@ Three limits apply throughout.
 - Erasing or inverting a large canvas costs no more than its paint, a stroke's memory doesn't grow
   with its length, and paint that's gone takes none once `refresh` has reported it and the history
   has forgotten it.
+- An edit to a large group costs no more than its layers and its base's, added together.
 - Each mode is within one level of its formula in floating point.
 
 test/six_megapixels.sh checks the picture, strokes, undo, redo, clipping and inverting on the
-generated painting, in optimized builds with and without AVX-512.
+generated painting, in optimized builds with and without AVX-512. test/large_groups.sh times large
+groups that are clipped to each other.
+
+test/release_one_pixel.sh releases a separate program that adds the package and loads a pixel.
+slow/release_every_call.sh releases one that makes every call, and has to be run by hand.
 
 Pixels and pen points are checked at run time, and refused if they're out of range. A size, a
 rectangle, a radius or a spacing outside its type's range is the caller's mistake, and panics. So
