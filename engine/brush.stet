@@ -207,7 +207,7 @@ pub fn dab_at(point: Point, brush: Brush) -> Dab {
 }
 
 fn thin_at(point: Point, radius: F64) -> Thin? {
-  if not (0.0 < radius < broad_radius) { return none }
+  if not (0.0 < radius < F64(broad_radius)) { return none }
   (x, y) = (i32(to_fine(point.x)), i32(to_fine(point.y)))
   Thin { x, y, radius: u16(to_fine(radius)), from_x: x, from_y: y }
 }

@@ -92,11 +92,8 @@ inline fn Disk.depths(self, place: Place, half: Half) -> Vector {
 pub simd fn Coverage.add(edit self, dab: Dab, brush: Brush, cell: Cell, canvas: Rect) -> Blocks {
   if dab.thin is some(thin) { return @add_thin(thin, dab.is_spaced, brush, cell, canvas) }
 
-  // The dab fades in as the depth goes from 0 to that of its solid core. The fade is at least a
-  // pixel wide, so that edges are smooth.
   reach = Stretch(u16(dab.reach()))
-  core = max(0, min(dab.radius * brush.hardness / 255, dab.radius - subpixels / 2))
-  fade = Stretch(full - reach.squared(u16(core)))
+  fade = fade_of(dab.radius, reach, subpixels, brush.hardness)
   flow = u16(brush.flow) * 257
 
   disk = Disk(dab.x, dab.y, reach, subpixels, cell, canvas)
@@ -116,7 +113,8 @@ simd fn Coverage.add_thin(
   canvas: Rect,
 ) -> Blocks {
   reach = Stretch(u16(thin.reach()))
-  fade = Stretch(full - reach.squared(u16(thin.core(brush.hardness))))
+  fade = fade_of(Int(thin.radius), reach, fine_subpixels, brush.hardness)
+  climb = Stretch(full - reach.squared(u16(thin.plateau(brush.hardness))))
   (shares, flow) = (Shares(thin, brush.hardness), u16(brush.flow) * 257)
 
   disk = Disk(thin.x, thin.y, reach, fine_subpixels, cell, canvas)
@@ -126,12 +124,19 @@ simd fn Coverage.add_thin(
     vector(k => {
       // This pass has covered no more than the share that it had a dab ago. The rest came from
       // other passes, and this one builds on them.
-      used = min(levels[k], shares.at(fade.of(earlier_depths[k])))
-      left = shares.at(fade.of(depths[k])).saturating_sub(used)
+      used = min(levels[k], shares.at(climb.of(earlier_depths[k])))
+      left = shares.at(climb.of(depths[k])).saturating_sub(used)
       usual = part_of(full - levels[k], high_product(fade.squared(depths[k]), flow))
       min(usual, min(part_of(left, flow), left))
     })
   })
+}
+
+// A dab fades in as the depth goes from 0 to that of its solid core. The fade is at least a pixel
+// wide, so that edges are smooth. The radius and the reach are in `parts` of a pixel.
+inline fn fade_of(radius: Size, reach: Stretch, parts: Int, hardness: u8) -> Stretch {
+  core = max(0, min(radius * hardness / 255, radius - parts / 2))
+  Stretch(full - reach.squared(u16(core)))
 }
 
 // This rounds up, or a faint flow would stall just short of full coverage.

@@ -8,7 +8,7 @@
 import ./pixel { full, high_product }
 
 // A dab is thin if its radius is under this many pixels.
-pub const broad_radius = 3.0
+pub const broad_radius = 3
 
 // A thin dab is measured in 256ths of a pixel, since a sixteenth is much of its width.
 pub const fine_subpixels = 256
@@ -28,12 +28,16 @@ pub data Thin { x: i32, y: i32, radius: u16, from_x: i32, from_y: i32 }
 
 pub fn Thin.reach(self) -> Size { max(min_reach, Int(@radius) + fine_subpixels / 2) }
 
-pub fn Thin.core(self, hardness: u8) -> Size {
-  max(0, Int(@radius) - fine_subpixels / 2) * hardness / 255
+// The radius within which the share is at its peak. Softness shrinks that, but less and less toward
+// the broad radius, so that a soft stroke has no seam there.
+pub fn Thin.plateau(self, hardness: u8) -> Size {
+  hard = max(0, Int(@radius) - fine_subpixels / 2)
+  broad = broad_radius * fine_subpixels
+  hard - hard * (255 - Int(hardness)) * (broad - @radius) / (255 * broad)
 }
 
-// How a pixel's share grows as the dab fades in. It rises to `peak`, along a straight line if `sag`
-// is 0, and along a cubic if that's full.
+// How a pixel's share grows from the dab's reach to its plateau. It rises to `peak`, along a
+// straight line if `sag` is 0, and along a cubic if that's full.
 pub type Shares { peak: u16, sag: u16 }
 
 pub fn Shares.new(thin: Thin, hardness: u8) -> Shares {
@@ -45,8 +49,8 @@ pub fn Shares.new(thin: Thin, hardness: u8) -> Shares {
   Shares { peak: u16(min(peak, full)), sag: u16(min(sag, full)) }
 }
 
-// `faded` runs from 0 at the dab's reach to full at its core.
-pub inline fn Shares.at(self, faded: u16) -> u16 {
-  bend = full - high_product(@sag, full - faded)
-  high_product(high_product(@peak, faded), high_product(bend, bend))
+// `climbed` runs from 0 at the dab's reach to full at its plateau.
+pub inline fn Shares.at(self, climbed: u16) -> u16 {
+  bend = full - high_product(@sag, full - climbed)
+  high_product(high_product(@peak, climbed), high_product(bend, bend))
 }

@@ -93,15 +93,20 @@ fn thin_gain(brush: Brush, dab: Thin, x: Int, y: Int, covered: Int) -> Int {
   depth = depth_at(256 * x + 128 - dab.center.0, 256 * y + 128 - dab.center.1, reach)
   if depth == 0 { return 0 }
   earlier = depth_at(256 * x + 128 - dab.from.0, 256 * y + 128 - dab.from.1, reach)
-  core_depth = 65_535 - squared(max(0, dab.radius - 128) * brush.hardness / 255, reach)
-  left = share(brush, dab, ratio(depth, core_depth))
-    - min(covered, share(brush, dab, ratio(earlier, core_depth)))
+  left = share(brush, dab, depth, reach) - min(covered, share(brush, dab, earlier, reach))
   if left <= 0 { return 0 }
-  min(gain(brush, covered, depth, core_depth), times(left, Int(brush.flow) * 257) + 1)
+  core = max(0, min(dab.radius * brush.hardness / 255, dab.radius - 128))
+  min(
+    gain(brush, covered, depth, 65_535 - squared(core, reach)),
+    times(left, Int(brush.flow) * 257) + 1,
+  )
 }
 
 // A hard line is pale if its radius is under 176, and no paler than one of 18.
-fn share(brush: Brush, dab: Thin, faded: Int) -> Int {
+fn share(brush: Brush, dab: Thin, depth: Int, reach: Int) -> Int {
+  var plateau = max(0, dab.radius - 128)
+  plateau -= plateau * (255 - Int(brush.hardness)) * (768 - dab.radius) / (255 * 768)
+  faded = ratio(depth, 65_535 - squared(plateau, reach))
   radius = max(18, dab.radius)
   peak = min(65_535, 65_535 * radius * (255 + Int(brush.hardness)) / (510 * 176))
   bend = 65_535 - times(min(65_535, 65_535 * 176 * 176 * 176 / radius.pow(3)), 65_535 - faded)

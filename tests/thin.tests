@@ -135,3 +135,12 @@ test "scribbling with a thin brush builds up to its opacity" {
   scribble = List.filled_by(600, i => Point { x: F64(i % 2 * 9), y: 4.0 + F64(i % 7) / 7.0 })
   expect amounts(brush, scribble, Rect { x: 3, y: 4, width: 3, height: 1 }) == [200, 200, 200]
 }
+
+test "a soft stroke has no seam where its radius passes 3" (seed: u32) {
+  var rng = random.new(seed)
+  brush = Brush { ..black, hardness: u8(rng.below(128)), flow: u8(rng.below(256)) }
+  line = any_line(edit rng)
+  [thin, broad] = [2.99, 3.0].map(radius => mean(line.thicknesses(Brush { ..brush, radius })))
+    else panic("there are two")
+  expect (thin - broad).abs() <= 0.25
+}
