@@ -28,6 +28,8 @@ pub fn find_overflow(rgba: [u8]) -> Size? {
     prove every index in 0..rgba.size / 4 { not overflows(rgba, index) } by {
       number = index / (batch / 4)
       prove is_premultiplied(batches[number])
+
+      // This is the same pixel, counted from the start of its batch.
       prove not overflows(batches[number], index - number * (batch / 4))
     }
 
