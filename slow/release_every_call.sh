@@ -1,6 +1,6 @@
 #!/bin/sh
 # Releases a separate program that makes every call in README.md. Run it from the package's folder.
-test/caller/release.sh "255 0 0 255, 3 layers, 20 undos, 0 redos" <<'END'
+scripts/release_caller.sh "255 0 0 255, 3 layers, 20 undos, 0 redos" <<'END'
 import paint/layers { Brush, HistoryLimit, Point, Settings, Stack, premultiply, unpremultiply }
 
 fn main() {

@@ -1,6 +1,6 @@
 #!/bin/sh
 # Releases a separate program that loads a pixel.
-test/caller/release.sh 10 <<'END'
+scripts/release_caller.sh 10 <<'END'
 import paint/layers { Stack }
 
 fn main() {
