@@ -61,6 +61,18 @@ test "bad pixels and areas are refused" {
   expect stack.pixels(id, corner) == [0, 0, 0, 0]
 }
 
+test "a call with two faults is refused for its input, before its layer or its stroke" {
+  var stack = Stack(4, 4)
+  (group, too_hard) = (stack.add_group(), Point { ..origin, pressure: 2.0 })
+  expect stack.write(group, corner, [0, 0]) fails :wrong_size(_)
+  expect stack.write_mask(group, corner, [0, 0]) fails :wrong_size(_)
+  expect stack.write(group, corner, [9, 0, 0, 8]) fails :not_premultiplied(0)
+  expect stack.stroke(group, pencil, [too_hard]) fails :bad_point(0)
+  expect stack.extend_stroke([too_hard]) fails :bad_point(0)
+  expect stack.pixels(group, Rect { ..corner, x: 4 }) fails :outside_canvas(_)
+  expect stack.undo_count() == 1
+}
+
 test "an area with no pixels on the canvas changes nothing, and an empty one reads as nothing" {
   var stack = Stack(64, 64)
   id = stack.add_layer()
@@ -98,6 +110,18 @@ test "undo and redo walk the history, and a new edit ends the redos" {
   expect stack.redo_count() == 1
   stack.write(id, corner, gray)
   expect not stack.redo() and stack.undo_count() == 3
+}
+
+test "setting what's already set is a step and ends the redos, but recomposites nothing" {
+  var stack = Stack(10, 10)
+  id = stack.add_layer()
+  stack.fill(id, stack.canvas, :color(0, 0, 0))
+  stack.set_opacity(id, 100)
+  expect stack.undo()
+  _ = stack.refresh()
+  expect stack.undo_count() == 2 and stack.redo_count() == 1
+  stack.set_opacity(id, 255)
+  expect stack.undo_count() == 3 and stack.redo_count() == 0 and stack.refresh() == []
 }
 
 test "the oldest edits are forgotten when their tiles pass the limit" {
@@ -300,6 +324,20 @@ test "editing a mask recomposites only where there's paint under it" {
   expect stack.refresh() == [Rect { x: 0, y: 0, width: 64, height: 1 }]
 }
 
+test "adding or removing a mask affects the layer's paint, and filling it as it is doesn't" {
+  var stack = Stack(128, 64)
+  id = stack.add_layer()
+  stack.fill(id, Rect { x: 70, y: 10, width: 5, height: 3 }, :color(0, 0, 0))
+  _ = stack.refresh()
+  painted_rows = Rect { x: 64, y: 10, width: 64, height: 3 }
+  stack.add_mask(id, 255)
+  expect stack.refresh() == [painted_rows]
+  stack.fill(id, stack.canvas, :mask(255))
+  expect stack.refresh() == []
+  stack.remove_mask(id)
+  expect stack.refresh() == [painted_rows]
+}
+
 const pencil = Brush { ink: :color(255, 0, 0), radius: 3.0 }
 const origin = Point { x: 0.5, y: 0.5 }
 
@@ -335,6 +373,28 @@ test "a stroke can be extended with no history" {
   stack.stroke(stack.add_layer(), pencil, [Point { x: 9.0, y: 9.0 }])
   stack.extend_stroke([origin])
   expect stack.picture(corner) == red and not stack.undo()
+}
+
+test "a stroke stops short of its last point unless a dab falls there" {
+  (end, edge) = each((50.0, 79), (50.5, 89))
+  var stack = Stack(100, 1)
+  id = stack.add_layer()
+  line = [Point { x: 40.5, y: 0.5 }, Point { x: end, y: 0.5 }]
+  stack.stroke(id, Brush { ink: :color(0, 0, 0), radius: 40.0 }, line)
+  expect stack.pixels(id, Rect { x: edge, y: 0, width: 3, height: 1 })
+    == [0, 0, 0, 255, 0, 0, 0, 65, 0, 0, 0, 0]
+}
+
+test "a faint eraser stalls before the paint is gone" {
+  var stack = Stack(1, 1)
+  id = stack.add_layer()
+  stack.fill(id, corner, :color(0, 0, 0))
+  left = List.filled_by(200, _ => {
+    stack.stroke(id, Brush { ink: :eraser, radius: 4.0, opacity: 13 }, [origin])
+    stack.pixels(id, corner)[3]
+  })
+
+  expect [left[0], left[99], left[199]] == [242, 9, 9]
 }
 
 test "a pen may go 2^21 pixels from the origin and press from 0 to 1, and no more" {

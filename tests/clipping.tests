@@ -322,3 +322,23 @@ test "what's edited on a hidden base is there when it's shown" {
   stack.set_visible(b, true)
   expect stack.picture(stack.canvas) == if is_erased { [0, 0, 0, 255] } else { [0, 255, 255, 255] }
 }
+
+test "a clipping inside a clipped group follows each edit, under the look of the outer base" {
+  var stack = Stack(1, 1)
+  filled(edit stack, Settings {}, :top, :color(200, 200, 200))
+  g = stack.add_group(Settings { mode: :multiply, opacity: 128 })
+  stack.add_mask(g, 128)
+  stack.write(stack.add_layer(place: :inside(g)), stack.canvas, [128, 0, 0, 128])
+  h = stack.add_group(place: :clipped_to(g))
+  b = stack.add_layer(place: :inside(h))
+  stack.write(b, stack.canvas, [0, 0, 128, 128])
+  c = filled(edit stack, Settings { mode: :screen }, :clipped_to(b), :color(0, 255, 0))
+  expect stack.picture(stack.canvas) == [187, 187, 187, 255]
+  stack.set_opacity(c, 128)
+  expect stack.picture(stack.canvas) == [187, 181, 187, 255]
+  stack.set_opacity(c, 64)
+  expect stack.picture(stack.canvas) == [187, 178, 187, 255]
+  stack.set_visible(b, false)
+  expect stack.picture(stack.canvas) == [200, 175, 175, 255]
+  expect stack.undo() and stack.picture(stack.canvas) == [187, 178, 187, 255]
+}

@@ -50,6 +50,41 @@ test "a gently sloping line doesn't look like rope" {
   expect_even(columns(black, line, Rect { x: 20, y: 0, width: 280, height: 40 }), 1.0)
 }
 
+test "the thinnest lines are drawn at a radius of 0.07, unless they have no pressure" {
+  (radius, pressure, expected) = each(
+    (0.001, 1.0, [u8(0), 4, 26, 4, 0]),
+    (0.07, 1.0, [u8(0), 4, 26, 4, 0]),
+    (0.1, 1.0, [u8(0), 6, 38, 6, 0]),
+    (0.07, 0.0, [u8(0), 0, 0, 0, 0]),
+  )
+
+  line = [Point { x: 2.0, y: 4.5, pressure }, Point { x: 28.0, y: 4.5, pressure }]
+  expect amounts(Brush { ..black, radius }, line, Rect { x: 15, y: 2, width: 1, height: 5 })
+    == expected
+}
+
+test "a stroke tapers from broad to thin, whether it's drawn at once or a point at a time" {
+  points = [
+    Point { x: 4.0, y: 5.5 },
+    Point { x: 34.0, y: 5.5, pressure: 0.5 },
+    Point { x: 64.0, y: 5.5, pressure: 0.0 },
+  ]
+
+  var stack = Stack(70, 11)
+  (id, first) = (stack.add_layer(), each(3, 1))
+  stack.stroke(id, Brush { ..black, radius: 5.0 }, points[..first])
+  for point in points[first..] { stack.extend_stroke([point]) }
+  for (x, expected) in [
+    (22, [u8(255), 255, 255, 255]),
+    (34, [u8(0), 253, 255, 255]),
+    (46, [u8(0), 0, 254, 255]),
+    (58, [u8(0), 0, 30, 185]),
+  ] {
+    column = stack.pixels(id, Rect { x, y: 2, width: 1, height: 4 })
+    expect column.chunks(4).map(pixel => pixel[3]) == expected
+  }
+}
+
 // Any radius under 3. Half of them are under 1, and some are at either end of the range.
 fn any_radius(edit rng: random.Rng) -> F64 {
   part = max(0.001, rng.float())
