@@ -9,7 +9,8 @@
 import ./blending { Source, blend_into_image, blend_into_tile, strength_at }
 import ./color { Color }
 import ./geometry { Cell, tile_side }
-import ./layer { Id, Layer }
+import ./layer { Layer }
+import ./nesting { Nesting }
 import ./outline { end_of, find_base }
 import ./pixel { Mode, scale }
 import ./spans { Groups, Span }
@@ -172,6 +173,11 @@ fn Step.covered_by(self, tile: Tile<4>) -> Blocks {
   @blocks & tile.opaque & (@mask?.opaque else all_blocks)
 }
 
+// The same, for the step's own paint. A group's isn't known until it's flattened.
+fn Step.covered(self) -> Blocks {
+  if @paint is :layer(tile) { @covered_by(tile) } else { 0 }
+}
+
 // The step for `blocks` of a layer, less those that its mask hides.
 fn masked_step(layer: Layer, depth: Size, paint: Paint, cell: Cell, blocks: Blocks) -> Step {
   claim result.mode == layer.settings.mode and result.depth == depth
@@ -201,20 +207,6 @@ fn masked_step(layer: Layer, depth: Size, paint: Paint, cell: Cell, blocks: Bloc
   Step { ..step, blocks: if opacity == 0 { 0 } else { blocks }, opacity }
 }
 
-// The step that blends a base with its clipped layers on it. They leave its alpha as it is, so it
-// has paint and covers `uncovered` just where it would without them.
-fn clipping_step(base: Layer, depth: Size, cell: Cell, edit uncovered: Blocks) -> Step {
-  seen = if base.shows() { uncovered } else { u64(0) }
-  sheet = base.pixels else return masked_step(base, depth, :members, cell, seen)
-  tile = sheet.tiles.get(cell) else return Step { depth, paint: :members, blocks: 0 }
-  step = masked_step(base, depth, :members, cell, seen & tile.painted)
-  uncovered &= ~step.covered_by(tile)
-  step
-}
-
-// A base whose branch `plan` is partway through.
-type Clipping { base: Id, end: Size }
-
 // Lists the work from the top down, leaving out the blocks that are transparent, masked, covered
 // or already kept. Most of the time goes in fetching blocks from memory, and these are never
 // fetched.
@@ -225,80 +217,103 @@ fn plan(
   blocks: Blocks,
   edit kept: List<Kept>,
 ) -> List<Step> {
-  var steps = List<Step>()
-  steps.reserve(usual_steps)
+  var planner = Planner { layers, spans, cell, nesting: Nesting(blocks) }, next: Size = 0
+  planner.steps.reserve(usual_steps)
+  while next < layers.size { next = planner.visit(next, edit kept) }
+  planner.steps
+}
 
-  // For each depth, the blocks that could still be seen of the next layer there.
-  var uncovered: List<Blocks> = [blocks]
-  var clippings = List<Clipping>(), next = 0, next_span = 0
-  while next < layers.size {
-    layer = layers[next]
-    while clippings.last() is some(clipping) and clipping.end <= next { _ = clippings.pop() }
-    depth: Size = layer.depth + clippings.size
-    new_base = if layer.base == clippings.last()?.base { none } else { layer.base }
-    uncovered.truncate(depth + 1)
-    while next_span < spans.size and spans[next_span].start < next { next_span += 1 }
+// A walk down the layers, for one cell. What it does for every layer is inlined, since most layers
+// have no paint there, and calls would be much of their cost.
+type Planner {
+  layers: [Layer],
+  // Those that the walk hasn't passed.
+  spans: [Span],
+  cell: Cell,
+  nesting: Nesting,
+  steps: List<Step> = [],
+}
 
-    // A clipping's span waits until its group has begun.
-    if spans.get(next_span) is some(span)
-        and span.start == next
-        and not (span.is_clipping and new_base is not none) {
-      next_span += 1
-      wanted = uncovered[depth]
-      if wanted != 0 {
-        at = kept.find_where(entry => entry.stamp == span.stamp) else kept.size
-        if at == kept.size { kept.push(Kept { stamp: span.stamp }) }
-        steps.push(Step { depth, paint: :kept(at), blocks: wanted })
-        uncovered[depth] &= ~kept[at].known
-      }
+// Plans all that starts at a position, from the outside in: a span, a clipping, the clipping's own
+// span, and the layer. Returns the next position that may need a step.
+inline fn Planner.visit(edit self, at: Size, edit kept: List<Kept>) -> Size {
+  layer = @layers[at]
+  @nesting.move_to(at, layer)
+  if @span_at(at, is_clipping: false) is some(span) and @reuse(span, edit kept) { return span.end }
 
-      if uncovered[depth] == 0 {
-        next = span.end
-        continue
-      }
-    }
-
-    if new_base is some(id) {
-      base = find_base(layers, next, id)
-      step = clipping_step(layers[base], depth, cell, edit uncovered[depth])
-      end = end_of(layers, base)
-      if step.blocks == 0 {
-        next = end
-        continue
-      }
-
-      steps.push(step)
-      uncovered.push(step.blocks)
-      clippings.push(Clipping { base: id, end })
-      continue
-    }
-
-    next += 1
-    is_base = clippings.last()?.base == layer.id
-    seen = if layer.shows() { uncovered[depth] } else { u64(0) }
-    if layer.pixels is some(sheet) {
-      if seen == 0 { continue }
-      tile = sheet.tiles.get(cell) else continue
-      if (seen & tile.painted) == 0 { continue }
-      step = if is_base {
-        Step { depth, paint: :layer(tile), blocks: seen & tile.painted }
-      } else {
-        masked_step(layer, depth, :layer(tile), cell, seen & tile.painted)
-      }
-
-      uncovered[depth] &= ~step.covered_by(tile)
-      if step.blocks != 0 { steps.push(step) }
-    } else {
-      step = if is_base {
-        Step { depth, paint: :members, blocks: seen }
-      } else {
-        masked_step(layer, depth, :members, cell, seen)
-      }
-
-      uncovered.push(step.blocks)
-      if step.blocks != 0 { steps.push(step) }
-    }
+  if layer.base is some(id) and @nesting.base() != id {
+    base = find_base(@layers, at, id)
+    end = end_of(@layers, base)
+    if not @open_clipping(@layers[base], end) { return end }
+    if @span_at(at, is_clipping: true) is some(span) and @reuse(span, edit kept) { return end }
   }
 
-  steps
+  @add_layer(layer)
+  at + 1
+}
+
+// The span that starts at a position and is a clipping, or the one that isn't.
+fn Planner.span_at(edit self, at: Size, is_clipping: Bool) -> Span? {
+  while @spans.first() is some(span) and span.start < at { @spans = @spans[1..] }
+  for span in @spans {
+    if span.start > at { break }
+    if span.is_clipping == is_clipping { return span }
+  }
+
+  none
+}
+
+// Adds the step for what's kept of a span. Returns false if its layers have to be planned too, for
+// some blocks that aren't known yet.
+fn Planner.reuse(edit self, span: Span, edit kept: List<Kept>) -> Bool {
+  wanted = @nesting.uncovered
+  if wanted == 0 { return true }
+  at = kept.find_where(entry => entry.stamp == span.stamp) else kept.size
+  if at == kept.size { kept.push(Kept { stamp: span.stamp }) }
+  @steps.push(Step { depth: @nesting.depth(), paint: :kept(at), blocks: wanted })
+  @nesting.cover(kept[at].known)
+  @nesting.uncovered == 0
+}
+
+// Adds the step that blends a base with its clipped layers on it, or returns false if none of that
+// can be seen. They leave its alpha as it is, so it has paint and covers just as it would alone.
+fn Planner.open_clipping(edit self, base: Layer, end: Size) -> Bool {
+  from base
+
+  step = @step_for(base) else return false
+  @steps.push(Step { ..step, paint: :members })
+  @nesting.cover(step.covered())
+  @nesting.enter_clipping(base.id, end, step.blocks)
+  true
+}
+
+inline fn Planner.add_layer(edit self, layer: Layer) {
+  from layer
+
+  step = @step_for(layer) else {
+    if layer.is_group() { @nesting.enter_group(0) }
+    return
+  }
+
+  @steps.push(step)
+  if layer.is_group() { @nesting.enter_group(step.blocks) } else { @nesting.cover(step.covered()) }
+}
+
+// The step for a layer or a group, if any of it can be seen.
+inline fn Planner.step_for(self, layer: Layer) -> Step? {
+  from layer
+
+  var blocks = @nesting.uncovered, paint: Paint = :members
+  if blocks == 0 or not layer.shows() { return none }
+  if layer.pixels is some(sheet) {
+    tile = try sheet.tiles.get(@cell)
+    (blocks, paint) = (blocks & tile.painted, :layer(tile))
+    if blocks == 0 { return none }
+  }
+
+  // A base's mode, opacity and mask are in its clipping's step, and mustn't apply twice.
+  depth = @nesting.depth()
+  if @nesting.base() == layer.id { return Step { depth, paint, blocks } }
+  step = masked_step(layer, depth, paint, @cell, blocks)
+  if step.blocks == 0 { none } else { some(step) }
 }
