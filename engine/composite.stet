@@ -257,7 +257,7 @@ fn Planner.span_at(edit self, at: Size, is_clipping: Bool) -> Span? {
   while @spans.first() is some(span) and span.start < at { @spans = @spans[1..] }
   for span in @spans {
     if span.start > at { break }
-    if span.is_clipping == is_clipping { return span }
+    if (span.kind is :clipping(_)) == is_clipping { return span }
   }
 
   none

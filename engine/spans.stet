@@ -2,8 +2,7 @@
 //
 // Each blend rounds, so the layers above an edit have to be blended again, in order. But a run that
 // ends at the bottom of its group, or of the stack, is blended onto transparency, and so depends on
-// nothing else. That's all of a group's members, or the backdrop beneath the layer being edited.
-// A base with its clipped layers counts as a group here.
+// nothing else. Such a run is a span.
 
 import ./layer { Id, Layer }
 import ./outline { bases_around, each_group_around, end_of, find_base }
@@ -12,31 +11,41 @@ import ./outline { bases_around, each_group_around, end_of, find_base }
 // afresh.
 const most_spans = 16
 
-// A set of groups, with a bit for each. Several share each bit, so it may seem to have more.
+pub type Kind =
+  // What lies beneath the layer that's being edited, or beneath a group that it's in.
+  | backdrop
+  // All the members of this group.
+  | members(Id)
+  // This base with its clipped layers.
+  | clipping(Id)
+
+// The layers from `start` up to `end`. A span keeps its stamp for as long as what was kept of it
+// can be brought up to date, and no other has it.
+pub data Span { kind: Kind, start: Size, end: Size, stamp: Int = 0 }
+
+// A set of groups and clippings, with a bit for each. Several share each bit, so it may seem to
+// have more.
 pub type Groups = u64
 
-fn flag_of(group: Id) -> Groups {
-  // A group with no bit would never be in a set, and so never go out of date.
-  claim result != 0
+// Clippings count their bits from the other end, so that one never shares with its own base. An
+// edit to a clipped layer leaves the base's members as they were.
+fn Kind.flag(self) -> Groups {
+  // A group or a clipping with no bit would never be in a set, and so never go out of date.
+  claim (result == 0) == (self is :backdrop)
 
-  u64(1) << Int(group).floor_mod(64)
+  match self {
+    :backdrop => 0
+    :members(group) => u64(1) << Int(group).floor_mod(64)
+    :clipping(base) => u64(1) << (63 - Int(base).floor_mod(64))
+  }
 }
 
-// The layers from `start` up to `end`, which are a group's members, or else a backdrop. If it
-// `is_clipping`, they're a base with its clipped layers, and `group` is the base. A span keeps its
-// stamp for as long as what was kept of it can be brought up to date, and no other has it.
-pub data Span { start: Size, end: Size, group: Id?, is_clipping: Bool = false, stamp: Int = 0 }
+pub fn Span.is_in(self, groups: Groups) -> Bool { (groups & @kind.flag()) != 0 }
 
-// A clipping has a bit apart from its base's, since an edit to a clipped layer leaves the base's
-// members as they were.
-fn Span.flag(self) -> Groups {
-  claim (result != 0) == (@group is not none)
-
-  id = @group else return 0
-  flag_of(if @is_clipping { Id(-1 - Int(id)) } else { id })
+// A backdrop has no id, but nor does it outlast a rearrangement, so its start tells it apart.
+fn Span.is_same_run(self, other: Span) -> Bool {
+  @kind == other.kind and (@kind is not :backdrop or @start == other.start)
 }
-
-pub fn Span.is_in(self, groups: Groups) -> Bool { (groups & @flag()) != 0 }
 
 pub type Spans {
   // In the order of their starts, which are only right once they've been settled.
@@ -55,21 +64,21 @@ pub fn Spans.new() -> Spans { Spans {} }
 pub fn Spans.note_edit(edit self, at: Size) {
   // A backdrop only outlasts edits to the layer that it's beneath.
   claim @focus == at
-  claim old @focus == at or every span in @chosen { span.group is not none }
+  claim old @focus == at or every span in @chosen { span.kind is not :backdrop }
 
   if @focus == at and @is_repeated { return }
   @is_repeated = @focus == at
   @focus = at
-  @forget(span => span.group is none)
+  @forget(span => span.kind is :backdrop)
 }
 
 // Has to be called when layers are added, removed or moved.
 pub fn Spans.note_rearrangement(edit self) {
   claim @focus is none and not @is_settled
-  claim every span in @chosen { span.group is not none and not span.is_clipping }
+  claim every span in @chosen { span.kind is :members(_) }
 
   (@focus, @is_repeated) = (none, false)
-  @forget(span => span.group is none or span.is_clipping)
+  @forget(span => span.kind is :backdrop | :clipping(_))
 }
 
 // The groups whose composites go out of date wherever a change to this layer marks the picture.
@@ -79,13 +88,13 @@ pub fn Spans.note_rearrangement(edit self) {
 pub fn Spans.groups_affected(edit self, layers: [Layer], at: Size) -> Groups {
   var groups: Groups = 0, is_hidden = false
   each_group_around(layers, at, group => {
-    groups |= flag_of(layers[group].id)
+    groups |= Kind.members(layers[group].id).flag()
     is_hidden = is_hidden or not layers[group].shows()
   })
 
   // No clipping outlasts a rearrangement, so their positions are right.
   for span in @chosen {
-    if span.is_clipping and span.start <= at < span.end { groups |= span.flag() }
+    if span.kind is :clipping(_) and span.start <= at < span.end { groups |= span.kind.flag() }
   }
 
   if is_hidden { @forget(span => span.is_in(groups)) }
@@ -108,31 +117,26 @@ pub fn Spans.settle(edit self, layers: [Layer]) {
   spans.truncate(most_spans)
   for at, layer in layers {
     if spans.size == most_spans { break }
-    if layer.base is some(base) and not spans.any(span => span.is_clipping and span.group == base) {
+    if layer.base is some(base) and not spans.any(span => span.kind == :clipping(base)) {
       end = end_of(layers, find_base(layers, at, base))
-      spans.push(Span { start: at, end, group: base, is_clipping: true })
+      spans.push(Span { kind: :clipping(base), start: at, end })
     }
 
     if spans.size == most_spans { break }
     if layer.is_group()
         and layers.get(at + 2) is some(second)
         and min(layers[at + 1].depth, second.depth) > layer.depth {
-      spans.push(Span { start: at + 1, end: end_of(layers, at), group: layer.id })
+      spans.push(Span { kind: :members(layer.id), start: at + 1, end: end_of(layers, at) })
     }
   }
 
   for edit span in spans {
-    same = @chosen.first_where(
-      earlier => earlier.group == span.group
-        and earlier.is_clipping == span.is_clipping
-        and (span.group is not none or earlier.start == span.start)
-    )
-    span.stamp = same?.stamp else @next_stamp
+    span.stamp = @chosen.first_where(earlier => earlier.is_same_run(span))?.stamp else @next_stamp
     @next_stamp += 1
   }
 
   // A clipping is inside any other span that starts with it.
-  spans.sort_by(span => (span.start, span.is_clipping))
+  spans.sort_by(span => (span.start, span.kind is :clipping(_)))
   @chosen = spans
 }
 
@@ -143,7 +147,7 @@ fn backdrops(layers: [Layer], at: Size) -> List<Span> {
   base_ends = bases_around(layers, at).map(base => end_of(layers, base))
   for end in start + 1..=layers.size {
     if end == layers.size or layers[end].depth < layers[start].depth or base_ends.has(end) {
-      runs.push(Span { start, end, group: none })
+      runs.push(Span { kind: :backdrop, start, end })
       start = end
     }
   }

@@ -59,12 +59,12 @@ test "nor are more backdrops kept, in a deep nest of groups" {
 test "each backdrop keeps its own stamp when the spans are chosen again" {
   var layers = outline([0, 1, 1, 1, 0, 0]), spans = Spans()
   for _ in 0..2 { _ = spans.after_edit(layers, 1) }
-  backdrops_before = spans.chosen.filter(span => span.group is none)
+  backdrops_before = spans.chosen.filter(span => span.kind is :backdrop)
   layers[0].settings.is_visible = false
   _ = spans.groups_affected(layers, 1)
   spans.settle(layers)
   expect backdrops_before.size == 2
-  expect spans.chosen.filter(span => span.group is none) == backdrops_before
+  expect spans.chosen.filter(span => span.kind is :backdrop) == backdrops_before
 }
 
 test "a base is kept with its clipped layers, and a backdrop among them ends at the base" {
