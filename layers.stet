@@ -9,10 +9,11 @@ part proofs/layers
 
 import ./engine/brush
 import ./engine/alpha { find_overflow }
-import ./engine/change { Change, apply, mark_pixels, mark_under_mask }
+import ./engine/change { Change, apply }
 import ./engine/geometry
 import ./engine/history { History, Version }
 import ./engine/layer { Layer, are_same }
+import ./engine/marking { mark }
 import ./engine/outline { Slot, end_of, is_outline, slot_of, start_of }
 import ./engine/picture { Picture }
 import ./engine/pixel
@@ -582,7 +583,8 @@ fn Stack.commit(edit self, take change: Change) {
   @history.record(apply(change, edit @layers, edit @composited), before)
 }
 
-// Carries on the open stroke. An edit that took away its layer or mask would have ended it.
+// Carries on the open stroke. An edit that took away its layer or mask would have ended it. A
+// stroke paints in place and not through `apply`, so this notes and marks the edit as that would.
 fn Stack.draw(edit self, points: [Point]) {
   proved require points.all(point => point.is_valid())
   claim @history.keeps_latest_of((old @history).past()) and @history.redo_count() == 0
@@ -595,13 +597,15 @@ fn Stack.draw(edit self, points: [Point]) {
     :on_pixels(at, stroke) => {
       edit pixels = @layers[at].pixels else panic("the stroke's layer is gone")
       changed = stroke.draw(edit pixels, @canvas, points)
-      mark_pixels(@layers, at, changed, edit @composited)
+      @composited.spans.note_edit(at)
+      mark(@layers, at, :pixels(changed), edit @composited)
       @history.resize_latest(stroke.bytes)
     }
     :on_mask(at, stroke) => {
       edit levels = @layers[at].mask else panic("the stroke's mask is gone")
       changed = stroke.draw(edit levels, @canvas, points)
-      mark_under_mask(@layers, at, changed, edit @composited)
+      @composited.spans.note_edit(at)
+      mark(@layers, at, :mask_levels(changed), edit @composited)
       @history.resize_latest(stroke.bytes)
     }
   }

@@ -220,11 +220,11 @@ pub fn each_group_around(layers: [Layer], at: Size, visit: fn(Size)) {
   }
 }
 
-// Whether a layer shows, along with every group that it's in.
-pub fn reaches_picture(layers: [Layer], at: Size) -> Bool {
-  var shows = layers[at].shows()
-  each_group_around(layers, at, group => { shows = shows and layers[group].shows() })
-  shows
+// Whether any group that a layer is in doesn't show.
+pub fn is_in_hidden_group(layers: [Layer], at: Size) -> Bool {
+  var is_hidden = false
+  each_group_around(layers, at, group => { is_hidden = is_hidden or not layers[group].shows() })
+  is_hidden
 }
 
 // The positions of the layers that give a layer or a group its shape. That leaves out what's

@@ -81,24 +81,24 @@ pub fn Spans.note_rearrangement(edit self) {
   @forget(span => span.kind is :backdrop | :clipping(_))
 }
 
-// The groups whose composites go out of date wherever a change to this layer marks the picture.
-// Nothing is marked from inside a hidden group, so there they're forgotten instead. A hidden base
-// with pixels needs no such care: its clipping is only used where it has paint, and showing it
-// marks all of that.
-pub fn Spans.groups_affected(edit self, layers: [Layer], at: Size) -> Groups {
-  var groups: Groups = 0, is_hidden = false
-  each_group_around(layers, at, group => {
-    groups |= Kind.members(layers[group].id).flag()
-    is_hidden = is_hidden or not layers[group].shows()
-  })
+// The groups and the chosen clippings that a layer is in. Their composites go out of date wherever
+// it changes.
+pub fn Spans.groups_around(self, layers: [Layer], at: Size) -> Groups {
+  var groups: Groups = 0
+  each_group_around(layers, at, group => { groups |= Kind.members(layers[group].id).flag() })
 
   // No clipping outlasts a rearrangement, so their positions are right.
   for span in @chosen {
     if span.kind is :clipping(_) and span.start <= at < span.end { groups |= span.kind.flag() }
   }
 
-  if is_hidden { @forget(span => span.is_in(groups)) }
   groups
+}
+
+// Forgets the spans of those groups and clippings, so that their composites start afresh.
+pub fn Spans.forget_around(edit self, layers: [Layer], at: Size) {
+  groups = @groups_around(layers, at)
+  @forget(span => span.is_in(groups))
 }
 
 fn Spans.forget(edit self, is_outdated: fn(Span) -> Bool) {

@@ -1,4 +1,6 @@
 import ./layer { Id, Settings }
+import ./marking { Extent, mark }
+import ./picture { Picture }
 import ./sheet { Sheet }
 
 // A layer is a group if the next one is deeper.
@@ -31,15 +33,17 @@ test "groups are kept, and the backdrops too once a layer is edited again" {
 }
 
 test "an edit affects the groups that it's in, which start afresh if they're hidden" {
-  var layers = outline([0, 1, 1, 0, 1, 1]), spans = Spans()
-  spans.settle(layers)
-  before = spans.chosen
-  groups = spans.groups_affected(layers, 4)
-  expect before.map(span => span.is_in(groups)) == [false, true] and spans.chosen == before
+  var layers = outline([0, 1, 1, 0, 1, 1]), picture = Picture()
+  picture.spans.settle(layers)
+  before = picture.spans.chosen
+  groups = picture.spans.groups_around(layers, 4)
+  mark(layers, 4, :whole, edit picture)
+  expect before.map(span => span.is_in(groups)) == [false, true] and picture.spans.chosen == before
   layers[3].settings.is_visible = false
-  _ = spans.groups_affected(layers, 4)
-  spans.settle(layers)
-  expect spans.chosen[0] == before[0] and spans.chosen[1].stamp != before[1].stamp
+  mark(layers, 4, each(Extent.whole, :pixels([]), :mask_levels([])), edit picture)
+  picture.spans.settle(layers)
+  after = picture.spans.chosen
+  expect after[0] == before[0] and after[1].stamp != before[1].stamp
 }
 
 test "only so many spans are kept" {
@@ -57,11 +61,11 @@ test "nor are more backdrops kept, in a deep nest of groups" {
 }
 
 test "each backdrop keeps its own stamp when the spans are chosen again" {
-  var layers = outline([0, 1, 1, 1, 0, 0]), spans = Spans()
+  layers = outline([0, 1, 1, 1, 0, 0])
+  var spans = Spans()
   for _ in 0..2 { _ = spans.after_edit(layers, 1) }
   backdrops_before = spans.chosen.filter(span => span.kind is :backdrop)
-  layers[0].settings.is_visible = false
-  _ = spans.groups_affected(layers, 1)
+  spans.forget_around(layers, 1)
   spans.settle(layers)
   expect backdrops_before.size == 2
   expect spans.chosen.filter(span => span.kind is :backdrop) == backdrops_before
@@ -81,7 +85,7 @@ test "an edit to a clipped layer doesn't affect the members of its base" {
   layers[1].base = Id(2)
   expect spans.after_edit(layers, 0) == [(1, 5), (3, 5)]
   for (at, expected) in [(0, [false, false]), (1, [true, false]), (3, [true, true])] {
-    groups = spans.groups_affected(layers, at)
+    groups = spans.groups_around(layers, at)
     expect spans.chosen.map(span => span.is_in(groups)) == expected
   }
 }
