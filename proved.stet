@@ -1,6 +1,6 @@
 // Laws that tie the engine to the plain version in tests/, and laws about a pen on one spot.
 
-import ./engine/brush { Brush, Dab, Pen, Point, dab_at }
+import ./engine/brush { Brush, Circle, Dab, Pen, Point, dab_at }
 import ./engine/color { Color, strength_of }
 import ./engine/pixel { Mode, blend, blend_atop, over, quotient, scale }
 import ./tests/plain_pixel { Pixel, mixed, nearest }
@@ -108,22 +108,26 @@ pub fn tap_makes_its_dot(brush: Brush, spot: Point, pressures: [F64], most: Size
   proved require spot.is_valid() and every pressure in pressures { 0.0 <= pressure <= 1.0 }
   claim result
 
-  var pen = Pen(), dabs = List<Dab>(), hardest = dab_at(spot, brush)
+  var pen = Pen(), dabs = List<Dab>(), hardest = dab_at(spot, brush).circle()
   _ = pen.move_to(spot, brush, edit dabs, most)
   for pressure in pressures {
     invariant pen.last is some(last) and last.x == spot.x and last.y == spot.y
-    invariant is_nearly(pen.latest, hardest)
-    invariant if dabs.last() is some(dot) { pen.latest == dot } else { pen.latest.radius == 0 }
+    invariant is_nearly(pen.latest.circle(), hardest)
+    invariant if dabs.last() is some(dot) {
+      identical(pen.latest, dot)
+    } else {
+      pen.latest.circle().radius == 0
+    }
 
     point = Point { ..spot, pressure }
     _ = pen.move_to(point, brush, edit dabs, most)
-    hardest.radius = max(hardest.radius, dab_at(point, brush).radius)
+    hardest.radius = max(hardest.radius, dab_at(point, brush).circle().radius)
   }
 
-  is_nearly(dabs.last() else Dab { ..hardest, radius: 0 }, hardest)
+  is_nearly(dabs.last()?.circle() else Circle { ..hardest, radius: 0 }, hardest)
 }
 
-fn is_nearly(dot: Dab, press: Dab) -> Bool {
+fn is_nearly(dot: Circle, press: Circle) -> Bool {
   dot.x == press.x and dot.y == press.y and 0 <= press.radius - dot.radius < 4
 }
 
@@ -139,7 +143,7 @@ pub fn resting_adds_no_ink(
   proved require spot.is_valid() and every pressure in pressures { 0.0 <= pressure <= 1.0 }
   claim result
 
-  var dabs = List<Dab>(), hardest = dab_at(spot, brush)
+  var dabs = List<Dab>(), hardest = dab_at(spot, brush).circle()
   spec center = hardest
   while not pen.move_to(spot, brush, edit dabs, most) {
     decreases pen.steps_left()
@@ -148,11 +152,11 @@ pub fn resting_adds_no_ink(
   for pressure in pressures {
     invariant pen.last is some(last) and last.x == spot.x and last.y == spot.y
     invariant hardest.x == center.x and hardest.y == center.y
-    invariant not hardest.outgrows(pen.latest)
+    invariant not hardest.outgrows(pen.latest.circle())
 
     point = Point { ..spot, pressure }
-    (press, count) = (dab_at(point, brush), dabs.size)
-    proof larger_outgrows_too(press, hardest, pen.latest)
+    (press, count) = (dab_at(point, brush).circle(), dabs.size)
+    proof larger_outgrows_too(press, hardest, pen.latest.circle())
     _ = pen.move_to(point, brush, edit dabs, most)
     if press.radius <= hardest.radius and dabs.size > count { return false }
     hardest.radius = max(hardest.radius, press.radius)
@@ -161,7 +165,7 @@ pub fn resting_adds_no_ink(
   true
 }
 
-proof fn larger_outgrows_too(small: Dab, large: Dab, other: Dab) {
+proof fn larger_outgrows_too(small: Circle, large: Circle, other: Circle) {
   require small.x == large.x, small.y == large.y
   claim if small.radius <= large.radius and small.outgrows(other) { large.outgrows(other) }
 }

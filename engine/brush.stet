@@ -1,9 +1,9 @@
 // Turns a pen's path into a row of round dabs.
 
 import ./geometry { Rect, max_side }
-import ./thin { Thin, broad_radius, fine_subpixels }
+import ./thin { Thin, broad_radius, fine_subpixels, thin_reach }
 
-// A dab's center and radius are in sixteenths of a pixel.
+// A circle's center and radius are in sixteenths of a pixel.
 pub const subpixels = 16
 
 // Dabs that were closer than this many pixels would cost more without looking smoother.
@@ -41,35 +41,94 @@ pub fn Point.is_valid(self) -> Bool {
   @x.abs() <= furthest and @y.abs() <= furthest and 0.0 <= @pressure <= 1.0
 }
 
-// A spaced dab builds on the stroke's coverage. A point's own only raises that to what it would
-// give alone, since how many of those there are depends on how often the pen reports.
-pub data Dab { x: Int, y: Int, radius: Size, is_spaced: Bool = false, thin: Thin? = none }
-
-// Only a dab with no pressure at all leaves no mark.
-pub fn Dab.shows(self) -> Bool { @radius > 0 or @thin is not none }
-
-// A dab's soft edge straddles its radius, so it reaches half a pixel further. A thin one's center
-// may also be a little off the nearest sixteenth.
-pub fn Dab.reach(self) -> Size {
-  thin = @thin else return @radius + subpixels / 2
-  (thin.reach() * subpixels).ceil_div(fine_subpixels) + 1
+// One round mark, in pixels and before any rounding. Its `circle` decides where the pen's next dab
+// goes and which tiles it reaches, and its `shape` decides what's drawn there.
+pub data Dab {
+  x: F64,
+  y: F64,
+  radius: F64,
+  // A spaced dab builds on the stroke's coverage. A point's own only raises that to what it would
+  // give alone, since how many of those there are depends on how often the pen reports.
+  is_spaced: Bool = false,
+  // The center of the thin dab that this one is spaced from, if there is one.
+  from: (F64, F64)? = none,
 }
+
+// A dab, rounded to sixteenths of a pixel. A thin one's radius may come to 0.
+pub data Circle { x: Int, y: Int, radius: Size }
+
+// A broad dab is drawn as its circle, and a thin one more finely.
+pub type Shape = broad(Circle) | thin(Thin)
+
+pub fn dab_at(point: Point, brush: Brush) -> Dab {
+  Dab { x: point.x, y: point.y, radius: brush.radius * point.pressure }
+}
+
+fn spaced_dab_at(point: Point, brush: Brush, latest: Dab) -> Dab {
+  from = if latest.is_thin() { some((latest.x, latest.y)) } else { none }
+  Dab { ..dab_at(point, brush), is_spaced: true, from }
+}
+
+pub fn Dab.shows(self) -> Bool { @radius > 0.0 }
+
+fn Dab.is_thin(self) -> Bool { @shows() and @radius < F64(broad_radius) }
+
+pub fn Dab.circle(self) -> Circle {
+  Circle {
+    x: in_parts(@x, subpixels),
+    y: in_parts(@y, subpixels),
+    radius: in_parts(@radius, subpixels),
+  }
+}
+
+pub fn Dab.shape(self) -> Shape {
+  if not @is_thin() { return :broad(@circle()) }
+
+  // The first thin dab of a pass is measured from its own center.
+  (from_x, from_y) = @from else (@x, @y)
+  :thin(Thin {
+    x: i32(in_parts(@x, fine_subpixels)),
+    y: i32(in_parts(@y, fine_subpixels)),
+    radius: u16(in_parts(@radius, fine_subpixels)),
+    from_x: i32(in_parts(from_x, fine_subpixels)),
+    from_y: i32(in_parts(from_y, fine_subpixels)),
+  })
+}
+
+// The nearest whole number of `parts` of a pixel.
+fn in_parts(pixels: F64, parts: Int) -> Int {
+  (pixels * F64(parts)).round().to_int() else panic("points and radii have a range")
+}
+
+// A broad dab's soft edge straddles its radius, so it reaches half a pixel further.
+pub fn Circle.reach(self) -> Size { @radius + subpixels / 2 }
 
 // The pixels of the canvas that a dab might touch.
 pub fn Dab.bounds(self, canvas: Rect) -> Rect? {
-  left = max(0, (@x - @reach()).floor_div(subpixels))
-  top = max(0, (@y - @reach()).floor_div(subpixels))
-  right = min(canvas.width, (@x + @reach()).ceil_div(subpixels))
-  bottom = min(canvas.height, (@y + @reach()).ceil_div(subpixels))
+  circle = @circle()
+
+  // A thin dab's center may be a little off the nearest sixteenth.
+  reach = if @is_thin() {
+    (thin_reach(in_parts(@radius, fine_subpixels)) * subpixels).ceil_div(fine_subpixels) + 1
+  } else {
+    circle.reach()
+  }
+
+  left = max(0, (circle.x - reach).floor_div(subpixels))
+  top = max(0, (circle.y - reach).floor_div(subpixels))
+  right = min(canvas.width, (circle.x + reach).ceil_div(subpixels))
+  bottom = min(canvas.height, (circle.y + reach).ceil_div(subpixels))
   if left >= right or top >= bottom { return none }
   Rect { x: left, y: top, width: right - left, height: bottom - top }
 }
 
-// Whether a dab encloses another with `min_growth` to spare.
-pub fn Dab.outgrows(self, other: Dab) -> Bool {
+// Whether a circle encloses another with `min_growth` to spare.
+pub fn Circle.outgrows(self, other: Circle) -> Bool {
   (dx, dy, room) = (@x - other.x, @y - other.y, @radius - other.radius - min_growth)
   room >= 0 and dx * dx + dy * dy <= room * room
 }
+
+fn Dab.outgrows(self, other: Dab) -> Bool { @circle().outgrows(other.circle()) }
 
 // No line between valid points is longer than this many pixels, or has more steps than this.
 const longest_line = 6e6
@@ -80,7 +139,7 @@ pub type Pen {
   pub readonly last: Point? = none,
   until_dab: F64 = 0.0,
   // The stroke's latest dab, even if it left no mark.
-  pub readonly latest: Dab = Dab { x: 0, y: 0, radius: 0 },
+  pub readonly latest: Dab = Dab { x: 0.0, y: 0.0, radius: 0.0 },
   // How many steps it has taken along that line.
   steps: ProofOnly<Int> = proof_only(0),
 }
@@ -112,12 +171,12 @@ pub fn Pen.move_to(edit self, to: Point, brush: Brush, edit dabs: List<Dab>, mos
   claim if (old self).is_at(to) {
     is_added = old @last is none or own.outgrows(old @latest)
     result
-      and @latest == (if is_added { own } else { old @latest })
-      and dabs == if is_added and own.shows() { old dabs + [own] } else { old dabs }
+      and identical(@latest, if is_added { own } else { old @latest })
+      and identical(dabs, if is_added and own.shows() { old dabs + [own] } else { old dabs })
   }
 
   from = @last else {
-    until_dab = add_dab(to, brush, edit @latest, edit dabs)
+    until_dab = add_dab(dab_at(to, brush), brush, edit @latest, edit dabs)
     self = Pen { last: to, until_dab, latest: @latest }
     return true
   }
@@ -125,7 +184,7 @@ pub fn Pen.move_to(edit self, to: Point, brush: Brush, edit dabs: List<Dab>, mos
   (dx, dy) = (to.x - from.x, to.y - from.y)
   length = distance(from, to)
   while @until_dab <= length {
-    invariant if (old self).is_at(to) { identical(self, old self) and dabs == old dabs }
+    invariant if (old self).is_at(to) { identical(self, old self) and identical(dabs, old dabs) }
     invariant @until_dab > 0.0
     invariant old @steps <= @steps <= most_steps and @until_dab >= F64(@steps) * 0.2
 
@@ -136,7 +195,7 @@ pub fn Pen.move_to(edit self, to: Point, brush: Brush, edit dabs: List<Dab>, mos
     part = @until_dab / length
     pressure = from.pressure + (to.pressure - from.pressure) * part
     point = Point { x: from.x + dx * part, y: from.y + dy * part, pressure }
-    gap = add_dab(point, brush, edit @latest, edit dabs, is_spaced: true)
+    gap = add_dab(spaced_dab_at(point, brush, @latest), brush, edit @latest, edit dabs)
     proof gap_makes_headway(@until_dab, gap, @steps)
     @until_dab += gap
     @steps = proof_only(@steps + 1)
@@ -144,7 +203,7 @@ pub fn Pen.move_to(edit self, to: Point, brush: Brush, edit dabs: List<Dab>, mos
   }
 
   until_dab = if dab_at(to, brush).outgrows(@latest) {
-    add_dab(to, brush, edit @latest, edit dabs)
+    add_dab(dab_at(to, brush), brush, edit @latest, edit dabs)
   } else {
     @until_dab - length
   }
@@ -170,50 +229,16 @@ proof fn gap_makes_headway(along: F64, gap: F64, steps: Int) {
 }
 
 // Adds one dab, unless it would leave no mark, and returns the distance to the next.
-fn add_dab(
-  point: Point,
-  brush: Brush,
-  edit latest: Dab,
-  edit dabs: List<Dab>,
-  is_spaced: Bool = false,
-) -> F64 {
+fn add_dab(dab: Dab, brush: Brush, edit latest: Dab, edit dabs: List<Dab>) -> F64 {
+  latest = dab
+  if dab.shows() { dabs.push(dab) }
+  gap_after(dab.radius, brush.spacing)
+}
+
+// A dab whose circle has no radius is followed by the least gap, however wide the spacing is.
+fn gap_after(radius: F64, spacing: Spacing) -> F64 {
   claim result >= min_gap
 
-  dab = dab_at(point, brush)
-  latest = if is_spaced { dab.spaced_from(latest) } else { dab }
-  if latest.shows() { dabs.push(latest) }
-  if latest.radius == 0 { return min_gap }
-  gap = brush.spacing * (brush.radius * point.pressure)
-  if gap > min_gap { gap } else { min_gap }
-}
-
-fn Dab.spaced_from(self, latest: Dab) -> Dab {
-  var spaced = Dab { ..self, is_spaced: true }
-  if @thin is some(own) and latest.thin is some(from) {
-    spaced.thin = Thin { ..own, from_x: from.x, from_y: from.y }
-  }
-
-  spaced
-}
-
-pub fn dab_at(point: Point, brush: Brush) -> Dab {
-  radius = brush.radius * point.pressure
-  Dab {
-    x: to_subpixels(point.x),
-    y: to_subpixels(point.y),
-    radius: to_subpixels(radius),
-    thin: thin_at(point, radius),
-  }
-}
-
-fn thin_at(point: Point, radius: F64) -> Thin? {
-  if not (0.0 < radius < F64(broad_radius)) { return none }
-  (x, y) = (i32(to_fine(point.x)), i32(to_fine(point.y)))
-  Thin { x, y, radius: u16(to_fine(radius)), from_x: x, from_y: y }
-}
-
-fn to_fine(pixels: F64) -> Int { to_subpixels(pixels * F64(fine_subpixels / subpixels)) }
-
-fn to_subpixels(pixels: F64) -> Int {
-  (pixels * F64(subpixels)).round().to_int() else panic("points and radii have a range")
+  gap = spacing * radius
+  if gap > min_gap and radius * F64(subpixels) >= 0.5 { gap } else { min_gap }
 }

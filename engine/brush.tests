@@ -9,7 +9,7 @@ fn dabs(brush: Brush, points: [Point]) -> List<(Int, Int, Int)> {
     while not pen.move_to(point, brush, edit made, most) {}
   }
 
-  made.map(dab => (dab.x, dab.y, Int(dab.radius)))
+  made.map(dab => dab.circle()).map(circle => (circle.x, circle.y, Int(circle.radius)))
 }
 
 const wide = Brush { ink: :eraser, radius: 4.0, spacing: 0.5 }
@@ -47,8 +47,14 @@ test "a point has to be a number in range" {
 
 test "a dab's bounds are cut to the canvas" {
   canvas = Rect { x: 0, y: 0, width: 10, height: 10 }
-  expect Dab { x: 0, y: 150, radius: 32 }.bounds(canvas) == Rect { x: 0, y: 6, width: 3, height: 4 }
-  expect Dab { x: -40, y: 0, radius: 32 }.bounds(canvas) is none
+  for (radius, expected) in [
+    (2.0, Rect { x: 0, y: 6, width: 3, height: 4 }),
+    (3.0, Rect { x: 0, y: 5, width: 4, height: 5 }),
+  ] {
+    expect Dab { x: 0.0, y: 9.375, radius }.bounds(canvas) == expected
+  }
+
+  expect Dab { x: -3.5, y: 0.0, radius: 3.0 }.bounds(canvas) is none
 }
 
 fn tap(pressures: [F64]) -> List<Point> {

@@ -8,10 +8,10 @@ import ./block {
   Block, Half, Lane, is_color, is_premultiplied, level_at, Vector, block_height, block_width, lanes,
   narrow, vector, widen,
 }
-import ./brush { Brush, Dab, subpixels }
+import ./brush { Brush, Circle, Dab, subpixels }
 import ./geometry { Cell, Rect, tile_side }
 import ./pixel { full, high_product, mix }
-import ./thin { Shares, Thin, fine_subpixels }
+import ./thin { Shares, Thin, fine_subpixels, thin_reach }
 import ./tile { Blocks, Place, bands, bit, blocks_across, places_in }
 
 // From this level on, a pixel gets the brush's whole opacity.
@@ -89,15 +89,28 @@ inline fn Disk.depths(self, place: Place, half: Half) -> Vector {
 }
 
 // Adds a dab that overlaps this tile, and returns the blocks that it may have touched.
-pub simd fn Coverage.add(edit self, dab: Dab, brush: Brush, cell: Cell, canvas: Rect) -> Blocks {
-  if dab.thin is some(thin) { return @add_thin(thin, dab.is_spaced, brush, cell, canvas) }
+pub fn Coverage.add(edit self, dab: Dab, brush: Brush, cell: Cell, canvas: Rect) -> Blocks {
+  match dab.shape() {
+    :broad(circle) => @add_broad(circle, dab.is_spaced, brush, cell, canvas)
+    :thin(thin) => @add_thin(thin, dab.is_spaced, brush, cell, canvas)
+  }
+}
 
-  reach = Stretch(u16(dab.reach()))
-  fade = fade_of(dab.radius, reach, subpixels, brush.hardness)
+// A broad dab is solid at its core, and fades out from there to its reach.
+simd fn Coverage.add_broad(
+  edit self,
+  circle: Circle,
+  is_spaced: Bool,
+  brush: Brush,
+  cell: Cell,
+  canvas: Rect,
+) -> Blocks {
+  reach = Stretch(u16(circle.reach()))
+  fade = fade_of(circle.radius, reach, subpixels, brush.hardness)
   flow = u16(brush.flow) * 257
 
-  disk = Disk(dab.x, dab.y, reach, subpixels, cell, canvas)
-  @raise(disk.blocks(), dab.is_spaced, (place, half, levels) => {
+  disk = Disk(circle.x, circle.y, reach, subpixels, cell, canvas)
+  @raise(disk.blocks(), is_spaced, (place, half, levels) => {
     depths = disk.depths(place, half)
     vector(k => part_of(full - levels[k], high_product(fade.squared(depths[k]), flow)))
   })
@@ -112,7 +125,7 @@ simd fn Coverage.add_thin(
   cell: Cell,
   canvas: Rect,
 ) -> Blocks {
-  reach = Stretch(u16(thin.reach()))
+  reach = Stretch(u16(thin_reach(thin.radius)))
   fade = fade_of(Int(thin.radius), reach, fine_subpixels, brush.hardness)
   climb = Stretch(full - reach.squared(u16(thin.plateau(brush.hardness))))
   (shares, flow) = (Shares(thin, brush.hardness), u16(brush.flow) * 257)

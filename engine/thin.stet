@@ -26,7 +26,7 @@ const solid_radius = (min_reach * 16).ceil_div(35)
 // The pen has come from `from_x` and `from_y`, where it made its last thin dab.
 pub data Thin { x: i32, y: i32, radius: u16, from_x: i32, from_y: i32 }
 
-pub fn Thin.reach(self) -> Size { max(min_reach, Int(@radius) + fine_subpixels / 2) }
+pub fn thin_reach(radius: Int) -> Size { max(min_reach, radius + fine_subpixels / 2) }
 
 // The radius within which the share is at its peak. Softness shrinks that, but less and less toward
 // the broad radius, so that a soft stroke has no seam there.
