@@ -7,7 +7,7 @@ pub module
 
 part proofs/layers
 
-import ./engine/brush
+import ./engine/brush { channels_of }
 import ./engine/alpha { find_overflow }
 import ./engine/change { Change, apply }
 import ./engine/geometry
@@ -424,11 +424,9 @@ pub fn Stack.fill(edit self, id: Id, area: Rect, ink: Ink) fails Refusal {
   }
 
   (at, inside) = (@position(id), area.overlap(@canvas))
-  @commit(match ink {
-    :color(red, green, blue) =>
-      :pixels(at, @pixels_at(at).draft_fill(inside, [red, green, blue, 255]))
-    :eraser => :pixels(at, @pixels_at(at).draft_fill(inside, [0, 0, 0, 0]))
-    :mask(level) => :mask_levels(at, @mask_at(at).draft_fill(inside, [level]))
+  @commit(match channels_of(ink) {
+    :pixel(rgba) => :pixels(at, @pixels_at(at).draft_fill(inside, rgba))
+    :level(level) => :mask_levels(at, @mask_at(at).draft_fill(inside, level))
   })
 }
 
@@ -457,11 +455,9 @@ pub fn Stack.stroke(edit self, id: Id, brush: Brush, points: [Point]) fails Refu
 
   at = @position(id)
   check_points(points)
-  open: OpenStroke = match brush.ink {
-    :color(red, green, blue) =>
-      :on_pixels(at, Stroke<4>(brush, [red, green, blue, 255], @pixels_at(at)))
-    :eraser => :on_pixels(at, Stroke<4>(brush, [0, 0, 0, 0], @pixels_at(at)))
-    :mask(level) => :on_mask(at, Stroke<1>(brush, [level], @mask_at(at)))
+  open: OpenStroke = match channels_of(brush.ink) {
+    :pixel(rgba) => :on_pixels(at, Stroke<4>(brush, rgba, @pixels_at(at)))
+    :level(level) => :on_mask(at, Stroke<1>(brush, level, @mask_at(at)))
   }
 
   // This holds the stroke's place in the history until it ends.

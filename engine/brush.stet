@@ -15,6 +15,17 @@ const min_growth = subpixels / 4
 // What a brush lays down: a color (red, green, blue), transparency, or a level on the layer's mask.
 pub type Ink = color(u8, u8, u8) | eraser | mask(u8)
 
+// An ink as it's stored: a premultiplied pixel of a layer, or a level of a mask.
+pub type Channels = pixel([u8; 4]) | level([u8; 1])
+
+pub fn channels_of(ink: Ink) -> Channels {
+  match ink {
+    :color(red, green, blue) => :pixel([red, green, blue, 255])
+    :eraser => :pixel([0, 0, 0, 0])
+    :mask(level) => :level([level])
+  }
+}
+
 // In pixels. Distances across the largest dab just fit in 16 bits.
 pub type Radius = F64 where 0.0 < it <= 4095.0
 
