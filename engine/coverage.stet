@@ -5,14 +5,14 @@
 
 import masks
 import ./block {
-  Block, Half, Lane, is_color, is_premultiplied, level_at, Vector, block_height, block_width, lanes,
-  narrow, vector, widen,
+  Block, Half, Lane, is_color, is_premultiplied, level_at, Vector, block_width, lanes, narrow,
+  vector, widen,
 }
 import ./brush { Brush, Circle, Dab, subpixels }
 import ./geometry { Cell, Rect, tile_side }
 import ./pixel { full, high_product, mix }
 import ./thin { Shares, Thin, fine_subpixels, thin_reach }
-import ./tile { Blocks, Place, bands, bit, blocks_across, places_in }
+import ./tile { Blocks, Place, blocks_across, places_in }
 
 // From this level on, a pixel gets the brush's whole opacity.
 const enough: u16 = full - 127

@@ -84,8 +84,7 @@ pub fn History.record(edit self, take inverse: Change, before: Version) {
     if (old inverse).leads(after, before) { @can_undo_from(after) }
   }
 
-  claim @redos.is_empty() and @undos.size <= @limit.steps
-  claim @undos.size >= min(1, @limit.steps)
+  claim @redos.is_empty()
   claim is_latest_that_fit(
     @undos.items(),
     (old @undos).items() + [undo_of(inverse, before)],

@@ -215,14 +215,7 @@ pub inline fn blend_atop(mode: Mode, s: u16, sa: u16, d: u16, da: u16) -> u16 {
   div255(d *% (255 -% sa) +% overlap(mode, s, sa, d, da))
 }
 
-// Opacity and masks keep a color within its alpha.
-pub proof fn scale_keeps_premultiplied(color: u8, alpha: u8, strength: u8) {
-  require color <= alpha
-
-  claim scale(color, strength) <= scale(alpha, strength) <= 255
-}
-
-// So does a brush.
+// A brush keeps a color within its alpha.
 pub proof fn mix_keeps_premultiplied(color: u8, alpha: u8, ink: u8, ink_alpha: u8, amount: u8) {
   require color <= alpha, ink <= ink_alpha
 

@@ -87,7 +87,8 @@ pub type Tile<n> {
   // The blocks that aren't fully transparent, and those that are fully opaque.
   pub readonly painted: Blocks = 0,
   pub readonly opaque: Blocks = 0,
-  // The rows that aren't fully transparent, as of the last `find_rows`.
+  // The rows that aren't fully transparent. `put` and `clear` leave these as they were, until
+  // `add_rows` or `find_rows` brings them up to date.
   pub readonly rows: Rows = 0,
   // The blocks that have a slot to themselves. A run of equal blocks shares one.
   owned: Blocks = 0,
