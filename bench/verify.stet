@@ -8,6 +8,7 @@ import random
 import ./painting
 import ../tests/plain
 import ../tests/plain_brush
+import ../tests/screen { redraw }
 
 // Comparing in bands saves holding a plain copy of all the layers at once.
 const band_height = 50
@@ -50,12 +51,6 @@ fn checksums(stack: Stack) -> List<u32> {
       of_pixels
     }
   })
-}
-
-fn redraw(edit stack: Stack, edit screen: [u8]) {
-  for area in stack.refresh() {
-    plain.paste(edit screen, stack.canvas, stack.picture(area), area, 4)
-  }
 }
 
 // Draws a stroke, at once or a move at a time, and compares a square at its middle with the plain

@@ -2,6 +2,7 @@
 
 import layers { Brush, HistoryLimit, Id, Ink, Place, Point, Rect, Settings, Stack }
 import ./plain
+import ./screen { redraw }
 
 const red = Ink.color(255, 0, 0)
 const blue = Ink.color(0, 0, 255)
@@ -194,16 +195,6 @@ test "clipped groups nest a thousand deep" {
 
 const square = Rect { x: 70, y: 70, width: 10, height: 10 }
 const square_rows = Rect { ..square, x: 64, width: 64 }
-
-// Copies what `refresh` returns to a screen.
-fn redraw(edit stack: Stack, edit screen: [u8]) -> ignorable List<Rect> {
-  areas = stack.refresh()
-  for area in areas {
-    plain.paste(edit screen, stack.canvas, stack.picture(area), area, 4)
-  }
-
-  areas
-}
 
 test "a flooded clipped layer is only recomposited where its base has paint and shows" {
   var stack = Stack(640, 640), screen = List.filled(4 * 640 * 640, u8(0))

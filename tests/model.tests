@@ -4,9 +4,11 @@ import layers {
   Brush, Entry, HistoryLimit, Id, Ink, Mode, Place, Point, Rect, Refusal, Settings, Stack,
 }
 import random
+import ./helpers { alphas }
 import ./plain_brush
 import ./plain { Node, Painting, find }
 import ./plain_history { History }
+import ./screen { redraw }
 
 // Four tiles, of which three are cut by the canvas's edges.
 const canvas = Rect { x: 0, y: 0, width: 70, height: 67 }
@@ -244,7 +246,7 @@ fn Session.stroke(edit self, id: Id) {
   first = @rng.between(0, points.size)
   @stack.stroke(id, brush, points[..first])
   for point in points[first..] {
-    if @rng.chance(0.5) { @redraw_screen() }
+    if @rng.chance(0.5) { redraw(edit @stack, edit @screen) }
     @stack.extend_stroke([point])
   }
 
@@ -311,12 +313,6 @@ fn Session.redo(edit self) {
   @model = @history.painting()
 }
 
-fn Session.redraw_screen(edit self) {
-  for area in @stack.refresh() {
-    plain.paste(edit @screen, @stack.canvas, @stack.picture(area), area, 4)
-  }
-}
-
 fn Session.check(edit self) {
   expect plain.copy_of(@stack, @model.area) == @model
   expect @stack.undo_count() == @history.undo_count()
@@ -336,7 +332,7 @@ fn Session.check(edit self) {
 
   expect @stack.picture(@model.area) == expected
   if @rng.chance(0.3) { return }
-  @redraw_screen()
+  redraw(edit @stack, edit @screen)
   expect @screen == expected
 }
 
@@ -595,8 +591,6 @@ test "a painting that's mostly clipped stays that of the plain version" (seed: u
     }
   }
 }
-
-fn alphas(rgba: [u8]) -> List<u8> { List.filled_by(rgba.size / 4, index => rgba[4 * index + 3]) }
 
 // This and the next two ask only the stack.
 test "the picture's alpha is what it would be with no clipped layers" (seed: u32) {

@@ -1,7 +1,8 @@
 // A pen that presses harder makes a larger dot.
 
-import layers { Brush, Id, Ink, Point, Rect, Stack }
+import layers { Brush, Ink, Point, Rect, Stack }
 import random
+import ./helpers { alphas, drawn }
 import ./plain
 import ./plain_brush
 
@@ -12,62 +13,47 @@ fn tap(pressures: [F64]) -> List<Point> {
   pressures.map(pressure => Point { x: 50.0, y: 50.0, pressure })
 }
 
-// The alpha of each pixel of a layer.
-data Alphas { levels: List<u8> }
+fn alpha_at(dot: [u8], x: Int, y: Int) -> u8 { dot[y * canvas.width + x] }
 
-fn Alphas.of(stack: Stack, id: Id) -> Alphas {
-  rgba = stack.pixels(id, canvas)
-  Alphas { levels: List.filled_by(rgba.size / 4, index => rgba[4 * index + 3]) }
-}
-
-fn Alphas.at(self, x: Int, y: Int) -> u8 { @levels[y * canvas.width + x] }
-
-fn Alphas.painted(self) -> Size { @levels.count(alpha => alpha > 0) }
-
-fn drawn(brush: Brush, points: [Point]) -> Alphas {
-  var stack = Stack(canvas.width, canvas.height)
-  id = stack.add_layer()
-  stack.stroke(id, brush, points)
-  Alphas.of(stack, id)
-}
+fn painted(dot: [u8]) -> Size { dot.count(alpha => alpha > 0) }
 
 test "a tap that starts with no pressure makes its dot, and is undone in one step" {
   points = tap([0.0, 0.5, 1.0, 0.5, 0.0])
-  dot = drawn(black, points)
-  expect [68, 69, 70].map(x => dot.at(x, 50)) == [255, 252, 0] and dot.painted() == 1304
+  dot = drawn(black, points, canvas)
+  expect [68, 69, 70].map(x => alpha_at(dot, x, 50)) == [255, 252, 0] and painted(dot) == 1304
 
   var stack = Stack(canvas.width, canvas.height)
   id = stack.add_layer()
   stack.stroke(id, black, [])
   for point in points { stack.extend_stroke([point]) }
-  expect Alphas.of(stack, id) == dot
-  expect stack.undo() and Alphas.of(stack, id).painted() == 0
+  expect alphas(stack.pixels(id, canvas)) == dot
+  expect stack.undo() and painted(alphas(stack.pixels(id, canvas))) == 0
 }
 
 test "a tap stays within its brush's opacity" {
-  dot = drawn(Brush { ..black, opacity: 128 }, tap([0.0, 0.5, 1.0, 0.5, 0.0]))
-  expect dot.at(50, 50) == 128 and dot.at(68, 50) == 128 and dot.levels.max() == 128
+  dot = drawn(Brush { ..black, opacity: 128 }, tap([0.0, 0.5, 1.0, 0.5, 0.0]), canvas)
+  expect alpha_at(dot, 50, 50) == 128 and alpha_at(dot, 68, 50) == 128 and dot.max() == 128
 }
 
 test "pressing harder, or as hard again, adds no more flow" {
-  dot = drawn(Brush { ..black, flow: 51 }, tap([0.5, 1.0, 0.5, 1.0, 1.0]))
-  expect dot.at(50, 50) == 51 and dot.at(62, 50) == 51
+  dot = drawn(Brush { ..black, flow: 51 }, tap([0.5, 1.0, 0.5, 1.0, 1.0]), canvas)
+  expect alpha_at(dot, 50, 50) == 51 and alpha_at(dot, 62, 50) == 51
 }
 
 test "a dot grows by a quarter of a pixel, and not by less" {
   brush = Brush { ..black, radius: 16.0 }
-  expect drawn(brush, tap([0.5, 0.515625])).painted() == 240
-  expect drawn(brush, tap([0.5, 0.51171875])).painted() == 216
+  expect painted(drawn(brush, tap([0.5, 0.515625]), canvas)) == 240
+  expect painted(drawn(brush, tap([0.5, 0.51171875]), canvas)) == 216
 }
 
 test "a pen that has moved has to press harder by that distance too" {
   (brush, start) = (Brush { ..black, spacing: 1.0 }, Point { x: 50.0, y: 50.0, pressure: 0.5 })
-  expect drawn(brush, [start, Point { x: 53.0, y: 54.0, pressure: 0.7625 }]).painted() == 788
-  expect drawn(brush, [start, Point { x: 53.0, y: 54.0, pressure: 0.75 }]).painted() == 332
+  expect painted(drawn(brush, [start, Point { x: 53.0, y: 54.0, pressure: 0.7625 }], canvas)) == 788
+  expect painted(drawn(brush, [start, Point { x: 53.0, y: 54.0, pressure: 0.75 }], canvas)) == 332
 }
 
 test "a stroke carries on from a tap's dot" {
-  expect drawn(black, tap([0.5, 1.0]) + [Point { x: 59.0, y: 50.0 }]).painted() == 1504
+  expect painted(drawn(black, tap([0.5, 1.0]) + [Point { x: 59.0, y: 50.0 }], canvas)) == 1504
 }
 
 const middle = Point { x: 60.5, y: 60.5 }
@@ -80,9 +66,9 @@ test "a faint tap is as faint however often the pen reports, and is undone in on
   id = stack.add_layer()
   stack.stroke(id, Brush { ..black, radius: 50.0, hardness: 0, flow: 26 }, points[..first])
   for point in points[first..] { stack.extend_stroke([point]) }
-  dot = Alphas.of(stack, id)
-  expect [60, 85, 100].map(x => dot.at(x, 60)) == [26, 15, 4]
-  expect stack.undo() and Alphas.of(stack, id).painted() == 0
+  dot = alphas(stack.pixels(id, canvas))
+  expect [60, 85, 100].map(x => alpha_at(dot, x, 60)) == [26, 15, 4]
+  expect stack.undo() and painted(alphas(stack.pixels(id, canvas))) == 0
 }
 
 test "pressing harder in mid-stroke leaves what the spaced dabs built up" {
@@ -90,9 +76,9 @@ test "pressing harder in mid-stroke leaves what the spaced dabs built up" {
   id = stack.add_layer()
   light = Point { ..middle, pressure: 0.5 }
   stack.stroke(id, Brush { ..black, radius: 40.0, flow: 100 }, [Point { ..light, x: 55.5 }, light])
-  expect [60, 90].map(x => Alphas.of(stack, id).at(x, 60)) == [161, 0]
+  expect [60, 90].map(x => alpha_at(alphas(stack.pixels(id, canvas)), x, 60)) == [161, 0]
   stack.extend_stroke([middle])
-  expect [60, 90].map(x => Alphas.of(stack, id).at(x, 60)) == [161, 100]
+  expect [60, 90].map(x => alpha_at(alphas(stack.pixels(id, canvas)), x, 60)) == [161, 100]
 }
 
 test "separate taps build up" {
@@ -102,7 +88,7 @@ test "separate taps build up" {
     stack.stroke(id, Brush { ..black, radius: 50.0, flow: 100 }, [middle])
   }
 
-  expect Alphas.of(stack, id).at(60, 60) == 161
+  expect alpha_at(alphas(stack.pixels(id, canvas)), 60, 60) == 161
 }
 
 // A brush of any size, from a hairline to the largest.
@@ -112,15 +98,9 @@ fn any_brush(edit rng: random.Rng) -> Brush {
   Brush { ..black, radius, hardness: levels[0], opacity: levels[1], flow: levels[2] }
 }
 
-// The alphas that a stroke leaves on a small canvas.
-fn glimpse(brush: Brush, points: [Point]) -> List<u8> {
-  var stack = Stack(16, 16)
-  id = stack.add_layer()
-  stack.stroke(id, brush, points)
-  stack.pixels(id, stack.canvas).chunks(4).map(pixel => pixel[3])
-}
+const window = Rect { x: 0, y: 0, width: 16, height: 16 }
 
-// A spot from which the brush's edge, or else any part of it, falls on that canvas.
+// A spot from which the brush's edge, or else any part of it, falls in that window.
 fn any_spot(edit rng: random.Rng, brush: Brush) -> Point {
   (heading, distance) = (6.3 * rng.float(), brush.radius * min(1.0, 2.0 * rng.float()))
   Point { x: 8.0 + distance * heading.cos(), y: 8.0 + distance * heading.sin() }
@@ -142,7 +122,7 @@ test "a tap leaves the dot of its largest dab alone, however it gets there" (see
 
     if rng.chance(0.7) { points.reverse() }
     points.insert(if rng.chance(0.7) { points.size } else { rng.below(points.size + 1) }, spot)
-    (dot, alone) = (glimpse(brush, points), glimpse(brush, [spot]))
+    (dot, alone) = (drawn(brush, points, window), drawn(brush, [spot], window))
     expect every at in 0..dot.size { (Int(dot[at]) - alone[at]).abs() <= 1 }
   }
 }
@@ -161,8 +141,9 @@ test "anywhere in a stroke, a press raises each pixel just to what it'd give alo
   })
 
   rested = path + [Point { ..spot, pressure: path[path.size - 1].pressure }]
-  (before, alone) = (glimpse(brush, rested), glimpse(brush, [spot]))
-  expect glimpse(brush, rested + [spot]) == List.filled_by(256, at => max(before[at], alone[at]))
+  (before, alone) = (drawn(brush, rested, window), drawn(brush, [spot], window))
+  expect drawn(brush, rested + [spot], window)
+    == List.filled_by(256, at => max(before[at], alone[at]))
 }
 
 test "presses draw as the plain version does, in any ink, however they're divided" (seed: u32) {

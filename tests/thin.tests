@@ -2,26 +2,13 @@
 
 import layers { Brush, Ink, Point, Rect, Stack }
 import random
+import ./helpers { alphas, drawn }
 
 const black = Brush { ink: :color(0, 0, 0), radius: 0.5 }
 
-// How far a stroke moves each pixel of an area toward its ink, from 0 to 255.
-fn amounts(brush: Brush, points: [Point], area: Rect) -> List<u8> {
-  var stack = Stack(area.x + area.width, area.y + area.height)
-  id = stack.add_layer()
-  stack.add_mask(id, 0)
-  if brush.ink is :eraser { stack.fill(id, area, black.ink) }
-  stack.stroke(id, brush, points)
-  match brush.ink {
-    :color(_, _, _) => stack.pixels(id, area).chunks(4).map(pixel => pixel[3])
-    :eraser => stack.pixels(id, area).chunks(4).map(pixel => 255 - pixel[3])
-    :mask(_) => stack.mask(id, area)
-  }
-}
-
-// The ink in each column of that area, in pixels.
+// The ink in each column of an area, in pixels.
 fn columns(brush: Brush, points: [Point], area: Rect) -> List<F64> {
-  levels = amounts(brush, points, area)
+  levels = drawn(brush, points, area)
   List.filled_by(area.width, x => {
     F64(List.filled_by(area.height, y => Int(levels[y * area.width + x])).sum()) / 255.0
   })
@@ -59,7 +46,7 @@ test "the thinnest lines are drawn at a radius of 0.07, unless they have no pres
   )
 
   line = [Point { x: 2.0, y: 4.5, pressure }, Point { x: 28.0, y: 4.5, pressure }]
-  expect amounts(Brush { ..black, radius }, line, Rect { x: 15, y: 2, width: 1, height: 5 })
+  expect drawn(Brush { ..black, radius }, line, Rect { x: 15, y: 2, width: 1, height: 5 })
     == expected
 }
 
@@ -80,8 +67,7 @@ test "a stroke tapers from broad to thin, whether it's drawn at once or a point 
     (46, [u8(0), 0, 254, 255]),
     (58, [u8(0), 0, 30, 185]),
   ] {
-    column = stack.pixels(id, Rect { x, y: 2, width: 1, height: 4 })
-    expect column.chunks(4).map(pixel => pixel[3]) == expected
+    expect alphas(stack.pixels(id, Rect { x, y: 2, width: 1, height: 4 })) == expected
   }
 }
 
@@ -125,9 +111,9 @@ test "a steep line is a gentle one on its side" (seed: u32) {
   var rng = random.new(seed)
   (brush, line) = (Brush { ..black, radius: any_radius(edit rng) }, any_line(edit rng))
   square = Rect { x: 54, y: 54, width: 20, height: 20 }
-  steep = amounts(brush, line.points.map(point => Point { x: point.y, y: point.x }), square)
+  steep = drawn(brush, line.points.map(point => Point { x: point.y, y: point.x }), square)
   expect List.filled_by(400, at => steep[at % 20 * 20 + at / 20])
-    == amounts(brush, line.points, square)
+    == drawn(brush, line.points, square)
 }
 
 test "less flow or hardness makes any thin line lighter" (seed: u32) {
@@ -168,7 +154,7 @@ test "a thin dot is as large as its radius, to within a quarter of a pixel" (see
 test "scribbling with a thin brush builds up to its opacity" {
   brush = Brush { ..black, radius: each(0.1, 0.5, 2.0), flow: u8(each(60, 255)), opacity: 200 }
   scribble = List.filled_by(600, i => Point { x: F64(i % 2 * 9), y: 4.0 + F64(i % 7) / 7.0 })
-  expect amounts(brush, scribble, Rect { x: 3, y: 4, width: 3, height: 1 }) == [200, 200, 200]
+  expect drawn(brush, scribble, Rect { x: 3, y: 4, width: 3, height: 1 }) == [200, 200, 200]
 }
 
 test "a soft stroke has no seam where its radius passes 3" (seed: u32) {
