@@ -1,6 +1,7 @@
 // Clipping, in the owner's cases and at their edges. model.tests tries it among random edits.
 
-import layers { Brush, HistoryLimit, Id, Ink, Place, Point, Rect, Settings, Stack }
+import layers { HistoryLimit, Id, Ink, Place, Rect, Settings, Stack }
+import ./helpers { Retouch, add_filled, retouch }
 import ./plain
 import ./screen { redraw }
 
@@ -98,17 +99,11 @@ test "removing a base counts its clipped layers' tiles" {
   expect stack.undo_count() == if spare == 0 { 5 } else { 1 }
 }
 
-fn filled(edit stack: Stack, settings: Settings, place: Place, ink: Ink) -> ignorable Id {
-  id = stack.add_layer(settings, place)
-  stack.fill(id, stack.canvas, ink)
-  id
-}
-
 test "a clipped layer takes its base's shape and edge, and keeps all of its own pixels" {
   var stack = Stack(3, 1)
   b = layer(edit stack, "B")
   stack.write(b, stack.canvas, [255, 0, 0, 255, 128, 0, 0, 128, 0, 0, 0, 0])
-  s = filled(edit stack, Settings { name: "S" }, :clipped_to(b), blue)
+  s = add_filled(edit stack, blue, Settings { name: "S" }, :clipped_to(b))
   shaded: List<u8> = [0, 0, 255, 255, 0, 0, 128, 128, 0, 0, 0, 0]
   all_blue = [u8(0), 0, 255, 255].repeat(3)
   expect stack.picture(stack.canvas) == shaded and stack.pixels(s, stack.canvas) == all_blue
@@ -126,13 +121,13 @@ test "clipped layers blend from the bottom up, by their own modes, opacities and
   var stack = Stack(1, 1)
   b = stack.add_layer()
   stack.write(b, stack.canvas, [100, 50, 25, 128])
-  s = filled(edit stack, Settings { mode: :multiply }, :clipped_to(b), :color(128, 128, 255))
+  s = add_filled(edit stack, :color(128, 128, 255), Settings { mode: :multiply }, :clipped_to(b))
   expect stack.picture(stack.canvas) == [50, 25, 25, 128]
-  t = filled(
+  t = add_filled(
     edit stack,
+    :color(255, 255, 0),
     Settings { mode: :screen, opacity: 128 },
     :clipped_to(b),
-    :color(255, 255, 0),
   )
   stack.add_mask(t, 128)
   expect stack.picture(stack.canvas) == [70, 51, 25, 128]
@@ -142,9 +137,9 @@ test "clipped layers blend from the bottom up, by their own modes, opacities and
 
 test "a base's look applies to its clipped layers, and one that doesn't show hides them" {
   var stack = Stack(1, 1)
-  filled(edit stack, Settings {}, :top, :color(200, 200, 200))
-  b = filled(edit stack, Settings { mode: :multiply, opacity: 128 }, :top, red)
-  filled(edit stack, Settings {}, :clipped_to(b), blue)
+  add_filled(edit stack, :color(200, 200, 200))
+  b = add_filled(edit stack, red, Settings { mode: :multiply, opacity: 128 })
+  add_filled(edit stack, blue, place: :clipped_to(b))
   expect stack.picture(stack.canvas) == [100, 100, 200, 255]
   match each(0..5) {
     0 => stack.set_visible(b, false)
@@ -165,7 +160,7 @@ test "a group can be clipped to a group" {
   reds = layer(edit stack, "red", :inside(g))
   stack.fill(reds, first, red)
   h = stack.add_group(Settings { name: "H", opacity: 128 }, :clipped_to(g))
-  filled(edit stack, Settings { name: "blue" }, :inside(h), blue)
+  add_filled(edit stack, blue, Settings { name: "blue" }, :inside(h))
   expect stack.picture(stack.canvas) == [127, 0, 128, 255, 0, 32, 32, 64, 0, 0, 0, 0]
   expect listed(stack) == "H>G -blue G -red -green"
   stack.set_visible(reds, false)
@@ -174,8 +169,8 @@ test "a group can be clipped to a group" {
 
 test "a layer that's clipped to an empty group shows nothing" {
   var stack = Stack(1, 1)
-  filled(edit stack, Settings {}, :top, red)
-  filled(edit stack, Settings {}, :clipped_to(stack.add_group()), blue)
+  add_filled(edit stack, red)
+  add_filled(edit stack, blue, place: :clipped_to(stack.add_group()))
 
   // With this many others above it, its composite isn't kept.
   for _ in 0..each(0, 16) { _ = stack.add_layer(place: :clipped_to(stack.add_layer())) }
@@ -185,11 +180,11 @@ test "a layer that's clipped to an empty group shows nothing" {
 test "clipped groups nest a thousand deep" {
   var stack = Stack(1, 1), place = Place.top
   for _ in 0..1000 {
-    base = filled(edit stack, Settings {}, place, red)
+    base = add_filled(edit stack, red, place: place)
     place = :inside(stack.add_group(place: :clipped_to(base)))
   }
 
-  filled(edit stack, Settings {}, place, blue)
+  add_filled(edit stack, blue, place: place)
   expect stack.picture(stack.canvas) == [0, 0, 255, 255]
 }
 
@@ -223,21 +218,6 @@ test "a flooded clipped layer is only recomposited where its base has paint and 
   expect screen == expected
 }
 
-type Retouch = fill | stroke | fill_mask | remove_mask | mode | hide | remove
-
-fn retouch(edit stack: Stack, id: Id, painted: Id, how: Retouch) {
-  match how {
-    :fill => stack.fill(painted, stack.canvas, :color(0, 255, 0))
-    :stroke =>
-      stack.stroke(painted, Brush { ink: :eraser, radius: 200.0 }, [Point { x: 75.0, y: 75.0 }])
-    :fill_mask => stack.fill(id, stack.canvas, :mask(9))
-    :remove_mask => stack.remove_mask(id)
-    :mode => stack.set_mode(id, :screen)
-    :hide => stack.set_visible(id, false)
-    :remove => stack.remove(id)
-  }
-}
-
 test "no edit to what's clipped, or its undo, recomposites beyond a base that shows" {
   var stack = Stack(192, 192)
   base = if each(false, true) { stack.add_group() } else { stack.add_layer() }
@@ -245,17 +225,19 @@ test "no edit to what's clipped, or its undo, recomposites beyond a base that sh
   stack.fill(flat, square, red)
 
   // Where the base is a group, this member is flooded too, and adds nothing to its shape.
-  filled(edit stack, Settings {}, :clipped_to(flat), red)
+  add_filled(edit stack, red, place: :clipped_to(flat))
   group = stack.add_group(place: :clipped_to(base))
-  painted = filled(edit stack, Settings {}, each(Place.inside(group), :clipped_to(base)), blue)
+  painted = add_filled(edit stack, blue, place: each(Place.inside(group), :clipped_to(base)))
   id = if stack.entries()[0].id == group { each(group, painted) } else { painted }
   stack.add_mask(id)
   look = each(Settings {}, Settings { is_visible: false }, Settings { opacity: 0 })
   stack.set_settings(base, look)
   _ = stack.refresh()
 
+  // A layer that's released is no longer clipped, so it shows everywhere.
+  edits = Retouch.all.filter(how => how is not :release)
   expected: List<Rect> = if look == Settings {} { [square_rows] } else { [] }
-  retouch(edit stack, id, painted, each(Retouch.all))
+  retouch(edit stack, id, painted, each(edits))
   expect stack.refresh() == expected
   expect stack.undo() and stack.refresh() == expected
 }
@@ -265,7 +247,7 @@ test "a base or a group that changes its look leaves out what's clipped away" {
   group = stack.add_group()
   b = stack.add_layer(place: :inside(group))
   stack.fill(b, square, red)
-  filled(edit stack, Settings {}, :clipped_to(b), blue)
+  add_filled(edit stack, blue, place: :clipped_to(b))
   _ = stack.refresh()
   stack.set_opacity(each(b, group), 9)
   expect stack.refresh() == [square_rows]
@@ -276,10 +258,10 @@ test "what's edited in a clipped group while it can't be seen is there when it c
   upper = Rect { ..stack.canvas, height: 1 }
 
   // The paper keeps the pane in use, and the group has enough members for its composite to be kept.
-  filled(edit stack, Settings {}, :top, :color(0, 0, 0))
-  b = filled(edit stack, Settings {}, :top, red)
+  add_filled(edit stack, :color(0, 0, 0))
+  b = add_filled(edit stack, red)
   h = stack.add_group(place: :clipped_to(b))
-  filled(edit stack, Settings {}, :inside(h), :color(0, 255, 0))
+  add_filled(edit stack, :color(0, 255, 0), place: :inside(h))
   m = stack.add_layer(place: :inside(h))
   expect stack.picture(upper) == [0, 255, 0, 255]
 
@@ -300,11 +282,11 @@ test "what's edited in a clipped group while it can't be seen is there when it c
 
 test "what's edited on a hidden base is there when it's shown" {
   var stack = Stack(1, 1)
-  filled(edit stack, Settings {}, :top, :color(0, 0, 0))
+  add_filled(edit stack, :color(0, 0, 0))
   b = if each(false, true) { stack.add_group() } else { stack.add_layer() }
   flat = if stack.entries()[0].is_group { stack.add_layer(place: :inside(b)) } else { b }
   stack.fill(flat, stack.canvas, red)
-  filled(edit stack, Settings { mode: :screen }, :clipped_to(b), blue)
+  add_filled(edit stack, blue, Settings { mode: :screen }, :clipped_to(b))
   expect stack.picture(stack.canvas) == [255, 0, 255, 255]
   stack.set_visible(b, false)
   if each(false, true) { _ = stack.refresh() }
@@ -316,14 +298,14 @@ test "what's edited on a hidden base is there when it's shown" {
 
 test "a clipping inside a clipped group follows each edit, under the look of the outer base" {
   var stack = Stack(1, 1)
-  filled(edit stack, Settings {}, :top, :color(200, 200, 200))
+  add_filled(edit stack, :color(200, 200, 200))
   g = stack.add_group(Settings { mode: :multiply, opacity: 128 })
   stack.add_mask(g, 128)
   stack.write(stack.add_layer(place: :inside(g)), stack.canvas, [128, 0, 0, 128])
   h = stack.add_group(place: :clipped_to(g))
   b = stack.add_layer(place: :inside(h))
   stack.write(b, stack.canvas, [0, 0, 128, 128])
-  c = filled(edit stack, Settings { mode: :screen }, :clipped_to(b), :color(0, 255, 0))
+  c = add_filled(edit stack, :color(0, 255, 0), Settings { mode: :screen }, :clipped_to(b))
   expect stack.picture(stack.canvas) == [187, 187, 187, 255]
   stack.set_opacity(c, 128)
   expect stack.picture(stack.canvas) == [187, 181, 187, 255]

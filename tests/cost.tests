@@ -3,6 +3,7 @@
 import layers { Brush, HistoryLimit, Id, Ink, Place, Point, Rect, Settings, Stack }
 import random
 import tasks
+import ./helpers { Retouch, retouch }
 import ./plain { Painting }
 import ./plain_brush
 
@@ -257,32 +258,12 @@ test "a stack's memory depends on the paint that it has, and not on what it once
   })
 }
 
-// Adds a group of many layers, each with the same area of paint.
-fn add_crowd(edit stack: Stack, area: Rect) -> Id {
+// Adds a group of many layers, each with the same area of paint. Returns it and its top member.
+fn add_crowd(edit stack: Stack, area: Rect) -> (Id, Id) {
   group = stack.add_group()
-  for _ in 0..2000 {
-    stack.fill(stack.add_layer(Settings { opacity: 200 }, :inside(group)), area, pencil.ink)
-  }
-
-  group
-}
-
-type Restyling = hide | fade | blend | unmask | fill_mask | stroke_mask | release | remove
-
-fn restyle(edit stack: Stack, id: Id, restyling: Restyling) {
-  match restyling {
-    :hide => stack.set_visible(id, false)
-    :fade => stack.set_opacity(id, 100)
-    :blend => stack.set_mode(id, :multiply)
-    :unmask => stack.remove_mask(id)
-    :fill_mask => stack.fill(id, stack.canvas, :mask(90))
-    :stroke_mask => {
-      line = [origin, Point { ..origin, x: F64(stack.canvas.width) }]
-      stack.stroke(id, Brush { ..pencil, ink: :mask(90) }, line)
-    }
-    :release => stack.move(id, :top)
-    :remove => stack.remove(id)
-  }
+  members = List.filled_by(2000, _ => stack.add_layer(Settings { opacity: 200 }, :inside(group)))
+  for id in members { stack.fill(id, area, pencil.ink) }
+  (group, members[members.size - 1])
 }
 
 // Looking at every pair of layers would take several times this. Recompositing is left to
@@ -294,8 +275,8 @@ test "an edit to a large group costs no more than its layers and its base's, add
   var crowded = Stack(1024, 8, HistoryLimit { steps: 1 })
 
   // The base covers some of the group's paint, and not all of it.
-  base = add_crowd(edit crowded, Rect { x: 0, y: 0, width: 1000, height: 1 })
-  group = add_crowd(edit crowded, Rect { x: 0, y: 0, width: 1024, height: 2 })
+  (base, in_base) = add_crowd(edit crowded, Rect { x: 0, y: 0, width: 1000, height: 1 })
+  (group, in_group) = add_crowd(edit crowded, Rect { x: 0, y: 0, width: 1024, height: 2 })
   crowded.add_mask(group)
   crowded.add_mask(base)
   is_nested = each(false, true)
@@ -306,11 +287,11 @@ test "an edit to a large group costs no more than its layers and its base's, add
   }
 
   crowded.move(group, place)
-  for id in [group, base] {
-    for restyling in Restyling.all {
+  for (id, member) in [(group, in_group), (base, in_base)] {
+    for how in Retouch.all {
       tasks.isolated(limits: brief, () => {
         var stack = copy crowded
-        restyle(edit stack, id, restyling)
+        retouch(edit stack, id, member, how)
         expect stack.undo()
       })
     }

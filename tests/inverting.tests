@@ -1,15 +1,10 @@
 // Inverting, in the owner's cases and at their edges. model.tests tries it among random edits.
 
-import layers { Brush, HistoryLimit, Id, Ink, Point, Rect, Settings, Stack }
+import layers { Brush, HistoryLimit, Ink, Point, Rect, Settings, Stack }
+import ./helpers { add_filled }
 
 const red = Ink.color(255, 0, 0)
 const corner = Rect { x: 0, y: 0, width: 1, height: 1 }
-
-fn filled_layer(edit stack: Stack, ink: Ink, settings: Settings = Settings {}) -> ignorable Id {
-  id = stack.add_layer(settings)
-  stack.fill(id, stack.canvas, ink)
-  id
-}
 
 // An image of the canvas, with one pixel in an area and another around it.
 fn two_tone(canvas: Rect, area: Rect, inside: [u8], outside: [u8]) -> List<u8> {
@@ -38,7 +33,7 @@ test "each opaque color becomes 255 minus what it was, and back again" {
 
 test "an area is cut to the canvas, and its inversion can be undone and redone" {
   var stack = Stack(130, 70)
-  id = filled_layer(edit stack, :color(200, 100, 0))
+  id = add_filled(edit stack, :color(200, 100, 0))
   area = Rect { x: 60, y: 60, width: 100, height: 100 }
   expected = two_tone(stack.canvas, area, [55, 155, 255, 255], [200, 100, 0, 255])
   stack.invert(id, area)
@@ -49,8 +44,8 @@ test "an area is cut to the canvas, and its inversion can be undone and redone" 
 
 test "a layer's mask and its settings stay, and don't limit what's inverted" {
   var stack = Stack(1, 1)
-  filled_layer(edit stack, :color(200, 200, 200))
-  id = filled_layer(edit stack, red, Settings { mode: :multiply })
+  add_filled(edit stack, :color(200, 200, 200))
+  id = add_filled(edit stack, red, Settings { mode: :multiply })
   stack.add_mask(id, 128)
   entries = stack.entries()
   expect stack.picture(corner) == [200, 100, 100, 255]
@@ -61,7 +56,7 @@ test "a layer's mask and its settings stay, and don't limit what's inverted" {
 
 test "a base and its clipped layer are inverted separately" {
   var stack = Stack(1, 1)
-  b = filled_layer(edit stack, red)
+  b = add_filled(edit stack, red)
   s = stack.add_layer(Settings { mode: :multiply }, :clipped_to(b))
   stack.fill(s, stack.canvas, :color(128, 128, 255))
   expect stack.picture(corner) == [128, 0, 0, 255]
@@ -74,7 +69,7 @@ test "a base and its clipped layer are inverted separately" {
 
 test "inverting recomposites only its own tiles, and none of a hidden layer's" {
   var stack = Stack(640, 640)
-  id = filled_layer(edit stack, :color(255, 255, 255))
+  id = add_filled(edit stack, :color(255, 255, 255))
   _ = stack.refresh()
   square = Rect { x: 70, y: 70, width: 10, height: 10 }
   stack.invert(id, square)
@@ -90,7 +85,7 @@ test "inverting recomposites only its own tiles, and none of a hidden layer's" {
 
 test "a group or a missing layer is refused, and an area with no pixels is still an edit" {
   var stack = Stack(10, 10)
-  (group, id, removed) = (stack.add_group(), filled_layer(edit stack, red), stack.add_layer())
+  (group, id, removed) = (stack.add_group(), add_filled(edit stack, red), stack.add_layer())
   stack.remove(removed)
   stack.set_opacity(id, 9)
   expect stack.undo()
@@ -124,11 +119,11 @@ test "a soft black line turns into the same line in white, and the sky around it
     [Point { x: 9.0, y: 9.0 }, Point { x: 66.0, y: 12.0 }],
   )
 
-  filled_layer(edit stack, :color(10, 10, 60))
+  add_filled(edit stack, :color(10, 10, 60))
   id = stack.add_layer()
   stack.stroke(id, pen, path)
   stack.invert(id, stack.canvas)
-  filled_layer(edit expected, :color(10, 10, 60))
+  add_filled(edit expected, :color(10, 10, 60))
   expected.stroke(expected.add_layer(), Brush { ..pen, ink: :color(255, 255, 255) }, path)
   expect stack.picture(stack.canvas) == expected.picture(stack.canvas)
 }
