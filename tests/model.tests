@@ -1,4 +1,7 @@
 // Makes random edits to a stack and to the plain version, and compares them as it goes.
+//
+// Some tests use those edits to check a rule on the stack alone, such as that a hidden layer
+// changes nothing. They would catch a mistake that the plain version shares.
 
 import layers {
   Brush, Entry, HistoryLimit, Id, Ink, Mode, Place, Point, Rect, Refusal, Settings, Stack,
@@ -359,6 +362,23 @@ fn Session.play(edit self, steps: Size) {
   }
 }
 
+// Makes runs of a few edits to one layer, with some undos and redos between them.
+fn Session.play_runs(edit self, runs: Size) {
+  for _ in 0..runs {
+    match @rng.below(8) {
+      0 => for _ in 0..=@rng.below(4) { @undo() }
+      1 => for _ in 0..=@rng.below(4) { @redo() }
+      else => {}
+    }
+
+    id = @any_id()
+    for _ in 0..=@rng.below(3) {
+      @edit_or_refusal(id)
+      @check()
+    }
+  }
+}
+
 test "after any edits, the layers and the picture are those of the plain version" (seed: u32) {
   var session = Session(seed)
   session.play(70)
@@ -373,7 +393,6 @@ test "the history keeps just the edits that fit in its limits" (seed: u32) {
   session.play(120)
 }
 
-// This asks only the stack, so it doesn't depend on the plain version being right.
 test "a hidden or fully transparent layer never changes the picture" (seed: u32) {
   var session = Session(seed)
   for _ in 0..25 { session.edit_or_refusal(session.any_id()) }
@@ -489,15 +508,18 @@ test "runs of edits on one layer leave the picture that of the plain version" (s
   }
 }
 
-// Adds a group of two painted layers, and returns its id. They all show, so a mistake in them does.
+// Adds a painted layer, and returns its id. It shows, so a mistake in it does.
+fn Session.add_painted_layer(edit self, place: Place) -> ignorable Id {
+  id = @add_showing(is_group: false, place: place)
+  @write(id)
+  @history.record(@model)
+  id
+}
+
+// The same, for a group of two painted layers.
 fn Session.add_painted_group(edit self, place: Place) -> Id {
   group = @add_showing(is_group: true, place: place)
-  for _ in 0..2 {
-    id = @add_showing(is_group: false, place: :inside(group))
-    @write(id)
-    @history.record(@model)
-  }
-
+  for _ in 0..2 { @add_painted_layer(:inside(group)) }
   group
 }
 
@@ -526,28 +548,12 @@ test "a long-lived painting with many groups stays that of the plain version" (s
     place = if session.rng.chance(nesting) { :inside(group) } else { :top }
   }
 
-  for _ in 0..30 {
-    match session.rng.below(8) {
-      0 => for _ in 0..=session.rng.below(4) { session.undo() }
-      1 => for _ in 0..=session.rng.below(4) { session.redo() }
-      else => {}
-    }
-
-    id = session.any_id()
-    for _ in 0..=session.rng.below(3) {
-      session.edit_or_refusal(id)
-      session.check()
-    }
-  }
+  session.play_runs(30)
 }
 
-// Adds a painted layer or a group of two, which shows, and returns its id.
+// Adds a painted layer or a group of two, and returns its id.
 fn Session.add_painted(edit self, place: Place) -> Id {
-  if @rng.chance(0.5) { return @add_painted_group(place) }
-  id = @add_showing(is_group: false, place: place)
-  @write(id)
-  @history.record(@model)
-  id
+  if @rng.chance(0.5) { @add_painted_group(place) } else { @add_painted_layer(place) }
 }
 
 // A few bases that each have clipped layers, and may be inside each other's groups.
@@ -577,22 +583,9 @@ fn Session.shaded(seed: u32) -> Session {
 test "a painting that's mostly clipped stays that of the plain version" (seed: u32) {
   set_time_limit(120s)
   var session = Session.shaded(seed)
-  for _ in 0..40 {
-    match session.rng.below(8) {
-      0 => for _ in 0..=session.rng.below(4) { session.undo() }
-      1 => for _ in 0..=session.rng.below(4) { session.redo() }
-      else => {}
-    }
-
-    id = session.any_id()
-    for _ in 0..=session.rng.below(3) {
-      session.edit_or_refusal(id)
-      session.check()
-    }
-  }
+  session.play_runs(40)
 }
 
-// This and the next two ask only the stack.
 test "the picture's alpha is what it would be with no clipped layers" (seed: u32) {
   var session = Session.shaded(seed)
   session.remove(session.ids[0])  // The paper would hide some mistakes.
@@ -671,7 +664,6 @@ test "a painting can be rebuilt from its list of layers" (seed: u32) {
   expect rebuilt.picture(patch) == session.stack.picture(patch)
 }
 
-// This asks only the stack.
 test "inverting changes nothing but its own area, and doing it twice changes nothing" (seed: u32) {
   var session = Session(seed)
   for _ in 0..25 { session.edit_or_refusal(session.any_id()) }
