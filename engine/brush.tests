@@ -119,7 +119,6 @@ test "a pen that rests, trembles and moves makes the plain version's dabs" (seed
     == plain_brush.dabs_along(brush, path).map(dab => (dab.x, dab.y, dab.radius))
 }
 
-// The rest of these don't depend on the plain version being right.
 test "a tap's dot is as large as its hardest press, even if the pen trembles" (seed: u32) {
   var rng = random.new(seed)
   (brush, tremor) = (any_brush(edit rng), each(0.0, 0.05))

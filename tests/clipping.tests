@@ -1,4 +1,5 @@
-// Clipping, in the owner's cases and at their edges. model.tests tries it among random edits.
+// Clipping, in small paintings whose answers are written out. model.tests tries it among random
+// edits.
 
 import layers { HistoryLimit, Id, Ink, Place, Rect, Settings, Stack }
 import ./helpers { Retouch, add_filled, retouch }

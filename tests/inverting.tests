@@ -1,4 +1,5 @@
-// Inverting, in the owner's cases and at their edges. model.tests tries it among random edits.
+// Inverting, in small paintings whose answers are written out. model.tests tries it among random
+// edits.
 
 import layers { Brush, HistoryLimit, Ink, Point, Rect, Settings, Stack }
 import ./helpers { add_filled }

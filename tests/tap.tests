@@ -106,7 +106,6 @@ fn any_spot(edit rng: random.Rng, brush: Brush) -> Point {
   Point { x: 8.0 + distance * heading.cos(), y: 8.0 + distance * heading.sin() }
 }
 
-// These two don't depend on the plain version being right.
 test "a tap leaves the dot of its largest dab alone, however it gets there" (seed: u32) {
   var rng = random.new(seed)
   for _ in 0..20 {

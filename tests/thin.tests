@@ -1,4 +1,5 @@
-// A thin line is as heavy as it is wide, wherever it falls between pixels.
+// A thin line is as heavy as it is wide, wherever it falls between pixels. These tests measure the
+// ink itself, so they would catch a mistake that the plain version shares.
 
 import layers { Brush, Ink, Point, Rect, Stack }
 import random
@@ -99,7 +100,6 @@ fn Line.thicknesses(self, brush: Brush) -> List<F64> {
   columns(brush, @points, window).map(ink => ink * @heading.cos())
 }
 
-// None of the rest depends on the plain version being right.
 test "any thin line is as heavy as it's wide, at any slope and in any ink" (seed: u32) {
   var rng = random.new(seed)
   radius = any_radius(edit rng)
