@@ -6,7 +6,8 @@ None.
 ## Rules that must always hold
 1. The picture I see is never stale. After any edits it is identical to one composited from scratch,
    a pixel at a time, by the plain version, and any part that I read is just that part of it.
-2. Undo brings back exactly the pixels and the arrangement that I had, and redo exactly what I undid.
+2. Undo brings back exactly the pixels and the arrangement that I had, and redo exactly what I
+   undid.
 3. A hidden or fully transparent layer never changes my picture.
 4. An edit that is refused changes nothing, and costs me no undo or redo.
 5. Only the tiles that an edit affects are recomposited, and I'm told of every pixel that changed.
@@ -37,6 +38,7 @@ None.
 - Moving a layer above or below itself leaves it as it is. A move is refused if its place names
   something that would go along with it, or is inside the layer or clipped to it.
 - A clipped group's members may be clipped to each other.
+- `entries` lists clipped layers before their base, at its depth.
 
 ### Blending
 - The modes follow the W3C's formulas, apart from `soft_light`, which is Pegtop's, and `add`, which
@@ -54,6 +56,12 @@ None.
   its clipped members.
 - An area from `refresh` is as wide as its tile, which is 64 by 64 pixels, and runs from the first
   row that was affected to the last. The areas come in no particular order.
+
+### Costs
+- Erasing or inverting costs no more than the paint, whatever its area. An edit to a group costs no
+  more than its layers and its base's, added together.
+- A stroke's memory doesn't grow with its length. Paint that's gone takes none once `refresh` has
+  reported it and the history has forgotten it.
 - Up to 16 partial composites are kept between edits, and each may take as much memory as the
   picture.
 
