@@ -241,15 +241,12 @@ proof fn gap_makes_headway(along: F64, gap: F64, steps: Int) {
 
 // Adds one dab, unless it would leave no mark, and returns the distance to the next.
 fn add_dab(dab: Dab, brush: Brush, edit latest: Dab, edit dabs: List<Dab>) -> F64 {
-  latest = dab
-  if dab.shows() { dabs.push(dab) }
-  gap_after(dab.radius, brush.spacing)
-}
-
-// A dab whose circle has no radius is followed by the least gap, however wide the spacing is.
-fn gap_after(radius: F64, spacing: Spacing) -> F64 {
   claim result >= min_gap
 
-  gap = spacing * radius
-  if gap > min_gap and radius * F64(subpixels) >= 0.5 { gap } else { min_gap }
+  latest = dab
+  if dab.shows() { dabs.push(dab) }
+
+  // A dab whose circle has no radius is followed by the least gap, however wide the spacing is.
+  gap = brush.spacing * dab.radius
+  if gap > min_gap and dab.radius * F64(subpixels) >= 0.5 { gap } else { min_gap }
 }
